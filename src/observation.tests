@@ -1,0 +1,55 @@
+fn complaint(source: Str) -> Text {
+  _ = parse(source) catch e { return "{e.line}:{e.column}: {e.message}" }
+  "accepted"
+}
+
+test "an observation has a start, events and an ending" {
+  file = parse("""
+    # Seen in a nightly build.
+    run Click a  Box with "#id", -3
+
+    call "click" with [1, null], true returned false  # canceled
+    call "input"
+    call "change" threw "TypeError"
+    returned
+    """)
+
+  observation = file.observation
+  expect observation.start
+    == Start { algorithm: "click a box", arguments: [:string("#id"), :number(-3)] }
+  expect observation.events.map(event => "{event.call.written()} {event.reply.written()}") == [
+    `call "click" with [1, null], true returned false`,
+    `call "input" returned undefined`,
+    `call "change" threw "TypeError"`,
+  ]
+  expect observation.ending == :returned(:undefined)
+  expect file.start_line == 2 and file.lines == [4, 5, 6, 7]
+}
+
+test "a written value reads back the same" (text: Text, number: Int, truth: Bool) {
+  ending = Outcome.threw(:list([:string(text), :number(number), :bool(truth), :null, :undefined]))
+  expect parse("run a\n{ending.written()}").observation.ending == ending
+}
+
+test "strings have JSON's escapes" {
+  expect parse("run a\r\nthrew " + `"\"\\\/\b\f\n\r\t\u00e9\ud83d\ude00"`).observation.ending
+    == :threw(:string("\"\\/\u{8}\u{c}\n\r\té😀"))
+}
+
+test "a malformed observation is refused, with its place" {
+  expect complaint("# nothing") == "1:1: the observation is empty"
+  expect complaint("returned") == "1:1: expected `run`"
+  expect complaint("run with 1") == "1:5: expected the name of an algorithm"
+  expect complaint("run a\ncall \"x\"") == "2:9: expected a last line, `returned` or `threw`"
+  expect complaint("run a\nreturned\nreturned") == "3:1: nothing can follow the algorithm's ending"
+  expect complaint("run a\nfire \"x\"") == "2:1: expected `call`, `returned` or `threw`"
+  expect complaint("run a\ncall 1") == "2:6: expected the callback's name, in quotes"
+  expect complaint("run a\ncall \"x") == "2:6: this string is never closed"
+  expect complaint("run a\ncall \"\\q\"") == "2:7: this isn't a valid escape"
+  expect complaint("run a\nthrew") == "2:6: expected a value"
+  expect complaint("run a\nthrew 1 2") == "2:9: expected the end of the line"
+  expect complaint("run a\nthrew [1") == "2:9: expected `,` or `]`"
+  expect complaint("run a\nthrew [[]]") == "2:8: a list can't hold another list"
+  expect complaint("run a\nthrew 1.5") == "2:7: numbers are whole, so write a fraction as a string"
+  expect complaint("run a\nthrew 9223372036854775808") == "2:7: this number doesn't fit in 64 bits"
+}

@@ -1,0 +1,142 @@
+// Reads the words, punctuation and literals of one line, of either a text or an observation.
+import scan
+import ./values { Value }
+
+pub data SyntaxError { line: Int, column: Int = 1, message: Text }
+
+pub type Sentence { pub readonly line: Int, scanner: scan.Scanner }
+
+const digits = ascii_set("0123456789")
+const word_bytes = ascii_set_where(c => c is 'a'..='z' | 'A'..='Z' | '0'..='9' | '_' | '-')
+const string_stops = ascii_set("\"\\")
+
+pub fn Sentence.new(text: Str, line: Int) -> Sentence {
+  Sentence { line, scanner: scan.new(text, scan.Comments { line: "#" }) }
+}
+
+// Returns the lines that hold more than a comment.
+pub fn sentences(source: Str) -> List<Sentence> {
+  var found = List<Sentence>()
+  for index, text in source.lines() {
+    sentence = Sentence(text, index + 1)
+    if not sentence.is_at_end() { found.push(sentence) }
+  }
+
+  found
+}
+
+// Returns the unread part of the line, from its first token on.
+pub fn Sentence.rest(self) -> Str {
+  var ahead = copy @scanner
+  _ = ahead.skip_to_token()
+  ahead.rest
+}
+
+pub fn Sentence.is_at_end(self) -> Bool { @rest().is_empty() }
+
+// Returns an error that points at the next token.
+pub fn Sentence.error(self, message: Str) -> SyntaxError {
+  column = scan.position(@scanner.text, @scanner.text.size - @rest().size).column
+  SyntaxError { line: @line, column, message }
+}
+
+// Reads a phrase, such as "in any order" or ", then", if all of it comes next. Case is ignored.
+pub fn Sentence.eat(edit self, phrase: Str) -> ignorable Bool {
+  var ahead = copy @scanner
+  for token in phrase.words() {
+    is_next = if word_bytes.has(token[0]) {
+      ahead.eat_word(word_bytes).equals_no_case_ascii(token)
+    } else {
+      ahead.eat_token(token)
+    }
+
+    if not is_next { return false }
+  }
+
+  @scanner = ahead
+  true
+}
+
+pub fn Sentence.starts_with(self, phrase: Str) -> Bool {
+  var ahead = copy self
+  ahead.eat(phrase)
+}
+
+pub fn Sentence.need(edit self, phrase: Str) {
+  if not @eat(phrase) { fail @error("expected `{phrase}`") }
+}
+
+pub fn Sentence.need_end(self) {
+  if not @is_at_end() { fail @error("expected the end of the line") }
+}
+
+// The result is empty if no word comes next.
+pub fn Sentence.word(edit self) -> Text { @scanner.eat_word(word_bytes) }
+
+// Reads the words before `with`, `given` or any punctuation, and returns them in lower case.
+pub fn Sentence.algorithm_name(edit self) -> Text {
+  var words = List<Text>()
+  while not @starts_with("with") and not @starts_with("given") {
+    word = @word()
+    if word.is_empty() { break }
+    words.push(word.lower_ascii())
+  }
+
+  if words.is_empty() { fail @error("expected the name of an algorithm") }
+  words.join(" ")
+}
+
+// Reads a literal other than a list, or returns none if none comes next.
+pub fn Sentence.literal(edit self) -> Value? {
+  if @eat("undefined") { return :undefined }
+  if @eat("null") { return :null }
+  if @eat("true") { return :bool(true) }
+  if @eat("false") { return :bool(false) }
+  if @starts_with("\"") { return :string(@string()) }
+  start = copy self
+  number = try @number()
+  if @scanner.rest.bytes is ['.', '0'..='9', ..] {
+    fail start.error("numbers are whole, so write a fraction as a string")
+  }
+
+  :number(number)
+}
+
+pub fn Sentence.number(edit self) -> Int? {
+  rest = @rest()
+  sign = Int(rest.starts_with("-"))
+  end = rest.skip(sign, digits)
+  if end == sign { return none }
+  number = rest[..end].to_int() else fail @error("this number doesn't fit in 64 bits")
+  _ = @scanner.eat_token(rest[..end])
+  number
+}
+
+// Strings have JSON's escapes, so that a test page can log them with JSON.stringify.
+fn Sentence.string(edit self) -> Text {
+  start = copy self
+  @need("\"")
+  var text = ""
+  loop {
+    text.add(@scanner.eat_until_one_of(string_stops))
+    if @scanner.eat("\"") { return text }
+    if @scanner.is_at_end() { fail start.error("this string is never closed") }
+    rest = @scanner.rest
+    (char, size) = escape(rest) else fail @error("this isn't a valid escape")
+    text.push_char(char)
+    _ = @scanner.eat(rest[..size])
+  }
+}
+
+// Returns the character for the escape at the start of `text`, and the escape's size.
+fn escape(text: [u8]) -> (Char, Size)? {
+  match try text.get(1) {
+    '"' | '\\' | '/' => (Char(text[1]), 2)
+    'b' => ('\u{8}', 2)
+    'f' => ('\u{c}', 2)
+    'n' => ('\n', 2)
+    'r' => ('\r', 2)
+    't' => ('\t', 2)
+    else => scan.unicode_escape(text)
+  }
+}

@@ -1,0 +1,36 @@
+// The values that steps compute and observations record.
+import json
+
+pub type Value = undefined | null | bool(Bool) | number(Int) | string(Text) | list(List<Value>)
+
+// How a callback or an algorithm ended.
+pub type Outcome = returned(Value) | threw(Value)
+
+// A call that an algorithm makes to the tester's script.
+pub data Call { callback: Text, arguments: List<Value> }
+
+// Each `written` gives its subject as an observation would spell it.
+pub fn Value.written(self) -> Text {
+  match self {
+    :undefined => "undefined"
+    :null => "null"
+    :bool(truth) => "{truth}"
+    :number(number) => "{number}"
+    :string(text) => json.quote(text)
+    :list(items) => "[{with_commas(items)}]"
+  }
+}
+
+pub fn Outcome.written(self) -> Text {
+  match self {
+    :returned(value) => "returned {value.written()}"
+    :threw(error) => "threw {error.written()}"
+  }
+}
+
+pub fn Call.written(self) -> Text {
+  start = "call {json.quote(@callback)}"
+  if @arguments.is_empty() { start } else { "{start} with {with_commas(@arguments)}" }
+}
+
+fn with_commas(values: [Value]) -> Text { values.map(value => value.written()).join(", ") }

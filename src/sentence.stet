@@ -34,6 +34,11 @@ pub fn Sentence.rest(self) -> Str {
 
 pub fn Sentence.is_at_end(self) -> Bool { @rest().is_empty() }
 
+// Returns the whitespace that starts the line.
+pub fn Sentence.indent(self) -> Str {
+  @scanner.text[..@scanner.text.size - @scanner.text.trim_start().size]
+}
+
 // Returns an error that points at the next token.
 pub fn Sentence.error(self, message: Str) -> SyntaxError {
   column = scan.position(@scanner.text, @scanner.text.size - @rest().size).column

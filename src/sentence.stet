@@ -75,6 +75,8 @@ pub fn Sentence.need_end(self) {
   if not @is_at_end() { fail @error("expected the end of the line") }
 }
 
+pub fn Sentence.skip_rest(edit self) { _ = @scanner.eat_until('\n') }
+
 // The result is empty if no word comes next.
 pub fn Sentence.word(edit self) -> Text { @scanner.eat_word(word_bytes) }
 

@@ -1,0 +1,168 @@
+// Turns the prose of each numbered step into an action.
+import ./outline { Item, max_nesting }
+import ./phrases { Scope }
+import ./sentence { Sentence, SyntaxError }
+import ./standard { Action, Algorithm, AlgorithmId, BlockId, Standard, Step, Variable }
+
+// `scope` is that of the algorithm being parsed, which isn't in `standard` until it's complete.
+type Parser { standard: Standard = Standard {}, scope: Scope = Scope() }
+
+// A step that's being read. `wording` is all that it says, and `children` has the substeps that
+// nothing has claimed yet.
+type Line { number: Text, wording: Text, sentence: Sentence, children: List<Item> }
+
+pub fn parse(source: Str) -> Standard {
+  var parser = Parser {}
+  for section in take outline.parse(source) {
+    (name, parameters) = parse_heading(section.heading)
+    if parser.standard.find(name) is not none {
+      fail section.heading.error("there's already an algorithm named `{name}`")
+    }
+
+    parser.scope = parameters
+    body = parser.block(section.items)
+    parser.standard.algorithms.push(Algorithm {
+      name,
+      parameter_count: parameters.count(),
+      variable_count: parser.scope.count(),
+      body,
+    })
+  }
+
+  if parser.standard.algorithms.is_empty() {
+    fail SyntaxError { line: 1, message: "the text has no algorithms" }
+  }
+
+  parser.standard
+}
+
+fn parse_heading(take heading: Sentence) -> (Text, Scope) {
+  heading.need("to")
+  name = heading.algorithm_name()
+  var parameters = Scope(), has_more = heading.eat("given") or heading.eat(", given")
+  while has_more {
+    start = copy heading
+    slot = parameters.count()
+    if parameters.declare(edit heading).slot != slot {
+      fail start.error("this name is given twice")
+    }
+
+    has_more = heading.eat(",")
+  }
+
+  heading.need(":")
+  heading.need_end()
+  (name, parameters)
+}
+
+fn Line.new(take item: Item) -> Line {
+  Item { number, sentence, children } = take item
+  Line { number, wording: sentence.rest().trim_end(), sentence, children }
+}
+
+fn Line.finish(edit self) {
+  @sentence.eat(".")
+  @sentence.need_end()
+  if not @children.is_empty() { fail @sentence.error("this step can't have substeps") }
+}
+
+fn Parser.add_block(edit self, take steps: List<Step>) -> BlockId {
+  @standard.blocks.push(steps)
+  BlockId.at(@standard.blocks, @standard.blocks.size - 1)
+}
+
+fn Parser.block(edit self, take items: List<Item>) -> BlockId {
+  var steps = List<Step>()
+  for item in take items {
+    var line = Line(item)
+    steps.push(@step(edit line))
+    line.finish()
+  }
+
+  @add_block(steps)
+}
+
+fn Parser.step(edit self, edit line: Line) -> Step {
+  max_depth max_nesting
+
+  action = @action(edit line)
+  Step {
+    algorithm: AlgorithmId(@standard.algorithms.size),
+    number: line.number,
+    line: line.sentence.line,
+    wording: line.wording,
+    action,
+  }
+}
+
+fn Parser.action(edit self, edit line: Line) -> Action {
+  if line.sentence.eat("optionally") { return :optionally(@body(edit line)) }
+  if line.sentence.eat("do one of") { return :one_of(@substeps(edit line)) }
+  if line.sentence.eat("in any order") or line.sentence.eat("in either order") {
+    return :any_order(@substeps(edit line))
+  }
+
+  @simple_action(edit line.sentence)
+}
+
+// Reads an action that holds no other steps.
+fn Parser.simple_action(edit self, edit sentence: Sentence) -> Action {
+  if sentence.eat("note :") {
+    sentence.skip_rest()
+    return :note
+  }
+
+  if sentence.eat("let") {
+    target = @scope.declare(edit sentence)
+    sentence.need("be")
+    return @assignment(edit sentence, target)
+  }
+
+  if sentence.eat("set") {
+    target = @scope.variable(edit sentence)
+    sentence.need("to")
+    return @assignment(edit sentence, target)
+  }
+
+  if sentence.eat("call") { return @call(edit sentence, none) }
+  if sentence.eat("throw") { return :throw(@scope.expression(edit sentence)) }
+  if sentence.eat("abort these steps") { return :exit(:literal(:undefined)) }
+  if sentence.eat("return") {
+    is_bare = sentence.is_at_end() or sentence.starts_with(".")
+    return :exit(if is_bare { :literal(:undefined) } else { @scope.expression(edit sentence) })
+  }
+
+  fail sentence.error("expected a step, such as `Call`, `Let`, `Return` or `Optionally`")
+}
+
+fn Parser.assignment(self, edit sentence: Sentence, target: Variable) -> Action {
+  if sentence.eat("the result of calling") { return @call(edit sentence, target) }
+  :assign(target, @scope.expression(edit sentence))
+}
+
+fn Parser.call(self, edit sentence: Sentence, target: Variable?) -> Action {
+  callback = @scope.expression(edit sentence)
+  :call(callback, @scope.arguments(edit sentence), target)
+}
+
+// Reads either a comma and one more step on the same line, or a colon and substeps.
+fn Parser.body(edit self, edit line: Line) -> BlockId {
+  has_comma = line.sentence.eat(", then") or line.sentence.eat(",")
+  if line.sentence.starts_with(":") { return @substeps(edit line) }
+  if not has_comma {
+    fail line.sentence.error("expected `,` and a step, or `:` and substeps")
+  }
+
+  step = @step(edit line)
+  @add_block([step])
+}
+
+fn Parser.substeps(edit self, edit line: Line) -> BlockId {
+  line.sentence.need(":")
+  line.sentence.need_end()
+  if line.children.is_empty() {
+    fail line.sentence.error("expected indented substeps below this")
+  }
+
+  @block(replace(edit line.children, []))
+}

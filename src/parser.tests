@@ -1,0 +1,49 @@
+fn complaint(source: Str) -> Text {
+  _ = parse(source) catch SyntaxError(e) { return "{e.line}:{e.column}: {e.message}" }
+  "accepted"
+}
+
+test "an algorithm has a name, parameters and steps" {
+  standard = parse("""
+    To Focus a Box, given box, quietly:
+      1. Note: it's "free text, here.
+      2. Let answer be the result of calling "focus" with box, 1.
+      3. Optionally, return answer
+    """)
+
+  algorithm = standard.algorithms[0]
+  expect algorithm.name == "focus a box"
+  expect algorithm.parameter_count == 2 and algorithm.variable_count == 3
+  steps = standard.blocks[algorithm.body]
+  expect steps[0].action is :note
+  expect steps[1].action is :call(_, [_, _], some(Variable { slot: 2, .. }))
+  expect steps[2].wording == "Optionally, return answer" and steps[2].line == 4
+  expect steps[2].action is :optionally(body) and standard.blocks[body][0].action is :exit(_)
+}
+
+test "a malformed heading is refused, with its place" {
+  expect complaint("") == "1:1: the text has no algorithms"
+  expect complaint("To a\n1. Return.") == "1:5: expected `:`"
+  expect complaint("To a given x, x:\n1. Return.") == "1:15: this name is given twice"
+  expect complaint("To a given null:\n1. Return.") == "1:12: expected a variable's name"
+  expect complaint("To a:\n1. Return.\nTo A:\n1. Return.")
+    == "3:1: there's already an algorithm named `a`"
+}
+
+test "a malformed step is refused, with its place" {
+  expect complaint("To a:\n1. Dance.")
+    == "2:4: expected a step, such as `Call`, `Let`, `Return` or `Optionally`"
+  expect complaint("To a:\n1. Return x.") == "2:11: no `Let` or `given` above introduces `x`"
+  expect complaint("To a:\n1. Set x to 1.") == "2:8: no `Let` or `given` above introduces `x`"
+  expect complaint("To a:\n1. Throw.") == "2:9: expected a value"
+  expect complaint("To a:\n1. Return. Return.") == "2:12: expected the end of the line"
+  expect complaint("To a:\n1. Return.\n  1. Return.") == "2:11: this step can't have substeps"
+  expect complaint("To a:\n1. In any order:") == "2:17: expected indented substeps below this"
+  expect complaint("To a:\n1. Optionally return.")
+    == "2:15: expected `,` and a step, or `:` and substeps"
+}
+
+test "steps that nest too deeply are refused" {
+  expect complaint("To a:\n1. {"Optionally, ".repeat(999)}return.") == "accepted"
+  expect parse("To a:\n1. {"Optionally, ".repeat(1000)}return.") fails TooDeep {}
+}

@@ -1,0 +1,37 @@
+// A transcribed text, once it has been parsed.
+import ./values { Value }
+
+// Steps refer to these by position, so that a paused run is a small value that can be compared.
+pub type AlgorithmId = index of Standard.algorithms
+pub type BlockId = index of Standard.blocks
+
+pub data Standard { algorithms: List<Algorithm> = [], blocks: List<List<Step>> = [] }
+
+// The parameters are an algorithm's first variables.
+pub data Algorithm { name: Text, parameter_count: Size, variable_count: Size, body: BlockId }
+
+pub data Place { block: BlockId, index: Size }
+
+// A line such as "2. Optionally, return." is two steps, one inside the other, which differ only in
+// their actions.
+pub data Step { algorithm: AlgorithmId, number: Text, line: Int, wording: Text, action: Action }
+
+pub type Action =
+  | note
+  | assign(Variable, Expression)
+  | call(callback: Expression, arguments: List<Expression>, target: Variable?)
+  | exit(Expression)
+  | throw(Expression)
+  | optionally(BlockId)
+  | one_of(BlockId)
+  | any_order(BlockId)
+
+pub data Variable { name: Text, slot: Size }
+
+pub type Expression = literal(Value) | variable(Variable)
+
+pub fn Standard.step(self, place: Place) -> read Step { @blocks[place.block][place.index] }
+
+pub fn Standard.find(self, name: Str) -> AlgorithmId? {
+  AlgorithmId.at(@algorithms, try @algorithms.find_where(algorithm => algorithm.name == name))
+}

@@ -35,3 +35,7 @@ pub fn Standard.step(self, place: Place) -> read Step { @blocks[place.block][pla
 pub fn Standard.find(self, name: Str) -> AlgorithmId? {
   AlgorithmId.at(@algorithms, try @algorithms.find_where(algorithm => algorithm.name == name))
 }
+
+pub fn Standard.places(self, block: BlockId) -> List<Place> {
+  List.filled_by(@blocks[block].size, index => Place { block, index })
+}

@@ -1,0 +1,144 @@
+// Runs a text one move at a time. A machine makes no choices of its own: it pauses wherever the
+// text grants a freedom or calls a callback. It's a plain value, so the search can copy it to try
+// another choice, and can tell when two attempts have come to the same state.
+import ./evaluation { Variables }
+import ./standard { Action, Algorithm, BlockId, Place, Standard, Variable }
+import ./values { Call, Outcome, Value }
+
+// `at` is the step that's running, or that ran last.
+pub type Machine {
+  pub readonly status: Status,
+  pub readonly at: Place,
+  frames: List<Frame>,
+  variables: Variables,
+}
+
+pub type Status =
+  | ready
+  | choosing(Freedom)
+  | calling(Call, target: Variable?)
+  | finished(Outcome)
+  | mistaken(Text)
+
+pub type Freedom = optional(BlockId) | one_of(List<Place>) | step_order(List<Place>)
+
+// How a freedom was used.
+pub type Decision = perform | skip | pick(Place) | next_step(Place)
+
+// Work that's still to do. The last frame comes first.
+type Frame = step(Place) | steps_from(Place) | unordered(owner: Place, left: List<Place>)
+
+pub fn Freedom.option_count(self) -> Size {
+  match self {
+    :optional(_) => 2
+    :one_of(places) | :step_order(places) => places.size
+  }
+}
+
+pub fn Machine.new(algorithm: Algorithm, arguments: [Value]) -> Machine {
+  first = Place { block: algorithm.body, index: 0 }
+  Machine {
+    status: :ready,
+    at: first,
+    frames: [:steps_from(first)],
+    variables: first_variables(algorithm, arguments),
+  }
+}
+
+fn first_variables(algorithm: Algorithm, arguments: [Value]) -> Variables {
+  require arguments.size == algorithm.parameter_count
+
+  Variables { slots: List.filled_by(algorithm.variable_count, slot => copy arguments.get(slot)) }
+}
+
+// Makes one move, and returns whether it began a step.
+pub fn Machine.advance(edit self, standard: Standard) -> ignorable Bool {
+  require @status is :ready
+
+  frame = @frames.pop() else {
+    @status = :finished(:returned(:undefined))
+    return false
+  }
+
+  begins_step = frame is :step(_) | :steps_from(_)
+  @resume(standard, frame) catch mistake { @status = :mistaken(mistake.message) }
+  begins_step
+}
+
+// Uses the freedom that the machine is paused at. Options are numbered from 0.
+pub fn Machine.choose(edit self, option: Size) -> ignorable Decision {
+  :choosing(freedom) = replace(edit @status, :ready) else panic("there's nothing to choose")
+  match take freedom {
+    :optional(body) => {
+      if option > 0 { return :skip }
+      @enter(body)
+      :perform
+    }
+    :one_of(places) => {
+      @frames.push(:step(places[option]))
+      :pick(places[option])
+    }
+    :step_order(places) => :next_step(@run_next(places, option))
+  }
+}
+
+// Gives the machine the reply of the callback that it's paused at.
+pub fn Machine.answer(edit self, reply: Outcome) {
+  :calling(_, target) = replace(edit @status, :ready) else panic("no callback was called")
+  match reply {
+    :returned(value) => @store(target, value)
+    :threw(error) => @throw(error)
+  }
+}
+
+fn Machine.resume(edit self, standard: Standard, take frame: Frame) {
+  match take frame {
+    :step(place) => @perform(standard, place)
+    :steps_from(place) => {
+      if place.index + 1 < standard.blocks[place.block].size {
+        @frames.push(:steps_from(Place { ..place, index: place.index + 1 }))
+      }
+
+      @perform(standard, place)
+    }
+    :unordered(owner, left) => {
+      @at = owner
+      if left.size == 1 { _ = @run_next(left, 0) } else { @status = :choosing(:step_order(left)) }
+    }
+  }
+}
+
+fn Machine.perform(edit self, standard: Standard, place: Place) {
+  @at = place
+  match standard.step(place).action {
+    :note => {}
+    :assign(target, expression) => @store(target, @variables.value(expression))
+    :call(callback, arguments, target) => {
+      call = Call { callback: @variables.string(callback), arguments: @variables.values(arguments) }
+      @status = :calling(call, target)
+    }
+    :exit(expression) => @exit(@variables.value(expression))
+    :throw(expression) => @throw(@variables.value(expression))
+    :optionally(body) => @status = :choosing(:optional(body))
+    :one_of(body) => @status = :choosing(:one_of(standard.places(body)))
+    :any_order(body) => @frames.push(:unordered(place, standard.places(body)))
+  }
+}
+
+fn Machine.enter(edit self, block: BlockId) { @frames.push(:steps_from(Place { block, index: 0 })) }
+
+// Schedules one of a group's steps ahead of the others, and returns it.
+fn Machine.run_next(edit self, take left: List<Place>, index: Size) -> Place {
+  next = left.remove(index)
+  if not left.is_empty() { @frames.push(:unordered(@at, left)) }
+  @frames.push(:step(next))
+  next
+}
+
+fn Machine.store(edit self, target: Variable?, take value: Value) {
+  if target is some(variable) { @variables.slots[variable.slot] = value }
+}
+
+fn Machine.exit(edit self, take value: Value) { @status = :finished(:returned(value)) }
+
+fn Machine.throw(edit self, error: Value) { @status = :finished(:threw(error)) }

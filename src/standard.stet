@@ -39,3 +39,17 @@ pub fn Standard.find(self, name: Str) -> AlgorithmId? {
 pub fn Standard.places(self, block: BlockId) -> List<Place> {
   List.filled_by(@blocks[block].size, index => Place { block, index })
 }
+
+pub data BadReference { message: Text }
+
+// Finds an algorithm that's to be run with this many arguments.
+pub fn Standard.resolve(self, name: Str, argument_count: Size) -> AlgorithmId {
+  id = @find(name) else fail BadReference { message: "the text has no algorithm named `{name}`" }
+  needed = @algorithms[id].parameter_count
+  if argument_count != needed {
+    arguments = needed.with_noun("argument", "arguments")
+    fail BadReference { message: "`{name}` takes {arguments}, not {argument_count}" }
+  }
+
+  id
+}

@@ -1,0 +1,57 @@
+// A text together with an observation to judge, and what it means for a run to reproduce that.
+import ./machine { Decision, Machine }
+import ./observation { Event, Observation }
+import ./standard { Place, Standard }
+import ./values { Outcome }
+
+// `start` is about to run the algorithm that the observation names.
+pub type Trial {
+  pub readonly standard: Standard,
+  pub readonly observation: Observation,
+  pub readonly start: Machine,
+}
+
+// All that can be seen of a run from outside. `ending` is none if it stopped short.
+pub data Run { events: List<Event> = [], ending: Outcome? = none }
+
+// Something that happens in a run.
+pub type Entry = step(Place) | choice(Place, Decision) | event(Event)
+
+pub fn Trial.new(take standard: Standard, take observation: Observation) -> Trial {
+  id = standard.resolve(observation.start.algorithm, observation.start.arguments.size)
+  start = Machine(standard.algorithms[id], observation.start.arguments)
+  Trial { standard, observation, start }
+}
+
+// This is the meaning of "permitted". It runs the text afresh and compares the whole run, so it
+// takes nothing on trust from the search.
+pub fn Trial.is_reproduced_by(self, choices: [Size]) -> Bool {
+  run = @replay(choices, @observation.events.size, _ => {})
+  run.events == @observation.events and run.ending == @observation.ending
+}
+
+// Runs the text with these choices, and gives its first `reply_count` callbacks the observed
+// replies. The run stops short if it needs another choice or another reply.
+pub fn Trial.replay(self, choices: [Size], reply_count: Size, watch: fn(Entry)) -> Run {
+  var machine = copy @start, run = Run {}, chosen = 0
+  loop {
+    match machine.status {
+      :ready => if machine.advance(@standard) { watch(:step(machine.at)) }
+      :choosing(_) => {
+        option = choices.get(chosen) else return run
+        chosen += 1
+        place = machine.at
+        watch(:choice(place, machine.choose(option)))
+      }
+      :calling(call, _) => {
+        if run.events.size == reply_count { return run }
+        event = Event { call, reply: @observation.events[run.events.size].reply }
+        machine.answer(event.reply)
+        watch(:event(event))
+        run.events.push(event)
+      }
+      :finished(outcome) => return Run { ..run, ending: outcome }
+      :mistaken(_) => return run
+    }
+  }
+}

@@ -8,6 +8,8 @@ pub data Mistake { message: Text }
 
 pub data Variables { slots: List<Value?> }
 
+pub fn Variables.part_count(self) -> Int { @slots.sum(slot => slot?.part_count() else 1) }
+
 pub fn Variables.value(self, expression: Expression) -> Value {
   match expression {
     :literal(value) => value

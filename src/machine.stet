@@ -51,6 +51,19 @@ fn first_variables(algorithm: Algorithm, arguments: [Value]) -> Variables {
   Variables { slots: List.filled_by(algorithm.variable_count, slot => copy arguments.get(slot)) }
 }
 
+// Measures roughly how much memory the machine takes.
+pub fn Machine.part_count(self) -> Int {
+  options = if @status is :choosing(freedom) { freedom.option_count() } else { 0 }
+  options + @variables.part_count() + @frames.sum(frame => frame.part_count())
+}
+
+fn Frame.part_count(self) -> Int {
+  match self {
+    :step(_) | :steps_from(_) => 1
+    :unordered(_, left) => 1 + left.size
+  }
+}
+
 // Makes one move, and returns whether it began a step.
 pub fn Machine.advance(edit self, standard: Standard) -> ignorable Bool {
   require @status is :ready

@@ -9,6 +9,17 @@ pub type Outcome = returned(Value) | threw(Value)
 // A call that an algorithm makes to the tester's script.
 pub data Call { callback: Text, arguments: List<Value> }
 
+const bytes_per_part = 32
+
+// Measures roughly how much memory a value takes.
+pub fn Value.part_count(self) -> Int {
+  match self {
+    :undefined | :null | :bool(_) | :number(_) => 1
+    :string(text) => 1 + text.size / bytes_per_part
+    :list(items) => 1 + items.sum(item => item.part_count())
+  }
+}
+
 // Each `written` gives its subject as an observation would spell it.
 pub fn Value.written(self) -> Text {
   match self {

@@ -1,0 +1,56 @@
+// What the attempts that failed can tell a tester.
+import ./attempt { Attempt }
+import ./frontier { Branch }
+import ./standard { Standard }
+
+// An attempt, and the last branch that it took.
+pub data Lead { attempt: Attempt, origin: Branch? }
+
+// Of the attempts that reproduced as many events as `furthest` and then diverged, `diverged` is the
+// furthest, and `expected` has what they did next. That stops growing once it has more than a
+// report shows.
+pub type Progress {
+  pub readonly furthest: Lead,
+  diverged: Lead? = none,
+  pub readonly expected: Set<Text> = Set(),
+}
+
+pub const shown_expectations = 10
+
+pub fn Progress.new(take first: Attempt) -> Progress {
+  Progress { furthest: Lead { attempt: first, origin: none } }
+}
+
+// Records where an attempt has got to.
+pub fn Progress.reach(edit self, standard: Standard, attempt: Attempt, origin: Branch) {
+  if attempt.matched > @furthest.attempt.matched {
+    @diverged = none
+    @expected.clear()
+  }
+
+  if is_further(standard, attempt, @furthest.attempt) { @furthest = Lead { attempt, origin } }
+}
+
+// Records that an attempt, which has been passed to `reach`, did something that wasn't observed.
+pub fn Progress.diverge(edit self, standard: Standard, attempt: Attempt, origin: Branch) {
+  if attempt.matched < @furthest.attempt.matched { return }
+  if @diverged.map(lead => is_further(standard, attempt, lead.attempt)) else true {
+    @diverged = Lead { attempt, origin }
+  }
+
+  if @expected.size > shown_expectations { return }
+  match attempt.machine.status {
+    :calling(call, _) => @expected.add(call.written())
+    :finished(outcome) => @expected.add(outcome.written())
+    :ready | :choosing(_) | :mistaken(_) => panic("an attempt diverges by a call or by its ending")
+  }
+}
+
+// Where an attempt diverged says more than where it paused on the way. But if the best attempts all
+// loop forever, none of them diverged.
+pub fn Progress.best_failure(self) -> Lead { @diverged else @furthest }
+
+fn is_further(standard: Standard, attempt: Attempt, other: Attempt) -> Bool {
+  if attempt.matched != other.matched { return attempt.matched > other.matched }
+  standard.step(attempt.machine.at).line > standard.step(other.machine.at).line
+}

@@ -1,0 +1,77 @@
+import ./helpers { trial_of }
+
+fn verdict(text: Str, observed: Str, budget: Budget = 100_000) -> Text {
+  trial = trial_of(text, observed)
+  match decide(trial, budget) {
+    :permitted(choices) => "permitted by {choices}"
+    :not_permitted(furthest, expected) => "no: {position(trial, furthest)}: {expected.join(" / ")}"
+    :out_of_budget(furthest) => "out of budget: {position(trial, furthest)}"
+    :mistaken(stuck) => "mistaken: {position(trial, stuck)}"
+  }
+}
+
+fn position(trial: Trial, failed: Trail) -> Text {
+  number = trial.standard.step(failed.attempt.machine.at).number
+  "step {number} after {failed.attempt.matched} by {failed.choices}"
+}
+
+// Returns a text whose first step is an unordered group.
+fn group(size: Size, step: fn(Int) -> Text) -> Text {
+  "To go:\n1. In any order:\n" + List.filled_by(size, n => " {n}. {step(n)}\n").join("")
+}
+
+const commit = """
+  To go:
+    1. Optionally, call "scroll".
+    2. In either order:
+      1. Call "input".
+      2. Call "change".
+    3. Return true.
+  """
+
+test "a run that uses the freedoms is found" {
+  expect verdict(commit, `run go; call "change"; call "input"; returned true`)
+    == "permitted by [1, 1]"
+  expect verdict(commit, `run go; call "scroll"; call "input"; call "change"; returned true`)
+    == "permitted by [0, 0]"
+}
+
+test "the furthest attempt is the one that reproduced most, and then the latest in the text" {
+  expect verdict(commit, `run go; call "change"; call "blur"; returned true`)
+    == `no: step 2.1 after 1 by [1, 1]: call "input"`
+  expect verdict(commit, `run go; call "input"; call "change"; returned false`)
+    == "no: step 3 after 2 by [1, 0]: returned true"
+  expect verdict(commit, "run go; returned true")
+    == `no: step 2.2 after 0 by [1, 1]: call "change" / call "input" / call "scroll"`
+}
+
+test "too small a budget is undecided, and any larger one gives the same verdict" {
+  observed = "run go; call \"change\"; call \"input\"; returned {each(true, false)}"
+  verdicts = List.filled_by(100, budget => verdict(commit, observed, budget))
+  needed = verdicts.count(found => found.starts_with("out of budget"))
+  expect 5 < needed < 100
+  expect verdicts[needed..].all(found => found == verdict(commit, observed))
+}
+
+test "an undecided search says how far it got" {
+  expect verdict("To go:\n1. Note: a\n2. Note: b\n3. Note: c", "run go; returned", 2)
+    == "out of budget: step 2 after 0 by []"
+}
+
+test "a mistake in the text doesn't convict an implementation, or hide a run that matches" {
+  text = "To go:\n1. Optionally, call 5.\n2. Return 1."
+  expect verdict(text, "run go; returned 2") == "mistaken: step 1 after 0 by [0]"
+  expect verdict(text, "run go; returned 1") == "permitted by [1]"
+}
+
+test "the observation steers the search through a large unordered group" {
+  calls = List.filled_by(40, n => "call \"{39 - n}\"; ").join("")
+  expect verdict(group(40, n => "Call \"{n}\"."), "run go; {calls}returned")
+    .starts_with("permitted by [39, 38, ")
+}
+
+test "silent unordered steps don't take a factorial of attempts" {
+  expect verdict(group(10, _ => "Note: silent"), "run go; returned 1").starts_with("no:")
+  expect verdict(group(40, _ => "Note: silent"), "run go; returned").starts_with("permitted")
+  expect verdict(group(40, _ => "Note: silent"), "run go; returned 1").starts_with("out of budget")
+}

@@ -154,7 +154,7 @@ fn Parser.body(edit self, edit line: Line) -> BlockId {
   }
 
   step = @step(edit line)
-  @add_block([step])
+  @add_block([Step { ..step, is_inline: true }])
 }
 
 fn Parser.substeps(edit self, edit line: Line) -> BlockId {

@@ -12,9 +12,16 @@ pub data Algorithm { name: Text, parameter_count: Size, variable_count: Size, bo
 
 pub data Place { block: BlockId, index: Size }
 
-// A line such as "2. Optionally, return." is two steps, one inside the other, which differ only in
-// their actions.
-pub data Step { algorithm: AlgorithmId, number: Text, line: Int, wording: Text, action: Action }
+// A line such as "2. Optionally, return." is two steps with the same number and wording, of which
+// the inner one is inline.
+pub data Step {
+  algorithm: AlgorithmId,
+  number: Text,
+  line: Int,
+  wording: Text,
+  action: Action,
+  is_inline: Bool = false,
+}
 
 pub type Action =
   | note

@@ -26,15 +26,23 @@ pub fn Trial.new(take standard: Standard, take observation: Observation) -> Tria
 // This is the meaning of "permitted". It runs the text afresh and compares the whole run, so it
 // takes nothing on trust from the search.
 pub fn Trial.is_reproduced_by(self, choices: [Size]) -> Bool {
-  run = @replay(choices, @observation.events.size, _ => {})
+  run = @replay(choices, @observation.events.size, none, _ => {})
   run.events == @observation.events and run.ending == @observation.ending
 }
 
 // Runs the text with these choices, and gives its first `reply_count` callbacks the observed
-// replies. The run stops short if it needs another choice or another reply.
-pub fn Trial.replay(self, choices: [Size], reply_count: Size, watch: fn(Entry)) -> Run {
+// replies. The run stops short if it needs another choice or another reply, or once it has used
+// them all and come to the state `until`, which is how to replay part of a run that never ends.
+pub fn Trial.replay(
+  self,
+  choices: [Size],
+  reply_count: Size,
+  until: Machine?,
+  watch: fn(Entry),
+) -> Run {
   var machine = copy @start, run = Run {}, chosen = 0
   loop {
+    if chosen == choices.size and run.events.size == reply_count and until == machine { return run }
     match machine.status {
       :ready => if machine.advance(@standard) { watch(:step(machine.at)) }
       :choosing(_) => {

@@ -1,0 +1,100 @@
+// Words a verdict for the tester.
+import printf
+import ./machine { Decision, Machine }
+import ./progress { shown_expectations }
+import ./search { Budget, Trail, Verdict }
+import ./standard { Place }
+import ./trial { Trial }
+
+// `lines` has the observation's line number for each event, and then for its ending.
+pub data Reporter { trial: Trial, lines: List<Int>, budget: Budget, shows_every_step: Bool }
+
+pub fn Reporter.report(self, verdict: Verdict) -> Text {
+  var out = List<Text>()
+  match verdict {
+    :permitted(choices) => {
+      out.push("Permitted: a run of the text reproduces the observation exactly.")
+      @add_run(edit out, choices, @trial.observation.events.size, none)
+    }
+    :not_permitted(furthest, expected) => {
+      @add_difference(edit out, furthest.attempt.matched, expected)
+      @add_trail(edit out, "The furthest attempt", furthest)
+    }
+    :out_of_budget(furthest) => {
+      out.push("Undecided: the budget of {@budget} ran out. A larger --budget may settle it.")
+      @add_trail(edit out, "The furthest attempt", furthest)
+    }
+    :mistaken(stuck) => {
+      :mistaken(message) = stuck.attempt.machine.status else panic("the attempt met a mistake")
+      out.push("Undecided: the text has a mistake, so not every run could be tried: {message}.")
+      @add_trail(edit out, "The attempt that met it", stuck)
+    }
+  }
+
+  out.map(line => printf.replace_control_chars(line) + "\n").join("")
+}
+
+fn Reporter.add_difference(self, edit out: List<Text>, matched: Size, expected: [Text]) {
+  observation = @trial.observation
+  observed = observation.events.get(matched)?.call.written() else observation.ending.written()
+  out.push("Not permitted: no run of the text gets past line {@lines[matched]} of the observation.")
+  out.push("  observed: {observed}")
+  if expected.is_empty() {
+    out.push("  expected: nothing more, since the text loops forever")
+  }
+
+  for index, line in expected.first_items(shown_expectations) {
+    out.push(if index == 0 { "  expected: {line}" } else { "        or: {line}" })
+  }
+
+  if expected.size > shown_expectations { out.push("        or others") }
+}
+
+fn Reporter.add_trail(self, edit out: List<Text>, subject: Str, trail: Trail) {
+  machine = trail.attempt.machine
+  callbacks = @trial.observation.events.size.with_noun("callback", "callbacks")
+  out.push("")
+  out.push("{subject} reproduced {trail.attempt.matched.with_commas()} of {callbacks}, and reached")
+  out.push("  {@quote(machine.at)}")
+  @add_run(edit out, trail.choices, trail.attempt.matched, machine)
+}
+
+// Replays the choices, so that what's printed is what they really do.
+fn Reporter.add_run(self, edit out: List<Text>, choices: [Size], matched: Size, until: Machine?) {
+  out.push("")
+  if choices.is_empty() and not @shows_every_step { return out.push("It made no choices.") }
+  out.push(if @shows_every_step { "Its steps:" } else { "Its choices:" })
+  var event_count = 0
+  _ = @trial.replay(choices, matched, until, entry => {
+    line = @lines[event_count]
+    match entry {
+      :step(place) => if @shows_every_step and not @trial.standard.step(place).is_inline {
+        out.push("  {@quote(place)}")
+      }
+      :choice(place, decision) => {
+        lead = if @shows_every_step { "  choice" } else { "before line {line}" }
+        out.push("  {lead}: {@describe(place, decision)}")
+      }
+      :event(event) => {
+        event_count += 1
+        if @shows_every_step {
+          out.push("    line {line}: {event.call.written()} {event.reply.written()}")
+        }
+      }
+    }
+  })
+}
+
+fn Reporter.describe(self, place: Place, decision: Decision) -> Text {
+  match decision {
+    :perform => "performed {@quote(place)}"
+    :skip => "skipped {@quote(place)}"
+    :pick(alternative) => "picked {@quote(alternative)}"
+    :next_step(next) => "went next to {@quote(next)}"
+  }
+}
+
+fn Reporter.quote(self, place: Place) -> Text {
+  step = @trial.standard.step(place)
+  "step {step.number} of \"{@trial.standard.algorithms[step.algorithm].name}\": {step.wording}"
+}

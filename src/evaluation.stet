@@ -1,5 +1,5 @@
-// Works out the values in a step.
-import ./standard { Expression }
+// Works out the values and conditions in a step.
+import ./standard { Condition, Expression, Relation, Term }
 import ./values { Value }
 
 // A step that makes no sense, such as one that reads a variable before it has a value. That's the
@@ -15,6 +15,7 @@ pub fn Variables.value(self, expression: Expression) -> Value {
     :literal(value) => value
     :variable(variable) => @slots[variable.slot]
       else fail Mistake { message: "`{variable.name}` has no value yet" }
+    :sum(terms) => :number(@total(terms))
   }
 }
 
@@ -26,6 +27,42 @@ pub fn Variables.string(self, expression: Expression) -> Text {
   value = @value(expression)
   :string(text) = value else fail wrong_kind(value, "a string")
   text
+}
+
+fn Variables.number(self, expression: Expression) -> Int {
+  value = @value(expression)
+  :number(number) = value else fail wrong_kind(value, "a number")
+  number
+}
+
+fn Variables.total(self, terms: [Term]) -> Int {
+  var total = 0
+  for term in terms {
+    number = @number(term.operand)
+    next = if term.is_subtracted { total.checked_sub(number) } else { total.checked_add(number) }
+    total = next else fail Mistake { message: "the sum doesn't fit in 64 bits" }
+  }
+
+  total
+}
+
+pub fn Variables.holds(self, condition: Condition) -> Bool {
+  match condition {
+    :compare(left, relation, right) => @relates(left, relation, right)
+    :all_of(parts) => parts.all(part => @holds(part))
+    :any_of(parts) => parts.any(part => @holds(part))
+  }
+}
+
+fn Variables.relates(self, left: Expression, relation: Relation, right: Expression) -> Bool {
+  match relation {
+    :less => @number(left) < @number(right)
+    :greater => @number(left) > @number(right)
+    :at_most => @number(left) <= @number(right)
+    :at_least => @number(left) >= @number(right)
+    :differs => @value(left) != @value(right)
+    :equals => @value(left) == @value(right)
+  }
 }
 
 fn wrong_kind(value: Value, wanted: Str) -> Mistake {

@@ -2,7 +2,7 @@
 // text grants a freedom or calls a callback. It's a plain value, so the search can copy it to try
 // another choice, and can tell when two attempts have come to the same state.
 import ./evaluation { Variables }
-import ./standard { Action, Algorithm, BlockId, Place, Standard, Variable }
+import ./standard { Algorithm, BlockId, Place, Standard, Variable }
 import ./values { Call, Outcome, Value }
 
 // `at` is the step that's running, or that ran last.
@@ -132,6 +132,11 @@ fn Machine.perform(edit self, standard: Standard, place: Place) {
     }
     :exit(expression) => @exit(@variables.value(expression))
     :throw(expression) => @throw(@variables.value(expression))
+    :branch(condition, body, otherwise) => {
+      if @variables.holds(condition) { return @enter(body) }
+      if otherwise is some(clause) { @enter(clause) }
+    }
+    :clause(body) => @enter(body)
     :optionally(body) => @status = :choosing(:optional(body))
     :one_of(body) => @status = :choosing(:one_of(standard.places(body)))
     :any_order(body) => @frames.push(:unordered(place, standard.places(body)))

@@ -89,3 +89,54 @@ test "a step that makes no sense is a mistake" {
     == "step 2: `x` has no value yet"
   expect play("To go:\n1. Call 5.") == "step 1: 5 isn't a string"
 }
+
+test "the first branch whose condition holds is taken" {
+  text = """
+    To sort given n:
+      1. If n is less than 0, then call "negative".
+      2. Otherwise, if n is 0, then:
+        1. Call "zero".
+      3. Otherwise:
+        1. Call "positive".
+      4. Return n + 10 - 1.
+    """
+
+  expect play(text, arguments: [:number(-1)]) == "negative; returned 8"
+  expect play(text, arguments: [:number(0)]) == "zero; returned 9"
+  expect play(text, arguments: [:number(1)]) == "positive; returned 10"
+  expect play(text, arguments: [:null]) == "step 1: null isn't a number"
+  expect play(text, arguments: [:number(Int.max_value())])
+    == "positive; step 4: the sum doesn't fit in 64 bits"
+}
+
+fn holds(condition: Str) -> Bool {
+  story = play("To go:\n1. If {condition}, return 1.\n2. Return 0.")
+  if not story.starts_with("returned") { panic("the condition has a mistake") }
+  story == "returned 1"
+}
+
+test "each comparison means what it says" {
+  (a, b) = (each(-1..=1), 0)
+  expect holds("{a} is {b}") == (a == b) and holds("{a} is not {b}") == (a != b)
+  expect holds("{a} is less than {b}") == (a < b) and holds("{a} is greater than {b}") == (a > b)
+  expect holds("{a} is at most {b}") == (a <= b) and holds("{a} is at least {b}") == (a >= b)
+}
+
+test "conditions convert nothing, and stop once their answer is known" {
+  expect not holds(`null is undefined or 1 is "1" or 0 is false`)
+  expect holds("(1 is 2 or 2 is 2) and 3 is 3") and not holds("1 is 1 and 1 is 2")
+  expect holds("1 is 1 or null is less than 1") and not holds("1 is 2 and null is less than 1")
+}
+
+test "an If and its Otherwise are one member of an unordered group" {
+  text = """
+    To go:
+      1. In either order:
+        1. If 1 is 2, call "a".
+        2. Otherwise, call "b".
+        3. Call "c".
+    """
+
+  expect play(text, [0]) == "b; c; returned undefined"
+  expect play(text, [1]) == "c; b; returned undefined"
+}

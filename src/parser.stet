@@ -73,19 +73,26 @@ fn Parser.add_block(edit self, take steps: List<Step>) -> BlockId {
 
 fn Parser.block(edit self, take items: List<Item>) -> BlockId {
   var steps = List<Step>()
-  for item in take items {
+  items.reverse()
+  while items.pop() is some(item) {
     var line = Line(item)
-    steps.push(@step(edit line))
+    steps.push(@step(edit line, edit items))
     line.finish()
   }
 
   @add_block(steps)
 }
 
-fn Parser.step(edit self, edit line: Line) -> Step {
+// `following` has the later steps of the block, with the next one last. A step takes from it the
+// clauses that belong to it.
+fn Parser.step(edit self, edit line: Line, edit following: List<Item>) -> Step {
   max_depth max_nesting
 
-  action = @action(edit line)
+  action = @action(edit line, edit following)
+  @labeled(line, action)
+}
+
+fn Parser.labeled(self, line: Line, take action: Action) -> Step {
   Step {
     algorithm: AlgorithmId(@standard.algorithms.size),
     number: line.number,
@@ -95,7 +102,8 @@ fn Parser.step(edit self, edit line: Line) -> Step {
   }
 }
 
-fn Parser.action(edit self, edit line: Line) -> Action {
+fn Parser.action(edit self, edit line: Line, edit following: List<Item>) -> Action {
+  if line.sentence.eat("if") { return @branch(edit line, edit following) }
   if line.sentence.eat("optionally") { return :optionally(@body(edit line)) }
   if line.sentence.eat("do one of") { return :one_of(@substeps(edit line)) }
   if line.sentence.eat("in any order") or line.sentence.eat("in either order") {
@@ -103,6 +111,31 @@ fn Parser.action(edit self, edit line: Line) -> Action {
   }
 
   @simple_action(edit line.sentence)
+}
+
+fn Parser.branch(edit self, edit line: Line, edit following: List<Item>) -> Action {
+  condition = @scope.condition(edit line.sentence)
+  body = @body(edit line)
+  var clause = next_clause(edit following, "otherwise") else return :branch(condition, body, none)
+
+  // An `Otherwise, if` may have an `Otherwise` of its own.
+  otherwise = @body_before(edit clause, edit following)
+  :branch(condition, body, @add_clause(clause, otherwise))
+}
+
+// Takes the next step if it starts with `keyword`, and reads past that.
+fn next_clause(edit following: List<Item>, keyword: Str) -> Line? {
+  from following
+
+  if not (try following.last()).sentence.starts_with(keyword) { return none }
+  var line = Line(try following.pop())
+  line.sentence.eat(keyword)
+  line
+}
+
+fn Parser.add_clause(edit self, take line: Line, body: BlockId) -> BlockId {
+  line.finish()
+  @add_block([@labeled(line, :clause(body))])
 }
 
 // Reads an action that holds no other steps.
@@ -132,6 +165,10 @@ fn Parser.simple_action(edit self, edit sentence: Sentence) -> Action {
     return :exit(if is_bare { :literal(:undefined) } else { @scope.expression(edit sentence) })
   }
 
+  if sentence.starts_with("otherwise") {
+    fail sentence.error("`Otherwise` has to follow a step that starts with `If`")
+  }
+
   fail sentence.error("expected a step, such as `Call`, `Let`, `Return` or `Optionally`")
 }
 
@@ -147,13 +184,18 @@ fn Parser.call(self, edit sentence: Sentence, target: Variable?) -> Action {
 
 // Reads either a comma and one more step on the same line, or a colon and substeps.
 fn Parser.body(edit self, edit line: Line) -> BlockId {
+  var no_clauses = List<Item>()
+  @body_before(edit line, edit no_clauses)
+}
+
+fn Parser.body_before(edit self, edit line: Line, edit following: List<Item>) -> BlockId {
   has_comma = line.sentence.eat(", then") or line.sentence.eat(",")
   if line.sentence.starts_with(":") { return @substeps(edit line) }
   if not has_comma {
     fail line.sentence.error("expected `,` and a step, or `:` and substeps")
   }
 
-  step = @step(edit line)
+  step = @step(edit line, edit following)
   @add_block([Step { ..step, is_inline: true }])
 }
 

@@ -47,3 +47,15 @@ test "steps that nest too deeply are refused" {
   expect complaint("To a:\n1. {"Optionally, ".repeat(999)}return.") == "accepted"
   expect parse("To a:\n1. {"Optionally, ".repeat(1000)}return.") fails TooDeep {}
 }
+
+test "a malformed condition is refused, with its place" {
+  stray = "`Otherwise` has to follow a step that starts with `If`"
+  expect complaint("To a:\n1. Otherwise, return.") == "2:4: {stray}"
+  expect complaint("To a:\n1. Optionally, if 1 is 1, return.\n2. Otherwise, return.")
+    == "3:4: {stray}"
+  expect complaint("To a:\n1. If true, return.")
+    == "2:11: expected a comparison, such as `is` or `is not`"
+  expect complaint("To a:\n1. If 1 is 1 and 2 is 2 or 3 is 3, return.")
+    == "2:25: use parentheses to mix `and` with `or`"
+  expect parse("To a:\n1. If {"(".repeat(2000)}") fails TooDeep {}
+}

@@ -1,11 +1,12 @@
-// Parses the parts of a step that stand for values.
+// Parses the parts of a step that stand for values and conditions.
+import ./outline { max_nesting }
 import ./sentence { Sentence }
-import ./standard { Expression, Variable }
+import ./standard { Condition, Expression, Relation, Term, Variable }
 
 // The variables that an algorithm has introduced so far. Each one's position is its slot.
 pub type Scope { names: Set<Text> }
 
-const reserved: List<Text> = ["undefined", "null", "true", "false", "with"]
+const reserved: List<Text> = ["undefined", "null", "true", "false", "with", "not"]
 
 pub fn Scope.new() -> Scope { Scope { names: Set() } }
 
@@ -33,6 +34,17 @@ fn variable_name(edit sentence: Sentence) -> Text? {
 }
 
 pub fn Scope.expression(self, edit sentence: Sentence) -> Expression {
+  var terms: List<Term> = [Term { is_subtracted: false, operand: @operand(edit sentence) }]
+  loop {
+    is_subtracted = sentence.eat("-")
+    if not is_subtracted and not sentence.eat("+") { break }
+    terms.push(Term { is_subtracted, operand: @operand(edit sentence) })
+  }
+
+  if terms.size == 1 { terms[0].operand } else { :sum(terms) }
+}
+
+fn Scope.operand(self, edit sentence: Sentence) -> Expression {
   if sentence.literal() is some(value) { return :literal(value) }
   :variable(@variable(edit sentence))
 }
@@ -43,4 +55,37 @@ pub fn Scope.arguments(self, edit sentence: Sentence) -> List<Expression> {
   var arguments: List<Expression> = [@expression(edit sentence)]
   while sentence.eat(",") { arguments.push(@expression(edit sentence)) }
   arguments
+}
+
+// Readers disagree on what "a and b or c" means, so that needs parentheses.
+pub fn Scope.condition(self, edit sentence: Sentence) -> Condition {
+  max_depth max_nesting
+
+  var parts: List<Condition> = [@comparison(edit sentence)]
+  needs_all = sentence.starts_with("and")
+  while sentence.eat(if needs_all { "and" } else { "or" }) {
+    parts.push(@comparison(edit sentence))
+  }
+
+  if sentence.starts_with("and") or sentence.starts_with("or") {
+    fail sentence.error("use parentheses to mix `and` with `or`")
+  }
+
+  if parts.size == 1 { return parts.remove(0) }
+  if needs_all { :all_of(parts) } else { :any_of(parts) }
+}
+
+fn Scope.comparison(self, edit sentence: Sentence) -> Condition {
+  if sentence.eat("(") {
+    inner = @condition(edit sentence)
+    sentence.need(")")
+    return inner
+  }
+
+  left = @expression(edit sentence)
+  for relation in Relation.all {
+    if sentence.eat(relation.phrase) { return :compare(left, relation, @expression(edit sentence)) }
+  }
+
+  fail sentence.error("expected a comparison, such as `is` or `is not`")
 }

@@ -29,13 +29,32 @@ pub type Action =
   | call(callback: Expression, arguments: List<Expression>, target: Variable?)
   | exit(Expression)
   | throw(Expression)
+  | branch(Condition, body: BlockId, otherwise: BlockId?)
+  | clause(BlockId)  // an `Otherwise`, which only the step before it can lead to
   | optionally(BlockId)
   | one_of(BlockId)
   | any_order(BlockId)
 
 pub data Variable { name: Text, slot: Size }
 
-pub type Expression = literal(Value) | variable(Variable)
+pub type Expression = literal(Value) | variable(Variable) | sum(List<Term>)
+
+pub data Term { is_subtracted: Bool, operand: Expression }
+
+pub type Condition =
+  | compare(Expression, Relation, Expression)
+  | all_of(List<Condition>)
+  | any_of(List<Condition>)
+
+// The parser takes the first phrase that fits, so "is" comes after the longer ones.
+pub table Relation | phrase: Str {
+  less             | "is less than"
+  greater          | "is greater than"
+  at_most          | "is at most"
+  at_least         | "is at least"
+  differs          | "is not"
+  equals           | "is"
+}
 
 pub fn Standard.step(self, place: Place) -> read Step { @blocks[place.block][place.index] }
 

@@ -26,7 +26,14 @@ pub type Freedom = optional(BlockId) | one_of(List<Place>) | step_order(List<Pla
 pub type Decision = perform | skip | pick(Place) | next_step(Place)
 
 // Work that's still to do. The last frame comes first.
-type Frame = step(Place) | steps_from(Place) | unordered(owner: Place, left: List<Place>)
+type Frame =
+  | step(Place)
+  | steps_from(Place)
+  | unordered(owner: Place, left: List<Place>)
+  | caller(Caller)
+
+// A step that's waiting for the algorithm that it ran.
+data Caller { place: Place, variables: Variables, target: Variable? }
 
 pub fn Freedom.option_count(self) -> Size {
   match self {
@@ -61,7 +68,15 @@ fn Frame.part_count(self) -> Int {
   match self {
     :step(_) | :steps_from(_) => 1
     :unordered(_, left) => 1 + left.size
+    :caller(caller) => 1 + caller.variables.part_count()
   }
+}
+
+// Returns the steps that are waiting for an algorithm, outermost first, and then the current step.
+pub fn Machine.path(self) -> List<Place> {
+  var path = @frames.filter_map(frame => if frame is :caller(caller) { caller.place } else { none })
+  path.push(@at)
+  path
 }
 
 // Makes one move, and returns whether it began a step.
@@ -118,6 +133,7 @@ fn Machine.resume(edit self, standard: Standard, take frame: Frame) {
       @at = owner
       if left.size == 1 { _ = @run_next(left, 0) } else { @status = :choosing(:step_order(left)) }
     }
+    :caller(caller) => @return_to(caller, :undefined)
   }
 }
 
@@ -129,6 +145,12 @@ fn Machine.perform(edit self, standard: Standard, place: Place) {
     :call(callback, arguments, target) => {
       call = Call { callback: @variables.string(callback), arguments: @variables.values(arguments) }
       @status = :calling(call, target)
+    }
+    :run(id, arguments, target) => {
+      algorithm = standard.algorithms[id]
+      fresh = first_variables(algorithm, @variables.values(arguments))
+      @frames.push(:caller(Caller { place, variables: replace(edit @variables, fresh), target }))
+      @enter(algorithm.body)
     }
     :exit(expression) => @exit(@variables.value(expression))
     :throw(expression) => @throw(@variables.value(expression))
@@ -157,6 +179,19 @@ fn Machine.store(edit self, target: Variable?, take value: Value) {
   if target is some(variable) { @variables.slots[variable.slot] = value }
 }
 
-fn Machine.exit(edit self, take value: Value) { @status = :finished(:returned(value)) }
+// Leaves the innermost algorithm.
+fn Machine.exit(edit self, take value: Value) {
+  while @frames.pop() is some(frame) {
+    if frame is :caller(caller) { return @return_to(caller, value) }
+  }
+
+  @status = :finished(:returned(value))
+}
+
+fn Machine.return_to(edit self, take caller: Caller, take value: Value) {
+  @at = caller.place
+  @variables = caller.variables
+  @store(caller.target, value)
+}
 
 fn Machine.throw(edit self, error: Value) { @status = :finished(:threw(error)) }

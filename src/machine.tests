@@ -140,3 +140,34 @@ test "an If and its Otherwise are one member of an unordered group" {
   expect play(text, [0]) == "b; c; returned undefined"
   expect play(text, [1]) == "c; b; returned undefined"
 }
+
+test "an algorithm has its own variables, and an exit leaves only the innermost one" {
+  text = """
+    To go:
+      1. Let n be 5.
+      2. Let total be the result of running Add Up with 3.
+      3. Let nothing be the result of running say.
+      4. Call "done" with n, total, nothing.
+    To add up given n:
+      1. If n is 0, return 0.
+      2. Let rest be the result of running add up with n - 1.
+      3. Return n + rest.
+    To say:
+      1. Call "a".
+    """
+
+  expect play(text) == "a; done 5 6 undefined; returned undefined"
+}
+
+test "an error skips the rest of every algorithm that it passes through" {
+  text = """
+    To go:
+      1. Run inner.
+      2. Call "a".
+    To inner:
+      1. Call "bad".
+      2. Call "b".
+    """
+
+  expect play(text) == `bad; threw "bad"`
+}

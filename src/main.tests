@@ -117,3 +117,19 @@ test "unusable input is refused" with scenarios {
     expect run_command("text - --budget -1", input: swapped).exit_code == 2
   })
 }
+
+test "the furthest step comes with the steps that ran its algorithm" with scenarios {
+  with_text("To go:\n4. Run inner.\nTo inner:\n1. Throw 1.", () => {
+    expect run_command("text -", input: "run go\nreturned") == printed(1, """
+      Not permitted: no run of the text gets past line 2 of the observation.
+        observed: returned undefined
+        expected: threw 1
+
+      The furthest attempt reproduced 0 of 0 callbacks, and reached
+        step 1 of "inner": Throw 1.
+        within step 4 of "go": Run inner.
+
+      It made no choices.
+      """)
+  })
+}

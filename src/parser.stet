@@ -4,36 +4,46 @@ import ./phrases { Scope }
 import ./sentence { Sentence, SyntaxError }
 import ./standard { Action, Algorithm, AlgorithmId, BlockId, Standard, Step, Variable }
 
-// `scope` is that of the algorithm being parsed, which isn't in `standard` until it's complete.
-type Parser { standard: Standard = Standard {}, scope: Scope = Scope() }
+// Parses the steps of one algorithm, and adds their blocks to `standard`.
+type Parser { standard: Standard, algorithm: AlgorithmId, scope: Scope }
 
 // A step that's being read. `wording` is all that it says, and `children` has the substeps that
 // nothing has claimed yet.
 type Line { number: Text, wording: Text, sentence: Sentence, children: List<Item> }
 
 pub fn parse(source: Str) -> Standard {
-  var parser = Parser {}
-  for section in take outline.parse(source) {
-    (name, parameters) = parse_heading(section.heading)
-    if parser.standard.find(name) is not none {
-      fail section.heading.error("there's already an algorithm named `{name}`")
-    }
-
-    parser.scope = parameters
-    body = parser.block(section.items)
-    parser.standard.algorithms.push(Algorithm {
-      name,
-      parameter_count: parameters.count(),
-      variable_count: parser.scope.count(),
-      body,
-    })
-  }
-
-  if parser.standard.algorithms.is_empty() {
+  sections = outline.parse(source)
+  if sections.is_empty() {
     fail SyntaxError { line: 1, message: "the text has no algorithms" }
   }
 
-  parser.standard
+  // Every heading is read first, since a step may run an algorithm that comes later.
+  var standard = Standard {}
+  scopes = sections.map(section => declare(edit standard, section.heading))
+  for index, section in take sections {
+    algorithm = AlgorithmId.at(standard.algorithms, index)
+    var parser = Parser { standard, algorithm, scope: scopes[index] }
+    steps = parser.steps(section.items)
+    standard = take parser.standard
+    standard.blocks[standard.algorithms[algorithm].body] = steps
+    standard.algorithms[algorithm].variable_count = parser.scope.count()
+  }
+
+  standard
+}
+
+// Adds an algorithm that has no steps yet, and returns its parameters.
+fn declare(edit standard: Standard, heading: Sentence) -> Scope {
+  (name, parameters) = parse_heading(heading)
+  if standard.by_name.has(name) {
+    fail heading.error("there's already an algorithm named `{name}`")
+  }
+
+  count = parameters.count()
+  body = standard.add_block([])
+  standard.algorithms.push(Algorithm { name, parameter_count: count, variable_count: count, body })
+  standard.by_name[name] = AlgorithmId.at(standard.algorithms, standard.algorithms.size - 1)
+  parameters
 }
 
 fn parse_heading(take heading: Sentence) -> (Text, Scope) {
@@ -66,12 +76,7 @@ fn Line.finish(edit self) {
   if not @children.is_empty() { fail @sentence.error("this step can't have substeps") }
 }
 
-fn Parser.add_block(edit self, take steps: List<Step>) -> BlockId {
-  @standard.blocks.push(steps)
-  BlockId.at(@standard.blocks, @standard.blocks.size - 1)
-}
-
-fn Parser.block(edit self, take items: List<Item>) -> BlockId {
+fn Parser.steps(edit self, take items: List<Item>) -> List<Step> {
   var steps = List<Step>()
   items.reverse()
   while items.pop() is some(item) {
@@ -80,7 +85,7 @@ fn Parser.block(edit self, take items: List<Item>) -> BlockId {
     line.finish()
   }
 
-  @add_block(steps)
+  steps
 }
 
 // `following` has the later steps of the block, with the next one last. A step takes from it the
@@ -94,7 +99,7 @@ fn Parser.step(edit self, edit line: Line, edit following: List<Item>) -> Step {
 
 fn Parser.labeled(self, line: Line, take action: Action) -> Step {
   Step {
-    algorithm: AlgorithmId(@standard.algorithms.size),
+    algorithm: @algorithm,
     number: line.number,
     line: line.sentence.line,
     wording: line.wording,
@@ -135,7 +140,7 @@ fn next_clause(edit following: List<Item>, keyword: Str) -> Line? {
 
 fn Parser.add_clause(edit self, take line: Line, body: BlockId) -> BlockId {
   line.finish()
-  @add_block([@labeled(line, :clause(body))])
+  @standard.add_block([@labeled(line, :clause(body))])
 }
 
 // Reads an action that holds no other steps.
@@ -158,6 +163,7 @@ fn Parser.simple_action(edit self, edit sentence: Sentence) -> Action {
   }
 
   if sentence.eat("call") { return @call(edit sentence, none) }
+  if sentence.eat("run") { return @run(edit sentence, none) }
   if sentence.eat("throw") { return :throw(@scope.expression(edit sentence)) }
   if sentence.eat("abort these steps") { return :exit(:literal(:undefined)) }
   if sentence.eat("return") {
@@ -174,12 +180,21 @@ fn Parser.simple_action(edit self, edit sentence: Sentence) -> Action {
 
 fn Parser.assignment(self, edit sentence: Sentence, target: Variable) -> Action {
   if sentence.eat("the result of calling") { return @call(edit sentence, target) }
+  if sentence.eat("the result of running") { return @run(edit sentence, target) }
   :assign(target, @scope.expression(edit sentence))
 }
 
 fn Parser.call(self, edit sentence: Sentence, target: Variable?) -> Action {
   callback = @scope.expression(edit sentence)
   :call(callback, @scope.arguments(edit sentence), target)
+}
+
+fn Parser.run(self, edit sentence: Sentence, target: Variable?) -> Action {
+  start = copy sentence
+  name = sentence.algorithm_name()
+  arguments = @scope.arguments(edit sentence)
+  algorithm = @standard.resolve(name, arguments.size) catch e { fail start.error(e.message) }
+  :run(algorithm, arguments, target)
 }
 
 // Reads either a comma and one more step on the same line, or a colon and substeps.
@@ -196,7 +211,7 @@ fn Parser.body_before(edit self, edit line: Line, edit following: List<Item>) ->
   }
 
   step = @step(edit line, edit following)
-  @add_block([Step { ..step, is_inline: true }])
+  @standard.add_block([Step { ..step, is_inline: true }])
 }
 
 fn Parser.substeps(edit self, edit line: Line) -> BlockId {
@@ -206,5 +221,6 @@ fn Parser.substeps(edit self, edit line: Line) -> BlockId {
     fail line.sentence.error("expected indented substeps below this")
   }
 
-  @block(replace(edit line.children, []))
+  steps = @steps(replace(edit line.children, []))
+  @standard.add_block(steps)
 }

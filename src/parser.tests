@@ -59,3 +59,8 @@ test "a malformed condition is refused, with its place" {
     == "2:25: use parentheses to mix `and` with `or`"
   expect parse("To a:\n1. If {"(".repeat(2000)}") fails TooDeep {}
 }
+
+test "a step can only run an algorithm of the text, with the right arguments" {
+  expect complaint("To a:\n1. Run b.") == "2:8: the text has no algorithm named `b`"
+  expect complaint("To a:\n1. Run a with 1.") == "2:8: `a` takes 0 arguments, not 1"
+}

@@ -52,5 +52,10 @@ pub fn Progress.best_failure(self) -> Lead { @diverged else @furthest }
 
 fn is_further(standard: Standard, attempt: Attempt, other: Attempt) -> Bool {
   if attempt.matched != other.matched { return attempt.matched > other.matched }
-  standard.step(attempt.machine.at).line > standard.step(other.machine.at).line
+  path_lines(standard, attempt) > path_lines(standard, other)
+}
+
+// The outermost algorithm's step counts first, so the order of a text's algorithms doesn't matter.
+fn path_lines(standard: Standard, attempt: Attempt) -> List<Int> {
+  attempt.machine.path().map(place => standard.step(place).line)
 }

@@ -6,6 +6,9 @@ import ./search { Budget, Trail, Verdict }
 import ./standard { Place }
 import ./trial { Trial }
 
+// A runaway recursion would fill the screen with the steps that led to it.
+const shown_depth = 20
+
 // `lines` has the observation's line number for each event, and then for its ending.
 pub data Reporter { trial: Trial, lines: List<Int>, budget: Budget, shows_every_step: Bool }
 
@@ -55,7 +58,12 @@ fn Reporter.add_trail(self, edit out: List<Text>, subject: Str, trail: Trail) {
   callbacks = @trial.observation.events.size.with_noun("callback", "callbacks")
   out.push("")
   out.push("{subject} reproduced {trail.attempt.matched.with_commas()} of {callbacks}, and reached")
-  out.push("  {@quote(machine.at)}")
+  path = machine.path().reversed()
+  for depth, place in path.first_items(shown_depth) {
+    out.push(if depth == 0 { "  {@quote(place)}" } else { "  within {@quote(place)}" })
+  }
+
+  if path.size > shown_depth { out.push("  within {path.size - shown_depth} more") }
   @add_run(edit out, trail.choices, trail.attempt.matched, machine)
 }
 

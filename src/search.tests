@@ -75,3 +75,21 @@ test "silent unordered steps don't take a factorial of attempts" {
   expect verdict(group(40, _ => "Note: silent"), "run go; returned").starts_with("permitted")
   expect verdict(group(40, _ => "Note: silent"), "run go; returned 1").starts_with("out of budget")
 }
+
+test "a later step is further than any step inside an earlier one" {
+  text = """
+    To go:
+      1. Optionally, run helper.
+      2. Call "a".
+    To helper:
+      7. Call "b".
+    """
+
+  expect verdict(text, "run go; returned") == `no: step 2 after 0 by [1]: call "a" / call "b"`
+}
+
+test "an endless recursion runs out of budget, and doesn't hide a run that matches" {
+  text = "To go:\n1. Optionally, run sink.\nTo sink:\n1. Run sink."
+  expect verdict(text, "run go; returned") == "permitted by [1]"
+  expect verdict(text, "run go; returned 1").starts_with("out of budget")
+}

@@ -5,7 +5,11 @@ import ./values { Value }
 pub type AlgorithmId = index of Standard.algorithms
 pub type BlockId = index of Standard.blocks
 
-pub data Standard { algorithms: List<Algorithm> = [], blocks: List<List<Step>> = [] }
+pub data Standard {
+  algorithms: List<Algorithm> = [],
+  by_name: Map<Text, AlgorithmId> = Map(),
+  blocks: List<List<Step>> = [],
+}
 
 // The parameters are an algorithm's first variables.
 pub data Algorithm { name: Text, parameter_count: Size, variable_count: Size, body: BlockId }
@@ -27,6 +31,7 @@ pub type Action =
   | note
   | assign(Variable, Expression)
   | call(callback: Expression, arguments: List<Expression>, target: Variable?)
+  | run(AlgorithmId, arguments: List<Expression>, target: Variable?)
   | exit(Expression)
   | throw(Expression)
   | branch(Condition, body: BlockId, otherwise: BlockId?)
@@ -58,8 +63,9 @@ pub table Relation | phrase: Str {
 
 pub fn Standard.step(self, place: Place) -> read Step { @blocks[place.block][place.index] }
 
-pub fn Standard.find(self, name: Str) -> AlgorithmId? {
-  AlgorithmId.at(@algorithms, try @algorithms.find_where(algorithm => algorithm.name == name))
+pub fn Standard.add_block(edit self, take steps: List<Step>) -> BlockId {
+  @blocks.push(steps)
+  BlockId.at(@blocks, @blocks.size - 1)
 }
 
 pub fn Standard.places(self, block: BlockId) -> List<Place> {
@@ -70,7 +76,8 @@ pub data BadReference { message: Text }
 
 // Finds an algorithm that's to be run with this many arguments.
 pub fn Standard.resolve(self, name: Str, argument_count: Size) -> AlgorithmId {
-  id = @find(name) else fail BadReference { message: "the text has no algorithm named `{name}`" }
+  id = @by_name.get(name)
+    else fail BadReference { message: "the text has no algorithm named `{name}`" }
   needed = @algorithms[id].parameter_count
   if argument_count != needed {
     arguments = needed.with_noun("argument", "arguments")

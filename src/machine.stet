@@ -2,7 +2,7 @@
 // text grants a freedom or calls a callback. It's a plain value, so the search can copy it to try
 // another choice, and can tell when two attempts have come to the same state.
 import ./evaluation { Variables }
-import ./standard { Algorithm, BlockId, Place, Standard, Variable }
+import ./standard { Algorithm, BlockId, Handler, Place, Standard, Variable }
 import ./values { Call, Outcome, Value }
 
 // `at` is the step that's running, or that ran last.
@@ -31,6 +31,7 @@ type Frame =
   | steps_from(Place)
   | unordered(owner: Place, left: List<Place>)
   | caller(Caller)
+  | guard(List<Handler>)  // the end of a `Try`
 
 // A step that's waiting for the algorithm that it ran.
 data Caller { place: Place, variables: Variables, target: Variable? }
@@ -68,6 +69,7 @@ fn Frame.part_count(self) -> Int {
   match self {
     :step(_) | :steps_from(_) => 1
     :unordered(_, left) => 1 + left.size
+    :guard(handlers) => handlers.sum(handler => 1 + (handler.errors?.size else 0))
     :caller(caller) => 1 + caller.variables.part_count()
   }
 }
@@ -134,6 +136,7 @@ fn Machine.resume(edit self, standard: Standard, take frame: Frame) {
       if left.size == 1 { _ = @run_next(left, 0) } else { @status = :choosing(:step_order(left)) }
     }
     :caller(caller) => @return_to(caller, :undefined)
+    :guard(_) => {}
   }
 }
 
@@ -157,6 +160,10 @@ fn Machine.perform(edit self, standard: Standard, place: Place) {
     :branch(condition, body, otherwise) => {
       if @variables.holds(condition) { return @enter(body) }
       if otherwise is some(clause) { @enter(clause) }
+    }
+    :guard(body, handlers) => {
+      @frames.push(:guard(handlers))
+      @enter(body)
     }
     :clause(body) => @enter(body)
     :optionally(body) => @status = :choosing(:optional(body))
@@ -194,4 +201,27 @@ fn Machine.return_to(edit self, take caller: Caller, take value: Value) {
   @store(caller.target, value)
 }
 
-fn Machine.throw(edit self, error: Value) { @status = :finished(:threw(error)) }
+fn Machine.throw(edit self, error: Value) {
+  depth = @frames.find_last_where(frame => frame.handler(error) is not none) else {
+    // The frames stay, so that a report can say where the error came from.
+    @status = :finished(:threw(error))
+    return
+  }
+
+  skipped = @frames.split_off(depth)
+  handler = skipped[0].handler(error) else panic("this frame catches the error")
+
+  // The `Try` belongs to the outermost of the callers that the error passed through.
+  if skipped.first_where(frame => frame is :caller(_)) is some(:caller(caller)) {
+    @at = caller.place
+    @variables = caller.variables
+  }
+
+  @store(handler.target, error)
+  @enter(handler.clause)
+}
+
+fn Frame.handler(self, error: Value) -> read Handler? {
+  :guard(handlers) = self else return none
+  handlers.first_where(handler => handler.catches(error))
+}

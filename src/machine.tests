@@ -171,3 +171,49 @@ test "an error skips the rest of every algorithm that it passes through" {
 
   expect play(text) == `bad; threw "bad"`
 }
+
+test "an error goes to the first Catch that names it, and no other" {
+  text = """
+    To go given error:
+      1. Try:
+        1. If error is not null, throw error.
+        2. Call "rest".
+      2. Catch "A" or "B" as caught, call "first" with caught.
+      3. Catch "B" or "C":
+        1. Call "second".
+      4. Call "after".
+    """
+
+  expect play(text, arguments: [:null]) == "rest; after; returned undefined"
+  expect play(text, arguments: [:string("B")]) == `first "B"; after; returned undefined`
+  expect play(text, arguments: [:string("C")]) == "second; after; returned undefined"
+  expect play(text, arguments: [:string("D")]) == `threw "D"`
+}
+
+test "a Try covers neither its own Catch nor the steps after it" {
+  expect play("To go:\n1. Try, throw 1.\n2. Catch 1, throw 2.\n3. Catch 2, return.") == "threw 2"
+  expect play("To go:\n1. Try, note: fine\n2. Catch any error, return.\n3. Throw 1.") == "threw 1"
+}
+
+test "an error is caught across algorithms, with the catcher's variables" {
+  text = """
+    To go:
+      1. Let x be "outer".
+      2. Try, run middle with "middle".
+      3. Catch any error as error, call "report" with x, error.
+    To middle given x:
+      1. Try, run inner with "inner".
+      2. Catch "other", call "wrong".
+      3. Call "skipped".
+    To inner given x:
+      1. Set x to the result of calling "bad".
+    """
+
+  expect play(text) == `bad; report "outer" "bad"; returned undefined`
+}
+
+test "a Catch stops neither an exit nor a mistake" {
+  expect play("To go:\n1. Try, return 1.\n2. Catch any error, return 2.") == "returned 1"
+  expect play("To go:\n1. Try, call 5.\n2. Catch any error, return 2.")
+    == "step 1: 5 isn't a string"
+}

@@ -2,7 +2,8 @@
 import ./outline { Item, max_nesting }
 import ./phrases { Scope }
 import ./sentence { Sentence, SyntaxError }
-import ./standard { Action, Algorithm, AlgorithmId, BlockId, Standard, Step, Variable }
+import ./standard { Action, Algorithm, AlgorithmId, BlockId, Handler, Standard, Step, Variable }
+import ./values { Value }
 
 // Parses the steps of one algorithm, and adds their blocks to `standard`.
 type Parser { standard: Standard, algorithm: AlgorithmId, scope: Scope }
@@ -109,6 +110,7 @@ fn Parser.labeled(self, line: Line, take action: Action) -> Step {
 
 fn Parser.action(edit self, edit line: Line, edit following: List<Item>) -> Action {
   if line.sentence.eat("if") { return @branch(edit line, edit following) }
+  if line.sentence.eat("try") { return @guard(edit line, edit following) }
   if line.sentence.eat("optionally") { return :optionally(@body(edit line)) }
   if line.sentence.eat("do one of") { return :one_of(@substeps(edit line)) }
   if line.sentence.eat("in any order") or line.sentence.eat("in either order") {
@@ -126,6 +128,36 @@ fn Parser.branch(edit self, edit line: Line, edit following: List<Item>) -> Acti
   // An `Otherwise, if` may have an `Otherwise` of its own.
   otherwise = @body_before(edit clause, edit following)
   :branch(condition, body, @add_clause(clause, otherwise))
+}
+
+fn Parser.guard(edit self, edit line: Line, edit following: List<Item>) -> Action {
+  body = @body(edit line)
+  var handlers = List<Handler>()
+  loop {
+    var clause = next_clause(edit following, "catch") else break
+    errors = caught_errors(edit clause.sentence)
+    target = if clause.sentence.eat("as") { @scope.declare(edit clause.sentence) } else { none }
+    recovery = @body(edit clause)
+    handlers.push(Handler { errors, target, clause: @add_clause(clause, recovery) })
+  }
+
+  if handlers.is_empty() {
+    fail line.sentence.error("`Try` has to start a step, and the next step has to be a `Catch`")
+  }
+
+  :guard(body, handlers)
+}
+
+fn caught_errors(edit sentence: Sentence) -> List<Value>? {
+  if sentence.eat("any error") { return none }
+  var errors = List<Value>()
+  while errors.is_empty() or sentence.eat("or") {
+    errors.push(
+      sentence.literal() else fail sentence.error("expected an error in quotes, or `any error`")
+    )
+  }
+
+  errors
 }
 
 // Takes the next step if it starts with `keyword`, and reads past that.
@@ -173,6 +205,10 @@ fn Parser.simple_action(edit self, edit sentence: Sentence) -> Action {
 
   if sentence.starts_with("otherwise") {
     fail sentence.error("`Otherwise` has to follow a step that starts with `If`")
+  }
+
+  if sentence.starts_with("catch") {
+    fail sentence.error("`Catch` has to follow a step that starts with `Try`")
   }
 
   fail sentence.error("expected a step, such as `Call`, `Let`, `Return` or `Optionally`")

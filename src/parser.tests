@@ -64,3 +64,12 @@ test "a step can only run an algorithm of the text, with the right arguments" {
   expect complaint("To a:\n1. Run b.") == "2:8: the text has no algorithm named `b`"
   expect complaint("To a:\n1. Run a with 1.") == "2:8: `a` takes 0 arguments, not 1"
 }
+
+test "Try and Catch come together" {
+  expect complaint("To a:\n1. Try, return.")
+    == "2:15: `Try` has to start a step, and the next step has to be a `Catch`"
+  expect complaint("To a:\n1. Catch 1, return.")
+    == "2:4: `Catch` has to follow a step that starts with `Try`"
+  expect complaint("To a:\n1. Try, return.\n2. Catch, return.")
+    == "3:9: expected an error in quotes, or `any error`"
+}

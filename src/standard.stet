@@ -35,10 +35,16 @@ pub type Action =
   | exit(Expression)
   | throw(Expression)
   | branch(Condition, body: BlockId, otherwise: BlockId?)
-  | clause(BlockId)  // an `Otherwise`, which only the step before it can lead to
+  | guard(body: BlockId, List<Handler>)
+  | clause(BlockId)  // an `Otherwise` or a `Catch`, which only its `If` or `Try` leads to
   | optionally(BlockId)
   | one_of(BlockId)
   | any_order(BlockId)
+
+// A `Catch`. `errors` is none if it catches any error.
+pub data Handler { errors: List<Value>?, target: Variable?, clause: BlockId }
+
+pub fn Handler.catches(self, error: Value) -> Bool { @errors?.has(error) else true }
 
 pub data Variable { name: Text, slot: Size }
 

@@ -1,5 +1,5 @@
 // Works out the values and conditions in a step.
-import ./standard { Condition, Expression, Relation, Term }
+import ./standard { Condition, Expression, Relation, Term, Variable }
 import ./values { Value }
 
 // A step that makes no sense, such as one that reads a variable before it has a value. That's the
@@ -16,6 +16,7 @@ pub fn Variables.value(self, expression: Expression) -> Value {
     :variable(variable) => @slots[variable.slot]
       else fail Mistake { message: "`{variable.name}` has no value yet" }
     :sum(terms) => :number(@total(terms))
+    :list(items) => :list(items.map(item => @item(item)))
   }
 }
 
@@ -27,6 +28,25 @@ pub fn Variables.string(self, expression: Expression) -> Text {
   value = @value(expression)
   :string(text) = value else fail wrong_kind(value, "a string")
   text
+}
+
+pub fn Variables.list(self, expression: Expression) -> List<Value> {
+  value = @value(expression)
+  :list(items) = value else fail wrong_kind(value, "a list")
+  items
+}
+
+// Lists don't nest, or a loop could double a value's size at each step and outrun the budget.
+fn Variables.item(self, expression: Expression) -> Value {
+  value = @value(expression)
+  if value is :list(_) { fail Mistake { message: "a list can't hold another list" } }
+  value
+}
+
+pub fn Variables.append(edit self, expression: Expression, list: Variable) {
+  item = @item(expression)
+  if edit @slots[list.slot] is some(:list(items)) { return items.push(item) }
+  fail wrong_kind(@value(:variable(list)), "a list")
 }
 
 fn Variables.number(self, expression: Expression) -> Int {
@@ -62,6 +82,8 @@ fn Variables.relates(self, left: Expression, relation: Relation, right: Expressi
     :at_least => @number(left) >= @number(right)
     :differs => @value(left) != @value(right)
     :equals => @value(left) == @value(right)
+    :contains => @list(left).has(@value(right))
+    :lacks => not @list(left).has(@value(right))
   }
 }
 

@@ -145,6 +145,7 @@ fn Machine.perform(edit self, standard: Standard, place: Place) {
   match standard.step(place).action {
     :note => {}
     :assign(target, expression) => @store(target, @variables.value(expression))
+    :append(item, list) => @variables.append(item, list)
     :call(callback, arguments, target) => {
       call = Call { callback: @variables.string(callback), arguments: @variables.values(arguments) }
       @status = :calling(call, target)

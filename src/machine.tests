@@ -217,3 +217,23 @@ test "a Catch stops neither an exit nor a mistake" {
   expect play("To go:\n1. Try, call 5.\n2. Catch any error, return 2.")
     == "step 1: 5 isn't a string"
 }
+
+test "a list is a value, so appending to one changes no other" {
+  text = """
+    To go:
+      1. Let a be [1 + 1, "b"].
+      2. Let b be a.
+      3. Append null to b.
+      4. Call "lists" with a, b, [].
+    """
+
+  expect play(text) == `lists [2, "b"] [2, "b", null] []; returned undefined`
+  expect holds("[1, 2] contains 2 and [1, 2] does not contain 3 and [1, 2] is not [2, 1]")
+  expect not holds("[] contains 1 or [1] does not contain 1 or [1] is []")
+}
+
+test "misusing a list is a mistake" {
+  expect play("To go:\n1. Let a be 1.\n2. Append 2 to a.") == "step 2: 1 isn't a list"
+  expect play("To go:\n1. Let a be [].\n2. {each("Append a to a", "Return [a]")}.")
+    == "step 2: a list can't hold another list"
+}

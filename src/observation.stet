@@ -78,17 +78,10 @@ fn parse_arguments(edit sentence: Sentence) -> List<Value> {
 }
 
 fn parse_value(edit sentence: Sentence) -> Value {
-  if not sentence.eat("[") { return parse_item(edit sentence) }
-  var items = List<Value>()
-  while not sentence.eat("]") {
-    if not items.is_empty() and not sentence.eat(",") { fail sentence.error("expected `,` or `]`") }
-    items.push(parse_item(edit sentence))
-  }
-
-  :list(items)
+  if not sentence.starts_with("[") { return parse_item(edit sentence) }
+  :list(sentence.list(parse_item))
 }
 
 fn parse_item(edit sentence: Sentence) -> Value {
-  if sentence.starts_with("[") { fail sentence.error("a list can't hold another list") }
   sentence.literal() else fail sentence.error("expected a value")
 }

@@ -194,6 +194,12 @@ fn Parser.simple_action(edit self, edit sentence: Sentence) -> Action {
     return @assignment(edit sentence, target)
   }
 
+  if sentence.eat("append") {
+    item = @scope.expression(edit sentence)
+    sentence.need("to")
+    return :append(item, @scope.variable(edit sentence))
+  }
+
   if sentence.eat("call") { return @call(edit sentence, none) }
   if sentence.eat("run") { return @run(edit sentence, none) }
   if sentence.eat("throw") { return :throw(@scope.expression(edit sentence)) }

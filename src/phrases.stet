@@ -34,6 +34,11 @@ fn variable_name(edit sentence: Sentence) -> Text? {
 }
 
 pub fn Scope.expression(self, edit sentence: Sentence) -> Expression {
+  if not sentence.starts_with("[") { return @sum(edit sentence) }
+  :list(sentence.list((edit rest) => @sum(edit rest)))
+}
+
+fn Scope.sum(self, edit sentence: Sentence) -> Expression {
   var terms: List<Term> = [Term { is_subtracted: false, operand: @operand(edit sentence) }]
   loop {
     is_subtracted = sentence.eat("-")

@@ -93,6 +93,22 @@ pub fn Sentence.algorithm_name(edit self) -> Text {
   words.join(" ")
 }
 
+// Reads a list in square brackets.
+pub fn Sentence.list<T: Owned>(
+  edit self,
+  item: fn(edit Sentence) -> T fails SyntaxError,
+) -> List<T> {
+  @need("[")
+  var items = List<T>()
+  while not @eat("]") {
+    if not items.is_empty() and not @eat(",") { fail @error("expected `,` or `]`") }
+    if @starts_with("[") { fail @error("a list can't hold another list") }
+    items.push(item(edit self))
+  }
+
+  items
+}
+
 // Reads a literal other than a list, or returns none if none comes next.
 pub fn Sentence.literal(edit self) -> Value? {
   if @eat("undefined") { return :undefined }

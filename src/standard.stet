@@ -30,6 +30,7 @@ pub data Step {
 pub type Action =
   | note
   | assign(Variable, Expression)
+  | append(Expression, list: Variable)
   | call(callback: Expression, arguments: List<Expression>, target: Variable?)
   | run(AlgorithmId, arguments: List<Expression>, target: Variable?)
   | exit(Expression)
@@ -48,7 +49,7 @@ pub fn Handler.catches(self, error: Value) -> Bool { @errors?.has(error) else tr
 
 pub data Variable { name: Text, slot: Size }
 
-pub type Expression = literal(Value) | variable(Variable) | sum(List<Term>)
+pub type Expression = literal(Value) | variable(Variable) | sum(List<Term>) | list(List<Expression>)
 
 pub data Term { is_subtracted: Bool, operand: Expression }
 
@@ -65,6 +66,8 @@ pub table Relation | phrase: Str {
   at_least         | "is at least"
   differs          | "is not"
   equals           | "is"
+  contains         | "contains"
+  lacks            | "does not contain"
 }
 
 pub fn Standard.step(self, place: Place) -> read Step { @blocks[place.block][place.index] }

@@ -2,7 +2,7 @@
 // text grants a freedom or calls a callback. It's a plain value, so the search can copy it to try
 // another choice, and can tell when two attempts have come to the same state.
 import ./evaluation { Variables }
-import ./standard { Algorithm, BlockId, Handler, Place, Standard, Variable }
+import ./standard { Algorithm, BlockId, Handler, Iteration, Place, Standard, Variable }
 import ./values { Call, Outcome, Value }
 
 // `at` is the step that's running, or that ran last.
@@ -20,16 +20,22 @@ pub type Status =
   | finished(Outcome)
   | mistaken(Text)
 
-pub type Freedom = optional(BlockId) | one_of(List<Place>) | step_order(List<Place>)
+pub type Freedom =
+  | optional(BlockId)
+  | one_of(List<Place>)
+  | step_order(List<Place>)
+  | item_order(Iteration, List<Value>)
 
 // How a freedom was used.
-pub type Decision = perform | skip | pick(Place) | next_step(Place)
+pub type Decision = perform | skip | pick(Place) | next_step(Place) | next_item(Value)
 
 // Work that's still to do. The last frame comes first.
 type Frame =
   | step(Place)
   | steps_from(Place)
   | unordered(owner: Place, left: List<Place>)
+  | repeat(Place)
+  | for_each(owner: Place, Iteration, left: List<Value>)
   | caller(Caller)
   | guard(List<Handler>)  // the end of a `Try`
 
@@ -40,6 +46,7 @@ pub fn Freedom.option_count(self) -> Size {
   match self {
     :optional(_) => 2
     :one_of(places) | :step_order(places) => places.size
+    :item_order(_, items) => items.size
   }
 }
 
@@ -61,13 +68,19 @@ fn first_variables(algorithm: Algorithm, arguments: [Value]) -> Variables {
 
 // Measures roughly how much memory the machine takes.
 pub fn Machine.part_count(self) -> Int {
-  options = if @status is :choosing(freedom) { freedom.option_count() } else { 0 }
+  options = match @status {
+    :choosing(:item_order(_, items)) => items.sum(item => item.part_count())
+    :choosing(freedom) => freedom.option_count()
+    else => 0
+  }
+
   options + @variables.part_count() + @frames.sum(frame => frame.part_count())
 }
 
 fn Frame.part_count(self) -> Int {
   match self {
-    :step(_) | :steps_from(_) => 1
+    :step(_) | :steps_from(_) | :repeat(_) => 1
+    :for_each(_, _, left) => 1 + left.sum(item => item.part_count())
     :unordered(_, left) => 1 + left.size
     :guard(handlers) => handlers.sum(handler => 1 + (handler.errors?.size else 0))
     :caller(caller) => 1 + caller.variables.part_count()
@@ -90,7 +103,7 @@ pub fn Machine.advance(edit self, standard: Standard) -> ignorable Bool {
     return false
   }
 
-  begins_step = frame is :step(_) | :steps_from(_)
+  begins_step = frame is :step(_) | :steps_from(_) | :repeat(_)
   @resume(standard, frame) catch mistake { @status = :mistaken(mistake.message) }
   begins_step
 }
@@ -109,6 +122,7 @@ pub fn Machine.choose(edit self, option: Size) -> ignorable Decision {
       :pick(places[option])
     }
     :step_order(places) => :next_step(@run_next(places, option))
+    :item_order(iteration, items) => :next_item(@iterate(iteration, items, option))
   }
 }
 
@@ -123,7 +137,7 @@ pub fn Machine.answer(edit self, reply: Outcome) {
 
 fn Machine.resume(edit self, standard: Standard, take frame: Frame) {
   match take frame {
-    :step(place) => @perform(standard, place)
+    :step(place) | :repeat(place) => @perform(standard, place)
     :steps_from(place) => {
       if place.index + 1 < standard.blocks[place.block].size {
         @frames.push(:steps_from(Place { ..place, index: place.index + 1 }))
@@ -134,6 +148,15 @@ fn Machine.resume(edit self, standard: Standard, take frame: Frame) {
     :unordered(owner, left) => {
       @at = owner
       if left.size == 1 { _ = @run_next(left, 0) } else { @status = :choosing(:step_order(left)) }
+    }
+    :for_each(owner, iteration, left) => {
+      if left.is_empty() { return }
+      @at = owner
+      if iteration.is_unordered and left.size > 1 {
+        @status = :choosing(:item_order(iteration, left))
+      } else {
+        _ = @iterate(iteration, left, 0)
+      }
     }
     :caller(caller) => @return_to(caller, :undefined)
     :guard(_) => {}
@@ -167,6 +190,13 @@ fn Machine.perform(edit self, standard: Standard, place: Place) {
       @enter(body)
     }
     :clause(body) => @enter(body)
+    :repeat(condition, body) => if @variables.holds(condition) {
+      @frames.push(:repeat(place))
+      @enter(body)
+    }
+    :for_each(list, iteration) => @frames.push(:for_each(place, iteration, @variables.list(list)))
+    :break_loop => @frames.truncate(@innermost_loop())
+    :continue_loop => @frames.truncate(@innermost_loop() + 1)
     :optionally(body) => @status = :choosing(:optional(body))
     :one_of(body) => @status = :choosing(:one_of(standard.places(body)))
     :any_order(body) => @frames.push(:unordered(place, standard.places(body)))
@@ -181,6 +211,20 @@ fn Machine.run_next(edit self, take left: List<Place>, index: Size) -> Place {
   if not left.is_empty() { @frames.push(:unordered(@at, left)) }
   @frames.push(:step(next))
   next
+}
+
+// Starts a loop's body on one of the items that are left, and returns that item.
+fn Machine.iterate(edit self, iteration: Iteration, take left: List<Value>, index: Size) -> Value {
+  item = left.remove(index)
+  @frames.push(:for_each(@at, iteration, left))
+  @store(iteration.item, item)
+  @enter(iteration.body)
+  item
+}
+
+fn Machine.innermost_loop(self) -> Size {
+  @frames.find_last_where(frame => frame is :repeat(_) | :for_each(_, _, _))
+    else panic("the parser allows `Break` and `Continue` only in a loop")
 }
 
 fn Machine.store(edit self, target: Variable?, take value: Value) {

@@ -237,3 +237,38 @@ test "misusing a list is a mistake" {
   expect play("To go:\n1. Let a be [].\n2. {each("Append a to a", "Return [a]")}.")
     == "step 2: a list can't hold another list"
 }
+
+test "Break and Continue act on the innermost loop" {
+  text = """
+    To go:
+      1. Let n be 0.
+      2. While n is less than 3:
+        1. Set n to n + 1.
+        2. If n is 2, continue.
+        3. For each name of ["a", "b", "c", "d"]:
+          1. If name is "b", continue.
+          2. Call name with n.
+          3. If name is "c", break.
+      3. While true, break.
+    """
+
+  expect play(text) == "a 1; c 1; a 3; c 3; returned undefined"
+}
+
+test "a loop may take its items in any order" {
+  text = "To go:\n1. For each name of [\"a\", \"b\", \"c\"] in any order, call name."
+  expect play(text, [0, 0]) == "a; b; c; returned undefined"
+  expect play(text, [1, 1]) == "b; c; a; returned undefined"
+}
+
+test "a Try that a Break leaves no longer catches" {
+  text = """
+    To go:
+      1. While true:
+        1. Try, break.
+        2. Catch any error, return.
+      2. Throw 1.
+    """
+
+  expect play(text) == "threw 1"
+}

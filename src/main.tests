@@ -133,3 +133,18 @@ test "the furthest step comes with the steps that ran its algorithm" with scenar
       """)
   })
 }
+
+test "a text that never ends permits nothing" with scenarios {
+  with_text("To go:\n1. While true, note: spin", () => {
+    expect run_command("text -", input: "run go\nreturned") == printed(1, """
+      Not permitted: no run of the text gets past line 2 of the observation.
+        observed: returned undefined
+        expected: nothing more, since the text loops forever
+
+      The furthest attempt reproduced 0 of 0 callbacks, and reached
+        step 1 of "go": While true, note: spin
+
+      It made no choices.
+      """)
+  })
+}

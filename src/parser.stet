@@ -2,11 +2,13 @@
 import ./outline { Item, max_nesting }
 import ./phrases { Scope }
 import ./sentence { Sentence, SyntaxError }
-import ./standard { Action, Algorithm, AlgorithmId, BlockId, Handler, Standard, Step, Variable }
+import ./standard {
+  Action, Algorithm, AlgorithmId, BlockId, Condition, Handler, Iteration, Standard, Step, Variable,
+}
 import ./values { Value }
 
 // Parses the steps of one algorithm, and adds their blocks to `standard`.
-type Parser { standard: Standard, algorithm: AlgorithmId, scope: Scope }
+type Parser { standard: Standard, algorithm: AlgorithmId, scope: Scope, is_in_loop: Bool = false }
 
 // A step that's being read. `wording` is all that it says, and `children` has the substeps that
 // nothing has claimed yet.
@@ -111,6 +113,8 @@ fn Parser.labeled(self, line: Line, take action: Action) -> Step {
 fn Parser.action(edit self, edit line: Line, edit following: List<Item>) -> Action {
   if line.sentence.eat("if") { return @branch(edit line, edit following) }
   if line.sentence.eat("try") { return @guard(edit line, edit following) }
+  if line.sentence.eat("while") { return @repeat(edit line) }
+  if line.sentence.eat("for each") { return @for_each(edit line) }
   if line.sentence.eat("optionally") { return :optionally(@body(edit line)) }
   if line.sentence.eat("do one of") { return :one_of(@substeps(edit line)) }
   if line.sentence.eat("in any order") or line.sentence.eat("in either order") {
@@ -175,6 +179,39 @@ fn Parser.add_clause(edit self, take line: Line, body: BlockId) -> BlockId {
   @standard.add_block([@labeled(line, :clause(body))])
 }
 
+fn Parser.repeat(edit self, edit line: Line) -> Action {
+  condition: Condition = if line.sentence.starts_with("true :")
+      or line.sentence.starts_with("true ,") {
+    line.sentence.eat("true")
+    :all_of([])
+  } else {
+    @scope.condition(edit line.sentence)
+  }
+
+  :repeat(condition, @loop_body(edit line))
+}
+
+fn Parser.for_each(edit self, edit line: Line) -> Action {
+  item = @scope.declare(edit line.sentence)
+  line.sentence.need("of")
+  list = @scope.expression(edit line.sentence)
+  is_unordered = line.sentence.eat("in any order")
+
+  // Would that free the order of the items, or of the substeps?
+  if line.sentence.starts_with(", in any order") or line.sentence.starts_with(", in either order") {
+    fail line.sentence.error("for items in any order, leave out this comma")
+  }
+
+  :for_each(list, Iteration { item, is_unordered, body: @loop_body(edit line) })
+}
+
+fn Parser.loop_body(edit self, edit line: Line) -> BlockId {
+  was_in_loop = replace(edit @is_in_loop, true)
+  body = @body(edit line)
+  @is_in_loop = was_in_loop
+  body
+}
+
 // Reads an action that holds no other steps.
 fn Parser.simple_action(edit self, edit sentence: Sentence) -> Action {
   if sentence.eat("note :") {
@@ -209,15 +246,23 @@ fn Parser.simple_action(edit self, edit sentence: Sentence) -> Action {
     return :exit(if is_bare { :literal(:undefined) } else { @scope.expression(edit sentence) })
   }
 
+  if @is_in_loop and sentence.eat("break") { return :break_loop }
+  if @is_in_loop and sentence.eat("continue") { return :continue_loop }
+  fail sentence.error(complaint_about(sentence))
+}
+
+// Says why a sentence isn't a step here.
+fn complaint_about(sentence: Sentence) -> Text {
   if sentence.starts_with("otherwise") {
-    fail sentence.error("`Otherwise` has to follow a step that starts with `If`")
+    return "`Otherwise` has to follow a step that starts with `If`"
   }
 
-  if sentence.starts_with("catch") {
-    fail sentence.error("`Catch` has to follow a step that starts with `Try`")
+  if sentence.starts_with("catch") { return "`Catch` has to follow a step that starts with `Try`" }
+  if sentence.starts_with("break") or sentence.starts_with("continue") {
+    return "this step has to be inside a loop"
   }
 
-  fail sentence.error("expected a step, such as `Call`, `Let`, `Return` or `Optionally`")
+  "expected a step, such as `Call`, `Let`, `Return` or `Optionally`"
 }
 
 fn Parser.assignment(self, edit sentence: Sentence, target: Variable) -> Action {

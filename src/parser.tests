@@ -73,3 +73,10 @@ test "Try and Catch come together" {
   expect complaint("To a:\n1. Try, return.\n2. Catch, return.")
     == "3:9: expected an error in quotes, or `any error`"
 }
+
+test "a malformed loop is refused, with its place" {
+  expect complaint("To a:\n1. While true, break.\n2. Continue.")
+    == "3:4: this step has to be inside a loop"
+  expect complaint("To a:\n1. For each x of [], in any order:\n 1. Return.")
+    == "2:20: for items in any order, leave out this comma"
+}

@@ -99,6 +99,7 @@ fn Reporter.describe(self, place: Place, decision: Decision) -> Text {
     :skip => "skipped {@quote(place)}"
     :pick(alternative) => "picked {@quote(alternative)}"
     :next_step(next) => "went next to {@quote(next)}"
+    :next_item(item) => "went next to {item.written()} in {@quote(place)}"
   }
 }
 

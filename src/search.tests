@@ -93,3 +93,17 @@ test "an endless recursion runs out of budget, and doesn't hide a run that match
   expect verdict(text, "run go; returned") == "permitted by [1]"
   expect verdict(text, "run go; returned 1").starts_with("out of budget")
 }
+
+test "an endless loop doesn't hide a run that matches" {
+  body = each("set n to n + 1", "optionally, set n to n + 1")
+  text = "To go:\n1. Let n be 0.\n2. Optionally, while true, {body}.\n3. Return 1."
+  expect verdict(text, "run go; returned 1") == "permitted by [1]"
+  expect verdict(text, "run go; returned 2").starts_with("out of budget")
+}
+
+test "a loop that comes back to the same state is searched to the end" {
+  text = "To go:\n1. While true:\n 1. Optionally, call \"a\".\n 2. Optionally, break."
+  expect verdict(text, `run go; call "a"; call "a"; returned`) == "permitted by [0, 1, 0, 0]"
+  expect verdict(text, `run go; call "a"; call "b"; returned`)
+    == `no: step 1.2 after 1 by [0, 0]: call "a" / returned undefined`
+}

@@ -38,6 +38,10 @@ pub type Action =
   | branch(Condition, body: BlockId, otherwise: BlockId?)
   | guard(body: BlockId, List<Handler>)
   | clause(BlockId)  // an `Otherwise` or a `Catch`, which only its `If` or `Try` leads to
+  | repeat(Condition, body: BlockId)
+  | for_each(list: Expression, Iteration)
+  | break_loop
+  | continue_loop
   | optionally(BlockId)
   | one_of(BlockId)
   | any_order(BlockId)
@@ -46,6 +50,8 @@ pub type Action =
 pub data Handler { errors: List<Value>?, target: Variable?, clause: BlockId }
 
 pub fn Handler.catches(self, error: Value) -> Bool { @errors?.has(error) else true }
+
+pub data Iteration { item: Variable, is_unordered: Bool, body: BlockId }
 
 pub data Variable { name: Text, slot: Size }
 

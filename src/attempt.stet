@@ -19,7 +19,7 @@ pub const leg_moves = 128
 
 // A leg copies, compares and stores the machine. Charging a move for each so many of its parts
 // makes the budget bound time and memory even if the machine keeps growing.
-const parts_per_move = 16
+const parts_per_move = 4
 
 pub fn Attempt.first(trial: Trial) -> Attempt { Attempt { machine: trial.start } }
 

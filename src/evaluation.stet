@@ -31,9 +31,10 @@ pub fn Variables.string(self, expression: Expression) -> Text {
 }
 
 pub fn Variables.list(self, expression: Expression) -> List<Value> {
-  value = @value(expression)
-  :list(items) = value else fail wrong_kind(value, "a list")
-  items
+  match @value(expression) {
+    :list(items) => items
+    other => fail wrong_kind(other, "a list")
+  }
 }
 
 // Lists don't nest, or a loop could double a value's size at each step and outrun the budget.

@@ -62,3 +62,20 @@ fn Attempt.move(edit self, trial: Trial) -> Stop? {
 
   none
 }
+
+// Whether taking these options, one at each pause, reproduces the rest of the observation.
+pub spec fn can_reproduce(trial: Trial, attempt: Attempt, options: [Size]) -> Bool {
+  option = options.first() else return false
+  if option >= attempt.option_count() { return false }
+  leg = leg_of(trial, attempt, option) else return false
+  leg.stop is :reproduced
+    or (leg.stop is :paused and can_reproduce(trial, leg.attempt, options[1..]))
+}
+
+// This is `follow` as proofs see it, and is none if that doesn't return.
+pub spec fn leg_of(trial: Trial, attempt: Attempt, option: Size) -> Leg? {
+  opaque
+
+  if attempt.follow(trial, option) returns leg { return leg }
+  none
+}

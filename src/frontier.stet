@@ -20,18 +20,32 @@ pub type Frontier {
   oldest: Size,
   ranks: Heap<Rank>,
 }
+  claim @oldest <= @forks.size == @attempts.size
+  claim every fork in 0..@forks.size {
+    @forks[fork].option_count == @attempts.key_at(fork).option_count()
+  }
+  claim every fork in 0..@oldest { @forks[fork].is_spent() }
+
+// The number of a fork's options that have been handed out.
+pub spec fn Frontier.tried(self, fork: Int) -> Size { @forks.get(fork)?.tried else 0 }
 
 // Which attempt to take forward. The leader usually finds a run soonest, but may never end. Taking
 // the oldest gets to every branch in time.
 pub type Preference = leader | oldest
 
 pub fn Frontier.new(take first: Attempt) -> Frontier {
+  claim result.attempts.size == 1 and result.attempts.has(old first) and result.tried(0) == 0
+
   var frontier = Frontier { attempts: Set(), forks: [], oldest: 0, ranks: Heap() }
   frontier.add(first, none)
   frontier
 }
 
 pub fn Frontier.add(edit self, take attempt: Attempt, origin: Branch?) {
+  claim @attempts.has(old attempt)
+  claim (old @attempts).keys().is_prefix_of(@attempts.keys())
+  claim every fork: Int { @tried(fork) == (old self).tried(fork) }
+
   depth = if origin is some(branch) { @forks[branch.fork].depth + 1 } else { 0 }
   fork = Fork { origin, depth, option_count: attempt.option_count() }
   rank = Rank { matched: attempt.matched, depth, fork: @forks.size }
@@ -42,6 +56,19 @@ pub fn Frontier.add(edit self, take attempt: Attempt, origin: Branch?) {
 
 // Hands out a branch that hasn't been tried, or none if all have.
 pub fn Frontier.next(edit self, preference: Preference) -> Branch? {
+  claim identical(@attempts, old @attempts)
+  claim if result is some(branch) {
+    branch.fork < @attempts.size and branch.option == (old self).tried(branch.fork)
+  }
+
+  claim every fork: Int {
+    @tried(fork) == (old self).tried(fork) + Int(result is some(branch) and branch.fork == fork)
+  }
+
+  claim if result is none {
+    every fork in 0..@attempts.size { @tried(fork) >= @attempts.key_at(fork).option_count() }
+  }
+
   while @oldest < @forks.size and @forks[@oldest].is_spent() { @oldest += 1 }
   if @oldest == @forks.size { return none }
   fork = match preference {

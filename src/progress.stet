@@ -17,7 +17,7 @@ pub type Progress {
 
 pub const shown_expectations = 10
 
-pub fn Progress.new(take first: Attempt) -> Progress {
+pub fn Progress.new(first: Attempt) -> Progress {
   Progress { furthest: Lead { attempt: first, origin: none } }
 }
 

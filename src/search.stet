@@ -1,5 +1,5 @@
 // Searches the runs of a text for one that reproduces an observation.
-import ./attempt { Attempt, leg_moves }
+import ./attempt { Attempt, can_reproduce, leg_moves, leg_of }
 import ./frontier { Frontier, Preference }
 import ./progress { Lead, Progress }
 import ./trial { Trial }
@@ -19,10 +19,25 @@ pub data Trail { attempt: Attempt, choices: List<Size> }
 const oldest_share = 4
 
 pub fn decide(trial: Trial, budget: Budget) -> Verdict {
+  // An observation is permitted only with a run that reproduces it exactly.
+  claim if result is :permitted(choices) { trial.is_reproduced_by(choices) }
+
+  // Whatever the budget, an observation that some run reproduces is never refused.
+  claim if result is :not_permitted(_, _) {
+    every options: List<Size> { not can_reproduce(trial, Attempt.first(trial), options) }
+  }
+
   first = Attempt.first(trial)
   var frontier = Frontier(first), progress = Progress(first), mistake: Lead? = none
   var spent = 0, spent_on_oldest = 0
   loop {
+    invariant frontier.attempts.has(first)
+    invariant every fork in 0..frontier.attempts.size {
+      every option in 0..frontier.tried(fork) {
+        stays_within(trial, frontier.attempts, frontier.attempts.key_at(fork), option)
+      }
+    }
+
     preference: Preference = if spent_on_oldest < spent / oldest_share { :oldest } else { :leader }
     branch = frontier.next(preference) else break
     paused = frontier.attempts.key_at(branch.fork)
@@ -46,6 +61,10 @@ pub fn decide(trial: Trial, budget: Budget) -> Verdict {
   }
 
   if mistake is some(lead) { return :mistaken(trail(frontier, lead)) }
+  prove every options: List<Size> { not can_reproduce(trial, first, options) } by {
+    no_way_out(trial, frontier.attempts, first, options)
+  }
+
   :not_permitted(trail(frontier, progress.best_failure()), progress.expected.keys().sorted())
 }
 
@@ -56,4 +75,29 @@ fn permit(trial: Trial, take choices: List<Size>) -> Verdict {
 
 fn trail(frontier: Frontier, lead: Lead) -> Trail {
   Trail { attempt: lead.attempt, choices: frontier.choices(lead.origin) }
+}
+
+// Whether an option either fails, or leads to one of the `known` attempts.
+spec fn stays_within(trial: Trial, known: Set<Attempt>, attempt: Attempt, option: Size) -> Bool {
+  leg = leg_of(trial, attempt, option) else return true
+  if leg.stop is :paused { known.has(leg.attempt) } else { leg.stop is not :reproduced }
+}
+
+// If every option of every known attempt stays within them, none of them leads to a match.
+proof fn no_way_out(trial: Trial, known: Set<Attempt>, attempt: Attempt, options: [Size]) {
+  require known.has(attempt)
+  require every fork in 0..known.size {
+    every option in 0..known.key_at(fork).option_count() {
+      stays_within(trial, known, known.key_at(fork), option)
+    }
+  }
+
+  claim not can_reproduce(trial, attempt, options)
+
+  if options.first() is some(option) and option < attempt.option_count() {
+    prove stays_within(trial, known, attempt, option)
+    if leg_of(trial, attempt, option) is some(leg) and leg.stop is :paused {
+      no_way_out(trial, known, leg.attempt, options[1..])
+    }
+  }
 }

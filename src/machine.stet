@@ -128,6 +128,8 @@ pub fn Machine.choose(edit self, option: Size) -> ignorable Decision {
 
 // Gives the machine the reply of the callback that it's paused at.
 pub fn Machine.answer(edit self, reply: Outcome) {
+  claim if reply is :threw(error) { has_thrown(old self, error, self) }
+
   :calling(_, target) = replace(edit @status, :ready) else panic("no callback was called")
   match reply {
     :returned(value) => @store(target, value)
@@ -164,6 +166,11 @@ fn Machine.resume(edit self, standard: Standard, take frame: Frame) {
 }
 
 fn Machine.perform(edit self, standard: Standard, place: Place) {
+  require @status is :ready
+  claim if succeeds and standard.step(place).action is :throw(expression) {
+    has_thrown(old self, (old @variables).value(expression), self)
+  }
+
   @at = place
   match standard.step(place).action {
     :note => {}
@@ -247,6 +254,9 @@ fn Machine.return_to(edit self, take caller: Caller, take value: Value) {
 }
 
 fn Machine.throw(edit self, error: Value) {
+  require @status is :ready
+  claim has_thrown(old self, error, self)
+
   depth = @frames.find_last_where(frame => frame.handler(error) is not none) else {
     // The frames stay, so that a report can say where the error came from.
     @status = :finished(:threw(error))
@@ -269,4 +279,28 @@ fn Machine.throw(edit self, error: Value) {
 fn Frame.handler(self, error: Value) -> read Handler? {
   :guard(handlers) = self else return none
   handlers.first_where(handler => handler.catches(error))
+}
+
+// An error ends the run, unless an enclosing `Try` has a `Catch` for it. Then all the work inside
+// the innermost such `Try` is dropped, and that `Catch` comes next.
+spec fn has_thrown(before: Machine, error: Value, after: Machine) -> Bool {
+  depth = before.frames.find_last_where(frame => guards_against(frame, error))
+    else return after.status is :finished(:threw(thrown)) and thrown == error
+  after.status is :ready
+    and after.frames.size == depth + 1
+    and after.frames[..depth] == before.frames[..depth]
+    and after.frames[depth] is :steps_from(next)
+    and before.frames[depth] is :guard(handlers)
+    and any handler in handlers {
+      is_for(handler, error) and next.block == handler.clause and next.index == 0
+    }
+}
+
+spec fn guards_against(frame: Frame, error: Value) -> Bool {
+  frame is :guard(handlers) and any handler in handlers { is_for(handler, error) }
+}
+
+spec fn is_for(handler: Handler, error: Value) -> Bool {
+  named = handler.errors else return true
+  any listed in named { listed == error }
 }

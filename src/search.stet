@@ -95,7 +95,6 @@ proof fn no_way_out(trial: Trial, known: Set<Attempt>, attempt: Attempt, options
   claim not can_reproduce(trial, attempt, options)
 
   if options.first() is some(option) and option < attempt.option_count() {
-    prove stays_within(trial, known, attempt, option)
     if leg_of(trial, attempt, option) is some(leg) and leg.stop is :paused {
       no_way_out(trial, known, leg.attempt, options[1..])
     }

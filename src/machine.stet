@@ -94,18 +94,18 @@ pub fn Machine.path(self) -> List<Place> {
   path
 }
 
-// Makes one move, and returns whether it began a step.
-pub fn Machine.advance(edit self, standard: Standard) -> ignorable Bool {
+// Makes one move, and returns the step that it began, if any.
+pub fn Machine.advance(edit self, standard: Standard) -> ignorable Place? {
   require @status is :ready
 
   frame = @frames.pop() else {
     @status = :finished(:returned(:undefined))
-    return false
+    return none
   }
 
-  begins_step = frame is :step(_) | :steps_from(_) | :repeat(_)
+  begun = if frame is :step(place) | :steps_from(place) | :repeat(place) { place } else { none }
   @resume(standard, frame) catch mistake { @status = :mistaken(mistake.message) }
-  begins_step
+  begun
 }
 
 // Uses the freedom that the machine is paused at. Options are numbered from 0.

@@ -148,3 +148,30 @@ test "a text that never ends permits nothing" with scenarios {
       """)
   })
 }
+
+test "--trace shows the step that leaves an inner algorithm" with scenarios {
+  text = """
+    To go:
+      1. For each x of [1, 2] in any order, run say with x.
+    To say given x:
+      1. Call "a" with x.
+      2. Return.
+    """
+
+  with_text(text, () => {
+    seen = "run go\ncall \"a\" with 2\ncall \"a\" with 1\nreturned"
+    expect run_command("text - --trace", input: seen) == printed(0, """
+      Permitted: a run of the text reproduces the observation exactly.
+
+      Its steps:
+        step 1 of "go": For each x of [1, 2] in any order, run say with x.
+          choice: went next to 2 in step 1 of "go": For each x of [1, 2] in any order, run say with x.
+        step 1 of "say": Call "a" with x.
+          line 2: call "a" with 2 returned undefined
+        step 2 of "say": Return.
+        step 1 of "say": Call "a" with x.
+          line 3: call "a" with 1 returned undefined
+        step 2 of "say": Return.
+      """)
+  })
+}

@@ -44,7 +44,7 @@ pub fn Trial.replay(
   loop {
     if chosen == choices.size and run.events.size == reply_count and until == machine { return run }
     match machine.status {
-      :ready => if machine.advance(@standard) { watch(:step(machine.at)) }
+      :ready => if machine.advance(@standard) is some(place) { watch(:step(place)) }
       :choosing(_) => {
         option = choices.get(chosen) else return run
         chosen += 1

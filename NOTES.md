@@ -15,3 +15,26 @@
 3. Running out of search budget is reported as undecided.
 4. An error skips the remaining steps unless the text explicitly catches it.
 5. The choices that are printed are those of the run that was found.
+
+## Other rules
+- A step that makes no sense as it runs is a *mistake in the text*: it reads a variable that has no
+  value yet, uses the wrong kind of value, or overflows 64 bits. No `Catch` catches it. If another run
+  matches, the observation is permitted. Otherwise it's undecided.
+- If the budget runs out, that's the reason reported, even if an attempt also met a mistake.
+- A run that never ends reproduces nothing. A loop that comes back to the same state is recognized, so
+  it can be refused. One that keeps changing uses up the budget.
+- Large states, such as long lists or deep recursion, cost extra budget, so that it bounds memory too.
+- If several runs match, one is printed, and it's the same one each time. It may not be the shortest.
+- Among attempts that reproduced equally much, "latest in the text" goes first by the outermost
+  algorithm's step, and then by the step of the algorithm that it ran.
+- A report lists up to 10 lines that the text would have allowed, and up to 20 nested algorithms.
+- An exit, a `Break` or an error inside an unordered group skips the members that haven't run.
+- An `If` with its `Otherwise`, or a `Try` with its `Catch` steps, is one member of an unordered group or
+  of `Do one of`. They attach to the `If` or `Try` that starts the step before, or follows its
+  `Otherwise,`.
+- A variable belongs to one run of its algorithm, from its `Let` to the end, whatever the indentation.
+- Keywords and the names of algorithms ignore case. Variables and strings don't. Names are ASCII and
+  may have hyphens, so subtraction needs spaces. An algorithm's name can't have `with` or `given` in it.
+- Values are compared exactly, with no conversions. Lists are copied when they're assigned, passed or
+  looped over, and can't hold lists.
+- Steps and parentheses nest up to 1,000 deep, and each `Otherwise, if` counts as a level.

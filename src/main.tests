@@ -175,3 +175,13 @@ test "--trace shows the step that leaves an inner algorithm" with scenarios {
       """)
   })
 }
+
+const examples = embed "../examples/"
+
+test "the examples get the verdicts that README.md shows" with scenarios {
+  scenarios.run(main, autostart: false, () => {
+    for (name, contents) in examples { write_file(name, contents) }
+    expect run_command("checkbox.steps swapped.seen").exit_code == 0
+    expect run_command("checkbox.steps canceled.seen").exit_code == 1
+  })
+}

@@ -7,6 +7,7 @@
   observation stopped. Among those, it's the one latest in the text.
 - Where do a callback's results come from? Here the observation gives them, since a callback is the
   tester's own script. The text decides which callbacks are called, with what, and how the run ends.
+- May a callback start another algorithm while it runs? Here it can't: an observation is one run.
 
 ## Rules that must always hold
 1. An observation is called permitted only with a run that reproduces it exactly: the same

@@ -1,0 +1,111 @@
+// Compares what the program reports with the model, on random texts and observations.
+import random { Rng }
+import ./helpers { trial_of }
+import ./model { Exchange, Model, Seen, World }
+import ./report { Reporter }
+import ./samples { Sample, draw_sample }
+import ./search
+
+const max_calls = 6
+
+// Grows an observation a line at a time, from the lines that the model allows next.
+fn draw_run(edit rng: Rng, sample: Sample) -> Seen {
+  var seen = Seen {}
+  loop {
+    allowed = next_lines(Model { sample, seen }.ends(), seen.exchanges.size)
+    line = rng.choice(allowed) else return Seen { ..seen, ending: "threw 0" }
+    if not line.starts_with("call") { return Seen { ..seen, ending: line } }
+    if seen.exchanges.size == max_calls { return Seen { ..seen, ending: "threw 0" } }
+    seen.exchanges.push(draw_exchange(edit rng, line))
+  }
+}
+
+fn draw_exchange(edit rng: Rng, call: Str) -> Exchange {
+  Exchange { call, is_error: rng.chance(0.15), value: rng.below(2) }
+}
+
+// Returns a run, or a near miss.
+fn draw_seen(edit rng: Rng, sample: Sample) -> Seen {
+  var seen = draw_run(edit rng, sample)
+  size = seen.exchanges.size
+  at = rng.below(size + 1)
+  match rng.below(7) {
+    0 => seen.exchanges.insert(at, draw_exchange(edit rng, "call \"{at % 2}\""))
+    1 if at < size => _ = seen.exchanges.remove(at)
+    2 if at + 1 < size => seen.exchanges.swap(at, at + 1)
+    3 => seen.ending = "threw 0"
+    else => {}
+  }
+
+  seen
+}
+
+// Returns what the runs that reproduced this many calls did next.
+fn next_lines(ends: [World], matched: Int) -> List<Text> {
+  lines = ends.filter_map(end => {
+    if end.matched == matched and end.completion is :diverged(line) { copy line } else { none }
+  })
+
+  Set.of(lines).into_list().sorted()
+}
+
+fn report_on(model: Model) -> Text {
+  var observed = "run go with 0\n"
+  for exchange in model.seen.exchanges {
+    how = if exchange.is_error { "threw" } else { "returned" }
+    observed.add("{exchange.call} {how} {exchange.value}\n")
+  }
+
+  trial = trial_of(model.sample.source, observed + model.seen.ending)
+  lines = List.filled_by(model.seen.exchanges.size + 1, index => index + 2)
+  budget = 1_000_000
+  Reporter { trial, lines, budget, shows_every_step: false }.report(search.decide(trial, budget))
+}
+
+// The first paragraph of a refusal.
+fn difference(model: Model, matched: Int, expected: [Text]) -> Text {
+  observed = model.seen.exchanges.get(matched)?.call else model.seen.ending
+  var text = "Not permitted: no run of the text gets past line {matched + 2} of the observation."
+  text.add("\n  observed: {observed}")
+  for index, line in expected {
+    text.add(if index == 0 { "\n  expected: {line}" } else { "\n        or: {line}" })
+  }
+
+  text
+}
+
+// The paragraph that says where an attempt stopped.
+fn position(model: Model, subject: Str, end: World) -> Text {
+  callbacks = model.seen.exchanges.size.with_noun("callback", "callbacks")
+  steps = end.path.reversed().map(line => model.sample.quotes[line]).join("\n  within ")
+  "{subject} reproduced {end.matched} of {callbacks}, and reached\n  {steps}"
+}
+
+// Checks the report on one observation, and returns its kind.
+fn check_report(model: Model) -> Text {
+  ends = model.ends()
+  paragraphs = report_on(model).split_text("\n\n").list()
+  if ends.any(end => end.completion is :reproduced) {
+    expect paragraphs[0] == "Permitted: a run of the text reproduces the observation exactly."
+    return "permitted"
+  }
+
+  furthest = ends.max_by(end => (end.matched, end.path[..])) else panic("there's a run")
+  expect paragraphs[0] == difference(model, furthest.matched, next_lines(ends, furthest.matched))
+  expect paragraphs[1] == position(model, "The furthest attempt", furthest)
+  "refused"
+}
+
+test "the verdict, the furthest step and what was expected there all match the model's" {
+  set_time_limit(120s)
+  var counts = Map<Text, Int>()
+  for seed in 0..1000 {
+    var rng = random.new(u64(seed))
+    sample = draw_sample(rng.next())
+    for _ in 0..8 {
+      counts.increment(check_report(Model { sample, seen: draw_seen(edit rng, sample) }))
+    }
+  }
+
+  expect counts["permitted"] > 2000 and counts["refused"] > 2000
+}

@@ -1,6 +1,6 @@
 // A plain model of the language. It follows every run of a text that agrees with an observation, by
 // recursion over the text's tree, and shares no code with the parser, the machine or the search.
-import ./samples { Catch, Sample, Step }
+import ./samples { Catch, Clause, Sample, Step }
 
 // A call as an observation spells it, and its reply.
 pub data Exchange { call: Text, is_error: Bool, value: Int }
@@ -44,6 +44,8 @@ fn Model.ended(self, world: World, ending: Str) -> World {
 
 fn World.ending_in(self, take completion: Completion) -> World { World { ..self, completion } }
 
+fn World.begin(edit self, line: Int) { @path[@path.size - 1] = line }
+
 fn distinct(worlds: [World]) -> List<World> { Set.of(worlds).into_list() }
 
 fn Model.block(self, steps: [Step], world: World) -> List<World> {
@@ -52,8 +54,9 @@ fn Model.block(self, steps: [Step], world: World) -> List<World> {
 }
 
 fn Model.step(self, step: Step, take world: World) -> List<World> {
-  world.path[world.path.size - 1] = step.line
+  world.begin(step.line)
   match step.kind {
+    :note => [world]
     :call(name) => [World { ..@call("call \"{name}\"", world), x: world.x }]
     :ask => [@call("call \"ask\" with {world.x}", world)]
     :bump => [World { ..world, x: world.x + 1 }]
@@ -65,10 +68,18 @@ fn Model.step(self, step: Step, take world: World) -> List<World> {
     :optional(body) => @block(body, world) + [world]
     :one_of(body) => body.flat_map(choice => @step(choice, world))
     :any_order(body) => @any_order(body, world)
-    :branch(body, otherwise) => @block(if world.x == 0 { body } else { otherwise }, world)
-    :guard(body, clause) => @block(body, world).flat_map(end => @recover(clause, world, end))
+    :branch(body, otherwise) => {
+      if world.x == 0 { return @block(body, world) }
+      if otherwise is some(clause) { @clause(clause, world) } else { [world] }
+    }
+    :guard(body, catches) => @block(body, world).flat_map(end => @recover(catches, world, end))
     :for_each(is_unordered, body) => @passes([0, 1], is_unordered, body, world)
   }
+}
+
+fn Model.clause(self, clause: Clause, take world: World) -> List<World> {
+  world.begin(clause.line)
+  @block(clause.body, world)
 }
 
 fn Model.call(self, call: Str, take world: World) -> World {
@@ -98,11 +109,15 @@ fn Model.any_order(self, steps: [Step], world: World) -> List<World> {
 }
 
 // `start` is the world at the `Try`, and `end` is where its body stopped.
-fn Model.recover(self, clause: Catch, start: World, end: World) -> List<World> {
+fn Model.recover(self, catches: [Catch], start: World, end: World) -> List<World> {
   :threw(error) = end.completion else return [end]
-  if clause.error is some(named) and named != error { return [end] }
-  x = if clause.error is none { error } else { end.x }
-  @block(clause.body, World { ..end, path: start.path, x, completion: :normal })
+  for candidate in catches {
+    if candidate.errors is some(errors) and not errors.has(error) { continue }
+    x = if candidate.names_error { error } else { end.x }
+    return @clause(candidate.clause, World { ..end, path: start.path, x, completion: :normal })
+  }
+
+  [end]
 }
 
 fn Model.passes(self, items: [Int], is_unordered: Bool, body: [Step], world: World) -> List<World> {

@@ -1,7 +1,8 @@
 // Compares what the program reports with the model, on random texts and observations.
 import random { Rng }
+import ./formulas { draw_datum }
 import ./helpers { trial_of }
-import ./model { Exchange, Model, Seen, World }
+import ./model { Exchange, Model, Seen, World, first_line }
 import ./report { Reporter }
 import ./samples { Sample, draw_sample }
 import ./search
@@ -21,7 +22,7 @@ fn draw_run(edit rng: Rng, sample: Sample) -> Seen {
 }
 
 fn draw_exchange(edit rng: Rng, call: Str) -> Exchange {
-  Exchange { call, is_error: rng.chance(0.15), value: rng.below(2) }
+  Exchange { call, is_error: rng.chance(0.15), value: draw_datum(edit rng) }
 }
 
 // Returns a run, or a near miss.
@@ -50,10 +51,10 @@ fn next_lines(ends: [World], matched: Int) -> List<Text> {
 }
 
 fn report_on(model: Model) -> Text {
-  var observed = "run go with 0\n"
+  var observed = "{first_line}\n"
   for exchange in model.seen.exchanges {
     how = if exchange.is_error { "threw" } else { "returned" }
-    observed.add("{exchange.call} {how} {exchange.value}\n")
+    observed.add("{exchange.call} {how} {exchange.value.prose()}\n")
   }
 
   trial = trial_of(model.sample.source, observed + model.seen.ending)
@@ -62,16 +63,20 @@ fn report_on(model: Model) -> Text {
   Reporter { trial, lines, budget, shows_every_step: false }.report(search.decide(trial, budget))
 }
 
-// The first paragraph of a refusal.
-fn difference(model: Model, matched: Int, expected: [Text]) -> Text {
+// Checks the first paragraph of a refusal, which lists any 10 of the lines that were allowed.
+fn check_difference(model: Model, paragraph: Str, matched: Int, allowed: [Text]) {
+  lines = paragraph.lines()
   observed = model.seen.exchanges.get(matched)?.call else model.seen.ending
-  var text = "Not permitted: no run of the text gets past line {matched + 2} of the observation."
-  text.add("\n  observed: {observed}")
-  for index, line in expected {
-    text.add(if index == 0 { "\n  expected: {line}" } else { "\n        or: {line}" })
+  expect lines[0]
+    == "Not permitted: no run of the text gets past line {matched + 2} of the observation."
+  expect lines[1] == "  observed: {observed}"
+  listed = lines[2..].filter_map(line => copy line.cut_text(": ").1)
+  if allowed.size <= 10 {
+    expect listed == allowed and lines.size == 2 + allowed.size
+  } else {
+    expect Set.of(listed).size == 10 and Set.of(allowed).has_all(Set.of(listed))
+    expect lines[12..] == ["        or others"]
   }
-
-  text
 }
 
 // The paragraph that says where an attempt stopped.
@@ -90,8 +95,15 @@ fn check_report(model: Model) -> Text {
     return "permitted"
   }
 
+  mistakes = ends.filter(end => end.completion is :mistaken)
+  if not mistakes.is_empty() {
+    expect paragraphs[0].starts_with("Undecided: the text has a mistake")
+    expect mistakes.any(end => paragraphs[1] == position(model, "The attempt that met it", end))
+    return "mistaken"
+  }
+
   furthest = ends.max_by(end => (end.matched, end.path[..])) else panic("there's a run")
-  expect paragraphs[0] == difference(model, furthest.matched, next_lines(ends, furthest.matched))
+  check_difference(model, paragraphs[0], furthest.matched, next_lines(ends, furthest.matched))
   expect paragraphs[1] == position(model, "The furthest attempt", furthest)
   "refused"
 }
@@ -99,7 +111,7 @@ fn check_report(model: Model) -> Text {
 test "the verdict, the furthest step and what was expected there all match the model's" {
   set_time_limit(120s)
   var counts = Map<Text, Int>()
-  for seed in 0..1000 {
+  for seed in 0..2000 {
     var rng = random.new(u64(seed))
     sample = draw_sample(rng.next())
     for _ in 0..8 {
@@ -107,5 +119,5 @@ test "the verdict, the furthest step and what was expected there all match the m
     }
   }
 
-  expect counts["permitted"] > 2000 and counts["refused"] > 2000
+  expect counts["permitted"] > 2000 and counts["refused"] > 2000 and counts["mistaken"] > 500
 }

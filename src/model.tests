@@ -1,18 +1,20 @@
 // A plain model of the language. It follows every run of a text that agrees with an observation, by
 // recursion over the text's tree, and shares no code with the parser, the machine or the search.
-import ./samples { Catch, Clause, Sample, Step }
+import ./formulas { Bindings, Datum, Formula, Name, Nonsense }
+import ./samples { Catch, Clause, Kind, Sample, Step }
 
 // A call as an observation spells it, and its reply.
-pub data Exchange { call: Text, is_error: Bool, value: Int }
+pub data Exchange { call: Text, is_error: Bool, value: Datum }
 
 pub data Seen { exchanges: List<Exchange> = [], ending: Text = "" }
 
 pub type Completion =
   | normal
-  | exited(Int)
-  | threw(Int)
+  | exited(Datum)
+  | threw(Datum)
   | stopped
   | continued
+  | mistaken
   | reproduced
   | diverged(instead: Text)
 
@@ -20,18 +22,22 @@ pub type Completion =
 pub data World {
   matched: Int = 0,
   path: List<Int> = [0],
-  x: Int = 0,
+  bindings: Bindings,
   completion: Completion = :normal,
 }
 
 pub data Model { sample: Sample, seen: Seen }
 
-// Returns where each run stops: at its end, or at its first call that wasn't observed.
+// Every observation starts like this.
+pub const first_line = "run go with 0, [1]"
+
+// Returns where each run stops: at its end, a mistake, or its first call that wasn't observed.
 pub fn Model.ends(self) -> List<World> {
-  @block(@sample.go, World {}).map(world => match world.completion {
+  start = World { bindings: Bindings(:number(0), :list([:number(1)])) }
+  @block(@sample.go, start).map(world => match world.completion {
     :normal => @ended(world, "returned undefined")
-    :exited(value) => @ended(world, "returned {value}")
-    :threw(error) => @ended(world, "threw {error}")
+    :exited(value) => @ended(world, "returned {value.prose()}")
+    :threw(error) => @ended(world, "threw {error.prose()}")
     :stopped | :continued => panic("a loop absorbs these")
     else => world
   })
@@ -46,6 +52,11 @@ fn World.ending_in(self, take completion: Completion) -> World { World { ..self,
 
 fn World.begin(edit self, line: Int) { @path[@path.size - 1] = line }
 
+fn World.storing(take self, target: Name?, datum: Datum) -> World {
+  if target is some(name) { @bindings.set(name, datum) }
+  self
+}
+
 fn distinct(worlds: [World]) -> List<World> { Set.of(worlds).into_list() }
 
 fn Model.block(self, steps: [Step], world: World) -> List<World> {
@@ -55,25 +66,36 @@ fn Model.block(self, steps: [Step], world: World) -> List<World> {
 
 fn Model.step(self, step: Step, take world: World) -> List<World> {
   world.begin(step.line)
-  match step.kind {
+  @perform(step.kind, world) catch Nonsense(_) { [world.ending_in(:mistaken)] }
+}
+
+fn Model.perform(self, kind: Kind, world: World) -> List<World> {
+  bindings = world.bindings
+  match kind {
     :note => [world]
-    :call(name) => [World { ..@call("call \"{name}\"", world), x: world.x }]
-    :ask => [@call("call \"ask\" with {world.x}", world)]
-    :bump => [World { ..world, x: world.x + 1 }]
-    :run_helper => @run_helper(world)
-    :exit => [world.ending_in(:exited(world.x))]
-    :throw(error) => [world.ending_in(:threw(error))]
+    :assign(name, formula) => [world.storing(name, bindings.datum(formula))]
+    :append(item, name) => {
+      [world.storing(name, :list(bindings.items(:variable(name)) + [bindings.item(item)]))]
+    }
+    :call(callback, arguments, target) => {
+      [@call(spelled_call(bindings, callback, arguments), target, world)]
+    }
+    :run_helper(x, log, target) => {
+      @run_helper(Bindings(bindings.datum(x), bindings.datum(log)), target, world)
+    }
+    :exit(formula) => [world.ending_in(:exited(bindings.datum(formula)))]
+    :throw(formula) => [world.ending_in(:threw(bindings.datum(formula)))]
     :stop_loop => [world.ending_in(:stopped)]
     :next_pass => [world.ending_in(:continued)]
     :optional(body) => @block(body, world) + [world]
     :one_of(body) => body.flat_map(choice => @step(choice, world))
     :any_order(body) => @any_order(body, world)
-    :branch(body, otherwise) => {
-      if world.x == 0 { return @block(body, world) }
+    :branch(question, body, otherwise) => {
+      if bindings.answer(question) { return @block(body, world) }
       if otherwise is some(clause) { @clause(clause, world) } else { [world] }
     }
     :guard(body, catches) => @block(body, world).flat_map(end => @recover(catches, world, end))
-    :for_each(is_unordered, body) => @passes([0, 1], is_unordered, body, world)
+    :for_each(list, is_unordered, body) => @passes(bindings.items(list), is_unordered, body, world)
   }
 }
 
@@ -82,19 +104,30 @@ fn Model.clause(self, clause: Clause, take world: World) -> List<World> {
   @block(clause.body, world)
 }
 
-fn Model.call(self, call: Str, take world: World) -> World {
+fn spelled_call(bindings: Bindings, callback: Formula, arguments: [Formula]) -> Text {
+  name = bindings.datum(callback).prose()
+  if not name.starts_with("\"") { fail Nonsense {} }
+  if arguments.is_empty() { return "call {name}" }
+  "call {name} with {arguments.map(argument => bindings.datum(argument).prose()).join(", ")}"
+}
+
+fn Model.call(self, call: Str, target: Name?, take world: World) -> World {
   exchange = @seen.exchanges.get(world.matched) else return world.ending_in(:diverged(call))
   if exchange.call != call { return world.ending_in(:diverged(call)) }
   world.matched += 1
   if exchange.is_error { return world.ending_in(:threw(exchange.value)) }
-  World { ..world, x: exchange.value }
+  world.storing(target, exchange.value)
 }
 
-fn Model.run_helper(self, world: World) -> List<World> {
-  start = World { ..world, path: world.path + [0], x: world.x + 1 }
-  @block(@sample.helper, start).map(end => match end.completion {
-    :normal | :exited(_) => World { ..world, matched: end.matched }
-    else => World { ..end, x: world.x }
+fn Model.run_helper(self, bindings: Bindings, target: Name?, world: World) -> List<World> {
+  start = World { ..world, path: world.path + [0], bindings }
+  @block(@sample.helper, start).map(end => {
+    back = World { ..end, path: world.path, bindings: world.bindings, completion: :normal }
+    match end.completion {
+      :normal => back.storing(target, :word("undefined"))
+      :exited(value) => back.storing(target, value)
+      else => World { ..end, bindings: world.bindings }
+    }
   })
 }
 
@@ -113,20 +146,27 @@ fn Model.recover(self, catches: [Catch], start: World, end: World) -> List<World
   :threw(error) = end.completion else return [end]
   for candidate in catches {
     if candidate.errors is some(errors) and not errors.has(error) { continue }
-    x = if candidate.names_error { error } else { end.x }
-    return @clause(candidate.clause, World { ..end, path: start.path, x, completion: :normal })
+    caught = World { ..end, path: start.path, completion: :normal }
+    target: Name? = if candidate.names_error { :x } else { none }
+    return @clause(candidate.clause, caught.storing(target, error))
   }
 
   [end]
 }
 
-fn Model.passes(self, items: [Int], is_unordered: Bool, body: [Step], world: World) -> List<World> {
+fn Model.passes(
+  self,
+  items: [Datum],
+  is_unordered: Bool,
+  body: [Step],
+  world: World,
+) -> List<World> {
   if world.completion is :stopped { return [world.ending_in(:normal)] }
   if world.completion is not :normal | :continued { return [world] }
   if items.is_empty() { return [world.ending_in(:normal)] }
   var ends = List<World>()
   for index, x in if is_unordered { items } else { items[..1] } {
-    for next in @block(body, World { ..world, x, completion: :normal }) {
+    for next in @block(body, world.ending_in(:normal).storing(:x, x)) {
       ends.extend(@passes(all_but(items, index), is_unordered, body, next))
     }
   }

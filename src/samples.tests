@@ -1,5 +1,8 @@
 // Draws random texts, each as prose for the parser and as a tree for the model.
 import random { Rng }
+import ./formulas {
+  Datum, Formula, Name, Question, draw_datum, draw_formula, draw_list, draw_number, draw_question,
+}
 
 // `quotes` has each line of steps as a report should cite it.
 pub data Sample { source: Text, go: List<Step>, helper: List<Step>, quotes: List<Text> }
@@ -9,26 +12,26 @@ pub data Step { line: Int, kind: Kind }
 
 pub type Kind =
   | note
-  | call(Int)
-  | ask
-  | bump
-  | run_helper
-  | exit
-  | throw(Int)
+  | assign(Name, Formula)
+  | append(Formula, Name)
+  | call(Formula, arguments: List<Formula>, target: Name?)
+  | run_helper(x: Formula, log: Formula, target: Name?)
+  | exit(Formula)
+  | throw(Formula)
   | stop_loop
   | next_pass
   | optional(List<Step>)
   | one_of(List<Step>)
   | any_order(List<Step>)
-  | branch(List<Step>, otherwise: Clause?)
+  | branch(Question, List<Step>, otherwise: Clause?)
   | guard(List<Step>, List<Catch>)
-  | for_each(is_unordered: Bool, List<Step>)
+  | for_each(Formula, is_unordered: Bool, List<Step>)
 
 // An `Otherwise` or a `Catch`.
 pub data Clause { line: Int, body: List<Step> }
 
 // `errors` is none if it catches any error. If it names the error, it calls it x.
-pub data Catch { errors: List<Int>?, names_error: Bool, clause: Clause }
+pub data Catch { errors: List<Datum>?, names_error: Bool, clause: Clause }
 
 data Line { algorithm: Text, indent: Text, number: Text, own_number: Int, wording: Text = "" }
 
@@ -44,20 +47,22 @@ data Context {
 // The numbered steps of one block, and the last number that they've used.
 data Numbering { indent: Text = "", prefix: Text = "", last: Int = 0 }
 
-type Writer { rng: Rng, lines: List<Line> = [] }
+// `names` has the variables that the algorithm has introduced so far.
+type Writer { rng: Rng, lines: List<Line> = [], names: List<Name> = [] }
 
 pub fn draw_sample(seed: u64) -> Sample {
   var writer = Writer { rng: random.new(seed) }, go = List<Step>(), helper = List<Step>()
   var names: List<Text> = ["go", "helper"]
   writer.rng.shuffle(edit names)
   for algorithm in names {
+    writer.names = [:x, :log]
     steps = writer.block(Context { algorithm, depth: Int(algorithm == "helper") }, Numbering {})
     if algorithm == "go" { go = steps } else { helper = steps }
   }
 
   var source = ""
   for algorithm in names {
-    source.add("To {algorithm} given x:\n")
+    source.add("To {algorithm} given x, log:\n")
     for line in writer.lines.filter(line => line.algorithm == algorithm) {
       source.add("{line.indent}{line.own_number}. {line.wording}\n")
     }
@@ -101,40 +106,99 @@ fn Writer.said(edit self, words: Str, take kind: Kind) -> Kind {
 fn Writer.step(edit self, context: Context, edit numbering: Numbering) -> Step {
   line = @lines.size - 1
   inner = Context { ..context, depth: context.depth + 1 }
-  bit = @rng.below(2)
   kind: Kind = match @rng.below(if context.depth < 3 { 22 } else { 12 }) {
-    0 => @said(`Set x to the result of calling "ask" with x`, :ask)
-    1 => @said("Set x to x + 1", :bump)
-    2 | 3 if context.algorithm == "go" => @said("Run helper with x + 1", :run_helper)
-    4 if context.depth > 0 => @said("Return x", :exit)
-    5 if context.depth > 0 => @said("Throw {bit}", :throw(bit))
+    0 => @assign()
+    1 => @append()
+    2 | 3 if context.algorithm == "go" => @run_helper()
+    4 if context.depth > 0 => @exit()
+    5 if context.depth > 0 => @throw()
     6 if context.is_in_loop => @said("Break", :stop_loop)
     7 if context.is_in_loop => @said("Continue", :next_pass)
     8 => @said("Note: nothing happens", :note)
     12 | 13 => :optional(@body("Optionally", inner))
     14 => :one_of(@substeps("Do one of", inner))
     15 | 16 if not @follows_for_each() => {
-      :any_order(@substeps(if bit == 0 { "In any order" } else { "In either order" }, inner))
+      :any_order(
+        @substeps(if @rng.chance(0.5) { "In any order" } else { "In either order" }, inner)
+      )
     }
     17 | 18 => @branch(inner, edit numbering)
     19 | 20 if context.allows_clauses => @guard(inner, edit numbering)
     21 => @for_each(Context { ..inner, is_in_loop: true })
-    else => @said("Call \"{bit}\"", :call(bit))
+    else => @call()
   }
 
   Step { line, kind }
 }
 
+// Writes the start of a step that gives a variable a value.
+fn Writer.target(edit self) -> Name {
+  name: Name = if @rng.chance(0.7) { :x } else { :y }
+  is_set = @names.has(name) and @rng.chance(0.5)
+  @say(if is_set { "Set {name.name} to " } else { "Let {name.name} be " })
+  @names.push_unique(name)
+  name
+}
+
+fn Writer.assign(edit self) -> Kind {
+  formula = draw_number(edit @rng, @names)
+  name = @target()
+  @said(formula.prose(), :assign(name, formula))
+}
+
+fn Writer.append(edit self) -> Kind {
+  item = draw_number(edit @rng, @names)
+  list: Name = if @rng.chance(0.95) { :log } else { :x }
+  @said("Append {item.prose()} to {list.name}", :append(item, list))
+}
+
+fn Writer.call(edit self) -> Kind {
+  is_named = @rng.chance(0.98)
+  callback: Formula = if is_named { :literal(:word("\"{@rng.below(2)}\"")) } else { :variable(:x) }
+  arguments = List.filled_by(@rng.below(3), _ => draw_formula(edit @rng, @names))
+  target = if @rng.chance(0.3) { @target() } else { none }
+  @say("{if target is none { "Call" } else { "the result of calling" }} {callback.prose()}")
+  if not arguments.is_empty() {
+    @say(" with {arguments.map(each => each.prose()).join(", ")}")
+  }
+
+  @said("", :call(callback, arguments, target))
+}
+
+fn Writer.run_helper(edit self) -> Kind {
+  (x, log) = (draw_number(edit @rng, @names), draw_list(edit @rng, @names))
+  target = if @rng.chance(0.5) { @target() } else { none }
+  verb = if target is none { "Run" } else { "the result of running" }
+  @said("{verb} helper with {x.prose()}, {log.prose()}", :run_helper(x, log, target))
+}
+
+fn Writer.exit(edit self) -> Kind {
+  formula = draw_formula(edit @rng, @names)
+  match @rng.below(8) {
+    0 => @said("Return", :exit(:literal(:word("undefined"))))
+    1 => @said("Abort these steps", :exit(:literal(:word("undefined"))))
+    else => @said("Return {formula.prose()}", :exit(formula))
+  }
+}
+
+fn Writer.throw(edit self) -> Kind {
+  error = draw_number(edit @rng, @names)
+  @said("Throw {error.prose()}", :throw(error))
+}
+
 fn Writer.branch(edit self, context: Context, edit numbering: Numbering) -> Kind {
-  body = @body("If x is 0", context)
-  if not context.allows_clauses or @rng.chance(0.3) { return :branch(body, none) }
+  question = draw_question(edit @rng, @names)
+  body = @body("If {question.prose()}", context)
+  if not context.allows_clauses or @rng.chance(0.3) { return :branch(question, body, none) }
   line = @start_line(context, edit numbering)
   if @rng.chance(0.6) {
-    return :branch(body, Clause { line, body: @body_before("Otherwise", context, edit numbering) })
+    otherwise = @body_before("Otherwise", context, edit numbering)
+    return :branch(question, body, Clause { line, body: otherwise })
   }
 
   @say("Otherwise, ")
-  :branch(body, Clause { line, body: [Step { line, kind: @branch(context, edit numbering) }] })
+  next = Step { line, kind: @branch(context, edit numbering) }
+  :branch(question, body, Clause { line, body: [next] })
 }
 
 fn Writer.guard(edit self, context: Context, edit numbering: Numbering) -> Kind {
@@ -142,9 +206,10 @@ fn Writer.guard(edit self, context: Context, edit numbering: Numbering) -> Kind 
   var catches = List<Catch>()
   for _ in 0..@rng.between(1, 3) {
     line = @start_line(context, edit numbering)
-    errors = if @rng.chance(0.7) { @rng.sample([0, 1, 2], @rng.between(1, 2)) } else { none }
+    named = List.filled_by(@rng.below(3), _ => draw_datum(edit @rng))
+    errors = if named.is_empty() { none } else { named }
     names_error = @rng.chance(0.5)
-    caught = errors?.map(error => "{error}").join(" or ") else "any error"
+    caught = errors?.map(error => error.prose()).join(" or ") else "any error"
     words = if names_error { "Catch {caught} as x" } else { "Catch {caught}" }
     catches.push(Catch {
       errors,
@@ -159,7 +224,8 @@ fn Writer.guard(edit self, context: Context, edit numbering: Numbering) -> Kind 
 fn Writer.for_each(edit self, context: Context) -> Kind {
   is_unordered = @rng.chance(0.5)
   order = if is_unordered { " in any order" } else { "" }
-  :for_each(is_unordered, @body("For each x of [0, 1]{order}", context))
+  list = draw_list(edit @rng, @names)
+  :for_each(list, is_unordered, @body("For each x of {list.prose()}{order}", context))
 }
 
 // The parser refuses "For each …, in any order", which is ambiguous.

@@ -71,7 +71,9 @@ fn check_difference(model: Model, paragraph: Str, matched: Int, allowed: [Text])
     == "Not permitted: no run of the text gets past line {matched + 2} of the observation."
   expect lines[1] == "  observed: {observed}"
   listed = lines[2..].filter_map(line => copy line.cut_text(": ").1)
-  if allowed.size <= 10 {
+  if allowed.is_empty() {
+    expect lines[2..] == ["  expected: nothing more, since the text loops forever"]
+  } else if allowed.size <= 10 {
     expect listed == allowed and lines.size == 2 + allowed.size
   } else {
     expect Set.of(listed).size == 10 and Set.of(allowed).has_all(Set.of(listed))
@@ -89,8 +91,10 @@ fn position(model: Model, subject: Str, end: World) -> Text {
 // Checks the report on one observation, and returns its kind.
 fn check_report(model: Model) -> Text {
   ends = model.ends()
+  is_permitted = ends.any(end => end.completion is :reproduced)
+  if not is_permitted and ends.any(end => end.completion is :runaway) { return "unknown" }
   paragraphs = report_on(model).split_text("\n\n").list()
-  if ends.any(end => end.completion is :reproduced) {
+  if is_permitted {
     expect paragraphs[0] == "Permitted: a run of the text reproduces the observation exactly."
     return "permitted"
   }
@@ -102,8 +106,15 @@ fn check_report(model: Model) -> Text {
     return "mistaken"
   }
 
-  furthest = ends.max_by(end => (end.matched, end.path[..])) else panic("there's a run")
-  check_difference(model, paragraphs[0], furthest.matched, next_lines(ends, furthest.matched))
+  matched = ends.map(end => end.matched).max() else panic("there's a run")
+  check_difference(model, paragraphs[0], matched, next_lines(ends, matched))
+  diverged = ends.filter(end => end.matched == matched and end.completion is :diverged(_))
+  furthest = diverged.max_by(end => end.path[..]) else {
+    // The best runs all loop forever, so they have no one step at which they stopped.
+    expect paragraphs[1].starts_with("The furthest attempt reproduced {matched} of")
+    return "endless"
+  }
+
   expect paragraphs[1] == position(model, "The furthest attempt", furthest)
   "refused"
 }
@@ -120,4 +131,5 @@ test "the verdict, the furthest step and what was expected there all match the m
   }
 
   expect counts["permitted"] > 2000 and counts["refused"] > 2000 and counts["mistaken"] > 500
+  expect counts["endless"] > 100 and counts["unknown"] < 500
 }

@@ -1,7 +1,7 @@
 // A plain model of the language. It follows every run of a text that agrees with an observation, by
 // recursion over the text's tree, and shares no code with the parser, the machine or the search.
-import ./formulas { Bindings, Datum, Formula, Name, Nonsense }
-import ./samples { Catch, Clause, Kind, Sample, Step }
+import ./formulas { Bindings, Datum, Formula, Name, Nonsense, Question }
+import ./samples { Catch, Clause, Sample, Step }
 
 // A call as an observation spells it, and its reply.
 pub data Exchange { call: Text, is_error: Bool, value: Datum }
@@ -15,6 +15,8 @@ pub type Completion =
   | stopped
   | continued
   | mistaken
+  | repeating  // A loop came to a state that it has been in, on this run or another.
+  | runaway    // The model gave up, so it doesn't know every run.
   | reproduced
   | diverged(instead: Text)
 
@@ -27,6 +29,10 @@ pub data World {
 }
 
 pub data Model { sample: Sample, seen: Seen }
+
+// The model gives up on a loop that has more states than this, or a list that grows longer.
+const max_loop_states = 20
+const max_items = 6
 
 // Every observation starts like this.
 pub const first_line = "run go with 0, [1]"
@@ -66,16 +72,23 @@ fn Model.block(self, steps: [Step], world: World) -> List<World> {
 
 fn Model.step(self, step: Step, take world: World) -> List<World> {
   world.begin(step.line)
-  @perform(step.kind, world) catch Nonsense(_) { [world.ending_in(:mistaken)] }
+  @perform(step, world) catch Nonsense(_) { [world.ending_in(:mistaken)] }
 }
 
-fn Model.perform(self, kind: Kind, world: World) -> List<World> {
+fn Model.perform(self, step: Step, world: World) -> List<World> {
   bindings = world.bindings
-  match kind {
+  match step.kind {
     :note => [world]
     :assign(name, formula) => [world.storing(name, bindings.datum(formula))]
     :append(item, name) => {
-      [world.storing(name, :list(bindings.items(:variable(name)) + [bindings.item(item)]))]
+      items = bindings.items(:variable(name)) + [bindings.item(item)]
+      [
+        if items.size > max_items {
+          world.ending_in(:runaway)
+        } else {
+          world.storing(name, :list(items))
+        },
+      ]
     }
     :call(callback, arguments, target) => {
       [@call(spelled_call(bindings, callback, arguments), target, world)]
@@ -95,6 +108,7 @@ fn Model.perform(self, kind: Kind, world: World) -> List<World> {
       if otherwise is some(clause) { @clause(clause, world) } else { [world] }
     }
     :guard(body, catches) => @block(body, world).flat_map(end => @recover(catches, world, end))
+    :repeat(question, body) => @repeat(step.line, question, body, world)
     :for_each(list, is_unordered, body) => @passes(bindings.items(list), is_unordered, body, world)
   }
 }
@@ -152,6 +166,34 @@ fn Model.recover(self, catches: [Catch], start: World, end: World) -> List<World
   }
 
   [end]
+}
+
+fn Model.repeat(self, line: Int, question: Question, body: [Step], start: World) -> List<World> {
+  var waiting: List<World> = [start], tried = Set<World>(), ends = List<World>()
+  while waiting.pop() is some(last) {
+    var world = last.ending_in(:normal)
+    world.begin(line)
+    if not tried.put(world) {
+      ends.push(world.ending_in(:repeating))
+    } else if tried.size > max_loop_states {
+      ends.push(world.ending_in(:runaway))
+    } else {
+      goes_on = world.bindings.answer(question) catch _ {
+        ends.push(world.ending_in(:mistaken))
+        continue
+      }
+
+      for next in if goes_on { @block(body, world) } else { [world.ending_in(:stopped)] } {
+        match next.completion {
+          :normal | :continued => waiting.push(next)
+          :stopped => ends.push(next.ending_in(:normal))
+          else => ends.push(next)
+        }
+      }
+    }
+  }
+
+  distinct(ends)
 }
 
 fn Model.passes(

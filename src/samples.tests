@@ -25,6 +25,7 @@ pub type Kind =
   | any_order(List<Step>)
   | branch(Question, List<Step>, otherwise: Clause?)
   | guard(List<Step>, List<Catch>)
+  | repeat(Question, List<Step>)
   | for_each(Formula, is_unordered: Bool, List<Step>)
 
 // An `Otherwise` or a `Catch`.
@@ -106,7 +107,7 @@ fn Writer.said(edit self, words: Str, take kind: Kind) -> Kind {
 fn Writer.step(edit self, context: Context, edit numbering: Numbering) -> Step {
   line = @lines.size - 1
   inner = Context { ..context, depth: context.depth + 1 }
-  kind: Kind = match @rng.below(if context.depth < 3 { 22 } else { 12 }) {
+  kind: Kind = match @rng.below(if context.depth < 3 { 24 } else { 12 }) {
     0 => @assign()
     1 => @append()
     2 | 3 if context.algorithm == "go" => @run_helper()
@@ -125,6 +126,7 @@ fn Writer.step(edit self, context: Context, edit numbering: Numbering) -> Step {
     17 | 18 => @branch(inner, edit numbering)
     19 | 20 if context.allows_clauses => @guard(inner, edit numbering)
     21 => @for_each(Context { ..inner, is_in_loop: true })
+    22 | 23 => @repeat(Context { ..inner, is_in_loop: true })
     else => @call()
   }
 
@@ -219,6 +221,15 @@ fn Writer.guard(edit self, context: Context, edit numbering: Numbering) -> Kind 
   }
 
   :guard(body, catches)
+}
+
+fn Writer.repeat(edit self, context: Context) -> Kind {
+  if @rng.chance(0.3) {
+    return :repeat(:joined("and", []), @body("While true", context))
+  }
+
+  question = draw_question(edit @rng, @names)
+  :repeat(question, @body("While {question.prose()}", context))
 }
 
 fn Writer.for_each(edit self, context: Context) -> Kind {

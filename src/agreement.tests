@@ -2,7 +2,7 @@
 import random { Rng }
 import ./formulas { draw_datum }
 import ./helpers { trial_of }
-import ./model { Exchange, Model, Seen, World, first_line }
+import ./model { Exchange, Model, Script, Seen, World, first_line }
 import ./report { Reporter }
 import ./samples { Sample, draw_sample }
 import ./search
@@ -50,17 +50,14 @@ fn next_lines(ends: [World], matched: Int) -> List<Text> {
   Set.of(lines).into_list().sorted()
 }
 
-fn report_on(model: Model) -> Text {
+fn report_on(model: Model, is_trace: Bool) -> Text {
   var observed = "{first_line}\n"
-  for exchange in model.seen.exchanges {
-    how = if exchange.is_error { "threw" } else { "returned" }
-    observed.add("{exchange.call} {how} {exchange.value.prose()}\n")
-  }
+  for exchange in model.seen.exchanges { observed.add("{exchange.prose()}\n") }
 
   trial = trial_of(model.sample.source, observed + model.seen.ending)
   lines = List.filled_by(model.seen.exchanges.size + 1, index => index + 2)
   budget = 1_000_000
-  Reporter { trial, lines, budget, shows_every_step: false }.report(search.decide(trial, budget))
+  Reporter { trial, lines, budget, shows_every_step: is_trace }.report(search.decide(trial, budget))
 }
 
 // Checks the first paragraph of a refusal, which lists any 10 of the lines that were allowed.
@@ -88,21 +85,35 @@ fn position(model: Model, subject: Str, end: World) -> Text {
   "{subject} reproduced {end.matched} of {callbacks}, and reached\n  {steps}"
 }
 
+// Follows the choices as a report's last paragraph prints them, and returns where they lead.
+fn follow(model: Model, paragraph: Str, is_trace: Bool) -> List<World> {
+  lines = paragraph.lines().map(line => copy line)
+  heading = if is_trace { "Its steps:" } else { "Its choices:" }
+  expect lines[0] == if lines.size == 1 { "It made no choices." } else { heading }
+  ends = Model { ..model, script: Script { lines: lines[1..], is_trace } }.ends()
+  ends.filter(end => end.told == lines.size - 1)
+}
+
 // Checks the report on one observation, and returns its kind.
-fn check_report(model: Model) -> Text {
+fn check_report(model: Model, is_trace: Bool) -> Text {
   ends = model.ends()
   is_permitted = ends.any(end => end.completion is :reproduced)
   if not is_permitted and ends.any(end => end.completion is :runaway) { return "unknown" }
-  paragraphs = report_on(model).split_text("\n\n").list()
+  paragraphs = report_on(model, is_trace).split_text("\n\n").list()
+  followed = follow(model, paragraphs[paragraphs.size - 1], is_trace)
   if is_permitted {
     expect paragraphs[0] == "Permitted: a run of the text reproduces the observation exactly."
+    expect followed.any(end => end.completion is :reproduced)
     return "permitted"
   }
 
-  mistakes = ends.filter(end => end.completion is :mistaken)
-  if not mistakes.is_empty() {
+  if ends.any(end => end.completion is :mistaken) {
     expect paragraphs[0].starts_with("Undecided: the text has a mistake")
-    expect mistakes.any(end => paragraphs[1] == position(model, "The attempt that met it", end))
+    expect followed.any(end => {
+      end.completion is :mistaken
+        and paragraphs[1] == position(model, "The attempt that met it", end)
+    })
+
     return "mistaken"
   }
 
@@ -112,21 +123,27 @@ fn check_report(model: Model) -> Text {
   furthest = diverged.max_by(end => end.path[..]) else {
     // The best runs all loop forever, so they have no one step at which they stopped.
     expect paragraphs[1].starts_with("The furthest attempt reproduced {matched} of")
+    expect followed.any(end => end.matched == matched)
     return "endless"
   }
 
   expect paragraphs[1] == position(model, "The furthest attempt", furthest)
+  expect followed.any(end => {
+    end.completion is :diverged(_) and end.matched == matched and end.path == furthest.path
+  })
+
   "refused"
 }
 
-test "the verdict, the furthest step and what was expected there all match the model's" {
+test "a report agrees with the model, and its choices lead to what it says" {
   set_time_limit(120s)
   var counts = Map<Text, Int>()
   for seed in 0..2000 {
     var rng = random.new(u64(seed))
     sample = draw_sample(rng.next())
-    for _ in 0..8 {
-      counts.increment(check_report(Model { sample, seen: draw_seen(edit rng, sample) }))
+    for round in 0..8 {
+      model = Model { sample, seen: draw_seen(edit rng, sample) }
+      counts.increment(check_report(model, is_trace: round % 2 == 1))
     }
   }
 

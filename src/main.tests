@@ -176,6 +176,13 @@ test "--trace shows the step that leaves an inner algorithm" with scenarios {
   })
 }
 
+test "--trace shows the first step, even if no attempt got past it" with scenarios {
+  with_text(commit, () => {
+    expect run_command("text - --budget 1 --trace", input: swapped).stdout
+      .ends_with("Its steps:\n  step 1 of \"commit\": Optionally, call \"scroll\".\n")
+  })
+}
+
 const examples = embed "../examples/"
 
 test "the examples get the verdicts that README.md shows" with scenarios {

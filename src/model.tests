@@ -6,6 +6,10 @@ import ./samples { Catch, Clause, Sample, Step }
 // A call as an observation spells it, and its reply.
 pub data Exchange { call: Text, is_error: Bool, value: Datum }
 
+pub fn Exchange.prose(self) -> Text {
+  "{@call} {if @is_error { "threw" } else { "returned" }} {@value.prose()}"
+}
+
 pub data Seen { exchanges: List<Exchange> = [], ending: Text = "" }
 
 pub type Completion =
@@ -15,20 +19,28 @@ pub type Completion =
   | stopped
   | continued
   | mistaken
-  | repeating  // A loop came to a state that it has been in, on this run or another.
-  | runaway    // The model gave up, so it doesn't know every run.
+  | repeating   // A loop came to a state that it has been in, on this run or another.
+  | off_script  // The run did something that the script doesn't say next.
+  | runaway     // The model gave up, so it doesn't know every run.
   | reproduced
   | diverged(instead: Text)
 
 // `path` has the line of each step that's waiting for an algorithm, and then of the latest step.
+// `told` counts the lines of the script that the run has followed.
 pub data World {
   matched: Int = 0,
+  told: Int = 0,
   path: List<Int> = [0],
   bindings: Bindings,
   completion: Completion = :normal,
 }
 
-pub data Model { sample: Sample, seen: Seen }
+// The lines that a report prints about a run. A trace has its steps and calls as well as its
+// choices.
+pub data Script { lines: List<Text>, is_trace: Bool }
+
+// With a script, the model follows only the run that it describes.
+pub data Model { sample: Sample, seen: Seen, script: Script? = none }
 
 // The model gives up on a loop that has more states than this, or a list that grows longer.
 const max_loop_states = 20
@@ -56,8 +68,6 @@ fn Model.ended(self, world: World, ending: Str) -> World {
 
 fn World.ending_in(self, take completion: Completion) -> World { World { ..self, completion } }
 
-fn World.begin(edit self, line: Int) { @path[@path.size - 1] = line }
-
 fn World.storing(take self, target: Name?, datum: Datum) -> World {
   if target is some(name) { @bindings.set(name, datum) }
   self
@@ -65,13 +75,33 @@ fn World.storing(take self, target: Name?, datum: Datum) -> World {
 
 fn distinct(worlds: [World]) -> List<World> { Set.of(worlds).into_list() }
 
+fn Model.telling(self, line: Str, take world: World) -> World {
+  script = @script else return world
+  if script.lines.get(world.told) != line { return world.ending_in(:off_script) }
+  World { ..world, told: world.told + 1 }
+}
+
+fn Model.is_tracing(self) -> Bool { @script?.is_trace else false }
+
+fn Model.choosing(self, choice: Str, world: World) -> World {
+  lead = if @is_tracing() { "  choice" } else { "before line {world.matched + 2}" }
+  @telling("  {lead}: {choice}", world)
+}
+
+fn Model.beginning(self, line: Int, is_inline: Bool, take world: World) -> World {
+  world.path[world.path.size - 1] = line
+  if is_inline or not @is_tracing() { world } else { @telling("  {@sample.quotes[line]}", world) }
+}
+
 fn Model.block(self, steps: [Step], world: World) -> List<World> {
   if steps.is_empty() or world.completion is not :normal { return [world] }
   distinct(@step(steps[0], world).flat_map(next => @block(steps[1..], next)))
 }
 
-fn Model.step(self, step: Step, take world: World) -> List<World> {
-  world.begin(step.line)
+fn Model.step(self, step: Step, before: World) -> List<World> {
+  if before.completion is not :normal { return [before] }
+  world = @beginning(step.line, step.is_inline, before)
+  if world.completion is not :normal { return [world] }
   @perform(step, world) catch Nonsense(_) { [world.ending_in(:mistaken)] }
 }
 
@@ -100,22 +130,28 @@ fn Model.perform(self, step: Step, world: World) -> List<World> {
     :throw(formula) => [world.ending_in(:threw(bindings.datum(formula)))]
     :stop_loop => [world.ending_in(:stopped)]
     :next_pass => [world.ending_in(:continued)]
-    :optional(body) => @block(body, world) + [world]
-    :one_of(body) => body.flat_map(choice => @step(choice, world))
+    :optional(body) => {
+      quote = @sample.quotes[step.line]
+      @block(body, @choosing("performed {quote}", world)) + [@choosing("skipped {quote}", world)]
+    }
+    :one_of(body) => body.flat_map(choice => {
+      @step(choice, @choosing("picked {@sample.quotes[choice.line]}", world))
+    })
     :any_order(body) => @any_order(body, world)
     :branch(question, body, otherwise) => {
       if bindings.answer(question) { return @block(body, world) }
       if otherwise is some(clause) { @clause(clause, world) } else { [world] }
     }
     :guard(body, catches) => @block(body, world).flat_map(end => @recover(catches, world, end))
-    :repeat(question, body) => @repeat(step.line, question, body, world)
-    :for_each(list, is_unordered, body) => @passes(bindings.items(list), is_unordered, body, world)
+    :repeat(question, body) => @repeat(step, question, body, world)
+    :for_each(list, is_unordered, body) => {
+      @passes(step, bindings.items(list), is_unordered, body, world)
+    }
   }
 }
 
-fn Model.clause(self, clause: Clause, take world: World) -> List<World> {
-  world.begin(clause.line)
-  @block(clause.body, world)
+fn Model.clause(self, clause: Clause, world: World) -> List<World> {
+  @block(clause.body, @beginning(clause.line, false, world))
 }
 
 fn spelled_call(bindings: Bindings, callback: Formula, arguments: [Formula]) -> Text {
@@ -128,6 +164,11 @@ fn spelled_call(bindings: Bindings, callback: Formula, arguments: [Formula]) -> 
 fn Model.call(self, call: Str, target: Name?, take world: World) -> World {
   exchange = @seen.exchanges.get(world.matched) else return world.ending_in(:diverged(call))
   if exchange.call != call { return world.ending_in(:diverged(call)) }
+  if @is_tracing() {
+    world = @telling("    line {world.matched + 2}: {exchange.prose()}", world)
+  }
+
+  if world.completion is not :normal { return world }
   world.matched += 1
   if exchange.is_error { return world.ending_in(:threw(exchange.value)) }
   world.storing(target, exchange.value)
@@ -149,7 +190,9 @@ fn Model.any_order(self, steps: [Step], world: World) -> List<World> {
   if steps.is_empty() or world.completion is not :normal { return [world] }
   var ends = List<World>()
   for index, step in steps {
-    for next in @step(step, world) { ends.extend(@any_order(all_but(steps, index), next)) }
+    choice = "went next to {@sample.quotes[step.line]}"
+    start = if steps.size > 1 { @choosing(choice, world) } else { world }
+    for next in @step(step, start) { ends.extend(@any_order(all_but(steps, index), next)) }
   }
 
   distinct(ends)
@@ -168,14 +211,14 @@ fn Model.recover(self, catches: [Catch], start: World, end: World) -> List<World
   [end]
 }
 
-fn Model.repeat(self, line: Int, question: Question, body: [Step], start: World) -> List<World> {
+fn Model.repeat(self, step: Step, question: Question, body: [Step], start: World) -> List<World> {
   var waiting: List<World> = [start], tried = Set<World>(), ends = List<World>()
-  while waiting.pop() is some(last) {
-    var world = last.ending_in(:normal)
-    world.begin(line)
-    if not tried.put(world) {
+  while waiting.pop() is some(world) {
+    if world.completion is not :normal {
+      ends.push(world)
+    } else if not tried.put(world) {
       ends.push(world.ending_in(:repeating))
-    } else if tried.size > max_loop_states {
+    } else if tried.size > max_loop_states + (@script?.lines.size else 0) {
       ends.push(world.ending_in(:runaway))
     } else {
       goes_on = world.bindings.answer(question) catch _ {
@@ -185,7 +228,9 @@ fn Model.repeat(self, line: Int, question: Question, body: [Step], start: World)
 
       for next in if goes_on { @block(body, world) } else { [world.ending_in(:stopped)] } {
         match next.completion {
-          :normal | :continued => waiting.push(next)
+          :normal | :continued => {
+            waiting.push(@beginning(step.line, step.is_inline, next.ending_in(:normal)))
+          }
           :stopped => ends.push(next.ending_in(:normal))
           else => ends.push(next)
         }
@@ -198,6 +243,7 @@ fn Model.repeat(self, line: Int, question: Question, body: [Step], start: World)
 
 fn Model.passes(
   self,
+  step: Step,
   items: [Datum],
   is_unordered: Bool,
   body: [Step],
@@ -208,8 +254,13 @@ fn Model.passes(
   if items.is_empty() { return [world.ending_in(:normal)] }
   var ends = List<World>()
   for index, x in if is_unordered { items } else { items[..1] } {
-    for next in @block(body, world.ending_in(:normal).storing(:x, x)) {
-      ends.extend(@passes(all_but(items, index), is_unordered, body, next))
+    var start = world.ending_in(:normal).storing(:x, x)
+    if is_unordered and items.size > 1 {
+      start = @choosing("went next to {x.prose()} in {@sample.quotes[step.line]}", start)
+    }
+
+    for next in @block(body, start) {
+      ends.extend(@passes(step, all_but(items, index), is_unordered, body, next))
     }
   }
 

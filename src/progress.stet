@@ -28,7 +28,10 @@ pub fn Progress.reach(edit self, standard: Standard, attempt: Attempt, origin: B
     @expected.clear()
   }
 
-  if is_further(standard, attempt, @furthest.attempt) { @furthest = Lead { attempt, origin } }
+  // The first attempt is at step 1 without having run it, so any leg is further.
+  if @furthest.origin is none or is_further(standard, attempt, @furthest.attempt) {
+    @furthest = Lead { attempt, origin }
+  }
 }
 
 // Records that an attempt, which has been passed to `reach`, did something that wasn't observed.

@@ -8,7 +8,7 @@ import ./formulas {
 pub data Sample { source: Text, go: List<Step>, helper: List<Step>, quotes: List<Text> }
 
 // `line` counts the text's lines of steps from 0.
-pub data Step { line: Int, kind: Kind }
+pub data Step { line: Int, is_inline: Bool, kind: Kind }
 
 pub type Kind =
   | note
@@ -106,6 +106,7 @@ fn Writer.said(edit self, words: Str, take kind: Kind) -> Kind {
 
 fn Writer.step(edit self, context: Context, edit numbering: Numbering) -> Step {
   line = @lines.size - 1
+  is_inline = not @lines[line].wording.is_empty()
   inner = Context { ..context, depth: context.depth + 1 }
   kind: Kind = match @rng.below(if context.depth < 3 { 24 } else { 12 }) {
     0 => @assign()
@@ -130,7 +131,7 @@ fn Writer.step(edit self, context: Context, edit numbering: Numbering) -> Step {
     else => @call()
   }
 
-  Step { line, kind }
+  Step { line, is_inline, kind }
 }
 
 // Writes the start of a step that gives a variable a value.
@@ -199,7 +200,7 @@ fn Writer.branch(edit self, context: Context, edit numbering: Numbering) -> Kind
   }
 
   @say("Otherwise, ")
-  next = Step { line, kind: @branch(context, edit numbering) }
+  next = Step { line, is_inline: true, kind: @branch(context, edit numbering) }
   :branch(question, body, Clause { line, body: [next] })
 }
 

@@ -171,6 +171,22 @@ fn Machine.perform(edit self, standard: Standard, place: Place) {
     has_thrown(old self, (old @variables).value(expression), self)
   }
 
+  // These leave what an error will need: a `Try` its `Catch` steps, and a `Run` its variables.
+  claim if standard.step(place).action is :guard(body, handlers) {
+    succeeds
+      and has_entered(old self, :guard(handlers), body, self)
+      and @variables == old @variables
+  }
+
+  claim if succeeds and standard.step(place).action is :run(id, _, target) {
+    has_entered(
+      old self,
+      :caller(Caller { place, variables: old @variables, target }),
+      standard.algorithms[id].body,
+      self,
+    )
+  }
+
   @at = place
   match standard.step(place).action {
     :note => {}
@@ -281,8 +297,13 @@ fn Frame.handler(self, error: Value) -> read Handler? {
   handlers.first_where(handler => handler.catches(error))
 }
 
+// A block is about to start, with `below` between it and the work that was left before.
+spec fn has_entered(before: Machine, below: Frame, block: BlockId, after: Machine) -> Bool {
+  after.frames == before.frames + [below, :steps_from(Place { block, index: 0 })]
+}
+
 // An error ends the run, unless an enclosing `Try` has a `Catch` for it. Then all the work inside
-// the innermost such `Try` is dropped, and that `Catch` comes next.
+// the innermost such `Try` is dropped, and the first of its `Catch` steps that fits comes next.
 spec fn has_thrown(before: Machine, error: Value, after: Machine) -> Bool {
   depth = before.frames.find_last_where(frame => guards_against(frame, error))
     else return after.status is :finished(:threw(thrown)) and thrown == error
@@ -291,9 +312,30 @@ spec fn has_thrown(before: Machine, error: Value, after: Machine) -> Bool {
     and after.frames[..depth] == before.frames[..depth]
     and after.frames[depth] is :steps_from(next)
     and before.frames[depth] is :guard(handlers)
-    and any handler in handlers {
-      is_for(handler, error) and next.block == handler.clause and next.index == 0
+    and handlers.first_where(handler => is_for(handler, error)) is some(first)
+    and next.block == first.clause
+    and next.index == 0
+    and has_stored(variables_at(before, depth), first.target, error, after.variables)
+}
+
+// The variables of the algorithm that a frame belongs to. If that's waiting for another, they're
+// as it left them when it ran that one.
+spec fn variables_at(machine: Machine, depth: Size) -> Variables {
+  require depth <= machine.frames.size
+
+  inner = machine.frames[depth..].first_where(frame => frame is :caller(_))
+  if inner is some(:caller(caller)) { caller.variables } else { machine.variables }
+}
+
+// The target, if there is one, has the value, and every other variable is as it was.
+spec fn has_stored(before: Variables, target: Variable?, value: Value, after: Variables) -> Bool {
+  after.slots.size == before.slots.size and every slot in 0..before.slots.size {
+    if target?.slot == slot {
+      after.slots[slot] == value
+    } else {
+      after.slots[slot] == before.slots[slot]
     }
+  }
 }
 
 spec fn guards_against(frame: Frame, error: Value) -> Bool {

@@ -1,5 +1,8 @@
 // One attempt to reproduce an observation, which the search takes forward a leg at a time.
 import ./machine { Machine }
+import ./reachability {
+  Moves, after_advance, after_choice, after_reply, one_more_move, reproduces_within,
+}
 import ./trial { Trial }
 
 // A run that has reproduced the observation's first `matched` events.
@@ -30,9 +33,23 @@ pub fn Attempt.option_count(self) -> Size {
 
 // Goes on from a pause by one of its options, as far as the next stop.
 pub fn Attempt.follow(self, trial: Trial, option: Size, max_moves: Int = leg_moves) -> Leg {
+  // A leg never loses a run that would have matched.
+  claim if result.stop is :diverged | :mistaken { is_dead_end(trial, self, option) }
+  claim if result.stop is :paused and max_moves > 0 {
+    gets_closer(trial, self, option, result.attempt)
+  }
+
   var attempt = copy self, stop: Stop? = none, moves = 0
   if attempt.machine.status is :choosing(_) { attempt.machine.choose(option) }
+  prove if @machine.status is :choosing(_) { after_choice(@machine, option) == attempt.machine }
   while stop is none and moves < max_moves {
+    invariant if stop is :diverged | :mistaken { is_dead_end(trial, self, option) }
+    invariant if moves == 0 and @machine.status is not :choosing(_) {
+      attempt == self and stop is none
+    } else if stop is none | :paused {
+      gets_closer(trial, self, option, attempt)
+    }
+
     stop = attempt.move(trial)
     moves += 1
   }
@@ -43,14 +60,35 @@ pub fn Attempt.follow(self, trial: Trial, option: Size, max_moves: Int = leg_mov
 
 // Returns none if the attempt can go on.
 fn Attempt.move(edit self, trial: Trial) -> Stop? {
+  claim (result is :paused) == (old @machine.status is :choosing(_))
+  claim if result is not none { self == old self }
+  claim every moves: Moves {
+    if (old self).reproduces_within(trial, moves.count) {
+      if result is none {
+        @reproduces_within(trial, moves.count - 1) and @reproduces_within(trial, moves.count)
+      } else {
+        result is :paused | :reproduced
+      }
+    }
+  } by {
+    if @reproduces_within(trial, moves.count - 1) {
+      one_more_move(trial, @machine, @matched, moves.count - 1)
+    }
+  }
+
+  spec before = @machine
   events = trial.observation.events
   match @machine.status {
-    :ready => @machine.advance(trial.standard)
+    :ready => {
+      @machine.advance(trial.standard)
+      prove after_advance(before, trial.standard) == @machine
+    }
     :choosing(_) => return :paused
     :calling(call, _) => {
       event = events.get(@matched) else return :diverged
       if call != event.call { return :diverged }
       @machine.answer(event.reply)
+      prove after_reply(before, event.reply) == @machine
       @matched += 1
     }
     :finished(outcome) => {
@@ -63,19 +101,27 @@ fn Attempt.move(edit self, trial: Trial) -> Stop? {
   none
 }
 
-// Whether taking these options, one at each pause, reproduces the rest of the observation.
-pub spec fn can_reproduce(trial: Trial, attempt: Attempt, options: [Size]) -> Bool {
-  option = options.first() else return false
-  if option >= attempt.option_count() { return false }
-  leg = leg_of(trial, attempt, option) else return false
-  leg.stop is :reproduced
-    or (leg.stop is :paused and can_reproduce(trial, leg.attempt, options[1..]))
+pub spec fn Attempt.reproduces_within(self, trial: Trial, moves: Int) -> Bool {
+  reproduces_within(trial, @machine, @matched, moves)
 }
 
-// This is `follow` as proofs see it, and is none if that doesn't return.
-pub spec fn leg_of(trial: Trial, attempt: Attempt, option: Size) -> Leg? {
-  opaque
+// The same, for the runs that take this option at the pause.
+pub spec fn Attempt.reproduces_by(self, trial: Trial, option: Size, moves: Int) -> Bool {
+  if @machine.status is not :choosing(_) { return @reproduces_within(trial, moves) }
+  after_choice(@machine, option) is some(next)
+    and reproduces_within(trial, next, @matched, moves - 1)
+}
 
-  if attempt.follow(trial, option) returns leg { return leg }
-  none
+// No run that takes this option reproduces the observation.
+pub spec fn is_dead_end(trial: Trial, attempt: Attempt, option: Size) -> Bool {
+  every moves: Moves { not attempt.reproduces_by(trial, option, moves.count) }
+}
+
+// If a run that takes this option reproduces the observation, a shorter one from `next` does.
+pub spec fn gets_closer(trial: Trial, attempt: Attempt, option: Size, next: Attempt) -> Bool {
+  every moves: Moves {
+    if attempt.reproduces_by(trial, option, moves.count) {
+      next.reproduces_within(trial, moves.count - 1)
+    }
+  }
 }

@@ -29,6 +29,8 @@ pub type Freedom =
 // How a freedom was used.
 pub type Decision = perform | skip | pick(Place) | next_step(Place) | next_item(Value)
 
+const optional_decisions: List<Decision> = [:perform, :skip]
+
 // Work that's still to do. The last frame comes first.
 type Frame =
   | step(Place)
@@ -110,12 +112,15 @@ pub fn Machine.advance(edit self, standard: Standard) -> ignorable Place? {
 
 // Uses the freedom that the machine is paused at. Options are numbered from 0.
 pub fn Machine.choose(edit self, option: Size) -> ignorable Decision {
+  // The search tries as many options as a freedom counts, so there mustn't be any others.
+  claim old @status is :choosing(freedom) and option < freedom.option_count()
+
   :choosing(freedom) = replace(edit @status, :ready) else panic("there's nothing to choose")
   match take freedom {
     :optional(body) => {
-      if option > 0 { return :skip }
-      @enter(body)
-      :perform
+      decision = optional_decisions[option]
+      if decision is :perform { @enter(body) }
+      decision
     }
     :one_of(places) => {
       @frames.push(:step(places[option]))

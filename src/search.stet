@@ -1,7 +1,8 @@
 // Searches the runs of a text for one that reproduces an observation.
-import ./attempt { Attempt, can_reproduce, leg_moves, leg_of }
+import ./attempt { Attempt, gets_closer, is_dead_end, leg_moves }
 import ./frontier { Frontier, Preference }
 import ./progress { Lead, Progress }
+import ./reachability { Moves, after_choice, can_reproduce }
 import ./trial { Trial }
 
 pub type Budget = Int where it >= 0, "can't be negative"
@@ -22,9 +23,12 @@ pub fn decide(trial: Trial, budget: Budget) -> Verdict {
   // An observation is permitted only with a run that reproduces it exactly.
   claim if result is :permitted(choices) { trial.is_reproduced_by(choices) }
 
-  // Whatever the budget, an observation that some run reproduces is never refused.
-  claim if result is :not_permitted(_, _) {
-    every options: List<Size> { not can_reproduce(trial, Attempt.first(trial), options) }
+  // Whatever the budget, an observation that any choices reproduce is never refused, and never
+  // hidden by a mistake on another run.
+  claim if result is :not_permitted(_, _) | :mistaken(_) {
+    every choices: List<Size> {
+      if trial.is_reproduced_by(choices) returns is_match { not is_match }
+    }
   }
 
   first = Attempt.first(trial)
@@ -60,11 +64,12 @@ pub fn decide(trial: Trial, budget: Budget) -> Verdict {
     }
   }
 
-  if mistake is some(lead) { return :mistaken(trail(frontier, lead)) }
-  prove every options: List<Size> { not can_reproduce(trial, first, options) } by {
-    no_way_out(trial, frontier.attempts, first, options)
+  prove every moves: Moves { not first.reproduces_within(trial, moves.count) } by {
+    no_way_out(trial, frontier.attempts, moves)
   }
 
+  prove not can_reproduce(trial, trial.start, 0)
+  if mistake is some(lead) { return :mistaken(trail(frontier, lead)) }
   :not_permitted(trail(frontier, progress.best_failure()), progress.expected.keys().sorted())
 }
 
@@ -79,24 +84,31 @@ fn trail(frontier: Frontier, lead: Lead) -> Trail {
 
 // Whether an option either fails, or leads to one of the `known` attempts.
 spec fn stays_within(trial: Trial, known: Set<Attempt>, attempt: Attempt, option: Size) -> Bool {
-  leg = leg_of(trial, attempt, option) else return true
-  if leg.stop is :paused { known.has(leg.attempt) } else { leg.stop is not :reproduced }
+  is_dead_end(trial, attempt, option)
+    or any next in known { gets_closer(trial, attempt, option, next) }
 }
 
 // If every option of every known attempt stays within them, none of them leads to a match.
-proof fn no_way_out(trial: Trial, known: Set<Attempt>, attempt: Attempt, options: [Size]) {
-  require known.has(attempt)
+proof fn no_way_out(trial: Trial, known: Set<Attempt>, moves: Moves) {
   require every fork in 0..known.size {
     every option in 0..known.key_at(fork).option_count() {
       stays_within(trial, known, known.key_at(fork), option)
     }
   }
 
-  claim not can_reproduce(trial, attempt, options)
+  decreases max(moves.count, 0)
 
-  if options.first() is some(option) and option < attempt.option_count() {
-    if leg_of(trial, attempt, option) is some(leg) and leg.stop is :paused {
-      no_way_out(trial, known, leg.attempt, options[1..])
+  claim every attempt in known { not attempt.reproduces_within(trial, moves.count) } by {
+    if moves.count > 0 {
+      no_way_out(trial, known, Moves { count: moves.count - 1 })
+      is_offered(trial, attempt, moves.count)
     }
+  }
+}
+
+// A run that matches takes one of the options that the search is offered.
+proof fn is_offered(trial: Trial, attempt: Attempt, moves: Int) {
+  claim if attempt.reproduces_within(trial, moves) {
+    any option in 0..attempt.option_count() { attempt.reproduces_by(trial, option, moves) }
   }
 }

@@ -1,6 +1,7 @@
 // A text together with an observation to judge, and what it means for a run to reproduce that.
 import ./machine { Decision, Machine }
 import ./observation { Event, Observation }
+import ./reachability { after_advance, after_choice, after_reply, can_reproduce, step_back }
 import ./standard { Place, Standard }
 import ./values { Outcome }
 
@@ -26,6 +27,8 @@ pub fn Trial.new(take standard: Standard, take observation: Observation) -> Tria
 // This is the meaning of "permitted". It runs the text afresh and compares the whole run, so it
 // takes nothing on trust from the search.
 pub fn Trial.is_reproduced_by(self, choices: [Size]) -> Bool {
+  claim if result { can_reproduce(self, @start, 0) }
+
   run = @replay(choices, @observation.events.size, none, _ => {})
   run.events == @observation.events and run.ending == @observation.ending
 }
@@ -40,21 +43,38 @@ pub fn Trial.replay(
   until: Machine?,
   watch: fn(Entry),
 ) -> Run {
+  claim if result.events == @observation.events and result.ending == @observation.ending {
+    can_reproduce(self, @start, 0)
+  }
+
   var machine = copy @start, run = Run {}, chosen = 0
   loop {
+    invariant run.ending is none
+    invariant if run.events.is_prefix_of(@observation.events)
+        and can_reproduce(self, machine, run.events.size) {
+      can_reproduce(self, @start, 0)
+    }
+
     if chosen == choices.size and run.events.size == reply_count and until == machine { return run }
+    spec before = machine
+    proof step_back(self, machine, run.events.size)
     match machine.status {
-      :ready => if machine.advance(@standard) is some(place) { watch(:step(place)) }
+      :ready => {
+        if machine.advance(@standard) is some(place) { watch(:step(place)) }
+        prove after_advance(before, @standard) == machine
+      }
       :choosing(_) => {
         option = choices.get(chosen) else return run
         chosen += 1
         place = machine.at
         watch(:choice(place, machine.choose(option)))
+        prove after_choice(before, option) == machine
       }
       :calling(call, _) => {
         if run.events.size == reply_count { return run }
         event = Event { call, reply: @observation.events[run.events.size].reply }
         machine.answer(event.reply)
+        prove after_reply(before, event.reply) == machine
         watch(:event(event))
         run.events.push(event)
       }

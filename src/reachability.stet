@@ -1,0 +1,149 @@
+// What it means for a paused run to be able to reproduce the rest of an observation. Only proofs
+// use this. It's the bridge between a replay and the search, and so it uses the code of neither.
+import ./machine { Machine }
+import ./standard { Standard }
+import ./trial { Trial }
+import ./values { Outcome }
+
+// A run may be longer than an Int can count.
+pub spec data Moves { count: Int }
+
+pub spec fn can_reproduce(trial: Trial, machine: Machine, matched: Size) -> Bool {
+  any moves: Moves { reproduces_within(trial, machine, matched, moves.count) }
+}
+
+// Whether some choices take the machine through the events after the first `matched`, and then to
+// the observed ending. A choice is any number that the machine will take, whatever it offers.
+pub spec fn reproduces_within(trial: Trial, machine: Machine, matched: Size, moves: Int) -> Bool {
+  decreases max(moves, 0)
+
+  if moves <= 0 { return false }
+  events = trial.observation.events
+  match machine.status {
+    :ready => after_advance(machine, trial.standard) is some(next)
+      and reproduces_within(trial, next, matched, moves - 1)
+    :choosing(_) => any option: Size {
+      after_choice(machine, option) is some(next)
+        and reproduces_within(trial, next, matched, moves - 1)
+    }
+    :calling(call, _) => events.get(matched) is some(event)
+      and event.call == call
+      and after_reply(machine, event.reply) is some(next)
+      and reproduces_within(trial, next, matched + 1, moves - 1)
+    :finished(outcome) => matched == events.size and outcome == trial.observation.ending
+    :mistaken(_) => false
+  }
+}
+
+// If a run can reproduce the observation after a move, it could before.
+pub proof fn step_back(trial: Trial, machine: Machine, matched: Size) {
+  spec events = trial.observation.events
+  spec can = can_reproduce(trial, machine, matched)
+  claim if after_advance(machine, trial.standard) is some(next)
+      and can_reproduce(trial, next, matched) {
+    can
+  }
+
+  claim every option: Size {
+    if machine.status is :choosing(_)
+        and after_choice(machine, option) is some(next)
+        and can_reproduce(trial, next, matched) {
+      can
+    }
+  }
+
+  claim if machine.status is :calling(call, _)
+      and events.get(matched) is some(event)
+      and event.call == call
+      and after_reply(machine, event.reply) is some(next)
+      and can_reproduce(trial, next, matched + 1) {
+    can
+  }
+
+  claim if machine.status is :finished(outcome)
+      and matched == events.size
+      and outcome == trial.observation.ending {
+    can
+  }
+
+  prove every moves: Moves {
+    if reproduces_within(trial, machine, matched, moves.count + 1) { can }
+  } by {
+    name_moves(trial, machine, matched, Moves { count: moves.count + 1 })
+  }
+
+  name_moves(trial, machine, matched, Moves { count: 1 })
+}
+
+// A run that matches within some number of moves does so within one more.
+pub proof fn one_more_move(trial: Trial, machine: Machine, matched: Size, moves: Int) {
+  decreases max(moves, 0)
+  claim if reproduces_within(trial, machine, matched, moves) {
+    reproduces_within(trial, machine, matched, moves + 1)
+  }
+
+  if moves <= 0 { return }
+  if after_advance(machine, trial.standard) is some(next) {
+    one_more_move(trial, next, matched, moves - 1)
+  }
+
+  prove every option: Size {
+    if after_choice(machine, option) is some(next)
+        and reproduces_within(trial, next, matched, moves - 1) {
+      reproduces_within(trial, next, matched, moves)
+    }
+  } by {
+    if after_choice(machine, option) is some(next) {
+      one_more_move(trial, next, matched, moves - 1)
+    }
+  }
+
+  if trial.observation.events.get(matched) is some(event)
+      and after_reply(machine, event.reply) is some(next) {
+    one_more_move(trial, next, matched + 1, moves - 1)
+  }
+}
+
+// Gives the prover the number of moves that `can_reproduce` says exists.
+proof fn name_moves(trial: Trial, machine: Machine, matched: Size, moves: Moves) {
+  claim if reproduces_within(trial, machine, matched, moves.count) {
+    can_reproduce(trial, machine, matched)
+  }
+}
+
+// These are the machine's moves as proofs see them. Each is none if the move panics.
+pub spec fn after_advance(machine: Machine, standard: Standard) -> Machine? {
+  opaque
+
+  if machine.status is :ready and advanced(machine, standard) returns next { return next }
+  none
+}
+
+pub spec fn after_choice(machine: Machine, option: Size) -> Machine? {
+  opaque
+
+  if chosen(machine, option) returns next { return next }
+  none
+}
+
+pub spec fn after_reply(machine: Machine, reply: Outcome) -> Machine? {
+  opaque
+
+  if answered(machine, reply) returns next { return next }
+  none
+}
+
+fn advanced(take machine: Machine, standard: Standard) -> Machine {
+  machine.advance(standard)
+  machine
+}
+
+fn chosen(take machine: Machine, option: Size) -> Machine {
+  machine.choose(option)
+  machine
+}
+
+fn answered(take machine: Machine, reply: Outcome) -> Machine {
+  machine.answer(reply)
+  machine
+}

@@ -1,5 +1,6 @@
 // One attempt to reproduce an observation, which the search takes forward a leg at a time.
 import ./machine { Machine }
+import ./prices { Prices }
 import ./reachability {
   Moves, after_advance, after_choice, after_reply, one_more_move, reproduces_within,
 }
@@ -18,11 +19,7 @@ pub type Stop =
 pub data Leg { attempt: Attempt, stop: Stop, cost: Int }
 
 // An attempt pauses after this many moves, so that one that never ends can't hold up the others.
-pub const leg_moves = 128
-
-// A leg copies, compares and stores the machine. Charging a move for each so many of its parts
-// makes the budget bound time and memory even if the machine keeps growing.
-const parts_per_move = 4
+const leg_moves = 128
 
 pub fn Attempt.first(trial: Trial) -> Attempt { Attempt { machine: trial.start } }
 
@@ -31,18 +28,19 @@ pub fn Attempt.option_count(self) -> Size {
   if @machine.status is :choosing(freedom) { freedom.option_count() } else { 1 }
 }
 
-// Goes on from a pause by one of its options, as far as the next stop.
-pub fn Attempt.follow(self, trial: Trial, option: Size, max_moves: Int = leg_moves) -> Leg {
+// Goes on from a pause by one of its options, as far as the next stop. If the allowance doesn't
+// cover a move, the leg pauses before it, and its cost is more than the allowance.
+pub fn Attempt.follow(self, trial: Trial, option: Size, allowance: Int) -> Leg {
   // A leg never loses a run that would have matched.
   claim if result.stop is :diverged | :mistaken { is_dead_end(trial, self, option) }
-  claim if result.stop is :paused and max_moves > 0 {
+  claim if result.stop is :paused and result.cost <= allowance {
     gets_closer(trial, self, option, result.attempt)
   }
 
-  var attempt = copy self, stop: Stop? = none, moves = 0
+  var attempt = copy self, stop: Stop? = none, moves = 0, cost = 0
   if attempt.machine.status is :choosing(_) { attempt.machine.choose(option) }
   prove if @machine.status is :choosing(_) { after_choice(@machine, option) == attempt.machine }
-  while stop is none and moves < max_moves {
+  while stop is none and moves < leg_moves {
     invariant if stop is :diverged | :mistaken { is_dead_end(trial, self, option) }
     invariant if moves == 0 and @machine.status is not :choosing(_) {
       attempt == self and stop is none
@@ -50,12 +48,26 @@ pub fn Attempt.follow(self, trial: Trial, option: Size, max_moves: Int = leg_mov
       gets_closer(trial, self, option, attempt)
     }
 
+    cost += attempt.price(trial)
+    if cost > allowance { break }
     stop = attempt.move(trial)
     moves += 1
   }
 
-  parts = max(@machine.part_count(), attempt.machine.part_count())
-  Leg { attempt, stop: stop else :paused, cost: moves + parts / parts_per_move }
+  cost += trial.prices.leg(@machine, attempt.machine)
+  Leg { attempt, stop: stop else :paused, cost }
+}
+
+// What the next move costs.
+fn Attempt.price(self, trial: Trial) -> Int {
+  match @machine.status {
+    :ready => trial.prices.advance(@machine)
+    :calling(call, _) => {
+      event = trial.observation.events.get(@matched) else return 1
+      if call == event.call { Prices.answer(event.reply) } else { 1 }
+    }
+    :choosing(_) | :finished(_) | :mistaken(_) => 1
+  }
 }
 
 // Returns none if the attempt can go on.

@@ -5,7 +5,7 @@ fn ends(text: Str, observed: Str, preference: Preference) -> List<Text> {
   trial = trial_of(text, observed)
   var frontier = Frontier(Attempt.first(trial)), found = List<Text>()
   while frontier.next(preference) is some(branch) {
-    leg = frontier.attempts.key_at(branch.fork).follow(trial, branch.option)
+    leg = frontier.attempts.key_at(branch.fork).follow(trial, branch.option, 1000)
     if leg.stop is :paused {
       frontier.add(leg.attempt, branch)
     } else {

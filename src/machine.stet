@@ -10,7 +10,7 @@ pub type Machine {
   pub readonly status: Status,
   pub readonly at: Place,
   frames: List<Frame>,
-  variables: Variables,
+  pub readonly variables: Variables,
 }
 
 pub type Status =
@@ -71,7 +71,9 @@ fn first_variables(algorithm: Algorithm, arguments: [Value]) -> Variables {
 // Measures roughly how much memory the machine takes.
 pub fn Machine.part_count(self) -> Int {
   options = match @status {
-    :choosing(:item_order(_, items)) => items.sum(item => item.part_count())
+    :choosing(:item_order(iteration, items)) => {
+      iteration.item.part_count() + items.sum(item => item.part_count())
+    }
     :choosing(freedom) => freedom.option_count()
     else => 0
   }
@@ -82,10 +84,11 @@ pub fn Machine.part_count(self) -> Int {
 fn Frame.part_count(self) -> Int {
   match self {
     :step(_) | :steps_from(_) | :repeat(_) => 1
-    :for_each(_, _, left) => 1 + left.sum(item => item.part_count())
+    :for_each(_, iteration, left) =>
+      1 + iteration.item.part_count() + left.sum(item => item.part_count())
     :unordered(_, left) => 1 + left.size
-    :guard(handlers) => handlers.sum(handler => 1 + (handler.errors?.size else 0))
-    :caller(caller) => 1 + caller.variables.part_count()
+    :guard(handlers) => handlers.sum(handler => handler.part_count())
+    :caller(caller) => 1 + caller.variables.part_count() + (caller.target?.part_count() else 0)
   }
 }
 
@@ -94,6 +97,13 @@ pub fn Machine.path(self) -> List<Place> {
   var path = @frames.filter_map(frame => if frame is :caller(caller) { caller.place } else { none })
   path.push(@at)
   path
+}
+
+// Returns the step that the next move will begin, if any.
+pub fn Machine.next_step(self) -> Place? { (try @frames.last()).place() }
+
+fn Frame.place(self) -> Place? {
+  if self is :step(place) | :steps_from(place) | :repeat(place) { place } else { none }
 }
 
 // Makes one move, and returns the step that it began, if any.
@@ -105,7 +115,7 @@ pub fn Machine.advance(edit self, standard: Standard) -> ignorable Place? {
     return none
   }
 
-  begun = if frame is :step(place) | :steps_from(place) | :repeat(place) { place } else { none }
+  begun = frame.place()
   @resume(standard, frame) catch mistake { @status = :mistaken(mistake.message) }
   begun
 }

@@ -1,5 +1,5 @@
 // Searches the runs of a text for one that reproduces an observation.
-import ./attempt { Attempt, gets_closer, is_dead_end, leg_moves }
+import ./attempt { Attempt, gets_closer, is_dead_end }
 import ./frontier { Frontier, Preference }
 import ./progress { Lead, Progress }
 import ./reachability { Moves, after_choice, can_reproduce }
@@ -45,17 +45,11 @@ pub fn decide(trial: Trial, budget: Budget) -> Verdict {
     preference: Preference = if spent_on_oldest < spent / oldest_share { :oldest } else { :leader }
     branch = frontier.next(preference) else break
     paused = frontier.attempts.key_at(branch.fork)
-    leg = paused.follow(trial, branch.option)
-    if leg.cost > budget - spent {
-      // Report only as much of this leg as the budget covers.
-      part = paused.follow(trial, branch.option, min(budget - spent, leg_moves))
-      progress.reach(trial.standard, part.attempt, branch)
-      return :out_of_budget(trail(frontier, progress.furthest))
-    }
-
+    leg = paused.follow(trial, branch.option, budget - spent)
+    progress.reach(trial.standard, leg.attempt, branch)
+    if leg.cost > budget - spent { return :out_of_budget(trail(frontier, progress.furthest)) }
     spent += leg.cost
     if preference is :oldest { spent_on_oldest += leg.cost }
-    progress.reach(trial.standard, leg.attempt, branch)
     match leg.stop {
       :paused => frontier.add(leg.attempt, branch)
       :diverged => progress.diverge(trial.standard, leg.attempt, branch)

@@ -107,3 +107,18 @@ test "a loop that comes back to the same state is searched to the end" {
   expect verdict(text, `run go; call "a"; call "b"; returned`)
     == `no: step 1.2 after 1 by [0, 0]: call "a" / returned undefined`
 }
+
+test "a long string or name costs budget for as long as a run holds it" {
+  template = each(
+    "1. Try, run count.\n2. Catch \"WORD\", return.",
+    "1. Try, run count.\n2. Catch 1 as WORD, return.",
+    "1. For each WORD of [1], run count.",
+    "1. Let WORD be the result of running count.",
+  )
+
+  count = "To count:\n1. Let n be 0.\n2. While n is less than 2000, set n to n + 1."
+  for (length, start) in [(1, "permitted"), (100_000, "out of budget")] {
+    text = "To go:\n{template.replace("WORD", "w".repeat(length))}\n{count}"
+    expect verdict(text, "run go; returned", 10_000).starts_with(start)
+  }
+}

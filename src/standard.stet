@@ -1,5 +1,5 @@
 // A transcribed text, once it has been parsed.
-import ./values { Value }
+import ./values { Value, bytes_per_part }
 
 // Steps refer to these by position, so that a paused run is a small value that can be compared.
 pub type AlgorithmId = index of Standard.algorithms
@@ -51,9 +51,17 @@ pub data Handler { errors: List<Value>?, target: Variable?, clause: BlockId }
 
 pub fn Handler.catches(self, error: Value) -> Bool { @errors?.has(error) else true }
 
+// Measures roughly how much memory a copy takes.
+pub fn Handler.part_count(self) -> Int {
+  1 + (@errors?.sum(error => error.part_count()) else 0) + (@target?.part_count() else 0)
+}
+
 pub data Iteration { item: Variable, is_unordered: Bool, body: BlockId }
 
 pub data Variable { name: Text, slot: Size }
+
+// Only a long name counts, since whatever holds the variable is a part already.
+pub fn Variable.part_count(self) -> Int { @name.size / bytes_per_part }
 
 pub type Expression = literal(Value) | variable(Variable) | sum(List<Term>) | list(List<Expression>)
 

@@ -1,6 +1,7 @@
 // A text together with an observation to judge, and what it means for a run to reproduce that.
 import ./machine { Decision, Machine }
 import ./observation { Event, Observation }
+import ./prices { Prices }
 import ./reachability { after_advance, after_choice, after_reply, can_reproduce, step_back }
 import ./standard { Place, Standard }
 import ./values { Outcome }
@@ -10,6 +11,7 @@ pub type Trial {
   pub readonly standard: Standard,
   pub readonly observation: Observation,
   pub readonly start: Machine,
+  pub readonly prices: Prices,
 }
 
 // All that can be seen of a run from outside. `ending` is none if it stopped short.
@@ -21,7 +23,8 @@ pub type Entry = step(Place) | choice(Place, Decision) | event(Event)
 pub fn Trial.new(take standard: Standard, take observation: Observation) -> Trial {
   id = standard.resolve(observation.start.algorithm, observation.start.arguments.size)
   start = Machine(standard.algorithms[id], observation.start.arguments)
-  Trial { standard, observation, start }
+  prices = Prices(standard)
+  Trial { standard, observation, start, prices }
 }
 
 // This is the meaning of "permitted". It runs the text afresh and compares the whole run, so it

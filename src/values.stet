@@ -9,7 +9,7 @@ pub type Outcome = returned(Value) | threw(Value)
 // A call that an algorithm makes to the tester's script.
 pub data Call { callback: Text, arguments: List<Value> }
 
-const bytes_per_part = 32
+pub const bytes_per_part = 32
 
 // Measures roughly how much memory a value takes.
 pub fn Value.part_count(self) -> Int {

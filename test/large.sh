@@ -2,10 +2,11 @@
 # Runs the built program, $PROGRAM, on long inputs and on searches that can't finish.
 set -eu
 
-# Judges the files `text` and `seen`, and checks the exit code.
+# Judges the files `text` and `seen`, and checks the exit code. None of these takes more than a few
+# seconds, so a search that outruns its budget is stopped, with the code 124.
 expect_exit() {
   code=0
-  "$PROGRAM" text seen > out || code=$?
+  timeout 20 "$PROGRAM" text seen > out || code=$?
   [ "$code" = "$1" ] || { echo "$2: expected exit code $1, but got $code"; exit 1; }
 }
 
@@ -14,9 +15,9 @@ expect_exit() {
 expect_exit 0 '100,000 optional steps'
 [ "$(grep -c skipped out)" = 50000 ]
 
-{ printf 'To go:\n1. In any order:\n'; seq 150 | sed 's/.*/  &. Call "&"./'; } > text
-{ echo 'run go'; seq 150 -1 1 | sed 's/.*/call "&"/'; echo returned; } > seen
-expect_exit 0 '150 unordered steps, seen in reverse'
+{ printf 'To go:\n1. In any order:\n'; seq 200 | sed 's/.*/  &. Call "&"./'; } > text
+{ echo 'run go'; seq 200 -1 1 | sed 's/.*/call "&"/'; echo returned; } > seen
+expect_exit 0 '200 unordered steps, seen in reverse'
 
 printf 'run go\nreturned 1\n' > seen
 
@@ -26,6 +27,9 @@ awk 'BEGIN {
   print indent "1. Return 1."
 }' > text
 expect_exit 0 'the deepest nesting'
+
+{ printf 'To go:\n1. In any order:\n'; seq 14 | sed 's/.*/  &. Note: silent./'; } > text
+expect_exit 1 '14 silent unordered steps'
 
 { printf 'To go:\n1. In any order:\n'; seq 5000 | sed 's/.*/  &. Note: silent./'; } > text
 expect_exit 3 'too many orders to try'
@@ -42,3 +46,25 @@ To go:
     2. Append "y" to log.
 END
 expect_exit 3 'ever larger states'
+
+long=$(head -c 1000000 /dev/zero | tr '\0' a)
+
+# Checks that an endless counting loop, which also does this step, runs out of budget.
+expect_runaway() {
+  cat > text <<END
+To go:
+  1. Let n be 0.
+  2. While true:
+    1. Set n to n + 1.
+    2. $1
+END
+  expect_exit 3 "$2"
+  grep -q 'the budget of 1000000 ran out' out
+}
+
+expect_runaway "If \"$long\" is not \"$long\", return." 'comparing long literals'
+expect_runaway "Optionally, call \"$long\"." 'calls with a long name'
+expect_runaway "If [$(seq -s , 100000)] contains 0, return." 'searching a long list'
+expect_runaway "Let total be $(seq -s + 100000)." 'a long sum'
+expect_runaway "Let s be \"$long\".
+    3. If $(seq 1000 | sed 's/.*/s is not s or/' | tr '\n' ' ') n is 0, return." 'rereading a string'

@@ -1,0 +1,102 @@
+// What the search's work takes from the budget. An ordinary move costs 1, and whatever takes more
+// time or memory costs more, so that the budget bounds those however large the steps and values
+// are.
+import ./evaluation { Variables }
+import ./machine { Machine }
+import ./standard { Condition, Expression, Place, Standard, Step }
+import ./values { Outcome, bytes_per_part }
+
+// A move costs 1 more for each so many parts that it may copy or compare.
+const handled_parts_per_unit = 16
+
+// A leg copies, compares and stores the machine, and costs 1 more for each so many of its parts.
+const stored_parts_per_unit = 4
+
+// This has a weight for each step of `Standard.blocks`.
+pub type Prices { blocks: List<List<Weight>> }
+
+// The parts that a step may handle. `quote` is for its wording, which has its strings and names,
+// and which a report may print. `mentions` counts how often it reads the variable in each slot.
+data Weight { quote: Size, other: Size = 0, mentions: Map<Size, Int> = Map() }
+
+pub fn Prices.new(standard: Standard) -> Prices {
+  Prices { blocks: standard.blocks.map(steps => steps.map(step => Weight(standard, step))) }
+}
+
+// The price of a machine's next move. It's known beforehand, since one step can build a value
+// that's far larger than the text.
+pub fn Prices.advance(self, machine: Machine) -> Int {
+  place = machine.next_step() else return 1
+  1 + @weight(place).part_count(machine.variables) / handled_parts_per_unit
+}
+
+pub fn Prices.answer(reply: Outcome) -> Int {
+  match reply {
+    :returned(value) | :threw(value) => 1 + value.part_count() / handled_parts_per_unit
+  }
+}
+
+// What a leg costs besides its moves. If it starts with a choice, a report may quote that step.
+pub fn Prices.leg(self, start: Machine, end: Machine) -> Int {
+  quote = if start.status is :choosing(_) { @weight(start.at).quote } else { 0 }
+  max(start.part_count(), end.part_count()) / stored_parts_per_unit + quote / handled_parts_per_unit
+}
+
+fn Prices.weight(self, place: Place) -> read Weight { @blocks[Int(place.block)][place.index] }
+
+fn Weight.part_count(self, variables: Variables) -> Int {
+  var parts = @quote + @other
+  for slot, count in @mentions {
+    parts += count * (variables.slots[slot]?.part_count() else 1)
+  }
+
+  parts
+}
+
+fn Weight.new(standard: Standard, step: Step) -> Weight {
+  bytes = step.number.size + standard.algorithms[step.algorithm].name.size + step.wording.size
+  var weight = Weight { quote: bytes / bytes_per_part }
+  match step.action {
+    :assign(_, value) | :append(value, _) | :exit(value) | :throw(value) | :for_each(value, _) => {
+      weight.add(value)
+    }
+    :call(callback, arguments, _) => {
+      weight.add(callback)
+      for argument in arguments { weight.add(argument) }
+    }
+    :run(id, arguments, _) => {
+      weight.other += standard.algorithms[id].variable_count
+      for argument in arguments { weight.add(argument) }
+    }
+    :branch(condition, _, _) | :repeat(condition, _) => weight.add_condition(condition)
+    :guard(_, handlers) => weight.other += handlers.sum(handler => handler.part_count())
+
+    // A group's members are paid for by the leg that pauses to choose one.
+    :one_of(_) | :any_order(_) => {}
+    :note | :clause(_) | :break_loop | :continue_loop | :optionally(_) => {}
+  }
+
+  weight
+}
+
+fn Weight.add(edit self, expression: Expression) {
+  match expression {
+    :literal(_) => @other += 1
+    :variable(variable) => @mentions.increment(variable.slot)
+    :sum(terms) => for term in terms { @add(term.operand) }
+    :list(items) => {
+      @other += 1
+      for item in items { @add(item) }
+    }
+  }
+}
+
+fn Weight.add_condition(edit self, condition: Condition) {
+  match condition {
+    :compare(left, _, right) => {
+      @add(left)
+      @add(right)
+    }
+    :all_of(parts) | :any_of(parts) => for part in parts { @add_condition(part) }
+  }
+}

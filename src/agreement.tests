@@ -6,6 +6,7 @@ import ./model { Exchange, Model, Script, Seen, World, first_line }
 import ./report { Reporter }
 import ./samples { Sample, draw_sample }
 import ./search
+import ./trial { Trial }
 
 const max_calls = 6
 
@@ -50,13 +51,15 @@ fn next_lines(ends: [World], matched: Int) -> List<Text> {
   Set.of(lines).into_list().sorted()
 }
 
-fn report_on(model: Model, is_trace: Bool) -> Text {
+fn trial_for(model: Model) -> Trial {
   var observed = "{first_line}\n"
   for exchange in model.seen.exchanges { observed.add("{exchange.prose()}\n") }
+  trial_of(model.sample.source, observed + model.seen.ending)
+}
 
-  trial = trial_of(model.sample.source, observed + model.seen.ending)
+fn report_on(model: Model, is_trace: Bool, budget: Int = 1_000_000) -> Text {
+  trial = trial_for(model)
   lines = List.filled_by(model.seen.exchanges.size + 1, index => index + 2)
-  budget = 1_000_000
   Reporter { trial, lines, budget, shows_every_step: is_trace }.report(search.decide(trial, budget))
 }
 
@@ -88,8 +91,8 @@ fn position(model: Model, subject: Str, end: World) -> Text {
 // Follows the choices as a report's last paragraph prints them, and returns where they lead.
 fn follow(model: Model, paragraph: Str, is_trace: Bool) -> List<World> {
   lines = paragraph.lines().map(line => copy line)
-  heading = if is_trace { "Its steps:" } else { "Its choices:" }
-  expect lines[0] == if lines.size == 1 { "It made no choices." } else { heading }
+  heading = if lines.size == 1 { "It made no choices." } else { "Its choices:" }
+  expect lines[0] == if is_trace { "Its steps:" } else { heading }
   ends = Model { ..model, script: Script { lines: lines[1..], is_trace } }.ends()
   ends.filter(end => end.told == lines.size - 1)
 }
@@ -101,6 +104,7 @@ fn check_report(model: Model, is_trace: Bool) -> Text {
   if not is_permitted and ends.any(end => end.completion is :runaway) { return "unknown" }
   paragraphs = report_on(model, is_trace).split_text("\n\n").list()
   followed = follow(model, paragraphs[paragraphs.size - 1], is_trace)
+  if is_trace { expect followed.any(end => end.told > 0) }
   if is_permitted {
     expect paragraphs[0] == "Permitted: a run of the text reproduces the observation exactly."
     expect followed.any(end => end.completion is :reproduced)
@@ -149,4 +153,33 @@ test "a report agrees with the model, and its choices lead to what it says" {
 
   expect counts["permitted"] > 2000 and counts["refused"] > 2000 and counts["mistaken"] > 500
   expect counts["endless"] > 100 and counts["unknown"] < 500
+}
+
+test "a small budget is undecided, or gives the same report as a large one" {
+  set_time_limit(120s)
+  var undecided_count = 0, settled_count = 0
+  for seed in 0..2000 {
+    var rng = random.new(u64(seed))
+    sample = draw_sample(rng.next())
+    model = Model { sample, seen: draw_seen(edit rng, sample) }
+    is_trace = rng.chance(0.5)
+    budget = rng.below(40)
+    report = report_on(model, is_trace, budget)
+    if not report.starts_with("Undecided: the budget of {budget} ran out.") {
+      expect report == report_on(model, is_trace)
+      settled_count += 1
+      continue
+    }
+
+    // The attempt was cut short, so its choices have to lead at least as far as it says.
+    paragraphs = report.split_text("\n\n").list()
+    matched = paragraphs[1].words().get(4)?.to_int() else panic("it says how much was reproduced")
+    expect follow(model, paragraphs[2], is_trace).any(end => end.matched >= matched)
+    trial = trial_for(model)
+    has_begun = budget >= trial.prices.advance(trial.start)
+    if is_trace { expect (paragraphs[2] != "Its steps:\n") == has_begun }
+    undecided_count += 1
+  }
+
+  expect undecided_count > 500 and settled_count > 500
 }

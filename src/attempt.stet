@@ -1,9 +1,7 @@
 // One attempt to reproduce an observation, which the search takes forward a leg at a time.
 import ./machine { Machine }
 import ./prices { Prices }
-import ./reachability {
-  Moves, after_advance, after_choice, after_reply, one_more_move, reproduces_within,
-}
+import ./reachability { Moves, after_choice, one_more_move, reproduces_within }
 import ./trial { Trial }
 
 // A run that has reproduced the observation's first `matched` events.
@@ -14,6 +12,8 @@ pub type Stop =
   | reproduced  // the whole observation
   | diverged    // The machine's status says what it did instead.
   | mistaken
+
+type Allowance = Int where it >= 0
 
 // `cost` is what the leg takes from the budget.
 pub data Leg { attempt: Attempt, stop: Stop, cost: Int }
@@ -30,7 +30,13 @@ pub fn Attempt.option_count(self) -> Size {
 
 // Goes on from a pause by one of its options, as far as the next stop. If the allowance doesn't
 // cover a move, the leg pauses before it, and its cost is more than the allowance.
-pub fn Attempt.follow(self, trial: Trial, option: Size, allowance: Int) -> Leg {
+pub fn Attempt.follow(self, trial: Trial, option: Size, allowance: Allowance) -> Leg {
+  // A leg costs the prices of its moves and of the leg itself. No move is made that isn't covered.
+  claim result.cost == paid_for_moves() + trial.prices.leg(@machine, result.attempt.machine)
+  claim before Attempt.move(_, _) { paid_for_moves() <= allowance }
+  claim Attempt.move.calls.size <= min(result.cost, allowance)
+  claim result.cost >= 1
+
   // A leg never loses a run that would have matched.
   claim if result.stop is :diverged | :mistaken { is_dead_end(trial, self, option) }
   claim if result.stop is :paused and result.cost <= allowance {
@@ -39,9 +45,9 @@ pub fn Attempt.follow(self, trial: Trial, option: Size, allowance: Int) -> Leg {
 
   var attempt = copy self, stop: Stop? = none, moves = 0, cost = 0
   if attempt.machine.status is :choosing(_) { attempt.machine.choose(option) }
-  prove if @machine.status is :choosing(_) { after_choice(@machine, option) == attempt.machine }
   while stop is none and moves < leg_moves {
-    invariant if stop is :diverged | :mistaken { is_dead_end(trial, self, option) }
+    invariant cost == paid_for_moves()
+    invariant moves == Attempt.move.calls.size and moves <= cost <= allowance
     invariant if moves == 0 and @machine.status is not :choosing(_) {
       attempt == self and stop is none
     } else if stop is none | :paused {
@@ -58,8 +64,13 @@ pub fn Attempt.follow(self, trial: Trial, option: Size, allowance: Int) -> Leg {
   Leg { attempt, stop: stop else :paused, cost }
 }
 
+// The prices of the moves that a leg has made or stopped at.
+spec fn paid_for_moves() -> Int { Attempt.price.calls.sum(call => call.result else 0) }
+
 // What the next move costs.
 fn Attempt.price(self, trial: Trial) -> Int {
+  claim result >= 1
+
   match @machine.status {
     :ready => trial.prices.advance(@machine)
     :calling(call, _) => {
@@ -70,8 +81,8 @@ fn Attempt.price(self, trial: Trial) -> Int {
   }
 }
 
-// Returns none if the attempt can go on.
-fn Attempt.move(edit self, trial: Trial) -> Stop? {
+// Returns none if the attempt can go on. This is public only so that a claim can count its calls.
+pub fn Attempt.move(edit self, trial: Trial) -> Stop? {
   claim (result is :paused) == (old @machine.status is :choosing(_))
   claim if result is not none { self == old self }
   claim every moves: Moves {
@@ -88,19 +99,14 @@ fn Attempt.move(edit self, trial: Trial) -> Stop? {
     }
   }
 
-  spec before = @machine
   events = trial.observation.events
   match @machine.status {
-    :ready => {
-      @machine.advance(trial.standard)
-      prove after_advance(before, trial.standard) == @machine
-    }
+    :ready => @machine.advance(trial.standard)
     :choosing(_) => return :paused
     :calling(call, _) => {
       event = events.get(@matched) else return :diverged
       if call != event.call { return :diverged }
       @machine.answer(event.reply)
-      prove after_reply(before, event.reply) == @machine
       @matched += 1
     }
     :finished(outcome) => {

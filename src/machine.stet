@@ -69,7 +69,7 @@ fn first_variables(algorithm: Algorithm, arguments: [Value]) -> Variables {
 }
 
 // Measures roughly how much memory the machine takes.
-pub fn Machine.part_count(self) -> Int {
+pub fn Machine.part_count(self) -> Size {
   options = match @status {
     :choosing(:item_order(iteration, items)) => {
       iteration.item.part_count() + items.sum(item => item.part_count())
@@ -81,7 +81,7 @@ pub fn Machine.part_count(self) -> Int {
   options + @variables.part_count() + @frames.sum(frame => frame.part_count())
 }
 
-fn Frame.part_count(self) -> Int {
+fn Frame.part_count(self) -> Size {
   match self {
     :step(_) | :steps_from(_) | :repeat(_) => 1
     :for_each(_, iteration, left) =>

@@ -81,6 +81,9 @@ fn Model.telling(self, line: Str, take world: World) -> World {
   World { ..world, told: world.told + 1 }
 }
 
+// The limits rise by this, so that the model can follow a script to its end.
+fn Model.script_size(self) -> Size { @script?.lines.size else 0 }
+
 fn Model.is_tracing(self) -> Bool { @script?.is_trace else false }
 
 fn Model.choosing(self, choice: Str, world: World) -> World {
@@ -113,7 +116,7 @@ fn Model.perform(self, step: Step, world: World) -> List<World> {
     :append(item, name) => {
       items = bindings.items(:variable(name)) + [bindings.item(item)]
       [
-        if items.size > max_items {
+        if items.size > max_items + @script_size() {
           world.ending_in(:runaway)
         } else {
           world.storing(name, :list(items))
@@ -218,7 +221,7 @@ fn Model.repeat(self, step: Step, question: Question, body: [Step], start: World
       ends.push(world)
     } else if not tried.put(world) {
       ends.push(world.ending_in(:repeating))
-    } else if tried.size > max_loop_states + (@script?.lines.size else 0) {
+    } else if tried.size > max_loop_states + @script_size() {
       ends.push(world.ending_in(:runaway))
     } else {
       goes_on = world.bindings.answer(question) catch _ {

@@ -37,14 +37,14 @@ pub fn Prices.answer(reply: Outcome) -> Int {
 }
 
 // What a leg costs besides its moves. If it starts with a choice, a report may quote that step.
-pub fn Prices.leg(self, start: Machine, end: Machine) -> Int {
+pub fn Prices.leg(self, start: Machine, end: Machine) -> Size {
   quote = if start.status is :choosing(_) { @weight(start.at).quote } else { 0 }
   max(start.part_count(), end.part_count()) / stored_parts_per_unit + quote / handled_parts_per_unit
 }
 
 fn Prices.weight(self, place: Place) -> read Weight { @blocks[Int(place.block)][place.index] }
 
-fn Weight.part_count(self, variables: Variables) -> Int {
+fn Weight.part_count(self, variables: Variables) -> Size {
   var parts = @quote + @other
   for slot, count in @mentions {
     parts += count * (variables.slots[slot]?.part_count() else 1)

@@ -2,7 +2,7 @@
 import ./attempt { Attempt, gets_closer, is_dead_end }
 import ./frontier { Frontier, Preference }
 import ./progress { Lead, Progress }
-import ./reachability { Moves, after_choice, can_reproduce }
+import ./reachability { Moves, can_reproduce }
 import ./trial { Trial }
 
 pub type Budget = Int where it >= 0, "can't be negative"
@@ -31,10 +31,19 @@ pub fn decide(trial: Trial, budget: Budget) -> Verdict {
     }
   }
 
+  // The search makes no more moves than the budget, over all attempts, and no leg is free.
+  claim Attempt.move.calls.size <= budget and Attempt.follow.calls.size <= budget + 1
+
+  // Each leg is allowed just what's left, and the search is out of budget just if one needs more.
+  claim before Attempt.follow(_, _, _, allowance) { allowance == budget - cost_of_legs() }
+  claim (result is :out_of_budget(_)) == (cost_of_legs() > budget)
+
   first = Attempt.first(trial)
   var frontier = Frontier(first), progress = Progress(first), mistake: Lead? = none
   var spent = 0, spent_on_oldest = 0
   loop {
+    invariant spent == cost_of_legs() and Attempt.move.calls.size <= spent <= budget
+    invariant Attempt.follow.calls.size <= spent
     invariant frontier.attempts.has(first)
     invariant every fork in 0..frontier.attempts.size {
       every option in 0..frontier.tried(fork) {
@@ -75,6 +84,8 @@ fn permit(trial: Trial, take choices: List<Size>) -> Verdict {
 fn trail(frontier: Frontier, lead: Lead) -> Trail {
   Trail { attempt: lead.attempt, choices: frontier.choices(lead.origin) }
 }
+
+spec fn cost_of_legs() -> Int { Attempt.follow.calls.sum(call => call.result?.cost else 0) }
 
 // Whether an option either fails, or leads to one of the `known` attempts.
 spec fn stays_within(trial: Trial, known: Set<Attempt>, attempt: Attempt, option: Size) -> Bool {

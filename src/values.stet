@@ -12,7 +12,7 @@ pub data Call { callback: Text, arguments: List<Value> }
 pub const bytes_per_part = 32
 
 // Measures roughly how much memory a value takes.
-pub fn Value.part_count(self) -> Int {
+pub fn Value.part_count(self) -> Size {
   match self {
     :undefined | :null | :bool(_) | :number(_) => 1
     :string(text) => 1 + text.size / bytes_per_part

@@ -43,6 +43,16 @@ fn main() -> u8 {
 }
 
 fn judge(options: Options) -> u8 {
+  // The search gets the budget that was asked for, and the exit code is its verdict.
+  claim before search.decide(_, budget) { budget == options.budget }
+  claim if succeeds {
+    last search.decide returned verdict and match verdict {
+      :permitted(_) => result == 0
+      :not_permitted(_, _) => result == 1
+      :out_of_budget(_) | :mistaken(_) => result == 3
+    }
+  }
+
   text = io.read_text(options.text.path())
   standard = parser.parse(text) catch e {
     fail match e {

@@ -68,11 +68,7 @@ pub proof fn step_back(trial: Trial, machine: Machine, matched: Size) {
 
   prove every moves: Moves {
     if reproduces_within(trial, machine, matched, moves.count + 1) { can }
-  } by {
-    name_moves(trial, machine, matched, Moves { count: moves.count + 1 })
   }
-
-  name_moves(trial, machine, matched, Moves { count: 1 })
 }
 
 // A run that matches within some number of moves does so within one more.
@@ -101,13 +97,6 @@ pub proof fn one_more_move(trial: Trial, machine: Machine, matched: Size, moves:
   if trial.observation.events.get(matched) is some(event)
       and after_reply(machine, event.reply) is some(next) {
     one_more_move(trial, next, matched + 1, moves - 1)
-  }
-}
-
-// Gives the prover the number of moves that `can_reproduce` says exists.
-proof fn name_moves(trial: Trial, machine: Machine, matched: Size, moves: Moves) {
-  claim if reproduces_within(trial, machine, matched, moves.count) {
-    can_reproduce(trial, machine, matched)
   }
 }
 

@@ -2,7 +2,7 @@
 import ./machine { Decision, Machine }
 import ./observation { Event, Observation }
 import ./prices { Prices }
-import ./reachability { after_advance, after_choice, after_reply, can_reproduce, step_back }
+import ./reachability { can_reproduce, step_back }
 import ./standard { Place, Standard }
 import ./values { Outcome }
 
@@ -52,32 +52,25 @@ pub fn Trial.replay(
 
   var machine = copy @start, run = Run {}, chosen = 0
   loop {
-    invariant run.ending is none
     invariant if run.events.is_prefix_of(@observation.events)
         and can_reproduce(self, machine, run.events.size) {
       can_reproduce(self, @start, 0)
     }
 
     if chosen == choices.size and run.events.size == reply_count and until == machine { return run }
-    spec before = machine
     proof step_back(self, machine, run.events.size)
     match machine.status {
-      :ready => {
-        if machine.advance(@standard) is some(place) { watch(:step(place)) }
-        prove after_advance(before, @standard) == machine
-      }
+      :ready => if machine.advance(@standard) is some(place) { watch(:step(place)) }
       :choosing(_) => {
         option = choices.get(chosen) else return run
         chosen += 1
         place = machine.at
         watch(:choice(place, machine.choose(option)))
-        prove after_choice(before, option) == machine
       }
       :calling(call, _) => {
         if run.events.size == reply_count { return run }
         event = Event { call, reply: @observation.events[run.events.size].reply }
         machine.answer(event.reply)
-        prove after_reply(before, event.reply) == machine
         watch(:event(event))
         run.events.push(event)
       }

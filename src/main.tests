@@ -183,6 +183,26 @@ test "--trace shows the first step, even if no attempt got past it" with scenari
   })
 }
 
+test "a report lists up to 10 lines that the text allows" with scenarios {
+  count = each(10, 11, 30)
+  calls = List.filled_by(count, number => " {number}. Call \"{number}\".\n").join("")
+  with_text("To go:\n1. Do one of:\n{calls}", () => {
+    report = run_command("text -", input: "run go\nreturned").stdout
+    expect report.count("expected: call") == 1 and report.count("or: call") == 9
+    expect report.contains("\n        or others\n") == (count > 10)
+  })
+}
+
+test "a report lists up to 20 nested algorithms" with scenarios {
+  (depth, last_line) =
+    each((20, "Run go with n - 1."), (21, "within 1 more"), (30, "within 10 more"))
+  with_text("To go given n:\n1. If n is 1, throw 1.\n2. Run go with n - 1.", () => {
+    report = run_command("text -", input: "run go with {depth}\nreturned").stdout
+    expect report.count("within step 2") == 19
+    expect report.ends_with("{last_line}\n\nIt made no choices.\n")
+  })
+}
+
 const examples = embed "../examples/"
 
 test "the examples get the verdicts that README.md shows" with scenarios {

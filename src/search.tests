@@ -122,3 +122,8 @@ test "a long string or name costs budget for as long as a run holds it" {
     expect verdict(text, "run go; returned", 10_000).starts_with(start)
   }
 }
+
+test "running out of budget is the reason given, even after a mistake" {
+  text = "To go:\n1. Let n be 0.\n2. Optionally, call 5.\n3. While true, set n to n + 1."
+  expect verdict(text, "run go; returned").starts_with("out of budget")
+}

@@ -31,6 +31,11 @@ test "a run that differs in any way doesn't reproduce an observation" {
   expect not trial_of(text, "run ask with 1; {observed}").is_reproduced_by([each(0, 1)])
 }
 
+test "a run that meets a mistake doesn't reproduce an observation" {
+  trial = trial_of("To go:\n1. Try, call 5.\n2. Catch any error, return.", "run go; returned")
+  expect not trial.is_reproduced_by([])
+}
+
 test "an observation has to start an algorithm of the text" {
   expect trial_of(text, "run tell; returned") fails BadReference {
     message: "the text has no algorithm named `tell`",

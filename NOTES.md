@@ -25,6 +25,9 @@
 - A run that never ends reproduces nothing. A loop that comes back to the same state is recognized, so
   it can be refused. One that keeps changing uses up the budget.
 - Large states, such as long lists or deep recursion, cost extra budget, so that it bounds memory too.
+- A step costs 1 more for about each 512 bytes or 16 values that it has or reads, even in a comment
+  or in a part of its condition that isn't reached. So does a callback's reply. A step that the budget
+  doesn't cover isn't begun.
 - If several runs match, one is printed, and it's the same one each time. It may not be the shortest.
 - Among attempts that reproduced equally much, "latest in the text" goes first by the outermost
   algorithm's step, and then by the step of the algorithm that it ran.

@@ -41,3 +41,14 @@ test "a malformed outline is refused, with its place" {
   expect complaint("To a:\n 1. a\n     1. b\n   2. c") == "4:4: {misplaced}"
   expect complaint("To a:\n 1. a\n\t\t1. b") == "3:3: {misplaced}"
 }
+
+test "the rest of a wrapped step isn't taken for a heading" {
+  source = """
+    To commit:
+      1. Note: The user agent is required
+         to do the following:
+      2. Call "change".
+    """
+
+  expect complaint(source) == "3:6: keep a step on one line, and don't indent a heading"
+}

@@ -1,0 +1,42 @@
+// However a text's lines are laid out, no step may be lost or moved to another algorithm unnoticed.
+import random
+import ./parser
+import ./samples { draw_sample }
+
+// Returns the algorithm and the number of each step, or none if the text is refused.
+fn steps_in(source: Str) -> Set<Text>? {
+  standard = parser.parse(source) catch _ { return none }
+  Set.of(standard.blocks.flat_map(steps => {
+    steps.map(step => "{standard.algorithms[step.algorithm].name} {step.number}")
+  }))
+}
+
+// Prose that could end a step, and that looks like some other part of a text.
+const lookalikes: List<Text> = [
+  "to do the following:",
+  "To continue, given x, log:",
+  "to x.",
+  "otherwise, return.",
+  "# of items:",
+  "20. Return.",
+]
+
+test "a step that wraps is refused, or leaves the other steps where they were" {
+  var rng = random.new(1)
+  for _ in 0..2000 {
+    source = draw_sample(rng.next()).source
+    steps = steps_in(source) else panic("a sample parses")
+
+    // A heading's steps aren't indented in a sample, and may or may not be here.
+    margin = " ".repeat(rng.below(3))
+    var lines = source.lines().map(line => {
+      if line.starts_with("To") { copy line } else { margin + line }
+    })
+
+    at = rng.below(lines.size)
+    indent = lines[at].size - lines[at].trim_start().size + rng.below(4)
+    if indent == 0 { continue }  // This would really be a heading.
+    lines.insert(at + 1, " ".repeat(indent) + lookalikes[rng.below(lookalikes.size)])
+    expect steps_in(lines.join("\n"))?.has_all(steps) else true
+  }
+}

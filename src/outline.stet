@@ -17,6 +17,12 @@ pub fn parse(source: Str) -> List<Section> {
       fail heading.error("expected a numbered step, below a heading such as `To focus a box:`")
     }
 
+    // A step may wrap onto a line such as "to do the following:", which mustn't take the later
+    // steps.
+    if sections.last() is some(above) and not above.heading.indent().starts_with(heading.indent()) {
+      fail heading.error("keep a step on one line, and don't indent a heading")
+    }
+
     indent = next_step_indent(unread) else fail heading.error("expected numbered steps below this")
     sections.push(Section { heading, items: parse_items(edit unread, indent, "") })
     if unread.last() is some(stray) and is_step(stray) {

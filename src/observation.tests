@@ -53,3 +53,9 @@ test "a malformed observation is refused, with its place" {
   expect complaint("run a\nthrew 1.5") == "2:7: numbers are whole, so write a fraction as a string"
   expect complaint("run a\nthrew 9223372036854775808") == "2:7: this number doesn't fit in 64 bits"
 }
+
+test "a line that follows a lone carriage return isn't lost in a comment" {
+  expect complaint("run a\ncall \"x\" # first\rcall \"y\"\nreturned")
+    == "2:1: this line has a carriage return inside it, so end it with LF or CR LF"
+  expect complaint("run a\r\r\nreturned\r") == "accepted"
+}

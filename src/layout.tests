@@ -1,5 +1,6 @@
-// However a text's lines are laid out, no step may be lost or moved to another algorithm unnoticed.
-import random
+// However a file's lines are laid out, none may be lost or moved to another algorithm unnoticed.
+import random { Rng }
+import ./observation
 import ./parser
 import ./samples { draw_sample }
 
@@ -39,4 +40,31 @@ test "a step that wraps is refused, or leaves the other steps where they were" {
     lines.insert(at + 1, " ".repeat(indent) + lookalikes[rng.below(lookalikes.size)])
     expect steps_in(lines.join("\n"))?.has_all(steps) else true
   }
+}
+
+const line_ends: List<Text> = ["\r\n", "\r", "\r\r\n", "\n\r", "\r# remark\n", "\n# remark\r"]
+
+// Gives one line another ending, and perhaps a comment.
+fn with_odd_ending(edit rng: Rng, source: Str) -> Text {
+  lines = source.lines()
+  at = rng.below(lines.size) + 1
+  comment = if rng.chance(0.5) { " # remark" } else { "" }
+  lines[..at].join("\n") + comment + line_ends[rng.below(line_ends.size)] + lines[at..].join("\n")
+}
+
+test "whatever ends a line, the file is refused or has all its lines" {
+  seen = "run go\ncall \"a\"\ncall \"b\" with 1\ncall \"c\" threw 2\nreturned"
+  var rng = random.new(1), accepted = 0
+  for _ in 0..1000 {
+    source = draw_sample(rng.next()).source
+    if steps_in(with_odd_ending(edit rng, source)) is some(steps) {
+      expect steps == steps_in(source)
+      accepted += 1
+    }
+
+    file = observation.parse(with_odd_ending(edit rng, seen)) catch _ { continue }
+    expect file.observation == observation.parse(seen).observation
+  }
+
+  expect accepted > 300
 }

@@ -37,6 +37,7 @@
   of `Do one of`. They attach to the `If` or `Try` that starts the step before, or follows its
   `Otherwise,`.
 - A variable belongs to one run of its algorithm, from its `Let` to the end, whatever the indentation.
+- Lines end with LF or CR LF. A file with a carriage return inside a line is refused.
 - A heading can't be indented further than the one above it, since it may be the rest of a wrapped step.
 - Keywords and the names of algorithms ignore case. Variables and strings don't. Names are ASCII and
   may have hyphens, so subtraction needs spaces. An algorithm's name can't have `with` or `given` in it.

@@ -18,7 +18,15 @@ pub fn Sentence.new(text: Str, line: Int) -> Sentence {
 pub fn sentences(source: Str) -> List<Sentence> {
   var found = List<Sentence>()
   for index, text in source.lines() {
-    sentence = Sentence(text, index + 1)
+    line = index + 1
+
+    // An editor shows a lone CR as a line break, but a comment or a note would run on past it.
+    if text.trim_end().has('\r') {
+      message = "this line has a carriage return inside it, so end it with LF or CR LF"
+      fail SyntaxError { line, message }
+    }
+
+    sentence = Sentence(text, line)
     if not sentence.is_at_end() { found.push(sentence) }
   }
 

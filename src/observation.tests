@@ -59,3 +59,8 @@ test "a line that follows a lone carriage return isn't lost in a comment" {
     == "2:1: this line has a carriage return inside it, so end it with LF or CR LF"
   expect complaint("run a\r\r\nreturned\r") == "accepted"
 }
+
+test "negative zero doesn't pass for zero" {
+  expect complaint("run a\nreturned -0")
+    == "2:10: numbers have no negative zero, so write it as a string"
+}

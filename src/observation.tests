@@ -64,3 +64,18 @@ test "negative zero doesn't pass for zero" {
   expect complaint("run a\nreturned -0")
     == "2:10: numbers have no negative zero, so write it as a string"
 }
+
+test "a number is refused, or read as the very number that a browser would read" {
+  var spellings: List<Text> = [""], accepted = 0
+  for _ in 0..5 {
+    spellings = spellings.flat_map(start => "-+01.e".char_list().map(next => "{start}{next}"))
+    for spelling in spellings {
+      file = parse("run a\nreturned {spelling}") catch _ { continue }
+      expect file.observation.ending is :returned(:number(number))
+        and spelling.to_float()?.bits() == F64(number).bits()
+      accepted += 1
+    }
+  }
+
+  expect accepted > 80
+}

@@ -42,5 +42,5 @@
 - Keywords and the names of algorithms ignore case. Variables and strings don't. Names are ASCII and
   may have hyphens, so subtraction needs spaces. An algorithm's name can't have `with` or `given` in it.
 - Values are compared exactly, with no conversions. Lists are copied when they're assigned, passed or
-  looped over, and can't hold lists.
+  looped over, and can't hold lists. `-0` is refused, like a fraction.
 - Steps and parentheses nest up to 1,000 deep, and each `Otherwise, if` counts as a level.

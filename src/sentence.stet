@@ -130,6 +130,11 @@ pub fn Sentence.literal(edit self) -> Value? {
     fail start.error("numbers are whole, so write a fraction as a string")
   }
 
+  // Scripts can tell -0 from 0, so one mustn't pass for the other.
+  if number == 0 and start.rest().starts_with("-") {
+    fail start.error("numbers have no negative zero, so write it as a string")
+  }
+
   :number(number)
 }
 

@@ -203,6 +203,14 @@ test "a report lists up to 20 nested algorithms" with scenarios {
   })
 }
 
+test "a report shows the difference between characters that aren't safe to print" with scenarios {
+  with_text("To go:\n1. Return \"\\u200e\".", () => {
+    report = run_command("text -", input: "run go\nreturned \"\\u200f\"").stdout
+    expect report.lines()[1..3]
+      == [`  observed: returned "\u200f"`, `  expected: returned "\u200e"`]
+  })
+}
+
 const examples = embed "../examples/"
 
 test "the examples get the verdicts that README.md shows" with scenarios {

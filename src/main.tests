@@ -1,5 +1,7 @@
 // These tests run the real main on a simulated machine.
+import json
 import server/scenarios { CommandResult, run_command, write_file }
+import ./observation
 
 const commit = """
   To commit:
@@ -208,6 +210,21 @@ test "a report shows the difference between characters that aren't safe to print
     report = run_command("text -", input: "run go\nreturned \"\\u200f\"").stdout
     expect report.lines()[1..3]
       == [`  observed: returned "\u200f"`, `  expected: returned "\u200e"`]
+  })
+}
+
+test "a report's strings read back as they were, whatever characters they have" with scenarios {
+  characters = List.filled_by(0x110000, code => Char.of(u32(code))).filter_map(char => char)
+  with_text("To go given x:\n1. Return [x].", () => {
+    for chunk in characters.chunks(100_000) {
+      string = chunk.map(char => "{char}").join("")
+      quoted = json.quote(string)
+      report = run_command("text -", input: "run go with {quoted}\ncall {quoted}\nreturned").stdout
+      printed_lines = report.lines()[1..3].map(line => line.cut_text(": ").1 else "")
+      read_back = observation.parse("run go\n{printed_lines.join("\n")}").observation
+      expect read_back.events[0].call.callback == string
+      expect read_back.ending == :returned(:list([:string(string)]))
+    }
   })
 }
 

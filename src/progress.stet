@@ -2,9 +2,13 @@
 import ./attempt { Attempt }
 import ./frontier { Branch }
 import ./standard { Standard }
+import ./values { Call, Outcome }
 
 // An attempt, and the last branch that it took.
 pub data Lead { attempt: Attempt, origin: Branch? }
+
+// What an attempt did in place of the line that was observed.
+type Expectation = call(Call) | ending(Outcome)
 
 // Of the attempts that reproduced as many events as `furthest` and then diverged, `diverged` is the
 // furthest, and `expected` has what they did next. That stops growing once it has more than a
@@ -12,7 +16,7 @@ pub data Lead { attempt: Attempt, origin: Branch? }
 pub type Progress {
   pub readonly furthest: Lead,
   diverged: Lead? = none,
-  pub readonly expected: Set<Text> = Set(),
+  expected: Set<Expectation> = Set(),
 }
 
 pub const shown_expectations = 10
@@ -43,8 +47,8 @@ pub fn Progress.diverge(edit self, standard: Standard, attempt: Attempt, origin:
 
   if @expected.size > shown_expectations { return }
   match attempt.machine.status {
-    :calling(call, _) => @expected.add(call.written())
-    :finished(outcome) => @expected.add(outcome.written())
+    :calling(call, _) => @expected.add(:call(call))
+    :finished(outcome) => @expected.add(:ending(outcome))
     :ready | :choosing(_) | :mistaken(_) => panic("an attempt diverges by a call or by its ending")
   }
 }
@@ -52,6 +56,17 @@ pub fn Progress.diverge(edit self, standard: Standard, attempt: Attempt, origin:
 // Where an attempt diverged says more than where it paused on the way. But if the best attempts all
 // loop forever, none of them diverged.
 pub fn Progress.best_failure(self) -> Lead { @diverged else @furthest }
+
+// These are written only now, since that's slow and many attempts may do the same thing.
+pub fn Progress.expected_lines(self) -> List<Text> {
+  var lines = @expected.map(expectation => match expectation {
+    :call(call) => call.written()
+    :ending(outcome) => outcome.written()
+  })
+
+  lines.sort()
+  lines
+}
 
 fn is_further(standard: Standard, attempt: Attempt, other: Attempt) -> Bool {
   if attempt.matched != other.matched { return attempt.matched > other.matched }

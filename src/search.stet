@@ -73,7 +73,7 @@ pub fn decide(trial: Trial, budget: Budget) -> Verdict {
 
   prove not can_reproduce(trial, trial.start, 0)
   if mistake is some(lead) { return :mistaken(trail(frontier, lead)) }
-  :not_permitted(trail(frontier, progress.best_failure()), progress.expected.keys().sorted())
+  :not_permitted(trail(frontier, progress.best_failure()), progress.expected_lines())
 }
 
 fn permit(trial: Trial, take choices: List<Size>) -> Verdict {

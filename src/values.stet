@@ -27,7 +27,7 @@ pub fn Value.written(self) -> Text {
     :null => "null"
     :bool(truth) => "{truth}"
     :number(number) => "{number}"
-    :string(text) => json.quote(text)
+    :string(text) => quoted(text)
     :list(items) => "[{with_commas(items)}]"
   }
 }
@@ -40,8 +40,23 @@ pub fn Outcome.written(self) -> Text {
 }
 
 pub fn Call.written(self) -> Text {
-  start = "call {json.quote(@callback)}"
+  start = "call {quoted(@callback)}"
   if @arguments.is_empty() { start } else { "{start} with {with_commas(@arguments)}" }
 }
 
 fn with_commas(values: [Value]) -> Text { values.map(value => value.written()).join(", ") }
+
+// JSON allows some characters that a report can't print, such as direction marks. These are escaped
+// too, or different strings would look the same.
+fn quoted(text: Str) -> Text {
+  var escaped = ""
+  for char in json.quote(text).chars {
+    if char.is_unsafe_to_print() {
+      for unit in "{char}".to_utf16() { escaped.add("\\u{Int(unit).hex(4)}") }
+    } else {
+      escaped.push_char(char)
+    }
+  }
+
+  escaped
+}

@@ -136,6 +136,20 @@ test "the furthest step comes with the steps that ran its algorithm" with scenar
   })
 }
 
+test "a step that has just run an algorithm isn't reported as within itself" with scenarios {
+  with_text("To go:\n4. Run inner.\nTo inner:\n1. Throw 1.", () => {
+    expect run_command("text - --budget 1", input: "run go\nreturned") == printed(3, """
+      Undecided: the budget of 1 ran out. A larger --budget may settle it.
+
+      The furthest attempt reproduced 0 of 0 callbacks, and reached
+        step 1 of "inner": Throw 1.
+        within step 4 of "go": Run inner.
+
+      It made no choices.
+      """)
+  })
+}
+
 test "a text that never ends permits nothing" with scenarios {
   with_text("To go:\n1. While true, note: spin", () => {
     expect run_command("text -", input: "run go\nreturned") == printed(1, """

@@ -88,6 +88,17 @@ fn position(model: Model, subject: Str, end: World) -> Text {
   "{subject} reproduced {end.matched} of {callbacks}, and reached\n  {steps}"
 }
 
+// An attempt that was cut short may be anywhere, but each step that it's within has to have run the
+// algorithm of the step above, and the last has to be one of "go".
+fn check_nesting(model: Model, paragraph: Str) {
+  steps = paragraph.lines()[1..].map(line => line.trim().trim_prefix("within "))
+  for depth, step in steps {
+    expect model.sample.quotes.has(step)
+    expect step.contains(if depth == steps.size - 1 { `of "go":` } else { `of "helper":` })
+    if depth > 0 { expect step.contains("helper with") }
+  }
+}
+
 // Follows the choices as a report's last paragraph prints them, and returns where they lead.
 fn follow(model: Model, paragraph: Str, is_trace: Bool) -> List<World> {
   lines = paragraph.lines().map(line => copy line)
@@ -127,6 +138,7 @@ fn check_report(model: Model, is_trace: Bool) -> Text {
   furthest = diverged.max_by(end => end.path[..]) else {
     // The best runs all loop forever, so they have no one step at which they stopped.
     expect paragraphs[1].starts_with("The furthest attempt reproduced {matched} of")
+    check_nesting(model, paragraphs[1])
     expect followed.any(end => end.matched == matched)
     return "endless"
   }
@@ -174,6 +186,7 @@ test "a small budget is undecided, or gives the same report as a large one" {
     // The attempt was cut short, so its choices have to lead at least as far as it says.
     paragraphs = report.split_text("\n\n").list()
     matched = paragraphs[1].words().get(4)?.to_int() else panic("it says how much was reproduced")
+    check_nesting(model, paragraphs[1])
     expect follow(model, paragraphs[2], is_trace).any(end => end.matched >= matched)
     trial = trial_for(model)
     has_begun = budget >= trial.prices.advance(trial.start)

@@ -5,7 +5,7 @@ import ./evaluation { Variables }
 import ./standard { Algorithm, BlockId, Handler, Iteration, Place, Standard, Variable }
 import ./values { Call, Outcome, Value }
 
-// `at` is the step that's running, or that ran last.
+// `at` is the step that's running or that ran last, or the first of an algorithm that's just begun.
 pub type Machine {
   pub readonly status: Status,
   pub readonly at: Place,
@@ -216,6 +216,7 @@ fn Machine.perform(edit self, standard: Standard, place: Place) {
       fresh = first_variables(algorithm, @variables.values(arguments))
       @frames.push(:caller(Caller { place, variables: replace(edit @variables, fresh), target }))
       @enter(algorithm.body)
+      @at = Place { block: algorithm.body, index: 0 }
     }
     :exit(expression) => @exit(@variables.value(expression))
     :throw(expression) => @throw(@variables.value(expression))

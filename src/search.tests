@@ -88,6 +88,19 @@ test "a later step is further than any step inside an earlier one" {
   expect verdict(text, "run go; returned") == `no: step 2 after 0 by [1]: call "a" / call "b"`
 }
 
+test "an attempt that finished an algorithm is further than one that stopped inside it" {
+  text = """
+    To go:
+      9. Run helper.
+    To helper:
+      1. Optionally, call "a".
+      2. Return.
+    """
+
+  expect verdict(text, "run go; threw 1")
+    == `no: step 9 after 0 by [1]: call "a" / returned undefined`
+}
+
 test "an endless recursion runs out of budget, and doesn't hide a run that matches" {
   text = "To go:\n1. Optionally, run sink.\nTo sink:\n1. Run sink."
   expect verdict(text, "run go; returned") == "permitted by [1]"

@@ -108,6 +108,11 @@ fn follow(model: Model, paragraph: Str, is_trace: Bool) -> List<World> {
   ends.filter(end => end.told == lines.size - 1)
 }
 
+// Whether one run got through a step that another stopped inside.
+fn has_overtaken(end: World, other: World) -> Bool {
+  end.has_returned and other.path.size > end.path.size and other.path[..end.path.size] == end.path
+}
+
 // Checks the report on one observation, and returns its kind.
 fn check_report(model: Model, is_trace: Bool) -> Text {
   ends = model.ends()
@@ -135,7 +140,8 @@ fn check_report(model: Model, is_trace: Bool) -> Text {
   matched = ends.map(end => end.matched).max() else panic("there's a run")
   check_difference(model, paragraphs[0], matched, next_lines(ends, matched))
   diverged = ends.filter(end => end.matched == matched and end.completion is :diverged(_))
-  furthest = diverged.max_by(end => end.path[..]) else {
+  leaders = diverged.filter(end => not diverged.any(other => has_overtaken(other, end)))
+  furthest = leaders.max_by(end => end.path[..]) else {
     // The best runs all loop forever, so they have no one step at which they stopped.
     expect paragraphs[1].starts_with("The furthest attempt reproduced {matched} of")
     check_nesting(model, paragraphs[1])

@@ -26,11 +26,13 @@ pub type Completion =
   | diverged(instead: Text)
 
 // `path` has the line of each step that's waiting for an algorithm, and then of the latest step.
-// `told` counts the lines of the script that the run has followed.
+// `has_returned` says that the latest step ran an algorithm, which has ended. `told` counts the
+// lines of the script that the run has followed.
 pub data World {
   matched: Int = 0,
   told: Int = 0,
   path: List<Int> = [0],
+  has_returned: Bool = false,
   bindings: Bindings,
   completion: Completion = :normal,
 }
@@ -93,6 +95,7 @@ fn Model.choosing(self, choice: Str, world: World) -> World {
 
 fn Model.beginning(self, line: Int, is_inline: Bool, take world: World) -> World {
   world.path[world.path.size - 1] = line
+  world.has_returned = false
   if is_inline or not @is_tracing() { world } else { @telling("  {@sample.quotes[line]}", world) }
 }
 
@@ -180,7 +183,7 @@ fn Model.call(self, call: Str, target: Name?, take world: World) -> World {
 fn Model.run_helper(self, bindings: Bindings, target: Name?, world: World) -> List<World> {
   start = World { ..world, path: world.path + [0], bindings }
   @block(@sample.helper, start).map(end => {
-    back = World { ..end, path: world.path, bindings: world.bindings, completion: :normal }
+    back = World { ..end, path: world.path, has_returned: true, bindings: world.bindings, completion: :normal }
     match end.completion {
       :normal => back.storing(target, :word("undefined"))
       :exited(value) => back.storing(target, value)

@@ -30,7 +30,7 @@
   doesn't cover isn't begun.
 - If several runs match, one is printed, and it's the same one each time. It may not be the shortest.
 - Among attempts that reproduced equally much, "latest in the text" goes first by the outermost
-  algorithm's step, and then by the step of the algorithm that it ran.
+  algorithm's step, and then by the step of the algorithm that it ran. Finishing that one is latest.
 - A report lists up to 10 lines that the text would have allowed, and up to 20 nested algorithms.
 - An exit, a `Break` or an error inside an unordered group skips the members that haven't run.
 - An `If` with its `Otherwise`, or a `Try` with its `Catch` steps, is one member of an unordered group or

@@ -183,7 +183,14 @@ fn Model.call(self, call: Str, target: Name?, take world: World) -> World {
 fn Model.run_helper(self, bindings: Bindings, target: Name?, world: World) -> List<World> {
   start = World { ..world, path: world.path + [0], bindings }
   @block(@sample.helper, start).map(end => {
-    back = World { ..end, path: world.path, has_returned: true, bindings: world.bindings, completion: :normal }
+    back = World {
+      ..end,
+      path: world.path,
+      has_returned: true,
+      bindings: world.bindings,
+      completion: :normal,
+    }
+
     match end.completion {
       :normal => back.storing(target, :word("undefined"))
       :exited(value) => back.storing(target, value)

@@ -75,5 +75,13 @@ fn is_further(standard: Standard, attempt: Attempt, other: Attempt) -> Bool {
 
 // The outermost algorithm's step counts first, so the order of a text's algorithms doesn't matter.
 fn path_lines(standard: Standard, attempt: Attempt) -> List<Int> {
-  attempt.machine.path().map(place => standard.step(place).line)
+  machine = attempt.machine
+  var lines = machine.path().map(place => standard.step(place).line)
+
+  // A run that ended at a `Run` step is past every step of the algorithm that it ran.
+  if machine.status is :finished(_) and standard.step(machine.at).action is :run(_, _, _) {
+    lines.push(Int.max_value())
+  }
+
+  lines
 }

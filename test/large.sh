@@ -36,6 +36,11 @@ expect_exit 3 'too many orders to try'
 
 printf 'To go:\n1. Optionally, run go.\n' > text
 expect_exit 3 'endless recursion'
+grep -q 'performed step 1' out
+[ "$(grep -c within out)" = 0 ]
+
+printf 'To go:\n1. Optionally, throw 2.\n2. Run go.\n' > text
+expect_exit 3 'endless recursion that never returns'
 grep -q 'within [0-9]* more' out
 
 cat > text <<'END'

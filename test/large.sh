@@ -2,11 +2,11 @@
 # Runs the built program, $PROGRAM, on long inputs and on searches that can't finish.
 set -eu
 
-# Judges the files `text` and `seen`, and checks the exit code. None of these takes more than a few
-# seconds, so a search that outruns its budget is stopped, with the code 124.
+# Judges the files `text` and `seen`, with any options in $3, and checks the exit code. None of these
+# takes more than a few seconds, so a search that outruns its budget is stopped, with the code 124.
 expect_exit() {
   code=0
-  timeout 20 "$PROGRAM" text seen > out || code=$?
+  timeout 20 "$PROGRAM" text seen ${3:-} > out || code=$?
   [ "$code" = "$1" ] || { echo "$2: expected exit code $1, but got $code"; exit 1; }
 }
 
@@ -73,3 +73,17 @@ expect_runaway "If [$(seq -s , 100000)] contains 0, return." 'searching a long l
 expect_runaway "Let total be $(seq -s + 100000)." 'a long sum'
 expect_runaway "Let s be \"$long\".
     3. If $(seq 1000 | sed 's/.*/s is not s or/' | tr '\n' ' ') n is 0, return." 'rereading a string'
+
+cat > text <<'END'
+To go:
+  1. Optionally, run count.
+  2. Run sink with 12000.
+To count:
+  1. Let n be 0.
+  2. While true, optionally, set n to n + 1.
+To sink given n:
+  1. If n is 0, call "bottom".
+  2. Run sink with n - 1.
+  3. Return.
+END
+expect_exit 3 'many small attempts after a deep one' '--budget 4000000'

@@ -74,16 +74,28 @@ expect_runaway "Let total be $(seq -s + 100000)." 'a long sum'
 expect_runaway "Let s be \"$long\".
     3. If $(seq 1000 | sed 's/.*/s is not s or/' | tr '\n' ' ') n is 0, return." 'rereading a string'
 
-cat > text <<'END'
+# The search remembers some attempts for its report. Whatever their size and however they stopped,
+# that mustn't slow the many small ones that follow, whether those pause or diverge.
+for large in 'Run sink with 12000.' "Run hold with [$(seq -s , 100000)]."; do
+  for stop in 'call "bottom"' 'throw 2' 'call 5'; do
+    for small in 'set n to n + 1' 'call "small"'; do
+      cat > text <<END
 To go:
   1. Optionally, run count.
-  2. Run sink with 12000.
+  2. $large
 To count:
   1. Let n be 0.
-  2. While true, optionally, set n to n + 1.
+  2. While true:
+    1. Set n to n + 1.
+    2. Optionally, $small.
 To sink given n:
-  1. If n is 0, call "bottom".
+  1. If n is 0, $stop.
   2. Run sink with n - 1.
   3. Return.
+To hold given items:
+  1. If items contains 1, $stop.
 END
-expect_exit 3 'many small attempts after a deep one' '--budget 4000000'
+      expect_exit 3 "small attempts that $small, after a large one did $stop" '--budget 4000000'
+    done
+  done
+done

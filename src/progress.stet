@@ -10,39 +10,47 @@ pub data Lead { attempt: Attempt, origin: Branch? }
 // What an attempt did in place of the line that was observed.
 type Expectation = call(Call) | ending(Outcome)
 
+// How far an attempt got. `lines` has the line of each step on its path. The outermost algorithm's
+// step counts first, so the order of a text's algorithms doesn't matter.
+data Position { matched: Size, lines: List<Int> }
+
+Position is Ordered
+
+// The position is kept, since finding it again would cost every other attempt this one's depth.
+data Best { lead: Lead, position: Position }
+
 // Of the attempts that reproduced as many events as `furthest` and then diverged, `diverged` is the
 // furthest, and `expected` has what they did next. That stops growing once it has more than a
 // report shows.
-pub type Progress {
-  pub readonly furthest: Lead,
-  diverged: Lead? = none,
-  expected: Set<Expectation> = Set(),
-}
+pub type Progress { furthest: Best, diverged: Best? = none, expected: Set<Expectation> = Set() }
 
 pub const shown_expectations = 10
 
+// The first attempt hasn't run a step yet, so any leg is further.
 pub fn Progress.new(first: Attempt) -> Progress {
-  Progress { furthest: Lead { attempt: first, origin: none } }
+  lead = Lead { attempt: first, origin: none }
+  Progress { furthest: Best { lead, position: Position { matched: 0, lines: [] } } }
 }
 
 // Records where an attempt has got to.
 pub fn Progress.reach(edit self, standard: Standard, attempt: Attempt, origin: Branch) {
-  if attempt.matched > @furthest.attempt.matched {
+  if attempt.matched > @furthest.position.matched {
     @diverged = none
     @expected.clear()
   }
 
-  // The first attempt is at step 1 without having run it, so any leg is further.
-  if @furthest.origin is none or is_further(standard, attempt, @furthest.attempt) {
-    @furthest = Lead { attempt, origin }
+  position = Position(standard, attempt)
+  if position > @furthest.position {
+    @furthest = Best { lead: Lead { attempt, origin }, position }
   }
 }
 
 // Records that an attempt, which has been passed to `reach`, did something that wasn't observed.
 pub fn Progress.diverge(edit self, standard: Standard, attempt: Attempt, origin: Branch) {
-  if attempt.matched < @furthest.attempt.matched { return }
-  if @diverged.map(lead => is_further(standard, attempt, lead.attempt)) else true {
-    @diverged = Lead { attempt, origin }
+  if attempt.matched < @furthest.position.matched { return }
+  position = Position(standard, attempt)
+  if @diverged.map(best => position > best.position) else true {
+    @diverged = Best { lead: Lead { attempt, origin }, position }
   }
 
   if @expected.size > shown_expectations { return }
@@ -53,9 +61,11 @@ pub fn Progress.diverge(edit self, standard: Standard, attempt: Attempt, origin:
   }
 }
 
+pub fn Progress.best(self) -> Lead { @furthest.lead }
+
 // Where an attempt diverged says more than where it paused on the way. But if the best attempts all
 // loop forever, none of them diverged.
-pub fn Progress.best_failure(self) -> Lead { @diverged else @furthest }
+pub fn Progress.best_failure(self) -> Lead { @diverged?.lead else @furthest.lead }
 
 // These are written only now, since that's slow and many attempts may do the same thing.
 pub fn Progress.expected_lines(self) -> List<Text> {
@@ -68,13 +78,7 @@ pub fn Progress.expected_lines(self) -> List<Text> {
   lines
 }
 
-fn is_further(standard: Standard, attempt: Attempt, other: Attempt) -> Bool {
-  if attempt.matched != other.matched { return attempt.matched > other.matched }
-  path_lines(standard, attempt) > path_lines(standard, other)
-}
-
-// The outermost algorithm's step counts first, so the order of a text's algorithms doesn't matter.
-fn path_lines(standard: Standard, attempt: Attempt) -> List<Int> {
+fn Position.new(standard: Standard, attempt: Attempt) -> Position {
   machine = attempt.machine
   var lines = machine.path().map(place => standard.step(place).line)
 
@@ -83,5 +87,5 @@ fn path_lines(standard: Standard, attempt: Attempt) -> List<Int> {
     lines.push(Int.max_value())
   }
 
-  lines
+  Position { matched: attempt.matched, lines }
 }

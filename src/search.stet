@@ -56,7 +56,7 @@ pub fn decide(trial: Trial, budget: Budget) -> Verdict {
     paused = frontier.attempts.key_at(branch.fork)
     leg = paused.follow(trial, branch.option, budget - spent)
     progress.reach(trial.standard, leg.attempt, branch)
-    if leg.cost > budget - spent { return :out_of_budget(trail(frontier, progress.furthest)) }
+    if leg.cost > budget - spent { return :out_of_budget(trail(frontier, progress.best())) }
     spent += leg.cost
     if preference is :oldest { spent_on_oldest += leg.cost }
     match leg.stop {

@@ -82,3 +82,9 @@ test "a step that the budget doesn't cover isn't begun" {
   verdict = decide(trial_of(text, "run go with {long_string()}; returned"), 5000)
   expect verdict is :out_of_budget(furthest) and furthest.attempt.machine.variables.slots[1] is none
 }
+
+test "a call that a report would print is paid for" {
+  text = "To go given x:\n1. Call \"a\" with x{", x".repeat(99)}."
+  verdict = decide(trial_of(text, "run go with {long_string()}; returned"), 20_000)
+  expect verdict is :out_of_budget(_)
+}

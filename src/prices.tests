@@ -1,4 +1,5 @@
 import ./helpers { trial_of }
+import ./report { Reporter }
 import ./search { decide }
 
 // Returns the least budget that settles an observation.
@@ -87,4 +88,26 @@ test "a call that a report would print is paid for" {
   text = "To go given x:\n1. Call \"a\" with x{", x".repeat(99)}."
   verdict = decide(trial_of(text, "run go with {long_string()}; returned"), 20_000)
   expect verdict is :out_of_budget(_)
+}
+
+test "whatever a step builds, a report has under a kilobyte for each unit of budget" {
+  step = each(
+    "Call \"a\" with VALUE.",
+    "Return VALUE.",
+    "Throw VALUE.",
+    "Call VALUE.",
+    "Return 1 + x.",
+    "If VALUE is less than 1, return.",
+    "For each z of VALUE in any order, note: nothing.",
+  )
+
+  // Each of these characters is printed as six.
+  observed = "run go with \"{`\u0001`.repeat(3200)}\"; threw 1"
+  text = "To go given x:\n1. {step.replace("VALUE", "[x{", x".repeat(19)}]")}"
+  trial = trial_of(text, observed)
+  for budget in 10..2000 by 10 {
+    report =
+      Reporter { trial, lines: [2], budget, shows_every_step: true }.report(decide(trial, budget))
+    expect report.size < 1000 * budget
+  }
 }

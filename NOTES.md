@@ -20,11 +20,13 @@
 ## Other rules
 - A step that makes no sense as it runs is a *mistake in the text*: it reads a variable that has no
   value yet, uses the wrong kind of value, or overflows 64 bits. No `Catch` catches it. If another run
-  matches, the observation is permitted. Otherwise it's undecided.
+  matches, the observation is permitted. Otherwise it's undecided. The message spells out the wrong
+  value only up to about 30 items or 1,000 bytes.
 - If the budget runs out, that's the reason reported, even if an attempt also met a mistake.
 - A run that never ends reproduces nothing. A loop that comes back to the same state is recognized, so
   it can be refused. One that keeps changing uses up the budget.
-- Large states, such as long lists or deep recursion, cost extra budget, so that it bounds memory too.
+- Large states, such as long lists, deep recursion or a huge call or result, cost extra budget, so that
+  it bounds memory too.
 - A step costs 1 more for about each 512 bytes or 16 values that it has or reads, even in a comment
   or in a part of its condition that isn't reached. So does a callback's reply. A step that the budget
   doesn't cover isn't begun.

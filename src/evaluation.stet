@@ -88,6 +88,17 @@ fn Variables.relates(self, left: Expression, relation: Relation, right: Expressi
   }
 }
 
+// A message doesn't spell out a larger value, since the budget doesn't pay for that.
+const max_shown_parts = 32
+
 fn wrong_kind(value: Value, wanted: Str) -> Mistake {
-  Mistake { message: "{value.written()} isn't {wanted}" }
+  shown = if value.part_count() <= max_shown_parts {
+    value.written()
+  } else if value is :list(_) {
+    "a large list"
+  } else {
+    "a long string"
+  }
+
+  Mistake { message: "{shown} isn't {wanted}" }
 }

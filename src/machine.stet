@@ -70,15 +70,17 @@ fn first_variables(algorithm: Algorithm, arguments: [Value]) -> Variables {
 
 // Measures roughly how much memory the machine takes.
 pub fn Machine.part_count(self) -> Size {
-  options = match @status {
+  held = match @status {
     :choosing(:item_order(iteration, items)) => {
       iteration.item.part_count() + items.sum(item => item.part_count())
     }
     :choosing(freedom) => freedom.option_count()
-    else => 0
+    :calling(call, _) => call.part_count()
+    :finished(:returned(value) | :threw(value)) => value.part_count()
+    :ready | :mistaken(_) => 0
   }
 
-  options + @variables.part_count() + @frames.sum(frame => frame.part_count())
+  held + @variables.part_count() + @frames.sum(frame => frame.part_count())
 }
 
 fn Frame.part_count(self) -> Size {

@@ -105,6 +105,20 @@ test "a mistake in the text is undecided" with scenarios {
   })
 }
 
+test "a mistake's message doesn't spell out a large value" with scenarios {
+  fits = "[1{", 1".repeat(30)}]"
+  (value, shown) = each(
+    (fits, fits),
+    ("[1{", 1".repeat(31)}]", "a large list"),
+    ("\"{"a".repeat(1024)}\"", "a long string"),
+  )
+
+  with_text("To go given x:\n1. Return x + 1.", () => {
+    report = run_command("text -", input: "run go with {value}\nreturned").stdout
+    expect report.contains("tried: {shown} isn't a number.\n")
+  })
+}
+
 test "unusable input is refused" with scenarios {
   with_text(commit, () => {
     write_file("bad", "To go:\n  1. Throw.")

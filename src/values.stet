@@ -20,6 +20,10 @@ pub fn Value.part_count(self) -> Size {
   }
 }
 
+pub fn Call.part_count(self) -> Size {
+  @callback.size / bytes_per_part + @arguments.sum(argument => argument.part_count())
+}
+
 // Each `written` gives its subject as an observation would spell it.
 pub fn Value.written(self) -> Text {
   match self {

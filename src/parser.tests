@@ -1,3 +1,5 @@
+import tasks
+
 fn complaint(source: Str) -> Text {
   _ = parse(source) catch SyntaxError(e) { return "{e.line}:{e.column}: {e.message}" }
   "accepted"
@@ -79,4 +81,17 @@ test "a malformed loop is refused, with its place" {
     == "3:4: this step has to be inside a loop"
   expect complaint("To a:\n1. For each x of [], in any order:\n 1. Return.")
     == "2:20: for items in any order, leave out this comma"
+}
+
+// The test is stopped if this takes more than 200 bytes of memory for each byte of the text.
+fn parse_in_proportion(source: Str) -> Size {
+  tasks.isolated(
+    limits: tasks.Limits { memory: 200 * source.size },
+    () => parse(source).blocks.size,
+  )
+}
+
+test "steps on one line don't each keep a copy of it" {
+  expect parse_in_proportion("To a:\n1. {"Optionally, ".repeat(900)}note: {"a".repeat(200_000)}")
+    == 901
 }

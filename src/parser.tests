@@ -95,3 +95,18 @@ test "steps on one line don't each keep a copy of it" {
   expect parse_in_proportion("To a:\n1. {"Optionally, ".repeat(900)}note: {"a".repeat(200_000)}")
     == 901
 }
+
+test "memory keeps in step with the text, however steps share a line or a long number" {
+  opening = each("Optionally, ", "If 1 is 1, ", "While true, ", "For each x of [], ")
+  (depth, line_count, steps_per_line, note_size) =
+    each((0, 1, 900, 200_000), (0, 20, 900, 0), (400, 100, 400, 0), (400, 2000, 0, 0))
+
+  var source = "To a:\n"
+  for level in 0..depth {
+    source.add("{" ".repeat(level)}{Int.max_value()}. Optionally:\n")
+  }
+
+  wording = "{opening.repeat(steps_per_line)}note: {"a".repeat(note_size)}"
+  for number in 0..line_count { source.add("{" ".repeat(depth)}{number}. {wording}\n") }
+  expect parse_in_proportion(source) == 1 + depth + line_count * steps_per_line
+}

@@ -12,7 +12,7 @@ type Parser { standard: Standard, algorithm: AlgorithmId, scope: Scope, is_in_lo
 
 // A step that's being read. `wording` is all that it says, and `children` has the substeps that
 // nothing has claimed yet.
-type Line { number: Text, wording: Text, sentence: Sentence, children: List<Item> }
+type Line { number: Frozen<Text>, wording: Frozen<Text>, sentence: Sentence, children: List<Item> }
 
 pub fn parse(source: Str) -> Standard {
   sections = outline.parse(source)
@@ -70,7 +70,8 @@ fn parse_heading(take heading: Sentence) -> (Text, Scope) {
 
 fn Line.new(take item: Item) -> Line {
   Item { number, sentence, children } = take item
-  Line { number, wording: sentence.rest().trim_end(), sentence, children }
+  wording: Text = sentence.rest().trim_end()
+  Line { number: Frozen.of(number), wording: Frozen.of(wording), sentence, children }
 }
 
 fn Line.finish(edit self) {

@@ -19,7 +19,7 @@ test "an algorithm has a name, parameters and steps" {
   steps = standard.blocks[algorithm.body]
   expect steps[0].action is :note
   expect steps[1].action is :call(_, [_, _], some(Variable { slot: 2, .. }))
-  expect steps[2].wording == "Optionally, return answer" and steps[2].line == 4
+  expect steps[2].wording.value == "Optionally, return answer" and steps[2].line == 4
   expect steps[2].action is :optionally(body) and standard.blocks[body][0].action is :exit(_)
 }
 

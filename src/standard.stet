@@ -16,13 +16,13 @@ pub data Algorithm { name: Text, parameter_count: Size, variable_count: Size, bo
 
 pub data Place { block: BlockId, index: Size }
 
-// A line such as "2. Optionally, return." is two steps with the same number and wording, of which
+// A line such as "2. Optionally, return." is two steps that share one number and wording, of which
 // the inner one is inline.
 pub data Step {
   algorithm: AlgorithmId,
-  number: Text,
+  number: Frozen<Text>,
   line: Int,
-  wording: Text,
+  wording: Frozen<Text>,
   action: Action,
   is_inline: Bool = false,
 }

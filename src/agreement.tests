@@ -173,6 +173,30 @@ test "a report agrees with the model, and its choices lead to what it says" {
   expect counts["endless"] > 100 and counts["unknown"] < 500
 }
 
+test "a report on a recursive text agrees with the model" {
+  set_time_limit(120s)
+  var counts = Map<Text, Int>()
+  for seed in 0..5000 {
+    var rng = random.new(u64(seed))
+    sample = draw_sample(rng.next(), is_recursive: true)
+    if not sample.quotes.any(
+      quote => quote.contains(`"helper":`) and quote.contains("helper with")
+    ) {
+      continue
+    }
+
+    for round in 0..4 {
+      model = Model { sample, seen: draw_seen(edit rng, sample) }
+      kind = check_report(model, is_trace: round % 2 == 1)
+
+      // To show that there's enough recursion, count only where some run stops inside one.
+      if model.ends().any(end => end.path.size > 2) { counts.increment(kind) }
+    }
+  }
+
+  expect counts["permitted"] > 100 and counts["refused"] > 50 and counts["mistaken"] > 100
+}
+
 test "a small budget is undecided, or gives the same report as a large one" {
   set_time_limit(120s)
   var undecided_count = 0, settled_count = 0

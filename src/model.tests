@@ -44,9 +44,11 @@ pub data Script { lines: List<Text>, is_trace: Bool }
 // With a script, the model follows only the run that it describes.
 pub data Model { sample: Sample, seen: Seen, script: Script? = none }
 
-// The model gives up on a loop that has more states than this, or a list that grows longer.
+// The model gives up on a loop that has more states than this, a list that grows longer, or a
+// recursion that goes deeper.
 const max_loop_states = 20
 const max_items = 6
+const max_runs = 4
 
 // Every observation starts like this.
 pub const first_line = "run go with 0, [1]"
@@ -181,6 +183,7 @@ fn Model.call(self, call: Str, target: Name?, take world: World) -> World {
 }
 
 fn Model.run_helper(self, bindings: Bindings, target: Name?, world: World) -> List<World> {
+  if world.path.size > max_runs + @script_size() { return [world.ending_in(:runaway)] }
   start = World { ..world, path: world.path + [0], bindings }
   @block(@sample.helper, start).map(end => {
     back = World {

@@ -49,10 +49,12 @@ data Context {
 data Numbering { indent: Text = "", prefix: Text = "", last: Int = 0 }
 
 // `names` has the variables that the algorithm has introduced so far.
-type Writer { rng: Rng, lines: List<Line> = [], names: List<Name> = [] }
+type Writer { rng: Rng, is_recursive: Bool, lines: List<Line> = [], names: List<Name> = [] }
 
-pub fn draw_sample(seed: u64) -> Sample {
-  var writer = Writer { rng: random.new(seed) }, go = List<Step>(), helper = List<Step>()
+// In a recursive text, the helper may run itself.
+pub fn draw_sample(seed: u64, is_recursive: Bool = false) -> Sample {
+  var writer = Writer { rng: random.new(seed), is_recursive }
+  var go = List<Step>(), helper = List<Step>()
   var names: List<Text> = ["go", "helper"]
   writer.rng.shuffle(edit names)
   for algorithm in names {
@@ -111,7 +113,8 @@ fn Writer.step(edit self, context: Context, edit numbering: Numbering) -> Step {
   kind: Kind = match @rng.below(if context.depth < 3 { 24 } else { 12 }) {
     0 => @assign()
     1 => @append()
-    2 | 3 if context.algorithm == "go" => @run_helper()
+    2 | 3 if context.algorithm == "go" => @run_helper(draw_number(edit @rng, @names))
+    2 | 3 if @is_recursive => @recur(line)
     4 if context.depth > 0 => @exit()
     5 if context.depth > 0 => @throw()
     6 if context.is_in_loop => @said("Break", :stop_loop)
@@ -168,8 +171,16 @@ fn Writer.call(edit self) -> Kind {
   @said("", :call(callback, arguments, target))
 }
 
-fn Writer.run_helper(edit self) -> Kind {
-  (x, log) = (draw_number(edit @rng, @names), draw_list(edit @rng, @names))
+// This comes to an end, unless other steps keep lowering x.
+fn Writer.recur(edit self, line: Int) -> Kind {
+  question = Question.compare(:variable(:x), "is less than", :literal(:number(2)))
+  @say("If {question.prose()}, ")
+  kind = @run_helper(:sum(:variable(:x), false, :literal(:number(1))))
+  :branch(question, [Step { line, is_inline: true, kind }], none)
+}
+
+fn Writer.run_helper(edit self, x: Formula) -> Kind {
+  log = draw_list(edit @rng, @names)
   target = if @rng.chance(0.5) { @target() } else { none }
   verb = if target is none { "Run" } else { "the result of running" }
   @said("{verb} helper with {x.prose()}, {log.prose()}", :run_helper(x, log, target))

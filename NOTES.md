@@ -4,7 +4,15 @@
 - May steps "allowed in either order" interleave? Here they don't: each substep finishes before
   another starts. There is no "in parallel".
 - What is the "furthest step"? Here it's where the attempt that reproduced the most lines of the
-  observation stopped. Among those, it's the one latest in the text.
+  observation stopped. Among those, it's the one latest in the text. So it may be earlier than a step
+  that some attempt passed, in a loop or an unordered group. If the best attempts loop forever, it's
+  just some step that they pass. The alternative is the latest step that any of them ever began.
+- Should a `Note:` be an alternative of `Do one of:`? Here it is, as the way to say "or do nothing". So
+  a note that's copied there from a standard permits doing nothing. It could be refused instead.
+- Should strings hold half of a surrogate pair, such as `"\ud800"`? A browser's can, and
+  `JSON.stringify` writes it so. Here the file is refused, so such results can't be judged.
+- Should memory have a limit of its own? Here only the budget bounds it, and at the default a step that
+  builds a huge value can take over 2 GB. A limit would leave more observations undecided.
 - Where do a callback's results come from? Here the observation gives them, since a callback is the
   tester's own script. The text decides which callbacks are called, with what, and how the run ends.
 - May a callback start another algorithm while it runs? Here it can't: an observation is one run.
@@ -24,7 +32,8 @@
   value only up to about 30 items or 1,000 bytes.
 - If the budget runs out, that's the reason reported, even if an attempt also met a mistake.
 - A run that never ends reproduces nothing. A loop that comes back to the same state is recognized, so
-  it can be refused. One that keeps changing uses up the budget.
+  it can be refused. One that keeps changing uses up the budget, and so can a recursion that may always
+  go deeper, even if a shallow run matches.
 - Large states, such as long lists, deep recursion or a huge call or result, cost extra budget, so that
   it bounds memory too.
 - A step costs 1 more for about each 512 bytes or 16 values that it has or reads, even in a comment
@@ -33,6 +42,8 @@
 - If several runs match, one is printed, and it's the same one each time. It may not be the shortest.
 - Among attempts that reproduced equally much, "latest in the text" goes first by the outermost
   algorithm's step, and then by the step of the algorithm that it ran. Finishing that one is latest.
+- A report escapes control characters and direction marks in values. In a step's wording, they're
+  shown as U+FFFD, as are tabs.
 - A report lists up to 10 lines that the text would have allowed, and up to 20 nested algorithms.
 - An exit, a `Break` or an error inside an unordered group skips the members that haven't run.
 - An `If` with its `Otherwise`, or a `Try` with its `Catch` steps, is one member of an unordered group or
@@ -45,4 +56,4 @@
   may have hyphens, so subtraction needs spaces. An algorithm's name can't have `with` or `given` in it.
 - Values are compared exactly, with no conversions. Lists are copied when they're assigned, passed or
   looped over, and can't hold lists. `-0` is refused, like a fraction.
-- Steps and parentheses nest up to 1,000 deep, and each `Otherwise, if` counts as a level.
+- Steps nest up to 1,000 deep, and parentheses up to 999. Each `Otherwise, if` counts as a level.

@@ -1,21 +1,10 @@
 # Notes
 
 ## Open questions
-- May steps "allowed in either order" interleave? Here they don't: each substep finishes before
-  another starts. There is no "in parallel".
-- What is the "furthest step"? Here it's where the attempt that reproduced the most lines of the
-  observation stopped. Among those, it's the one latest in the text. So it may be earlier than a step
-  that some attempt passed, in a loop or an unordered group. If the best attempts loop forever, it's
-  just some step that they pass. The alternative is the latest step that any of them ever began.
 - Should a `Note:` be an alternative of `Do one of:`? Here it is, as the way to say "or do nothing". So
   a note that's copied there from a standard permits doing nothing. It could be refused instead.
 - Should strings hold half of a surrogate pair, such as `"\ud800"`? A browser's can, and
   `JSON.stringify` writes it so. Here the file is refused, so such results can't be judged.
-- Should memory have a limit of its own? Here only the budget bounds it, and at the default a step that
-  builds a huge value can take over 2 GB. A limit would leave more observations undecided.
-- Where do a callback's results come from? Here the observation gives them, since a callback is the
-  tester's own script. The text decides which callbacks are called, with what, and how the run ends.
-- May a callback start another algorithm while it runs? Here it can't: an observation is one run.
 
 ## Rules that must always hold
 1. An observation is called permitted only with a run that reproduces it exactly: the same
@@ -26,6 +15,9 @@
 5. The choices that are printed are those of the run that was found.
 
 ## Other rules
+- Unordered substeps don't interleave: each finishes before another starts. There is no "in parallel".
+- The observation gives each callback's result. The text decides which callbacks are called, with what,
+  and how the run ends. A callback doesn't start an algorithm, so an observation is one run.
 - A step that makes no sense as it runs is a *mistake in the text*: it reads a variable that has no
   value yet, uses the wrong kind of value, or overflows 64 bits. No `Catch` catches it. If another run
   matches, the observation is permitted. Otherwise it's undecided. The message spells out the wrong
@@ -34,14 +26,18 @@
 - A run that never ends reproduces nothing. A loop that comes back to the same state is recognized, so
   it can be refused. One that keeps changing uses up the budget, and so can a recursion that may always
   go deeper, even if a shallow run matches.
-- Large states, such as long lists, deep recursion or a huge call or result, cost extra budget, so that
-  it bounds memory too.
+- Only the budget bounds memory. So large states, such as long lists, deep recursion or a huge call or
+  result, cost extra budget.
 - A step costs 1 more for about each 512 bytes or 16 values that it has or reads, even in a comment
   or in a part of its condition that isn't reached. So does a callback's reply. A step that the budget
   doesn't cover isn't begun.
 - If several runs match, one is printed, and it's the same one each time. It may not be the shortest.
-- Among attempts that reproduced equally much, "latest in the text" goes first by the outermost
-  algorithm's step, and then by the step of the algorithm that it ran. Finishing that one is latest.
+- The "furthest step" is where the best attempt stopped, so it may be earlier than a step that some
+  attempt passed, in a loop or an unordered group. If the best attempts loop forever, it's just some
+  step that they pass.
+- The best attempt reproduced the most lines of the observation, and among those is latest in the text.
+  That goes first by the outermost algorithm's step, and then by the step of the algorithm that it ran.
+  Finishing that one is latest.
 - A report escapes control characters and direction marks in values. In a step's wording, they're
   shown as U+FFFD, as are tabs.
 - A report lists up to 10 lines that the text would have allowed, and up to 20 nested algorithms.

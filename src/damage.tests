@@ -15,7 +15,7 @@ const text = """
     3. While true, do one of:
       1. Optionally, return log.
       2. In any order:
-        1. Note: nothing.
+        1. Do nothing.
         2. Optionally, throw 1.
   To ask given name:
     1. Let x be the result of calling name with -1.

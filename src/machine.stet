@@ -206,7 +206,7 @@ fn Machine.perform(edit self, standard: Standard, place: Place) {
 
   @at = place
   match standard.step(place).action {
-    :note => {}
+    :note | :nothing => {}
     :assign(target, expression) => @store(target, @variables.value(expression))
     :append(item, list) => @variables.append(item, list)
     :call(callback, arguments, target) => {

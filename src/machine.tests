@@ -70,6 +70,12 @@ test "just one alternative runs" {
   expect play(text, [0]) == "a; returned 1" and play(text, [1]) == "b; returned 1"
 }
 
+test "doing nothing is an alternative, or a member of an unordered group" {
+  substeps = " 1. Do nothing.\n 2. Call \"a\".\n2. Return 1."
+  expect play("To go:\n1. Do one of:\n{substeps}", [0]) == "returned 1"
+  expect play("To go:\n1. In any order:\n{substeps}", [each(0, 1)]) == "a; returned 1"
+}
+
 test "an error skips the remaining steps, even of an unordered group" {
   text = """
     To go:

@@ -116,7 +116,7 @@ fn Model.step(self, step: Step, before: World) -> List<World> {
 fn Model.perform(self, step: Step, world: World) -> List<World> {
   bindings = world.bindings
   match step.kind {
-    :note => [world]
+    :note | :nothing => [world]
     :assign(name, formula) => [world.storing(name, bindings.datum(formula))]
     :append(item, name) => {
       items = bindings.items(:variable(name)) + [bindings.item(item)]

@@ -220,6 +220,7 @@ fn Parser.simple_action(edit self, edit sentence: Sentence) -> Action {
     return :note
   }
 
+  if sentence.eat("do nothing") { return :nothing }
   if sentence.eat("let") {
     target = @scope.declare(edit sentence)
     sentence.need("be")

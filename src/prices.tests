@@ -13,6 +13,7 @@ fn needed(text: Str, observed: Str) -> Int {
 test "an ordinary step costs 1" {
   step = each(
     "Note: nothing.",
+    "Do nothing.",
     "Set x to x + 1 - x.",
     `If x is "a string of the length that a standard might have" or [1, 2] contains x, return.`,
   )

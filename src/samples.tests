@@ -12,6 +12,7 @@ pub data Step { line: Int, is_inline: Bool, kind: Kind }
 
 pub type Kind =
   | note
+  | nothing
   | assign(Name, Formula)
   | append(Formula, Name)
   | call(Formula, arguments: List<Formula>, target: Name?)
@@ -120,6 +121,7 @@ fn Writer.step(edit self, context: Context, edit numbering: Numbering) -> Step {
     6 if context.is_in_loop => @said("Break", :stop_loop)
     7 if context.is_in_loop => @said("Continue", :next_pass)
     8 => @said("Note: nothing happens", :note)
+    9 if @rng.chance(0.5) => @said("Do nothing", :nothing)
     12 | 13 => :optional(@body("Optionally", inner))
     14 => :one_of(@substeps("Do one of", inner))
     15 | 16 if not @follows_for_each() => {

@@ -71,9 +71,9 @@ test "the observation steers the search through a large unordered group" {
 }
 
 test "silent unordered steps don't take a factorial of attempts" {
-  expect verdict(group(10, _ => "Note: silent"), "run go; returned 1").starts_with("no:")
-  expect verdict(group(40, _ => "Note: silent"), "run go; returned").starts_with("permitted")
-  expect verdict(group(40, _ => "Note: silent"), "run go; returned 1").starts_with("out of budget")
+  expect verdict(group(10, _ => "Do nothing."), "run go; returned 1").starts_with("no:")
+  expect verdict(group(40, _ => "Do nothing."), "run go; returned").starts_with("permitted")
+  expect verdict(group(40, _ => "Do nothing."), "run go; returned 1").starts_with("out of budget")
 }
 
 test "a later step is further than any step inside an earlier one" {

@@ -29,6 +29,7 @@ pub data Step {
 
 pub type Action =
   | note
+  | nothing
   | assign(Variable, Expression)
   | append(Expression, list: Variable)
   | call(callback: Expression, arguments: List<Expression>, target: Variable?)

@@ -28,10 +28,10 @@ awk 'BEGIN {
 }' > text
 expect_exit 0 'the deepest nesting'
 
-{ printf 'To go:\n1. In any order:\n'; seq 14 | sed 's/.*/  &. Note: silent./'; } > text
+{ printf 'To go:\n1. In any order:\n'; seq 14 | sed 's/.*/  &. Do nothing./'; } > text
 expect_exit 1 '14 silent unordered steps'
 
-{ printf 'To go:\n1. In any order:\n'; seq 5000 | sed 's/.*/  &. Note: silent./'; } > text
+{ printf 'To go:\n1. In any order:\n'; seq 5000 | sed 's/.*/  &. Do nothing./'; } > text
 expect_exit 3 'too many orders to try'
 
 printf 'To go:\n1. Optionally, run go.\n' > text

@@ -5,7 +5,7 @@ import ./helpers { trial_of }
 import ./model { Exchange, Model, Script, Seen, World, first_line }
 import ./report { Reporter }
 import ./samples { Sample, draw_sample }
-import ./search
+import ./search { Verdict }
 import ./trial { Trial }
 
 const max_calls = 6
@@ -225,4 +225,60 @@ test "a small budget is undecided, or gives the same report as a large one" {
   }
 
   expect undecided_count > 500 and settled_count > 500
+}
+
+// Puts a note in each gap that the text has, with this chance: before a step, or after a block's
+// last. The numbers are spread out to make room.
+fn with_notes(edit rng: Rng, source: Str, chance: F64) -> Text {
+  var text = "", last_steps = List<(Size, Text)>()  // the indent and number, for each open block
+  for line in "{source}\n# The end.".lines() {
+    indent = line.size - line.trim_start().size
+    (number, wording) = line.trim_start().cut_text(". ")
+    while last_steps.last() is some((above, _)) and (above >= indent or wording is none) {
+      (margin, last) = last_steps.pop() else panic("there's a last one")
+      if rng.chance(chance) { text.add("{" ".repeat(margin)}{last}2. Note: after.\n") }
+    }
+
+    if wording is some(words) {
+      if rng.chance(chance) { text.add("{" ".repeat(indent)}{number}0. Note: before.\n") }
+      text.add("{" ".repeat(indent)}{number}1. {words}\n")
+      last_steps.push((indent, number))
+    } else {
+      text.add("{line}\n")
+    }
+  }
+
+  text
+}
+
+fn gist(verdict: Verdict) -> Text? {
+  match verdict {
+    :permitted(_) => "permitted"
+    :not_permitted(furthest, _) => "refused after {furthest.attempt.matched}"
+    :mistaken(_) => "mistaken"
+    :out_of_budget(_) => none
+  }
+}
+
+test "adding notes anywhere leaves the verdict as it was, and no choice names one" {
+  set_time_limit(120s)
+  var compared = 0
+  for seed in 0..2000 {
+    var rng = random.new(u64(seed))
+    sample = draw_sample(rng.next(), is_recursive: seed % 2 == 1)
+    model = Model { sample, seen: draw_seen(edit rng, sample) }
+    plain = gist(search.decide(trial_for(model), 10_000)) else continue
+    for chance in [0.2, 1.0] {
+      source = with_notes(edit rng, sample.source, chance)
+      noted = Model { ..model, sample: Sample { ..sample, source } }
+      expect gist(search.decide(trial_for(noted), 1_000_000)) == plain
+      expect not report_on(noted, is_trace: false).lines().any(line => {
+        line.starts_with("  before line") and line.contains(`": Note:`)
+      })
+    }
+
+    compared += 1
+  }
+
+  expect compared > 1800
 }

@@ -142,10 +142,10 @@ fn Model.perform(self, step: Step, world: World) -> List<World> {
       quote = @sample.quotes[step.line]
       @block(body, @choosing("performed {quote}", world)) + [@choosing("skipped {quote}", world)]
     }
-    :one_of(body) => body.flat_map(choice => {
+    :one_of(body) => without_notes(body).flat_map(choice => {
       @step(choice, @choosing("picked {@sample.quotes[choice.line]}", world))
     })
-    :any_order(body) => @any_order(body, world)
+    :any_order(body) => @any_order(without_notes(body), world)
     :branch(question, body, otherwise) => {
       if bindings.answer(question) { return @block(body, world) }
       if otherwise is some(clause) { @clause(clause, world) } else { [world] }
@@ -157,6 +157,8 @@ fn Model.perform(self, step: Step, world: World) -> List<World> {
     }
   }
 }
+
+fn without_notes(steps: [Step]) -> List<Step> { steps.filter(step => step.kind is not :note) }
 
 fn Model.clause(self, clause: Clause, world: World) -> List<World> {
   @block(clause.body, @beginning(clause.line, false, world))

@@ -76,14 +76,30 @@ pub fn draw_sample(seed: u64, is_recursive: Bool = false) -> Sample {
   Sample { source, go, helper, quotes }
 }
 
-fn Writer.block(edit self, context: Context, take numbering: Numbering) -> List<Step> {
+fn Writer.block(
+  edit self,
+  context: Context,
+  take numbering: Numbering,
+  needs_alternative: Bool = false,
+) -> List<Step> {
   var steps = List<Step>()
-  for _ in 0..@rng.between(1, 3) {
+  count = @rng.between(1, 3)
+  while steps.size < count or (needs_alternative and steps.all(step => step.kind is :note)) {
     @start_line(context, edit numbering)
     steps.push(@step(context, edit numbering))
   }
 
   steps
+}
+
+// Starts the line of an `Otherwise` or a `Catch`, perhaps after a note, and returns its position.
+fn Writer.start_clause(edit self, context: Context, edit numbering: Numbering) -> Int {
+  while @rng.chance(0.1) {
+    @start_line(context, edit numbering)
+    @say("Note: a clause follows.")
+  }
+
+  @start_line(context, edit numbering)
 }
 
 // Returns the new line's position.
@@ -123,7 +139,7 @@ fn Writer.step(edit self, context: Context, edit numbering: Numbering) -> Step {
     8 => @said("Note: nothing happens", :note)
     9 if @rng.chance(0.5) => @said("Do nothing", :nothing)
     12 | 13 => :optional(@body("Optionally", inner))
-    14 => :one_of(@substeps("Do one of", inner))
+    14 => :one_of(@substeps("Do one of", inner, needs_alternative: true))
     15 | 16 if not @follows_for_each() => {
       :any_order(
         @substeps(if @rng.chance(0.5) { "In any order" } else { "In either order" }, inner)
@@ -206,7 +222,7 @@ fn Writer.branch(edit self, context: Context, edit numbering: Numbering) -> Kind
   question = draw_question(edit @rng, @names)
   body = @body("If {question.prose()}", context)
   if not context.allows_clauses or @rng.chance(0.3) { return :branch(question, body, none) }
-  line = @start_line(context, edit numbering)
+  line = @start_clause(context, edit numbering)
   if @rng.chance(0.6) {
     otherwise = @body_before("Otherwise", context, edit numbering)
     return :branch(question, body, Clause { line, body: otherwise })
@@ -221,7 +237,7 @@ fn Writer.guard(edit self, context: Context, edit numbering: Numbering) -> Kind 
   body = @body("Try", context)
   var catches = List<Catch>()
   for _ in 0..@rng.between(1, 3) {
-    line = @start_line(context, edit numbering)
+    line = @start_clause(context, edit numbering)
     named = List.filled_by(@rng.below(3), _ => draw_datum(edit @rng))
     errors = if named.is_empty() { none } else { named }
     names_error = @rng.chance(0.5)
@@ -273,9 +289,9 @@ fn Writer.body_before(
   [@step(context, edit numbering)]
 }
 
-fn Writer.substeps(edit self, words: Str, context: Context) -> List<Step> {
+fn Writer.substeps(edit self, words: Str, context: Context, needs_alternative: Bool = false) -> List<Step> {
   @say("{words}:")
   line = @lines[@lines.size - 1]
   numbering = Numbering { indent: "{line.indent}  ", prefix: "{line.number}." }
-  @block(Context { ..context, allows_clauses: true }, numbering)
+  @block(Context { ..context, allows_clauses: true }, numbering, needs_alternative)
 }

@@ -1,8 +1,6 @@
 # Notes
 
 ## Open questions
-- Should a `Note:` be an alternative of `Do one of:`? Here it is, as the way to say "or do nothing". So
-  a note that's copied there from a standard permits doing nothing. It could be refused instead.
 - Should strings hold half of a surrogate pair, such as `"\ud800"`? A browser's can, and
   `JSON.stringify` writes it so. Here the file is refused, so such results can't be judged.
 
@@ -13,6 +11,7 @@
 3. Running out of search budget is reported as undecided.
 4. An error skips the remaining steps unless the text explicitly catches it.
 5. The choices that are printed are those of the run that was found.
+6. Adding a note among a text's steps never changes the verdict, unless the budget runs out.
 
 ## Other rules
 - Unordered substeps don't interleave: each finishes before another starts. There is no "in parallel".
@@ -44,7 +43,11 @@
 - An exit, a `Break` or an error inside an unordered group skips the members that haven't run.
 - An `If` with its `Otherwise`, or a `Try` with its `Catch` steps, is one member of an unordered group or
   of `Do one of`. They attach to the `If` or `Try` that starts the step before, or follows its
-  `Otherwise,`.
+  `Otherwise,`. Notes between them don't count.
+- A note that's directly in a group, or before an `Otherwise` or a `Catch`, is never run, so no report
+  or trace names it. Any other note is run like `Do nothing.` An unordered group of only notes does
+  nothing. A step that ends with a note, such as `Optionally, note: …`, isn't itself a note.
+- A note is indented like a step. It can't have substeps, or be the substep of a step that takes none.
 - A variable belongs to one run of its algorithm, from its `Let` to the end, whatever the indentation.
 - Lines end with LF or CR LF. A file with a carriage return inside a line is refused.
 - A heading can't be indented further than the one above it, since it may be the rest of a wrapped step.

@@ -76,6 +76,11 @@ test "doing nothing is an alternative, or a member of an unordered group" {
   expect play("To go:\n1. In any order:\n{substeps}", [each(0, 1)]) == "a; returned 1"
 }
 
+test "notes leave no order to choose" {
+  expect play("To go:\n1. In any order:\n 1. Note: a\n 2. Note: b\n2. Return 1.") == "returned 1"
+  expect play("To go:\n1. In any order:\n 1. Note: a\n 2. Return 1.") == "returned 1"
+}
+
 test "an error skips the remaining steps, even of an unordered group" {
   text = """
     To go:

@@ -14,6 +14,8 @@ type Parser { standard: Standard, algorithm: AlgorithmId, scope: Scope, is_in_lo
 // nothing has claimed yet.
 type Line { number: Frozen<Text>, wording: Frozen<Text>, sentence: Sentence, children: List<Item> }
 
+const note_start = "note :"
+
 pub fn parse(source: Str) -> Standard {
   sections = outline.parse(source)
   if sections.is_empty() {
@@ -117,12 +119,29 @@ fn Parser.action(edit self, edit line: Line, edit following: List<Item>) -> Acti
   if line.sentence.eat("while") { return @repeat(edit line) }
   if line.sentence.eat("for each") { return @for_each(edit line) }
   if line.sentence.eat("optionally") { return :optionally(@body(edit line)) }
-  if line.sentence.eat("do one of") { return :one_of(@substeps(edit line)) }
+  if line.sentence.eat("do one of") { return @one_of(edit line) }
   if line.sentence.eat("in any order") or line.sentence.eat("in either order") {
-    return :any_order(@substeps(edit line))
+    return @any_order(edit line)
   }
 
   @simple_action(edit line.sentence)
+}
+
+fn Parser.one_of(edit self, edit line: Line) -> Action {
+  alternatives = @members(edit line)
+    else fail line.sentence.error("expected an alternative below this, and a note isn't one")
+  :one_of(alternatives)
+}
+
+fn Parser.any_order(edit self, edit line: Line) -> Action {
+  if @members(edit line) is some(members) { :any_order(members) } else { :nothing }
+}
+
+// Reads a group's substeps. A note grants nothing, so it's no member, and there may be none left.
+fn Parser.members(edit self, edit line: Line) -> BlockId? {
+  var steps = @substeps(edit line)
+  steps.retain(step => step.action is not :note)
+  if steps.is_empty() { none } else { @standard.add_block(steps) }
 }
 
 fn Parser.branch(edit self, edit line: Line, edit following: List<Item>) -> Action {
@@ -165,14 +184,22 @@ fn caught_errors(edit sentence: Sentence) -> List<Value>? {
   errors
 }
 
-// Takes the next step if it starts with `keyword`, and reads past that.
+// Takes the next step that isn't a note if it starts with `keyword`, and reads past that. The notes
+// before it are then dropped.
 fn next_clause(edit following: List<Item>, keyword: Str) -> Line? {
   from following
 
-  if not (try following.last()).sentence.starts_with(keyword) { return none }
+  at = try following.find_last_where(item => not is_note(item))
+  if not following[at].sentence.starts_with(keyword) { return none }
+  following.truncate(at + 1)
   var line = Line(try following.pop())
   line.sentence.eat(keyword)
   line
+}
+
+// One that has substeps is left to be refused, or they'd be lost with it.
+fn is_note(item: Item) -> Bool {
+  item.sentence.starts_with(note_start) and item.children.is_empty()
 }
 
 fn Parser.add_clause(edit self, take line: Line, body: BlockId) -> BlockId {
@@ -215,7 +242,7 @@ fn Parser.loop_body(edit self, edit line: Line) -> BlockId {
 
 // Reads an action that holds no other steps.
 fn Parser.simple_action(edit self, edit sentence: Sentence) -> Action {
-  if sentence.eat("note :") {
+  if sentence.eat(note_start) {
     sentence.skip_rest()
     return :note
   }
@@ -294,7 +321,11 @@ fn Parser.body(edit self, edit line: Line) -> BlockId {
 
 fn Parser.body_before(edit self, edit line: Line, edit following: List<Item>) -> BlockId {
   has_comma = line.sentence.eat(", then") or line.sentence.eat(",")
-  if line.sentence.starts_with(":") { return @substeps(edit line) }
+  if line.sentence.starts_with(":") {
+    steps = @substeps(edit line)
+    return @standard.add_block(steps)
+  }
+
   if not has_comma {
     fail line.sentence.error("expected `,` and a step, or `:` and substeps")
   }
@@ -303,13 +334,12 @@ fn Parser.body_before(edit self, edit line: Line, edit following: List<Item>) ->
   @standard.add_block([Step { ..step, is_inline: true }])
 }
 
-fn Parser.substeps(edit self, edit line: Line) -> BlockId {
+fn Parser.substeps(edit self, edit line: Line) -> List<Step> {
   line.sentence.need(":")
   line.sentence.need_end()
   if line.children.is_empty() {
     fail line.sentence.error("expected indented substeps below this")
   }
 
-  steps = @steps(replace(edit line.children, []))
-  @standard.add_block(steps)
+  @steps(replace(edit line.children, []))
 }

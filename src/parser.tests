@@ -76,6 +76,18 @@ test "Try and Catch come together" {
     == "3:9: expected an error in quotes, or `any error`"
 }
 
+test "a note doesn't make a stray clause fit, or hide its own substeps" {
+  expect complaint(
+    "To a:\n1. If 1 is 1, return.\n2. Note: a\n3. Do nothing.\n4. Otherwise, return."
+  ) == "5:4: `Otherwise` has to follow a step that starts with `If`"
+  expect complaint("To a:\n1. Try, return.\n2. Note: a")
+    == "2:15: `Try` has to start a step, and the next step has to be a `Catch`"
+  expect complaint("To a:\n1. If 1 is 1, return.\n2. Note: a\n 1. Throw 1.\n3. Otherwise, return.")
+    == "3:11: this step can't have substeps"
+  expect complaint("To a:\n1. In any order:\n 1. Note: a\n  1. Throw 1.")
+    == "3:12: this step can't have substeps"
+}
+
 test "a malformed loop is refused, with its place" {
   expect complaint("To a:\n1. While true, break.\n2. Continue.")
     == "3:4: this step has to be inside a loop"

@@ -289,7 +289,12 @@ fn Writer.body_before(
   [@step(context, edit numbering)]
 }
 
-fn Writer.substeps(edit self, words: Str, context: Context, needs_alternative: Bool = false) -> List<Step> {
+fn Writer.substeps(
+  edit self,
+  words: Str,
+  context: Context,
+  needs_alternative: Bool = false,
+) -> List<Step> {
   @say("{words}:")
   line = @lines[@lines.size - 1]
   numbering = Numbering { indent: "{line.indent}  ", prefix: "{line.number}." }

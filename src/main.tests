@@ -327,6 +327,61 @@ test "a note may stand before an Otherwise or a Catch, and has no turn in a grou
   })
 }
 
+const redirects: List<Int> = [0, 0, 1, 0, 0, 3, 0, 0, 0, 2, 0, 0]
+
+// Checks the report on a page load, given the choices that redirect an address and that load it.
+fn check_page_load(text: Str, redirecting: Str, loading: Str) {
+  var seen = "run load with [1, 2, 3, 4, 5, 6, 7, 8, 9, 10, 11, 12]\n"
+  var report = "Permitted: a run of the text reproduces the observation exactly.\n\nIts choices:"
+  for index, count in redirects {
+    seen.add("call \"load\" with {index + 1}, {count}\n")
+    lead = "\n  before line {index + 2}:"
+    report.add("{lead} {redirecting}".repeat(count) + "{lead} {loading}")
+  }
+
+  with_text(text, () => {
+    expect run_command("text -", input: "{seen}returned\n") == printed(0, report)
+  })
+}
+
+test "a page load is permitted, though each fetch may be redirected forever" with scenarios {
+  text = """
+    To load given urls:
+      1. For each url of urls, run fetch with url, 0.
+
+    To fetch given url, redirects:
+      1. Optionally:
+        1. Run fetch with url, redirects + 1.
+        2. Return.
+      2. Call "load" with url, redirects.
+    """
+
+  check_page_load(
+    text,
+    `performed step 1 of "fetch": Optionally:`,
+    `skipped step 1 of "fetch": Optionally:`,
+  )
+}
+
+test "a page load is permitted, though a silent loop may count on forever" with scenarios {
+  text = """
+    To load given urls:
+      1. For each url of urls:
+        1. Let tries be 0.
+        2. While true:
+          1. Do one of:
+            1. Set tries to tries + 1.
+            2. Break.
+        3. Call "load" with url, tries.
+    """
+
+  check_page_load(
+    text,
+    `picked step 1.2.1.1 of "load": Set tries to tries + 1.`,
+    `picked step 1.2.1.2 of "load": Break.`,
+  )
+}
+
 const examples = embed "../examples/"
 
 test "the examples get the verdicts that README.md shows" with scenarios {

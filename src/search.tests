@@ -114,6 +114,27 @@ test "an endless loop doesn't hide a run that matches" {
   expect verdict(text, "run go; returned 2").starts_with("out of budget")
 }
 
+test "a recursion that may always go deeper doesn't hide a match that takes nine choices" {
+  text = """
+    To go:
+      1. Run helper with 0.
+    To helper given x:
+      1. Optionally:
+        1. Try:
+          1. Let x be 1.
+          2. If x is less than 2, run helper with x + 1.
+          3. Return x - x.
+        2. Catch 1 or 2, return x - x.
+      2. Optionally, do one of:
+        1. Return x.
+        2. Throw x.
+        3. If x is less than 2, run helper with x + 1.
+      3. Call "0" with [x].
+    """
+
+  expect verdict(text, "run go; threw 2") == "permitted by [1, 0, 2, 1, 0, 2, 1, 0, 1]"
+}
+
 test "a loop that comes back to the same state is searched to the end" {
   text = "To go:\n1. While true:\n 1. Optionally, call \"a\".\n 2. Optionally, break."
   expect verdict(text, `run go; call "a"; call "a"; returned`) == "permitted by [0, 1, 0, 0]"

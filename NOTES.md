@@ -23,8 +23,10 @@
   value only up to about 30 items or 1,000 bytes.
 - If the budget runs out, that's the reason reported, even if an attempt also met a mistake.
 - A run that never ends reproduces nothing. A loop that comes back to the same state is recognized, so
-  it can be refused. One that keeps changing uses up the budget, and so can a recursion that may always
-  go deeper, even if a shallow run matches.
+  it can be refused. One that keeps changing, or a recursion that may always go deeper, uses up the
+  budget if no run matches.
+- Such a loop or recursion doesn't hide an ordinary run, whichever alternative is written first. A load
+  of 100 addresses, each redirected up to three times, is permitted at the default budget.
 - Only the budget bounds memory. So large states, such as long lists, deep recursion or a huge call or
   result, cost extra budget.
 - A step costs 1 more for about each 512 bytes or 16 values that it has or reads, even in a comment

@@ -1,8 +1,9 @@
 // Searches the runs of a text for one that reproduces an observation.
 import ./attempt { Attempt, gets_closer, is_dead_end }
-import ./frontier { Frontier, Preference }
+import ./frontier { Frontier }
 import ./progress { Lead, Progress }
 import ./reachability { Moves, can_reproduce }
+import ./schedule { Schedule }
 import ./trial { Trial }
 
 pub type Budget = Int where it >= 0, "can't be negative"
@@ -15,9 +16,6 @@ pub type Verdict =
 
 // An attempt that didn't reproduce the observation, and the choices that it made.
 pub data Trail { attempt: Attempt, choices: List<Size> }
-
-// The oldest branches get one part in this many of the budget, and the leader gets the rest.
-const oldest_share = 4
 
 pub fn decide(trial: Trial, budget: Budget) -> Verdict {
   // An observation is permitted only with a run that reproduces it exactly.
@@ -40,7 +38,7 @@ pub fn decide(trial: Trial, budget: Budget) -> Verdict {
 
   first = Attempt.first(trial)
   var frontier = Frontier(first), progress = Progress(first), mistake: Lead? = none
-  var spent = 0, spent_on_oldest = 0
+  var spent = 0, schedule = Schedule()
   loop {
     invariant spent == cost_of_legs() and Attempt.move.calls.size <= spent <= budget
     invariant Attempt.follow.calls.size <= spent
@@ -51,14 +49,14 @@ pub fn decide(trial: Trial, budget: Budget) -> Verdict {
       }
     }
 
-    preference: Preference = if spent_on_oldest < spent / oldest_share { :oldest } else { :leader }
+    preference = schedule.next()
     branch = frontier.next(preference) else break
     paused = frontier.attempts.key_at(branch.fork)
     leg = paused.follow(trial, branch.option, budget - spent)
     progress.reach(trial.standard, leg.attempt, branch)
     if leg.cost > budget - spent { return :out_of_budget(trail(frontier, progress.best())) }
     spent += leg.cost
-    if preference is :oldest { spent_on_oldest += leg.cost }
+    schedule.record(preference, leg.cost, frontier.silence(branch.fork))
     match leg.stop {
       :paused => frontier.add(leg.attempt, branch)
       :diverged => progress.diverge(trial.standard, leg.attempt, branch)

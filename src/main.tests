@@ -382,6 +382,50 @@ test "a page load is permitted, though a silent loop may count on forever" with 
   )
 }
 
+const convert = """
+  To convert given s:
+    1. Call "before" with s.
+    2. If s is "\\uD83D", return "\\ufffd".
+    3. Return s.
+  """
+
+test "both files may have half of a surrogate pair, in either case" with scenarios {
+  with_text(convert, () => {
+    seen = [`run convert with "\ud83d"`, `call "before" with "\uD83d"`, `returned "\ufffd"`]
+    expect run_command("text -", input: seen.join("\n")) == printed(0, """
+      Permitted: a run of the text reproduces the observation exactly.
+
+      It made no choices.
+      """)
+  })
+}
+
+test "a report shows the difference between two halves" with scenarios {
+  with_text(convert, () => {
+    seen = [`run convert with "\ud83d\ude00\uDC00"`, `call "before" with "😀\udc01"`, "returned"]
+    expect run_command("text -", input: seen.join("\n")) == printed(1, """
+      Not permitted: no run of the text gets past line 2 of the observation.
+        observed: call "before" with "😀\\udc01"
+        expected: call "before" with "😀\\udc00"
+
+      The furthest attempt reproduced 0 of 1 callback, and reached
+        step 1 of "convert": Call "before" with s.
+
+      It made no choices.
+      """)
+  })
+}
+
+test "a half that isn't escaped is refused, since it isn't UTF-8" with scenarios {
+  half: List<u8> = [0xed, 0xa0, 0xbd]
+  with_text(convert, () => {
+    write_file("bad", concat(["To go:\n1. Return \"", half, "\"."]))
+    expect run_command("bad -", input: "run go\nreturned") == refused("bad: it isn't UTF-8 text")
+    expect run_command("text -", input: concat(["run convert with \"", half, "\"\nreturned"]))
+      == refused("-: it isn't UTF-8")
+  })
+}
+
 const examples = embed "../examples/"
 
 test "the examples get the verdicts that README.md shows" with scenarios {

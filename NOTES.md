@@ -1,12 +1,12 @@
 # Notes
 
 ## Open questions
-- Should strings hold half of a surrogate pair, such as `"\ud800"`? A browser's can, and
-  `JSON.stringify` writes it so. Here the file is refused, so such results can't be judged.
+- May a note be indented below a step that takes no substeps, such as a `Call`? Here it's refused, like
+  any other substep there, so it has to line up with the step.
 
 ## Rules that must always hold
 1. An observation is called permitted only with a run that reproduces it exactly: the same
-   callbacks, with the same arguments, in the same order, and the same ending.
+   callbacks, with the same arguments, in the same order, and the same ending, down to each code unit.
 2. An observation is never called not permitted if some run of the text reproduces it.
 3. Running out of search budget is reported as undecided.
 4. An error skips the remaining steps unless the text explicitly catches it.
@@ -41,6 +41,8 @@
   Finishing that one is latest.
 - A report escapes control characters and direction marks in values. In a step's wording, they're
   shown as U+FFFD, as are tabs.
+- A report prints half of a surrogate pair as its escape, in lower case. A step's wording is quoted with
+  its escapes as they were written.
 - A report lists up to 10 lines that the text would have allowed, and up to 20 nested algorithms.
 - An exit, a `Break` or an error inside an unordered group skips the members that haven't run.
 - An `If` with its `Otherwise`, or a `Try` with its `Catch` steps, is one member of an unordered group or
@@ -49,8 +51,9 @@
 - A note that's directly in a group, or before an `Otherwise` or a `Catch`, is never run, so no report
   or trace names it. Any other note is run like `Do nothing.` An unordered group of only notes does
   nothing. A step that ends with a note, such as `Optionally, note: …`, isn't itself a note.
-- A note is indented like a step. It can't have substeps, or be the substep of a step that takes none.
+- A note can't have substeps.
 - A variable belongs to one run of its algorithm, from its `Let` to the end, whatever the indentation.
+- A file that isn't valid UTF-8 is refused, so half of a surrogate pair has to be escaped.
 - Lines end with LF or CR LF. A file with a carriage return inside a line is refused.
 - A heading can't be indented further than the one above it, since it may be the rest of a wrapped step.
 - Keywords and the names of algorithms ignore case. Variables and strings don't. Names are ASCII and

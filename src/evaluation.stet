@@ -1,5 +1,6 @@
 // Works out the values and conditions in a step.
 import ./standard { Condition, Expression, Relation, Term, Variable }
+import ./strings { String }
 import ./values { Value }
 
 // A step that makes no sense, such as one that reads a variable before it has a value. That's the
@@ -24,10 +25,10 @@ pub fn Variables.values(self, expressions: [Expression]) -> List<Value> {
   expressions.map(expression => @value(expression))
 }
 
-pub fn Variables.string(self, expression: Expression) -> Text {
+pub fn Variables.string(self, expression: Expression) -> String {
   value = @value(expression)
-  :string(text) = value else fail wrong_kind(value, "a string")
-  text
+  :string(string) = value else fail wrong_kind(value, "a string")
+  string
 }
 
 pub fn Variables.list(self, expression: Expression) -> List<Value> {

@@ -1,4 +1,5 @@
 import ./parser
+import ./strings { String }
 
 // Runs the first algorithm with the given choices, and says what it called and how it ended. A
 // callback named "bad" throws, and any other returns its own name.
@@ -10,9 +11,12 @@ fn play(source: Str, choices: [Size] = [], arguments: [Value] = []) -> Text {
       :ready => machine.advance(standard)
       :choosing(_) => machine.choose(left.pop() else panic("too few choices"))
       :calling(call, _) => {
-        story.add("{call.callback}{call.arguments.map(value => " {value.written()}").join("")}; ")
+        callback = call.callback.written()
+        story.add(
+          "{callback.trim_chars("\"")}{call.arguments.map(value => " {value.written()}").join("")}; "
+        )
         name = Value.string(call.callback)
-        machine.answer(if call.callback == "bad" { :threw(name) } else { :returned(name) })
+        machine.answer(if call.callback == String("bad") { :threw(name) } else { :returned(name) })
       }
       :finished(outcome) => {
         if not left.is_empty() { panic("too many choices") }
@@ -33,7 +37,7 @@ test "steps run in order, and pass values along" {
       5. Return answer.
     """
 
-  expect play(text, arguments: [:string("a")]) == `a 1 null; b "a"; returned 7`
+  expect play(text, arguments: [:string(String("a"))]) == `a 1 null; b "a"; returned 7`
 }
 
 test "an optional step runs or doesn't, and an early exit skips the rest" {
@@ -196,9 +200,9 @@ test "an error goes to the first Catch that names it, and no other" {
     """
 
   expect play(text, arguments: [:null]) == "rest; after; returned undefined"
-  expect play(text, arguments: [:string("B")]) == `first "B"; after; returned undefined`
-  expect play(text, arguments: [:string("C")]) == "second; after; returned undefined"
-  expect play(text, arguments: [:string("D")]) == `threw "D"`
+  expect play(text, arguments: [:string(String("B"))]) == `first "B"; after; returned undefined`
+  expect play(text, arguments: [:string(String("C"))]) == "second; after; returned undefined"
+  expect play(text, arguments: [:string(String("D"))]) == `threw "D"`
 }
 
 test "a Try covers neither its own Catch nor the steps after it" {

@@ -2,6 +2,7 @@
 import json
 import server/scenarios { CommandResult, run_command, write_file }
 import ./observation
+import ./strings { String }
 
 const commit = """
   To commit:
@@ -250,8 +251,8 @@ test "a report's strings read back as they were, whatever characters they have" 
       report = run_command("text -", input: "run go with {quoted}\ncall {quoted}\nreturned").stdout
       printed_lines = report.lines()[1..3].map(line => line.cut_text(": ").1 else "")
       read_back = observation.parse("run go\n{printed_lines.join("\n")}").observation
-      expect read_back.events[0].call.callback == string
-      expect read_back.ending == :returned(:list([:string(string)]))
+      expect read_back.events[0].call.callback == String(string)
+      expect read_back.ending == :returned(:list([:string(String(string))]))
     }
   })
 }

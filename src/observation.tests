@@ -1,3 +1,5 @@
+import ./strings { String }
+
 fn complaint(source: Str) -> Text {
   _ = parse(source) catch e { return "{e.line}:{e.column}: {e.message}" }
   "accepted"
@@ -16,7 +18,7 @@ test "an observation has a start, events and an ending" {
 
   observation = file.observation
   expect observation.start
-    == Start { algorithm: "click a box", arguments: [:string("#id"), :number(-3)] }
+    == Start { algorithm: "click a box", arguments: [:string(String("#id")), :number(-3)] }
   expect observation.events.map(event => "{event.call.written()} {event.reply.written()}") == [
     `call "click" with [1, null], true returned false`,
     `call "input" returned undefined`,
@@ -27,13 +29,14 @@ test "an observation has a start, events and an ending" {
 }
 
 test "a written value reads back the same" (text: Text, number: Int, truth: Bool) {
-  ending = Outcome.threw(:list([:string(text), :number(number), :bool(truth), :null, :undefined]))
+  ending =
+    Outcome.threw(:list([:string(String(text)), :number(number), :bool(truth), :null, :undefined]))
   expect parse("run a\n{ending.written()}").observation.ending == ending
 }
 
 test "strings have JSON's escapes" {
   expect parse("run a\r\nthrew " + `"\"\\\/\b\f\n\r\t\u00e9\ud83d\ude00"`).observation.ending
-    == :threw(:string("\"\\/\u{8}\u{c}\n\r\té😀"))
+    == :threw(:string(String("\"\\/\u{8}\u{c}\n\r\té😀")))
 }
 
 test "a malformed observation is refused, with its place" {

@@ -1,5 +1,6 @@
 // Reads the words, punctuation and literals of one line, of either a text or an observation.
 import scan
+import ./strings { String }
 import ./values { Value }
 
 pub data SyntaxError { line: Int, column: Int = 1, message: Text }
@@ -149,30 +150,31 @@ pub fn Sentence.number(edit self) -> Int? {
 }
 
 // Strings have JSON's escapes, so that a test page can log them with JSON.stringify.
-fn Sentence.string(edit self) -> Text {
+fn Sentence.string(edit self) -> String {
   start = copy self
   @need("\"")
-  var text = ""
+  var string = String("")
   loop {
-    text.add(@scanner.eat_until_one_of(string_stops))
-    if @scanner.eat("\"") { return text }
+    string.add(@scanner.eat_until_one_of(string_stops))
+    if @scanner.eat("\"") { return string }
     if @scanner.is_at_end() { fail start.error("this string is never closed") }
     rest = @scanner.rest
-    (char, size) = escape(rest) else fail @error("this isn't a valid escape")
-    text.push_char(char)
+    (unit, size) = escape(rest) else fail @error("this isn't a valid escape")
+    string.add_unit(unit)
     _ = @scanner.eat(rest[..size])
   }
 }
 
-// Returns the character for the escape at the start of `text`, and the escape's size.
-fn escape(text: [u8]) -> (Char, Size)? {
+// Returns the code unit for the escape at the start of `text`, and the escape's size.
+fn escape(text: [u8]) -> (u16, Size)? {
   match try text.get(1) {
-    '"' | '\\' | '/' => (Char(text[1]), 2)
-    'b' => ('\u{8}', 2)
-    'f' => ('\u{c}', 2)
-    'n' => ('\n', 2)
-    'r' => ('\r', 2)
-    't' => ('\t', 2)
-    else => scan.unicode_escape(text)
+    '"' | '\\' | '/' => (text[1], 2)
+    'b' => (0x08, 2)
+    'f' => (0x0c, 2)
+    'n' => (0x0a, 2)
+    'r' => (0x0d, 2)
+    't' => (0x09, 2)
+    'u' => (u16(try (try text.slice(2, 6)).parse_digits(16)), 6)
+    else => none
   }
 }

@@ -25,8 +25,9 @@
 - A run that never ends reproduces nothing. A loop that comes back to the same state is recognized, so
   it can be refused. One that keeps changing, or a recursion that may always go deeper, uses up the
   budget if no run matches.
-- Such a loop or recursion doesn't hide an ordinary run, whichever alternative is written first. A load
-  of 100 addresses, each redirected up to three times, is permitted at the default budget.
+- A run that leaves such a loop or recursion after a few turns is found, whichever alternative is written
+  first, at the sizes that README.md gives. It can take more than the default budget if the number of
+  turns shows only after the next such loop.
 - Only the budget bounds memory. So large states, such as long lists, deep recursion or a huge call or
   result, cost extra budget.
 - A step costs 1 more for about each 512 bytes or 16 values that it has or reads, even in a comment

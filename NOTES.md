@@ -1,35 +1,40 @@
 # Notes
 
 ## Open questions
-- May a note be indented below a step that takes no substeps, such as a `Call`? Here it's refused, like
-  any other substep there, so it has to line up with the step.
+- When `Perform a microtask checkpoint.` runs a microtask, should a report name that step too? Here it
+  doesn't: a microtask's step is named, and ranked, in the same way whichever checkpoint ran it.
 
 ## Rules that must always hold
-1. An observation is called permitted only with a run that reproduces it exactly: the same
-   callbacks, with the same arguments, in the same order, and the same ending, down to each code unit.
+1. An observation is called permitted only with a run that reproduces every line exactly: the same
+   callbacks with the same arguments, the same reported errors and the same ending, in the same order
+   and down to each code unit.
 2. An observation is never called not permitted if some run of the text reproduces it.
 3. Running out of search budget is reported as undecided.
-4. An error skips the remaining steps unless the text explicitly catches it.
+4. An error skips the remaining steps unless the text explicitly catches it, but never those of another
+   task or microtask.
 5. The choices that are printed are those of the run that was found.
 6. Adding a note among a text's steps never changes the verdict, unless the budget runs out.
+7. A permitted run has run everything that it queued exactly once, each source's tasks in the order
+   queued, and has begun no task while a microtask waited.
 
 ## Other rules
 - Unordered substeps don't interleave: each finishes before another starts. There is no "in parallel".
 - The observation gives each callback's result. The text decides which callbacks are called, with what,
   and how the run ends. A callback doesn't start an algorithm, so an observation is one run.
 - A step that makes no sense as it runs is a *mistake in the text*: it reads a variable that has no
-  value yet, uses the wrong kind of value, or overflows 64 bits. No `Catch` catches it. If another run
-  matches, the observation is permitted. Otherwise it's undecided. The message spells out the wrong
-  value only up to about 30 items or 1,000 bytes.
+  value yet, uses the wrong kind of value, or overflows 64 bits. No `Catch` catches it, and in queued
+  steps it stops the whole run and isn't `reported`. If another run matches, the observation is
+  permitted. Otherwise it's undecided. The message spells out the wrong value only up to about 30 items
+  or 1,000 bytes.
 - If the budget runs out, that's the reason reported, even if an attempt also met a mistake.
 - A run that never ends reproduces nothing. A loop that comes back to the same state is recognized, so
   it can be refused. One that keeps changing, or a recursion that may always go deeper, uses up the
-  budget if no run matches.
+  budget if no run matches. The same goes for steps that keep queueing themselves.
 - A run that leaves such a loop or recursion after a few turns is found, whichever alternative is written
   first, at the sizes that README.md gives. It can take more than the default budget if the number of
   turns shows only after the next such loop.
 - Only the budget bounds memory. So large states, such as long lists, deep recursion or a huge call or
-  result, cost extra budget.
+  result, cost extra budget. So do long queues, and the variables that queued steps have copied.
 - A step costs 1 more for about each 512 bytes or 16 values that it has or reads, even in a comment
   or in a part of its condition that isn't reached. So does a callback's reply. A step that the budget
   doesn't cover isn't begun.
@@ -39,7 +44,13 @@
   step that they pass.
 - The best attempt reproduced the most lines of the observation, and among those is latest in the text.
   That goes first by the outermost algorithm's step, and then by the step of the algorithm that it ran.
-  Finishing that one is latest.
+  Finishing that one is latest. Queued steps count as outermost, wherever they were queued from.
+- A queued step is named within the steps that ran its algorithm since its task or microtask began, and
+  no others. A run that ended is named by its last step. An attempt that's cut short as it picks a
+  source is named by the step that queued one of the waiting tasks.
+- `nothing more` is sorted among the other lines that the text would have allowed.
+- `--trace` shows a line such as `Queue a microtask, call "a".` when it queues and again when it runs. It
+  shows each `reported` line, and the ending unless that's the observation's last line.
 - A report escapes control characters and direction marks in values. In a step's wording, they're
   shown as U+FFFD, as are tabs.
 - A report prints half of a surrogate pair as its escape, in lower case. A step's wording is quoted with
@@ -52,8 +63,12 @@
 - A note that's directly in a group, or before an `Otherwise` or a `Catch`, is never run, so no report
   or trace names it. Any other note is run like `Do nothing.` An unordered group of only notes does
   nothing. A step that ends with a note, such as `Optionally, note: …`, isn't itself a note.
-- A note can't have substeps.
-- A variable belongs to one run of its algorithm, from its `Let` to the end, whatever the indentation.
+- A note can't have substeps, and can't be indented below a step that takes none.
+- A variable that isn't shared belongs to one run of its algorithm, from its `Let` to the end, whatever
+  the indentation. A `Let` in queued steps gives a value only to their own copy.
+- A shared variable may start as a list of literals. Its name can't be that of a parameter, a `Let`, a
+  `For each` item, a `Catch … as` or another `Shared` line.
+- A task's source is worked out when it's queued. Sources are the same just when their strings are.
 - A file that isn't valid UTF-8 is refused, so half of a surrogate pair has to be escaped.
 - Lines end with LF or CR LF. A file with a carriage return inside a line is refused.
 - A heading can't be indented further than the one above it, since it may be the rest of a wrapped step.

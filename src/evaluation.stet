@@ -7,14 +7,29 @@ import ./values { Value }
 // transcriber's slip and not an error of the standard's, so no step can catch it.
 pub data Mistake { message: Text }
 
-pub data Variables { slots: List<Value?> }
+// The values of some variables. A slot is none until its variable has one.
+pub data Slots { values: List<Value?> }
 
-pub fn Variables.part_count(self) -> Int { @slots.sum(slot => slot?.part_count() else 1) }
+// What a step can see. `own` belongs to one run of its algorithm.
+pub data Variables { own: Slots, common: Slots }
+
+pub fn Slots.part_count(self) -> Int { @values.sum(slot => slot?.part_count() else 1) }
+
+pub fn Variables.part_count(self) -> Int { @own.part_count() + @common.part_count() }
+
+pub fn Variables.get(self, variable: Variable) -> read Value? {
+  if variable.is_shared { @common.values[variable.slot] } else { @own.values[variable.slot] }
+}
+
+pub fn Variables.store(edit self, variable: Variable, take value: Value) {
+  edit slots = if variable.is_shared { @common } else { @own }
+  slots.values[variable.slot] = value
+}
 
 pub fn Variables.value(self, expression: Expression) -> Value {
   match expression {
     :literal(value) => value
-    :variable(variable) => @slots[variable.slot]
+    :variable(variable) => @get(variable)
       else fail Mistake { message: "`{variable.name}` has no value yet" }
     :sum(terms) => :number(@total(terms))
     :list(items) => :list(items.map(item => @item(item)))
@@ -47,7 +62,8 @@ fn Variables.item(self, expression: Expression) -> Value {
 
 pub fn Variables.append(edit self, expression: Expression, list: Variable) {
   item = @item(expression)
-  if edit @slots[list.slot] is some(:list(items)) { return items.push(item) }
+  edit slots = if list.is_shared { @common } else { @own }
+  if edit slots.values[list.slot] is some(:list(items)) { return items.push(item) }
   fail wrong_kind(@value(:variable(list)), "a list")
 }
 

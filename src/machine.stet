@@ -1,7 +1,7 @@
 // Runs a text one move at a time. A machine makes no choices of its own: it pauses wherever the
 // text grants a freedom or calls a callback. It's a plain value, so the search can copy it to try
 // another choice, and can tell when two attempts have come to the same state.
-import ./evaluation { Variables }
+import ./evaluation { Slots, Variables }
 import ./standard { Algorithm, BlockId, Handler, Iteration, Place, Standard, Variable }
 import ./values { Call, Outcome, Value }
 
@@ -42,7 +42,7 @@ type Frame =
   | guard(List<Handler>)  // the end of a `Try`
 
 // A step that's waiting for the algorithm that it ran.
-data Caller { place: Place, variables: Variables, target: Variable? }
+data Caller { place: Place, variables: Slots, target: Variable? }
 
 pub fn Freedom.option_count(self) -> Size {
   match self {
@@ -52,20 +52,23 @@ pub fn Freedom.option_count(self) -> Size {
   }
 }
 
-pub fn Machine.new(algorithm: Algorithm, arguments: [Value]) -> Machine {
+pub fn Machine.new(standard: Standard, algorithm: Algorithm, arguments: [Value]) -> Machine {
   first = Place { block: algorithm.body, index: 0 }
   Machine {
     status: :ready,
     at: first,
     frames: [:steps_from(first)],
-    variables: first_variables(algorithm, arguments),
+    variables: Variables {
+      own: first_variables(algorithm, arguments),
+      common: Slots { values: standard.shared_values.map(value => some(value)) },
+    },
   }
 }
 
-fn first_variables(algorithm: Algorithm, arguments: [Value]) -> Variables {
+fn first_variables(algorithm: Algorithm, arguments: [Value]) -> Slots {
   require arguments.size == algorithm.parameter_count
 
-  Variables { slots: List.filled_by(algorithm.variable_count, slot => copy arguments.get(slot)) }
+  Slots { values: List.filled_by(algorithm.variable_count, slot => copy arguments.get(slot)) }
 }
 
 // Measures roughly how much memory the machine takes.
@@ -198,7 +201,7 @@ fn Machine.perform(edit self, standard: Standard, place: Place) {
   claim if succeeds and standard.step(place).action is :run(id, _, target) {
     has_entered(
       old self,
-      :caller(Caller { place, variables: old @variables, target }),
+      :caller(Caller { place, variables: old @variables.own, target }),
       standard.algorithms[id].body,
       self,
     )
@@ -216,7 +219,12 @@ fn Machine.perform(edit self, standard: Standard, place: Place) {
     :run(id, arguments, target) => {
       algorithm = standard.algorithms[id]
       fresh = first_variables(algorithm, @variables.values(arguments))
-      @frames.push(:caller(Caller { place, variables: replace(edit @variables, fresh), target }))
+      @frames.push(:caller(Caller {
+        place,
+        variables: replace(edit @variables.own, fresh),
+        target,
+      }))
+
       @enter(algorithm.body)
       @at = Place { block: algorithm.body, index: 0 }
     }
@@ -269,7 +277,7 @@ fn Machine.innermost_loop(self) -> Size {
 }
 
 fn Machine.store(edit self, target: Variable?, take value: Value) {
-  if target is some(variable) { @variables.slots[variable.slot] = value }
+  if target is some(variable) { @variables.store(variable, value) }
 }
 
 // Leaves the innermost algorithm.
@@ -283,7 +291,7 @@ fn Machine.exit(edit self, take value: Value) {
 
 fn Machine.return_to(edit self, take caller: Caller, take value: Value) {
   @at = caller.place
-  @variables = caller.variables
+  @variables.own = caller.variables
   @store(caller.target, value)
 }
 
@@ -303,7 +311,7 @@ fn Machine.throw(edit self, error: Value) {
   // The `Try` belongs to the outermost of the callers that the error passed through.
   if skipped.first_where(frame => frame is :caller(_)) is some(:caller(caller)) {
     @at = caller.place
-    @variables = caller.variables
+    @variables.own = caller.variables
   }
 
   @store(handler.target, error)
@@ -337,21 +345,31 @@ spec fn has_thrown(before: Machine, error: Value, after: Machine) -> Bool {
 }
 
 // The variables of the algorithm that a frame belongs to. If that's waiting for another, they're
-// as it left them when it ran that one.
+// as it left them when it ran that one, apart from the shared ones.
 spec fn variables_at(machine: Machine, depth: Size) -> Variables {
   require depth <= machine.frames.size
 
   inner = machine.frames[depth..].first_where(frame => frame is :caller(_))
-  if inner is some(:caller(caller)) { caller.variables } else { machine.variables }
+  some(:caller(caller)) = inner else return machine.variables
+  Variables { own: caller.variables, common: machine.variables.common }
 }
 
 // The target, if there is one, has the value, and every other variable is as it was.
 spec fn has_stored(before: Variables, target: Variable?, value: Value, after: Variables) -> Bool {
-  after.slots.size == before.slots.size and every slot in 0..before.slots.size {
-    if target?.slot == slot {
-      after.slots[slot] == value
+  variable = target else return after == before
+  if variable.is_shared {
+    has_filled(before.common, variable.slot, value, after.common) and after.own == before.own
+  } else {
+    has_filled(before.own, variable.slot, value, after.own) and after.common == before.common
+  }
+}
+
+spec fn has_filled(before: Slots, target: Size, value: Value, after: Slots) -> Bool {
+  after.values.size == before.values.size and every slot in 0..before.values.size {
+    if slot == target {
+      after.values[slot] == value
     } else {
-      after.slots[slot] == before.slots[slot]
+      after.values[slot] == before.values[slot]
     }
   }
 }

@@ -5,7 +5,9 @@ import ./strings { String }
 // callback named "bad" throws, and any other returns its own name.
 fn play(source: Str, choices: [Size] = [], arguments: [Value] = []) -> Text {
   standard = parser.parse(source)
-  var machine = Machine(standard.algorithms[0], arguments), left = choices.reversed(), story = ""
+  var machine = Machine(standard, standard.algorithms[0], arguments)
+  var left = choices.reversed()
+  var story = ""
   loop {
     match copy machine.status {
       :ready => machine.advance(standard)
@@ -286,4 +288,36 @@ test "a Try that a Break leaves no longer catches" {
     """
 
   expect play(text) == "threw 1"
+}
+
+test "every algorithm reads and changes the same shared variable" {
+  text = """
+    Shared count is -1.
+    Shared log is ["start"].
+    To go:
+      1. Let own be 5.
+      2. Run note down with "a".
+      3. Set count to the result of running note down with "b".
+      4. Call "done" with own, count, log.
+    To note down given name:
+      1. Set count to count + 1.
+      2. Append name to log.
+      3. Return count + 10.
+    """
+
+  expect play(text) == `done 5 11 ["start", "a", "b"]; returned undefined`
+}
+
+test "a Catch sees what the failed algorithm did to a shared variable" {
+  text = """
+    Shared count is 0.
+    To go:
+      1. Try, run fail.
+      2. Catch any error as error, return [count, error].
+    To fail:
+      1. Set count to 1.
+      2. Throw 2.
+    """
+
+  expect play(text) == "returned [1, 2]"
 }

@@ -65,23 +65,14 @@ fn parse_event(edit sentence: Sentence) -> Event {
 }
 
 fn parse_outcome(edit sentence: Sentence) -> Outcome? {
-  if sentence.eat("threw") { return :threw(parse_value(edit sentence)) }
+  if sentence.eat("threw") { return :threw(sentence.value()) }
   if not sentence.eat("returned") { return none }
-  :returned(if sentence.is_at_end() { :undefined } else { parse_value(edit sentence) })
+  :returned(if sentence.is_at_end() { :undefined } else { sentence.value() })
 }
 
 fn parse_arguments(edit sentence: Sentence) -> List<Value> {
   if not sentence.eat("with") { return [] }
-  var arguments: List<Value> = [parse_value(edit sentence)]
-  while sentence.eat(",") { arguments.push(parse_value(edit sentence)) }
+  var arguments: List<Value> = [sentence.value()]
+  while sentence.eat(",") { arguments.push(sentence.value()) }
   arguments
-}
-
-fn parse_value(edit sentence: Sentence) -> Value {
-  if not sentence.starts_with("[") { return parse_item(edit sentence) }
-  :list(sentence.list(parse_item))
-}
-
-fn parse_item(edit sentence: Sentence) -> Value {
-  sentence.literal() else fail sentence.error("expected a value")
 }

@@ -2,6 +2,9 @@
 // steps say is left to the parser.
 import ./sentence { Sentence, sentences }
 
+// `shared_lines` has the lines that introduce shared variables.
+pub data Outline { shared_lines: List<Sentence>, sections: List<Section> }
+
 pub data Section { heading: Sentence, items: List<Item> }
 
 // `number` is the step's whole number, such as "3.1", and `sentence` starts after it.
@@ -10,9 +13,19 @@ pub data Item { number: Text, sentence: Sentence, children: List<Item> }
 // Far more than any standard needs, and little enough that parsing can't overflow the stack.
 pub const max_nesting = 1000
 
-pub fn parse(source: Str) -> List<Section> {
-  var unread = sentences(source).reversed(), sections = List<Section>()
+pub fn parse(source: Str) -> Outline {
+  var unread = sentences(source).reversed()
+  var shared_lines = List<Sentence>(), sections = List<Section>()
   while unread.pop() is some(heading) {
+    if heading.starts_with("shared") {
+      if not sections.is_empty() {
+        fail heading.error("`Shared` goes above the first algorithm")
+      }
+
+      shared_lines.push(heading)
+      continue
+    }
+
     if not heading.starts_with("to") {
       fail heading.error("expected a numbered step, below a heading such as `To focus a box:`")
     }
@@ -30,7 +43,7 @@ pub fn parse(source: Str) -> List<Section> {
     }
   }
 
-  sections
+  Outline { shared_lines, sections }
 }
 
 // `unread` has the next line last. Numbers may skip, so that a tester can leave out steps and still

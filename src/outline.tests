@@ -22,7 +22,7 @@ test "steps nest by their indentation, and keep their numbers" {
     To end:
     1. f
     \t1. g
-    """)
+    """).sections
 
   expect sections.map(section => section.heading.line) == [1, 9]
   expect sketch(sections[0].items) == "(1 a)(4 b(4.1 c(4.1.2 d)))(5 e)"

@@ -1,5 +1,5 @@
 // Turns the prose of each numbered step into an action.
-import ./outline { Item, max_nesting }
+import ./outline { Item, Outline, max_nesting }
 import ./phrases { Scope }
 import ./sentence { Sentence, SyntaxError }
 import ./standard {
@@ -17,14 +17,18 @@ type Line { number: Frozen<Text>, wording: Frozen<Text>, sentence: Sentence, chi
 const note_start = "note :"
 
 pub fn parse(source: Str) -> Standard {
-  sections = outline.parse(source)
+  Outline { shared_lines, sections } = outline.parse(source)
   if sections.is_empty() {
     fail SyntaxError { line: 1, message: "the text has no algorithms" }
   }
 
+  var outer = Scope()
+  var standard = Standard {
+    shared_values: shared_lines.map(line => parse_shared(line, edit outer)),
+  }
+
   // Every heading is read first, since a step may run an algorithm that comes later.
-  var standard = Standard {}
-  scopes = sections.map(section => declare(edit standard, section.heading))
+  scopes = sections.map(section => declare(edit standard, section.heading, outer))
   for index, section in take sections {
     algorithm = AlgorithmId.at(standard.algorithms, index)
     var parser = Parser { standard, algorithm, scope: scopes[index] }
@@ -37,9 +41,20 @@ pub fn parse(source: Str) -> Standard {
   standard
 }
 
-// Adds an algorithm that has no steps yet, and returns its parameters.
-fn declare(edit standard: Standard, heading: Sentence) -> Scope {
-  (name, parameters) = parse_heading(heading)
+// Introduces a shared variable, and returns its first value.
+fn parse_shared(take line: Sentence, edit scope: Scope) -> Value {
+  line.need("shared")
+  scope.share(edit line)
+  line.need("is")
+  value = line.value()
+  line.eat(".")
+  line.need_end()
+  value
+}
+
+// Adds an algorithm that has no steps yet, and returns `outer` with its parameters added.
+fn declare(edit standard: Standard, heading: Sentence, outer: Scope) -> Scope {
+  (name, parameters) = parse_heading(heading, outer)
   if standard.by_name.has(name) {
     fail heading.error("there's already an algorithm named `{name}`")
   }
@@ -51,10 +66,10 @@ fn declare(edit standard: Standard, heading: Sentence) -> Scope {
   parameters
 }
 
-fn parse_heading(take heading: Sentence) -> (Text, Scope) {
+fn parse_heading(take heading: Sentence, outer: Scope) -> (Text, Scope) {
   heading.need("to")
   name = heading.algorithm_name()
-  var parameters = Scope(), has_more = heading.eat("given") or heading.eat(", given")
+  var parameters = copy outer, has_more = heading.eat("given") or heading.eat(", given")
   while has_more {
     start = copy heading
     slot = parameters.count()

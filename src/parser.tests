@@ -95,6 +95,31 @@ test "a malformed loop is refused, with its place" {
     == "2:20: for items in any order, leave out this comma"
 }
 
+test "a shared name can't be introduced again, in any way" {
+  (lines, place) = each(
+    ("Shared x is 2.\nTo a:\n1. Return.", "2:8"),
+    ("To a:\n1. Return.\nTo b given y, x:\n1. Return.", "4:15"),
+    ("To a:\n1. Let x be 2.", "3:8"),
+    ("To a:\n1. Let x be the result of calling \"b\".", "3:8"),
+    ("To a:\n1. For each x of [], return.", "3:13"),
+    ("To a:\n1. Try, return.\n2. Catch any error as x, return.", "4:23"),
+  )
+
+  expect complaint("Shared x is 1.\n{lines}")
+    == "{place}: `x` is shared, so it can't be introduced again"
+  expect complaint("shared X is 1\n{lines}") == "accepted"
+}
+
+test "a malformed Shared line is refused, with its place" {
+  algorithm = "To a:\n1. Return."
+  expect complaint("Shared x is 1.") == "1:1: the text has no algorithms"
+  expect complaint("{algorithm}\nShared x is 1.") == "3:1: `Shared` goes above the first algorithm"
+  expect complaint("Shared null is 1.\n{algorithm}") == "1:8: expected a variable's name"
+  expect complaint("Shared x.\n{algorithm}") == "1:9: expected `is`"
+  expect complaint("Shared x is 1 + 1.\n{algorithm}") == "1:15: expected the end of the line"
+  expect complaint("Shared x is 1.\nShared y is [x].\n{algorithm}") == "2:14: expected a value"
+}
+
 // The test is stopped if this takes more than 200 bytes of memory for each byte of the text.
 fn parse_in_proportion(source: Str) -> Size {
   tasks.isolated(
@@ -121,4 +146,10 @@ test "memory keeps in step with the text, however steps share a line or a long n
   wording = "{opening.repeat(steps_per_line)}note: {"a".repeat(note_size)}"
   for number in 0..line_count { source.add("{" ".repeat(depth)}{number}. {wording}\n") }
   expect parse_in_proportion(source) == 1 + depth + line_count * steps_per_line
+}
+
+test "algorithms don't each keep a copy of the shared names" {
+  shared_lines = List.filled_by(2000, n => "Shared v{n} is 0.\n").join("")
+  algorithms = List.filled_by(2000, n => "To a{n}:\n1. Return v{n}.\n").join("")
+  expect parse_in_proportion(shared_lines + algorithms) == 2000
 }

@@ -3,29 +3,47 @@ import ./outline { max_nesting }
 import ./sentence { Sentence }
 import ./standard { Condition, Expression, Relation, Term, Variable }
 
-// The variables that an algorithm has introduced so far. Each one's position is its slot.
-pub type Scope { names: Set<Text> }
+// The variables that an algorithm has introduced so far, and the text's shared ones. Each one's
+// position is its slot.
+pub type Scope { names: Set<Text>, shared_names: Frozen<Set<Text>> }
 
 const reserved: List<Text> = ["undefined", "null", "true", "false", "with", "not"]
 
-pub fn Scope.new() -> Scope { Scope { names: Set() } }
+pub fn Scope.new() -> Scope { Scope { names: Set(), shared_names: Frozen.of(Set<Text>()) } }
 
 pub fn Scope.count(self) -> Size { @names.size }
 
 // Reads a variable's name, and introduces it if it's new.
 pub fn Scope.declare(edit self, edit sentence: Sentence) -> Variable {
   var ahead = copy sentence
-  @names.add(variable_name(edit ahead) else fail sentence.error("expected a variable's name"))
+  @names.add(@unshared_name(edit ahead))
   @variable(edit sentence)
+}
+
+// Reads a new variable's name, and introduces it as shared.
+pub fn Scope.share(edit self, edit sentence: Sentence) {
+  name = @unshared_name(edit sentence)
+  _ = @shared_names.edit_value(names => names.add(name))
+}
+
+fn Scope.unshared_name(self, edit sentence: Sentence) -> Text {
+  start = copy sentence
+  name = variable_name(edit sentence) else fail start.error("expected a variable's name")
+  if @shared_names.has(name) {
+    fail start.error("`{name}` is shared, so it can't be introduced again")
+  }
+
+  name
 }
 
 // Reads the name of a variable that has been introduced.
 pub fn Scope.variable(self, edit sentence: Sentence) -> Variable {
   start = copy sentence
   name = variable_name(edit sentence) else fail start.error("expected a value")
+  if @shared_names.position(name) is some(slot) { return Variable { name, slot, is_shared: true } }
   slot =
     @names.position(name) else fail start.error("no `Let` or `given` above introduces `{name}`")
-  Variable { name, slot }
+  Variable { name, slot, is_shared: false }
 }
 
 fn variable_name(edit sentence: Sentence) -> Text? {

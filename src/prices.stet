@@ -3,7 +3,7 @@
 // are.
 import ./evaluation { Variables }
 import ./machine { Machine }
-import ./standard { Condition, Expression, Place, Standard, Step }
+import ./standard { Condition, Expression, Place, Standard, Step, Variable }
 import ./values { Outcome, bytes_per_part }
 
 // A move costs 1 more for each so many parts that it may copy or compare.
@@ -16,8 +16,8 @@ const stored_parts_per_unit = 4
 pub type Prices { blocks: List<List<Weight>> }
 
 // The parts that a step may handle. `quote` is for its wording, which has its strings and names,
-// and which a report may print. `mentions` counts how often it reads the variable in each slot.
-data Weight { quote: Size, other: Size = 0, mentions: Map<Size, Int> = Map() }
+// and which a report may print. `mentions` counts how often it reads each variable.
+data Weight { quote: Size, other: Size = 0, mentions: Map<Variable, Int> = Map() }
 
 pub fn Prices.new(standard: Standard) -> Prices {
   Prices { blocks: standard.blocks.map(steps => steps.map(step => Weight(standard, step))) }
@@ -46,8 +46,8 @@ fn Prices.weight(self, place: Place) -> read Weight { @blocks[Int(place.block)][
 
 fn Weight.part_count(self, variables: Variables) -> Size {
   var parts = @quote + @other
-  for slot, count in @mentions {
-    parts += count * (variables.slots[slot]?.part_count() else 1)
+  for variable, count in @mentions {
+    parts += count * (variables.get(variable)?.part_count() else 1)
   }
 
   parts
@@ -82,7 +82,7 @@ fn Weight.new(standard: Standard, step: Step) -> Weight {
 fn Weight.add(edit self, expression: Expression) {
   match expression {
     :literal(_) => @other += 1
-    :variable(variable) => @mentions.increment(variable.slot)
+    :variable(variable) => @mentions.increment(variable)
     :sum(terms) => for term in terms { @add(term.operand) }
     :list(items) => {
       @other += 1

@@ -29,9 +29,10 @@ test "an ordinary step costs 1" {
 // This has 1,600 parts, which cost 100 to handle.
 fn long_string() -> Text { "\"{"a".repeat(51_200)}\"" }
 
-// Returns the price of the first step, in an algorithm whose x is a long string.
+// Returns the price of the first step, in an algorithm whose x and shared s are long strings.
 fn first_price(steps: Str) -> Int {
-  text = "To ignore given z:\n1. Return.\nTo go given x, log:\n1. {steps}"
+  text =
+    "Shared s is {long_string()}.\nTo ignore given z:\n1. Return.\nTo go given x, log:\n1. {steps}"
   trial = trial_of(text, "run go with {long_string()}, []; returned")
   trial.prices.advance(trial.start)
 }
@@ -55,6 +56,7 @@ test "a step pays for each large value that it may handle" {
   expect first_price(step.replace("VALUE", "1")) == 1
   expect first_price(step.replace("VALUE", long_string())) == 101
   expect first_price(step.replace("VALUE", "x")) == 101
+  expect first_price(step.replace("VALUE", "s")) == 101
   expect first_price(step.replace("VALUE", "x + x + x")) == 301
   expect first_price(step.replace("VALUE", "1{"+1".repeat(1599)}")) == 107
 }
@@ -82,7 +84,8 @@ test "a choice pays for the step that a report would quote" {
 test "a step that the budget doesn't cover isn't begun" {
   text = "To go given x:\n1. Let y be [x{", x".repeat(99)}]."
   verdict = decide(trial_of(text, "run go with {long_string()}; returned"), 5000)
-  expect verdict is :out_of_budget(furthest) and furthest.attempt.machine.variables.slots[1] is none
+  expect verdict is :out_of_budget(furthest)
+    and furthest.attempt.machine.variables.own.values[1] is none
 }
 
 test "a call that a report would print is paid for" {

@@ -118,6 +118,13 @@ pub fn Sentence.list<T: Owned>(
   items
 }
 
+// Reads a literal, which may be a list.
+pub fn Sentence.value(edit self) -> Value {
+  if @starts_with("[") { :list(@list((edit rest) => rest.item())) } else { @item() }
+}
+
+fn Sentence.item(edit self) -> Value { @literal() else fail @error("expected a value") }
+
 // Reads a literal other than a list, or returns none if none comes next.
 pub fn Sentence.literal(edit self) -> Value? {
   if @eat("undefined") { return :undefined }

@@ -5,7 +5,9 @@ import ./values { Value, bytes_per_part }
 pub type AlgorithmId = index of Standard.algorithms
 pub type BlockId = index of Standard.blocks
 
+// `shared_values` has the first value of each shared variable.
 pub data Standard {
+  shared_values: List<Value> = [],
   algorithms: List<Algorithm> = [],
   by_name: Map<Text, AlgorithmId> = Map(),
   blocks: List<List<Step>> = [],
@@ -59,7 +61,8 @@ pub fn Handler.part_count(self) -> Int {
 
 pub data Iteration { item: Variable, is_unordered: Bool, body: BlockId }
 
-pub data Variable { name: Text, slot: Size }
+// Shared variables have their own slots, apart from any algorithm's.
+pub data Variable { name: Text, slot: Size, is_shared: Bool }
 
 // Only a long name counts, since whatever holds the variable is a part already.
 pub fn Variable.part_count(self) -> Int { @name.size / bytes_per_part }

@@ -22,7 +22,7 @@ pub type Entry = step(Place) | choice(Place, Decision) | event(Event)
 
 pub fn Trial.new(take standard: Standard, take observation: Observation) -> Trial {
   id = standard.resolve(observation.start.algorithm, observation.start.arguments.size)
-  start = Machine(standard.algorithms[id], observation.start.arguments)
+  start = Machine(standard, standard.algorithms[id], observation.start.arguments)
   prices = Prices(standard)
   Trial { standard, observation, start, prices }
 }

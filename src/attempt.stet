@@ -74,10 +74,10 @@ fn Attempt.price(self, trial: Trial) -> Int {
   match @machine.status {
     :ready => trial.prices.advance(@machine)
     :calling(call, _) => {
-      event = trial.observation.events.get(@matched) else return 1
-      if call == event.call { Prices.answer(event.reply) } else { 1 }
+      some(:call(observed, reply)) = trial.observation.events.get(@matched) else return 1
+      if call == observed { Prices.answer(reply) } else { 1 }
     }
-    :choosing(_) | :finished(_) | :mistaken(_) => 1
+    :choosing(_) | :announcing(_) | :finished | :mistaken(_) => 1
   }
 }
 
@@ -104,15 +104,21 @@ pub fn Attempt.move(edit self, trial: Trial) -> Stop? {
     :ready => @machine.advance(trial.standard)
     :choosing(_) => return :paused
     :calling(call, _) => {
-      event = events.get(@matched) else return :diverged
-      if call != event.call { return :diverged }
-      @machine.answer(event.reply)
+      some(:call(observed, reply)) = events.get(@matched) else return :diverged
+      if call != observed { return :diverged }
+      @machine.answer(reply)
       @matched += 1
     }
-    :finished(outcome) => {
-      is_exact = @matched == events.size and outcome == trial.observation.ending
-      return if is_exact { :reproduced } else { :diverged }
+    :announcing(notice) => {
+      some(:notice(observed)) = events.get(@matched) else return :diverged
+      if notice != observed { return :diverged }
+
+      // A run that ends with this line takes no further move, so its leg can't pause in between.
+      if @matched + 1 == events.size { return :reproduced }
+      @machine.acknowledge()
+      @matched += 1
     }
+    :finished => return if @matched == events.size { :reproduced } else { :diverged }
     :mistaken(_) => return :mistaken
   }
 

@@ -48,7 +48,7 @@ test "damaged input is refused, or gets a verdict and a report" {
     observed = if round % 2 == 1 { damaged(edit rng, seen) } else { seen }
     trial = trial_of(source, observed) catch _ { continue }
     budget = rng.below(300)
-    lines = List.filled(trial.observation.events.size + 1, 1)
+    lines = List.filled(trial.observation.events.size, 1)
     verdict = search.decide(trial, budget)
     report = Reporter { trial, lines, budget, shows_every_step: true }.report(verdict)
     expect report.starts_with("Permitted") == (verdict is :permitted(_))

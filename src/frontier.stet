@@ -7,7 +7,7 @@ import ./attempt { Attempt }
 pub data Branch { fork: Size, option: Size }
 
 // `origin` is the branch that first led here, and `depth` counts the branches from the start.
-// `arrival` is the first fork on the way here that had reproduced as many callbacks as this one.
+// `arrival` is the first fork on the way here that had reproduced as many events as this one.
 data Fork { origin: Branch?, depth: Size, arrival: Size, option_count: Size, tried: Size = 0 }
 
 // The greatest merit comes first, and a tie goes to the newest fork.
@@ -73,7 +73,7 @@ pub fn Frontier.add(edit self, take attempt: Attempt, origin: Branch?) {
   rank(edit @ranks[Int(Preference.least_silent)], fork, (-silence, matched, 0))
 }
 
-// The number of legs that an attempt has gone since it last reproduced a callback.
+// The number of legs that an attempt has gone since it last reproduced an event.
 pub fn Frontier.silence(self, fork: Size) -> Int {
   @forks[fork].depth - @forks[@forks[fork].arrival].depth
 }

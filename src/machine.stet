@@ -1,9 +1,9 @@
 // Runs a text one move at a time. A machine makes no choices of its own: it pauses wherever the
-// text grants a freedom or calls a callback. It's a plain value, so the search can copy it to try
-// another choice, and can tell when two attempts have come to the same state.
+// text grants a freedom or does something that a tester can see. It's a plain value, so the search
+// can copy it to try another choice, and can tell when two attempts have come to the same state.
 import ./evaluation { Slots, Variables }
 import ./standard { Algorithm, BlockId, Handler, Iteration, Place, Standard, Variable }
-import ./values { Call, Outcome, Value }
+import ./values { Call, Notice, Outcome, Value }
 
 // `at` is the step that's running or that ran last, or the first of an algorithm that's just begun.
 pub type Machine {
@@ -17,7 +17,8 @@ pub type Status =
   | ready
   | choosing(Freedom)
   | calling(Call, target: Variable?)
-  | finished(Outcome)
+  | announcing(Notice)
+  | finished
   | mistaken(Text)
 
 pub type Freedom =
@@ -79,8 +80,8 @@ pub fn Machine.part_count(self) -> Size {
     }
     :choosing(freedom) => freedom.option_count()
     :calling(call, _) => call.part_count()
-    :finished(:returned(value) | :threw(value)) => value.part_count()
-    :ready | :mistaken(_) => 0
+    :announcing(:ending(:returned(value) | :threw(value)) | :reported(value)) => value.part_count()
+    :ready | :finished | :mistaken(_) => 0
   }
 
   held + @variables.part_count() + @frames.sum(frame => frame.part_count())
@@ -116,7 +117,7 @@ pub fn Machine.advance(edit self, standard: Standard) -> ignorable Place? {
   require @status is :ready
 
   frame = @frames.pop() else {
-    @status = :finished(:returned(:undefined))
+    @end(:returned(:undefined))
     return none
   }
 
@@ -155,6 +156,13 @@ pub fn Machine.answer(edit self, reply: Outcome) {
     :returned(value) => @store(target, value)
     :threw(error) => @throw(error)
   }
+}
+
+// Goes on from the notice that the machine is paused at.
+pub fn Machine.acknowledge(edit self) {
+  require @status is :announcing(_)
+
+  @status = :finished
 }
 
 fn Machine.resume(edit self, standard: Standard, take frame: Frame) {
@@ -286,8 +294,10 @@ fn Machine.exit(edit self, take value: Value) {
     if frame is :caller(caller) { return @return_to(caller, value) }
   }
 
-  @status = :finished(:returned(value))
+  @end(:returned(value))
 }
+
+fn Machine.end(edit self, take outcome: Outcome) { @status = :announcing(:ending(outcome)) }
 
 fn Machine.return_to(edit self, take caller: Caller, take value: Value) {
   @at = caller.place
@@ -301,8 +311,7 @@ fn Machine.throw(edit self, error: Value) {
 
   depth = @frames.find_last_where(frame => frame.handler(error) is not none) else {
     // The frames stay, so that a report can say where the error came from.
-    @status = :finished(:threw(error))
-    return
+    return @end(:threw(error))
   }
 
   skipped = @frames.split_off(depth)
@@ -332,7 +341,7 @@ spec fn has_entered(before: Machine, below: Frame, block: BlockId, after: Machin
 // the innermost such `Try` is dropped, and the first of its `Catch` steps that fits comes next.
 spec fn has_thrown(before: Machine, error: Value, after: Machine) -> Bool {
   depth = before.frames.find_last_where(frame => guards_against(frame, error))
-    else return after.status is :finished(:threw(thrown)) and thrown == error
+    else return after.status is :announcing(:ending(:threw(thrown))) and thrown == error
   after.status is :ready
     and after.frames.size == depth + 1
     and after.frames[..depth] == before.frames[..depth]

@@ -20,9 +20,13 @@ fn play(source: Str, choices: [Size] = [], arguments: [Value] = []) -> Text {
         name = Value.string(call.callback)
         machine.answer(if call.callback == String("bad") { :threw(name) } else { :returned(name) })
       }
-      :finished(outcome) => {
+      :announcing(notice) => {
+        story.add("{notice.written()}; ")
+        machine.acknowledge()
+      }
+      :finished => {
         if not left.is_empty() { panic("too many choices") }
-        return story + outcome.written()
+        return story.trim_suffix("; ")
       }
       :mistaken(message) => return "{story}step {standard.step(machine.at).number}: {message}"
     }

@@ -251,8 +251,8 @@ test "a report's strings read back as they were, whatever characters they have" 
       report = run_command("text -", input: "run go with {quoted}\ncall {quoted}\nreturned").stdout
       printed_lines = report.lines()[1..3].map(line => line.cut_text(": ").1 else "")
       read_back = observation.parse("run go\n{printed_lines.join("\n")}").observation
-      expect read_back.events[0].call.callback == String(string)
-      expect read_back.ending == :returned(:list([:string(String(string))]))
+      expect read_back.events[0] is :call(call, _) and call.callback == String(string)
+      expect read_back.events[1] == :notice(:ending(:returned(:list([:string(String(string))]))))
     }
   })
 }
@@ -424,6 +424,29 @@ test "a half that isn't escaped is refused, since it isn't UTF-8" with scenarios
     expect run_command("bad -", input: "run go\nreturned") == refused("bad: it isn't UTF-8 text")
     expect run_command("text -", input: concat(["run convert with \"", half, "\"\nreturned"]))
       == refused("-: it isn't UTF-8")
+  })
+}
+
+test "a run that ends before the observation does expects nothing more" with scenarios {
+  text = "To go:\n1. Optionally, call \"a\".\n2. Run inner.\nTo inner:\n1. Throw 1."
+  (line, callbacks) = each((`call "a"`, "1 callback"), ("reported 1", "0 callbacks"))
+  with_text(text, () => {
+    expect run_command("text - --trace", input: "run go\nthrew 1\n{line}") == printed(1, """
+      Not permitted: no run of the text gets past line 3 of the observation.
+        observed: {line}
+        expected: nothing more
+
+      The furthest attempt reproduced 0 of {callbacks}, and reached
+        step 1 of "inner": Throw 1.
+        within step 2 of "go": Run inner.
+
+      Its steps:
+        step 1 of "go": Optionally, call "a".
+          choice: skipped step 1 of "go": Optionally, call "a".
+        step 2 of "go": Run inner.
+        step 1 of "inner": Throw 1.
+          line 2: threw 1
+      """)
   })
 }
 

@@ -1,17 +1,26 @@
 // What a tester saw an implementation do, and the file format that records it.
 import ./sentence { Sentence, SyntaxError, sentences }
-import ./values { Call, Outcome, Value }
+import ./values { Call, Notice, Outcome, Value }
 
 // The algorithm that the tester set off.
 pub data Start { algorithm: Text, arguments: List<Value> }
 
-// A callback that the implementation called, and what the tester's script did in reply.
-pub data Event { call: Call, reply: Outcome }
+// One line of an observation. A call comes with what the tester's script did in reply.
+pub type Event = call(Call, reply: Outcome) | notice(Notice)
 
-pub data Observation { start: Start, events: List<Event>, ending: Outcome }
+// Just one of the events is the algorithm's ending.
+pub data Observation { start: Start, events: List<Event> }
 
-// `lines` has the line number of each event, and then that of the ending.
+// `lines` has the line number of each event.
 pub data ObservationFile { observation: Observation, start_line: Int, lines: List<Int> }
+
+// Returns the implementation's part of the line, which leaves out a callback's reply.
+pub fn Event.written(self) -> Text {
+  match self {
+    :call(call, _) => call.written()
+    :notice(notice) => notice.written()
+  }
+}
 
 pub fn parse(source: Str) -> ObservationFile {
   var all = sentences(source)
@@ -20,28 +29,26 @@ pub fn parse(source: Str) -> ObservationFile {
   }
 
   start = parse_start(edit all[0])
-  var events = List<Event>(), ending: Outcome? = none
+  var events = List<Event>(), has_ended = false
   for edit sentence in all[1..] {
-    if ending is not none {
-      fail sentence.error("nothing can follow the algorithm's ending")
-    }
-
-    if sentence.eat("call") {
-      events.push(parse_event(edit sentence))
-    } else {
-      ending = parse_outcome(edit sentence)
-      if ending is none {
-        fail sentence.error("expected `call`, `returned` or `threw`")
-      }
-    }
-
+    line_start = copy sentence
+    event = parse_event(edit sentence)
     sentence.need_end()
+    if event is :notice(:ending(_)) {
+      if has_ended { fail line_start.error("the algorithm has already ended") }
+      has_ended = true
+    }
+
+    events.push(event)
   }
 
   // A log that was cut short mustn't pass for a run that ended there.
-  outcome = ending else fail all[all.size - 1].error("expected a last line, `returned` or `threw`")
+  if not has_ended {
+    fail all[all.size - 1].error("expected an ending, `returned` or `threw`")
+  }
+
   ObservationFile {
-    observation: Observation { start, events, ending: outcome },
+    observation: Observation { start, events },
     start_line: all[0].line,
     lines: all[1..].map(sentence => sentence.line),
   }
@@ -56,12 +63,20 @@ fn parse_start(edit sentence: Sentence) -> Start {
 }
 
 fn parse_event(edit sentence: Sentence) -> Event {
+  if sentence.eat("call") { return parse_call(edit sentence) }
+  if sentence.eat("reported") { return :notice(:reported(sentence.value())) }
+  outcome = parse_outcome(edit sentence)
+    else fail sentence.error("expected `call`, `reported`, `returned` or `threw`")
+  :notice(:ending(outcome))
+}
+
+fn parse_call(edit sentence: Sentence) -> Event {
   start = copy sentence
   some(:string(callback)) =
     sentence.literal() else fail start.error("expected the callback's name, in quotes")
 
   call = Call { callback, arguments: parse_arguments(edit sentence) }
-  Event { call, reply: parse_outcome(edit sentence) else :returned(:undefined) }
+  :call(call, parse_outcome(edit sentence) else :returned(:undefined))
 }
 
 fn parse_outcome(edit sentence: Sentence) -> Outcome? {

@@ -5,6 +5,10 @@ fn complaint(source: Str) -> Text {
   "accepted"
 }
 
+fn in_full(event: Event) -> Text {
+  if event is :call(call, reply) { "{call.written()} {reply.written()}" } else { event.written() }
+}
+
 test "an observation has a start, events and an ending" {
   file = parse("""
     # Seen in a nightly build.
@@ -19,33 +23,47 @@ test "an observation has a start, events and an ending" {
   observation = file.observation
   expect observation.start
     == Start { algorithm: "click a box", arguments: [:string(String("#id")), :number(-3)] }
-  expect observation.events.map(event => "{event.call.written()} {event.reply.written()}") == [
+  expect observation.events.map(event => in_full(event)) == [
     `call "click" with [1, null], true returned false`,
     `call "input" returned undefined`,
     `call "change" threw "TypeError"`,
+    "returned undefined",
   ]
-  expect observation.ending == :returned(:undefined)
   expect file.start_line == 2 and file.lines == [4, 5, 6, 7]
+}
+
+test "calls and reported errors may come before or after the ending" {
+  lines: List<Text> = [
+    "reported 1",
+    `call "a" threw 2`,
+    "threw 3",
+    `call "b" returned 4`,
+    "reported [5]",
+  ]
+  expect parse("run a\n{lines.join("\n")}").observation.events.map(event => in_full(event)) == lines
 }
 
 test "a written value reads back the same" (text: Text, number: Int, truth: Bool) {
   ending =
     Outcome.threw(:list([:string(String(text)), :number(number), :bool(truth), :null, :undefined]))
-  expect parse("run a\n{ending.written()}").observation.ending == ending
+  expect parse("run a\n{ending.written()}").observation.events == [:notice(:ending(ending))]
 }
 
 test "strings have JSON's escapes" {
-  expect parse("run a\r\nthrew " + `"\"\\\/\b\f\n\r\t\u00e9\ud83d\ude00"`).observation.ending
-    == :threw(:string(String("\"\\/\u{8}\u{c}\n\r\té😀")))
+  expect parse("run a\r\nthrew " + `"\"\\\/\b\f\n\r\t\u00e9\ud83d\ude00"`).observation.events
+    == [:notice(:ending(:threw(:string(String("\"\\/\u{8}\u{c}\n\r\té😀")))))]
 }
 
 test "a malformed observation is refused, with its place" {
   expect complaint("# nothing") == "1:1: the observation is empty"
   expect complaint("returned") == "1:1: expected `run`"
   expect complaint("run with 1") == "1:5: expected the name of an algorithm"
-  expect complaint("run a\ncall \"x\"") == "2:9: expected a last line, `returned` or `threw`"
-  expect complaint("run a\nreturned\nreturned") == "3:1: nothing can follow the algorithm's ending"
-  expect complaint("run a\nfire \"x\"") == "2:1: expected `call`, `returned` or `threw`"
+  expect complaint("run a\ncall \"x\"") == "2:9: expected an ending, `returned` or `threw`"
+  expect complaint("run a\nreported 1") == "2:11: expected an ending, `returned` or `threw`"
+  expect complaint("run a\nreturned\nreturned") == "3:1: the algorithm has already ended"
+  expect complaint("run a\nthrew 1\ncall \"x\"\nreturned") == "4:1: the algorithm has already ended"
+  expect complaint("run a\nreturned\nreported") == "3:9: expected a value"
+  expect complaint("run a\nfire \"x\"") == "2:1: expected `call`, `reported`, `returned` or `threw`"
   expect complaint("run a\ncall 1") == "2:6: expected the callback's name, in quotes"
   expect complaint("run a\ncall \"x") == "2:6: this string is never closed"
   expect complaint("run a\ncall \"\\q\"") == "2:7: this isn't a valid escape"
@@ -74,7 +92,7 @@ test "a number is refused, or read as the very number that a browser would read"
     spellings = spellings.flat_map(start => "-+01.e".char_list().map(next => "{start}{next}"))
     for spelling in spellings {
       file = parse("run a\nreturned {spelling}") catch _ { continue }
-      expect file.observation.ending is :returned(:number(number))
+      expect file.observation.events is [:notice(:ending(:returned(:number(number))))]
         and spelling.to_float()?.bits() == F64(number).bits()
       accepted += 1
     }

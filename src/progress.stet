@@ -2,13 +2,13 @@
 import ./attempt { Attempt }
 import ./frontier { Branch }
 import ./standard { Standard }
-import ./values { Call, Outcome }
+import ./values { Call, Notice }
 
 // An attempt, and the last branch that it took.
 pub data Lead { attempt: Attempt, origin: Branch? }
 
 // What an attempt did in place of the line that was observed.
-type Expectation = call(Call) | ending(Outcome)
+type Expectation = call(Call) | notice(Notice) | nothing_more
 
 // How far an attempt got. `lines` has the line of each step on its path. The outermost algorithm's
 // step counts first, so the order of a text's algorithms doesn't matter.
@@ -56,8 +56,9 @@ pub fn Progress.diverge(edit self, standard: Standard, attempt: Attempt, origin:
   if @expected.size > shown_expectations { return }
   match attempt.machine.status {
     :calling(call, _) => @expected.add(:call(call))
-    :finished(outcome) => @expected.add(:ending(outcome))
-    :ready | :choosing(_) | :mistaken(_) => panic("an attempt diverges by a call or by its ending")
+    :announcing(notice) => @expected.add(:notice(notice))
+    :finished => @expected.add(:nothing_more)
+    :ready | :choosing(_) | :mistaken(_) => panic("an attempt diverges by a line, or by finishing")
   }
 }
 
@@ -71,7 +72,8 @@ pub fn Progress.best_failure(self) -> Lead { @diverged?.lead else @furthest.lead
 pub fn Progress.expected_lines(self) -> List<Text> {
   var lines = @expected.map(expectation => match expectation {
     :call(call) => call.written()
-    :ending(outcome) => outcome.written()
+    :notice(notice) => notice.written()
+    :nothing_more => "nothing more"
   })
 
   lines.sort()
@@ -83,7 +85,8 @@ fn Position.new(standard: Standard, attempt: Attempt) -> Position {
   var lines = machine.path().map(place => standard.step(place).line)
 
   // A run that ended at a `Run` step is past every step of the algorithm that it ran.
-  if machine.status is :finished(_) and standard.step(machine.at).action is :run(_, _, _) {
+  if machine.status is :announcing(_) | :finished
+      and standard.step(machine.at).action is :run(_, _, _) {
     lines.push(Int.max_value())
   }
 

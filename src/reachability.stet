@@ -13,7 +13,7 @@ pub spec fn can_reproduce(trial: Trial, machine: Machine, matched: Size) -> Bool
 }
 
 // Whether some choices take the machine through the events after the first `matched`, and then to
-// the observed ending. A choice is any number that the machine will take, whatever it offers.
+// the end of its run. A choice is any number that the machine will take, whatever it offers.
 pub spec fn reproduces_within(trial: Trial, machine: Machine, matched: Size, moves: Int) -> Bool {
   decreases max(moves, 0)
 
@@ -26,11 +26,15 @@ pub spec fn reproduces_within(trial: Trial, machine: Machine, matched: Size, mov
       after_choice(machine, option) is some(next)
         and reproduces_within(trial, next, matched, moves - 1)
     }
-    :calling(call, _) => events.get(matched) is some(event)
-      and event.call == call
-      and after_reply(machine, event.reply) is some(next)
+    :calling(call, _) => events.get(matched) is some(:call(observed, reply))
+      and observed == call
+      and after_reply(machine, reply) is some(next)
       and reproduces_within(trial, next, matched + 1, moves - 1)
-    :finished(outcome) => matched == events.size and outcome == trial.observation.ending
+    :announcing(notice) => events.get(matched) is some(:notice(observed))
+      and observed == notice
+      and after_notice(machine) is some(next)
+      and reproduces_within(trial, next, matched + 1, moves - 1)
+    :finished => matched == events.size
     :mistaken(_) => false
   }
 }
@@ -53,18 +57,22 @@ pub proof fn step_back(trial: Trial, machine: Machine, matched: Size) {
   }
 
   claim if machine.status is :calling(call, _)
-      and events.get(matched) is some(event)
-      and event.call == call
-      and after_reply(machine, event.reply) is some(next)
+      and events.get(matched) is some(:call(observed, reply))
+      and observed == call
+      and after_reply(machine, reply) is some(next)
       and can_reproduce(trial, next, matched + 1) {
     can
   }
 
-  claim if machine.status is :finished(outcome)
-      and matched == events.size
-      and outcome == trial.observation.ending {
+  claim if machine.status is :announcing(notice)
+      and events.get(matched) is some(:notice(observed))
+      and observed == notice
+      and after_notice(machine) is some(next)
+      and can_reproduce(trial, next, matched + 1) {
     can
   }
+
+  claim if machine.status is :finished and matched == events.size { can }
 
   prove every moves: Moves {
     if reproduces_within(trial, machine, matched, moves.count + 1) { can }
@@ -94,8 +102,12 @@ pub proof fn one_more_move(trial: Trial, machine: Machine, matched: Size, moves:
     }
   }
 
-  if trial.observation.events.get(matched) is some(event)
-      and after_reply(machine, event.reply) is some(next) {
+  if trial.observation.events.get(matched) is some(:call(_, reply))
+      and after_reply(machine, reply) is some(next) {
+    one_more_move(trial, next, matched + 1, moves - 1)
+  }
+
+  if matched < trial.observation.events.size and after_notice(machine) is some(next) {
     one_more_move(trial, next, matched + 1, moves - 1)
   }
 }
@@ -122,6 +134,13 @@ pub spec fn after_reply(machine: Machine, reply: Outcome) -> Machine? {
   none
 }
 
+pub spec fn after_notice(machine: Machine) -> Machine? {
+  opaque
+
+  if machine.status is :announcing(_) and acknowledged(machine) returns next { return next }
+  none
+}
+
 fn advanced(take machine: Machine, standard: Standard) -> Machine {
   machine.advance(standard)
   machine
@@ -134,5 +153,10 @@ fn chosen(take machine: Machine, option: Size) -> Machine {
 
 fn answered(take machine: Machine, reply: Outcome) -> Machine {
   machine.answer(reply)
+  machine
+}
+
+fn acknowledged(take machine: Machine) -> Machine {
+  machine.acknowledge()
   machine
 }

@@ -1,6 +1,7 @@
 // Words a verdict for the tester.
 import printf
 import ./machine { Decision, Machine }
+import ./observation { Event }
 import ./progress { shown_expectations }
 import ./search { Budget, Trail, Verdict }
 import ./standard { Place }
@@ -9,7 +10,7 @@ import ./trial { Trial }
 // A runaway recursion would fill the screen with the steps that led to it.
 const shown_depth = 20
 
-// `lines` has the observation's line number for each event, and then for its ending.
+// `lines` has the observation's line number for each event.
 pub data Reporter { trial: Trial, lines: List<Int>, budget: Budget, shows_every_step: Bool }
 
 pub fn Reporter.report(self, verdict: Verdict) -> Text {
@@ -38,8 +39,7 @@ pub fn Reporter.report(self, verdict: Verdict) -> Text {
 }
 
 fn Reporter.add_difference(self, edit out: List<Text>, matched: Size, expected: [Text]) {
-  observation = @trial.observation
-  observed = observation.events.get(matched)?.call.written() else observation.ending.written()
+  observed = @trial.observation.events[matched].written()
   out.push("Not permitted: no run of the text gets past line {@lines[matched]} of the observation.")
   out.push("  observed: {observed}")
   if expected.is_empty() {
@@ -55,9 +55,11 @@ fn Reporter.add_difference(self, edit out: List<Text>, matched: Size, expected: 
 
 fn Reporter.add_trail(self, edit out: List<Text>, subject: Str, trail: Trail) {
   machine = trail.attempt.machine
-  callbacks = @trial.observation.events.size.with_noun("callback", "callbacks")
+  events = @trial.observation.events
+  reproduced = callback_count(events[..trail.attempt.matched]).with_commas()
+  callbacks = callback_count(events).with_noun("callback", "callbacks")
   out.push("")
-  out.push("{subject} reproduced {trail.attempt.matched.with_commas()} of {callbacks}, and reached")
+  out.push("{subject} reproduced {reproduced} of {callbacks}, and reached")
   path = machine.path().reversed()
   for depth, place in path.first_items(shown_depth) {
     out.push(if depth == 0 { "  {@quote(place)}" } else { "  within {@quote(place)}" })
@@ -67,6 +69,8 @@ fn Reporter.add_trail(self, edit out: List<Text>, subject: Str, trail: Trail) {
   @add_run(edit out, trail.choices, trail.attempt.matched, machine)
 }
 
+fn callback_count(events: [Event]) -> Int { events.count(event => event is :call(_, _)) }
+
 // Replays the choices, so that what's printed is what they really do.
 fn Reporter.add_run(self, edit out: List<Text>, choices: [Size], matched: Size, until: Machine?) {
   out.push("")
@@ -74,23 +78,27 @@ fn Reporter.add_run(self, edit out: List<Text>, choices: [Size], matched: Size, 
   out.push(if @shows_every_step { "Its steps:" } else { "Its choices:" })
   var event_count = 0
   _ = @trial.replay(choices, matched, until, entry => {
-    line = @lines[event_count]
     match entry {
       :step(place) => if @shows_every_step and not @trial.standard.step(place).is_inline {
         out.push("  {@quote(place)}")
       }
       :choice(place, decision) => {
-        lead = if @shows_every_step { "  choice" } else { "before line {line}" }
+        lead = if @shows_every_step { "  choice" } else { "before line {@lines[event_count]}" }
         out.push("  {lead}: {@describe(place, decision)}")
       }
       :event(event) => {
+        if @shows_every_step { @add_event(edit out, event, event_count) }
         event_count += 1
-        if @shows_every_step {
-          out.push("    line {line}: {event.call.written()} {event.reply.written()}")
-        }
       }
     }
   })
+}
+
+fn Reporter.add_event(self, edit out: List<Text>, event: Event, index: Size) {
+  // An ending needs a place in a trace only if other lines follow it.
+  if event is :notice(:ending(_)) and index == @lines.size - 1 { return }
+  reply = if event is :call(_, outcome) { " {outcome.written()}" } else { "" }
+  out.push("    line {@lines[index]}: {event.written()}{reply}")
 }
 
 fn Reporter.describe(self, place: Place, decision: Decision) -> Text {

@@ -6,7 +6,7 @@ import ./frontier { Preference }
 // `spent` has the cost of the legs so far, for each preference.
 pub type Schedule { spent: List<Int>, is_leader_lost: Bool = false }
 
-// A leader that has gone this many legs without reproducing a callback may never reproduce another.
+// A leader that has gone this many legs without reproducing an event may never reproduce another.
 const lost_silence = 8
 
 // The leader leaves one part in this many of the work to the others.

@@ -4,7 +4,6 @@ import ./observation { Event, Observation }
 import ./prices { Prices }
 import ./reachability { can_reproduce, step_back }
 import ./standard { Place, Standard }
-import ./values { Outcome }
 
 // `start` is about to run the algorithm that the observation names.
 pub type Trial {
@@ -14,8 +13,8 @@ pub type Trial {
   pub readonly prices: Prices,
 }
 
-// All that can be seen of a run from outside. `ending` is none if it stopped short.
-pub data Run { events: List<Event> = [], ending: Outcome? = none }
+// All that can be seen of a run from outside. It isn't finished if it stopped short.
+pub data Run { events: List<Event> = [], is_finished: Bool = false }
 
 // Something that happens in a run.
 pub type Entry = step(Place) | choice(Place, Decision) | event(Event)
@@ -33,20 +32,21 @@ pub fn Trial.is_reproduced_by(self, choices: [Size]) -> Bool {
   claim if result { can_reproduce(self, @start, 0) }
 
   run = @replay(choices, @observation.events.size, none, _ => {})
-  run.events == @observation.events and run.ending == @observation.ending
+  run.events == @observation.events and run.is_finished
 }
 
-// Runs the text with these choices, and gives its first `reply_count` callbacks the observed
-// replies. The run stops short if it needs another choice or another reply, or once it has used
-// them all and come to the state `until`, which is how to replay part of a run that never ends.
+// Runs the text with these choices for up to `event_count` events, and gives its callbacks the
+// observed replies. The run stops short if it needs another choice, event or reply, or once it has
+// used them all and come to the state `until`, which is how to replay part of a run that never
+// ends.
 pub fn Trial.replay(
   self,
   choices: [Size],
-  reply_count: Size,
+  event_count: Size,
   until: Machine?,
   watch: fn(Entry),
 ) -> Run {
-  claim if result.events == @observation.events and result.ending == @observation.ending {
+  claim if result.events == @observation.events and result.is_finished {
     can_reproduce(self, @start, 0)
   }
 
@@ -57,7 +57,7 @@ pub fn Trial.replay(
       can_reproduce(self, @start, 0)
     }
 
-    if chosen == choices.size and run.events.size == reply_count and until == machine { return run }
+    if chosen == choices.size and run.events.size == event_count and until == machine { return run }
     proof step_back(self, machine, run.events.size)
     match machine.status {
       :ready => if machine.advance(@standard) is some(place) { watch(:step(place)) }
@@ -68,13 +68,21 @@ pub fn Trial.replay(
         watch(:choice(place, machine.choose(option)))
       }
       :calling(call, _) => {
-        if run.events.size == reply_count { return run }
-        event = Event { call, reply: @observation.events[run.events.size].reply }
-        machine.answer(event.reply)
+        if run.events.size == event_count { return run }
+        :call(_, reply) = @observation.events[run.events.size] else return run
+        event = Event.call(call, reply)
+        machine.answer(reply)
         watch(:event(event))
         run.events.push(event)
       }
-      :finished(outcome) => return Run { ..run, ending: outcome }
+      :announcing(notice) => {
+        if run.events.size == event_count { return run }
+        event = Event.notice(notice)
+        machine.acknowledge()
+        watch(:event(event))
+        run.events.push(event)
+      }
+      :finished => return Run { ..run, is_finished: true }
       :mistaken(_) => return run
     }
   }

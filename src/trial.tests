@@ -22,6 +22,9 @@ test "a run that differs in any way doesn't reproduce an observation" {
     `call "A" with 1; call "b" returned 5; returned 5`,
     `call "b" returned 5; call "a" with 1 returned 5; returned 5`,
     `call "a" with 1; returned`,
+    `call "a" with 1; returned 5; call "b" returned 5`,
+    `call "a" with 1; call "b" returned 5; returned 5; call "b"`,
+    `call "a" with 1; call "b" returned 5; reported 5; returned 5`,
     `call "a" with 1; call "b" returned 5; call "b"; returned 5`,
     `call "a" with 1; call "b" returned 5; returned 6`,
     `call "a" with 1; call "b" returned 5; threw 5`,

@@ -78,9 +78,8 @@ test "two strings are equal just when their code units are" {
 
 fn check_written(edit rng: Rng, units: [u16]) {
   spelling = draw_spelling(edit rng, units)
-  call = observation.parse(
-    "run go\ncall {spelling} with {spelling}\nreturned"
-  ).observation.events[0].call
+  call =
+    observation.parse("run go\ncall {spelling} with {spelling}\nreturned").observation.events[0]
   expected = "\"{pieces(units).map(piece => stringified(piece)).join("")}\""
   expect call.written() == "call {expected} with {expected}"
 }

@@ -9,6 +9,10 @@ pub type Outcome = returned(Value) | threw(Value)
 // A call that an algorithm makes to the tester's script.
 pub data Call { callback: String, arguments: List<Value> }
 
+// What a tester sees besides calls: how the observed algorithm ended, or an error that queued steps
+// didn't catch.
+pub type Notice = ending(Outcome) | reported(Value)
+
 pub const bytes_per_part = 32
 
 // Measures roughly how much memory a value takes.
@@ -40,6 +44,13 @@ pub fn Outcome.written(self) -> Text {
   match self {
     :returned(value) => "returned {value.written()}"
     :threw(error) => "threw {error.written()}"
+  }
+}
+
+pub fn Notice.written(self) -> Text {
+  match self {
+    :ending(outcome) => outcome.written()
+    :reported(error) => "reported {error.written()}"
   }
 }
 

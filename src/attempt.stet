@@ -32,7 +32,8 @@ pub fn Attempt.option_count(self) -> Size {
 // cover a move, the leg pauses before it, and its cost is more than the allowance.
 pub fn Attempt.follow(self, trial: Trial, option: Size, allowance: Allowance) -> Leg {
   // A leg costs the prices of its moves and of the leg itself. No move is made that isn't covered.
-  claim result.cost == paid_for_moves() + trial.prices.leg(@machine, result.attempt.machine)
+  claim result.cost
+    == paid_for_moves() + trial.prices.leg(@machine, result.attempt.machine, result.stop is :paused)
   claim before Attempt.move(_, _) { paid_for_moves() <= allowance }
   claim Attempt.move.calls.size <= min(result.cost, allowance)
   claim result.cost >= 1
@@ -60,7 +61,7 @@ pub fn Attempt.follow(self, trial: Trial, option: Size, allowance: Allowance) ->
     moves += 1
   }
 
-  cost += trial.prices.leg(@machine, attempt.machine)
+  cost += trial.prices.leg(@machine, attempt.machine, is_stored: stop is none | :paused)
   Leg { attempt, stop: stop else :paused, cost }
 }
 
@@ -114,7 +115,7 @@ pub fn Attempt.move(edit self, trial: Trial) -> Stop? {
       if notice != observed { return :diverged }
 
       // A run that ends with this line takes no further move, so its leg can't pause in between.
-      if @matched + 1 == events.size { return :reproduced }
+      if @matched + 1 == events.size and not @machine.has_other_work() { return :reproduced }
       @machine.acknowledge()
       @matched += 1
     }

@@ -2,16 +2,23 @@
 // text grants a freedom or does something that a tester can see. It's a plain value, so the search
 // can copy it to try another choice, and can tell when two attempts have come to the same state.
 import ./evaluation { Slots, Variables }
+import ./queues { Job, Queues }
 import ./standard { Algorithm, BlockId, Handler, Iteration, Place, Standard, Variable }
 import ./values { Call, Notice, Outcome, Value }
 
-// `at` is the step that's running or that ran last, or the first of an algorithm that's just begun.
+// `at` is the step that's running or that ran last, or the first of an algorithm or a job that's
+// just begun. `frames` has only the work of what's running, so no exit or error can reach any
+// other.
 pub type Machine {
   pub readonly status: Status,
   pub readonly at: Place,
   frames: List<Frame>,
   pub readonly variables: Variables,
+  running: Running,
+  pub readonly queues: Queues,
 }
+
+type Running = algorithm | microtask
 
 pub type Status =
   | ready
@@ -63,6 +70,8 @@ pub fn Machine.new(standard: Standard, algorithm: Algorithm, arguments: [Value])
       own: first_variables(algorithm, arguments),
       common: Slots { values: standard.shared_values.map(value => some(value)) },
     },
+    running: :algorithm,
+    queues: Queues(),
   }
 }
 
@@ -72,7 +81,7 @@ fn first_variables(algorithm: Algorithm, arguments: [Value]) -> Slots {
   Slots { values: List.filled_by(algorithm.variable_count, slot => copy arguments.get(slot)) }
 }
 
-// Measures roughly how much memory the machine takes.
+// Measures roughly how much memory a copy of the machine takes.
 pub fn Machine.part_count(self) -> Size {
   held = match @status {
     :choosing(:item_order(iteration, items)) => {
@@ -84,7 +93,7 @@ pub fn Machine.part_count(self) -> Size {
     :ready | :finished | :mistaken(_) => 0
   }
 
-  held + @variables.part_count() + @frames.sum(frame => frame.part_count())
+  held + @variables.part_count() + @queues.part_count() + @frames.sum(frame => frame.part_count())
 }
 
 fn Frame.part_count(self) -> Size {
@@ -104,6 +113,9 @@ pub fn Machine.path(self) -> List<Place> {
   path.push(@at)
   path
 }
+
+// Whether anything is left to run after the steps that are running.
+pub fn Machine.has_other_work(self) -> Bool { not @queues.is_empty() }
 
 // Returns the step that the next move will begin, if any.
 pub fn Machine.next_step(self) -> Place? { (try @frames.last()).place() }
@@ -162,7 +174,7 @@ pub fn Machine.answer(edit self, reply: Outcome) {
 pub fn Machine.acknowledge(edit self) {
   require @status is :announcing(_)
 
-  @status = :finished
+  @move_on()
 }
 
 fn Machine.resume(edit self, standard: Standard, take frame: Frame) {
@@ -257,6 +269,7 @@ fn Machine.perform(edit self, standard: Standard, place: Place) {
     :optionally(body) => @status = :choosing(:optional(body))
     :one_of(body) => @status = :choosing(:one_of(standard.places(body)))
     :any_order(body) => @frames.push(:unordered(place, standard.places(body)))
+    :queue_microtask(body) => @queues.add_microtask(Job(place, body, @variables.own))
   }
 }
 
@@ -288,7 +301,7 @@ fn Machine.store(edit self, target: Variable?, take value: Value) {
   if target is some(variable) { @variables.store(variable, value) }
 }
 
-// Leaves the innermost algorithm.
+// Leaves the innermost algorithm, or the queued steps.
 fn Machine.exit(edit self, take value: Value) {
   while @frames.pop() is some(frame) {
     if frame is :caller(caller) { return @return_to(caller, value) }
@@ -297,7 +310,30 @@ fn Machine.exit(edit self, take value: Value) {
   @end(:returned(value))
 }
 
-fn Machine.end(edit self, take outcome: Outcome) { @status = :announcing(:ending(outcome)) }
+// Ends the observed algorithm or the queued steps, whichever is running.
+fn Machine.end(edit self, take outcome: Outcome) {
+  if @running is :algorithm {
+    @status = :announcing(:ending(outcome))
+  } else if outcome is :threw(error) {
+    @status = :announcing(:reported(error))
+  } else {
+    @move_on()
+  }
+}
+
+// Turns to the next work, now that what was running has ended.
+fn Machine.move_on(edit self) {
+  if @queues.take_microtask() is some(job) { return @begin(job, :microtask) }
+  @status = :finished
+}
+
+fn Machine.begin(edit self, take job: Job, running: Running) {
+  @status = :ready
+  @at = Place { block: job.body, index: 0 }
+  @frames = [:steps_from(@at)]
+  @variables.own = job.variables.value
+  @running = running
+}
 
 fn Machine.return_to(edit self, take caller: Caller, take value: Value) {
   @at = caller.place
@@ -337,11 +373,12 @@ spec fn has_entered(before: Machine, below: Frame, block: BlockId, after: Machin
   after.frames == before.frames + [below, :steps_from(Place { block, index: 0 })]
 }
 
-// An error ends the run, unless an enclosing `Try` has a `Catch` for it. Then all the work inside
-// the innermost such `Try` is dropped, and the first of its `Catch` steps that fits comes next.
+// An error ends what's running, unless an enclosing `Try` has a `Catch` for it. Then all the work
+// inside the innermost such `Try` is dropped, and the first of its `Catch` steps that fits comes
+// next.
 spec fn has_thrown(before: Machine, error: Value, after: Machine) -> Bool {
   depth = before.frames.find_last_where(frame => guards_against(frame, error))
-    else return after.status is :announcing(:ending(:threw(thrown))) and thrown == error
+    else return is_announced(before.running, error, after.status)
   after.status is :ready
     and after.frames.size == depth + 1
     and after.frames[..depth] == before.frames[..depth]
@@ -351,6 +388,15 @@ spec fn has_thrown(before: Machine, error: Value, after: Machine) -> Bool {
     and next.block == first.clause
     and next.index == 0
     and has_stored(variables_at(before, depth), first.target, error, after.variables)
+}
+
+// An error that nothing catches is the observed algorithm's ending, or else it's reported.
+spec fn is_announced(running: Running, error: Value, status: Status) -> Bool {
+  if running is :algorithm {
+    status is :announcing(:ending(:threw(thrown))) and thrown == error
+  } else {
+    status is :announcing(:reported(thrown)) and thrown == error
+  }
 }
 
 // The variables of the algorithm that a frame belongs to. If that's waiting for another, they're

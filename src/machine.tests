@@ -325,3 +325,79 @@ test "a Catch sees what the failed algorithm did to a shared variable" {
 
   expect play(text) == "returned [1, 2]"
 }
+
+test "microtasks run oldest first, once the algorithm has ended in any way" {
+  (step, ending) = each(
+    ("Do nothing", "returned undefined"),
+    ("Return 1", "returned 1"),
+    ("Throw 1", "threw 1"),
+    (`Call "bad"`, `bad; threw "bad"`),
+  )
+
+  text = """
+    To go:
+      1. Queue a microtask:
+        1. Queue a microtask, call "c".
+        2. Call "a".
+      2. Queue a microtask, call "b".
+      3. {step}.
+    """
+
+  expect play(text) == "{ending}; a; b; c"
+}
+
+test "queued steps have their own copy of the variables, as they were, but not of shared ones" {
+  text = """
+    Shared latest is 0.
+    To go:
+      1. Let log be [].
+      2. For each n of [1, 2]:
+        1. Set latest to n.
+        2. Queue a microtask:
+          1. Append n to log.
+          2. Call "a" with log, latest.
+          3. Set latest to 7.
+      3. Append 3 to log.
+    """
+
+  expect play(text) == "returned undefined; a [1] 2; a [2] 7"
+  expect play("To go:\n1. Queue a microtask, let x be 1.\n2. Queue a microtask, throw x.")
+    == "returned undefined; step 2: `x` has no value yet"
+}
+
+test "an exit leaves only the queued steps, and its value is dropped" {
+  text = """
+    To go:
+      1. Let x be the result of running schedule.
+      2. Queue a microtask, call "b" with x.
+    To schedule:
+      1. Queue a microtask:
+        1. Let y be the result of running answer.
+        2. Call "a" with y.
+        3. {each("Return 1", "Return", "Abort these steps")}.
+        4. Call "skipped".
+      2. Return 2.
+    To answer:
+      1. Return 3.
+    """
+
+  expect play(text) == "returned undefined; a 3; b 2"
+}
+
+test "an error that queued steps don't catch is reported, and other work goes on" {
+  text = """
+    To go:
+      1. Try:
+        1. Queue a microtask:
+          1. Queue a microtask, call "c".
+          2. Try, call "bad".
+          3. Catch any error as error, run fail with error.
+          4. Call "skipped".
+      2. Catch any error, call "caught".
+      3. Queue a microtask, call "b".
+    To fail given error:
+      1. Throw [error].
+    """
+
+  expect play(text) == `returned undefined; bad; reported ["bad"]; b; c`
+}

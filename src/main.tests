@@ -450,6 +450,60 @@ test "a run that ends before the observation does expects nothing more" with sce
   })
 }
 
+test "a run that goes on past the observation's last line is refused" with scenarios {
+  text = """
+    To go:
+      1. Run schedule.
+    To schedule:
+      1. Queue a microtask, run react.
+    To react:
+      1. Do one of:
+        1. Call "a".
+        2. Throw 1.
+    """
+
+  with_text(text, () => {
+    expect run_command("text -", input: "run go\n\nreturned\n# That's all.\n") == printed(1, """
+      Not permitted: no run of the text stops where the observation does.
+        observed: nothing more
+        expected: call "a"
+              or: reported 1
+
+      The furthest attempt reproduced 0 of 0 callbacks, and reached
+        step 1.2 of "react": Throw 1.
+        within step 1 of "schedule": Queue a microtask, run react.
+
+      Its choices:
+        after line 3: picked step 1.2 of "react": Throw 1.
+      """)
+  })
+}
+
+test "--trace shows queued steps when they run" with scenarios {
+  with_text("To go:\n1. Queue a microtask, throw 1.\n2. Return 2.", () => {
+    expect run_command("text - --trace", input: "run go\nreturned 2\nreported 1") == printed(0, """
+      Permitted: a run of the text reproduces the observation exactly.
+
+      Its steps:
+        step 1 of "go": Queue a microtask, throw 1.
+        step 2 of "go": Return 2.
+          line 2: returned 2
+        step 1 of "go": Queue a microtask, throw 1.
+          line 3: reported 1
+      """)
+  })
+}
+
+test "a microtask that always queues another permits nothing" with scenarios {
+  with_text("To go:\n1. Queue a microtask, run go.", () => {
+    expect run_command("text -", input: "run go\nreturned").stdout.lines()[..3] == [
+      "Not permitted: no run of the text stops where the observation does.",
+      "  observed: nothing more",
+      "  expected: nothing more, since the text loops forever",
+    ]
+  })
+}
+
 const examples = embed "../examples/"
 
 test "the examples get the verdicts that README.md shows" with scenarios {

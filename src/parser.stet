@@ -8,7 +8,13 @@ import ./standard {
 import ./values { Value }
 
 // Parses the steps of one algorithm, and adds their blocks to `standard`.
-type Parser { standard: Standard, algorithm: AlgorithmId, scope: Scope, is_in_loop: Bool = false }
+type Parser {
+  standard: Standard,
+  algorithm: AlgorithmId,
+  scope: Scope,
+  is_in_loop: Bool = false,
+  is_queued: Bool = false,
+}
 
 // A step that's being read. `wording` is all that it says, and `children` has the substeps that
 // nothing has claimed yet.
@@ -134,6 +140,7 @@ fn Parser.action(edit self, edit line: Line, edit following: List<Item>) -> Acti
   if line.sentence.eat("while") { return @repeat(edit line) }
   if line.sentence.eat("for each") { return @for_each(edit line) }
   if line.sentence.eat("optionally") { return :optionally(@body(edit line)) }
+  if line.sentence.eat("queue a microtask") { return :queue_microtask(@queued_body(edit line)) }
   if line.sentence.eat("do one of") { return @one_of(edit line) }
   if line.sentence.eat("in any order") or line.sentence.eat("in either order") {
     return @any_order(edit line)
@@ -255,6 +262,18 @@ fn Parser.loop_body(edit self, edit line: Line) -> BlockId {
   body
 }
 
+// Queued steps run apart from the line that queues them, so they can't leave a loop around it, and
+// a trace has to show them again.
+fn Parser.queued_body(edit self, edit line: Line) -> BlockId {
+  was_in_loop = replace(edit @is_in_loop, false)
+  was_queued = replace(edit @is_queued, true)
+  body = @body(edit line)
+  @is_in_loop = was_in_loop
+  @is_queued = was_queued
+  @standard.blocks[body][0].is_inline = false
+  body
+}
+
 // Reads an action that holds no other steps.
 fn Parser.simple_action(edit self, edit sentence: Sentence) -> Action {
   if sentence.eat(note_start) {
@@ -292,18 +311,18 @@ fn Parser.simple_action(edit self, edit sentence: Sentence) -> Action {
 
   if @is_in_loop and sentence.eat("break") { return :break_loop }
   if @is_in_loop and sentence.eat("continue") { return :continue_loop }
-  fail sentence.error(complaint_about(sentence))
+  fail sentence.error(@complaint_about(sentence))
 }
 
 // Says why a sentence isn't a step here.
-fn complaint_about(sentence: Sentence) -> Text {
+fn Parser.complaint_about(self, sentence: Sentence) -> Text {
   if sentence.starts_with("otherwise") {
     return "`Otherwise` has to follow a step that starts with `If`"
   }
 
   if sentence.starts_with("catch") { return "`Catch` has to follow a step that starts with `Try`" }
   if sentence.starts_with("break") or sentence.starts_with("continue") {
-    return "this step has to be inside a loop"
+    return "this step has to be inside a loop{if @is_queued { " of the queued steps" } else { "" }}"
   }
 
   "expected a step, such as `Call`, `Let`, `Return` or `Optionally`"

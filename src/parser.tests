@@ -95,6 +95,14 @@ test "a malformed loop is refused, with its place" {
     == "2:20: for items in any order, leave out this comma"
 }
 
+test "queued steps can leave only their own loops" {
+  (queue, leave) = ("Queue a microtask", each("Break", "Continue"))
+  expect complaint("To a:\n1. While true:\n 1. {queue}:\n  1. {leave}.")
+    == "4:6: this step has to be inside a loop of the queued steps"
+  expect complaint("To a:\n1. While true:\n 1. {queue}, while true, {leave}.\n 2. {leave}.")
+    == "accepted"
+}
+
 test "a shared name can't be introduced again, in any way" {
   (lines, place) = each(
     ("Shared x is 2.\nTo a:\n1. Return.", "2:8"),

@@ -17,7 +17,12 @@ pub type Prices { blocks: List<List<Weight>> }
 
 // The parts that a step may handle. `quote` is for its wording, which has its strings and names,
 // and which a report may print. `mentions` counts how often it reads each variable.
-data Weight { quote: Size, other: Size = 0, mentions: Map<Variable, Int> = Map() }
+data Weight {
+  quote: Size,
+  other: Size = 0,
+  mentions: Map<Variable, Int> = Map(),
+  saves_variables: Bool = false,
+}
 
 pub fn Prices.new(standard: Standard) -> Prices {
   Prices { blocks: standard.blocks.map(steps => steps.map(step => Weight(standard, step))) }
@@ -37,15 +42,25 @@ pub fn Prices.answer(reply: Outcome) -> Int {
 }
 
 // What a leg costs besides its moves. If it starts with a choice, a report may quote that step.
-pub fn Prices.leg(self, start: Machine, end: Machine) -> Size {
+pub fn Prices.leg(self, start: Machine, end: Machine, is_stored: Bool) -> Size {
   quote = if start.status is :choosing(_) { @weight(start.at).quote } else { 0 }
-  max(start.part_count(), end.part_count()) / stored_parts_per_unit + quote / handled_parts_per_unit
+  handled = quote + saved_parts_handled(start, end, is_stored)
+  max(start.part_count(), end.part_count()) / stored_parts_per_unit
+    + handled / handled_parts_per_unit
+}
+
+// A leg copies the variables of the jobs that it begins, and compares the rest if its end is
+// stored. A job that was queued in the same leg has been paid for by that step.
+fn saved_parts_handled(start: Machine, end: Machine, is_stored: Bool) -> Size {
+  (before, after) = (start.queues.saved_part_count(), end.queues.saved_part_count())
+  if is_stored { max(before, after) } else { max(before - after, 0) }
 }
 
 fn Prices.weight(self, place: Place) -> read Weight { @blocks[Int(place.block)][place.index] }
 
 fn Weight.part_count(self, variables: Variables) -> Size {
   var parts = @quote + @other
+  if @saves_variables { parts += variables.own.part_count() }
   for variable, count in @mentions {
     parts += count * (variables.get(variable)?.part_count() else 1)
   }
@@ -70,6 +85,7 @@ fn Weight.new(standard: Standard, step: Step) -> Weight {
     }
     :branch(condition, _, _) | :repeat(condition, _) => weight.add_condition(condition)
     :guard(_, handlers) => weight.other += handlers.sum(handler => handler.part_count())
+    :queue_microtask(_) => weight.saves_variables = true
 
     // A group's members are paid for by the leg that pauses to choose one.
     :one_of(_) | :any_order(_) => {}

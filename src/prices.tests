@@ -67,6 +67,10 @@ test "a Try pays for its Catch steps, and a Run for the variables that it makes"
   expect first_price("Run many.\nTo many:\n{lets}") == 101
 }
 
+test "queueing pays for the variables that it copies, and not for shared ones" {
+  expect first_price("Queue a microtask, return s.") == 101
+}
+
 test "a callback's reply is paid for only by an attempt that gets it" {
   text = "To go:\n1. Do one of:\n 1. Call \"b\".\n 2. Call \"a\"."
   expect needed(text, "run go; call \"a\" returned {long_string()}; returned")

@@ -39,9 +39,16 @@ pub fn Reporter.report(self, verdict: Verdict) -> Text {
 }
 
 fn Reporter.add_difference(self, edit out: List<Text>, matched: Size, expected: [Text]) {
-  observed = @trial.observation.events[matched].written()
-  out.push("Not permitted: no run of the text gets past line {@lines[matched]} of the observation.")
-  out.push("  observed: {observed}")
+  if @trial.observation.events.get(matched) is some(event) {
+    out.push(
+      "Not permitted: no run of the text gets past line {@lines[matched]} of the observation."
+    )
+    out.push("  observed: {event.written()}")
+  } else {
+    out.push("Not permitted: no run of the text stops where the observation does.")
+    out.push("  observed: nothing more")
+  }
+
   if expected.is_empty() {
     out.push("  expected: nothing more, since the text loops forever")
   }
@@ -83,7 +90,7 @@ fn Reporter.add_run(self, edit out: List<Text>, choices: [Size], matched: Size, 
         out.push("  {@quote(place)}")
       }
       :choice(place, decision) => {
-        lead = if @shows_every_step { "  choice" } else { "before line {@lines[event_count]}" }
+        lead = if @shows_every_step { "  choice" } else { @moment(event_count) }
         out.push("  {lead}: {@describe(place, decision)}")
       }
       :event(event) => {
@@ -92,6 +99,15 @@ fn Reporter.add_run(self, edit out: List<Text>, choices: [Size], matched: Size, 
       }
     }
   })
+}
+
+// Says where a run is in the observation, once it has reproduced this many events.
+fn Reporter.moment(self, matched: Size) -> Text {
+  if @lines.get(matched) is some(next) {
+    "before line {next}"
+  } else {
+    "after line {@lines[matched - 1]}"
+  }
 }
 
 fn Reporter.add_event(self, edit out: List<Text>, event: Event, index: Size) {

@@ -19,7 +19,7 @@ pub data Algorithm { name: Text, parameter_count: Size, variable_count: Size, bo
 pub data Place { block: BlockId, index: Size }
 
 // A line such as "2. Optionally, return." is two steps that share one number and wording, of which
-// the inner one is inline.
+// the inner one is inline, unless it's queued.
 pub data Step {
   algorithm: AlgorithmId,
   number: Frozen<Text>,
@@ -48,6 +48,7 @@ pub type Action =
   | optionally(BlockId)
   | one_of(BlockId)
   | any_order(BlockId)
+  | queue_microtask(BlockId)
 
 // A `Catch`. `errors` is none if it catches any error.
 pub data Handler { errors: List<Value>?, target: Variable?, clause: BlockId }

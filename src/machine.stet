@@ -15,10 +15,15 @@ pub type Machine {
   frames: List<Frame>,
   pub readonly variables: Variables,
   running: Running,
+  waiting: Checkpoint?,
   pub readonly queues: Queues,
 }
 
 type Running = algorithm | microtask
+
+// Steps that are waiting for the checkpoint that they hold. A microtask can't hold one, so these
+// don't nest.
+data Checkpoint { running: Running, place: Place, frames: List<Frame>, variables: Slots }
 
 pub type Status =
   | ready
@@ -71,6 +76,7 @@ pub fn Machine.new(standard: Standard, algorithm: Algorithm, arguments: [Value])
       common: Slots { values: standard.shared_values.map(value => some(value)) },
     },
     running: :algorithm,
+    waiting: none,
     queues: Queues(),
   }
 }
@@ -93,7 +99,12 @@ pub fn Machine.part_count(self) -> Size {
     :ready | :finished | :mistaken(_) => 0
   }
 
-  held + @variables.part_count() + @queues.part_count() + @frames.sum(frame => frame.part_count())
+  others = @queues.part_count() + (@waiting?.part_count() else 0)
+  held + others + @variables.part_count() + @frames.sum(frame => frame.part_count())
+}
+
+fn Checkpoint.part_count(self) -> Size {
+  1 + @variables.part_count() + @frames.sum(frame => frame.part_count())
 }
 
 fn Frame.part_count(self) -> Size {
@@ -115,7 +126,7 @@ pub fn Machine.path(self) -> List<Place> {
 }
 
 // Whether anything is left to run after the steps that are running.
-pub fn Machine.has_other_work(self) -> Bool { not @queues.is_empty() }
+pub fn Machine.has_other_work(self) -> Bool { @waiting is not none or not @queues.is_empty() }
 
 // Returns the step that the next move will begin, if any.
 pub fn Machine.next_step(self) -> Place? { (try @frames.last()).place() }
@@ -270,6 +281,7 @@ fn Machine.perform(edit self, standard: Standard, place: Place) {
     :one_of(body) => @status = :choosing(:one_of(standard.places(body)))
     :any_order(body) => @frames.push(:unordered(place, standard.places(body)))
     :queue_microtask(body) => @queues.add_microtask(Job(place, body, @variables.own))
+    :checkpoint => if @running is not :microtask { @hold_checkpoint() }
   }
 }
 
@@ -321,9 +333,21 @@ fn Machine.end(edit self, take outcome: Outcome) {
   }
 }
 
-// Turns to the next work, now that what was running has ended.
+fn Machine.hold_checkpoint(edit self) {
+  @waiting = Checkpoint {
+    running: @running,
+    place: @at,
+    frames: replace(edit @frames, []),
+    variables: replace(edit @variables.own, Slots { values: [] }),
+  }
+
+  @move_on()
+}
+
+// Turns to the next work, now that what was running has ended or is waiting.
 fn Machine.move_on(edit self) {
   if @queues.take_microtask() is some(job) { return @begin(job, :microtask) }
+  if @waiting.take() is some(checkpoint) { return @leave(checkpoint) }
   @status = :finished
 }
 
@@ -333,6 +357,14 @@ fn Machine.begin(edit self, take job: Job, running: Running) {
   @frames = [:steps_from(@at)]
   @variables.own = job.variables.value
   @running = running
+}
+
+fn Machine.leave(edit self, take checkpoint: Checkpoint) {
+  @status = :ready
+  @at = checkpoint.place
+  @frames = checkpoint.frames
+  @variables.own = checkpoint.variables
+  @running = checkpoint.running
 }
 
 fn Machine.return_to(edit self, take caller: Caller, take value: Value) {

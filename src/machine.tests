@@ -401,3 +401,55 @@ test "an error that queued steps don't catch is reported, and other work goes on
 
   expect play(text) == `returned undefined; bad; reported ["bad"]; b; c`
 }
+
+test "a checkpoint runs every microtask at once, and then its own steps go on as they were" {
+  text = """
+    Shared count is 0.
+    To go:
+      1. For each x of [1, 2]:
+        1. Run flush with x + 10.
+        2. Call "after" with x, count.
+    To flush given x:
+      1. Perform a microtask checkpoint.
+      2. Queue a microtask:
+        1. Set x to 0.
+        2. Queue a microtask, set count to count + 1.
+        3. Return.
+      3. Perform a microtask checkpoint.
+      4. Call "flushed" with x.
+    """
+
+  expect play(text) == "flushed 11; after 1 1; flushed 12; after 2 2; returned undefined"
+}
+
+test "a checkpoint does nothing while a microtask is running, even in another algorithm" {
+  (step, story) = each(
+    ("Do nothing", "returned undefined; a; b"),
+    ("Perform a microtask checkpoint", "a; b; returned undefined"),
+  )
+
+  text = """
+    To go:
+      1. Queue a microtask, run flush.
+      2. Queue a microtask, call "b".
+      3. {step}.
+    To flush:
+      1. Perform a microtask checkpoint.
+      2. Call "a".
+    """
+
+  expect play(text) == story
+}
+
+test "a Try around a checkpoint catches no microtask's error, and is still in force after it" {
+  text = """
+    To go:
+      1. Try:
+        1. Queue a microtask, throw 1.
+        2. Perform a microtask checkpoint.
+        3. Throw 2.
+      2. Catch any error as error, return error.
+    """
+
+  expect play(text) == "reported 1; returned 2"
+}

@@ -504,6 +504,23 @@ test "a microtask that always queues another permits nothing" with scenarios {
   })
 }
 
+test "an error at a checkpoint doesn't end the run, though nothing else is queued" with scenarios {
+  text = "To go:\n1. Queue a microtask, throw 1.\n2. Perform a microtask checkpoint."
+  with_text(text, () => {
+    expect run_command("text -", input: "run go\nreported 1\nreturned").exit_code == 0
+    expect run_command("text -", input: "run go\nreported 1\nthrew 1") == printed(1, """
+      Not permitted: no run of the text gets past line 3 of the observation.
+        observed: threw 1
+        expected: returned undefined
+
+      The furthest attempt reproduced 0 of 0 callbacks, and reached
+        step 2 of "go": Perform a microtask checkpoint.
+
+      It made no choices.
+      """)
+  })
+}
+
 const examples = embed "../examples/"
 
 test "the examples get the verdicts that README.md shows" with scenarios {

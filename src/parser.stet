@@ -282,6 +282,7 @@ fn Parser.simple_action(edit self, edit sentence: Sentence) -> Action {
   }
 
   if sentence.eat("do nothing") { return :nothing }
+  if sentence.eat("perform a microtask checkpoint") { return :checkpoint }
   if sentence.eat("let") {
     target = @scope.declare(edit sentence)
     sentence.need("be")

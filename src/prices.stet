@@ -89,7 +89,13 @@ fn Weight.new(standard: Standard, step: Step) -> Weight {
 
     // A group's members are paid for by the leg that pauses to choose one.
     :one_of(_) | :any_order(_) => {}
-    :note | :nothing | :clause(_) | :break_loop | :continue_loop | :optionally(_) => {}
+    :note
+      | :nothing
+      | :clause(_)
+      | :break_loop
+      | :continue_loop
+      | :optionally(_)
+      | :checkpoint => {}
   }
 
   weight

@@ -49,6 +49,7 @@ pub type Action =
   | one_of(BlockId)
   | any_order(BlockId)
   | queue_microtask(BlockId)
+  | checkpoint
 
 // A `Catch`. `errors` is none if it catches any error.
 pub data Handler { errors: List<Value>?, target: Variable?, clause: BlockId }

@@ -4,6 +4,7 @@
 import ./evaluation { Slots, Variables }
 import ./queues { Job, Queues }
 import ./standard { Algorithm, BlockId, Handler, Iteration, Place, Standard, Variable }
+import ./strings { String }
 import ./values { Call, Notice, Outcome, Value }
 
 // `at` is the step that's running or that ran last, or the first of an algorithm or a job that's
@@ -19,7 +20,7 @@ pub type Machine {
   pub readonly queues: Queues,
 }
 
-type Running = algorithm | microtask
+type Running = algorithm | task | microtask
 
 // Steps that are waiting for the checkpoint that they hold. A microtask can't hold one, so these
 // don't nest.
@@ -38,9 +39,16 @@ pub type Freedom =
   | one_of(List<Place>)
   | step_order(List<Place>)
   | item_order(Iteration, List<Value>)
+  | task_order(origins: List<Place>)
 
 // How a freedom was used.
-pub type Decision = perform | skip | pick(Place) | next_step(Place) | next_item(Value)
+pub type Decision =
+  | perform
+  | skip
+  | pick(Place)
+  | next_step(Place)
+  | next_item(Value)
+  | next_task(source: String, origin: Place)
 
 const optional_decisions: List<Decision> = [:perform, :skip]
 
@@ -60,7 +68,7 @@ data Caller { place: Place, variables: Slots, target: Variable? }
 pub fn Freedom.option_count(self) -> Size {
   match self {
     :optional(_) => 2
-    :one_of(places) | :step_order(places) => places.size
+    :one_of(places) | :step_order(places) | :task_order(places) => places.size
     :item_order(_, items) => items.size
   }
 }
@@ -167,6 +175,7 @@ pub fn Machine.choose(edit self, option: Size) -> ignorable Decision {
     }
     :step_order(places) => :next_step(@run_next(places, option))
     :item_order(iteration, items) => :next_item(@iterate(iteration, items, option))
+    :task_order(origins) => :next_task(@begin_task(option), origins[option])
   }
 }
 
@@ -280,6 +289,8 @@ fn Machine.perform(edit self, standard: Standard, place: Place) {
     :optionally(body) => @status = :choosing(:optional(body))
     :one_of(body) => @status = :choosing(:one_of(standard.places(body)))
     :any_order(body) => @frames.push(:unordered(place, standard.places(body)))
+    :queue_task(source, body) =>
+      @queues.add_task(@variables.string(source), Job(place, body, @variables.own))
     :queue_microtask(body) => @queues.add_microtask(Job(place, body, @variables.own))
     :checkpoint => if @running is not :microtask { @hold_checkpoint() }
   }
@@ -348,7 +359,26 @@ fn Machine.hold_checkpoint(edit self) {
 fn Machine.move_on(edit self) {
   if @queues.take_microtask() is some(job) { return @begin(job, :microtask) }
   if @waiting.take() is some(checkpoint) { return @leave(checkpoint) }
-  @status = :finished
+  origins = @queues.next_origins()
+  match origins.size {
+    0 => @status = :finished
+    1 => _ = @begin_task(0)
+    else => {
+      // Nothing is kept of the last steps, or runs that differ only in those wouldn't go on as one.
+      @at = origins[0]
+      @frames.clear()
+      @variables.own.values.clear()
+      @running = :task
+      @status = :choosing(:task_order(origins))
+    }
+  }
+}
+
+// Starts the oldest task of one source, and returns that source.
+fn Machine.begin_task(edit self, index: Size) -> String {
+  (source, job) = @queues.take_task(index)
+  @begin(job, :task)
+  source
 }
 
 fn Machine.begin(edit self, take job: Job, running: Running) {

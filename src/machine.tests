@@ -453,3 +453,48 @@ test "a Try around a checkpoint catches no microtask's error, and is still in fo
 
   expect play(text) == "reported 1; returned 2"
 }
+
+test "two sources with two tasks each allow six orders" {
+  text = """
+    To go:
+      1. For each n of [1, 2], for each source of ["b", "a"], queue a task on source, call source with n.
+    """
+
+  (choices, order) = each(
+    ("00", "a 1; a 2; b 1; b 2"),
+    ("010", "a 1; b 1; a 2; b 2"),
+    ("011", "a 1; b 1; b 2; a 2"),
+    ("100", "b 1; a 1; a 2; b 2"),
+    ("101", "b 1; a 1; b 2; a 2"),
+    ("11", "b 1; b 2; a 1; a 2"),
+  )
+
+  expect play(text, choices.bytes.map(digit => Size(digit - '0'))) == "returned undefined; {order}"
+}
+
+test "a checkpoint follows each task, however it ends, and a task may hold one" {
+  (step, story) = each(
+    ("Do nothing", "rest; micro"),
+    ("Return 1", "micro"),
+    ("Throw 1", "reported 1; micro"),
+    ("Perform a microtask checkpoint", "micro; rest"),
+  )
+
+  text = """
+    To go:
+      1. Queue a task on "a":
+        1. Queue a task on "a", call "third".
+        2. Queue a microtask, call "micro".
+        3. {step}.
+        4. Call "rest".
+      2. Queue a task on "a", call "second".
+      3. Perform a microtask checkpoint.
+    """
+
+  expect play(text) == "returned undefined; {story}; second; third"
+}
+
+test "a source has to be a string" {
+  expect play("To go:\n1. Try, queue a task on 5, return.\n2. Catch any error, return.")
+    == "step 1: 5 isn't a string"
+}

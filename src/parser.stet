@@ -140,6 +140,7 @@ fn Parser.action(edit self, edit line: Line, edit following: List<Item>) -> Acti
   if line.sentence.eat("while") { return @repeat(edit line) }
   if line.sentence.eat("for each") { return @for_each(edit line) }
   if line.sentence.eat("optionally") { return :optionally(@body(edit line)) }
+  if line.sentence.eat("queue a task on") { return @queue_task(edit line) }
   if line.sentence.eat("queue a microtask") { return :queue_microtask(@queued_body(edit line)) }
   if line.sentence.eat("do one of") { return @one_of(edit line) }
   if line.sentence.eat("in any order") or line.sentence.eat("in either order") {
@@ -260,6 +261,11 @@ fn Parser.loop_body(edit self, edit line: Line) -> BlockId {
   body = @body(edit line)
   @is_in_loop = was_in_loop
   body
+}
+
+fn Parser.queue_task(edit self, edit line: Line) -> Action {
+  source = @scope.expression(edit line.sentence)
+  :queue_task(source, @queued_body(edit line))
 }
 
 // Queued steps run apart from the line that queues them, so they can't leave a loop around it, and

@@ -96,7 +96,7 @@ test "a malformed loop is refused, with its place" {
 }
 
 test "queued steps can leave only their own loops" {
-  (queue, leave) = ("Queue a microtask", each("Break", "Continue"))
+  (queue, leave) = (each("Queue a microtask", "Queue a task on \"b\""), each("Break", "Continue"))
   expect complaint("To a:\n1. While true:\n 1. {queue}:\n  1. {leave}.")
     == "4:6: this step has to be inside a loop of the queued steps"
   expect complaint("To a:\n1. While true:\n 1. {queue}, while true, {leave}.\n 2. {leave}.")

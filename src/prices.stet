@@ -85,6 +85,10 @@ fn Weight.new(standard: Standard, step: Step) -> Weight {
     }
     :branch(condition, _, _) | :repeat(condition, _) => weight.add_condition(condition)
     :guard(_, handlers) => weight.other += handlers.sum(handler => handler.part_count())
+    :queue_task(source, _) => {
+      weight.add(source)
+      weight.saves_variables = true
+    }
     :queue_microtask(_) => weight.saves_variables = true
 
     // A group's members are paid for by the leg that pauses to choose one.

@@ -69,6 +69,8 @@ test "a Try pays for its Catch steps, and a Run for the variables that it makes"
 
 test "queueing pays for the variables that it copies, and not for shared ones" {
   expect first_price("Queue a microtask, return s.") == 101
+  expect first_price("Queue a task on \"a\", return s.") == 101
+  expect first_price("Queue a task on s, return.") == 201
 }
 
 test "a callback's reply is paid for only by an attempt that gets it" {

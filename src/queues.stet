@@ -1,6 +1,8 @@
 // The steps that a run has set aside for later, and the order in which they may begin.
 import ./evaluation { Slots }
 import ./standard { BlockId, Place }
+import ./strings { String }
+import ./values { bytes_per_part }
 
 // Queued steps, with the step that queued them and their own copy of its variables. Those are
 // frozen and measured once, since the search copies the queues for each option that it tries.
@@ -11,8 +13,12 @@ pub type Job {
   saved_parts: Size,
 }
 
-// The oldest comes first.
-pub type Queues { pub readonly microtasks: List<Job> = [] }
+// A source that has tasks.
+data Lane { source: String, tasks: List<Job> }
+
+// In each list of jobs, the oldest comes first. `lanes` is sorted by source, so that runs which
+// queued the same tasks come to the same state, whichever source they began with.
+pub type Queues { pub readonly microtasks: List<Job> = [], lanes: List<Lane> = [] }
 
 pub fn Job.new(origin: Place, body: BlockId, take variables: Slots) -> Job {
   saved_parts = variables.part_count()
@@ -21,16 +27,42 @@ pub fn Job.new(origin: Place, body: BlockId, take variables: Slots) -> Job {
 
 pub fn Queues.new() -> Queues { Queues {} }
 
-pub fn Queues.is_empty(self) -> Bool { @microtasks.is_empty() }
+pub fn Queues.is_empty(self) -> Bool { @microtasks.is_empty() and @lanes.is_empty() }
 
 // Measures roughly how much memory a copy takes.
-pub fn Queues.part_count(self) -> Size { @microtasks.size }
+pub fn Queues.part_count(self) -> Size {
+  @microtasks.size
+    + @lanes.sum(lane => 1 + lane.source.byte_count() / bytes_per_part + lane.tasks.size)
+}
 
 // Measures the jobs' variables, which copies share.
-pub fn Queues.saved_part_count(self) -> Size { @microtasks.sum(job => job.saved_parts) }
+pub fn Queues.saved_part_count(self) -> Size {
+  @microtasks.sum(job => job.saved_parts)
+    + @lanes.sum(lane => lane.tasks.sum(job => job.saved_parts))
+}
 
 pub fn Queues.add_microtask(edit self, take job: Job) { @microtasks.push(job) }
 
 pub fn Queues.take_microtask(edit self) -> Job? {
   if @microtasks.is_empty() { none } else { @microtasks.remove(0) }
+}
+
+pub fn Queues.add_task(edit self, take source: String, take job: Job) {
+  at = @lanes.partition_point(lane => lane.source < source)
+  if at < @lanes.size and @lanes[at].source == source {
+    @lanes[at].tasks.push(job)
+  } else {
+    @lanes.insert(at, Lane { source, tasks: [job] })
+  }
+}
+
+// Returns the step that queued each source's oldest task.
+pub fn Queues.next_origins(self) -> List<Place> { @lanes.map(lane => lane.tasks[0].origin) }
+
+// Takes the oldest task of one source, which is numbered as in `next_origins`.
+pub fn Queues.take_task(edit self, index: Size) -> (String, Job) {
+  source = copy @lanes[index].source
+  job = @lanes[index].tasks.remove(0)
+  if @lanes[index].tasks.is_empty() { _ = @lanes.remove(index) }
+  (source, job)
 }

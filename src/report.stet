@@ -124,6 +124,7 @@ fn Reporter.describe(self, place: Place, decision: Decision) -> Text {
     :pick(alternative) => "picked {@quote(alternative)}"
     :next_step(next) => "went next to {@quote(next)}"
     :next_item(item) => "went next to {item.written()} in {@quote(place)}"
+    :next_task(source, origin) => "ran the task on {source.written()} from {@quote(origin)}"
   }
 }
 

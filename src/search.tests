@@ -161,3 +161,23 @@ test "running out of budget is the reason given, even after a mistake" {
   text = "To go:\n1. Let n be 0.\n2. Optionally, call 5.\n3. While true, set n to n + 1."
   expect verdict(text, "run go; returned").starts_with("out of budget")
 }
+
+test "silent tasks don't take a factorial of attempts, in whatever order they're queued" {
+  text = group(10, n => "Queue a task on \"{n}\", let x be {n}.")
+  expect verdict(text, `run go; returned; call "a"`, 200_000).starts_with("no:")
+}
+
+test "a task that may poll forever doesn't hide a run that matches" {
+  text = """
+    Shared is-done is false.
+    To go:
+      1. Run poll with 0.
+      2. Queue a task on "{each("a", "z")}", set is-done to true.
+    To poll given n:
+      1. If is-done is true, call "done" with n.
+      2. Otherwise, queue a task on "m", run poll with n + 1.
+    """
+
+  expect verdict(text, `run go; returned; call "done" with 4`).starts_with("permitted")
+  expect verdict(text, `run go; returned; call "done" with 0`).starts_with("out of budget")
+}

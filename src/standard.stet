@@ -48,6 +48,7 @@ pub type Action =
   | optionally(BlockId)
   | one_of(BlockId)
   | any_order(BlockId)
+  | queue_task(source: Expression, BlockId)
   | queue_microtask(BlockId)
   | checkpoint
 

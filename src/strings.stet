@@ -6,6 +6,9 @@ import json
 // when they have the same code units.
 pub type String { bytes: List<u8> }
 
+// This order is only for keeping strings sorted. It isn't that of their code units.
+pub String is Ordered
+
 const half_size = 3
 
 pub fn String.new(text: Str) -> String { String { bytes: copy text.bytes } }

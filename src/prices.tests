@@ -1,3 +1,4 @@
+import ./attempt { Attempt }
 import ./helpers { trial_of }
 import ./report { Reporter }
 import ./search { decide }
@@ -71,6 +72,17 @@ test "queueing pays for the variables that it copies, and not for shared ones" {
   expect first_price("Queue a microtask, return s.") == 101
   expect first_price("Queue a task on \"a\", return s.") == 101
   expect first_price("Queue a task on s, return.") == 201
+}
+
+test "a leg pays for the queued variables that it begins to use, or that it stores" {
+  text = "To go given x:\n1. For each source of [\"a\", \"b\", \"c\"], queue a task on source, call source."
+  trial = trial_of(text, "run go with {long_string()}; returned; call \"a\"")
+  start = Attempt.first(trial).follow(trial, 0, 10_000).attempt
+  (stored, wrong) = (start.follow(trial, 0, 10_000), start.follow(trial, 1, 10_000))
+  expect stored.stop is :paused and stored.cost / 100 == 3
+
+  // This one also ends with its task's own copy.
+  expect wrong.stop is :diverged and wrong.cost / 100 == 1 + 4
 }
 
 test "a callback's reply is paid for only by an attempt that gets it" {

@@ -19,6 +19,19 @@ expect_exit 0 '100,000 optional steps'
 { echo 'run go'; seq 200 -1 1 | sed 's/.*/call "&"/'; echo returned; } > seen
 expect_exit 0 '200 unordered steps, seen in reverse'
 
+cat > text <<END
+To go:
+  1. For each source of ["$(seq -s '", "' 20)"]:
+    1. For each n of [1, 2, 3, 4, 5], queue a task on source, call source with n.
+END
+{
+  printf 'run go\nreturned\n'
+  for n in 1 2 3 4 5; do seq 20 -1 1 | sed "s/.*/call \"&\" with $n/"; done
+} > seen
+expect_exit 0 '20 sources that take turns'
+echo 'call "wrong"' >> seen
+expect_exit 1 '20 sources, and then a wrong line'
+
 printf 'run go\nreturned 1\n' > seen
 
 awk 'BEGIN {
@@ -73,6 +86,18 @@ expect_runaway "If [$(seq -s , 100000)] contains 0, return." 'searching a long l
 expect_runaway "Let total be $(seq -s + 100000)." 'a long sum'
 expect_runaway "Let s be \"$long\".
     3. If $(seq 1000 | sed 's/.*/s is not s or/' | tr '\n' ' ') n is 0, return." 'rereading a string'
+expect_runaway 'Queue a microtask, return.' 'ever more microtasks'
+expect_runaway "Let s be \"$long\".
+    3. Optionally, queue a task on \"a\", return." 'tasks that each copy a long string'
+expect_runaway "Optionally, queue a task on \"$long\", return." 'a source with a long name'
+
+cat > text <<'END'
+To go:
+  1. Queue a task on "a", run go.
+  2. Queue a task on "b", run go.
+  3. Return 1.
+END
+expect_exit 3 'tasks that multiply'
 
 # The search remembers some attempts for its report. Whatever their size and however they stopped,
 # that mustn't slow the many small ones that follow, whether those pause or diverge.

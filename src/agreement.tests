@@ -8,41 +8,51 @@ import ./samples { Sample, draw_sample }
 import ./search { Verdict }
 import ./trial { Trial }
 
-const max_calls = 6
+// A run is cut short once it has this many lines besides its ending.
+const max_lines = 6
 
 // Grows an observation a line at a time, from the lines that the model allows next.
 fn draw_run(edit rng: Rng, sample: Sample) -> Seen {
   var seen = Seen {}
   loop {
     allowed = next_lines(Model { sample, seen }.ends(), seen.exchanges.size)
-    line = rng.choice(allowed) else return Seen { ..seen, ending: "threw 0" }
-    if not line.starts_with("call") { return Seen { ..seen, ending: line } }
-    if seen.exchanges.size == max_calls { return Seen { ..seen, ending: "threw 0" } }
+    line = rng.choice(allowed) else break
+    is_full = seen.exchanges.count(exchange => not exchange.is_ending()) == max_lines
+    if is_full and not Exchange { line }.is_ending() { break }
     seen.exchanges.push(draw_exchange(edit rng, line))
   }
+
+  if not seen.exchanges.any(exchange => exchange.is_ending()) {
+    seen.exchanges.push(Exchange { line: "threw 0" })
+  }
+
+  seen
 }
 
-fn draw_exchange(edit rng: Rng, call: Str) -> Exchange {
-  Exchange { call, is_error: rng.chance(0.15), value: draw_datum(edit rng) }
+fn draw_exchange(edit rng: Rng, line: Str) -> Exchange {
+  if not line.starts_with("call") { return Exchange { line } }
+  Exchange { line, is_error: rng.chance(0.15), value: draw_datum(edit rng) }
 }
 
 // Returns a run, or a near miss.
 fn draw_seen(edit rng: Rng, sample: Sample) -> Seen {
   var seen = draw_run(edit rng, sample)
   size = seen.exchanges.size
-  at = rng.below(size + 1)
+  at = rng.below(size)
   match rng.below(7) {
     0 => seen.exchanges.insert(at, draw_exchange(edit rng, "call \"{at % 2}\""))
-    1 if at < size => _ = seen.exchanges.remove(at)
+    1 if not seen.exchanges[at].is_ending() => _ = seen.exchanges.remove(at)
     2 if at + 1 < size => seen.exchanges.swap(at, at + 1)
-    3 => seen.ending = "threw 0"
+    3 => for edit exchange in seen.exchanges {
+      if exchange.is_ending() { exchange.line = "threw 0" }
+    }
     else => {}
   }
 
   seen
 }
 
-// Returns what the runs that reproduced this many calls did next.
+// Returns what the runs that reproduced this many lines did next.
 fn next_lines(ends: [World], matched: Int) -> List<Text> {
   lines = ends.filter_map(end => {
     if end.matched == matched and end.completion is :diverged(line) { copy line } else { none }
@@ -54,22 +64,27 @@ fn next_lines(ends: [World], matched: Int) -> List<Text> {
 fn trial_for(model: Model) -> Trial {
   var observed = "{first_line}\n"
   for exchange in model.seen.exchanges { observed.add("{exchange.prose()}\n") }
-  trial_of(model.sample.source, observed + model.seen.ending)
+  trial_of(model.sample.source, observed)
 }
 
 fn report_on(model: Model, is_trace: Bool, budget: Int = 1_000_000) -> Text {
   trial = trial_for(model)
-  lines = List.filled_by(model.seen.exchanges.size + 1, index => index + 2)
+  lines = List.filled_by(model.seen.exchanges.size, index => index + 2)
   Reporter { trial, lines, budget, shows_every_step: is_trace }.report(search.decide(trial, budget))
 }
 
 // Checks the first paragraph of a refusal, which lists any 10 of the lines that were allowed.
 fn check_difference(model: Model, paragraph: Str, matched: Int, allowed: [Text]) {
   lines = paragraph.lines()
-  observed = model.seen.exchanges.get(matched)?.call else model.seen.ending
-  expect lines[0]
-    == "Not permitted: no run of the text gets past line {matched + 2} of the observation."
-  expect lines[1] == "  observed: {observed}"
+  if model.seen.exchanges.get(matched) is some(observed) {
+    expect lines[0]
+      == "Not permitted: no run of the text gets past line {matched + 2} of the observation."
+    expect lines[1] == "  observed: {observed.line}"
+  } else {
+    expect lines[0] == "Not permitted: no run of the text stops where the observation does."
+    expect lines[1] == "  observed: nothing more"
+  }
+
   listed = lines[2..].filter_map(line => copy line.cut_text(": ").1)
   if allowed.is_empty() {
     expect lines[2..] == ["  expected: nothing more, since the text loops forever"]
@@ -81,11 +96,16 @@ fn check_difference(model: Model, paragraph: Str, matched: Int, allowed: [Text])
   }
 }
 
+// The number of callbacks among the observation's first lines.
+fn call_count(model: Model, matched: Int) -> Int {
+  model.seen.exchanges[..matched].count(exchange => exchange.is_call())
+}
+
 // The paragraph that says where an attempt stopped.
 fn position(model: Model, subject: Str, end: World) -> Text {
-  callbacks = model.seen.exchanges.size.with_noun("callback", "callbacks")
+  callbacks = call_count(model, model.seen.exchanges.size).with_noun("callback", "callbacks")
   steps = end.path.reversed().map(line => model.sample.quotes[line]).join("\n  within ")
-  "{subject} reproduced {end.matched} of {callbacks}, and reached\n  {steps}"
+  "{subject} reproduced {call_count(model, end.matched)} of {callbacks}, and reached\n  {steps}"
 }
 
 // An attempt that was cut short may be anywhere, but each step that it's within has to have run the
@@ -143,7 +163,9 @@ fn check_report(model: Model, is_trace: Bool) -> Text {
   leaders = diverged.filter(end => not diverged.any(other => has_overtaken(other, end)))
   furthest = leaders.max_by(end => end.path[..]) else {
     // The best runs all loop forever, so they have no one step at which they stopped.
-    expect paragraphs[1].starts_with("The furthest attempt reproduced {matched} of")
+    expect paragraphs[1].starts_with(
+      "The furthest attempt reproduced {call_count(model, matched)} of"
+    )
     check_nesting(model, paragraphs[1])
     expect followed.any(end => end.matched == matched)
     return "endless"
@@ -215,9 +237,10 @@ test "a small budget is undecided, or gives the same report as a large one" {
 
     // The attempt was cut short, so its choices have to lead at least as far as it says.
     paragraphs = report.split_text("\n\n").list()
-    matched = paragraphs[1].words().get(4)?.to_int() else panic("it says how much was reproduced")
+    calls = paragraphs[1].words().get(4)?.to_int() else panic("it says how much was reproduced")
     check_nesting(model, paragraphs[1])
-    expect follow(model, paragraphs[2], is_trace).any(end => end.matched >= matched)
+    expect follow(model, paragraphs[2], is_trace)
+      .any(end => call_count(model, end.matched) >= calls)
     trial = trial_for(model)
     has_begun = budget >= trial.prices.advance(trial.start)
     if is_trace { expect (paragraphs[2] != "Its steps:\n") == has_begun }

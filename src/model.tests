@@ -3,14 +3,21 @@
 import ./formulas { Bindings, Datum, Formula, Name, Nonsense, Question }
 import ./samples { Catch, Clause, Sample, Step }
 
-// A call as an observation spells it, and its reply.
-pub data Exchange { call: Text, is_error: Bool, value: Datum }
+// A line as an observation spells it, and its reply if it's a call.
+pub data Exchange { line: Text, is_error: Bool = false, value: Datum = :word("undefined") }
 
-pub fn Exchange.prose(self) -> Text {
-  "{@call} {if @is_error { "threw" } else { "returned" }} {@value.prose()}"
+pub fn Exchange.is_call(self) -> Bool { @line.starts_with("call") }
+
+pub fn Exchange.is_ending(self) -> Bool {
+  @line.starts_with("returned") or @line.starts_with("threw")
 }
 
-pub data Seen { exchanges: List<Exchange> = [], ending: Text = "" }
+pub fn Exchange.prose(self) -> Text {
+  if not @is_call() { return @line }
+  "{@line} {if @is_error { "threw" } else { "returned" }} {@value.prose()}"
+}
+
+pub data Seen { exchanges: List<Exchange> = [] }
 
 pub type Completion =
   | normal
@@ -53,21 +60,38 @@ const max_runs = 4
 // Every observation starts like this.
 pub const first_line = "run go with 0, [1]"
 
-// Returns where each run stops: at its end, a mistake, or its first call that wasn't observed.
+// Returns where each run stops: at its end, a mistake, or its first line that wasn't observed.
 pub fn Model.ends(self) -> List<World> {
   start = World { bindings: Bindings(:number(0), :list([:number(1)])) }
-  @block(@sample.go, start).map(world => match world.completion {
-    :normal => @ended(world, "returned undefined")
-    :exited(value) => @ended(world, "returned {value.prose()}")
-    :threw(error) => @ended(world, "threw {error.prose()}")
+  ended = @block(@sample.go, start).map(world => match world.completion {
+    :normal => @showing("returned undefined", world)
+    :exited(value) => @showing("returned {value.prose()}", world)
+    :threw(error) => @showing("threw {error.prose()}", world)
     :stopped | :continued => panic("a loop absorbs these")
     else => world
   })
+
+  ended.map(world => @finished(world))
 }
 
-fn Model.ended(self, world: World, ending: Str) -> World {
-  is_exact = world.matched == @seen.exchanges.size and ending == @seen.ending
-  world.ending_in(if is_exact { :reproduced } else { :diverged(ending) })
+fn Model.finished(self, world: World) -> World {
+  if world.completion is not :normal { return world }
+  is_exact = world.matched == @seen.exchanges.size
+  world.ending_in(if is_exact { :reproduced } else { :diverged("nothing more") })
+}
+
+// Goes on normally if the observation has this line next.
+fn Model.showing(self, line: Str, before: World) -> World {
+  exchange = @seen.exchanges.get(before.matched) else return before.ending_in(:diverged(line))
+  if exchange.line != line { return before.ending_in(:diverged(line)) }
+  var world = before.ending_in(:normal)
+  is_last = world.matched == @seen.exchanges.size - 1
+  if @is_tracing() and not (is_last and exchange.is_ending()) {
+    world = @telling("    line {world.matched + 2}: {exchange.prose()}", world)
+  }
+
+  if world.completion is :normal { world.matched += 1 }
+  world
 }
 
 fn World.ending_in(self, take completion: Completion) -> World { World { ..self, completion } }
@@ -171,15 +195,10 @@ fn spelled_call(bindings: Bindings, callback: Formula, arguments: [Formula]) -> 
   "call {name} with {arguments.map(argument => bindings.datum(argument).prose()).join(", ")}"
 }
 
-fn Model.call(self, call: Str, target: Name?, take world: World) -> World {
-  exchange = @seen.exchanges.get(world.matched) else return world.ending_in(:diverged(call))
-  if exchange.call != call { return world.ending_in(:diverged(call)) }
-  if @is_tracing() {
-    world = @telling("    line {world.matched + 2}: {exchange.prose()}", world)
-  }
-
+fn Model.call(self, call: Str, target: Name?, before: World) -> World {
+  world = @showing(call, before)
   if world.completion is not :normal { return world }
-  world.matched += 1
+  exchange = @seen.exchanges[before.matched]
   if exchange.is_error { return world.ending_in(:threw(exchange.value)) }
   world.storing(target, exchange.value)
 }

@@ -46,6 +46,9 @@ fn draw_seen(edit rng: Rng, sample: Sample) -> Seen {
     3 => for edit exchange in seen.exchanges {
       if exchange.is_ending() { exchange.line = "threw 0" }
     }
+    4 if not sample.queued.is_empty() => {
+      seen.exchanges.insert(at + 1, Exchange { line: "reported {at % 2}" })
+    }
     else => {}
   }
 
@@ -109,12 +112,17 @@ fn position(model: Model, subject: Str, end: World) -> Text {
 }
 
 // An attempt that was cut short may be anywhere, but each step that it's within has to have run the
-// algorithm of the step above, and the last has to be one of "go".
+// algorithm of the step above, and the last has to be one of "go", or queued.
 fn check_nesting(model: Model, paragraph: Str) {
   steps = paragraph.lines()[1..].map(line => line.trim().trim_prefix("within "))
   for depth, step in steps {
     expect model.sample.quotes.has(step)
-    expect step.contains(if depth == steps.size - 1 { `of "go":` } else { `of "helper":` })
+    if depth == steps.size - 1 {
+      expect step.contains(`of "go":`) or model.sample.queued.has(step)
+    } else {
+      expect step.contains(`of "helper":`)
+    }
+
     if depth > 0 { expect step.contains("helper with") }
   }
 }
@@ -132,6 +140,15 @@ fn follow(model: Model, paragraph: Str, is_trace: Bool) -> List<World> {
 fn has_overtaken(end: World, other: World) -> Bool {
   end.has_returned and other.path.size > end.path.size and other.path[..end.path.size] == end.path
 }
+
+// What only a report on queued work says.
+const queue_phrases: List<Text> = [
+  "ran the task on",
+  "after line",
+  "expected: nothing more\n",
+  "expected: reported",
+  "stops where",
+]
 
 // Checks the report on one observation, and returns its kind.
 fn check_report(model: Model, is_trace: Bool) -> Text {
@@ -219,12 +236,34 @@ test "a report on a recursive text agrees with the model" {
   expect counts["permitted"] > 100 and counts["refused"] > 50 and counts["mistaken"] > 100
 }
 
+test "a report on a text that queues work agrees with the model" {
+  set_time_limit(120s)
+  var counts = Map<Text, Int>()
+  for seed in 0..2000 {
+    var rng = random.new(u64(seed))
+    sample = draw_sample(rng.next(), is_recursive: seed % 2 == 1, has_queues: true)
+    for round in 0..4 {
+      model = Model { sample, seen: draw_seen(edit rng, sample) }
+      kind = check_report(model, is_trace: round % 2 == 1)
+      counts.increment(kind)
+      if kind == "unknown" { continue }
+      report = report_on(model, is_trace: false)
+      for phrase in queue_phrases {
+        if report.contains(phrase) { counts.increment(phrase) }
+      }
+    }
+  }
+
+  expect counts["permitted"] > 1500 and counts["refused"] > 2000 and counts["mistaken"] > 500
+  expect counts["unknown"] < 500 and queue_phrases.all(phrase => counts[phrase] > 100)
+}
+
 test "a small budget is undecided, or gives the same report as a large one" {
   set_time_limit(120s)
   var undecided_count = 0, settled_count = 0
-  for seed in 0..2000 {
+  for seed in 0..3000 {
     var rng = random.new(u64(seed))
-    sample = draw_sample(rng.next())
+    sample = draw_sample(rng.next(), has_queues: seed >= 2000)
     model = Model { sample, seen: draw_seen(edit rng, sample) }
     is_trace = rng.chance(0.5)
     budget = rng.below(40)
@@ -286,9 +325,9 @@ fn gist(verdict: Verdict) -> Text? {
 test "adding notes anywhere leaves the verdict as it was, and no choice names one" {
   set_time_limit(120s)
   var compared = 0
-  for seed in 0..2000 {
+  for seed in 0..3000 {
     var rng = random.new(u64(seed))
-    sample = draw_sample(rng.next(), is_recursive: seed % 2 == 1)
+    sample = draw_sample(rng.next(), is_recursive: seed % 2 == 1, has_queues: seed >= 2000)
     model = Model { sample, seen: draw_seen(edit rng, sample) }
     plain = gist(search.decide(trial_for(model), 10_000)) else continue
     for chance in [0.2, 1.0] {
@@ -296,12 +335,13 @@ test "adding notes anywhere leaves the verdict as it was, and no choice names on
       noted = Model { ..model, sample: Sample { ..sample, source } }
       expect gist(search.decide(trial_for(noted), 1_000_000)) == plain
       expect not report_on(noted, is_trace: false).lines().any(line => {
-        line.starts_with("  before line") and line.contains(`": Note:`)
+        (line.starts_with("  before line") or line.starts_with("  after line"))
+          and line.contains(`": Note:`)
       })
     }
 
     compared += 1
   }
 
-  expect compared > 1800
+  expect compared > 2700
 }

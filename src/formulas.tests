@@ -4,8 +4,11 @@ import random { Rng }
 // `word` is any other literal, as it's spelled.
 pub type Datum = number(Int) | word(Text) | list(List<Datum>)
 
-// Every algorithm is given x and log. Only a `Let` gives y a value.
-pub type Name = x | log | y
+// Every algorithm is given x and log. Only a `Let` gives y a value. A text that queues work also
+// has the last two, which are shared.
+pub type Name = x | log | y | total | history
+
+pub const shared_lines = "Shared total is 0.\nShared history is [2].\n"
 
 pub type Formula =
   | literal(Datum)
@@ -73,6 +76,7 @@ fn draw_operand(edit rng: Rng, names: [Name]) -> Formula {
   match rng.below(40) {
     0 => :variable(:log)
     1..=8 if names.has(:y) => :variable(:y)
+    9..=15 if names.has(:total) => :variable(:total)
     1..=22 => :variable(:x)
     else => :literal(draw_datum(edit rng))
   }
@@ -82,6 +86,7 @@ fn draw_operand(edit rng: Rng, names: [Name]) -> Formula {
 pub fn draw_list(edit rng: Rng, names: [Name]) -> Formula {
   match rng.below(20) {
     0 => draw_operand(edit rng, names)
+    1..=3 if names.has(:history) => :variable(:history)
     1..=8 => :variable(:log)
     else => :list(List.filled_by(rng.below(4), _ => draw_number(edit rng, names)))
   }
@@ -116,7 +121,13 @@ pub fn draw_question(edit rng: Rng, names: [Name]) -> Question {
 }
 
 pub fn Bindings.new(take x: Datum, take log: Datum) -> Bindings {
-  Bindings { by_name: [x, log, none] }
+  Bindings { by_name: [x, log, none, :number(0), :list([:number(2)])] }
+}
+
+// Returns these bindings, with the shared variables as `latest` has them.
+pub fn Bindings.sharing(take self, latest: Bindings) -> Bindings {
+  for name in [Name.total, Name.history] { @by_name[Int(name)] = latest.by_name[Int(name)] }
+  self
 }
 
 pub fn Bindings.set(edit self, name: Name, take datum: Datum) { @by_name[Int(name)] = datum }

@@ -32,15 +32,21 @@ pub type Completion =
   | reproduced
   | diverged(instead: Text)
 
+// Queued steps, with the line that queued them. `source` is a task's, as it's spelled.
+pub data Queued { source: Text?, line: Int, body: List<Step>, bindings: Bindings }
+
 // `path` has the line of each step that's waiting for an algorithm, and then of the latest step.
 // `has_returned` says that the latest step ran an algorithm, which has ended. `told` counts the
-// lines of the script that the run has followed.
+// lines of the script that the run has followed. `queue` has both tasks and microtasks, oldest
+// first.
 pub data World {
   matched: Int = 0,
   told: Int = 0,
   path: List<Int> = [0],
   has_returned: Bool = false,
   bindings: Bindings,
+  queue: List<Queued> = [],
+  is_in_microtask: Bool = false,
   completion: Completion = :normal,
 }
 
@@ -51,11 +57,12 @@ pub data Script { lines: List<Text>, is_trace: Bool }
 // With a script, the model follows only the run that it describes.
 pub data Model { sample: Sample, seen: Seen, script: Script? = none }
 
-// The model gives up on a loop that has more states than this, a list that grows longer, or a
-// recursion that goes deeper.
+// The model gives up on a loop that has more states than this, a list or a queue that grows longer,
+// a recursion that goes deeper, or queued work that has more states.
 const max_loop_states = 20
 const max_items = 6
 const max_runs = 4
+const max_queue_states = 100
 
 // Every observation starts like this.
 pub const first_line = "run go with 0, [1]"
@@ -71,7 +78,80 @@ pub fn Model.ends(self) -> List<World> {
     else => world
   })
 
-  ended.map(world => @finished(world))
+  ended.flat_map(world => @drain(world, runs_tasks: true)).map(world => @finished(world))
+}
+
+// Runs microtasks until none is left. With `runs_tasks`, it goes on until nothing is queued.
+fn Model.drain(self, start: World, runs_tasks: Bool) -> List<World> {
+  var waiting: List<World> = [start], tried = Set<World>(), ends = List<World>()
+  while waiting.pop() is some(world) {
+    if world.completion is not :normal {
+      ends.push(world)
+    } else if not tried.put(world) {
+      ends.push(world.ending_in(:repeating))
+    } else if tried.size > max_queue_states + @script_size() {
+      ends.push(world.ending_in(:runaway))
+    } else if world.queue.find_where(queued => queued.source is none) is some(index) {
+      waiting.extend(@run_queued(index, world))
+    } else if runs_tasks and not world.queue.is_empty() {
+      waiting.extend(@run_any_task(world))
+    } else {
+      ends.push(world)
+    }
+  }
+
+  distinct(ends)
+}
+
+fn Model.run_any_task(self, world: World) -> List<World> {
+  has_choice = world.queue.any(task => task.source != world.queue[0].source)
+  var ends = List<World>()
+  for index, task in world.queue {
+    if world.queue[..index].any(older => older.source == task.source) { continue }
+    source = task.source else panic("no microtask is waiting")
+    choice = "ran the task on {source} from {@sample.quotes[task.line]}"
+    ends.extend(@run_queued(index, if has_choice { @choosing(choice, world) } else { world }))
+  }
+
+  ends
+}
+
+fn Model.run_queued(self, index: Size, world: World) -> List<World> {
+  queued = world.queue[index]
+  start = World {
+    ..world,
+    path: [0],
+    bindings: queued.bindings.sharing(world.bindings),
+    queue: all_but(world.queue, index),
+    is_in_microtask: queued.source is none,
+  }
+
+  @block(queued.body, start).map(end => match end.completion {
+    :exited(_) => end.ending_in(:normal)
+    :threw(error) => @showing("reported {error.prose()}", end)
+    :stopped | :continued => panic("a loop absorbs these")
+    else => end
+  })
+}
+
+fn Model.queueing(self, source: Text?, line: Int, body: [Step], take world: World) -> World {
+  if world.queue.size == max_items + @script_size() { return world.ending_in(:runaway) }
+  world.queue.push(Queued { source, line, body, bindings: world.bindings })
+  world
+}
+
+fn Model.checkpoint(self, world: World) -> List<World> {
+  if world.is_in_microtask { return [world] }
+  @drain(world, runs_tasks: false).map(end => {
+    if end.completion is not :normal { return end }
+    World {
+      ..world,
+      matched: end.matched,
+      told: end.told,
+      bindings: world.bindings.sharing(end.bindings),
+      queue: end.queue,
+    }
+  })
 }
 
 fn Model.finished(self, world: World) -> World {
@@ -115,7 +195,14 @@ fn Model.script_size(self) -> Size { @script?.lines.size else 0 }
 fn Model.is_tracing(self) -> Bool { @script?.is_trace else false }
 
 fn Model.choosing(self, choice: Str, world: World) -> World {
-  lead = if @is_tracing() { "  choice" } else { "before line {world.matched + 2}" }
+  lead = if @is_tracing() {
+    "  choice"
+  } else if world.matched == @seen.exchanges.size {
+    "after line {world.matched + 1}"
+  } else {
+    "before line {world.matched + 2}"
+  }
+
   @telling("  {lead}: {choice}", world)
 }
 
@@ -179,6 +266,9 @@ fn Model.perform(self, step: Step, world: World) -> List<World> {
     :for_each(list, is_unordered, body) => {
       @passes(step, bindings.items(list), is_unordered, body, world)
     }
+    :task(source, body) => [@queueing(spelled_string(bindings, source), step.line, body, world)]
+    :microtask(body) => [@queueing(none, step.line, body, world)]
+    :checkpoint => @checkpoint(world)
   }
 }
 
@@ -188,9 +278,14 @@ fn Model.clause(self, clause: Clause, world: World) -> List<World> {
   @block(clause.body, @beginning(clause.line, false, world))
 }
 
+fn spelled_string(bindings: Bindings, formula: Formula) -> Text {
+  spelling = bindings.datum(formula).prose()
+  if not spelling.starts_with("\"") { fail Nonsense {} }
+  spelling
+}
+
 fn spelled_call(bindings: Bindings, callback: Formula, arguments: [Formula]) -> Text {
-  name = bindings.datum(callback).prose()
-  if not name.starts_with("\"") { fail Nonsense {} }
+  name = spelled_string(bindings, callback)
   if arguments.is_empty() { return "call {name}" }
   "call {name} with {arguments.map(argument => bindings.datum(argument).prose()).join(", ")}"
 }
@@ -205,20 +300,20 @@ fn Model.call(self, call: Str, target: Name?, before: World) -> World {
 
 fn Model.run_helper(self, bindings: Bindings, target: Name?, world: World) -> List<World> {
   if world.path.size > max_runs + @script_size() { return [world.ending_in(:runaway)] }
-  start = World { ..world, path: world.path + [0], bindings }
+  start = World { ..world, path: world.path + [0], bindings: bindings.sharing(world.bindings) }
   @block(@sample.helper, start).map(end => {
     back = World {
       ..end,
       path: world.path,
       has_returned: true,
-      bindings: world.bindings,
+      bindings: world.bindings.sharing(end.bindings),
       completion: :normal,
     }
 
     match end.completion {
       :normal => back.storing(target, :word("undefined"))
       :exited(value) => back.storing(target, value)
-      else => World { ..end, bindings: world.bindings }
+      else => World { ..end, bindings: back.bindings }
     }
   })
 }

@@ -2,10 +2,18 @@
 import random { Rng }
 import ./formulas {
   Datum, Formula, Name, Question, draw_datum, draw_formula, draw_list, draw_number, draw_question,
+  shared_lines,
 }
 
-// `quotes` has each line of steps as a report should cite it.
-pub data Sample { source: Text, go: List<Step>, helper: List<Step>, quotes: List<Text> }
+// `quotes` has each line of steps as a report should cite it, and `queued` has those that queue
+// steps or are among them.
+pub data Sample {
+  source: Text,
+  go: List<Step>,
+  helper: List<Step>,
+  quotes: List<Text>,
+  queued: List<Text>,
+}
 
 // `line` counts the text's lines of steps from 0.
 pub data Step { line: Int, is_inline: Bool, kind: Kind }
@@ -28,6 +36,9 @@ pub type Kind =
   | guard(List<Step>, List<Catch>)
   | repeat(Question, List<Step>)
   | for_each(Formula, is_unordered: Bool, List<Step>)
+  | task(source: Formula, List<Step>)
+  | microtask(List<Step>)
+  | checkpoint
 
 // An `Otherwise` or a `Catch`.
 pub data Clause { line: Int, body: List<Step> }
@@ -35,7 +46,14 @@ pub data Clause { line: Int, body: List<Step> }
 // `errors` is none if it catches any error. If it names the error, it calls it x.
 pub data Catch { errors: List<Datum>?, names_error: Bool, clause: Clause }
 
-data Line { algorithm: Text, indent: Text, number: Text, own_number: Int, wording: Text = "" }
+data Line {
+  algorithm: Text,
+  indent: Text,
+  number: Text,
+  own_number: Int,
+  wording: Text = "",
+  is_queued: Bool = false,
+}
 
 // Where a step stands, which limits what it can be. Only a step that starts its line, or follows
 // `Otherwise,`, can have clauses.
@@ -50,21 +68,27 @@ data Context {
 data Numbering { indent: Text = "", prefix: Text = "", last: Int = 0 }
 
 // `names` has the variables that the algorithm has introduced so far.
-type Writer { rng: Rng, is_recursive: Bool, lines: List<Line> = [], names: List<Name> = [] }
+type Writer {
+  rng: Rng,
+  is_recursive: Bool,
+  has_queues: Bool,
+  lines: List<Line> = [],
+  names: List<Name> = [],
+}
 
 // In a recursive text, the helper may run itself.
-pub fn draw_sample(seed: u64, is_recursive: Bool = false) -> Sample {
-  var writer = Writer { rng: random.new(seed), is_recursive }
+pub fn draw_sample(seed: u64, is_recursive: Bool = false, has_queues: Bool = false) -> Sample {
+  var writer = Writer { rng: random.new(seed), is_recursive, has_queues }
   var go = List<Step>(), helper = List<Step>()
   var names: List<Text> = ["go", "helper"]
   writer.rng.shuffle(edit names)
   for algorithm in names {
-    writer.names = [:x, :log]
+    writer.names = if has_queues { [:x, :log, :total, :history] } else { [:x, :log] }
     steps = writer.block(Context { algorithm, depth: Int(algorithm == "helper") }, Numbering {})
     if algorithm == "go" { go = steps } else { helper = steps }
   }
 
-  var source = ""
+  var source: Text = if has_queues { shared_lines } else { "" }
   for algorithm in names {
     source.add("To {algorithm} given x, log:\n")
     for line in writer.lines.filter(line => line.algorithm == algorithm) {
@@ -72,9 +96,12 @@ pub fn draw_sample(seed: u64, is_recursive: Bool = false) -> Sample {
     }
   }
 
-  quotes = writer.lines.map(line => "step {line.number} of \"{line.algorithm}\": {line.wording}")
-  Sample { source, go, helper, quotes }
+  quotes = writer.lines.map(line => line.quote())
+  queued = writer.lines.filter(line => line.is_queued).map(line => line.quote())
+  Sample { source, go, helper, quotes, queued }
 }
+
+fn Line.quote(self) -> Text { "step {@number} of \"{@algorithm}\": {@wording}" }
 
 fn Writer.block(
   edit self,
@@ -83,7 +110,7 @@ fn Writer.block(
   needs_alternative: Bool = false,
 ) -> List<Step> {
   var steps = List<Step>()
-  count = @rng.between(1, 3)
+  count = @rng.between(1, 3) + if @has_queues and context.depth == 0 { 2 } else { 0 }
   while steps.size < count or (needs_alternative and steps.all(step => step.kind is :note)) {
     @start_line(context, edit numbering)
     steps.push(@step(context, edit numbering))
@@ -127,6 +154,12 @@ fn Writer.step(edit self, context: Context, edit numbering: Numbering) -> Step {
   line = @lines.size - 1
   is_inline = not @lines[line].wording.is_empty()
   inner = Context { ..context, depth: context.depth + 1 }
+  if @has_queues
+      and context.depth < 3
+      and @rng.chance(if context.depth == 0 { 0.6 } else { 0.25 }) {
+    return Step { line, is_inline, kind: @queueing(inner) }
+  }
+
   kind: Kind = match @rng.below(if context.depth < 3 { 24 } else { 12 }) {
     0 => @assign()
     1 => @append()
@@ -155,8 +188,39 @@ fn Writer.step(edit self, context: Context, edit numbering: Numbering) -> Step {
   Step { line, is_inline, kind }
 }
 
+fn Writer.queueing(edit self, context: Context) -> Kind {
+  match @rng.below(20) {
+    0..=3 => @said("Perform a microtask checkpoint", :checkpoint)
+    4..=9 => :microtask(@queued("Queue a microtask", context))
+    else => {
+      is_named = @rng.chance(0.98)
+      source: Formula = if is_named {
+        :literal(:word("\"{@rng.below(3)}\""))
+      } else {
+        :variable(:x)
+      }
+
+      :task(source, @queued("Queue a task on {source.prose()}", context))
+    }
+  }
+}
+
+fn Writer.queued(edit self, words: Str, context: Context) -> List<Step> {
+  first_line = @lines.size - 1
+  steps = @body(words, Context { ..context, is_in_loop: false })
+  for edit line in @lines[first_line..] { line.is_queued = true }
+
+  // A trace shows these when they run, even if they share the line that queued them.
+  steps.map(step => Step { ..step, is_inline: false })
+}
+
 // Writes the start of a step that gives a variable a value.
 fn Writer.target(edit self) -> Name {
+  if @has_queues and @rng.chance(0.4) {
+    @say("Set total to ")
+    return :total
+  }
+
   name: Name = if @rng.chance(0.7) { :x } else { :y }
   is_set = @names.has(name) and @rng.chance(0.5)
   @say(if is_set { "Set {name.name} to " } else { "Let {name.name} be " })
@@ -172,7 +236,14 @@ fn Writer.assign(edit self) -> Kind {
 
 fn Writer.append(edit self) -> Kind {
   item = draw_number(edit @rng, @names)
-  list: Name = if @rng.chance(0.95) { :log } else { :x }
+  list: Name = if @has_queues and @rng.chance(0.4) {
+    :history
+  } else if @rng.chance(0.95) {
+    :log
+  } else {
+    :x
+  }
+
   @said("Append {item.prose()} to {list.name}", :append(item, list))
 }
 

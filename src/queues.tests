@@ -1,6 +1,9 @@
 import random { Rng }
 import ./helpers { trial_of }
+import ./machine { Machine }
 import ./search { Verdict, decide }
+import ./standard { Standard }
+import ./values { Call }
 
 const source_count = 20
 const tasks_per_source = 5
@@ -73,4 +76,70 @@ test "20 sources with five tasks each are settled at the default budget, in any 
     expect judge(shape, calls[..last] + [copy `call "wrong"`]) is :not_permitted(_, expected)
       and expected == calls[last..]
   }
+}
+
+// Any steps may queue more, hold a checkpoint, throw or leave. Each job has its own number, and
+// says when it's queued and when it begins.
+const busy = """
+  Shared count is 0.
+  To act:
+    1. While count is less than 40, do one of:
+      1. Optionally, return.
+      2. Optionally, throw 1.
+      3. Perform a microtask checkpoint.
+      4. Run add with "microtask".
+      5. For each source of ["b", "a", "c"] in any order, optionally, run add with source.
+      6. Try, run act.
+      7. Catch any error, do nothing.
+  To add given source:
+    1. Set count to count + 1.
+    2. Let id be count.
+    3. Call "queued" with source, id.
+    4. If source is "microtask", queue a microtask, run begin with source, id.
+    5. Otherwise, queue a task on source, run begin with source, id.
+  To begin given source, id:
+    1. Call "began" with source, id.
+    2. Run act.
+  """
+
+// Runs a machine to its end with random choices, and returns its calls.
+fn calls_of_any_run(edit rng: Rng, standard: Standard, take machine: Machine) -> List<Call> {
+  var calls = List<Call>()
+  loop {
+    match copy machine.status {
+      :ready => machine.advance(standard)
+      :choosing(freedom) => machine.choose(rng.below(freedom.option_count()))
+      :calling(call, _) => {
+        calls.push(call)
+        machine.answer(:returned(:undefined))
+      }
+      :announcing(_) => machine.acknowledge()
+      :finished => return calls
+      :mistaken(_) => panic("the text has no mistake")
+    }
+  }
+}
+
+test "whatever throws, each job runs once and in order, and no task begins before a microtask" {
+  trial = trial_of(busy, "run act; returned")
+  var rng = random.new(1), job_count = 0
+  for _ in 0..1000 {
+    var waiting = List<(Text, Text)>()  // the source and the number of each job, oldest first
+    for call in calls_of_any_run(edit rng, trial.standard, trial.start) {
+      (source, id) = (call.arguments[0].written(), call.arguments[1].written())
+      if call.callback.written() == `"queued"` {
+        waiting.push((source, id))
+        continue
+      }
+
+      oldest = waiting.find_where(job => job.0 == source) else panic("a job began twice")
+      expect waiting.remove(oldest).1 == id
+      expect source == `"microtask"` or waiting.all(job => job.0 != `"microtask"`)
+      job_count += 1
+    }
+
+    expect waiting.is_empty()
+  }
+
+  expect job_count > 10_000
 }

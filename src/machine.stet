@@ -2,7 +2,7 @@
 // text grants a freedom or does something that a tester can see. It's a plain value, so the search
 // can copy it to try another choice, and can tell when two attempts have come to the same state.
 import ./evaluation { Slots, Variables }
-import ./queues { Job, Queues }
+import ./queues { Job, Queues, has_added, has_taken }
 import ./standard { Algorithm, BlockId, Handler, Iteration, Place, Standard, Variable }
 import ./strings { String }
 import ./values { Call, Notice, Outcome, Value }
@@ -19,6 +19,13 @@ pub type Machine {
   waiting: Checkpoint?,
   pub readonly queues: Queues,
 }
+  claim @waiting is none or @running is :microtask
+
+  // A run ends only when nothing is queued, and no steps are waiting for a checkpoint.
+  claim if @status is :finished { @queues.is_empty() and @waiting is none }
+  claim if @status is :choosing(:task_order(_)) {
+    @queues.microtasks.is_empty() and @waiting is none
+  }
 
 type Running = algorithm | task | microtask
 
@@ -146,6 +153,11 @@ fn Frame.place(self) -> Place? {
 // Makes one move, and returns the step that it began, if any.
 pub fn Machine.advance(edit self, standard: Standard) -> ignorable Place? {
   require @status is :ready
+  claim loses_no_job(old self, self) or any source: String? {
+    any job: Job { has_added(old @queues, source, job, @queues) }
+  }
+
+  claim keeps_waiting_steps(old self, self)
 
   frame = @frames.pop() else {
     @end(:returned(:undefined))
@@ -161,6 +173,7 @@ pub fn Machine.advance(edit self, standard: Standard) -> ignorable Place? {
 pub fn Machine.choose(edit self, option: Size) -> ignorable Decision {
   // The search tries as many options as a freedom counts, so there mustn't be any others.
   claim old @status is :choosing(freedom) and option < freedom.option_count()
+  claim loses_no_job(old self, self) and @waiting == old @waiting
 
   :choosing(freedom) = replace(edit @status, :ready) else panic("there's nothing to choose")
   match take freedom {
@@ -182,6 +195,7 @@ pub fn Machine.choose(edit self, option: Size) -> ignorable Decision {
 // Gives the machine the reply of the callback that it's paused at.
 pub fn Machine.answer(edit self, reply: Outcome) {
   claim if reply is :threw(error) { has_thrown(old self, error, self) }
+  claim @queues == old @queues and @waiting == old @waiting
 
   :calling(_, target) = replace(edit @status, :ready) else panic("no callback was called")
   match reply {
@@ -193,6 +207,8 @@ pub fn Machine.answer(edit self, reply: Outcome) {
 // Goes on from the notice that the machine is paused at.
 pub fn Machine.acknowledge(edit self) {
   require @status is :announcing(_)
+  claim loses_no_job(old self, self) and keeps_waiting_steps(old self, self)
+  claim @status is :ready | :choosing(:task_order(_)) | :finished
 
   @move_on()
 }
@@ -245,6 +261,15 @@ fn Machine.perform(edit self, standard: Standard, place: Place) {
       standard.algorithms[id].body,
       self,
     )
+  }
+
+  // A `Queue` step adds one job, and no other step adds any.
+  claim if succeeds {
+    match standard.step(place).action {
+      :queue_task(source, body) => has_queued(old self, (old @variables).string(source), body, self)
+      :queue_microtask(body) => has_queued(old self, none, body, self)
+      else => loses_no_job(old self, self)
+    }
   }
 
   @at = place
@@ -345,8 +370,10 @@ fn Machine.end(edit self, take outcome: Outcome) {
 }
 
 fn Machine.hold_checkpoint(edit self) {
+  require @status is :ready and @running is not :microtask
+
   @waiting = Checkpoint {
-    running: @running,
+    running: replace(edit @running, :microtask),
     place: @at,
     frames: replace(edit @frames, []),
     variables: replace(edit @variables.own, Slots { values: [] }),
@@ -376,12 +403,16 @@ fn Machine.move_on(edit self) {
 
 // Starts the oldest task of one source, and returns that source.
 fn Machine.begin_task(edit self, index: Size) -> String {
+  proved require @queues.microtasks.is_empty() and @waiting is none
+
   (source, job) = @queues.take_task(index)
   @begin(job, :task)
   source
 }
 
 fn Machine.begin(edit self, take job: Job, running: Running) {
+  proved require @waiting is none or running is :microtask
+
   @status = :ready
   @at = Place { block: job.body, index: 0 }
   @frames = [:steps_from(@at)]
@@ -390,6 +421,8 @@ fn Machine.begin(edit self, take job: Job, running: Running) {
 }
 
 fn Machine.leave(edit self, take checkpoint: Checkpoint) {
+  proved require @waiting is none
+
   @status = :ready
   @at = checkpoint.place
   @frames = checkpoint.frames
@@ -430,6 +463,42 @@ fn Frame.handler(self, error: Value) -> read Handler? {
   handlers.first_where(handler => handler.catches(error))
 }
 
+// The newest job of the source has these steps, and a copy of the algorithm's variables.
+spec fn has_queued(before: Machine, source: String?, body: BlockId, after: Machine) -> Bool {
+  job = after.queues.jobs(source).last() else return false
+  has_added(before.queues, source, job, after.queues)
+    and job.body == body
+    and job.variables.value == before.variables.own
+}
+
+// A job leaves the queues only as the oldest of its source, and only to run from its first step.
+spec fn loses_no_job(before: Machine, after: Machine) -> Bool {
+  after.queues == before.queues or any source: String? { has_begun(before, source, after) }
+}
+
+spec fn has_begun(before: Machine, source: String?, after: Machine) -> Bool {
+  job = before.queues.jobs(source).first() else return false
+  has_taken(before.queues, source, job, after.queues)
+    and (source is none or before.queues.microtasks.is_empty())
+    and (if source is none { after.running is :microtask } else { after.running is :task })
+    and after.status is :ready
+    and after.frames is [:steps_from(first)]
+    and first.block == job.body
+    and first.index == 0
+    and after.variables.own == job.variables.value
+}
+
+// Steps that wait for a checkpoint go on just as they were, and only once no microtask is left.
+spec fn keeps_waiting_steps(before: Machine, after: Machine) -> Bool {
+  checkpoint = before.waiting else return true
+  if after.waiting is not none { return after.waiting == before.waiting }
+  after.status is :ready
+    and after.queues.microtasks.is_empty()
+    and after.running == checkpoint.running
+    and after.frames == checkpoint.frames
+    and after.variables.own == checkpoint.variables
+}
+
 // A block is about to start, with `below` between it and the work that was left before.
 spec fn has_entered(before: Machine, below: Frame, block: BlockId, after: Machine) -> Bool {
   after.frames == before.frames + [below, :steps_from(Place { block, index: 0 })]
@@ -438,7 +507,9 @@ spec fn has_entered(before: Machine, below: Frame, block: BlockId, after: Machin
 // An error ends what's running, unless an enclosing `Try` has a `Catch` for it. Then all the work
 // inside the innermost such `Try` is dropped, and the first of its `Catch` steps that fits comes
 // next.
+// Either way, all other work is left as it was.
 spec fn has_thrown(before: Machine, error: Value, after: Machine) -> Bool {
+  if after.queues != before.queues or after.waiting != before.waiting { return false }
   depth = before.frames.find_last_where(frame => guards_against(frame, error))
     else return is_announced(before.running, error, after.status)
   after.status is :ready

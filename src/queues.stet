@@ -19,6 +19,10 @@ data Lane { source: String, tasks: List<Job> }
 // In each list of jobs, the oldest comes first. `lanes` is sorted by source, so that runs which
 // queued the same tasks come to the same state, whichever source they began with.
 pub type Queues { pub readonly microtasks: List<Job> = [], lanes: List<Lane> = [] }
+  claim every lane in @lanes { not lane.tasks.is_empty() }
+  claim every later in 0..@lanes.size {
+    every at in 0..later { @lanes[at].source < @lanes[later].source }
+  }
 
 pub fn Job.new(origin: Place, body: BlockId, take variables: Slots) -> Job {
   saved_parts = variables.part_count()
@@ -27,7 +31,13 @@ pub fn Job.new(origin: Place, body: BlockId, take variables: Slots) -> Job {
 
 pub fn Queues.new() -> Queues { Queues {} }
 
-pub fn Queues.is_empty(self) -> Bool { @microtasks.is_empty() and @lanes.is_empty() }
+pub fn Queues.is_empty(self) -> Bool {
+  claim result == every source: String? { @jobs(source).size == 0 }
+
+  prove @jobs(none) == @microtasks
+  prove if @lanes.first() is some(lane) { @jobs(lane.source) == lane.tasks }
+  @microtasks.is_empty() and @lanes.is_empty()
+}
 
 // Measures roughly how much memory a copy takes.
 pub fn Queues.part_count(self) -> Size {
@@ -41,13 +51,25 @@ pub fn Queues.saved_part_count(self) -> Size {
     + @lanes.sum(lane => lane.tasks.sum(job => job.saved_parts))
 }
 
-pub fn Queues.add_microtask(edit self, take job: Job) { @microtasks.push(job) }
+pub fn Queues.add_microtask(edit self, take job: Job) {
+  claim has_added(old self, none, old job, self)
+
+  @microtasks.push(job)
+}
 
 pub fn Queues.take_microtask(edit self) -> Job? {
+  claim if result is some(job) {
+    has_taken(old self, none, job, self)
+  } else {
+    self == old self and @microtasks.is_empty()
+  }
+
   if @microtasks.is_empty() { none } else { @microtasks.remove(0) }
 }
 
 pub fn Queues.add_task(edit self, take source: String, take job: Job) {
+  claim has_added(old self, old source, old job, self)
+
   at = @lanes.partition_point(lane => lane.source < source)
   if at < @lanes.size and @lanes[at].source == source {
     @lanes[at].tasks.push(job)
@@ -61,8 +83,33 @@ pub fn Queues.next_origins(self) -> List<Place> { @lanes.map(lane => lane.tasks[
 
 // Takes the oldest task of one source, which is numbered as in `next_origins`.
 pub fn Queues.take_task(edit self, index: Size) -> (String, Job) {
+  // No task begins while a microtask waits.
+  proved require @microtasks.is_empty()
+  claim has_taken(old self, result.0, result.1, self)
+
   source = copy @lanes[index].source
   job = @lanes[index].tasks.remove(0)
   if @lanes[index].tasks.is_empty() { _ = @lanes.remove(index) }
   (source, job)
+}
+
+// A source's tasks, oldest first, or the microtasks if there's no source.
+pub spec fn Queues.jobs(self, source: String?) -> [Job] {
+  name = source else return @microtasks
+  at = @lanes.find_where(lane => lane.source == name) else return []
+  @lanes[at].tasks
+}
+
+// The job is now the newest of its source, and nothing else has changed.
+pub spec fn has_added(before: Queues, source: String?, job: Job, after: Queues) -> Bool {
+  after.jobs(source) == before.jobs(source) + [job] and keeps_others(before, source, after)
+}
+
+// The job was the oldest of its source and is gone, and nothing else has changed.
+pub spec fn has_taken(before: Queues, source: String?, job: Job, after: Queues) -> Bool {
+  before.jobs(source) == [job] + after.jobs(source) and keeps_others(before, source, after)
+}
+
+spec fn keeps_others(before: Queues, source: String?, after: Queues) -> Bool {
+  every other: String? { other == source or after.jobs(other) == before.jobs(other) }
 }

@@ -30,7 +30,7 @@ pub fn Variables.value(self, expression: Expression) -> Value {
   match expression {
     :literal(value) => value
     :variable(variable) => @get(variable)
-      else fail Mistake { message: "`{variable.name}` has no value yet" }
+      else fail Mistake { message: "`{variable.name.value}` has no value yet" }
     :sum(terms) => :number(@total(terms))
     :list(items) => :list(items.map(item => @item(item)))
   }

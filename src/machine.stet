@@ -16,7 +16,7 @@ pub type Machine {
   frames: List<Frame>,
   pub readonly variables: Variables,
   running: Running,
-  waiting: Checkpoint?,
+  waiting: Box<Checkpoint>?,  // in a box, since most of the states that a search stores have none
   pub readonly queues: Queues,
 }
   claim @waiting is none or @running is :microtask
@@ -372,12 +372,12 @@ fn Machine.end(edit self, take outcome: Outcome) {
 fn Machine.hold_checkpoint(edit self) {
   require @status is :ready and @running is not :microtask
 
-  @waiting = Checkpoint {
+  @waiting = Box.of(Checkpoint {
     running: replace(edit @running, :microtask),
     place: @at,
     frames: replace(edit @frames, []),
     variables: replace(edit @variables.own, Slots { values: [] }),
-  }
+  })
 
   @move_on()
 }
@@ -420,7 +420,7 @@ fn Machine.begin(edit self, take job: Job, running: Running) {
   @running = running
 }
 
-fn Machine.leave(edit self, take checkpoint: Checkpoint) {
+fn Machine.leave(edit self, take checkpoint: Box<Checkpoint>) {
   proved require @waiting is none
 
   @status = :ready

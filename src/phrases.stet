@@ -40,10 +40,13 @@ fn Scope.unshared_name(self, edit sentence: Sentence) -> Text {
 pub fn Scope.variable(self, edit sentence: Sentence) -> Variable {
   start = copy sentence
   name = variable_name(edit sentence) else fail start.error("expected a value")
-  if @shared_names.position(name) is some(slot) { return Variable { name, slot, is_shared: true } }
+  if @shared_names.position(name) is some(slot) {
+    return Variable { name: Frozen.of(name), slot, is_shared: true }
+  }
+
   slot =
     @names.position(name) else fail start.error("no `Let` or `given` above introduces `{name}`")
-  Variable { name, slot, is_shared: false }
+  Variable { name: Frozen.of(name), slot, is_shared: false }
 }
 
 fn variable_name(edit sentence: Sentence) -> Text? {

@@ -65,7 +65,7 @@ pub fn Handler.part_count(self) -> Int {
 pub data Iteration { item: Variable, is_unordered: Bool, body: BlockId }
 
 // Shared variables have their own slots, apart from any algorithm's.
-pub data Variable { name: Text, slot: Size, is_shared: Bool }
+pub data Variable { name: Frozen<Text>, slot: Size, is_shared: Bool }
 
 // Only a long name counts, since whatever holds the variable is a part already.
 pub fn Variable.part_count(self) -> Int { @name.size / bytes_per_part }

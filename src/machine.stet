@@ -506,8 +506,7 @@ spec fn has_entered(before: Machine, below: Frame, block: BlockId, after: Machin
 
 // An error ends what's running, unless an enclosing `Try` has a `Catch` for it. Then all the work
 // inside the innermost such `Try` is dropped, and the first of its `Catch` steps that fits comes
-// next.
-// Either way, all other work is left as it was.
+// next. Either way, all other work is left as it was.
 spec fn has_thrown(before: Machine, error: Value, after: Machine) -> Bool {
   if after.queues != before.queues or after.waiting != before.waiting { return false }
   depth = before.frames.find_last_where(frame => guards_against(frame, error))

@@ -1,14 +1,18 @@
 # Notes
 
 ## Open questions
-- When `Perform a microtask checkpoint.` runs a microtask, should a report name that step too? Here it
-  doesn't: a microtask's step is named, and ranked, in the same way whichever checkpoint ran it.
+- A callback's `?` might have been a value that makes a step a mistake, such as a string that the text
+  adds 1 to. Should that alone make the verdict undecided? Here it doesn't: the `?` is taken to be a value
+  that the step can use, if it still can be one. So if no value lets a run match, it's not permitted.
+- Should a report say what a run assumed about a callback's `?`, such as that it was `false`? Here it
+  doesn't, since reports keep their wording. So a run that depends on one may have "made no choices".
 
 ## Rules that must always hold
 1. An observation is called permitted only with a run that reproduces every line exactly: the same
    callbacks with the same arguments, the same reported errors and the same ending, in the same order
-   and down to each code unit.
-2. An observation is never called not permitted if some run of the text reproduces it.
+   and down to each code unit. That's with one value in place of each `?`.
+2. An observation is never called not permitted if some run of the text reproduces it, with any values
+   in place of its `?`s.
 3. Running out of search budget is reported as undecided.
 4. An error skips the remaining steps unless the text explicitly catches it, but never those of another
    task or microtask.
@@ -16,6 +20,9 @@
 6. Adding a note among a text's steps never changes the verdict, unless the budget runs out.
 7. A permitted run has run everything that it queued exactly once, each source's tasks in the order
    queued, and has begun no task while a microtask waited.
+8. A `?` stands for exactly one value. It never makes up for a missing or extra line, argument or list
+   item. A callback's `?` is the same value wherever the text uses it.
+9. An observation without `?` gets the report that it did before `?` was allowed.
 
 ## Other rules
 - Unordered substeps don't interleave: each finishes before another starts. There is no "in parallel".
@@ -45,12 +52,16 @@
 - The best attempt reproduced the most lines of the observation, and among those is latest in the text.
   That goes first by the outermost algorithm's step, and then by the step of the algorithm that it ran.
   Finishing that one is latest. Queued steps count as outermost, wherever they were queued from.
+- A microtask's step is named, and ranked, in the same way whichever checkpoint ran it.
 - A queued step is named within the steps that ran its algorithm since its task or microtask began, and
   no others. A run that ended is named by its last step. An attempt that's cut short as it picks a
   source is named by the step that queued one of the waiting tasks.
 - `nothing more` is sorted among the other lines that the text would have allowed.
 - `--trace` shows a line such as `Queue a microtask, call "a".` when it queues and again when it runs. It
   shows each `reported` line, and the ending unless that's the observation's last line.
+- A `?` in a list can't stand for a list, since lists don't nest.
+- Where the text passes on a callback's `?`, or a sum of it, a report shows the value if the run has
+  settled it by then, and otherwise `?`. `--trace` shows the callback's own result as it was written.
 - A report escapes control characters and direction marks in values. In a step's wording, they're
   shown as U+FFFD, as are tabs.
 - A report prints half of a surrogate pair as its escape, in lower case. A step's wording is quoted with

@@ -76,7 +76,7 @@ fn Attempt.price(self, trial: Trial) -> Int {
     :ready => trial.prices.advance(@machine)
     :calling(call, _) => {
       some(:call(observed, reply)) = trial.observation.events.get(@matched) else return 1
-      if call == observed { Prices.answer(reply) } else { 1 }
+      if call.could_be(observed) { Prices.answer(reply) } else { 1 }
     }
     :choosing(_) | :announcing(_) | :finished | :mistaken(_) => 1
   }
@@ -106,13 +106,13 @@ pub fn Attempt.move(edit self, trial: Trial) -> Stop? {
     :choosing(_) => return :paused
     :calling(call, _) => {
       some(:call(observed, reply)) = events.get(@matched) else return :diverged
-      if call != observed { return :diverged }
+      if not call.could_be(observed) { return :diverged }
       @machine.answer(reply)
       @matched += 1
     }
     :announcing(notice) => {
       some(:notice(observed)) = events.get(@matched) else return :diverged
-      if notice != observed { return :diverged }
+      if not notice.could_be(observed) { return :diverged }
 
       // A run that ends with this line takes no further move, so its leg can't pause in between.
       if @matched + 1 == events.size and not @machine.has_other_work() { return :reproduced }

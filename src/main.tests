@@ -757,6 +757,177 @@ test "a Break for a loop outside queued steps is refused" with scenarios {
   })
 }
 
+const fetch = """
+  To fetch given url:
+    1. Call "loadstart" with url, 0.
+    2. Optionally, call "progress" with url, 512.
+    3. Call "load" with url, [200, "OK"].
+    4. Return 7.
+  """
+
+test "a ? stands for an argument, an item or a result" with scenarios {
+  seen = """
+    run fetch with "a.png"
+    call "loadstart" with ?, ?
+    call "load" with "a.png", [?, "OK"]
+    returned ?
+    """
+
+  with_text(fetch, () => {
+    expect run_command("text -", input: seen) == printed(0, """
+      Permitted: a run of the text reproduces the observation exactly.
+
+      Its choices:
+        before line 3: skipped step 2 of "fetch": Optionally, call "progress" with url, 512.
+      """)
+  })
+}
+
+test "a ? doesn't make up for a missing argument" with scenarios {
+  seen = """
+    run fetch with "a.png"
+    call "loadstart" with ?
+    call "load" with ?, ?
+    returned 7
+    """
+
+  with_text(fetch, () => {
+    expect run_command("text -", input: seen) == printed(1, """
+      Not permitted: no run of the text gets past line 2 of the observation.
+        observed: call "loadstart" with ?
+        expected: call "loadstart" with "a.png", 0
+
+      The furthest attempt reproduced 0 of 2 callbacks, and reached
+        step 1 of "fetch": Call "loadstart" with url, 0.
+
+      It made no choices.
+      """)
+  })
+}
+
+test "a ? doesn't make up for a missing item" with scenarios {
+  seen = """
+    run fetch with "a.png"
+    call "loadstart" with "a.png", 0
+    call "progress" with ?, ?
+    call "load" with ?, [?]
+    returned 7
+    """
+
+  with_text(fetch, () => {
+    expect run_command("text -", input: seen) == printed(1, """
+      Not permitted: no run of the text gets past line 4 of the observation.
+        observed: call "load" with ?, [?]
+        expected: call "load" with "a.png", [200, "OK"]
+
+      The furthest attempt reproduced 2 of 3 callbacks, and reached
+        step 3 of "fetch": Call "load" with url, [200, "OK"].
+
+      Its choices:
+        before line 3: performed step 2 of "fetch": Optionally, call "progress" with url, 512.
+      """)
+  })
+}
+
+test "a ? doesn't make a return pass for an error" with scenarios {
+  seen = """
+    run fetch with "a.png"
+    call "loadstart" with "a.png", 0
+    call "load" with ?, ?
+    threw ?
+    """
+
+  with_text(fetch, () => {
+    expect run_command("text -", input: seen) == printed(1, """
+      Not permitted: no run of the text gets past line 4 of the observation.
+        observed: threw ?
+        expected: returned 7
+
+      The furthest attempt reproduced 2 of 2 callbacks, and reached
+        step 4 of "fetch": Return 7.
+
+      Its choices:
+        before line 3: skipped step 2 of "fetch": Optionally, call "progress" with url, 512.
+      """)
+  })
+}
+
+test "a ? in quotes is an ordinary string" with scenarios {
+  seen = """
+    run fetch with "a.png"
+    call "loadstart" with "?", ?
+    returned 7
+    """
+
+  with_text(fetch, () => {
+    expect run_command("text -", input: seen) == printed(1, """
+      Not permitted: no run of the text gets past line 2 of the observation.
+        observed: call "loadstart" with "?", ?
+        expected: call "loadstart" with "a.png", 0
+
+      The furthest attempt reproduced 0 of 1 callback, and reached
+        step 1 of "fetch": Call "loadstart" with url, 0.
+
+      It made no choices.
+      """)
+  })
+}
+
+test "--trace shows the text's own value in place of a ?" with scenarios {
+  text = """
+    To fetch all given urls:
+      1. For each url of urls:
+        1. Queue a task on url:
+          1. Call "progress" with url.
+          2. Call "load" with url.
+    """
+
+  seen = """
+    run fetch all with ["a", "b"]
+    returned
+    call "progress" with ?
+    call "load" with "b"
+    call "progress" with ?
+    call "load" with ?
+    """
+
+  with_text(text, () => {
+    expect run_command("text - --trace", input: seen) == printed(0, """
+      Permitted: a run of the text reproduces the observation exactly.
+
+      Its steps:
+        step 1 of "fetch all": For each url of urls:
+        step 1.1 of "fetch all": Queue a task on url:
+        step 1.1 of "fetch all": Queue a task on url:
+          line 2: returned undefined
+          choice: ran the task on "b" from step 1.1 of "fetch all": Queue a task on url:
+        step 1.1.1 of "fetch all": Call "progress" with url.
+          line 3: call "progress" with "b" returned undefined
+        step 1.1.2 of "fetch all": Call "load" with url.
+          line 4: call "load" with "b" returned undefined
+        step 1.1.1 of "fetch all": Call "progress" with url.
+          line 5: call "progress" with "a" returned undefined
+        step 1.1.2 of "fetch all": Call "load" with url.
+          line 6: call "load" with "a" returned undefined
+      """)
+  })
+}
+
+test "a ? in the run line is refused" with scenarios {
+  seen = """
+    # The address was lost.
+    run fetch with ?
+    call "loadstart" with "a.png", 0
+    call "load" with "a.png", [200, "OK"]
+    returned 7
+    """
+
+  with_text(fetch, () => {
+    expect run_command("text -", input: seen)
+      == refused("-:2:16: `?` can't be used in the text, in the `run` line or as a callback's name")
+  })
+}
+
 const examples = embed "../examples/"
 
 test "the examples get the verdicts that README.md shows" with scenarios {

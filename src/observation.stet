@@ -22,6 +22,15 @@ pub fn Event.written(self) -> Text {
   }
 }
 
+pub fn Event.could_be(self, other: Event) -> Bool {
+  match self {
+    :call(call, reply) => other is :call(second, second_reply)
+      and call.could_be(second)
+      and reply.could_be(second_reply)
+    :notice(notice) => other is :notice(second) and notice.could_be(second)
+  }
+}
+
 pub fn parse(source: Str) -> ObservationFile {
   var all = sentences(source)
   if all.is_empty() {
@@ -57,15 +66,15 @@ pub fn parse(source: Str) -> ObservationFile {
 fn parse_start(edit sentence: Sentence) -> Start {
   sentence.need("run")
   algorithm = sentence.algorithm_name()
-  arguments = parse_arguments(edit sentence)
+  arguments = parse_arguments(edit sentence, (edit rest) => rest.value())
   sentence.need_end()
   Start { algorithm, arguments }
 }
 
 fn parse_event(edit sentence: Sentence) -> Event {
   if sentence.eat("call") { return parse_call(edit sentence) }
-  if sentence.eat("reported") { return :notice(:reported(sentence.value())) }
-  outcome = parse_outcome(edit sentence)
+  if sentence.eat("reported") { return :notice(:reported(parse_value(edit sentence))) }
+  outcome = parse_outcome(edit sentence, parse_value)
     else fail sentence.error("expected `call`, `reported`, `returned` or `threw`")
   :notice(:ending(outcome))
 }
@@ -75,19 +84,35 @@ fn parse_call(edit sentence: Sentence) -> Event {
   some(:string(callback)) =
     sentence.literal() else fail start.error("expected the callback's name, in quotes")
 
-  call = Call { callback, arguments: parse_arguments(edit sentence) }
-  :call(call, parse_outcome(edit sentence) else :returned(:undefined))
+  call = Call { callback, arguments: parse_arguments(edit sentence, parse_value) }
+  :call(call, parse_outcome(edit sentence, (edit rest) => rest.value()) else :returned(:undefined))
 }
 
-fn parse_outcome(edit sentence: Sentence) -> Outcome? {
-  if sentence.eat("threw") { return :threw(sentence.value()) }
+fn parse_outcome(
+  edit sentence: Sentence,
+  value: fn(edit Sentence) -> Value fails SyntaxError,
+) -> Outcome? {
+  if sentence.eat("threw") { return :threw(value(edit sentence)) }
   if not sentence.eat("returned") { return none }
-  :returned(if sentence.is_at_end() { :undefined } else { sentence.value() })
+  :returned(if sentence.is_at_end() { :undefined } else { value(edit sentence) })
 }
 
-fn parse_arguments(edit sentence: Sentence) -> List<Value> {
+fn parse_arguments(
+  edit sentence: Sentence,
+  value: fn(edit Sentence) -> Value fails SyntaxError,
+) -> List<Value> {
   if not sentence.eat("with") { return [] }
-  var arguments: List<Value> = [sentence.value()]
-  while sentence.eat(",") { arguments.push(sentence.value()) }
+  var arguments: List<Value> = [value(edit sentence)]
+  while sentence.eat(",") { arguments.push(value(edit sentence)) }
   arguments
+}
+
+// Reads a literal that may be a `?`, or may be a list with some.
+fn parse_value(edit sentence: Sentence) -> Value {
+  if not sentence.starts_with("[") { return parse_item(edit sentence) }
+  :list(sentence.list(parse_item))
+}
+
+fn parse_item(edit sentence: Sentence) -> Value {
+  if sentence.eat("?") { :unknown } else { sentence.item() }
 }

@@ -100,3 +100,21 @@ test "a number is refused, or read as the very number that a browser would read"
 
   expect accepted > 80
 }
+
+test "a ? is written back as it was" {
+  line = each(`call "a" with ?, [?, "?", 1], "?" returned 1`, "reported ?", "reported [?]")
+  expect parse("run a\n{line}\nthrew ?").observation.events.map(event => in_full(event))
+    == [line, "threw ?"]
+}
+
+test "a ? is only for one whole value, after the run line" {
+  misplaced = "`?` can't be used in the text, in the `run` line or as a callback's name"
+  expect complaint("run a with 1, [?]\nreturned") == "1:16: {misplaced}"
+  expect complaint("run a\ncall ?\nreturned") == "2:6: {misplaced}"
+  expect complaint("run ?\nreturned") == "1:5: expected the name of an algorithm"
+  expect complaint("run a\n?") == "2:1: expected `call`, `reported`, `returned` or `threw`"
+  expect complaint("run a\ncall \"x\" ?") == "2:10: expected the end of the line"
+  expect complaint("run a\nreturned ??") == "2:11: expected the end of the line"
+  expect complaint("run a\nreturned -?") == "2:10: expected a value"
+  expect complaint("run a\nreturned [[?]]") == "2:11: a list can't hold another list"
+}

@@ -161,3 +161,18 @@ test "algorithms don't each keep a copy of the shared names" {
   algorithms = List.filled_by(2000, n => "To a{n}:\n1. Return v{n}.\n").join("")
   expect parse_in_proportion(shared_lines + algorithms) == 2000
 }
+
+test "a ? isn't a value in the text" {
+  text = each(
+    "Shared x is ?.\nTo a:\n1. Return.",
+    "Shared x is [1, ?].\nTo a:\n1. Return.",
+    "To a:\n1. Return ?.",
+    "To a:\n1. Call ?.",
+    "To a:\n1. Call \"b\" with [?].",
+    "To a given x:\n1. If x is ?, return.",
+    "To a:\n1. Try, return.\n2. Catch ?, return.",
+  )
+
+  expect complaint(text).contains("`?` can't be used in the text")
+  expect complaint(text.replace("?", `"?"`)) == "accepted"
+}

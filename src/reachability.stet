@@ -27,11 +27,11 @@ pub spec fn reproduces_within(trial: Trial, machine: Machine, matched: Size, mov
         and reproduces_within(trial, next, matched, moves - 1)
     }
     :calling(call, _) => events.get(matched) is some(:call(observed, reply))
-      and observed == call
+      and call.could_be(observed)
       and after_reply(machine, reply) is some(next)
       and reproduces_within(trial, next, matched + 1, moves - 1)
     :announcing(notice) => events.get(matched) is some(:notice(observed))
-      and observed == notice
+      and notice.could_be(observed)
       and after_notice(machine) is some(next)
       and reproduces_within(trial, next, matched + 1, moves - 1)
     :finished => matched == events.size
@@ -58,7 +58,7 @@ pub proof fn step_back(trial: Trial, machine: Machine, matched: Size) {
 
   claim if machine.status is :calling(call, _)
       and events.get(matched) is some(:call(observed, reply))
-      and observed == call
+      and call.could_be(observed)
       and after_reply(machine, reply) is some(next)
       and can_reproduce(trial, next, matched + 1) {
     can
@@ -66,7 +66,7 @@ pub proof fn step_back(trial: Trial, machine: Machine, matched: Size) {
 
   claim if machine.status is :announcing(notice)
       and events.get(matched) is some(:notice(observed))
-      and observed == notice
+      and notice.could_be(observed)
       and after_notice(machine) is some(next)
       and can_reproduce(trial, next, matched + 1) {
     can

@@ -123,10 +123,14 @@ pub fn Sentence.value(edit self) -> Value {
   if @starts_with("[") { :list(@list((edit rest) => rest.item())) } else { @item() }
 }
 
-fn Sentence.item(edit self) -> Value { @literal() else fail @error("expected a value") }
+pub fn Sentence.item(edit self) -> Value { @literal() else fail @error("expected a value") }
 
 // Reads a literal other than a list, or returns none if none comes next.
 pub fn Sentence.literal(edit self) -> Value? {
+  if @starts_with("?") {
+    fail @error("`?` can't be used in the text, in the `run` line or as a callback's name")
+  }
+
   if @eat("undefined") { return :undefined }
   if @eat("null") { return :null }
   if @eat("true") { return :bool(true) }

@@ -32,13 +32,13 @@ pub fn Trial.is_reproduced_by(self, choices: [Size]) -> Bool {
   claim if result { can_reproduce(self, @start, 0) }
 
   run = @replay(choices, @observation.events.size, none, _ => {})
-  run.events == @observation.events and run.is_finished
+  run.is_finished and run.events.size == @observation.events.size
 }
 
 // Runs the text with these choices for up to `event_count` events, and gives its callbacks the
-// observed replies. The run stops short if it needs another choice, event or reply, or once it has
-// used them all and come to the state `until`, which is how to replay part of a run that never
-// ends.
+// observed replies. The run stops short if it needs another choice or event, if it does something
+// that wasn't observed, or once it has used them all and come to the state `until`, which is how to
+// replay part of a run that never ends.
 pub fn Trial.replay(
   self,
   choices: [Size],
@@ -46,16 +46,13 @@ pub fn Trial.replay(
   until: Machine?,
   watch: fn(Entry),
 ) -> Run {
-  claim if result.events == @observation.events and result.is_finished {
+  claim if result.events.size == @observation.events.size and result.is_finished {
     can_reproduce(self, @start, 0)
   }
 
   var machine = copy @start, run = Run {}, chosen = 0
   loop {
-    invariant if run.events.is_prefix_of(@observation.events)
-        and can_reproduce(self, machine, run.events.size) {
-      can_reproduce(self, @start, 0)
-    }
+    invariant if can_reproduce(self, machine, run.events.size) { can_reproduce(self, @start, 0) }
 
     if chosen == choices.size and run.events.size == event_count and until == machine { return run }
     proof step_back(self, machine, run.events.size)
@@ -69,8 +66,10 @@ pub fn Trial.replay(
       }
       :calling(call, _) => {
         if run.events.size == event_count { return run }
-        :call(_, reply) = @observation.events[run.events.size] else return run
+        observed = @observation.events[run.events.size]
+        :call(_, reply) = observed else return run
         event = Event.call(call, reply)
+        if not event.could_be(observed) { return run }
         machine.answer(reply)
         watch(:event(event))
         run.events.push(event)
@@ -78,6 +77,7 @@ pub fn Trial.replay(
       :announcing(notice) => {
         if run.events.size == event_count { return run }
         event = Event.notice(notice)
+        if not event.could_be(@observation.events[run.events.size]) { return run }
         machine.acknowledge()
         watch(:event(event))
         run.events.push(event)

@@ -34,6 +34,30 @@ test "a run that differs in any way doesn't reproduce an observation" {
   expect not trial_of(text, "run ask with 1; {observed}").is_reproduced_by([each(0, 1)])
 }
 
+test "a ? stands for any one value, and each is on its own" {
+  observed = "run ask with {each("1", "undefined", "[]", "[1, 2]")}"
+  expect trial_of(text, "{observed}; call \"a\" with ?; call \"b\"; returned ?")
+    .is_reproduced_by([0])
+}
+
+test "a ? makes up for no other difference" {
+  observed = each(
+    `call "a" with ?, ?; call "b"; returned ?`,
+    `call "a" with [?]; call "b"; returned ?`,
+    `call "a" with [?, ?, ?]; call "b"; returned ?`,
+    `call "a" with [?, 1]; call "b"; returned ?`,
+    `call "a" with ?; call "b" with ?; returned ?`,
+    `call "a" with ?; call "b"; returned [?]`,
+    `call "a" with ?; call "b"; threw ?`,
+    `call "a" with ?; call "b" threw 1; returned ?`,
+    `call "a" with ?; call "b" threw 1; reported ?; threw ?`,
+    `call "a" with ?; call "b"; returned ?; reported ?`,
+    `call "a" with ?; returned ?`,
+  )
+
+  expect not trial_of(text, "run ask with [1, 2]; {observed}").is_reproduced_by([each(0, 1)])
+}
+
 test "a run that meets a mistake doesn't reproduce an observation" {
   trial = trial_of("To go:\n1. Try, call 5.\n2. Catch any error, return.", "run go; returned")
   expect not trial.is_reproduced_by([])

@@ -1,7 +1,14 @@
 // The values that steps compute and observations record.
 import ./strings { String }
 
-pub type Value = undefined | null | bool(Bool) | number(Int) | string(String) | list(List<Value>)
+pub type Value =
+  | undefined
+  | null
+  | bool(Bool)
+  | number(Int)
+  | string(String)
+  | list(List<Value>)
+  | unknown  // an observation's `?`
 
 // How a callback or an algorithm ended.
 pub type Outcome = returned(Value) | threw(Value)
@@ -18,7 +25,7 @@ pub const bytes_per_part = 32
 // Measures roughly how much memory a value takes.
 pub fn Value.part_count(self) -> Size {
   match self {
-    :undefined | :null | :bool(_) | :number(_) => 1
+    :undefined | :null | :bool(_) | :number(_) | :unknown => 1
     :string(string) => 1 + string.byte_count() / bytes_per_part
     :list(items) => 1 + items.sum(item => item.part_count())
   }
@@ -26,6 +33,40 @@ pub fn Value.part_count(self) -> Size {
 
 pub fn Call.part_count(self) -> Size {
   @callback.byte_count() / bytes_per_part + @arguments.sum(argument => argument.part_count())
+}
+
+// Each `could_be` says whether two things are the same, apart from where either has a `?`.
+pub fn Value.could_be(self, other: Value) -> Bool {
+  if self is :unknown or other is :unknown { return true }
+  if self is :list(items) and other is :list(others) { return could_all_be(items, others) }
+  self == other
+}
+
+pub fn Outcome.could_be(self, other: Outcome) -> Bool {
+  match self {
+    :returned(value) => other is :returned(second) and value.could_be(second)
+    :threw(error) => other is :threw(second) and error.could_be(second)
+  }
+}
+
+pub fn Notice.could_be(self, other: Notice) -> Bool {
+  match self {
+    :ending(outcome) => other is :ending(second) and outcome.could_be(second)
+    :reported(error) => other is :reported(second) and error.could_be(second)
+  }
+}
+
+pub fn Call.could_be(self, other: Call) -> Bool {
+  @callback == other.callback and could_all_be(@arguments, other.arguments)
+}
+
+fn could_all_be(values: [Value], others: [Value]) -> Bool {
+  if values.size != others.size { return false }
+  for at, value in values {
+    if not value.could_be(others[at]) { return false }
+  }
+
+  true
 }
 
 // Each `written` gives its subject as an observation would spell it.
@@ -37,6 +78,7 @@ pub fn Value.written(self) -> Text {
     :number(number) => "{number}"
     :string(string) => string.written()
     :list(items) => "[{with_commas(items)}]"
+    :unknown => "?"
   }
 }
 

@@ -1,6 +1,6 @@
 // What a tester saw an implementation do, and the file format that records it.
 import ./sentence { Sentence, SyntaxError, sentences }
-import ./values { Call, Notice, Outcome, Value }
+import ./values { Call, Hole, Notice, Outcome, Value }
 
 // The algorithm that the tester set off.
 pub data Start { algorithm: Text, arguments: List<Value> }
@@ -110,9 +110,9 @@ fn parse_arguments(
 // Reads a literal that may be a `?`, or may be a list with some.
 fn parse_value(edit sentence: Sentence) -> Value {
   if not sentence.starts_with("[") { return parse_item(edit sentence) }
-  :list(sentence.list(parse_item))
+  Hole { line: sentence.line }.marking(:list(sentence.list(parse_item)))
 }
 
 fn parse_item(edit sentence: Sentence) -> Value {
-  if sentence.eat("?") { :unknown } else { sentence.item() }
+  if sentence.eat("?") { Hole { line: sentence.line }.value() } else { sentence.item() }
 }

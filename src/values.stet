@@ -8,7 +8,15 @@ pub type Value =
   | number(Int)
   | string(String)
   | list(List<Value>)
-  | unknown  // an observation's `?`
+  | unknown(Frozen<Unknown>)
+
+// Where a `?` stands in the observation. `item` counts from 1 in a list, and is otherwise 0.
+pub data Hole { line: Int, item: Size = 0 }
+
+pub Hole is Ordered
+
+// The value of a `?`. It reaches the text's steps only as a callback's reply.
+pub data Unknown { hole: Hole }
 
 // How a callback or an algorithm ended.
 pub type Outcome = returned(Value) | threw(Value)
@@ -22,10 +30,26 @@ pub type Notice = ending(Outcome) | reported(Value)
 
 pub const bytes_per_part = 32
 
+pub fn Hole.value(self) -> Value { :unknown(Frozen.of(Unknown { hole: self })) }
+
+// Returns an item of the list that the hole stands for.
+pub fn Hole.item_at(self, index: Size) -> Value { Hole { line: @line, item: index + 1 }.value() }
+
+// Returns a value, or a list's items, with each `?` as the one in this place.
+pub fn Hole.marking(self, value: Value) -> Value {
+  match value {
+    :unknown(_) => @value()
+    :list(items) => :list(List.filled_by(items.size, at => {
+      if items[at] is :unknown(_) { @item_at(at) } else { copy items[at] }
+    }))
+    else => value
+  }
+}
+
 // Measures roughly how much memory a value takes.
 pub fn Value.part_count(self) -> Size {
   match self {
-    :undefined | :null | :bool(_) | :number(_) | :unknown => 1
+    :undefined | :null | :bool(_) | :number(_) | :unknown(_) => 1
     :string(string) => 1 + string.byte_count() / bytes_per_part
     :list(items) => 1 + items.sum(item => item.part_count())
   }
@@ -37,7 +61,7 @@ pub fn Call.part_count(self) -> Size {
 
 // Each `could_be` says whether two things are the same, apart from where either has a `?`.
 pub fn Value.could_be(self, other: Value) -> Bool {
-  if self is :unknown or other is :unknown { return true }
+  if self is :unknown(_) or other is :unknown(_) { return true }
   if self is :list(items) and other is :list(others) { return could_all_be(items, others) }
   self == other
 }
@@ -61,9 +85,18 @@ pub fn Call.could_be(self, other: Call) -> Bool {
 }
 
 fn could_all_be(values: [Value], others: [Value]) -> Bool {
+  pair_up(values, others, (value, other) => value.could_be(other))
+}
+
+// Whether two lists are as long, and agree in each place.
+pub fn pair_up<E>(
+  values: [Value],
+  others: [Value],
+  agree: fn(Value, Value) -> Bool fails E,
+) -> Bool {
   if values.size != others.size { return false }
   for at, value in values {
-    if not value.could_be(others[at]) { return false }
+    if not agree(value, others[at]) { return false }
   }
 
   true
@@ -78,7 +111,7 @@ pub fn Value.written(self) -> Text {
     :number(number) => "{number}"
     :string(string) => string.written()
     :list(items) => "[{with_commas(items)}]"
-    :unknown => "?"
+    :unknown(_) => "?"
   }
 }
 

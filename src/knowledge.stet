@@ -1,0 +1,154 @@
+// What a run has assumed about the replies that weren't recorded. A `?` stays open for as long as
+// it can, so that one attempt stands for all the values that the text hasn't told apart.
+import ./values { Hole, Unknown, Value, pair_up }
+
+// What a hole holds.
+pub type Fact =
+  | anything
+  | item  // anything but a list
+  | exactly(Value)
+
+pub type Assumption = holds(Hole, Fact) | differ(Value, Value)
+
+// Two values that aren't equal. `key` spells them as they were when that was assumed.
+data Difference { key: Text, left: Value, right: Value }
+
+// Both lists are sorted, so that runs which assumed the same things come to the same state.
+pub type Knowledge { facts: List<(Hole, Fact)> = [], differences: List<Difference> = [] }
+
+pub fn Knowledge.new() -> Knowledge { Knowledge {} }
+
+pub fn Knowledge.is_empty(self) -> Bool { @facts.is_empty() and @differences.is_empty() }
+
+pub fn Knowledge.fact(self, hole: Hole) -> Fact {
+  if @recorded(hole) is some(fact) { return fact }
+  if hole.item == 0 { :anything } else { :item }
+}
+
+fn Knowledge.recorded(self, hole: Hole) -> read Fact? {
+  entry = try @facts.get(@facts.partition_point(entry => entry.0 < hole))
+  if entry.0 == hole { entry.1 } else { none }
+}
+
+fn Knowledge.record(edit self, hole: Hole, take fact: Fact) {
+  at = @facts.partition_point(entry => entry.0 < hole)
+  if at < @facts.size and @facts[at].0 == hole {
+    @facts[at].1 = fact
+  } else {
+    @facts.insert(at, (hole, fact))
+  }
+}
+
+// Returns a value with each `?` that has been settled filled in.
+pub fn Knowledge.resolved(self, value: Value) -> Value {
+  if @facts.is_empty() { return value }
+  match @latest(value) {
+    :list(items) => :list(items.map(item => @latest(item)))
+    other => other
+  }
+}
+
+// The same, but it leaves a list's items as they are.
+fn Knowledge.latest(self, value: Value) -> Value {
+  :unknown(unknown) = value else return value
+  some(:exactly(settled)) = @recorded(unknown.hole) else return value
+  @latest(settled)
+}
+
+// Measures a value as `resolved` would give it, without building that.
+pub fn Knowledge.parts_in(self, value: Value) -> Size {
+  if @facts.is_empty() { return value.part_count() }
+  match value {
+    :unknown(unknown) if @recorded(unknown.hole) is some(:exactly(settled)) =>
+      1 + @parts_in(settled)
+    :list(items) => 1 + items.sum(item => @parts_in(item))
+    else => value.part_count()
+  }
+}
+
+pub fn Knowledge.part_count(self) -> Size {
+  @facts.sum(entry => if entry.1 is :exactly(settled) { 1 + @parts_in(settled) } else { 1 })
+    + @differences.sum(pair => @parts_in(pair.left) + @parts_in(pair.right))
+}
+
+// Whether it's been assumed of just these two values that they differ.
+pub fn Knowledge.tells_apart(self, left: Value, right: Value) -> Bool {
+  key = key_for(left, right)
+  @differences.get(@differences.partition_point(pair => pair.key < key))?.key == key
+}
+
+fn key_for(left: Value, right: Value) -> Text {
+  [spelling(left), spelling(right)].sorted().join(" ")
+}
+
+// Unlike `written`, this tells one `?` from another.
+fn spelling(value: Value) -> Text {
+  match value {
+    :unknown(unknown) => "?{unknown.hole.line}.{unknown.hole.item}"
+    :list(items) => "[{items.map(item => spelling(item)).join(",")}]"
+    else => value.written()
+  }
+}
+
+// Returns what an open `?` has to hold to be equal to a value, or none if it can't hold that. Of
+// two `?`s, only the one that may be more things can hold the other.
+pub fn Knowledge.solution(self, unknown: Unknown, value: Value) -> Value? {
+  other = if value is :unknown(second) { @fact(second.hole) } else { :exactly(value) }
+  is_possible = match @fact(unknown.hole) {
+    :anything => true
+    :item => other is not :anything | :exactly(:list(_))
+    :exactly(_) => panic("a `?` that's settled has been resolved")
+  }
+
+  if is_possible { value } else { none }
+}
+
+// Returns none if the assumption contradicts an earlier one.
+pub fn Knowledge.assuming(take self, assumption: Assumption) -> Knowledge? {
+  match assumption {
+    :holds(hole, fact) => @record(hole, fact)
+    :differ(left, right) => {
+      key = key_for(left, right)
+      at = @differences.partition_point(pair => pair.key < key)
+      @differences.insert(at, Difference { key, left, right })
+    }
+  }
+
+  if @is_consistent() { self } else { none }
+}
+
+// Returns what's known once a run's values have been seen as these, or none if they can't be.
+pub fn Knowledge.matching(take self, own: [Value], seen: [Value]) -> Knowledge? {
+  if @match_all(own, seen) and @is_consistent() { self } else { none }
+}
+
+fn Knowledge.match_all(edit self, own: [Value], seen: [Value]) -> Bool {
+  pair_up(own, seen, (value, other) => @match_one(value, other))
+}
+
+fn Knowledge.match_one(edit self, own: Value, seen: Value) -> Bool {
+  if seen is :unknown(_) { return true }
+  match @latest(own) {
+    :unknown(unknown) => {
+      settled = @solution(unknown.value, unknown.hole.marking(seen)) else return false
+      @record(unknown.hole, :exactly(settled))
+      true
+    }
+    :list(items) => seen is :list(others) and @match_all(items, others)
+    other => other == seen
+  }
+}
+
+fn Knowledge.is_consistent(self) -> Bool {
+  not @differences.any(pair => @are_same(pair.left, pair.right))
+}
+
+// Whether two values are equal whatever the open holes hold.
+fn Knowledge.are_same(self, left: Value, right: Value) -> Bool {
+  (first, second) = (@latest(left), @latest(right))
+  if first is :list(items) and second is :list(others) {
+    return pair_up(items, others, (item, other) => @are_same(item, other))
+  }
+
+  first == second
+}

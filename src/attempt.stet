@@ -74,11 +74,10 @@ fn Attempt.price(self, trial: Trial) -> Int {
 
   match @machine.status {
     :ready => trial.prices.advance(@machine)
-    :calling(call, _) => {
-      some(:call(observed, reply)) = trial.observation.events.get(@matched) else return 1
-      if call.could_be(observed) { Prices.answer(reply) } else { 1 }
+    :calling(_, _) | :announcing(_) => {
+      Prices.pass(@machine, trial.observation.events.get(@matched) else return 1)
     }
-    :choosing(_) | :announcing(_) | :finished | :mistaken(_) => 1
+    :choosing(_) | :finished | :mistaken(_) => 1
   }
 }
 
@@ -104,19 +103,16 @@ pub fn Attempt.move(edit self, trial: Trial) -> Stop? {
   match @machine.status {
     :ready => @machine.advance(trial.standard)
     :choosing(_) => return :paused
-    :calling(call, _) => {
-      some(:call(observed, reply)) = events.get(@matched) else return :diverged
-      if not call.could_be(observed) { return :diverged }
-      @machine.answer(reply)
-      @matched += 1
-    }
-    :announcing(notice) => {
-      some(:notice(observed)) = events.get(@matched) else return :diverged
-      if not notice.could_be(observed) { return :diverged }
+    :calling(_, _) | :announcing(_) => {
+      seen = events.get(@matched) else return :diverged
+      if not @machine.fits(seen) { return :diverged }
 
       // A run that ends with this line takes no further move, so its leg can't pause in between.
-      if @matched + 1 == events.size and not @machine.has_other_work() { return :reproduced }
-      @machine.acknowledge()
+      if seen is :notice(_) and @matched + 1 == events.size and not @machine.has_other_work() {
+        return :reproduced
+      }
+
+      @machine.pass(seen)
       @matched += 1
     }
     :finished => return if @matched == events.size { :reproduced } else { :diverged }

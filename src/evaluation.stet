@@ -1,4 +1,6 @@
 // Works out the values and conditions in a step.
+import ./knowledge { Knowledge }
+import ./questions { are_equal, is_item }
 import ./standard { Condition, Expression, Relation, Term, Variable }
 import ./strings { String }
 import ./values { Value }
@@ -10,12 +12,15 @@ pub data Mistake { message: Text }
 // The values of some variables. A slot is none until its variable has one.
 pub data Slots { values: List<Value?> }
 
-// What a step can see. `own` belongs to one run of its algorithm.
-pub data Variables { own: Slots, common: Slots }
+// What a step can see. `own` belongs to one run of its algorithm. A slot may still have a `?` that
+// `known` has settled since, so a value is resolved as it's read.
+pub data Variables { own: Slots, common: Slots, known: Frozen<Knowledge> }
 
 pub fn Slots.part_count(self) -> Int { @values.sum(slot => slot?.part_count() else 1) }
 
-pub fn Variables.part_count(self) -> Int { @own.part_count() + @common.part_count() }
+pub fn Variables.part_count(self) -> Int {
+  @own.part_count() + @common.part_count() + @known.part_count()
+}
 
 pub fn Variables.get(self, variable: Variable) -> read Value? {
   if variable.is_shared { @common.values[variable.slot] } else { @own.values[variable.slot] }
@@ -29,8 +34,11 @@ pub fn Variables.store(edit self, variable: Variable, take value: Value) {
 pub fn Variables.value(self, expression: Expression) -> Value {
   match expression {
     :literal(value) => value
-    :variable(variable) => @get(variable)
-      else fail Mistake { message: "`{variable.name.value}` has no value yet" }
+    :variable(variable) => {
+      value = @get(variable)
+        else fail Mistake { message: "`{variable.name.value}` has no value yet" }
+      @known.resolved(value)
+    }
     :sum(terms) => :number(@total(terms))
     :list(items) => :list(items.map(item => @item(item)))
   }
@@ -56,7 +64,7 @@ pub fn Variables.list(self, expression: Expression) -> List<Value> {
 // Lists don't nest, or a loop could double a value's size at each step and outrun the budget.
 fn Variables.item(self, expression: Expression) -> Value {
   value = @value(expression)
-  if value is :list(_) { fail Mistake { message: "a list can't hold another list" } }
+  if not is_item(@known.value, value) { fail Mistake { message: "a list can't hold another list" } }
   value
 }
 
@@ -64,7 +72,9 @@ pub fn Variables.append(edit self, expression: Expression, list: Variable) {
   item = @item(expression)
   edit slots = if list.is_shared { @common } else { @own }
   if edit slots.values[list.slot] is some(:list(items)) { return items.push(item) }
-  fail wrong_kind(@value(:variable(list)), "a list")
+
+  // The variable may have a `?` that stands for a list.
+  @store(list, :list(@list(:variable(list)) + [item]))
 }
 
 fn Variables.number(self, expression: Expression) -> Int {
@@ -98,11 +108,16 @@ fn Variables.relates(self, left: Expression, relation: Relation, right: Expressi
     :greater => @number(left) > @number(right)
     :at_most => @number(left) <= @number(right)
     :at_least => @number(left) >= @number(right)
-    :differs => @value(left) != @value(right)
-    :equals => @value(left) == @value(right)
-    :contains => @list(left).has(@value(right))
-    :lacks => not @list(left).has(@value(right))
+    :differs => not are_equal(@known.value, @value(left), @value(right))
+    :equals => are_equal(@known.value, @value(left), @value(right))
+    :contains => @contains(left, right)
+    :lacks => not @contains(left, right)
   }
+}
+
+fn Variables.contains(self, list: Expression, wanted: Expression) -> Bool {
+  (items, value) = (@list(list), @value(wanted))
+  items.any(item => are_equal(@known.value, item, value))
 }
 
 // A message doesn't spell out a larger value, since the budget doesn't pay for that.

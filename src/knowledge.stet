@@ -71,6 +71,14 @@ pub fn Knowledge.part_count(self) -> Size {
     + @differences.sum(pair => @parts_in(pair.left) + @parts_in(pair.right))
 }
 
+pub fn Assumption.part_count(self) -> Size {
+  match self {
+    :holds(_, :exactly(value)) => 1 + value.part_count()
+    :holds(_, _) => 1
+    :differ(left, right) => left.part_count() + right.part_count()
+  }
+}
+
 // Whether it's been assumed of just these two values that they differ.
 pub fn Knowledge.tells_apart(self, left: Value, right: Value) -> Bool {
   key = key_for(left, right)

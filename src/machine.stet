@@ -1,11 +1,15 @@
 // Runs a text one move at a time. A machine makes no choices of its own: it pauses wherever the
-// text grants a freedom or does something that a tester can see. It's a plain value, so the search
-// can copy it to try another choice, and can tell when two attempts have come to the same state.
-import ./evaluation { Slots, Variables }
+// text grants a freedom, depends on a `?` or does something that a tester can see. It's a plain
+// value, so the search can copy it to try another choice, and can tell when two attempts have come
+// to the same state.
+import ./evaluation { Mistake, Slots, Variables }
+import ./knowledge { Assumption, Knowledge }
+import ./observation { Event }
+import ./questions { Doubt, are_equal }
 import ./queues { Job, Queues, has_added, has_taken }
 import ./standard { Algorithm, BlockId, Handler, Iteration, Place, Standard, Variable }
 import ./strings { String }
-import ./values { Call, Notice, Outcome, Value }
+import ./values { Call, Notice, Outcome, Unknown, Value }
 
 // `at` is the step that's running or that ran last, or the first of an algorithm or a job that's
 // just begun. `frames` has only the work of what's running, so no exit or error can reach any
@@ -47,6 +51,7 @@ pub type Freedom =
   | step_order(List<Place>)
   | item_order(Iteration, List<Value>)
   | task_order(origins: List<Place>)
+  | guess(List<Assumption>)  // There are none if the last one was impossible.
 
 // How a freedom was used.
 pub type Decision =
@@ -56,6 +61,7 @@ pub type Decision =
   | next_step(Place)
   | next_item(Value)
   | next_task(source: String, origin: Place)
+  | guess
 
 const optional_decisions: List<Decision> = [:perform, :skip]
 
@@ -68,6 +74,7 @@ type Frame =
   | for_each(owner: Place, Iteration, left: List<Value>)
   | caller(Caller)
   | guard(List<Handler>)  // the end of a `Try`
+  | throw(Unknown)        // a callback's error, whose `Catch` depends on what it is
 
 // A step that's waiting for the algorithm that it ran.
 data Caller { place: Place, variables: Slots, target: Variable? }
@@ -77,6 +84,7 @@ pub fn Freedom.option_count(self) -> Size {
     :optional(_) => 2
     :one_of(places) | :step_order(places) | :task_order(places) => places.size
     :item_order(_, items) => items.size
+    :guess(options) => options.size
   }
 }
 
@@ -89,6 +97,7 @@ pub fn Machine.new(standard: Standard, algorithm: Algorithm, arguments: [Value])
     variables: Variables {
       own: first_variables(algorithm, arguments),
       common: Slots { values: standard.shared_values.map(value => some(value)) },
+      known: Frozen.of(Knowledge()),
     },
     running: :algorithm,
     waiting: none,
@@ -104,18 +113,21 @@ fn first_variables(algorithm: Algorithm, arguments: [Value]) -> Slots {
 
 // Measures roughly how much memory a copy of the machine takes.
 pub fn Machine.part_count(self) -> Size {
-  held = match @status {
+  others = @queues.part_count() + (@waiting?.part_count() else 0)
+  @status.part_count() + others + @variables.part_count() + @frames.sum(frame => frame.part_count())
+}
+
+pub fn Status.part_count(self) -> Size {
+  match self {
     :choosing(:item_order(iteration, items)) => {
       iteration.item.part_count() + items.sum(item => item.part_count())
     }
+    :choosing(:guess(options)) => options.sum(option => option.part_count())
     :choosing(freedom) => freedom.option_count()
     :calling(call, _) => call.part_count()
-    :announcing(:ending(:returned(value) | :threw(value)) | :reported(value)) => value.part_count()
+    :announcing(notice) => notice.value().part_count()
     :ready | :finished | :mistaken(_) => 0
   }
-
-  others = @queues.part_count() + (@waiting?.part_count() else 0)
-  held + others + @variables.part_count() + @frames.sum(frame => frame.part_count())
 }
 
 fn Checkpoint.part_count(self) -> Size {
@@ -124,7 +136,7 @@ fn Checkpoint.part_count(self) -> Size {
 
 fn Frame.part_count(self) -> Size {
   match self {
-    :step(_) | :steps_from(_) | :repeat(_) => 1
+    :step(_) | :steps_from(_) | :repeat(_) | :throw(_) => 1
     :for_each(_, iteration, left) =>
       1 + iteration.item.part_count() + left.sum(item => item.part_count())
     :unordered(_, left) => 1 + left.size
@@ -165,7 +177,24 @@ pub fn Machine.advance(edit self, standard: Standard) -> ignorable Place? {
   }
 
   begun = frame.place()
-  @resume(standard, frame) catch mistake { @status = :mistaken(mistake.message) }
+  retry: Frame? = if frame is :throw(error) {
+    :throw(error)
+  } else {
+    begun.map(place => :step(place))
+  }
+
+  @resume(standard, frame) catch e {
+    match e {
+      Mistake(mistake) => @status = :mistaken(mistake.message)
+      Doubt(doubt) => {
+        // A step works out its values before it changes anything, so it can begin again.
+        @frames.push(retry else panic("only a step or an error has doubts"))
+        @status = :choosing(:guess(doubt.options))
+        return none
+      }
+    }
+  }
+
   begun
 }
 
@@ -187,8 +216,70 @@ pub fn Machine.choose(edit self, option: Size) -> ignorable Decision {
       :pick(places[option])
     }
     :step_order(places) => :next_step(@run_next(places, option))
-    :item_order(iteration, items) => :next_item(@iterate(iteration, items, option))
+    :item_order(iteration, items) => {
+      item = @iterate(iteration, items, option)
+      :next_item(@variables.known.resolved(item))
+    }
     :task_order(origins) => :next_task(@begin_task(option), origins[option])
+    :guess(options) => {
+      @assume(options[option])
+      :guess
+    }
+  }
+}
+
+fn Machine.assume(edit self, assumption: Assumption) {
+  if @variables.known.assuming(assumption) is some(known) {
+    @variables.known = Frozen.of(known)
+  } else {
+    @status = :choosing(:guess([]))
+  }
+}
+
+// Whether the machine is paused at a line that could be this one of the observation.
+pub fn Machine.fits(self, seen: Event) -> Bool {
+  resembles = match @status {
+    :calling(call, _) => seen is :call(observed, _) and call.could_be(observed)
+    :announcing(notice) => seen is :notice(observed) and notice.could_be(observed)
+    else => false
+  }
+
+  resembles and (not @shows_unknown() or @learned_from(seen) is not none)
+}
+
+// Whether the machine is paused at a line that passes on a callback's `?`.
+pub fn Machine.shows_unknown(self) -> Bool {
+  match @status {
+    :calling(call, _) => call.arguments.any(argument => argument.has_unknown())
+    :announcing(notice) => notice.value().has_unknown()
+    else => false
+  }
+}
+
+fn Machine.learned_from(self, seen: Event) -> Knowledge? {
+  @variables.known.matching(@line(seen).values(), seen.values())
+}
+
+// Returns the line that the machine is paused at, with the reply of the one that it fits.
+pub fn Machine.line(self, seen: Event) -> Event {
+  if @status is :calling(call, _) and seen is :call(_, reply) { return :call(call, reply) }
+  :announcing(notice) = @status else panic("the line doesn't fit")
+  :notice(notice)
+}
+
+// Goes on past a line of the observation, which has to fit.
+pub fn Machine.pass(edit self, seen: Event) {
+  if @shows_unknown() {
+    @variables.known = Frozen.of(@learned_from(seen) else panic("the line doesn't fit"))
+  }
+
+  match seen {
+    :call(_, :threw(:unknown(error))) => {
+      @status = :ready
+      @frames.push(:throw(error.value))
+    }
+    :call(_, reply) => @answer(reply)
+    :notice(_) => @acknowledge()
   }
 }
 
@@ -238,6 +329,7 @@ fn Machine.resume(edit self, standard: Standard, take frame: Frame) {
     }
     :caller(caller) => @return_to(caller, :undefined)
     :guard(_) => {}
+    :throw(error) => @raise(@variables.known.resolved(:unknown(Frozen.of(error))))
   }
 }
 
@@ -294,7 +386,7 @@ fn Machine.perform(edit self, standard: Standard, place: Place) {
       @at = Place { block: algorithm.body, index: 0 }
     }
     :exit(expression) => @exit(@variables.value(expression))
-    :throw(expression) => @throw(@variables.value(expression))
+    :throw(expression) => @raise(@variables.value(expression))
     :branch(condition, body, otherwise) => {
       if @variables.holds(condition) { return @enter(body) }
       if otherwise is some(clause) { @enter(clause) }
@@ -436,6 +528,24 @@ fn Machine.return_to(edit self, take caller: Caller, take value: Value) {
   @store(caller.target, value)
 }
 
+// Throws an error, once it's known whether it's any that a `Catch` in its way names.
+fn Machine.raise(edit self, error: Value) {
+  require @status is :ready
+
+  if error is :unknown(_) {
+    for frame in reverse @frames {
+      :guard(handlers) = frame else continue
+      is_caught = handlers.any(handler => {
+        handler.errors?.any(named => are_equal(@variables.known.value, error, named)) else true
+      })
+
+      if is_caught { break }
+    }
+  }
+
+  @throw(error)
+}
+
 fn Machine.throw(edit self, error: Value) {
   require @status is :ready
   claim has_thrown(old self, error, self)
@@ -538,12 +648,13 @@ spec fn variables_at(machine: Machine, depth: Size) -> Variables {
 
   inner = machine.frames[depth..].first_where(frame => frame is :caller(_))
   some(:caller(caller)) = inner else return machine.variables
-  Variables { own: caller.variables, common: machine.variables.common }
+  Variables { ..machine.variables, own: caller.variables }
 }
 
 // The target, if there is one, has the value, and every other variable is as it was.
 spec fn has_stored(before: Variables, target: Variable?, value: Value, after: Variables) -> Bool {
   variable = target else return after == before
+  if after.known != before.known { return false }
   if variable.is_shared {
     has_filled(before.common, variable.slot, value, after.common) and after.own == before.own
   } else {

@@ -913,6 +913,70 @@ test "--trace shows the text's own value in place of a ?" with scenarios {
   })
 }
 
+test "a ? stands for a callback's result, or a reported error" with scenarios {
+  text = """
+    To go:
+      1. Note: is anyone listening?
+      2. Queue a microtask, throw "AbortError".
+      3. Call "ready".
+    """
+
+  seen = """
+    run go
+    call "ready" returned ?
+    returned ?
+    reported ?
+    """
+
+  with_text(text, () => {
+    expect run_command("text -", input: seen) == printed(0, """
+      Permitted: a run of the text reproduces the observation exactly.
+
+      It made no choices.
+      """)
+  })
+}
+
+test "a report shows a callback's ? as it's known by then, and no guess as a choice"
+    with scenarios {
+  text = """
+    To go:
+      1. Let x be the result of calling "get".
+      2. Call "a" with x.
+      3. If x is not 1, call "b" with x.
+      4. Call "c" with [x].
+    """
+
+  seen = """
+    run go
+    call "get" returned ?
+    call "a" with ?
+    call "c" with ?
+    returned
+    """
+
+  with_text(text, () => {
+    expect run_command("text -", input: seen) == printed(0, """
+      Permitted: a run of the text reproduces the observation exactly.
+
+      It made no choices.
+      """)
+
+    expect run_command("text - --trace", input: seen) == printed(0, """
+      Permitted: a run of the text reproduces the observation exactly.
+
+      Its steps:
+        step 1 of "go": Let x be the result of calling "get".
+          line 2: call "get" returned ?
+        step 2 of "go": Call "a" with x.
+          line 3: call "a" with ? returned undefined
+        step 3 of "go": If x is not 1, call "b" with x.
+        step 4 of "go": Call "c" with [x].
+          line 4: call "c" with [1] returned undefined
+      """)
+  })
+}
+
 test "a ? in the run line is refused" with scenarios {
   seen = """
     # The address was lost.

@@ -22,12 +22,19 @@ pub fn Event.written(self) -> Text {
   }
 }
 
-pub fn Event.could_be(self, other: Event) -> Bool {
+// Returns the values in the implementation's part of the line.
+pub fn Event.values(self) -> List<Value> {
   match self {
-    :call(call, reply) => other is :call(second, second_reply)
-      and call.could_be(second)
-      and reply.could_be(second_reply)
-    :notice(notice) => other is :notice(second) and notice.could_be(second)
+    :call(call, _) => call.arguments
+    :notice(notice) => [notice.value()]
+  }
+}
+
+// Changes those values.
+pub fn Event.map(self, change: fn(Value) -> Value) -> Event {
+  match self {
+    :call(call, reply) => :call(call.map(change), reply)
+    :notice(notice) => :notice(notice.map(change))
   }
 }
 
@@ -74,7 +81,7 @@ fn parse_start(edit sentence: Sentence) -> Start {
 fn parse_event(edit sentence: Sentence) -> Event {
   if sentence.eat("call") { return parse_call(edit sentence) }
   if sentence.eat("reported") { return :notice(:reported(parse_value(edit sentence))) }
-  outcome = parse_outcome(edit sentence, parse_value)
+  outcome = parse_outcome(edit sentence)
     else fail sentence.error("expected `call`, `reported`, `returned` or `threw`")
   :notice(:ending(outcome))
 }
@@ -85,16 +92,13 @@ fn parse_call(edit sentence: Sentence) -> Event {
     sentence.literal() else fail start.error("expected the callback's name, in quotes")
 
   call = Call { callback, arguments: parse_arguments(edit sentence, parse_value) }
-  :call(call, parse_outcome(edit sentence, (edit rest) => rest.value()) else :returned(:undefined))
+  :call(call, parse_outcome(edit sentence) else :returned(:undefined))
 }
 
-fn parse_outcome(
-  edit sentence: Sentence,
-  value: fn(edit Sentence) -> Value fails SyntaxError,
-) -> Outcome? {
-  if sentence.eat("threw") { return :threw(value(edit sentence)) }
+fn parse_outcome(edit sentence: Sentence) -> Outcome? {
+  if sentence.eat("threw") { return :threw(parse_value(edit sentence)) }
   if not sentence.eat("returned") { return none }
-  :returned(if sentence.is_at_end() { :undefined } else { value(edit sentence) })
+  :returned(if sentence.is_at_end() { :undefined } else { parse_value(edit sentence) })
 }
 
 fn parse_arguments(

@@ -1,10 +1,10 @@
 // What the search's work takes from the budget. An ordinary move costs 1, and whatever takes more
 // time or memory costs more, so that the budget bounds those however large the steps and values
 // are.
-import ./evaluation { Variables }
 import ./machine { Machine }
+import ./observation { Event }
 import ./standard { Condition, Expression, Place, Standard, Step, Variable }
-import ./values { Outcome, bytes_per_part }
+import ./values { bytes_per_part }
 
 // A move costs 1 more for each so many parts that it may copy or compare.
 const handled_parts_per_unit = 16
@@ -16,12 +16,14 @@ const stored_parts_per_unit = 4
 pub type Prices { blocks: List<List<Weight>> }
 
 // The parts that a step may handle. `quote` is for its wording, which has its strings and names,
-// and which a report may print. `mentions` counts how often it reads each variable.
+// and which a report may print. `mentions` counts how often it reads each variable. A step that
+// `looks_around` may read more than it mentions, once something is assumed about a `?`.
 data Weight {
   quote: Size,
   other: Size = 0,
   mentions: Map<Variable, Int> = Map(),
   saves_variables: Bool = false,
+  looks_around: Bool = false,
 }
 
 pub fn Prices.new(standard: Standard) -> Prices {
@@ -32,13 +34,21 @@ pub fn Prices.new(standard: Standard) -> Prices {
 // that's far larger than the text.
 pub fn Prices.advance(self, machine: Machine) -> Int {
   place = machine.next_step() else return 1
-  1 + @weight(place).part_count(machine.variables) / handled_parts_per_unit
+  1 + @weight(place).part_count(machine) / handled_parts_per_unit
 }
 
-pub fn Prices.answer(reply: Outcome) -> Int {
-  match reply {
-    :returned(value) | :threw(value) => 1 + value.part_count() / handled_parts_per_unit
-  }
+// The price of comparing a machine's line with the observation's, and going on if it fits.
+pub fn Prices.pass(machine: Machine, seen: Event) -> Int {
+  var parts = 0
+  if machine.shows_unknown() { parts += parts_learned(machine, seen) }
+  if seen is :call(_, reply) and machine.fits(seen) { parts += reply.value().part_count() }
+  1 + parts / handled_parts_per_unit
+}
+
+// Each `?` that a machine passes on, or knows of, may turn out to be the largest value in the line.
+fn parts_learned(machine: Machine, seen: Event) -> Size {
+  largest = seen.values().map(value => value.part_count()).max() else 0
+  (machine.status.part_count() + machine.variables.known.part_count()) * largest
 }
 
 // What a leg costs besides its moves. If it starts with a choice, a report may quote that step.
@@ -58,11 +68,14 @@ fn saved_parts_handled(start: Machine, end: Machine, is_stored: Bool) -> Size {
 
 fn Prices.weight(self, place: Place) -> read Weight { @blocks[Int(place.block)][place.index] }
 
-fn Weight.part_count(self, variables: Variables) -> Size {
+fn Weight.part_count(self, machine: Machine) -> Size {
+  variables = machine.variables
   var parts = @quote + @other
+  if @looks_around and not variables.known.is_empty() { parts += machine.part_count() }
   if @saves_variables { parts += variables.own.part_count() }
   for variable, count in @mentions {
-    parts += count * (variables.get(variable)?.part_count() else 1)
+    parts += count
+      * if variables.get(variable) is some(value) { variables.known.parts_in(value) } else { 1 }
   }
 
   parts
@@ -72,8 +85,10 @@ fn Weight.new(standard: Standard, step: Step) -> Weight {
   bytes = step.number.size + standard.algorithms[step.algorithm].name.size + step.wording.size
   var weight = Weight { quote: bytes / bytes_per_part }
   match step.action {
-    :assign(_, value) | :append(value, _) | :exit(value) | :throw(value) | :for_each(value, _) => {
+    :assign(_, value) | :exit(value) | :throw(value) | :for_each(value, _) => weight.add(value)
+    :append(value, _) => {
       weight.add(value)
+      weight.looks_around = true
     }
     :call(callback, arguments, _) => {
       weight.add(callback)

@@ -2,7 +2,7 @@
 import ./attempt { Attempt }
 import ./frontier { Branch }
 import ./standard { Standard }
-import ./values { Call, Notice }
+import ./values { Call, Notice, no_hole }
 
 // An attempt, and the last branch that it took.
 pub data Lead { attempt: Attempt, origin: Branch? }
@@ -54,9 +54,11 @@ pub fn Progress.diverge(edit self, standard: Standard, attempt: Attempt, origin:
   }
 
   if @expected.size > shown_expectations { return }
+
+  // Lines that differ only in which `?` they have would be printed alike.
   match attempt.machine.status {
-    :calling(call, _) => @expected.add(:call(call))
-    :announcing(notice) => @expected.add(:notice(notice))
+    :calling(call, _) => @expected.add(:call(call.map(value => no_hole.marking(value))))
+    :announcing(notice) => @expected.add(:notice(notice.map(value => no_hole.marking(value))))
     :finished => @expected.add(:nothing_more)
     :ready | :choosing(_) | :mistaken(_) => panic("an attempt diverges by a line, or by finishing")
   }

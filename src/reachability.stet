@@ -1,9 +1,9 @@
 // What it means for a paused run to be able to reproduce the rest of an observation. Only proofs
 // use this. It's the bridge between a replay and the search, and so it uses the code of neither.
 import ./machine { Machine }
+import ./observation { Event }
 import ./standard { Standard }
 import ./trial { Trial }
-import ./values { Outcome }
 
 // A run may be longer than an Int can count.
 pub spec data Moves { count: Int }
@@ -26,13 +26,8 @@ pub spec fn reproduces_within(trial: Trial, machine: Machine, matched: Size, mov
       after_choice(machine, option) is some(next)
         and reproduces_within(trial, next, matched, moves - 1)
     }
-    :calling(call, _) => events.get(matched) is some(:call(observed, reply))
-      and call.could_be(observed)
-      and after_reply(machine, reply) is some(next)
-      and reproduces_within(trial, next, matched + 1, moves - 1)
-    :announcing(notice) => events.get(matched) is some(:notice(observed))
-      and notice.could_be(observed)
-      and after_notice(machine) is some(next)
+    :calling(_, _) | :announcing(_) => events.get(matched) is some(seen)
+      and after_line(machine, seen) is some(next)
       and reproduces_within(trial, next, matched + 1, moves - 1)
     :finished => matched == events.size
     :mistaken(_) => false
@@ -56,18 +51,8 @@ pub proof fn step_back(trial: Trial, machine: Machine, matched: Size) {
     }
   }
 
-  claim if machine.status is :calling(call, _)
-      and events.get(matched) is some(:call(observed, reply))
-      and call.could_be(observed)
-      and after_reply(machine, reply) is some(next)
-      and can_reproduce(trial, next, matched + 1) {
-    can
-  }
-
-  claim if machine.status is :announcing(notice)
-      and events.get(matched) is some(:notice(observed))
-      and notice.could_be(observed)
-      and after_notice(machine) is some(next)
+  claim if events.get(matched) is some(seen)
+      and after_line(machine, seen) is some(next)
       and can_reproduce(trial, next, matched + 1) {
     can
   }
@@ -102,12 +87,8 @@ pub proof fn one_more_move(trial: Trial, machine: Machine, matched: Size, moves:
     }
   }
 
-  if trial.observation.events.get(matched) is some(:call(_, reply))
-      and after_reply(machine, reply) is some(next) {
-    one_more_move(trial, next, matched + 1, moves - 1)
-  }
-
-  if matched < trial.observation.events.size and after_notice(machine) is some(next) {
+  if trial.observation.events.get(matched) is some(seen)
+      and after_line(machine, seen) is some(next) {
     one_more_move(trial, next, matched + 1, moves - 1)
   }
 }
@@ -127,17 +108,14 @@ pub spec fn after_choice(machine: Machine, option: Size) -> Machine? {
   none
 }
 
-pub spec fn after_reply(machine: Machine, reply: Outcome) -> Machine? {
+// This one is also none if the line doesn't fit.
+pub spec fn after_line(machine: Machine, seen: Event) -> Machine? {
   opaque
 
-  if answered(machine, reply) returns next { return next }
-  none
-}
+  if machine.fits(seen) returns is_match and is_match and passed(machine, seen) returns next {
+    return next
+  }
 
-pub spec fn after_notice(machine: Machine) -> Machine? {
-  opaque
-
-  if machine.status is :announcing(_) and acknowledged(machine) returns next { return next }
   none
 }
 
@@ -151,12 +129,7 @@ fn chosen(take machine: Machine, option: Size) -> Machine {
   machine
 }
 
-fn answered(take machine: Machine, reply: Outcome) -> Machine {
-  machine.answer(reply)
-  machine
-}
-
-fn acknowledged(take machine: Machine) -> Machine {
-  machine.acknowledge()
+fn passed(take machine: Machine, seen: Event) -> Machine {
+  machine.pass(seen)
   machine
 }

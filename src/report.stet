@@ -10,6 +10,8 @@ import ./trial { Trial }
 // A runaway recursion would fill the screen with the steps that led to it.
 const shown_depth = 20
 
+const no_choices = "It made no choices."
+
 // `lines` has the observation's line number for each event.
 pub data Reporter { trial: Trial, lines: List<Int>, budget: Budget, shows_every_step: Bool }
 
@@ -81,7 +83,8 @@ fn callback_count(events: [Event]) -> Int { events.count(event => event is :call
 // Replays the choices, so that what's printed is what they really do.
 fn Reporter.add_run(self, edit out: List<Text>, choices: [Size], matched: Size, until: Machine?) {
   out.push("")
-  if choices.is_empty() and not @shows_every_step { return out.push("It made no choices.") }
+  if choices.is_empty() and not @shows_every_step { return out.push(no_choices) }
+  heading = out.size
   out.push(if @shows_every_step { "Its steps:" } else { "Its choices:" })
   var event_count = 0
   _ = @trial.replay(choices, matched, until, entry => {
@@ -90,8 +93,9 @@ fn Reporter.add_run(self, edit out: List<Text>, choices: [Size], matched: Size, 
         out.push("  {@quote(place)}")
       }
       :choice(place, decision) => {
+        description = @describe(place, decision) else return
         lead = if @shows_every_step { "  choice" } else { @moment(event_count) }
-        out.push("  {lead}: {@describe(place, decision)}")
+        out.push("  {lead}: {description}")
       }
       :event(event) => {
         if @shows_every_step { @add_event(edit out, event, event_count) }
@@ -99,6 +103,8 @@ fn Reporter.add_run(self, edit out: List<Text>, choices: [Size], matched: Size, 
       }
     }
   })
+
+  if heading == out.size - 1 and not @shows_every_step { out[heading] = no_choices }
 }
 
 // Says where a run is in the observation, once it has reproduced this many events.
@@ -117,7 +123,8 @@ fn Reporter.add_event(self, edit out: List<Text>, event: Event, index: Size) {
   out.push("    line {@lines[index]}: {event.written()}{reply}")
 }
 
-fn Reporter.describe(self, place: Place, decision: Decision) -> Text {
+// A guess about a `?` isn't one of the text's freedoms, so it's left out.
+fn Reporter.describe(self, place: Place, decision: Decision) -> Text? {
   match decision {
     :perform => "performed {@quote(place)}"
     :skip => "skipped {@quote(place)}"
@@ -125,6 +132,7 @@ fn Reporter.describe(self, place: Place, decision: Decision) -> Text {
     :next_step(next) => "went next to {@quote(next)}"
     :next_item(item) => "went next to {item.written()} in {@quote(place)}"
     :next_task(source, origin) => "ran the task on {source.written()} from {@quote(origin)}"
+    :guess => none
   }
 }
 

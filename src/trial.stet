@@ -13,8 +13,8 @@ pub type Trial {
   pub readonly prices: Prices,
 }
 
-// All that can be seen of a run from outside. It isn't finished if it stopped short.
-pub data Run { events: List<Event> = [], is_finished: Bool = false }
+// How many of the observation's events a run reproduced. It isn't finished if it stopped short.
+pub data Run { matched: Size = 0, is_finished: Bool = false }
 
 // Something that happens in a run.
 pub type Entry = step(Place) | choice(Place, Decision) | event(Event)
@@ -32,7 +32,7 @@ pub fn Trial.is_reproduced_by(self, choices: [Size]) -> Bool {
   claim if result { can_reproduce(self, @start, 0) }
 
   run = @replay(choices, @observation.events.size, none, _ => {})
-  run.is_finished and run.events.size == @observation.events.size
+  run.is_finished and run.matched == @observation.events.size
 }
 
 // Runs the text with these choices for up to `event_count` events, and gives its callbacks the
@@ -46,16 +46,16 @@ pub fn Trial.replay(
   until: Machine?,
   watch: fn(Entry),
 ) -> Run {
-  claim if result.events.size == @observation.events.size and result.is_finished {
+  claim if result.matched == @observation.events.size and result.is_finished {
     can_reproduce(self, @start, 0)
   }
 
   var machine = copy @start, run = Run {}, chosen = 0
   loop {
-    invariant if can_reproduce(self, machine, run.events.size) { can_reproduce(self, @start, 0) }
+    invariant if can_reproduce(self, machine, run.matched) { can_reproduce(self, @start, 0) }
 
-    if chosen == choices.size and run.events.size == event_count and until == machine { return run }
-    proof step_back(self, machine, run.events.size)
+    if chosen == choices.size and run.matched == event_count and until == machine { return run }
+    proof step_back(self, machine, run.matched)
     match machine.status {
       :ready => if machine.advance(@standard) is some(place) { watch(:step(place)) }
       :choosing(_) => {
@@ -64,23 +64,14 @@ pub fn Trial.replay(
         place = machine.at
         watch(:choice(place, machine.choose(option)))
       }
-      :calling(call, _) => {
-        if run.events.size == event_count { return run }
-        observed = @observation.events[run.events.size]
-        :call(_, reply) = observed else return run
-        event = Event.call(call, reply)
-        if not event.could_be(observed) { return run }
-        machine.answer(reply)
-        watch(:event(event))
-        run.events.push(event)
-      }
-      :announcing(notice) => {
-        if run.events.size == event_count { return run }
-        event = Event.notice(notice)
-        if not event.could_be(@observation.events[run.events.size]) { return run }
-        machine.acknowledge()
-        watch(:event(event))
-        run.events.push(event)
+      :calling(_, _) | :announcing(_) => {
+        if run.matched == event_count { return run }
+        seen = @observation.events[run.matched]
+        if not machine.fits(seen) { return run }
+        line = machine.line(seen)
+        machine.pass(seen)
+        watch(:event(line.map(value => machine.variables.known.resolved(value))))
+        run.matched += 1
       }
       :finished => return Run { ..run, is_finished: true }
       :mistaken(_) => return run

@@ -15,6 +15,8 @@ pub data Hole { line: Int, item: Size = 0 }
 
 pub Hole is Ordered
 
+pub const no_hole = Hole { line: 0 }
+
 // The value of a `?`. It reaches the text's steps only as a callback's reply.
 pub data Unknown { hole: Hole }
 
@@ -57,6 +59,42 @@ pub fn Value.part_count(self) -> Size {
 
 pub fn Call.part_count(self) -> Size {
   @callback.byte_count() / bytes_per_part + @arguments.sum(argument => argument.part_count())
+}
+
+pub fn Value.has_unknown(self) -> Bool {
+  self is :unknown(_) or (self is :list(items) and items.any(item => item is :unknown(_)))
+}
+
+pub fn Outcome.value(self) -> read Value {
+  match self {
+    :returned(value) | :threw(value) => value
+  }
+}
+
+pub fn Notice.value(self) -> read Value {
+  match self {
+    :ending(outcome) => outcome.value()
+    :reported(error) => error
+  }
+}
+
+// Each `map` changes its subject's values.
+pub fn Outcome.map(self, change: fn(Value) -> Value) -> Outcome {
+  match self {
+    :returned(value) => :returned(change(value))
+    :threw(error) => :threw(change(error))
+  }
+}
+
+pub fn Notice.map(self, change: fn(Value) -> Value) -> Notice {
+  match self {
+    :ending(outcome) => :ending(outcome.map(change))
+    :reported(error) => :reported(change(error))
+  }
+}
+
+pub fn Call.map(self, change: fn(Value) -> Value) -> Call {
+  Call { callback: @callback, arguments: @arguments.map(change) }
 }
 
 // Each `could_be` says whether two things are the same, apart from where either has a `?`.

@@ -1,0 +1,86 @@
+// These tests judge observations in which the text uses a reply that wasn't recorded.
+import ./helpers { trial_of }
+import ./search { decide }
+
+// The text begins by getting x and y, which the observation has as `replies`.
+fn verdict(steps: Str, observed: Str, replies: (Str, Str) = ("?", "?")) -> Text {
+  var text =
+    "To go:\n1. Let x be the result of calling \"x\".\n2. Let y be the result of calling \"y\".\n"
+  for index, step in steps.split_text("; ").list() { text.add("{index + 3}. {step}.\n") }
+  start = "run go; call \"x\" returned {replies.0}; call \"y\" returned {replies.1}"
+  match decide(trial_of(text, "{start}; {observed}"), 100_000) {
+    :permitted(_) => "permitted"
+    :not_permitted(_, expected) => expected.join(" / ")
+    :out_of_budget(_) => "out of budget"
+    :mistaken(stuck) => if stuck.attempt.machine.status is :mistaken(message) {
+      message
+    } else {
+      ""
+    }
+  }
+}
+
+test "a reply is one value wherever it's passed on, and each is on its own" {
+  steps = `call "a" with x, y; return [y, x]`
+  expect verdict(steps, `call "a" with 1, 2; returned [2, 1]`) == "permitted"
+  expect verdict(steps, `call "a" with 1, 1; returned [?, 1]`) == "permitted"
+  expect verdict(steps, `call "a" with 1, ?; returned [1, 2]`) == "returned [?, 1]"
+  expect verdict(`call "a" with x, x`, `call "a" with 1, 2; returned`) == `call "a" with ?, ?`
+}
+
+test "a reply's list keeps its size and its recorded items" {
+  observed = each("[2, 3]", "?", "[?, 3]")
+  expect verdict("return x", "returned {observed}", ("[?, 3]", "?")) == "permitted"
+  wrong = each("[2]", "[2, 4]", "[?, ?, ?]", "3")
+  expect verdict("return x", "returned {wrong}", ("[?, 3]", "?")) == "returned [?, 3]"
+}
+
+test "a condition on a reply may go either way, but only as one value would" {
+  steps = `if x is 1, call "a"; if x is 2, call "b"; if x is not 1, call "c"`
+  observed = each(`call "a"`, `call "b"; call "c"`, `call "c"`)
+  expect verdict(steps, "{observed}; returned") == "permitted"
+  expect verdict(steps, `call "a"; call "b"; returned`) == "returned undefined"
+  expect verdict(steps, "returned") == `call "a" / call "b" / call "c"`
+}
+
+test "what a condition assumed holds for the lines that follow" {
+  steps = `if x is y, call "same"; call "a" with x, y`
+  expect verdict(steps, `call "a" with [1, ?], [?, 2]; returned`) == "permitted"
+  expect verdict(steps, `call "same"; call "a" with [1, ?], [?, 2]; returned`) == "permitted"
+  expect verdict(steps, `call "a" with [1], [1]; returned`) == `call "a" with ?, ? / call "same"`
+  expect verdict(steps, `call "same"; call "a" with 1, 2; returned`) == `call "a" with ?, ?`
+}
+
+test "lists with replies in them are compared item by item" {
+  steps = `if [x, y] is [1, 2], call "a"; if [x, 3] contains y, call "b"`
+  expect verdict(steps, "{each(`call "a"`, `call "b"`)}; returned") == "permitted"
+  expect verdict(steps, `call "a"; call "b"; returned`) == "returned undefined"
+}
+
+test "a reply that's put in a list isn't itself a list" {
+  steps = `let log be []; append x to log; call "a" with x`
+  expect verdict(steps, `call "a" with 1; returned`) == "permitted"
+  expect verdict(steps, `call "a" with [1]; returned`) == `call "a" with ?`
+  expect verdict(`call "a" with x; return [x]`, `call "a" with [1]; returned ?`)
+    == "a list can't hold another list"
+}
+
+test "an error that wasn't recorded may be caught by any Catch, or by none" {
+  source = each(`call "t"`, "throw x")
+  steps = "try, {source}; catch 1 or 2 as e, return e; catch 2 or 3, call \"a\"; call \"b\""
+  thrown = if source == "throw x" { "" } else { `call "t" threw ?; ` }
+  observed = each("returned 1", "returned 2", `call "a"; call "b"; returned`, "threw 4", "threw ?")
+  expect verdict(steps, "{thrown}{observed}") == "permitted"
+  wrong = each("returned 3", "threw 2", `call "b"; returned`)
+  expect verdict(steps, "{thrown}{wrong}") == `call "a" / returned 1 / returned 2 / threw ?`
+}
+
+test "an error that a task reports is the one that was thrown" {
+  steps = "queue a microtask, throw x; return x"
+  expect verdict(steps, "returned ?; reported 1") == "permitted"
+  expect verdict(steps, "returned 2; reported 1") == "reported 2"
+}
+
+test "lines that would be printed alike are listed once" {
+  expect verdict("optionally, return x; return y", "threw 1") == "returned ?"
+}

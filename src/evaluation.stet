@@ -18,6 +18,12 @@ pub data Variables { own: Slots, common: Slots, known: Frozen<Knowledge> }
 
 pub fn Slots.part_count(self) -> Int { @values.sum(slot => slot?.part_count() else 1) }
 
+pub fn Slots.each_value(self, visit: fn(Value)) {
+  for slot in @values {
+    if slot is some(value) { visit(value) }
+  }
+}
+
 pub fn Variables.part_count(self) -> Int {
   @own.part_count() + @common.part_count() + @known.part_count()
 }

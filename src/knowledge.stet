@@ -147,6 +147,50 @@ fn Knowledge.match_one(edit self, own: Value, seen: Value) -> Bool {
   }
 }
 
+// Forgets the holes that a run no longer has, so that runs which differ only in what those held can
+// go on as one. Such a hole can still be made to differ from any other value.
+pub fn Knowledge.keeping(take self, take holes: Set<Hole>) -> Knowledge {
+  // Two lists may have that hole in the same place, and so have to differ in another.
+  for pair in @differences {
+    if @latest(pair.left) is :list(_) and @latest(pair.right) is :list(_) and @may_meet(pair) {
+      holes.add_all(@holes_in(pair))
+    }
+  }
+
+  differences = @differences.filter(pair => @may_meet(pair) and holes.has_all(@open_holes(pair)))
+  for pair in differences { holes.add_all(@holes_in(pair)) }
+  Knowledge { facts: @facts.filter(entry => holes.has(entry.0)), differences }
+}
+
+fn Knowledge.may_meet(self, pair: Difference) -> Bool {
+  @resolved(pair.left).could_be(@resolved(pair.right))
+}
+
+fn Knowledge.open_holes(self, pair: Difference) -> Set<Hole> {
+  @holes_in(pair).filter(hole => @recorded(hole) is not some(:exactly(_)))
+}
+
+fn Knowledge.holes_in(self, pair: Difference) -> Set<Hole> {
+  var holes = Set<Hole>()
+  @add_holes(pair.left, edit holes)
+  @add_holes(pair.right, edit holes)
+  holes
+}
+
+// Adds the holes that a value depends on.
+pub fn Knowledge.add_holes(self, value: Value, edit holes: Set<Hole>) {
+  match value {
+    :unknown(unknown) => {
+      is_new = holes.add(unknown.hole)
+      if is_new and @recorded(unknown.hole) is some(:exactly(settled)) {
+        @add_holes(settled, edit holes)
+      }
+    }
+    :list(items) => for item in items { @add_holes(item, edit holes) }
+    else => {}
+  }
+}
+
 fn Knowledge.is_consistent(self) -> Bool {
   not @differences.any(pair => @are_same(pair.left, pair.right))
 }

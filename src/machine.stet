@@ -9,7 +9,7 @@ import ./questions { Doubt, are_equal }
 import ./queues { Job, Queues, has_added, has_taken }
 import ./standard { Algorithm, BlockId, Handler, Iteration, Place, Standard, Variable }
 import ./strings { String }
-import ./values { Call, Notice, Outcome, Unknown, Value }
+import ./values { Call, Hole, Notice, Outcome, Unknown, Value }
 
 // `at` is the step that's running or that ran last, or the first of an algorithm or a job that's
 // just begun. `frames` has only the work of what's running, so no exit or error can reach any
@@ -145,6 +145,41 @@ fn Frame.part_count(self) -> Size {
   }
 }
 
+// Returns what's known, without the holes that nothing in the machine depends on any more.
+fn Machine.still_known(self) -> Knowledge {
+  var holes = Set<Hole>()
+  @each_value(value => @variables.known.add_holes(value, edit holes))
+  @variables.known.keeping(holes)
+}
+
+// Visits each value that may have come from a callback.
+fn Machine.each_value(self, visit: fn(Value)) {
+  match @status {
+    :choosing(:item_order(_, items)) => for item in items { visit(item) }
+    :calling(call, _) => for argument in call.arguments { visit(argument) }
+    :announcing(notice) => visit(notice.value())
+    :ready | :choosing(_) | :finished | :mistaken(_) => {}
+  }
+
+  for frame in @frames { frame.each_value(visit) }
+  @variables.own.each_value(visit)
+  @variables.common.each_value(visit)
+  @queues.each_value(visit)
+  if @waiting is some(checkpoint) {
+    for frame in checkpoint.frames { frame.each_value(visit) }
+    checkpoint.variables.each_value(visit)
+  }
+}
+
+fn Frame.each_value(self, visit: fn(Value)) {
+  match self {
+    :for_each(_, _, left) => for item in left { visit(item) }
+    :caller(caller) => caller.variables.each_value(visit)
+    :throw(error) => visit(error.hole.value())
+    :step(_) | :steps_from(_) | :unordered(_, _) | :repeat(_) | :guard(_) => {}
+  }
+}
+
 // Returns the steps that are waiting for an algorithm, outermost first, and then the current step.
 pub fn Machine.path(self) -> List<Place> {
   var path = @frames.filter_map(frame => if frame is :caller(caller) { caller.place } else { none })
@@ -204,6 +239,7 @@ pub fn Machine.choose(edit self, option: Size) -> ignorable Decision {
   claim old @status is :choosing(freedom) and option < freedom.option_count()
   claim loses_no_job(old self, self) and @waiting == old @waiting
 
+  if not @variables.known.is_empty() { @variables.known = Frozen.of(@still_known()) }
   :choosing(freedom) = replace(edit @status, :ready) else panic("there's nothing to choose")
   match take freedom {
     :optional(body) => {
@@ -244,7 +280,7 @@ pub fn Machine.fits(self, seen: Event) -> Bool {
     else => false
   }
 
-  resembles and (not @shows_unknown() or @learned_from(seen) is not none)
+  resembles and (not @shows_unknown() or @learning(@variables.known.value, seen) is not none)
 }
 
 // Whether the machine is paused at a line that passes on a callback's `?`.
@@ -256,8 +292,8 @@ pub fn Machine.shows_unknown(self) -> Bool {
   }
 }
 
-fn Machine.learned_from(self, seen: Event) -> Knowledge? {
-  @variables.known.matching(@line(seen).values(), seen.values())
+fn Machine.learning(self, take known: Knowledge, seen: Event) -> Knowledge? {
+  known.matching(@line(seen).values(), seen.values())
 }
 
 // Returns the line that the machine is paused at, with the reply of the one that it fits.
@@ -270,7 +306,8 @@ pub fn Machine.line(self, seen: Event) -> Event {
 // Goes on past a line of the observation, which has to fit.
 pub fn Machine.pass(edit self, seen: Event) {
   if @shows_unknown() {
-    @variables.known = Frozen.of(@learned_from(seen) else panic("the line doesn't fit"))
+    known = @learning(@still_known(), seen) else panic("the line doesn't fit")
+    @variables.known = Frozen.of(known)
   }
 
   match seen {

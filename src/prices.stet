@@ -46,9 +46,12 @@ pub fn Prices.pass(machine: Machine, seen: Event) -> Int {
 }
 
 // Each `?` that a machine passes on, or knows of, may turn out to be the largest value in the line.
+// It also looks through all of its values, for those that it can forget.
 fn parts_learned(machine: Machine, seen: Event) -> Size {
   largest = seen.values().map(value => value.part_count()).max() else 0
   (machine.status.part_count() + machine.variables.known.part_count()) * largest
+    + machine.part_count()
+    + machine.queues.saved_part_count()
 }
 
 // What a leg costs besides its moves. If it starts with a choice, a report may quote that step.
@@ -60,10 +63,15 @@ pub fn Prices.leg(self, start: Machine, end: Machine, is_stored: Bool) -> Size {
 }
 
 // A leg copies the variables of the jobs that it begins, and compares the rest if its end is
-// stored. A job that was queued in the same leg has been paid for by that step.
+// stored, or looks through them if anything is known of a `?`. A job that was queued in the same
+// leg has been paid for by that step.
 fn saved_parts_handled(start: Machine, end: Machine, is_stored: Bool) -> Size {
   (before, after) = (start.queues.saved_part_count(), end.queues.saved_part_count())
-  if is_stored { max(before, after) } else { max(before - after, 0) }
+  if is_stored or not start.variables.known.is_empty() {
+    max(before, after)
+  } else {
+    max(before - after, 0)
+  }
 }
 
 fn Prices.weight(self, place: Place) -> read Weight { @blocks[Int(place.block)][place.index] }

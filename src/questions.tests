@@ -84,3 +84,56 @@ test "an error that a task reports is the one that was thrown" {
 test "lines that would be printed alike are listed once" {
   expect verdict("optionally, return x; return y", "threw 1") == "returned ?"
 }
+
+test "what's assumed of a reply is kept, wherever the run has put the reply" {
+  // Each of these leaves x in just one place, makes choices, and then returns it.
+  place = each(
+    "Set kept to x.\n3. Set x to 0.\n4. Run choose.\n5. Call \"a\" with kept.",
+    "Run choose.\n3. Call \"a\" with x.",
+    "For each item of [0, x]:\n 1. Set x to 0.\n 2. Run choose.\n 3. If item is not 0, call \"a\" with item.",
+    "Let all be [0, x].\n3. Set x to 0.\n4. For each item of all in any order:\n 1. Set all to 0.\n 2. Run choose.\n 3. If item is not 0, call \"a\" with item.",
+    "Queue a task on \"s\", call \"a\" with x.\n3. Set x to 0.\n4. Run choose.",
+    "Queue a microtask, call \"a\" with x.\n3. Set x to 0.\n4. Run choose.",
+    "Set kept to x.\n3. Set x to 0.\n4. Queue a microtask, run choose.\n5. Set x to kept.\n6. Set kept to 0.\n7. Perform a microtask checkpoint.\n8. Call \"a\" with x.",
+  )
+
+  text = """
+    Shared kept is 0.
+    To go:
+    0. Let x be the result of calling "x".
+    1. If x is 1, throw 0.
+    2. {place}
+    To choose:
+    1. Optionally, do nothing.
+    """
+
+  for (value, is_possible) in [(1, false), (2, true)] {
+    call = "call \"a\" with {value}"
+    rest = if place.starts_with("Queue") { "returned; {call}" } else { "{call}; returned" }
+    trial = trial_of(text, "run go; call \"x\" returned ?; {rest}")
+    expect (decide(trial, 10_000) is :permitted(_)) == is_possible
+  }
+}
+
+test "forgetting one reply doesn't free another that had to differ with it" {
+  steps = `if x is [y, 1], return; call "a" with y; set y to 0; optionally, do nothing; return x`
+  expect verdict(steps, `call "a" with 5; returned [5, 2]`) == "permitted"
+  expect verdict(steps, `call "a" with 5; returned [5, 1]`) == "returned ?"
+}
+
+test "guesses about replies that the text is done with don't multiply" {
+  text = """
+    To go given names:
+      1. For each name of names:
+        1. Try, let answer be the result of calling name.
+        2. Catch "A" or "B", continue.
+        3. Catch any error, continue.
+        4. If answer is false or answer is [], do nothing.
+    """
+
+  names = List.filled_by(500, number => "\"{number}\"")
+  reply = each("returned ?", "threw ?")
+  calls = names.map(name => "call {name} {reply}").join("; ")
+  trial = trial_of(text, "run go with [{names.join(", ")}]; {calls}; threw 1")
+  expect decide(trial, 1_000_000) is :not_permitted(furthest, _) and furthest.attempt.matched == 500
+}

@@ -2,7 +2,7 @@
 import ./evaluation { Slots }
 import ./standard { BlockId, Place }
 import ./strings { String }
-import ./values { bytes_per_part }
+import ./values { Value, bytes_per_part }
 
 // Queued steps, with the step that queued them and their own copy of its variables. Those are
 // frozen and measured once, since the search copies the queues for each option that it tries.
@@ -49,6 +49,13 @@ pub fn Queues.part_count(self) -> Size {
 pub fn Queues.saved_part_count(self) -> Size {
   @microtasks.sum(job => job.saved_parts)
     + @lanes.sum(lane => lane.tasks.sum(job => job.saved_parts))
+}
+
+pub fn Queues.each_value(self, visit: fn(Value)) {
+  for job in @microtasks { job.variables.each_value(visit) }
+  for lane in @lanes {
+    for job in lane.tasks { job.variables.each_value(visit) }
+  }
 }
 
 pub fn Queues.add_microtask(edit self, take job: Job) {

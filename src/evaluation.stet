@@ -1,6 +1,6 @@
 // Works out the values and conditions in a step.
 import ./knowledge { Knowledge }
-import ./questions { are_equal, is_item }
+import ./questions { are_equal, is_item, is_less, is_number, sum }
 import ./standard { Condition, Expression, Relation, Term, Variable }
 import ./strings { String }
 import ./values { Value }
@@ -45,7 +45,7 @@ pub fn Variables.value(self, expression: Expression) -> Value {
         else fail Mistake { message: "`{variable.name.value}` has no value yet" }
       @known.resolved(value)
     }
-    :sum(terms) => :number(@total(terms))
+    :sum(terms) => @total(terms)
     :list(items) => :list(items.map(item => @item(item)))
   }
 }
@@ -83,17 +83,16 @@ pub fn Variables.append(edit self, expression: Expression, list: Variable) {
   @store(list, :list(@list(:variable(list)) + [item]))
 }
 
-fn Variables.number(self, expression: Expression) -> Int {
+fn Variables.number(self, expression: Expression) -> Value {
   value = @value(expression)
-  :number(number) = value else fail wrong_kind(value, "a number")
-  number
+  if not is_number(@known.value, value) { fail wrong_kind(value, "a number") }
+  value
 }
 
-fn Variables.total(self, terms: [Term]) -> Int {
-  var total = 0
+fn Variables.total(self, terms: [Term]) -> Value {
+  var total = Value.number(0)
   for term in terms {
-    number = @number(term.operand)
-    next = if term.is_subtracted { total.checked_sub(number) } else { total.checked_add(number) }
+    next = sum(@known.value, total, term.is_subtracted, @number(term.operand))
     total = next else fail Mistake { message: "the sum doesn't fit in 64 bits" }
   }
 
@@ -110,10 +109,13 @@ pub fn Variables.holds(self, condition: Condition) -> Bool {
 
 fn Variables.relates(self, left: Expression, relation: Relation, right: Expression) -> Bool {
   match relation {
-    :less => @number(left) < @number(right)
-    :greater => @number(left) > @number(right)
-    :at_most => @number(left) <= @number(right)
-    :at_least => @number(left) >= @number(right)
+    :less | :at_least => {
+      is_less(@known.value, @number(left), @number(right)) == (relation is :less)
+    }
+    :greater | :at_most => {
+      (first, second) = (@number(left), @number(right))
+      is_less(@known.value, second, first) == (relation is :greater)
+    }
     :differs => not are_equal(@known.value, @value(left), @value(right))
     :equals => are_equal(@known.value, @value(left), @value(right))
     :contains => @contains(left, right)

@@ -1,17 +1,23 @@
 // What a run has assumed about the replies that weren't recorded. A `?` stays open for as long as
 // it can, so that one attempt stands for all the values that the text hasn't told apart.
+import ./ranges { Range }
 import ./values { Hole, Unknown, Value, pair_up }
 
 // What a hole holds.
 pub type Fact =
   | anything
   | item  // anything but a list
+  | number(Range)
   | exactly(Value)
 
 pub type Assumption = holds(Hole, Fact) | differ(Value, Value)
 
 // Two values that aren't equal. `key` spells them as they were when that was assumed.
 data Difference { key: Text, left: Value, right: Value }
+
+pub fn holds_number(hole: Hole, range: Range) -> Assumption {
+  :holds(hole, if range.size() == 1 { :exactly(:number(range.low)) } else { :number(range) })
+}
 
 // Both lists are sorted, so that runs which assumed the same things come to the same state.
 pub type Knowledge { facts: List<(Hole, Fact)> = [], differences: List<Difference> = [] }
@@ -52,6 +58,10 @@ pub fn Knowledge.resolved(self, value: Value) -> Value {
 fn Knowledge.latest(self, value: Value) -> Value {
   :unknown(unknown) = value else return value
   some(:exactly(settled)) = @recorded(unknown.hole) else return value
+  if settled is :number(number) {
+    return :number(Int(i128(unknown.scale) * number + unknown.offset))
+  }
+
   @latest(settled)
 }
 
@@ -92,7 +102,7 @@ fn key_for(left: Value, right: Value) -> Text {
 // Unlike `written`, this tells one `?` from another.
 fn spelling(value: Value) -> Text {
   match value {
-    :unknown(unknown) => "?{unknown.hole.line}.{unknown.hole.item}"
+    :unknown(unknown) => "?{unknown.hole.line}.{unknown.hole.item}*{unknown.scale}+{unknown.offset}"
     :list(items) => "[{items.map(item => spelling(item)).join(",")}]"
     else => value.written()
   }
@@ -105,6 +115,10 @@ pub fn Knowledge.solution(self, unknown: Unknown, value: Value) -> Value? {
   is_possible = match @fact(unknown.hole) {
     :anything => true
     :item => other is not :anything | :exactly(:list(_))
+    :number(range) => {
+      :number(number) = value else return none
+      return :number((try range.giving(unknown.scale, unknown.offset, number, number)).low)
+    }
     :exactly(_) => panic("a `?` that's settled has been resolved")
   }
 
@@ -123,6 +137,26 @@ pub fn Knowledge.assuming(take self, assumption: Assumption) -> Knowledge? {
   }
 
   if @is_consistent() { self } else { none }
+}
+
+// The most values that the differences could rule out for each open hole.
+pub fn Knowledge.ruled_out(self) -> Map<Hole, Int> {
+  var counts = Map<Hole, Int>()
+  for pair in @differences {
+    for hole in @open_holes(pair) { counts.increment(hole) }
+  }
+
+  counts
+}
+
+// Finds a number that might have no value left. If there's none, some values meet all that's known,
+// and still do after any match that's accepted: each hole in turn has one to spare.
+pub fn Knowledge.crowded(self) -> Hole? {
+  for hole, count in @ruled_out() {
+    if @fact(hole) is :number(range) and range.size() <= count { return hole }
+  }
+
+  none
 }
 
 // Returns what's known once a run's values have been seen as these, or none if they can't be.

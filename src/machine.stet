@@ -5,7 +5,7 @@
 import ./evaluation { Mistake, Slots, Variables }
 import ./knowledge { Assumption, Knowledge }
 import ./observation { Event }
-import ./questions { Doubt, are_equal }
+import ./questions { Doubt, are_equal, trying_each }
 import ./queues { Job, Queues, has_added, has_taken }
 import ./standard { Algorithm, BlockId, Handler, Iteration, Place, Standard, Variable }
 import ./strings { String }
@@ -265,11 +265,17 @@ pub fn Machine.choose(edit self, option: Size) -> ignorable Decision {
 }
 
 fn Machine.assume(edit self, assumption: Assumption) {
-  if @variables.known.assuming(assumption) is some(known) {
-    @variables.known = Frozen.of(known)
-  } else {
+  known = @variables.known.assuming(assumption) else {
     @status = :choosing(:guess([]))
+    return
   }
+
+  // No step runs until it's sure that some values meet all that's been assumed.
+  if known.crowded() is some(hole) {
+    @status = :choosing(:guess(trying_each(known, hole).options))
+  }
+
+  @variables.known = Frozen.of(known)
 }
 
 // Whether the machine is paused at a line that could be this one of the observation.

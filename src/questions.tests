@@ -137,3 +137,59 @@ test "guesses about replies that the text is done with don't multiply" {
   trial = trial_of(text, "run go with [{names.join(", ")}]; {calls}; threw 1")
   expect decide(trial, 1_000_000) is :not_permitted(furthest, _) and furthest.attempt.matched == 500
 }
+
+test "a number that wasn't recorded stays within what the conditions assumed" {
+  steps = `if x is greater than 500, call "a"; if x is at most 501, call "b"; return x`
+  observed =
+    each(`call "a"; call "b"; returned 501`, `call "a"; returned 502`, `call "b"; returned ?`)
+  expect verdict(steps, observed) == "permitted"
+  expect verdict(steps, `call "a"; call "b"; returned 500`) == "returned 501"
+  expect verdict(steps, `call "a"; returned ` + each("501", `"502"`)) == `call "b" / returned ?`
+  expect verdict(steps, "returned ?") == `call "a" / call "b"`
+}
+
+test "a sum is worked backward from the line that shows it" {
+  steps = `let z be 1000000 - x + 5; call "a" with z - 2, x - x; return x`
+  expect verdict(steps, `call "a" with 3, 0; returned 1000000`) == "permitted"
+  expect verdict(steps, `call "a" with 4, 0; returned 1000000`) == "returned 999999"
+  expect verdict(steps, `call "a" with ?, 1; returned ?`) == `call "a" with ?, 0`
+}
+
+test "a sum that wouldn't fit matches nothing, and is a mistake only if it never fits" {
+  most = Int.max_value()
+  expect verdict("let z be x + 1; return x", "returned {most - 1}") == "permitted"
+  expect verdict("let z be x + 1; return x", "returned {most}") == "returned ?"
+  expect verdict("if x is at most -{most}, return x + {most} + {most}", "returned {most}")
+    == "permitted"
+  expect verdict("if x is greater than 0, return x + {most}", "returned 1")
+    == "the sum doesn't fit in 64 bits"
+  expect verdict("if x is at least 0 and x is not 0, return x + {most}", "returned 1")
+    == "the sum doesn't fit in 64 bits"
+}
+
+test "a reply that's known not to be a number is a mistake as one" {
+  expect verdict(`if x is "a", return x + 1`, "returned 1") == `"a" isn't a number`
+}
+
+test "two numbers that weren't recorded may be added or compared" {
+  expect verdict(`call "a" with x + y; return x`, `call "a" with 1000; returned -30`) == "permitted"
+  expect verdict("return x + x", "returned 84") == "permitted"
+  steps = `if x is less than y, call "a" with x, y`
+  expect verdict(steps, `call "a" with 512, 1024; returned`) == "permitted"
+
+  // There's always another pair to try.
+  expect verdict(steps, `call "a" with 2, 1; returned`) == "out of budget"
+}
+
+test "numbers can't all differ if there aren't enough of them" {
+  steps = """
+    let z be the result of calling "z"
+    if x is y or y is z or z is x, return
+    for each n of [x, y, z], if n is less than 1 or n is greater than MOST, return
+    call "a"
+    """.replace("\n", "; ")
+
+  observed = `call "z" returned ?; call "a"; returned`
+  expect verdict(steps.replace("MOST", "3"), observed) == "permitted"
+  expect verdict(steps.replace("MOST", "2"), observed) == "returned undefined"
+}

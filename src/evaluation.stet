@@ -1,8 +1,7 @@
 // Works out the values and conditions in a step.
 import ./knowledge { Knowledge }
-import ./questions { are_equal, is_item, is_less, is_number, sum }
+import ./questions { are_equal, is_item, is_less, is_number, is_string, sum, try_as_list }
 import ./standard { Condition, Expression, Relation, Term, Variable }
-import ./strings { String }
 import ./values { Value }
 
 // A step that makes no sense, such as one that reads a variable before it has a value. That's the
@@ -54,16 +53,19 @@ pub fn Variables.values(self, expressions: [Expression]) -> List<Value> {
   expressions.map(expression => @value(expression))
 }
 
-pub fn Variables.string(self, expression: Expression) -> String {
+pub fn Variables.string(self, expression: Expression) -> Value {
   value = @value(expression)
-  :string(string) = value else fail wrong_kind(value, "a string")
-  string
+  if not is_string(@known.value, value) { fail wrong_kind(value, "a string") }
+  value
 }
 
 pub fn Variables.list(self, expression: Expression) -> List<Value> {
   match @value(expression) {
     :list(items) => items
-    other => fail wrong_kind(other, "a list")
+    other => {
+      if other is :unknown(unknown) { try_as_list(@known.value, unknown.value) }
+      fail wrong_kind(other, "a list")
+    }
   }
 }
 

@@ -8,6 +8,8 @@ pub type Fact =
   | anything
   | item  // anything but a list
   | number(Range)
+  | string
+  | list(min_size: Size)
   | exactly(Value)
 
 pub type Assumption = holds(Hole, Fact) | differ(Value, Value)
@@ -114,7 +116,9 @@ pub fn Knowledge.solution(self, unknown: Unknown, value: Value) -> Value? {
   other = if value is :unknown(second) { @fact(second.hole) } else { :exactly(value) }
   is_possible = match @fact(unknown.hole) {
     :anything => true
-    :item => other is not :anything | :exactly(:list(_))
+    :item => other is not :anything | :list(_) | :exactly(:list(_))
+    :string => other is :string | :exactly(:string(_))
+    :list(min_size) => value is :list(items) and items.size >= min_size
     :number(range) => {
       :number(number) = value else return none
       return :number((try range.giving(unknown.scale, unknown.offset, number, number)).low)

@@ -6,9 +6,8 @@ import ./evaluation { Mistake, Slots, Variables }
 import ./knowledge { Assumption, Knowledge }
 import ./observation { Event }
 import ./questions { Doubt, are_equal, trying_each }
-import ./queues { Job, Queues, has_added, has_taken }
-import ./standard { Algorithm, BlockId, Handler, Iteration, Place, Standard, Variable }
-import ./strings { String }
+import ./queues { Job, Queues, Source, has_added, has_taken }
+import ./standard { Algorithm, BlockId, Expression, Handler, Iteration, Place, Standard, Variable }
 import ./values { Call, Hole, Notice, Outcome, Unknown, Value }
 
 // `at` is the step that's running or that ran last, or the first of an algorithm or a job that's
@@ -60,7 +59,7 @@ pub type Decision =
   | pick(Place)
   | next_step(Place)
   | next_item(Value)
-  | next_task(source: String, origin: Place)
+  | next_task(source: Value, origin: Place)
   | guess
 
 const optional_decisions: List<Decision> = [:perform, :skip]
@@ -156,7 +155,10 @@ fn Machine.still_known(self) -> Knowledge {
 fn Machine.each_value(self, visit: fn(Value)) {
   match @status {
     :choosing(:item_order(_, items)) => for item in items { visit(item) }
-    :calling(call, _) => for argument in call.arguments { visit(argument) }
+    :calling(call, _) => {
+      visit(call.callback)
+      for argument in call.arguments { visit(argument) }
+    }
     :announcing(notice) => visit(notice.value())
     :ready | :choosing(_) | :finished | :mistaken(_) => {}
   }
@@ -200,7 +202,7 @@ fn Frame.place(self) -> Place? {
 // Makes one move, and returns the step that it began, if any.
 pub fn Machine.advance(edit self, standard: Standard) -> ignorable Place? {
   require @status is :ready
-  claim loses_no_job(old self, self) or any source: String? {
+  claim loses_no_job(old self, self) or any source: Source? {
     any job: Job { has_added(old @queues, source, job, @queues) }
   }
 
@@ -256,7 +258,10 @@ pub fn Machine.choose(edit self, option: Size) -> ignorable Decision {
       item = @iterate(iteration, items, option)
       :next_item(@variables.known.resolved(item))
     }
-    :task_order(origins) => :next_task(@begin_task(option), origins[option])
+    :task_order(origins) => {
+      source = @begin_task(option)
+      :next_task(@variables.known.resolved(source.value()), origins[option])
+    }
     :guess(options) => {
       @assume(options[option])
       :guess
@@ -292,7 +297,8 @@ pub fn Machine.fits(self, seen: Event) -> Bool {
 // Whether the machine is paused at a line that passes on a callback's `?`.
 pub fn Machine.shows_unknown(self) -> Bool {
   match @status {
-    :calling(call, _) => call.arguments.any(argument => argument.has_unknown())
+    :calling(call, _) =>
+      call.callback.has_unknown() or call.arguments.any(argument => argument.has_unknown())
     :announcing(notice) => notice.value().has_unknown()
     else => false
   }
@@ -401,7 +407,7 @@ fn Machine.perform(edit self, standard: Standard, place: Place) {
   // A `Queue` step adds one job, and no other step adds any.
   claim if succeeds {
     match standard.step(place).action {
-      :queue_task(source, body) => has_queued(old self, (old @variables).string(source), body, self)
+      :queue_task(source, body) => has_queued(old self, (old self).source(source), body, self)
       :queue_microtask(body) => has_queued(old self, none, body, self)
       else => loses_no_job(old self, self)
     }
@@ -449,11 +455,22 @@ fn Machine.perform(edit self, standard: Standard, place: Place) {
     :optionally(body) => @status = :choosing(:optional(body))
     :one_of(body) => @status = :choosing(:one_of(standard.places(body)))
     :any_order(body) => @frames.push(:unordered(place, standard.places(body)))
-    :queue_task(source, body) =>
-      @queues.add_task(@variables.string(source), Job(place, body, @variables.own))
+    :queue_task(source, body) => @queues.add_task(@source(source), Job(place, body, @variables.own))
     :queue_microtask(body) => @queues.add_microtask(Job(place, body, @variables.own))
     :checkpoint => if @running is not :microtask { @hold_checkpoint() }
   }
+}
+
+// Works out a task's source. With a `?`, it may be the same as one that's spelled otherwise.
+fn Machine.source(self, expression: Expression) -> Source {
+  (known, name) = (@variables.known, @variables.string(expression))
+  if not known.is_empty() {
+    for other in @queues.sources() {
+      if are_equal(known.value, known.resolved(other.value()), name) { return other }
+    }
+  }
+
+  Source(name)
 }
 
 fn Machine.enter(edit self, block: BlockId) { @frames.push(:steps_from(Place { block, index: 0 })) }
@@ -537,7 +554,7 @@ fn Machine.move_on(edit self) {
 }
 
 // Starts the oldest task of one source, and returns that source.
-fn Machine.begin_task(edit self, index: Size) -> String {
+fn Machine.begin_task(edit self, index: Size) -> Source {
   proved require @queues.microtasks.is_empty() and @waiting is none
 
   (source, job) = @queues.take_task(index)
@@ -617,7 +634,7 @@ fn Frame.handler(self, error: Value) -> read Handler? {
 }
 
 // The newest job of the source has these steps, and a copy of the algorithm's variables.
-spec fn has_queued(before: Machine, source: String?, body: BlockId, after: Machine) -> Bool {
+spec fn has_queued(before: Machine, source: Source?, body: BlockId, after: Machine) -> Bool {
   job = after.queues.jobs(source).last() else return false
   has_added(before.queues, source, job, after.queues)
     and job.body == body
@@ -626,10 +643,10 @@ spec fn has_queued(before: Machine, source: String?, body: BlockId, after: Machi
 
 // A job leaves the queues only as the oldest of its source, and only to run from its first step.
 spec fn loses_no_job(before: Machine, after: Machine) -> Bool {
-  after.queues == before.queues or any source: String? { has_begun(before, source, after) }
+  after.queues == before.queues or any source: Source? { has_begun(before, source, after) }
 }
 
-spec fn has_begun(before: Machine, source: String?, after: Machine) -> Bool {
+spec fn has_begun(before: Machine, source: Source?, after: Machine) -> Bool {
   job = before.queues.jobs(source).first() else return false
   has_taken(before.queues, source, job, after.queues)
     and (source is none or before.queues.microtasks.is_empty())

@@ -17,8 +17,8 @@ fn play(source: Str, choices: [Size] = [], arguments: [Value] = []) -> Text {
         story.add(
           "{callback.trim_chars("\"")}{call.arguments.map(value => " {value.written()}").join("")}; "
         )
-        name = Value.string(call.callback)
-        machine.answer(if call.callback == String("bad") { :threw(name) } else { :returned(name) })
+        name = call.callback
+        machine.answer(if name == :string(String("bad")) { :threw(name) } else { :returned(name) })
       }
       :announcing(notice) => {
         story.add("{notice.written()}; ")

@@ -251,7 +251,7 @@ test "a report's strings read back as they were, whatever characters they have" 
       report = run_command("text -", input: "run go with {quoted}\ncall {quoted}\nreturned").stdout
       printed_lines = report.lines()[1..3].map(line => line.cut_text(": ").1 else "")
       read_back = observation.parse("run go\n{printed_lines.join("\n")}").observation
-      expect read_back.events[0] is :call(call, _) and call.callback == String(string)
+      expect read_back.events[0] is :call(call, _) and call.callback == :string(String(string))
       expect read_back.events[1] == :notice(:ending(:returned(:list([:string(String(string))]))))
     }
   })

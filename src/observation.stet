@@ -25,7 +25,7 @@ pub fn Event.written(self) -> Text {
 // Returns the values in the implementation's part of the line.
 pub fn Event.values(self) -> List<Value> {
   match self {
-    :call(call, _) => call.arguments
+    :call(call, _) => [call.callback] + call.arguments
     :notice(notice) => [notice.value()]
   }
 }
@@ -88,10 +88,10 @@ fn parse_event(edit sentence: Sentence) -> Event {
 
 fn parse_call(edit sentence: Sentence) -> Event {
   start = copy sentence
-  some(:string(callback)) =
+  some(:string(name)) =
     sentence.literal() else fail start.error("expected the callback's name, in quotes")
 
-  call = Call { callback, arguments: parse_arguments(edit sentence, parse_value) }
+  call = Call { callback: :string(name), arguments: parse_arguments(edit sentence, parse_value) }
   :call(call, parse_outcome(edit sentence) else :returned(:undefined))
 }
 

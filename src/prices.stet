@@ -49,7 +49,7 @@ pub fn Prices.pass(machine: Machine, seen: Event) -> Int {
 // It also looks through all of its values, for those that it can forget.
 fn parts_learned(machine: Machine, seen: Event) -> Size {
   largest = seen.values().map(value => value.part_count()).max() else 0
-  (machine.status.part_count() + machine.variables.known.part_count()) * largest
+  (1 + machine.status.part_count() + machine.variables.known.part_count()) * largest
     + machine.part_count()
     + machine.queues.saved_part_count()
 }
@@ -110,6 +110,7 @@ fn Weight.new(standard: Standard, step: Step) -> Weight {
     :guard(_, handlers) => weight.other += handlers.sum(handler => handler.part_count())
     :queue_task(source, _) => {
       weight.add(source)
+      weight.looks_around = true
       weight.saves_variables = true
     }
     :queue_microtask(_) => weight.saves_variables = true

@@ -34,8 +34,29 @@ fn making_equal(known: Knowledge, value: Value, other: Value) -> Assumption? {
 // Whether a list can hold the value.
 pub fn is_item(known: Knowledge, value: Value) -> Bool {
   :unknown(unknown) = value else return value is not :list(_)
-  if known.fact(unknown.hole) is :anything { fail taking(unknown.hole, :item) }
-  true
+  fact = known.fact(unknown.hole)
+  if fact is :anything { fail taking(unknown.hole, :item) }
+  fact is not :list(_)
+}
+
+pub fn is_string(known: Knowledge, value: Value) -> Bool {
+  :unknown(unknown) = value else return value is :string(_)
+  fact = known.fact(unknown.hole)
+  if fact is :anything | :item { fail taking(unknown.hole, :string) }
+  fact is :string
+}
+
+// A `?` that's needed as a list is tried at each size in turn. This returns if it can't be one.
+pub fn try_as_list(known: Knowledge, unknown: Unknown) {
+  hole = unknown.hole
+  size = match known.fact(hole) {
+    :anything => 0
+    :list(min_size) => min_size
+    else => return
+  }
+
+  items = List.filled_by(size, index => hole.item_at(index))
+  fail Doubt { options: [:holds(hole, :exactly(:list(items))), :holds(hole, :list(size + 1))] }
 }
 
 pub fn is_number(known: Knowledge, value: Value) -> Bool {

@@ -193,3 +193,49 @@ test "numbers can't all differ if there aren't enough of them" {
   expect verdict(steps.replace("MOST", "3"), observed) == "permitted"
   expect verdict(steps.replace("MOST", "2"), observed) == "returned undefined"
 }
+
+test "a reply may be a list of any size" {
+  steps = `for each item of x, call "a" with item; append 3 to x; return x`
+  observed = each(
+    "returned [3]",
+    `call "a" with 1; call "a" with ?; returned [?, 2, 3]`,
+    `call "a" with ?; `.repeat(30) + "returned ?",
+  )
+
+  expect verdict(steps, observed) == "permitted"
+  expect verdict(`if x contains "b" and x does not contain y, return x`, `returned ["a", "b"]`)
+    == "permitted"
+
+  // There's always a longer one to try.
+  expect verdict(steps, `call "a" with 1; returned [2, 3]`) == "out of budget"
+}
+
+test "a reply may name a callback, and is then a string" {
+  steps = "call x; call y; return x"
+  expect verdict(steps, `call "a"; call "b"; returned "a"`) == "permitted"
+  expect verdict(steps, `call "a"; call "b"; returned "b"`) == `returned "a"`
+  expect verdict(steps, `call "a" with 1; returned ?`) == "call ?"
+}
+
+test "a reply may be a task's source, which is the same as another just if they're equal" {
+  steps = `queue a task on x, call "a"; queue a task on y, call "b"; queue a task on "s", call "c"; return [x, y]`
+  ending = each("?", `["p", "q"]`, `["q", "p"]`)
+  expect verdict(steps, `returned ENDING; call "c"; call "b"; call "a"`.replace("ENDING", ending))
+    == "permitted"
+  expect verdict(steps, `returned ["p", "p"]; call "c"; call "b"; call "a"`) == `call "a"`
+  expect verdict(steps, `returned [?, "s"]; call "c"; call "b"; call "a"`) == `call "a" / call "b"`
+  expect verdict(steps, `returned [1, ?]`)
+    == `returned ["s", "s"] / returned ["s", ?] / returned [?, "s"] / returned [?, ?]`
+}
+
+test "a source that's settled later keeps its tasks in order" {
+  steps = `queue a task on x, call "a"; call "t" with x; queue a task on "s", call "b"`
+  expect verdict(steps, `call "t" with "s"; returned; call "b"; call "a"`) == `call "a"`
+  expect verdict(steps, `call "t" with "r"; returned; call "b"; call "a"`) == "permitted"
+}
+
+test "a reply can't be used as two kinds of value" {
+  expect verdict("let z be x + 1; call x", "returned") == "? isn't a string"
+  expect verdict("let z be [x]; append 1 to x", "returned") == "? isn't a list"
+  expect verdict("queue a task on x, return; return x + 1", "returned ?") == "? isn't a number"
+}

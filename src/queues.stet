@@ -2,7 +2,7 @@
 import ./evaluation { Slots }
 import ./standard { BlockId, Place }
 import ./strings { String }
-import ./values { Value, bytes_per_part }
+import ./values { Hole, Value, bytes_per_part, no_hole }
 
 // Queued steps, with the step that queued them and their own copy of its variables. Those are
 // frozen and measured once, since the search copies the queues for each option that it tries.
@@ -13,8 +13,13 @@ pub type Job {
   saved_parts: Size,
 }
 
+// A string, or else a `?` for one, in a form that can be sorted.
+pub type Source { hole: Hole, name: String }
+
+pub Source is Ordered
+
 // A source that has tasks.
-data Lane { source: String, tasks: List<Job> }
+data Lane { source: Source, tasks: List<Job> }
 
 // In each list of jobs, the oldest comes first. `lanes` is sorted by source, so that runs which
 // queued the same tasks come to the same state, whichever source they began with.
@@ -24,6 +29,18 @@ pub type Queues { pub readonly microtasks: List<Job> = [], lanes: List<Lane> = [
     every at in 0..later { @lanes[at].source < @lanes[later].source }
   }
 
+pub fn Source.new(take value: Value) -> Source {
+  match take value {
+    :string(name) => Source { hole: no_hole, name }
+    :unknown(unknown) => Source { hole: unknown.hole, name: String("") }
+    else => panic("a source is a string")
+  }
+}
+
+pub fn Source.value(self) -> Value {
+  if @hole == no_hole { :string(@name) } else { @hole.value() }
+}
+
 pub fn Job.new(origin: Place, body: BlockId, take variables: Slots) -> Job {
   saved_parts = variables.part_count()
   Job { origin, body, variables: Frozen.of(variables), saved_parts }
@@ -32,7 +49,7 @@ pub fn Job.new(origin: Place, body: BlockId, take variables: Slots) -> Job {
 pub fn Queues.new() -> Queues { Queues {} }
 
 pub fn Queues.is_empty(self) -> Bool {
-  claim result == every source: String? { @jobs(source).size == 0 }
+  claim result == every source: Source? { @jobs(source).size == 0 }
 
   prove @jobs(none) == @microtasks
   prove if @lanes.first() is some(lane) { @jobs(lane.source) == lane.tasks }
@@ -42,7 +59,7 @@ pub fn Queues.is_empty(self) -> Bool {
 // Measures roughly how much memory a copy takes.
 pub fn Queues.part_count(self) -> Size {
   @microtasks.size
-    + @lanes.sum(lane => 1 + lane.source.byte_count() / bytes_per_part + lane.tasks.size)
+    + @lanes.sum(lane => 1 + lane.source.name.byte_count() / bytes_per_part + lane.tasks.size)
 }
 
 // Measures the jobs' variables, which copies share.
@@ -54,6 +71,7 @@ pub fn Queues.saved_part_count(self) -> Size {
 pub fn Queues.each_value(self, visit: fn(Value)) {
   for job in @microtasks { job.variables.each_value(visit) }
   for lane in @lanes {
+    visit(lane.source.value())
     for job in lane.tasks { job.variables.each_value(visit) }
   }
 }
@@ -74,7 +92,7 @@ pub fn Queues.take_microtask(edit self) -> Job? {
   if @microtasks.is_empty() { none } else { @microtasks.remove(0) }
 }
 
-pub fn Queues.add_task(edit self, take source: String, take job: Job) {
+pub fn Queues.add_task(edit self, take source: Source, take job: Job) {
   claim has_added(old self, old source, old job, self)
 
   at = @lanes.partition_point(lane => lane.source < source)
@@ -85,11 +103,14 @@ pub fn Queues.add_task(edit self, take source: String, take job: Job) {
   }
 }
 
+// Returns the sources that have tasks, in the order of `next_origins`.
+pub fn Queues.sources(self) -> List<Source> { @lanes.map(lane => lane.source) }
+
 // Returns the step that queued each source's oldest task.
 pub fn Queues.next_origins(self) -> List<Place> { @lanes.map(lane => lane.tasks[0].origin) }
 
 // Takes the oldest task of one source, which is numbered as in `next_origins`.
-pub fn Queues.take_task(edit self, index: Size) -> (String, Job) {
+pub fn Queues.take_task(edit self, index: Size) -> (Source, Job) {
   // No task begins while a microtask waits.
   proved require @microtasks.is_empty()
   claim has_taken(old self, result.0, result.1, self)
@@ -101,22 +122,22 @@ pub fn Queues.take_task(edit self, index: Size) -> (String, Job) {
 }
 
 // A source's tasks, oldest first, or the microtasks if there's no source.
-pub spec fn Queues.jobs(self, source: String?) -> [Job] {
+pub spec fn Queues.jobs(self, source: Source?) -> [Job] {
   name = source else return @microtasks
   at = @lanes.find_where(lane => lane.source == name) else return []
   @lanes[at].tasks
 }
 
 // The job is now the newest of its source, and nothing else has changed.
-pub spec fn has_added(before: Queues, source: String?, job: Job, after: Queues) -> Bool {
+pub spec fn has_added(before: Queues, source: Source?, job: Job, after: Queues) -> Bool {
   after.jobs(source) == before.jobs(source) + [job] and keeps_others(before, source, after)
 }
 
 // The job was the oldest of its source and is gone, and nothing else has changed.
-pub spec fn has_taken(before: Queues, source: String?, job: Job, after: Queues) -> Bool {
+pub spec fn has_taken(before: Queues, source: Source?, job: Job, after: Queues) -> Bool {
   before.jobs(source) == [job] + after.jobs(source) and keeps_others(before, source, after)
 }
 
-spec fn keeps_others(before: Queues, source: String?, after: Queues) -> Bool {
-  every other: String? { other == source or after.jobs(other) == before.jobs(other) }
+spec fn keeps_others(before: Queues, source: Source?, after: Queues) -> Bool {
+  every other: Source? { other == source or after.jobs(other) == before.jobs(other) }
 }

@@ -24,8 +24,8 @@ pub data Unknown { hole: Hole, scale: Int = 1, offset: Int = 0 }
 // How a callback or an algorithm ended.
 pub type Outcome = returned(Value) | threw(Value)
 
-// A call that an algorithm makes to the tester's script.
-pub data Call { callback: String, arguments: List<Value> }
+// A call that an algorithm makes to the tester's script. `callback` is a string, or a `?` for one.
+pub data Call { callback: Value, arguments: List<Value> }
 
 // What a tester sees besides calls: how the observed algorithm ended, or an error that queued steps
 // didn't catch.
@@ -59,7 +59,7 @@ pub fn Value.part_count(self) -> Size {
 }
 
 pub fn Call.part_count(self) -> Size {
-  @callback.byte_count() / bytes_per_part + @arguments.sum(argument => argument.part_count())
+  @callback.part_count() - 1 + @arguments.sum(argument => argument.part_count())
 }
 
 pub fn Value.has_unknown(self) -> Bool {
@@ -95,7 +95,7 @@ pub fn Notice.map(self, change: fn(Value) -> Value) -> Notice {
 }
 
 pub fn Call.map(self, change: fn(Value) -> Value) -> Call {
-  Call { callback: @callback, arguments: @arguments.map(change) }
+  Call { callback: change(@callback), arguments: @arguments.map(change) }
 }
 
 // Each `could_be` says whether two things are the same, apart from where either has a `?`.
@@ -120,7 +120,7 @@ pub fn Notice.could_be(self, other: Notice) -> Bool {
 }
 
 pub fn Call.could_be(self, other: Call) -> Bool {
-  @callback == other.callback and could_all_be(@arguments, other.arguments)
+  @callback.could_be(other.callback) and could_all_be(@arguments, other.arguments)
 }
 
 fn could_all_be(values: [Value], others: [Value]) -> Bool {

@@ -15,14 +15,17 @@ pub type Fact =
 pub type Assumption = holds(Hole, Fact) | differ(Value, Value)
 
 // Two values that aren't equal. `key` spells them as they were when that was assumed.
-data Difference { key: Text, left: Value, right: Value }
+pub data Difference { key: Text, left: Value, right: Value }
 
 pub fn holds_number(hole: Hole, range: Range) -> Assumption {
   :holds(hole, if range.size() == 1 { :exactly(:number(range.low)) } else { :number(range) })
 }
 
 // Both lists are sorted, so that runs which assumed the same things come to the same state.
-pub type Knowledge { facts: List<(Hole, Fact)> = [], differences: List<Difference> = [] }
+pub type Knowledge {
+  facts: List<(Hole, Fact)> = [],
+  pub readonly differences: List<Difference> = [],
+}
 
 pub fn Knowledge.new() -> Knowledge { Knowledge {} }
 
@@ -60,11 +63,7 @@ pub fn Knowledge.resolved(self, value: Value) -> Value {
 fn Knowledge.latest(self, value: Value) -> Value {
   :unknown(unknown) = value else return value
   some(:exactly(settled)) = @recorded(unknown.hole) else return value
-  if settled is :number(number) {
-    return :number(Int(i128(unknown.scale) * number + unknown.offset))
-  }
-
-  @latest(settled)
+  @latest(unknown.given(settled))
 }
 
 // Measures a value as `resolved` would give it, without building that.
@@ -206,6 +205,14 @@ fn Knowledge.may_meet(self, pair: Difference) -> Bool {
 
 fn Knowledge.open_holes(self, pair: Difference) -> Set<Hole> {
   @holes_in(pair).filter(hole => @recorded(hole) is not some(:exactly(_)))
+}
+
+// Returns the holes that anything is known of.
+pub fn Knowledge.holes(self) -> Set<Hole> {
+  var holes = Set<Hole>()
+  for (hole, _) in @facts { @add_holes(hole.value(), edit holes) }
+  for pair in @differences { holes.add_all(@holes_in(pair)) }
+  holes
 }
 
 fn Knowledge.holes_in(self, pair: Difference) -> Set<Hole> {

@@ -22,6 +22,10 @@ pub fn Event.written(self) -> Text {
   }
 }
 
+pub fn Event.has_unknown_reply(self) -> Bool {
+  self is :call(_, reply) and reply.value().has_unknown()
+}
+
 // Returns the values in the implementation's part of the line.
 pub fn Event.values(self) -> List<Value> {
   match self {

@@ -87,7 +87,7 @@ fn Reporter.add_run(self, edit out: List<Text>, choices: [Size], matched: Size, 
   heading = out.size
   out.push(if @shows_every_step { "Its steps:" } else { "Its choices:" })
   var event_count = 0
-  _ = @trial.replay(choices, matched, until, entry => {
+  _ = @trial.replay(choices, matched, until, (entry, _) => {
     match entry {
       :step(place) => if @shows_every_step and not @trial.standard.step(place).is_inline {
         out.push("  {@quote(place)}")

@@ -5,6 +5,7 @@ import ./progress { Lead, Progress }
 import ./reachability { Moves, can_reproduce }
 import ./schedule { Schedule }
 import ./trial { Trial }
+import ./witness
 
 pub type Budget = Int where it >= 0, "can't be negative"
 
@@ -20,6 +21,9 @@ pub data Trail { attempt: Attempt, choices: List<Size> }
 pub fn decide(trial: Trial, budget: Budget) -> Verdict {
   // An observation is permitted only with a run that reproduces it exactly.
   claim if result is :permitted(choices) { trial.is_reproduced_by(choices) }
+
+  // That takes a real value for each reply that wasn't recorded.
+  claim if result is :permitted(choices) { witness.is_confirmed(trial, choices) }
 
   // Whatever the budget, an observation that any choices reproduce is never refused, and never
   // hidden by a mistake on another run.
@@ -76,6 +80,7 @@ pub fn decide(trial: Trial, budget: Budget) -> Verdict {
 
 fn permit(trial: Trial, take choices: List<Size>) -> Verdict {
   if not trial.is_reproduced_by(choices) { panic("the run that was found doesn't replay") }
+  if not witness.is_confirmed(trial, choices) { panic("no values fit the run that was found") }
   :permitted(choices)
 }
 

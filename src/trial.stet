@@ -26,25 +26,31 @@ pub fn Trial.new(take standard: Standard, take observation: Observation) -> Tria
   Trial { standard, observation, start, prices }
 }
 
+// Returns the same trial, but for what was seen after the `run` line.
+pub fn Trial.with_events(take self, take events: List<Event>) -> Trial {
+  @observation.events = events
+  self
+}
+
 // This is the meaning of "permitted". It runs the text afresh and compares the whole run, so it
 // takes nothing on trust from the search.
 pub fn Trial.is_reproduced_by(self, choices: [Size]) -> Bool {
   claim if result { can_reproduce(self, @start, 0) }
 
-  run = @replay(choices, @observation.events.size, none, _ => {})
+  run = @replay(choices, @observation.events.size, none, (_, _) => {})
   run.is_finished and run.matched == @observation.events.size
 }
 
 // Runs the text with these choices for up to `event_count` events, and gives its callbacks the
 // observed replies. The run stops short if it needs another choice or event, if it does something
 // that wasn't observed, or once it has used them all and come to the state `until`, which is how to
-// replay part of a run that never ends.
+// replay part of a run that never ends. `watch` sees the machine just after each entry.
 pub fn Trial.replay(
   self,
   choices: [Size],
   event_count: Size,
   until: Machine?,
-  watch: fn(Entry),
+  watch: fn(Entry, Machine),
 ) -> Run {
   claim if result.matched == @observation.events.size and result.is_finished {
     can_reproduce(self, @start, 0)
@@ -57,12 +63,13 @@ pub fn Trial.replay(
     if chosen == choices.size and run.matched == event_count and until == machine { return run }
     proof step_back(self, machine, run.matched)
     match machine.status {
-      :ready => if machine.advance(@standard) is some(place) { watch(:step(place)) }
+      :ready => if machine.advance(@standard) is some(place) { watch(:step(place), machine) }
       :choosing(_) => {
         option = choices.get(chosen) else return run
         chosen += 1
         place = machine.at
-        watch(:choice(place, machine.choose(option)))
+        decision = machine.choose(option)
+        watch(:choice(place, decision), machine)
       }
       :calling(_, _) | :announcing(_) => {
         if run.matched == event_count { return run }
@@ -70,7 +77,7 @@ pub fn Trial.replay(
         if not machine.fits(seen) { return run }
         line = machine.line(seen)
         machine.pass(seen)
-        watch(:event(line.map(value => machine.variables.known.resolved(value))))
+        watch(:event(line.map(value => machine.variables.known.resolved(value))), machine)
         run.matched += 1
       }
       :finished => return Run { ..run, is_finished: true }

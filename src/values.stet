@@ -33,6 +33,12 @@ pub type Notice = ending(Outcome) | reported(Value)
 
 pub const bytes_per_part = 32
 
+// Returns the value, once it's known what the hole holds.
+pub fn Unknown.given(self, held: Value) -> Value {
+  :number(number) = held else return held
+  :number(Int(i128(@scale) * number + @offset))
+}
+
 pub fn Hole.value(self) -> Value { :unknown(Frozen.of(Unknown { hole: self })) }
 
 // Returns an item of the list that the hole stands for.

@@ -1,0 +1,49 @@
+import ./helpers { trial_of }
+import ./search { decide }
+
+const text = """
+  To go:
+    1. Let x be the result of calling "x".
+    2. Let y be the result of calling "y".
+    3. If x is at most 4 or x is 5 or x is y, return.
+    4. Set x to 0.
+    5. Optionally, do nothing.
+    6. Call "a" with y.
+  """
+
+const observed =
+  `run go; call "x" returned ?; call "y" returned ?; call "a" with 6 returned [?, 1]; returned`
+
+test "a witness meets all that was assumed, even of a reply that the run forgot" {
+  trial = trial_of(text, observed)
+  :permitted(choices) = decide(trial, 1000) else panic("it's permitted")
+  witness = find(trial, choices)
+  expect witness.events.filter_map(event => if event is :call(_, reply) {
+    reply.written()
+  } else {
+    none
+  }) == ["returned 7", "returned 6", "returned [undefined, 1]"]
+
+  expect witness.choices == [0]
+}
+
+test "a run that doesn't match isn't confirmed" {
+  expect not is_confirmed(trial_of(text, observed), [])
+}
+
+test "a witness may change nothing but the holes in replies, and has to fill them all" {
+  events = trial_of(text, observed).observation.events
+  filled = observed.replace("?", "1")
+  expect fills_in(trial_of(text, filled).observation.events, events)
+  wrong = each(
+    observed,
+    filled.replace("with 6", "with 7"),
+    filled.replace("[1, 1]", "[1, 2]"),
+    filled.replace("[1, 1]", "[1]"),
+    filled.replace(`"x" returned`, `"x" threw`),
+    "{filled} 1",
+    "{filled}; reported 1",
+  )
+
+  expect not fills_in(trial_of(text, wrong).observation.events, events)
+}

@@ -1,25 +1,29 @@
 // Compares what the program reports with the model, on random texts and observations.
 import random { Rng }
-import ./formulas { draw_datum }
+import ./formulas { Datum, draw_datum }
 import ./helpers { trial_of }
-import ./model { Exchange, Model, Script, Seen, World, first_line }
+import ./model { Exchange, Model, Script, Seen, World, first_line, punctuation, stands_for }
 import ./report { Reporter }
 import ./samples { Sample, draw_sample }
 import ./search { Verdict }
 import ./trial { Trial }
+import ./values { Value }
+import ./witness
 
 // A run is cut short once it has this many lines besides its ending.
 const max_lines = 6
 
 // Grows an observation a line at a time, from the lines that the model allows next.
-fn draw_run(edit rng: Rng, sample: Sample) -> Seen {
+fn draw_run(edit rng: Rng, sample: Sample, uses_replies: Bool) -> Seen {
   var seen = Seen {}
   loop {
     allowed = next_lines(Model { sample, seen }.ends(), seen.exchanges.size)
     line = rng.choice(allowed) else break
     is_full = seen.exchanges.count(exchange => not exchange.is_ending()) == max_lines
     if is_full and not Exchange { line }.is_ending() { break }
-    seen.exchanges.push(draw_exchange(edit rng, line))
+    var exchange = draw_exchange(edit rng, line)
+    if uses_replies and exchange.is_call() { exchange.value = draw_filling(edit rng, hole) }
+    seen.exchanges.push(exchange)
   }
 
   if not seen.exchanges.any(exchange => exchange.is_ending()) {
@@ -35,8 +39,8 @@ fn draw_exchange(edit rng: Rng, line: Str) -> Exchange {
 }
 
 // Returns a run, or a near miss.
-fn draw_seen(edit rng: Rng, sample: Sample) -> Seen {
-  var seen = draw_run(edit rng, sample)
+fn draw_seen(edit rng: Rng, sample: Sample, uses_replies: Bool = false) -> Seen {
+  var seen = draw_run(edit rng, sample, uses_replies)
   size = seen.exchanges.size
   at = rng.below(size)
   match rng.below(7) {
@@ -256,6 +260,155 @@ test "a report on a text that queues work agrees with the model" {
 
   expect counts["permitted"] > 1500 and counts["refused"] > 2000 and counts["mistaken"] > 500
   expect counts["unknown"] < 500 and queue_phrases.all(phrase => counts[phrase] > 100)
+}
+
+// Puts `?` for some of a line's values, or for some items of its lists.
+fn with_holes(edit rng: Rng, line: Str) -> Text {
+  (_, some(values)) =
+    line.cut_text(if line.starts_with("call") { " with " } else { " " }) else return line
+  var text: Text = line[..line.size - values.size], rest = values
+  while not rest.is_empty() {
+    if rest.starts_with("[") and rng.chance(0.3) {
+      text.add("?")
+      rest = rest[rest.find_or_end(']') + 1..]
+    } else {
+      size = max(1, rest.find_in(punctuation) else rest.size)
+      text.add(if not punctuation.has(rest[0]) and rng.chance(0.5) { "?" } else { rest[..size] })
+      rest = rest[size..]
+    }
+  }
+
+  text
+}
+
+test "a report on lines with holes agrees with the model" {
+  set_time_limit(120s)
+  var counts = Map<Text, Int>()
+  for seed in 0..1500 {
+    var rng = random.new(u64(seed))
+    sample = draw_sample(rng.next(), has_queues: seed % 2 == 1)
+    for round in 0..4 {
+      var seen = draw_seen(edit rng, sample)
+      for edit exchange in seen.exchanges { exchange.line = with_holes(edit rng, exchange.line) }
+      if not seen.exchanges.any(exchange => exchange.line.has('?')) { continue }
+      counts.increment(check_report(Model { sample, seen }, is_trace: round % 2 == 1))
+    }
+  }
+
+  expect counts["permitted"] > 1000 and counts["refused"] > 1000 and counts["unknown"] < 300
+}
+
+const hole = Datum.word("?")
+
+// Returns what a `?` might have been. This draws more kinds of value than a whole observation has.
+fn draw_filling(edit rng: Rng, datum: Datum) -> Datum {
+  if datum is :list(items) {
+    return :list(items.map(item => if item == hole { draw_datum(edit rng) } else { copy item }))
+  }
+
+  if datum != hole { return datum }
+  match rng.below(8) {
+    0 => :list(List.filled_by(rng.below(3), _ => draw_datum(edit rng)))
+    1 => :word("\"{rng.below(4)}\"")
+    2 | 3 => :number(rng.between(-3, 6))
+    else => draw_datum(edit rng)
+  }
+}
+
+fn filled_in(edit rng: Rng, take model: Model) -> Model {
+  for edit exchange in model.seen.exchanges {
+    exchange.value = draw_filling(edit rng, exchange.value)
+  }
+
+  model
+}
+
+fn datum_of(value: Value) -> Datum {
+  match value {
+    :number(number) => :number(number)
+    :list(items) => :list(items.map(item => datum_of(item)))
+    else => :word(value.written())
+  }
+}
+
+// Returns where the model's runs stop, if the replies are the program's own example for a run.
+fn ends_for_witness(take model: Model, trial: Trial, choices: [Size]) -> List<World> {
+  for index, event in witness.find(trial, choices).events {
+    if event is :call(_, reply) { model.seen.exchanges[index].value = datum_of(reply.value()) }
+  }
+
+  model.ends()
+}
+
+// Checks the verdict on an observation with `?` in its replies, and returns its kind. The model
+// knows only whole replies, so it's asked about `recorded`, and about other values.
+fn check_unknown_replies(edit rng: Rng, model: Model, recorded: Model) -> Text {
+  trial = trial_for(model)
+  verdict = search.decide(trial, 5000)
+  if verdict is :permitted(choices) {
+    ends = ends_for_witness(model, trial, choices)
+    expect ends.any(end => end.completion is :reproduced | :runaway)
+    return if witness.find(trial, choices).choices.size < choices.size {
+      "guessed"
+    } else {
+      "permitted"
+    }
+  }
+
+  others = List.filled_by(12, _ => filled_in(edit rng, model))
+  ends = (others + [recorded]).flat_map(other => other.ends())
+  is_permitted = ends.any(end => end.completion is :reproduced)
+  match verdict {
+    :out_of_budget(_) => return if is_permitted { "missed" } else { "undecided" }
+    :mistaken(stuck) => {
+      expect not is_permitted
+      expect ends_for_witness(model, trial, stuck.choices)
+        .any(end => end.completion is :mistaken | :runaway)
+      "mistaken"
+    }
+    :not_permitted(furthest, expected) => {
+      matched = furthest.attempt.matched
+      expect not is_permitted and ends.all(end => end.matched <= matched)
+      expect expected.size > 10
+        or next_lines(ends, matched).all(line => expected.any(listed => stands_for(listed, line)))
+      if expected.is_empty() { return "endless" }
+      expect ends_for_witness(model, trial, furthest.choices)
+        .any(end => end.matched == matched or end.completion is :runaway)
+      "refused"
+    }
+    :permitted(_) => panic("that was checked above")
+  }
+}
+
+test "a verdict on unrecorded replies agrees with the model, whatever they were" {
+  set_time_limit(120s)
+  var counts = Map<Text, Int>()
+  for seed in 0..4000 {
+    var rng = random.new(u64(seed))
+    sample = draw_sample(rng.next(), has_queues: seed % 3 == 0, uses_replies: true)
+    for _ in 0..2 {
+      recorded = Model { sample, seen: draw_seen(edit rng, sample, uses_replies: true) }
+      var model = copy recorded
+      for edit exchange in model.seen.exchanges {
+        if rng.chance(0.8) {
+          exchange.value = if exchange.value is :list(items) and rng.chance(0.5) {
+            :list(items.map(_ => hole))
+          } else {
+            hole
+          }
+        }
+
+        if rng.chance(0.5) { exchange.line = with_holes(edit rng, exchange.line) }
+      }
+
+      counts.increment(check_unknown_replies(edit rng, model, recorded))
+    }
+  }
+
+  expect counts["guessed"] > 400 and counts["refused"] > 2000 and counts["mistaken"] > 1000
+
+  // The budget is small, but it should seldom hide a run.
+  expect counts["undecided"] < 400 and (counts.get("missed") else 0) < 5
 }
 
 test "a small budget is undecided, or gives the same report as a large one" {

@@ -163,15 +163,31 @@ fn Model.finished(self, world: World) -> World {
 // Goes on normally if the observation has this line next.
 fn Model.showing(self, line: Str, before: World) -> World {
   exchange = @seen.exchanges.get(before.matched) else return before.ending_in(:diverged(line))
-  if exchange.line != line { return before.ending_in(:diverged(line)) }
+  if not stands_for(exchange.line, line) { return before.ending_in(:diverged(line)) }
   var world = before.ending_in(:normal)
   is_last = world.matched == @seen.exchanges.size - 1
   if @is_tracing() and not (is_last and exchange.is_ending()) {
-    world = @telling("    line {world.matched + 2}: {exchange.prose()}", world)
+    world = @telling("    line {world.matched + 2}: {Exchange { ..exchange, line }.prose()}", world)
   }
 
   if world.completion is :normal { world.matched += 1 }
   world
+}
+
+pub const punctuation = ascii_set("[], ")
+
+// Whether a line is as it was written, but for one whole value in place of each `?`. No string of
+// the model's has punctuation in it.
+pub fn stands_for(written: Str, line: Str) -> Bool {
+  (before, some(after)) = written.cut('?') else return written == line
+  rest = line.strip_prefix(before) else return false
+  end = if rest.starts_with("[") {
+    rest.find_or_end(']') + 1
+  } else {
+    rest.find_in(punctuation) else rest.size
+  }
+
+  end > 0 and stands_for(after, rest[end..])
 }
 
 fn World.ending_in(self, take completion: Completion) -> World { World { ..self, completion } }

@@ -72,13 +72,20 @@ type Writer {
   rng: Rng,
   is_recursive: Bool,
   has_queues: Bool,
+  uses_replies: Bool,
   lines: List<Line> = [],
   names: List<Name> = [],
 }
 
-// In a recursive text, the helper may run itself.
-pub fn draw_sample(seed: u64, is_recursive: Bool = false, has_queues: Bool = false) -> Sample {
-  var writer = Writer { rng: random.new(seed), is_recursive, has_queues }
+// In a recursive text, the helper may run itself. One that `uses_replies` stores many more of them,
+// and names callbacks and sources by them.
+pub fn draw_sample(
+  seed: u64,
+  is_recursive: Bool = false,
+  has_queues: Bool = false,
+  uses_replies: Bool = false,
+) -> Sample {
+  var writer = Writer { rng: random.new(seed), is_recursive, has_queues, uses_replies }
   var go = List<Step>(), helper = List<Step>()
   var names: List<Text> = ["go", "helper"]
   writer.rng.shuffle(edit names)
@@ -110,7 +117,8 @@ fn Writer.block(
   needs_alternative: Bool = false,
 ) -> List<Step> {
   var steps = List<Step>()
-  count = @rng.between(1, 3) + if @has_queues and context.depth == 0 { 2 } else { 0 }
+  count = @rng.between(1, 3)
+    + if (@has_queues or @uses_replies) and context.depth == 0 { 2 } else { 0 }
   while steps.size < count or (needs_alternative and steps.all(step => step.kind is :note)) {
     @start_line(context, edit numbering)
     steps.push(@step(context, edit numbering))
@@ -154,6 +162,12 @@ fn Writer.step(edit self, context: Context, edit numbering: Numbering) -> Step {
   line = @lines.size - 1
   is_inline = not @lines[line].wording.is_empty()
   inner = Context { ..context, depth: context.depth + 1 }
+  if @uses_replies
+      and context.depth == 0
+      and @rng.chance(if numbering.last <= 5 { 0.9 } else { 0.1 }) {
+    return Step { line, is_inline, kind: @call() }
+  }
+
   if @has_queues
       and context.depth < 3
       and @rng.chance(if context.depth == 0 { 0.6 } else { 0.25 }) {
@@ -193,7 +207,7 @@ fn Writer.queueing(edit self, context: Context) -> Kind {
     0..=3 => @said("Perform a microtask checkpoint", :checkpoint)
     4..=9 => :microtask(@queued("Queue a microtask", context))
     else => {
-      is_named = @rng.chance(0.98)
+      is_named = @rng.chance(if @uses_replies { 0.8 } else { 0.98 })
       source: Formula = if is_named {
         :literal(:word("\"{@rng.below(3)}\""))
       } else {
@@ -248,10 +262,10 @@ fn Writer.append(edit self) -> Kind {
 }
 
 fn Writer.call(edit self) -> Kind {
-  is_named = @rng.chance(0.98)
+  is_named = @rng.chance(if @uses_replies { 0.95 } else { 0.98 })
   callback: Formula = if is_named { :literal(:word("\"{@rng.below(2)}\"")) } else { :variable(:x) }
   arguments = List.filled_by(@rng.below(3), _ => draw_formula(edit @rng, @names))
-  target = if @rng.chance(0.3) { @target() } else { none }
+  target = if @rng.chance(if @uses_replies { 0.8 } else { 0.3 }) { @target() } else { none }
   @say("{if target is none { "Call" } else { "the result of calling" }} {callback.prose()}")
   if not arguments.is_empty() {
     @say(" with {arguments.map(each => each.prose()).join(", ")}")

@@ -42,7 +42,7 @@ pub fn Variables.value(self, expression: Expression) -> Value {
     :variable(variable) => {
       value = @get(variable)
         else fail Mistake { message: "`{variable.name.value}` has no value yet" }
-      @known.resolved(value)
+      if @known.is_empty() { value } else { @known.resolved(value) }
     }
     :sum(terms) => @total(terms)
     :list(items) => :list(items.map(item => @item(item)))
@@ -92,10 +92,21 @@ fn Variables.number(self, expression: Expression) -> Value {
 }
 
 fn Variables.total(self, terms: [Term]) -> Value {
-  var total = Value.number(0)
+  var total = 0
+  for at, term in terms {
+    :number(number) = @value(term.operand) else return @open_total(:number(total), terms[at..])
+    next = if term.is_subtracted { total.checked_sub(number) } else { total.checked_add(number) }
+    total = next else fail overflow()
+  }
+
+  :number(total)
+}
+
+// Goes on with a sum from the first term that isn't a plain number. This is slower.
+fn Variables.open_total(self, take total: Value, terms: [Term]) -> Value {
   for term in terms {
     next = sum(@known.value, total, term.is_subtracted, @number(term.operand))
-    total = next else fail Mistake { message: "the sum doesn't fit in 64 bits" }
+    total = next else fail overflow()
   }
 
   total
@@ -127,8 +138,14 @@ fn Variables.relates(self, left: Expression, relation: Relation, right: Expressi
 
 fn Variables.contains(self, list: Expression, wanted: Expression) -> Bool {
   (items, value) = (@list(list), @value(wanted))
+  if value is not :unknown(_) and not items.any(item => item is :unknown(_)) {
+    return items.has(value)
+  }
+
   items.any(item => are_equal(@known.value, item, value))
 }
+
+fn overflow() -> Mistake { Mistake { message: "the sum doesn't fit in 64 bits" } }
 
 // A message doesn't spell out a larger value, since the budget doesn't pay for that.
 const max_shown_parts = 32

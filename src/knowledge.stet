@@ -52,7 +52,6 @@ fn Knowledge.record(edit self, hole: Hole, take fact: Fact) {
 
 // Returns a value with each `?` that has been settled filled in.
 pub fn Knowledge.resolved(self, value: Value) -> Value {
-  if @facts.is_empty() { return value }
   match @latest(value) {
     :list(items) => :list(items.map(item => @latest(item)))
     other => other

@@ -214,18 +214,19 @@ pub fn Machine.advance(edit self, standard: Standard) -> ignorable Place? {
   }
 
   begun = frame.place()
-  retry: Frame? = if frame is :throw(error) {
-    :throw(error)
-  } else {
-    begun.map(place => :step(place))
-  }
-
+  error = if frame is :throw(unknown) { unknown } else { none }
   @resume(standard, frame) catch e {
     match e {
       Mistake(mistake) => @status = :mistaken(mistake.message)
       Doubt(doubt) => {
         // A step works out its values before it changes anything, so it can begin again.
-        @frames.push(retry else panic("only a step or an error has doubts"))
+        @frames.push(
+          if begun is some(place) {
+            :step(place)
+          } else {
+            :throw(error else panic("no other frame has doubts"))
+          }
+        )
         @status = :choosing(:guess(doubt.options))
         return none
       }
@@ -291,16 +292,16 @@ pub fn Machine.fits(self, seen: Event) -> Bool {
     else => false
   }
 
-  resembles and (not @shows_unknown() or @learning(@variables.known.value, seen) is not none)
+  resembles and (@shown_unknowns() == 0 or @learning(@variables.known.value, seen) is not none)
 }
 
-// Whether the machine is paused at a line that passes on a callback's `?`.
-pub fn Machine.shows_unknown(self) -> Bool {
+// Counts the `?`s that the line which the machine is paused at passes on from callbacks.
+pub fn Machine.shown_unknowns(self) -> Size {
   match @status {
     :calling(call, _) =>
-      call.callback.has_unknown() or call.arguments.any(argument => argument.has_unknown())
-    :announcing(notice) => notice.value().has_unknown()
-    else => false
+      call.callback.unknown_count() + call.arguments.sum(argument => argument.unknown_count())
+    :announcing(notice) => notice.value().unknown_count()
+    else => 0
   }
 }
 
@@ -317,7 +318,7 @@ pub fn Machine.line(self, seen: Event) -> Event {
 
 // Goes on past a line of the observation, which has to fit.
 pub fn Machine.pass(edit self, seen: Event) {
-  if @shows_unknown() {
+  if @shown_unknowns() > 0 {
     known = @learning(@still_known(), seen) else panic("the line doesn't fit")
     @variables.known = Frozen.of(known)
   }

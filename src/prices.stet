@@ -40,7 +40,7 @@ pub fn Prices.advance(self, machine: Machine) -> Int {
 // The price of comparing a machine's line with the observation's, and going on if it fits.
 pub fn Prices.pass(machine: Machine, seen: Event) -> Int {
   var parts = 0
-  if machine.shows_unknown() { parts += parts_learned(machine, seen) }
+  if machine.shown_unknowns() > 0 { parts += parts_learned(machine, seen) }
   if seen is :call(_, reply) and machine.fits(seen) { parts += reply.value().part_count() }
   1 + parts / handled_parts_per_unit
 }
@@ -49,7 +49,7 @@ pub fn Prices.pass(machine: Machine, seen: Event) -> Int {
 // It also looks through all of its values, for those that it can forget.
 fn parts_learned(machine: Machine, seen: Event) -> Size {
   largest = seen.values().map(value => value.part_count()).max() else 0
-  (1 + machine.status.part_count() + machine.variables.known.part_count()) * largest
+  (machine.shown_unknowns() + machine.variables.known.part_count()) * largest
     + machine.part_count()
     + machine.queues.saved_part_count()
 }
@@ -77,13 +77,12 @@ fn saved_parts_handled(start: Machine, end: Machine, is_stored: Bool) -> Size {
 fn Prices.weight(self, place: Place) -> read Weight { @blocks[Int(place.block)][place.index] }
 
 fn Weight.part_count(self, machine: Machine) -> Size {
-  variables = machine.variables
+  (variables, known) = (machine.variables, machine.variables.known.value)
   var parts = @quote + @other
-  if @looks_around and not variables.known.is_empty() { parts += machine.part_count() }
+  if @looks_around and not known.is_empty() { parts += machine.part_count() }
   if @saves_variables { parts += variables.own.part_count() }
   for variable, count in @mentions {
-    parts += count
-      * if variables.get(variable) is some(value) { variables.known.parts_in(value) } else { 1 }
+    parts += count * (variables.get(variable).map(value => known.parts_in(value)) else 1)
   }
 
   parts

@@ -133,3 +133,20 @@ test "whatever a step builds, a report has under a kilobyte for each unit of bud
     expect report.size < 1000 * budget
   }
 }
+
+test "a ? costs as much as the value that it turns out to be" {
+  seen = "run go; call \"x\" returned ?; call \"a\" with VALUE; returned"
+  costs = ["x", "1"].map(item => {
+    text = "To go:\n1. Let x be the result of calling \"x\".\n2. Call \"a\" with x.\n3. Let y be [{item}]."
+    needed(text, seen.replace("VALUE", long_string()))
+  })
+
+  expect costs[0] - costs[1] >= 100
+}
+
+test "a line pays for each ? that a large value may fill" {
+  text = "To go:\n1. Let x be the result of calling \"x\".\n2. Call \"a\" with x{", x".repeat(99)}."
+  seen = "run go; call \"x\" returned ?; call \"a\" with VALUE{", ?".repeat(99)}; returned"
+  expect needed(text, seen.replace("VALUE", "1")) < 200
+  expect needed(text, seen.replace("VALUE", long_string())) > 10_000
+}

@@ -10,13 +10,17 @@ import ./values { Hole, Unknown, Value, pair_up }
 pub data Doubt { options: List<Assumption> }
 
 pub fn are_equal(known: Knowledge, left: Value, right: Value) -> Bool {
+  left == right
+    or ((left.has_unknown() or right.has_unknown()) and may_be_equal(known, left, right))
+}
+
+// The values aren't spelled alike, and one has a `?`.
+fn may_be_equal(known: Knowledge, left: Value, right: Value) -> Bool {
   if left is :list(items) and right is :list(others) {
     return left.could_be(right)
       and pair_up(items, others, (item, other) => are_equal(known, item, other))
   }
 
-  if left is not :unknown(_) and right is not :unknown(_) { return left == right }
-  if left == right { return true }
   if known.tells_apart(left, right) { return false }
   if is_open_number(known, left) and is_open_number(known, right) {
     return combined(known, left, right, -1).offset == 0
@@ -124,6 +128,7 @@ pub fn sum(known: Knowledge, left: Value, is_subtracted: Bool, right: Value) -> 
 }
 
 pub fn is_less(known: Knowledge, left: Value, right: Value) -> Bool {
+  if left is :number(first) and right is :number(second) { return first < second }
   gap = combined(known, left, right, -1)
   hole = gap.hole else return gap.offset < 0
   (range, widest) = (range_of(known, hole), all_numbers.size())

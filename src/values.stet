@@ -68,9 +68,15 @@ pub fn Call.part_count(self) -> Size {
   @callback.part_count() - 1 + @arguments.sum(argument => argument.part_count())
 }
 
-pub fn Value.has_unknown(self) -> Bool {
-  self is :unknown(_) or (self is :list(items) and items.any(item => item is :unknown(_)))
+pub fn Value.unknown_count(self) -> Size {
+  if self is :list(items) {
+    items.count(item => item is :unknown(_))
+  } else {
+    Int(self is :unknown(_))
+  }
 }
+
+pub fn Value.has_unknown(self) -> Bool { @unknown_count() > 0 }
 
 pub fn Outcome.value(self) -> read Value {
   match self {

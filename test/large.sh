@@ -32,6 +32,19 @@ expect_exit 0 '20 sources that take turns'
 echo 'call "wrong"' >> seen
 expect_exit 1 '20 sources, and then a wrong line'
 
+cat > text <<'END'
+To go:
+  1. While true:
+    1. Optionally, return.
+    2. Let size be the result of calling "read".
+    3. If size is not false, call "progress" with size + 1.
+END
+{ echo 'run go'; seq 10000 | sed 's/.*/call "read" returned ?\ncall "progress" with &/'; } > lines
+{ cat lines; echo 'returned ?'; } > seen
+expect_exit 0 '10,000 unrecorded replies'
+{ cat lines; echo 'threw ?'; } > seen
+expect_exit 1 '10,000 unrecorded replies, and then a wrong line'
+
 printf 'run go\nreturned 1\n' > seen
 
 awk 'BEGIN {
@@ -90,6 +103,22 @@ expect_runaway 'Queue a microtask, return.' 'ever more microtasks'
 expect_runaway "Let s be \"$long\".
     3. Optionally, queue a task on \"a\", return." 'tasks that each copy a long string'
 expect_runaway "Optionally, queue a task on \"$long\", return." 'a source with a long name'
+
+# Checks that these steps run out of budget, if they're given a reply that wasn't recorded.
+expect_endless_guesses() {
+  printf 'To go:\n1. Let x be the result of calling "x".\n2. Let n be 0.\n3. %s\n' "$1" > text
+  expect_exit 3 "$2"
+  grep -q 'the budget of 1000000 ran out' out
+}
+
+printf 'run go\ncall "x" returned ?\nreturned 1\n' > seen
+expect_endless_guesses 'For each item of x, do nothing.' 'a list of any size'
+expect_endless_guesses 'Return x + x.' 'a sum that is never odd'
+expect_endless_guesses 'While x is not n, set n to n + 1.' 'ever more values ruled out'
+expect_endless_guesses "While x is not \"$long\", set n to n + 1." 'a long string ruled out'
+expect_endless_guesses "If x is \"$long\", return [x$(seq 100000 | sed 's/.*/,x/' | tr -d '\n')]." \
+  'many copies of a ? that is a long string'
+printf 'run go\nreturned 1\n' > seen
 
 cat > text <<'END'
 To go:

@@ -8,7 +8,7 @@ import ./observation { Event }
 import ./questions { Doubt, are_equal, trying_each }
 import ./queues { Job, Queues, Source, has_added, has_taken }
 import ./standard { Algorithm, BlockId, Expression, Handler, Iteration, Place, Standard, Variable }
-import ./values { Call, Hole, Notice, Outcome, Unknown, Value }
+import ./values { Call, Hole, Notice, Outcome, Unknown, Value, are_alike, are_all_alike }
 
 // `at` is the step that's running or that ran last, or the first of an algorithm or a job that's
 // just begun. `frames` has only the work of what's running, so no exit or error can reach any
@@ -286,6 +286,10 @@ fn Machine.assume(edit self, assumption: Assumption) {
 
 // Whether the machine is paused at a line that could be this one of the observation.
 pub fn Machine.fits(self, seen: Event) -> Bool {
+  // A `?` makes up for no other difference. And it fits any value of the text's own.
+  claim if result { is_at_line_like(@status, seen) }
+  claim if @shown_unknowns() == 0 and is_at_line_like(@status, seen) { result }
+
   resembles = match @status {
     :calling(call, _) => seen is :call(observed, _) and call.could_be(observed)
     :announcing(notice) => seen is :notice(observed) and notice.could_be(observed)
@@ -318,6 +322,12 @@ pub fn Machine.line(self, seen: Event) -> Event {
 
 // Goes on past a line of the observation, which has to fit.
 pub fn Machine.pass(edit self, seen: Event) {
+  claim if seen is :notice(_) {
+    loses_no_job(old self, self) and keeps_waiting_steps(old self, self)
+  }
+
+  claim if seen is :call(_, _) { @queues == old @queues and @waiting == old @waiting }
+
   if @shown_unknowns() > 0 {
     known = @learning(@still_known(), seen) else panic("the line doesn't fit")
     @variables.known = Frozen.of(known)
@@ -385,6 +395,9 @@ fn Machine.resume(edit self, standard: Standard, take frame: Frame) {
 
 fn Machine.perform(edit self, standard: Standard, place: Place) {
   require @status is :ready
+
+  // A step that has a doubt is begun again, so it mustn't have done anything.
+  claim if fails { self == Machine { ..old self, at: place } }
   claim if succeeds and standard.step(place).action is :throw(expression) {
     has_thrown(old self, (old @variables).value(expression), self)
   }
@@ -632,6 +645,24 @@ fn Machine.throw(edit self, error: Value) {
 fn Frame.handler(self, error: Value) -> read Handler? {
   :guard(handlers) = self else return none
   handlers.first_where(handler => handler.catches(error))
+}
+
+// The run's line is of the same kind as the observed one, and has a like value in each place.
+spec fn is_at_line_like(status: Status, seen: Event) -> Bool {
+  match seen {
+    :call(observed, _) => status is :calling(call, _)
+      and are_alike(call.callback, observed.callback)
+      and are_all_alike(call.arguments, observed.arguments)
+    :notice(:ending(:returned(observed))) => {
+      status is :announcing(:ending(:returned(value))) and are_alike(value, observed)
+    }
+    :notice(:ending(:threw(observed))) => {
+      status is :announcing(:ending(:threw(error))) and are_alike(error, observed)
+    }
+    :notice(:reported(observed)) => {
+      status is :announcing(:reported(error)) and are_alike(error, observed)
+    }
+  }
 }
 
 // The newest job of the source has these steps, and a copy of the algorithm's variables.

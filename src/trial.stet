@@ -37,6 +37,9 @@ pub fn Trial.with_events(take self, take events: List<Event>) -> Trial {
 pub fn Trial.is_reproduced_by(self, choices: [Size]) -> Bool {
   claim if result { can_reproduce(self, @start, 0) }
 
+  // No line is missing or left over, whatever `?`s the others have.
+  claim if result { Machine.pass.calls.size == @observation.events.size }
+
   run = @replay(choices, @observation.events.size, none, (_, _) => {})
   run.is_finished and run.matched == @observation.events.size
 }
@@ -56,8 +59,15 @@ pub fn Trial.replay(
     can_reproduce(self, @start, 0)
   }
 
+  // Each line of the run is set against the next of the observation, and has to fit it.
+  claim result.matched == Machine.pass.calls.size
+  claim before Machine.pass(paused, line) {
+    @observation.events.get(Machine.pass.calls.size) == line and paused.fits(line)
+  }
+
   var machine = copy @start, run = Run {}, chosen = 0
   loop {
+    invariant run.matched == Machine.pass.calls.size
     invariant if can_reproduce(self, machine, run.matched) { can_reproduce(self, @start, 0) }
 
     if chosen == choices.size and run.matched == event_count and until == machine { return run }

@@ -112,6 +112,8 @@ pub fn Call.map(self, change: fn(Value) -> Value) -> Call {
 
 // Each `could_be` says whether two things are the same, apart from where either has a `?`.
 pub fn Value.could_be(self, other: Value) -> Bool {
+  claim result == are_alike(self, other)
+
   if self is :unknown(_) or other is :unknown(_) { return true }
   if self is :list(items) and other is :list(others) { return could_all_be(items, others) }
   self == other
@@ -136,6 +138,8 @@ pub fn Call.could_be(self, other: Call) -> Bool {
 }
 
 fn could_all_be(values: [Value], others: [Value]) -> Bool {
+  claim result == are_all_alike(values, others)
+
   pair_up(values, others, (value, other) => value.could_be(other))
 }
 
@@ -186,3 +190,16 @@ pub fn Call.written(self) -> Text {
 }
 
 fn with_commas(values: [Value]) -> Text { values.map(value => value.written()).join(", ") }
+
+// A `?` stands for any one value. All else has to be the same, down to the size of a list.
+pub spec fn are_alike(value: Value, other: Value) -> Bool {
+  match value {
+    :unknown(_) => true
+    :list(items) if other is :list(others) => are_all_alike(items, others)
+    else => other is :unknown(_) or other == value
+  }
+}
+
+pub spec fn are_all_alike(values: [Value], others: [Value]) -> Bool {
+  values.size == others.size and every at in 0..values.size { are_alike(values[at], others[at]) }
+}

@@ -327,6 +327,11 @@ pub fn Machine.pass(edit self, seen: Event) {
   }
 
   claim if seen is :call(_, _) { @queues == old @queues and @waiting == old @waiting }
+  claim if seen is :call(_, :threw(error))
+      and error is not :unknown(_)
+      and (old self).shown_unknowns() == 0 {
+    has_thrown(old self, error, self)
+  }
 
   if @shown_unknowns() > 0 {
     known = @learning(@still_known(), seen) else panic("the line doesn't fit")
@@ -477,6 +482,12 @@ fn Machine.perform(edit self, standard: Standard, place: Place) {
 
 // Works out a task's source. With a `?`, it may be the same as one that's spelled otherwise.
 fn Machine.source(self, expression: Expression) -> Source {
+  claim if succeeds
+      and @variables.known.is_empty()
+      and @variables.string(expression) is :string(text) {
+    result.value() is :string(own) and own == text
+  }
+
   (known, name) = (@variables.known, @variables.string(expression))
   if not known.is_empty() {
     for other in @queues.sources() {

@@ -62,6 +62,9 @@
 - A `?` in a list can't stand for a list, since lists don't nest.
 - Where the text passes on a callback's `?`, or a sum of it, a report shows the value if the run has
   settled it by then, and otherwise `?`. `--trace` shows the callback's own result as it was written.
+- A guess about a `?` costs budget like any choice, and what's been assumed counts toward a state's size.
+  A step that's a mistake for the value that a run has guessed, or for every value that's left, is a
+  mistake as usual. Its message may be `? isn't a list`.
 - A report escapes control characters and direction marks in values. In a step's wording, they're
   shown as U+FFFD, as are tabs.
 - A report prints half of a surrogate pair as its escape, in lower case. A step's wording is quoted with

@@ -1000,5 +1000,6 @@ test "the examples get the verdicts that README.md shows" with scenarios {
     expect run_command("checkbox.steps swapped.seen").exit_code == 0
     expect run_command("checkbox.steps canceled.seen").exit_code == 1
     expect run_command("image.steps replaced.seen").exit_code == 0
+    expect run_command("checkbox.steps holes.seen").exit_code == 0
   })
 }

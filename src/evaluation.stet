@@ -92,21 +92,23 @@ fn Variables.number(self, expression: Expression) -> Value {
 }
 
 fn Variables.total(self, terms: [Term]) -> Value {
-  var total = 0
-  for at, term in terms {
-    :number(number) = @value(term.operand) else return @open_total(:number(total), terms[at..])
-    next = if term.is_subtracted { total.checked_sub(number) } else { total.checked_add(number) }
-    total = next else fail overflow()
-  }
-
-  :number(total)
-}
-
-// Goes on with a sum from the first term that isn't a plain number. This is slower.
-fn Variables.open_total(self, take total: Value, terms: [Term]) -> Value {
+  var total = Value.number(0)
   for term in terms {
-    next = sum(@known.value, total, term.is_subtracted, @number(term.operand))
-    total = next else fail overflow()
+    operand = @value(term.operand)
+
+    // This is the usual case, and much the quicker.
+    if edit total is :number(so_far) and operand is :number(number) {
+      next = if term.is_subtracted {
+        so_far.checked_sub(number)
+      } else {
+        so_far.checked_add(number)
+      }
+
+      so_far = next else fail overflow()
+    } else {
+      if not is_number(@known.value, operand) { fail wrong_kind(operand, "a number") }
+      total = sum(@known.value, total, term.is_subtracted, operand) else fail overflow()
+    }
   }
 
   total

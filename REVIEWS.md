@@ -69,3 +69,74 @@ The first three are named in README.md or NOTES.md. I tried each, and each could
   text, and a full or closed output.
 - Budgets of 0 to 13 and the largest, steps nested 5,000 deep, 100,000 parentheses, 200,000 steps, 50,000
   algorithms, and logs and lists with up to 200,000 and 100,000 `?`s.
+
+## 2027-01-08, a second review, at 25925d9
+The code is the same as above. I found one more bug, which is also about time and takes an unusual log.
+I found no wrong verdict and no crash.
+
+### Bug: comparing a `?` with a long list of `?`s takes minutes, if the log is permitted
+paint.steps:
+
+    To paint:
+      1. Let before be the result of calling "pixels".
+      2. Let after be the result of calling "pixels".
+      3. If after is not before, call "change".
+
+The observation, of 131 KB, gives the size of a 128 by 128 canvas's data but not its bytes:
+
+    {
+      printf 'run paint\ncall "pixels" returned ?\n'
+      echo "call \"pixels\" returned [$(yes '?' | head -65536 | paste -sd,)]"
+      printf 'call "change"\nreturned\n'
+    } > paint.seen
+    tmp/main paint.steps paint.seen
+
+**The right answer** is "Permitted" within seconds. The text has three steps, with no loop or freedom, and
+README.md says that the prices keep time in step with the budget. It takes under 0.1 seconds with `[0]` as
+the first reply, or with 0 for each item of the second. So does refusing the same log with a wrong ending.
+
+**The program** printed "Permitted" after 183 seconds, at the default budget. It took 30 seconds with half
+as many items, and 7 with a quarter. Unlike the first review's bug, this needs no `contains`, no long string
+and no repeated `?`.
+
+### For the owner to decide
+1. **Which side of `is not` a value is on can decide whether there's a verdict.** Take this text, with 300
+   lines of `call "size" returned ?` and then `returned`:
+
+       To watch:
+         1. Let last be the result of calling "size".
+         2. While true:
+           1. Let now be the result of calling "size".
+           2. If last is not now, return.
+
+   It's undecided at the default budget, and 1,000 lines are at ten times that. With `If now is not last`,
+   10,000 lines are permitted in 0.1 seconds. The text keeps only two `?`s, so this isn't among the costly
+   uses that README.md lists.
+2. **One `?` that's used as a list can hide a plainly wrong line.** README.md names this gap. Take `Let types
+   be the result of calling "types".` and `If types contains "Files", call "drop".`, with
+   `call "types" returned ?`, `call "zzz"` and `returned`. The text never calls `"zzz"`, but the report is
+   undecided, and says that a larger budget may settle it. Twenty times the default didn't.
+3. **A refusal can show two lines that look the same.** If the text passes `"ab"` and the log has
+   `"a\u200bb"`, the report prints the zero-width space itself, so both `observed:` and `expected:` appear to
+   have `"ab"`. The same goes for U+FEFF, U+2060 and U+00AD, and a no-break space looks like a space.
+4. **"About 200 unordered callbacks" holds only if they differ.** `For each x of xs in any order, call x.`,
+   over `"load", "error"` ten times and with the last call missing from the log, is undecided. With 20
+   different names it's refused. An `In any order` group of 15 `Call "load".` steps, with one call missing,
+   is undecided too.
+5. **A text with no freedoms can use up the default budget.** A plain `For each` that makes one call for each
+   of 15,000 items is undecided, though 10,000 are permitted. So is passing on a reply of 4,096 `?`s, if the
+   next line lists them again, though 3,000 are permitted.
+6. **A comment or a note runs on past U+2028,** which some editors show as a line break. A step or a logged
+   call after it is dropped without warning. A lone carriage return there is refused.
+
+### What I tried
+- About 880,000 runs on 38,000 random texts, aimed at the reports, which the first review didn't compare.
+  Each log was grown from the program's own `expected:` lines. The texts had queues, `Catch`, lists and sums,
+  but no `While` or recursion. None crashed, even at budgets under 200, and all of these held:
+  - A line that's listed as expected is accepted there, and none is listed twice.
+  - Putting values in place of `?`s adds no expected line that the report with `?`s didn't cover.
+  - A permitted log is still permitted with the values that its trace shows, and with notes added to the text.
+- 235,000 of those runs had no `?`. Each gave the same report and exit code as a990e5d, from before `?`.
+- Near misses in a step: two steps on a line, curly quotes, numbers such as `0x10` and `1_000`, a trailing
+  comma, and an `Otherwise` after two `If`s.
+- Files from pipes, in UTF-16 or in the wrong order, a closed standard input, and budgets such as `1e6`.

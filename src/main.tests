@@ -992,6 +992,34 @@ test "a ? in the run line is refused" with scenarios {
   })
 }
 
+const hidden_break =
+  "holds a character that may look like a line break, so end the line with LF or CR LF"
+
+test "a comment that could swallow a logged call is refused" with scenarios {
+  with_text("To go:\n  1. Call \"a\".\n", () => {
+    expect run_command("text -", input: "run go\ncall \"a\" # first\u{2028}call \"b\"\nreturned\n")
+      == refused("-:2:1: this comment {hidden_break}")
+  })
+}
+
+test "a note that could swallow a step is refused" with scenarios {
+  with_text("To go:\n  1. Call \"a\".\n  2. Note: see \"below\u{2029}  3. Call \"b\".\n", () => {
+    expect run_command("text -", input: "run go\ncall \"a\"\nreturned\n")
+      == refused("text:3:1: this note {hidden_break}")
+  })
+}
+
+test "a string may hold what a comment can't" with scenarios {
+  with_text("To go:\n  1. Call \"a\" with \"#x\u{2028}y\". # A string may hold one.\n", () => {
+    seen = "run go\ncall \"a\" with \"#x\u{2028}y\" # So may this.\nreturned\n"
+    expect run_command("text -", input: seen) == printed(0, """
+      Permitted: a run of the text reproduces the observation exactly.
+
+      It made no choices.
+      """)
+  })
+}
+
 const examples = embed "../examples/"
 
 test "the examples get the verdicts that README.md shows" with scenarios {

@@ -3,6 +3,7 @@ import random { Rng }
 import ./observation
 import ./parser
 import ./samples { draw_sample }
+import ./sentence { SyntaxError }
 
 // Returns the algorithm and the number of each step, or none if the text is refused.
 fn steps_in(source: Str) -> Set<Text>? {
@@ -44,18 +45,22 @@ test "a step that wraps is refused, or leaves the other steps where they were" {
 
 const line_ends: List<Text> = ["\r\n", "\r", "\r\r\n", "\n\r", "\r# remark\n", "\n# remark\r"]
 
+// Some editors show each of these as a line break.
+const other_breaks: List<Text> = ["\u{2028}", "\u{2029}", "\u{85}", "\u{b}"]
+
 // Gives one line another ending, and perhaps a comment.
 fn with_odd_ending(edit rng: Rng, source: Str) -> Text {
   lines = source.lines()
   at = rng.below(lines.size) + 1
   comment = if rng.chance(0.5) { " # remark" } else { "" }
-  lines[..at].join("\n") + comment + line_ends[rng.below(line_ends.size)] + lines[at..].join("\n")
+  ends = if rng.chance(0.7) { line_ends } else { other_breaks }
+  lines[..at].join("\n") + comment + ends[rng.below(ends.size)] + lines[at..].join("\n")
 }
 
 test "whatever ends a line, the file is refused or has all its lines" {
   seen = "run go\ncall \"a\"\ncall \"b\" with 1\ncall \"c\" threw 2\nreturned"
   var rng = random.new(1), accepted = 0
-  for _ in 0..1000 {
+  for _ in 0..1500 {
     source = draw_sample(rng.next()).source
     if steps_in(with_odd_ending(edit rng, source)) is some(steps) {
       expect steps == steps_in(source)
@@ -67,4 +72,64 @@ test "whatever ends a line, the file is refused or has all its lines" {
   }
 
   expect accepted > 300
+}
+
+// Returns the line for which a text or an observation is refused. `;` ends a line.
+fn refused_line(file: Str, is_log: Bool) -> Int? {
+  source = file.replace(";", "\n")
+  {
+    if is_log { _ = observation.parse(source) } else { _ = parser.parse(source) }
+  } catch SyntaxError(e) {
+    return e.line
+  }
+
+  none
+}
+
+// Each has `@` where a remark may go. They have every place for a note, even those that the parser
+// passes over, and strings that could be taken for the start of a comment or hide one.
+const remarked_texts: List<Text> = [
+  "#@;To go:;1. Return.",
+  "Shared x is \"a\". #@;To go:;1. Return.",
+  "To go: #@;1. Return.",
+  "To go:;  #@;1. Return.",
+  "To go:;1. Run go #@",
+  "To go:;1. Optionally: #@; 1. Return.",
+  `To go:;1. Call "#" with "\"", "\\". #@`,
+  "To go:;1. Note:@",
+  "To go:;1. NOTE : it's \"a # b@",
+  "To go:;1. Optionally, note:@",
+  "To go:;1. If 1 is 1, return.;2. Otherwise, note:@",
+  "To go:;1. If 1 is 1, return.;2. Note:@;3. Note: b;4. Otherwise, return.",
+  "To go:;1. Try, return.;2. Note: a;3. Note:@;4. Catch 1, return.",
+  "To go:;1. Do one of:; 1. Note:@; 2. Return.",
+  "To go:;1. In any order:; 1. Note:@",
+]
+
+const remarked_logs: List<Text> = [
+  "#@;run go;returned",
+  "run go #@;returned",
+  `run go;call "#" with "\"", "\\" #@;returned`,
+  "run go;returned#@",
+  "run go;returned;\t#@",
+]
+
+test "a remark is refused, with its line, just if an editor may show a break in it" {
+  remark = each("@", " a@b", ` "a@b" `, ` "a@b`, ` a\@`, " a # b@ ", ` "#" "@"`)
+  for file in remarked_texts + remarked_logs {
+    is_log = remarked_logs.has(file)
+    line = file.cut('@').0.count(";") + 1
+    for char in other_breaks + ["", "\t", "\u{a0}", "\u{2027}", "\u{202a}", "\u{c5}"] {
+      source = file.replace("@", remark.replace("@", char))
+      expect refused_line(source, is_log) == if other_breaks.has(char) { line } else { none }
+    }
+  }
+}
+
+test "a string value may hold any of those, whatever stands around it" {
+  char = each(other_breaks)
+  string = each(`"@"`, `"#@"`, `"\"#@"`, `"note: @"`).replace("@", char)
+  text = "Shared s is {string}.;To go given note:;1. If {string} is note, note: \"a"
+  seen = "run go with \"\\\\\", {string} # a;threw [{string}]"
+  expect refused_line(text, is_log: false) is none and refused_line(seen, is_log: true) is none
 }

@@ -1,11 +1,8 @@
 # Notes
 
 ## Open questions
-- A callback's `?` might have been a value that makes a step a mistake, such as a string that the text
-  adds 1 to. Should that alone make the verdict undecided? Here it doesn't: the `?` is taken to be a value
-  that the step can use, if it still can be one. So if no value lets a run match, it's not permitted.
-- Should a report say what a run assumed about a callback's `?`, such as that it was `false`? Here it
-  doesn't, since reports keep their wording. So a run that depends on one may have "made no choices".
+- Unicode counts a form feed, U+000C, as a line break too. Should a comment or a note that holds one be
+  refused? Here it isn't, since the ticket lists just four characters.
 
 ## Rules that must always hold
 1. An observation is called permitted only with a run that reproduces every line exactly: the same
@@ -17,12 +14,13 @@
 4. An error skips the remaining steps unless the text explicitly catches it, but never those of another
    task or microtask.
 5. The choices that are printed are those of the run that was found.
-6. Adding a note among a text's steps never changes the verdict, unless the budget runs out.
+6. Adding a note among a text's steps never changes the verdict, unless the budget runs out. A note that's
+   refused is unusable input, and not a changed verdict.
 7. A permitted run has run everything that it queued exactly once, each source's tasks in the order
    queued, and has begun no task while a microtask waited.
 8. A `?` stands for exactly one value. It never makes up for a missing or extra line, argument or list
    item. A callback's `?` is the same value wherever the text uses it.
-9. An observation without `?` gets the report that it did before `?` was allowed.
+9. No step or logged line is dropped without warning because of how the line before it ended.
 
 ## Other rules
 - Unordered substeps don't interleave: each finishes before another starts. There is no "in parallel".
@@ -62,6 +60,10 @@
 - A `?` in a list can't stand for a list, since lists don't nest.
 - Where the text passes on a callback's `?`, or a sum of it, a report shows the value if the run has
   settled it by then, and otherwise `?`. `--trace` shows the callback's own result as it was written.
+- A report doesn't say what a run assumed of a `?`, so a run that depends on one may have "made no choices".
+- A callback's `?` is taken to be a value that the steps can use, so if no such value lets a run match, it's
+  not permitted. But where the text singles out a value, such as null, and then misuses it, that's a
+  mistake in the text.
 - A guess about a `?` costs budget like any choice, and what's been assumed counts toward a state's size.
   A step that's a mistake for the value that a run has guessed, or for every value that's left, is a
   mistake as usual. Its message may be `? isn't a list`.

@@ -1,7 +1,7 @@
 // Turns the prose of each numbered step into an action.
 import ./outline { Item, Outline, max_nesting }
 import ./phrases { Scope }
-import ./sentence { Sentence, SyntaxError }
+import ./sentence { Sentence, SyntaxError, note_start }
 import ./standard {
   Action, Algorithm, AlgorithmId, BlockId, Condition, Handler, Iteration, Standard, Step, Variable,
 }
@@ -19,8 +19,6 @@ type Parser {
 // A step that's being read. `wording` is all that it says, and `children` has the substeps that
 // nothing has claimed yet.
 type Line { number: Frozen<Text>, wording: Frozen<Text>, sentence: Sentence, children: List<Item> }
-
-const note_start = "note :"
 
 pub fn parse(source: Str) -> Standard {
   Outline { shared_lines, sections } = outline.parse(source)
@@ -208,12 +206,13 @@ fn caught_errors(edit sentence: Sentence) -> List<Value>? {
 }
 
 // Takes the next step that isn't a note if it starts with `keyword`, and reads past that. The notes
-// before it are then dropped.
+// before it are then read and dropped.
 fn next_clause(edit following: List<Item>, keyword: Str) -> Line? {
   from following
 
   at = try following.find_last_where(item => not is_note(item))
   if not following[at].sentence.starts_with(keyword) { return none }
+  for edit note in reverse following[at + 1..] { note.sentence.eat_note() }
   following.truncate(at + 1)
   var line = Line(try following.pop())
   line.sentence.eat(keyword)
@@ -282,11 +281,7 @@ fn Parser.queued_body(edit self, edit line: Line) -> BlockId {
 
 // Reads an action that holds no other steps.
 fn Parser.simple_action(edit self, edit sentence: Sentence) -> Action {
-  if sentence.eat(note_start) {
-    sentence.skip_rest()
-    return :note
-  }
-
+  if sentence.eat_note() { return :note }
   if sentence.eat("do nothing") { return :nothing }
   if sentence.eat("perform a microtask checkpoint") { return :checkpoint }
   if sentence.eat("let") {

@@ -11,6 +11,11 @@ const digits = ascii_set("0123456789")
 const word_bytes = ascii_set_where(c => c is 'a'..='z' | 'A'..='Z' | '0'..='9' | '_' | '-')
 const string_stops = ascii_set("\"\\")
 
+// Some editors show each of these as a line break, but a comment or a note would run on past it.
+const false_breaks: List<Text> = ["\u{b}", "\u{85}", "\u{2028}", "\u{2029}"]
+
+pub const note_start = "note :"
+
 pub fn Sentence.new(text: Str, line: Int) -> Sentence {
   Sentence { line, scanner: scan.new(text, scan.Comments { line: "#" }) }
 }
@@ -27,11 +32,31 @@ pub fn sentences(source: Str) -> List<Sentence> {
       fail SyntaxError { line, message }
     }
 
+    refuse_false_break(comment_in(text), "comment", line)
     sentence = Sentence(text, line)
     if not sentence.is_at_end() { found.push(sentence) }
   }
 
   found
+}
+
+// Returns a line from its first `#` that isn't in a string, or nothing if it has none.
+fn comment_in(text: Str) -> Str {
+  var is_quoted = false, is_escaped = false
+  for at, byte in text.bytes {
+    if byte == '#' and not is_quoted { return text[at..] }
+    if byte == '"' and not is_escaped { is_quoted = not is_quoted }
+    is_escaped = byte == '\\' and not is_escaped
+  }
+
+  ""
+}
+
+fn refuse_false_break(remark: Str, kind: Str, line: Int) {
+  if false_breaks.any(char => remark.contains(char)) {
+    problem = "this {kind} holds a character that may look like a line break"
+    fail SyntaxError { line, message: "{problem}, so end the line with LF or CR LF" }
+  }
 }
 
 // Returns the unread part of the line, from its first token on.
@@ -84,7 +109,12 @@ pub fn Sentence.need_end(self) {
   if not @is_at_end() { fail @error("expected the end of the line") }
 }
 
-pub fn Sentence.skip_rest(edit self) { _ = @scanner.eat_until('\n') }
+// Reads a note, if one comes next. It takes the rest of the line.
+pub fn Sentence.eat_note(edit self) -> ignorable Bool {
+  if not @eat(note_start) { return false }
+  refuse_false_break(@scanner.eat_until('\n'), "note", @line)
+  true
+}
 
 // The result is empty if no word comes next.
 pub fn Sentence.word(edit self) -> Text { @scanner.eat_word(word_bytes) }

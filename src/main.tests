@@ -1020,6 +1020,33 @@ test "a string may hold what a comment can't" with scenarios {
   })
 }
 
+test "--trace shows what a ? in the last ending stood for" with scenarios {
+  with_text("To go given n:\n  1. Call \"a\".\n  2. Throw [n + 5, \"x\"].\n", () => {
+    seen = "run go with 1\ncall \"a\"\nthrew [?, \"x\"]\n"
+    expect run_command("text - --trace", input: seen) == printed(0, """
+      Permitted: a run of the text reproduces the observation exactly.
+
+      Its steps:
+        step 1 of "go": Call "a".
+          line 2: call "a" returned undefined
+        step 2 of "go": Throw [n + 5, "x"].
+          line 3: threw [6, "x"]
+      """)
+  })
+}
+
+test "--trace shows a last ending just if it has a ?, whatever the verdict" with scenarios {
+  (exit_code, queued) =
+    each((0, "do nothing"), (1, `call "a"`), (3, "call 1"), (3, "while true, set n to n + 1"))
+  with_text("To go given n:\n1. Queue a microtask, {queued}.\n2. Return n + 5.", () => {
+    for ending in ["?", "6"] {
+      result = run_command("text - --trace --budget 50", input: "run go with 1\nreturned {ending}")
+      expect Int(result.exit_code) == exit_code
+      expect result.stdout.contains("n + 5.\n    line 2: returned 6\n") == (ending == "?")
+    }
+  })
+}
+
 const examples = embed "../examples/"
 
 test "the examples get the verdicts that README.md shows" with scenarios {

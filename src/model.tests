@@ -166,7 +166,8 @@ fn Model.showing(self, line: Str, before: World) -> World {
   if not stands_for(exchange.line, line) { return before.ending_in(:diverged(line)) }
   var world = before.ending_in(:normal)
   is_last = world.matched == @seen.exchanges.size - 1
-  if @is_tracing() and not (is_last and exchange.is_ending()) {
+  is_left_out = is_last and exchange.is_ending() and not exchange.line.has('?')
+  if @is_tracing() and not is_left_out {
     world = @telling("    line {world.matched + 2}: {Exchange { ..exchange, line }.prose()}", world)
   }
 

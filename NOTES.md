@@ -56,7 +56,7 @@
   source is named by the step that queued one of the waiting tasks.
 - `nothing more` is sorted among the other lines that the text would have allowed.
 - `--trace` shows a line such as `Queue a microtask, call "a".` when it queues and again when it runs. It
-  shows each `reported` line, and the ending unless that's the observation's last line.
+  shows each `reported` line, and the ending unless that's the observation's last line and has no `?`.
 - A `?` in a list can't stand for a list, since lists don't nest.
 - Where the text passes on a callback's `?`, or a sum of it, a report shows the value if the run has
   settled it by then, and otherwise `?`. `--trace` shows the callback's own result as it was written.

@@ -117,8 +117,10 @@ fn Reporter.moment(self, matched: Size) -> Text {
 }
 
 fn Reporter.add_event(self, edit out: List<Text>, event: Event, index: Size) {
-  // An ending needs a place in a trace only if other lines follow it.
-  if event is :notice(:ending(_)) and index == @lines.size - 1 { return }
+  // An ending needs a place in a trace only if other lines follow it, or to show what a `?` was.
+  is_recorded_ending =
+    @trial.observation.events[index] is :notice(:ending(seen)) and not seen.value().has_unknown()
+  if is_recorded_ending and index == @lines.size - 1 { return }
   reply = if event is :call(_, outcome) { " {outcome.written()}" } else { "" }
   out.push("    line {@lines[index]}: {event.written()}{reply}")
 }

@@ -1047,6 +1047,44 @@ test "--trace shows a last ending just if it has a ?, whatever the verdict" with
   })
 }
 
+test "a refusal shows the difference that an invisible character makes" with scenarios {
+  with_text("To show the time:\n  1. Call \"show\" with \"9:41 AM\", \"ok\".\n", () => {
+    seen = "run show the time\ncall \"show\" with \"9:41\u{202f}AM\", \"\\uFEFFok\"\nreturned\n"
+    expect run_command("text -", input: seen) == printed(1, """
+      Not permitted: no run of the text gets past line 2 of the observation.
+        observed: call "show" with "9:41\\u202fAM", "\\ufeffok"
+        expected: call "show" with "9:41 AM", "ok"
+
+      The furthest attempt reproduced 0 of 1 callback, and reached
+        step 1 of "show the time": Call "show" with "9:41 AM", "ok".
+
+      It made no choices.
+      """)
+  })
+}
+
+test "a trace escapes invisible characters in values and names, and not in a step" with scenarios {
+  step = "For each x of xs in any order, call x with \"é😀\u{a0}\"."
+  seen = """
+    run go with ["a\u{ad}", "b\\u200b"]
+    call "b\u{200b}" with ?
+    call "a\\u00ad" with "é😀\\u00a0"
+    returned
+    """
+
+  with_text("To go given xs:\n  1. {step}\n", () => {
+    expect run_command("text - --trace", input: seen) == printed(0, """
+      Permitted: a run of the text reproduces the observation exactly.
+
+      Its steps:
+        step 1 of "go": {step}
+          choice: went next to "b\\u200b" in step 1 of "go": {step}
+          line 2: call "b\\u200b" with "é😀\\u00a0" returned undefined
+          line 3: call "a\\u00ad" with "é😀\\u00a0" returned undefined
+      """)
+  })
+}
+
 const examples = embed "../examples/"
 
 test "the examples get the verdicts that README.md shows" with scenarios {

@@ -1,8 +1,11 @@
 // A string is its UTF-16 code units, however they're spelled and wherever it stands.
+import json
 import random { Rng }
 import ./helpers { trial_of }
 import ./observation
+import ./report { Reporter }
 import ./search { decide }
+import ./strings { String }
 
 // The ends of both ranges of halves, their neighbors, and what a half might be turned into.
 const alphabet: List<u16> = [
@@ -97,4 +100,53 @@ test "an escape that's cut short is still refused, even after a half" {
   string =
     each(`"\ud83"`, `"\ud83d\ude0"`, `"\ud83d\u"`, `"\u+d83"`, `"\Ud83d"`, `"\ud83d\`, `"\ud8é"`)
   expect observation.parse("run go\nreturned {string}") fails
+}
+
+// The first and last of each run of characters that README.md says are escaped for being invisible.
+const invisible: List<(Int, Int)> = [
+  (0xa0, 0xa0),
+  (0xad, 0xad),
+  (0x2000, 0x200d),
+  (0x202f, 0x202f),
+  (0x205f, 0x2064),
+  (0x3000, 0x3000),
+  (0xfe00, 0xfe0f),
+  (0xfeff, 0xfeff),
+]
+
+test "of the characters that are safe to print, just the invisible ones are written as escapes" {
+  for code in 0..0x110000 {
+    char = Char.of(u32(code)) else continue
+    if char.is_unsafe_to_print() { continue }
+    is_invisible = invisible.any(((first, last)) => first <= code <= last)
+    expect String("{char}").written()
+      == if is_invisible { "\"\\u{code.hex(4)}\"" } else { json.quote("{char}") }
+  }
+}
+
+test "no part of a report prints a value's invisible characters as they are" {
+  // Each of these shows s in one place.
+  (steps, lines) = each(
+    ("Call s.", "returned"),
+    ("Return [s].", "returned"),
+    ("Return.", "call S; returned"),
+    ("Return.", "reported S; returned"),
+    ("Throw s.", "threw ?"),
+    (`Call "a".`, `call "a" threw S; threw 1`),
+    ("For each x of [s, 1] in any order, return.", "returned"),
+    ("Queue a task on s, return.\n2. Queue a task on \"\u{10000}\", return.", "returned"),
+    ("Return s + 1.", "returned"),
+  )
+
+  for (first, last) in invisible {
+    for code in first..=last {
+      char = Char.of(u32(code)) else panic("it's a character")
+      observed = "run go with S; {lines}".replace("S", "\"{char}\"")
+      trial = trial_of("To go given s:\n1. {steps}", observed)
+      numbers = List.filled(trial.observation.events.size, 2)
+      reporter = Reporter { trial, lines: numbers, budget: 100, shows_every_step: true }
+      report = reporter.report(decide(trial, 100))
+      expect report.contains("\"\\u{code.hex(4)}\"") and not report.contains("{char}")
+    }
+  }
 }

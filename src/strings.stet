@@ -50,17 +50,23 @@ pub fn String.written(self) -> Text {
   out
 }
 
-// JSON allows some characters that a report can't print, such as direction marks. These are escaped
-// too, or different strings would look the same.
+// JSON allows some characters that a report can't print, such as direction marks, and some that a
+// reader can't see. These are escaped too, or different strings would look the same.
 fn write_characters(edit out: Text, bytes: [u8]) {
   quoted = json.quote(bytes.utf8() else panic("only a half isn't UTF-8"))
   for char in quoted[1..quoted.size - 1].chars {
-    if char.is_unsafe_to_print() {
+    if char.is_unsafe_to_print() or is_invisible(char) {
       for unit in "{char}".to_utf16() { write_escape(edit out, unit) }
     } else {
       out.push_char(char)
     }
   }
+}
+
+// Whether a character shows as nothing, or like an ordinary space.
+fn is_invisible(char: Char) -> Bool {
+  Int(char) is 0xa0 | 0xad | 0x2000..=0x200d | 0x202f | 0x205f..=0x2064 | 0x3000 | 0xfe00..=0xfe0f
+    | 0xfeff
 }
 
 fn write_escape(edit out: Text, unit: u16) { out.add("\\u{Int(unit).hex(4)}") }

@@ -45,6 +45,27 @@ expect_exit 0 '10,000 unrecorded replies'
 { cat lines; echo 'threw ?'; } > seen
 expect_exit 1 '10,000 unrecorded replies, and then a wrong line'
 
+cat > text <<'END'
+To poll given blocked:
+  1. Let url be the result of calling "address".
+  2. Let tried be [].
+  3. While true:
+    1. Append url to tried.
+    2. If tried contains blocked, throw "SecurityError".
+    3. Let done be the result of calling "fetch".
+    4. If done is true, return.
+END
+{
+  printf 'run poll with "%s"\n' "$(head -c 20000 /dev/zero | tr '\0' x)"
+  echo 'call "address" returned ?'
+  seq 1500 | sed 's/.*/call "fetch"/'
+  printf 'call "fetch" returned true\nreturned\n'
+} > seen
+expect_exit 0 'polling an unrecorded address'
+head -6 text > lines
+mv lines text
+expect_exit 3 'polling an unrecorded address forever'
+
 printf 'run go\nreturned 1\n' > seen
 
 awk 'BEGIN {

@@ -1,0 +1,63 @@
+#!/bin/sh
+# Runs the built program, $PROGRAM, on logs in which a `?` meets a large value. At the default budget,
+# each has to take seconds and not minutes.
+set -eu
+
+# Judges the files `text` and `seen`, and checks how the report begins. A search that outruns its
+# budget is stopped, and prints nothing.
+expect_report() {
+  timeout 20 "$PROGRAM" text seen > out || true
+  grep -q "^$1" out || { echo "$2: expected '$1', but got '$(head -c 200 out)'"; exit 1; }
+}
+
+spent='Undecided: the budget of 1000000 ran out'
+
+# Prints $1 copies of $2, with $3 between them.
+copies() { yes "$2" | head -"$1" | paste -sd "${3:-\\0}" -; }
+
+# Prints the value that has this name.
+value() {
+  case $1 in
+    string) printf '"%s"' "$(copies 20000 x)" ;;
+    escapes) printf '"%s"' "$(copies 20000 '\u0001')" ;;
+    numbers) printf '[%s]' "$(copies 20000 1 ,)" ;;
+    holes) printf '[%s]' "$(copies 20000 '?' ,)" ;;
+  esac
+}
+
+# Writes a text that gets the replies x, holes and large, and then takes these steps.
+write_text() {
+  {
+    echo 'To go:'
+    printf '%s\n' 'Let x be the result of calling "x".' 'Let holes be the result of calling "holes".' \
+      'Let large be the result of calling "large".' 'Let n be 0.' "$@" |
+      awk '{ match($0, /^ */); print substr($0, 1, RLENGTH) NR ". " substr($0, RLENGTH + 1) }'
+  } > text
+}
+
+# Writes a log in which holes has $1 items and large is $2, and which then has the other lines.
+write_seen() {
+  printf 'run go\ncall "x" returned ?\ncall "holes" returned [%s]\ncall "large" returned %s\n' \
+    "$(copies "$1" '?' ,)" "$2" > seen
+  shift 2
+  printf '%s\n' "$@" >> seen
+}
+
+# Checks that it runs out of budget to search the list $2 for the large value, over and over.
+expect_endless_search() {
+  write_text "${3:-Do nothing.}" "Let list be $2." \
+    "While $(copies 20 'list does not contain large and' ' ') 1 is 1, set n to n + 1."
+  expect_report "$spent" "searching $1 for $kind"
+}
+
+for kind in string escapes numbers holes; do
+  write_seen 30 "$(value $kind)" 'returned 1'
+  expect_endless_search 'copies of one ?' "[$(copies 5000 x ,)]"
+  expect_endless_search 'numbers and one ?' "[$(copies 5000 1 ,), x]"
+  expect_endless_search 'different ?s' holes
+  expect_endless_search 'sums of one ?' "[x + $(seq -s ', x + ' 5000)]" \
+    'If x is less than 0 or x is greater than 9, return.'
+
+  write_text 'While x is not large and large is not x, set n to n + 1.'
+  expect_report "$spent" "comparing a ? with $kind"
+done

@@ -1,6 +1,6 @@
 // Works out the values and conditions in a step.
 import ./knowledge { Knowledge }
-import ./questions { are_equal, is_item, is_less, is_number, is_string, sum, try_as_list }
+import ./questions { are_equal, has_item, is_item, is_less, is_number, is_string, sum, try_as_list }
 import ./standard { Condition, Expression, Relation, Term, Variable }
 import ./values { Value }
 
@@ -144,7 +144,7 @@ fn Variables.contains(self, list: Expression, wanted: Expression) -> Bool {
     return items.has(value)
   }
 
-  items.any(item => are_equal(@known.value, item, value))
+  has_item(@known.value, items, value)
 }
 
 fn overflow() -> Mistake { Mistake { message: "the sum doesn't fit in 64 bits" } }

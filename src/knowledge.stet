@@ -14,8 +14,8 @@ pub type Fact =
 
 pub type Assumption = holds(Hole, Fact) | differ(Value, Value)
 
-// Two values that aren't equal. `key` spells them as they were when that was assumed.
-pub data Difference { key: Text, left: Value, right: Value }
+// Two values that aren't equal, as they were when that was assumed. `left` precedes `right`.
+pub data Difference { left: Value, right: Value }
 
 pub fn holds_number(hole: Hole, range: Range) -> Assumption {
   :holds(hole, if range.size() == 1 { :exactly(:number(range.low)) } else { :number(range) })
@@ -91,31 +91,33 @@ pub fn Assumption.part_count(self) -> Size {
 
 // Whether it's been assumed of just these two values that they differ.
 pub fn Knowledge.tells_apart(self, left: Value, right: Value) -> Bool {
-  key = key_for(left, right)
-  @differences.get(@differences.partition_point(pair => pair.key < key))?.key == key
+  if right.precedes(left) { return @tells_apart(right, left) }
+  @differences.get(@position(left, right)) is some(pair)
+    and pair.left == left
+    and pair.right == right
 }
 
-fn key_for(left: Value, right: Value) -> Text {
-  [spelling(left), spelling(right)].sorted().join(" ")
-}
-
-// Unlike `written`, this tells one `?` from another.
-fn spelling(value: Value) -> Text {
-  match value {
-    :unknown(unknown) => "?{unknown.hole.line}.{unknown.hole.item}*{unknown.scale}+{unknown.offset}"
-    :list(items) => "[{items.map(item => spelling(item)).join(",")}]"
-    else => value.written()
-  }
+// Returns where a difference belongs. Its left is a `?`, so few large values have to be compared.
+fn Knowledge.position(self, left: Value, right: Value) -> Size {
+  @differences.partition_point(pair => {
+    if pair.left == left { pair.right.precedes(right) } else { pair.left.precedes(left) }
+  })
 }
 
 // Returns what an open `?` has to hold to be equal to a value, or none if it can't hold that. Of
 // two `?`s, only the one that may be more things can hold the other.
 pub fn Knowledge.solution(self, unknown: Unknown, value: Value) -> Value? {
-  other = if value is :unknown(second) { @fact(second.hole) } else { :exactly(value) }
+  other: Fact = match value {
+    :unknown(second) => @fact(second.hole)
+    :list(items) => :list(items.size)
+    :string(_) => :string
+    else => :item
+  }
+
   is_possible = match @fact(unknown.hole) {
     :anything => true
-    :item => other is not :anything | :list(_) | :exactly(:list(_))
-    :string => other is :string | :exactly(:string(_))
+    :item => other is not :anything | :list(_)
+    :string => other is :string
     :list(min_size) => value is :list(items) and items.size >= min_size
     :number(range) => {
       :number(number) = value else return none
@@ -131,10 +133,9 @@ pub fn Knowledge.solution(self, unknown: Unknown, value: Value) -> Value? {
 pub fn Knowledge.assuming(take self, assumption: Assumption) -> Knowledge? {
   match assumption {
     :holds(hole, fact) => @record(hole, fact)
-    :differ(left, right) => {
-      key = key_for(left, right)
-      at = @differences.partition_point(pair => pair.key < key)
-      @differences.insert(at, Difference { key, left, right })
+    :differ(one, other) => {
+      (left, right) = if one.precedes(other) { (one, other) } else { (other, one) }
+      @differences.insert(@position(left, right), Difference { left, right })
     }
   }
 

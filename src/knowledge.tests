@@ -1,3 +1,4 @@
+import random
 import ./observation
 
 // Reads "a, b" as values. A `?` is the hole of line 2, or an item of it.
@@ -51,4 +52,30 @@ test "the order of assumptions leaves no trace" {
   })
 
   expect ends[0] == ends[1]
+}
+
+test "just the values that were assumed to differ are told apart, in either order" {
+  all = values(
+    `undefined, null, false, true, -1, 0, 10, 9, "", "a", "ab", ?, [], [1], [2], [?], [1, 2], [1, ?]`
+  ) + [:unknown(Frozen.of(Unknown { hole: Hole { line: 3 }, offset: 1 })), Hole { line: 3 }.value()]
+  var rng = random.new(1)
+  for _ in 0..200 {
+    var assumed = all.filter(_ => rng.chance(0.5)), known = Knowledge()
+    rng.shuffle(edit assumed)
+    for value in assumed {
+      assumption: Assumption = if rng.chance(0.5) {
+        :differ(hole(), value)
+      } else {
+        :differ(value, hole())
+      }
+
+      known = known.assuming(assumption) else panic("it's another value")
+    }
+
+    for value in all {
+      expect known.tells_apart(hole(), value) == assumed.has(value)
+      expect known.tells_apart(value, hole()) == assumed.has(value)
+      expect not known.tells_apart(Hole { line: 4 }.value(), value)
+    }
+  }
 }

@@ -35,6 +35,17 @@ fn making_equal(known: Knowledge, value: Value, other: Value) -> Assumption? {
   :holds(unknown.hole, :exactly(try known.solution(unknown.value, other)))
 }
 
+// A step pays to read the wanted value once, so it isn't read again for each copy of a `?`, or at
+// all if it's a list, which no item can be.
+pub fn has_item(known: Knowledge, items: [Value], wanted: Value) -> Bool {
+  if wanted is :list(_) { return false }
+  var asked = Set<Unknown>()
+  items.any(item => {
+    is_repeat = item is :unknown(unknown) and not asked.add(unknown.value)
+    not is_repeat and are_equal(known, item, wanted)
+  })
+}
+
 // Whether a list can hold the value.
 pub fn is_item(known: Knowledge, value: Value) -> Bool {
   :unknown(unknown) = value else return value is not :list(_)

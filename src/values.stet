@@ -21,6 +21,8 @@ pub const no_hole = Hole { line: 0 }
 // sum may have made it `offset + scale * hole`, where `scale` is 1 or -1.
 pub data Unknown { hole: Hole, scale: Int = 1, offset: Int = 0 }
 
+Unknown is Ordered
+
 // How a callback or an algorithm ended.
 pub type Outcome = returned(Value) | threw(Value)
 
@@ -77,6 +79,32 @@ pub fn Value.unknown_count(self) -> Size {
 }
 
 pub fn Value.has_unknown(self) -> Bool { @unknown_count() > 0 }
+
+// This order is only for keeping values sorted. A `?` comes first.
+pub fn Value.precedes(self, other: Value) -> Bool {
+  if self is :unknown(first) and other is :unknown(second) { return first < second }
+  if self is :number(first) and other is :number(second) { return first < second }
+  if self is :string(first) and other is :string(second) { return first < second }
+  if self is :list(items) and other is :list(others) and items.size == others.size {
+    for at, item in items {
+      if item != others[at] { return item.precedes(others[at]) }
+    }
+  }
+
+  rank(self) < rank(other)
+}
+
+fn rank(value: Value) -> Int {
+  match value {
+    :unknown(_) => 0
+    :undefined => 1
+    :null => 2
+    :bool(truth) => 3 + Int(truth)
+    :number(_) => 5
+    :string(_) => 6
+    :list(items) => 7 + items.size
+  }
+}
 
 pub fn Outcome.value(self) -> read Value {
   match self {

@@ -66,6 +66,19 @@ head -6 text > lines
 mv lines text
 expect_exit 3 'polling an unrecorded address forever'
 
+cat > text <<'END'
+To paint:
+  1. Let before be the result of calling "pixels".
+  2. Let after be the result of calling "pixels".
+  3. If after is not before, call "change".
+END
+{
+  printf 'run paint\ncall "pixels" returned ?\n'
+  echo "call \"pixels\" returned [$(seq 65536 | sed 's/.*/?/' | paste -sd, -)]"
+  printf 'call "change"\nreturned\n'
+} > seen
+expect_exit 0 'comparing a ? with 65,536 of them'
+
 printf 'run go\nreturned 1\n' > seen
 
 awk 'BEGIN {

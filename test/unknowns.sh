@@ -61,3 +61,22 @@ for kind in string escapes numbers holes; do
   write_text 'While x is not large and large is not x, set n to n + 1.'
   expect_report "$spent" "comparing a ? with $kind"
 done
+
+# A run that's found is checked with real values, however many ?s it told apart and however.
+for step in 'If x is large, throw 1.' 'If large is x, throw 1.' 'If large is holes, throw 1.' \
+  'If holes contains x or x is large or x is holes, throw 1.' \
+  'If x is large or holes is large or x is holes, throw 1.'; do
+  write_text "$step"
+  write_seen 20 "[$(copies 30000 '?' ,)]" returned
+  expect_report Permitted "$step"
+done
+
+write_text 'While n is less than 300:' ' If x is n, throw 1.' ' Set n to n + 1.' \
+  'If x is less than 0, throw 1.' 'Let y be the result of calling "y".' \
+  'Let z be the result of calling "z".' 'If y is z, throw 1.'
+write_seen 1 1 'call "y" returned ?' "call \"z\" returned [$(copies 65536 '?' ,)]" returned
+expect_report Permitted 'many values ruled out for one ?, and a long list for another'
+
+write_text 'If x is large, throw 1.' 'Set large to 0.' 'Optionally, do nothing.' 'Return x.'
+write_seen 1 "[$(copies 30000 '?' ,)]" 'returned 1'
+expect_report Permitted 'a ? that is shown after the list that it differs from is gone'

@@ -203,7 +203,7 @@ fn Knowledge.may_meet(self, pair: Difference) -> Bool {
   @resolved(pair.left).could_be(@resolved(pair.right))
 }
 
-fn Knowledge.open_holes(self, pair: Difference) -> Set<Hole> {
+pub fn Knowledge.open_holes(self, pair: Difference) -> Set<Hole> {
   @holes_in(pair).filter(hole => @recorded(hole) is not some(:exactly(_)))
 }
 

@@ -1,6 +1,6 @@
 // Checks a run that made guesses about unrecorded replies. It puts a real value in place of each,
 // and replays that observation, in which there's nothing left to guess.
-import ./knowledge { Knowledge }
+import ./knowledge { Fact, Knowledge }
 import ./observation { Event }
 import ./queues { Source }
 import ./strings { String }
@@ -15,6 +15,9 @@ pub data Witness { events: List<Event>, choices: List<Size> }
 type Choice = option(Size) | source(Value, among: List<Source>)
 
 type Examples { by_hole: Map<Hole, Value> = Map() }
+
+// Two values that have to differ, neither of which is a list. For two lists, one item will do.
+data Gap { left: Value, right: Value }
 
 // Whether choices that pass the replay also do with a real value for each `?` in a reply.
 pub fn is_confirmed(trial: Trial, choices: [Size]) -> Bool {
@@ -68,27 +71,57 @@ pub fn find(trial: Trial, choices: [Size]) -> Witness {
 // Gives a value to each hole that something is known of, unless it has one.
 fn Examples.extend(edit self, known: Knowledge) {
   holes = known.holes().filter(hole => not @by_hole.has(hole))
+  var gaps = Map<Hole, List<Gap>>()
+  for pair in known.differences {
+    if not holes.has_any(known.open_holes(pair)) { continue }
+    gap = @first_gap(known.resolved(pair.left), known.resolved(pair.right)) else continue
+    for side in [gap.left, gap.right] {
+      if side is :unknown(unknown) { gaps.get_or_insert(unknown.hole, []).push(gap) }
+    }
+  }
+
   for hole in holes {
-    if known.fact(hole) is not :exactly(_) { @pick(known, hole) }
+    fact = known.fact(hole)
+    if fact is not :exactly(_) { @pick(hole, fact, gaps.get(hole) else []) }
   }
 
   for hole in holes { @by_hole[hole] = @filled(known.resolved(hole.value())) }
 }
 
-// Each difference rules out one value at most.
-fn Examples.pick(edit self, known: Knowledge, hole: Hole) {
-  for count in 0..=known.differences.size {
-    @by_hole[hole] = if known.fact(hole) is :number(range) {
+// Returns the first place in which two values aren't the same yet, or none if their shapes keep
+// them apart. No example that's picked is a list.
+fn Examples.first_gap(self, left: Value, right: Value) -> Gap? {
+  (first, second) = (@items(left), @items(right))
+  if first is none and second is none {
+    gap = Gap { left: @filled(left), right: @filled(right) }
+    return if gap.left == gap.right { none } else { gap }
+  }
+
+  (items, others) = (try first, try second)
+  if items.size != others.size { return none }
+  for at, item in items {
+    if @first_gap(item, others[at]) is some(gap) { return gap }
+  }
+
+  none
+}
+
+// Returns the items of a list, or of a `?` whose example is one.
+fn Examples.items(self, value: Value) -> [Value]? {
+  if value is :unknown(unknown) { return @items(try @by_hole.get(unknown.hole)) }
+  if value is :list(items) { items } else { none }
+}
+
+// Each gap rules out one value at most.
+fn Examples.pick(edit self, hole: Hole, fact: Fact, gaps: [Gap]) {
+  for count in 0..=gaps.size {
+    @by_hole[hole] = if fact is :number(range) {
       :number(range.low + count)
     } else {
       :string(String("{count}"))
     }
 
-    is_free = known.differences.all(pair => {
-      @filled(known.resolved(pair.left)) != @filled(known.resolved(pair.right))
-    })
-
-    if is_free { return }
+    if gaps.all(gap => @filled(gap.left) != @filled(gap.right)) { return }
   }
 }
 

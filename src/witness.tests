@@ -47,3 +47,22 @@ test "a witness may change nothing but the holes in replies, and has to fill the
 
   expect not fills_in(trial_of(text, wrong).observation.events, events)
 }
+
+test "a witness keeps two lists apart, though one has the values that it would pick first" {
+  steps = each("Do nothing.", "Set y to 0.\n5. Optionally, do nothing.")
+  source = """
+    To go:
+    1. Let x be the result of calling "x".
+    2. Let y be the result of calling "y".
+    3. If x is y, throw 1.
+    4. {steps}
+    6. Return x.
+    """
+
+  (reply, ending) = each(("[1, ?]", `[1, "0"]`), ("[?, ?]", `["0", "0"]`), ("[?, ?]", "[?, ?]"))
+  trial = trial_of(
+    source,
+    "run go; call \"x\" returned ?; call \"y\" returned {reply}; returned {ending}",
+  )
+  expect decide(trial, 1000) is :permitted(choices) and is_confirmed(trial, choices)
+}

@@ -80,3 +80,11 @@ expect_report Permitted 'many values ruled out for one ?, and a long list for an
 write_text 'If x is large, throw 1.' 'Set large to 0.' 'Optionally, do nothing.' 'Return x.'
 write_seen 1 "[$(copies 30000 '?' ,)]" 'returned 1'
 expect_report Permitted 'a ? that is shown after the list that it differs from is gone'
+
+# A ? that the log shows only at its end was cheap for the search, but isn't for the check.
+write_text 'Let tried be [].' 'While n is less than 1500:' ' Append x to tried.' \
+  ' If tried contains large, throw 1.' ' Set n to n + 1.' 'Return x.'
+write_seen 1 '"blocked"' "returned $(value string)"
+expect_report Permitted 'polling an address that turns out to have 20 KB'
+write_seen 1 '"blocked"' "returned \"$(copies 1000000 x)\""
+expect_report "$spent" 'polling an address that turns out to have 1 MB'

@@ -88,3 +88,29 @@ write_seen 1 '"blocked"' "returned $(value string)"
 expect_report Permitted 'polling an address that turns out to have 20 KB'
 write_seen 1 '"blocked"' "returned \"$(copies 1000000 x)\""
 expect_report "$spent" 'polling an address that turns out to have 1 MB'
+
+# The same goes for whatever a run does with it, whether that takes time or memory.
+expect_costly_check() {
+  name=$1
+  shift
+  write_text "$@" 'Return x.'
+  expect_report "$spent" "$name a ? that turns out to be $kind"
+}
+
+for kind in string strings holes; do
+  case $kind in
+    string) late="\"$(copies 2000000 x)\"" ;;
+    strings) late="[$(copies 65536 '"a"' ,)]" ;;
+    holes) late="[$(copies 65536 '?' ,)]" ;;
+  esac
+
+  write_seen 1 1 "returned $late"
+  expect_costly_check comparing 'While n is less than 100000 and x is x, set n to n + 1.'
+  expect_costly_check queueing 'While n is less than 1500:' ' Queue a microtask, return.' \
+    ' Set n to n + 1.'
+  write_seen 1 1 "call \"a\" with $(copies 3000 '?' ,)" "returned $late"
+  expect_costly_check 'one step that copies' "Call \"a\" with $(copies 3000 x ,)."
+  write_seen 1 1 "$(copies 3000 'call "y" returned ?' '\n')" "returned $late"
+  expect_costly_check 'many replies that equal' 'While n is less than 3000:' \
+    ' Let y be the result of calling "y".' ' If y is not x, throw 1.' ' Set n to n + 1.'
+done

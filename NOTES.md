@@ -21,6 +21,7 @@
 8. A `?` stands for exactly one value. It never makes up for a missing or extra line, argument or list
    item. A callback's `?` is the same value wherever the text uses it.
 9. No step or logged line is dropped without warning because of how the line before it ended.
+10. A search at the default budget takes seconds and not minutes, whatever `?`s the log has.
 
 ## Other rules
 - Unordered substeps don't interleave: each finishes before another starts. There is no "in parallel".
@@ -67,6 +68,8 @@
 - A guess about a `?` costs budget like any choice, and what's been assumed counts toward a state's size.
   A step that's a mistake for the value that a run has guessed, or for every value that's left, is a
   mistake as usual. Its message may be `? isn't a list`.
+- Checking a run with real values for its `?`s may cost up to 64 times the budget, with no one step over
+  the budget, and may hold about 32 values or a kilobyte for each unit. Beyond that, the budget has run out.
 - A report escapes control characters and direction marks in values. In a step's wording, they're
   shown as U+FFFD, as are tabs.
 - A report prints half of a surrogate pair as its escape, in lower case. A step's wording is quoted with

@@ -333,7 +333,7 @@ fn datum_of(value: Value) -> Datum {
 
 // Returns where the model's runs stop, if the replies are the program's own example for a run.
 fn ends_for_witness(take model: Model, trial: Trial, choices: [Size]) -> List<World> {
-  for index, event in witness.find(trial, choices).events {
+  for index, event in witness.find(trial, choices, 5000).events {
     if event is :call(_, reply) { model.seen.exchanges[index].value = datum_of(reply.value()) }
   }
 
@@ -348,7 +348,7 @@ fn check_unknown_replies(edit rng: Rng, model: Model, recorded: Model) -> Text {
   if verdict is :permitted(choices) {
     ends = ends_for_witness(model, trial, choices)
     expect ends.any(end => end.completion is :reproduced | :runaway)
-    return if witness.find(trial, choices).choices.size < choices.size {
+    return if witness.find(trial, choices, 5000).choices.size < choices.size {
       "guessed"
     } else {
       "permitted"

@@ -23,7 +23,7 @@ pub fn decide(trial: Trial, budget: Budget) -> Verdict {
   claim if result is :permitted(choices) { trial.is_reproduced_by(choices) }
 
   // That takes a real value for each reply that wasn't recorded.
-  claim if result is :permitted(choices) { witness.is_confirmed(trial, choices) }
+  claim if result is :permitted(choices) { witness.check(trial, choices, budget) is :confirmed }
 
   // Whatever the budget, an observation that any choices reproduce is never refused, and never
   // hidden by a mistake on another run.
@@ -36,9 +36,11 @@ pub fn decide(trial: Trial, budget: Budget) -> Verdict {
   // The search makes no more moves than the budget, over all attempts, and no leg is free.
   claim Attempt.move.calls.size <= budget and Attempt.follow.calls.size <= budget + 1
 
-  // Each leg is allowed just what's left, and the search is out of budget just if one needs more.
+  // Each leg is allowed just what's left, and the search is out of budget just if one needs more,
+  // or if the run that it found costs too much to check with real values.
   claim before Attempt.follow(_, _, _, allowance) { allowance == budget - cost_of_legs() }
-  claim (result is :out_of_budget(_)) == (cost_of_legs() > budget)
+  claim (result is :out_of_budget(_))
+    == (cost_of_legs() > budget or witness.check returned :too_costly)
 
   first = Attempt.first(trial)
   var frontier = Frontier(first), progress = Progress(first), mistake: Lead? = none
@@ -65,7 +67,10 @@ pub fn decide(trial: Trial, budget: Budget) -> Verdict {
       :paused => frontier.add(leg.attempt, branch)
       :diverged => progress.diverge(trial.standard, leg.attempt, branch)
       :mistaken => if mistake is none { mistake = Lead { attempt: leg.attempt, origin: branch } }
-      :reproduced => return permit(trial, frontier.choices(branch))
+      :reproduced => {
+        return permit(trial, frontier.choices(branch), budget)
+          else :out_of_budget(trail(frontier, progress.best()))
+      }
     }
   }
 
@@ -78,10 +83,14 @@ pub fn decide(trial: Trial, budget: Budget) -> Verdict {
   :not_permitted(trail(frontier, progress.best_failure()), progress.expected_lines())
 }
 
-fn permit(trial: Trial, take choices: List<Size>) -> Verdict {
+// Returns none if the run costs too much to check.
+fn permit(trial: Trial, take choices: List<Size>, budget: Budget) -> Verdict? {
   if not trial.is_reproduced_by(choices) { panic("the run that was found doesn't replay") }
-  if not witness.is_confirmed(trial, choices) { panic("no values fit the run that was found") }
-  :permitted(choices)
+  match witness.check(trial, choices, budget) {
+    :confirmed => :permitted(choices)
+    :refuted => panic("no values fit the run that was found")
+    :too_costly => none
+  }
 }
 
 fn trail(frontier: Frontier, lead: Lead) -> Trail {

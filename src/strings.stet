@@ -3,29 +3,31 @@ import json
 
 // The bytes are WTF-8, which is UTF-8 that also encodes a half as if it were a character. Halves
 // that make a pair are always stored as their character, so two strings have the same bytes just
-// when they have the same code units.
-pub type String { bytes: List<u8> }
+// when they have the same code units. Copies share them, so a list of strings is as quick to copy
+// as its price says.
+pub type String { bytes: Frozen<List<u8>> }
 
 // This order is only for keeping strings sorted. It isn't that of their code units.
 pub String is Ordered
 
 const half_size = 3
 
-pub fn String.new(text: Str) -> String { String { bytes: copy text.bytes } }
+pub fn String.new(text: Str) -> String { String { bytes: Frozen.of(copy text.bytes) } }
 
 pub fn String.byte_count(self) -> Size { @bytes.size }
 
-pub fn String.add(edit self, text: Str) { @bytes.extend(text) }
+pub fn String.add(edit self, text: Str) { @bytes.edit_value(bytes => bytes.extend(text)) }
 
 pub fn String.add_unit(edit self, unit: u16) {
   if Char.of(unit) is some(char) { return @add("{char}") }
   last = @bytes.size - half_size
   if @half_at(last) is some(first) and first is 0xd800..=0xdbff and unit is 0xdc00..=0xdfff {
-    @bytes.truncate(last)
+    @bytes.edit_value(bytes => bytes.truncate(last))
     return @add(Text.from_utf16([first, unit]))
   }
 
-  @bytes.extend([0xed, 0x80 | u8((unit >> 6) & 0x3f), 0x80 | u8(unit & 0x3f)])
+  half: [u8; half_size] = [0xed, 0x80 | u8((unit >> 6) & 0x3f), 0x80 | u8(unit & 0x3f)]
+  @bytes.edit_value(bytes => bytes.extend(half))
 }
 
 // Returns the half whose bytes start here, if any.

@@ -14,18 +14,65 @@ pub data Witness { events: List<Event>, choices: List<Size> }
 // values.
 type Choice = option(Size) | source(Value, among: List<Source>)
 
-type Examples { by_hole: Map<Hole, Value> = Map() }
+// `part_count` measures the examples that have been copied in.
+type Examples { by_hole: Map<Hole, Value> = Map(), budget: Int, part_count: Int = 0 }
 
 // Two values that have to differ, neither of which is a list. For two lists, one item will do.
 data Gap { left: Value, right: Value }
 
-// Whether choices that pass the replay also do with a real value for each `?` in a reply.
-pub fn is_confirmed(trial: Trial, choices: [Size]) -> Bool {
+pub type Finding = confirmed | refuted | too_costly
+
+type TooCostly {}
+
+// The search takes a `?` to be small until a line shows otherwise, but here it has its real size
+// from the start. So for each unit of the budget, the check may spend this much at the search's
+// prices, and hold this many parts.
+const spending_per_unit = 64
+const parts_per_unit = 32
+
+// Finds out whether choices that pass the replay also do with a real value for each `?` in a reply.
+pub fn check(trial: Trial, choices: [Size], budget: Int) -> Finding {
   observed = trial.observation.events
-  if not observed.any(event => event.has_unknown_reply()) { return true }
-  witness = find(trial, choices)
-  fills_in(witness.events, observed)
-    and trial.with_events(witness.events).is_reproduced_by(witness.choices)
+  if not observed.any(event => event.has_unknown_reply()) { return :confirmed }
+  witness = find(trial, choices, budget) catch TooCostly(_) { return :too_costly }
+  if not fills_in(witness.events, observed) { return :refuted }
+  recorded = trial.with_events(witness.events)
+  if is_too_costly(recorded, witness.choices, budget) { return :too_costly }
+  if recorded.is_reproduced_by(witness.choices) { :confirmed } else { :refuted }
+}
+
+// Goes through a run as the replay would, but stops before a step that would cost too much.
+fn is_too_costly(trial: Trial, choices: [Size], budget: Int) -> Bool {
+  var machine = copy trial.start, chosen = 0, matched = 0, spent = 0, measured_at = 0
+  loop {
+    match machine.status {
+      :ready => {
+        price = trial.prices.advance(machine)
+        spent += price
+        if price > budget or spent / spending_per_unit > budget { return true }
+
+        // Measuring is slow, and the machine grows only by what its steps pay for.
+        if spent - measured_at > budget {
+          parts = machine.part_count() + machine.queues.saved_part_count()
+          if parts / parts_per_unit > budget { return true }
+          measured_at = spent
+        }
+
+        machine.advance(trial.standard)
+      }
+      :choosing(_) => {
+        machine.choose(choices.get(chosen) else return false)
+        chosen += 1
+      }
+      :calling(_, _) | :announcing(_) => {
+        seen = trial.observation.events.get(matched) else return false
+        if not machine.fits(seen) { return false }
+        machine.pass(seen)
+        matched += 1
+      }
+      :finished | :mistaken(_) => return false
+    }
+  }
 }
 
 // Whether the events are the observed ones, but for a value in place of each `?` in a reply.
@@ -44,7 +91,7 @@ fn fills_in(events: [Event], observed: [Event]) -> Bool {
   true
 }
 
-pub fn find(trial: Trial, choices: [Size]) -> Witness {
+pub fn find(trial: Trial, choices: [Size], budget: Int) -> Witness {
   var stages = List<Frozen<Knowledge>>(), granted = List<Choice>(), chosen = 0
   _ = trial.replay(choices, trial.observation.events.size, none, (entry, machine) => {
     if entry is :step(_) { return }
@@ -60,7 +107,7 @@ pub fn find(trial: Trial, choices: [Size]) -> Witness {
   })
 
   // A run forgets a hole only if it has a value to spare, so the last to be forgotten go first.
-  var examples = Examples {}
+  var examples = Examples { budget }
   for known in reverse stages { examples.extend(known.value) }
   Witness {
     events: trial.observation.events.map(event => examples.completing(event)),
@@ -85,7 +132,12 @@ fn Examples.extend(edit self, known: Knowledge) {
     if fact is not :exactly(_) { @pick(hole, fact, gaps.get(hole) else []) }
   }
 
-  for hole in holes { @by_hole[hole] = @filled(known.resolved(hole.value())) }
+  for hole in holes {
+    example = @filled(known.resolved(hole.value()))
+    @part_count += example.part_count()
+    if @part_count / parts_per_unit > @budget { fail TooCostly {} }
+    @by_hole[hole] = example
+  }
 }
 
 // Returns the first place in which two values aren't the same yet, or none if their shapes keep

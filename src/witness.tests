@@ -17,7 +17,7 @@ const observed =
 test "a witness meets all that was assumed, even of a reply that the run forgot" {
   trial = trial_of(text, observed)
   :permitted(choices) = decide(trial, 1000) else panic("it's permitted")
-  witness = find(trial, choices)
+  witness = find(trial, choices, 1000)
   expect witness.events.filter_map(event => if event is :call(_, reply) {
     reply.written()
   } else {
@@ -28,7 +28,7 @@ test "a witness meets all that was assumed, even of a reply that the run forgot"
 }
 
 test "a run that doesn't match isn't confirmed" {
-  expect not is_confirmed(trial_of(text, observed), [])
+  expect check(trial_of(text, observed), [], 1000) is :refuted
 }
 
 test "a witness may change nothing but the holes in replies, and has to fill them all" {
@@ -64,5 +64,21 @@ test "a witness keeps two lists apart, though one has the values that it would p
     source,
     "run go; call \"x\" returned ?; call \"y\" returned {reply}; returned {ending}",
   )
-  expect decide(trial, 1000) is :permitted(choices) and is_confirmed(trial, choices)
+  expect decide(trial, 1000) is :permitted(choices) and check(trial, choices, 1000) is :confirmed
+}
+
+test "a run that costs too much to check is undecided, until the budget is larger" {
+  step = each("set y to [x, x, x, x]", "queue a microtask, return")
+  source = """
+    To go:
+    1. Let x be the result of calling "x".
+    2. Let y be 0.
+    3. For each n of [{"1, ".repeat(499)}1], {step}.
+    4. Return x.
+    """
+
+  start = `run go; call "x" returned ?; returned`
+  expect decide(trial_of(source, "{start} \"a\""), 10_000) is :permitted(_)
+  trial = trial_of(source, "{start} \"{"a".repeat(200_000)}\"")
+  expect decide(trial, 10_000) is :out_of_budget(_) and decide(trial, 500_000) is :permitted(_)
 }

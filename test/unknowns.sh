@@ -3,10 +3,10 @@
 # each has to take seconds and not minutes.
 set -eu
 
-# Judges the files `text` and `seen`, and checks how the report begins. A search that outruns its
-# budget is stopped, and prints nothing.
+# Judges the files `text` and `seen`, with any options in $3, and checks how the report begins. A
+# search that outruns its budget is stopped, and prints nothing.
 expect_report() {
-  timeout 20 "$PROGRAM" text seen > out || true
+  timeout 20 "$PROGRAM" text seen ${3:-} > out || true
   grep -q "^$1" out || { echo "$2: expected '$1', but got '$(head -c 200 out)'"; exit 1; }
 }
 
@@ -105,7 +105,8 @@ for kind in string strings holes; do
   esac
 
   write_seen 1 1 "returned $late"
-  expect_costly_check comparing 'While n is less than 100000 and x is x, set n to n + 1.'
+  write_text 'While n is less than 40000 and x is x, set n to n + 1.' 'Return x.'
+  expect_report 'Undecided: the budget of 200000' "comparing a ? that turns out to be $kind" '--budget 200000'
   expect_costly_check queueing 'While n is less than 1500:' ' Queue a microtask, return.' \
     ' Set n to n + 1.'
   write_seen 1 1 "call \"a\" with $(copies 3000 '?' ,)" "returned $late"

@@ -115,3 +115,12 @@ for kind in string strings holes; do
   expect_costly_check 'many replies that equal' 'While n is less than 3000:' \
     ' Let y be the result of calling "y".' ' If y is not x, throw 1.' ' Set n to n + 1.'
 done
+
+# Once a ? is taken to be a long list, so is all that mentions it. That's far more than the budget
+# covers, which has to be found out without going through the list for each mention.
+rule_out="If [$(seq -s , 600)] contains x, throw 1."
+take_as_y='Let y be the result of calling "y".'
+long="[$(copies 350000 '?' ,)]"
+write_text "$rule_out" "$take_as_y" 'If x is y, call "same".'
+write_seen 1 1 "call \"y\" returned $long" 'call "same"' returned
+expect_report "$spent" 'a guess that a ? with many values ruled out is a long list'

@@ -124,3 +124,17 @@ long="[$(copies 350000 '?' ,)]"
 write_text "$rule_out" "$take_as_y" 'If x is y, call "same".'
 write_seen 1 1 "call \"y\" returned $long" 'call "same"' returned
 expect_report "$spent" 'a guess that a ? with many values ruled out is a long list'
+
+write_text 'If holes contains x, throw 1.' "$take_as_y" 'If x is y, call "same".'
+write_seen 500 1 "call \"y\" returned $long" 'call "same"' returned
+expect_report "$spent" 'a guess that a ? which differs from many others is a long list'
+
+# The same goes for a line that shows it.
+write_seen 1 1 "call \"a\" with [$(copies 3000000 1 ,)]" returned
+write_text "$rule_out" 'Call "a" with x.'
+expect_report "$spent" 'a line that shows a ? with many values ruled out'
+
+write_seen 1 1 "call \"a\" with [$(copies 1000000 1 ,)]" returned
+write_text "$(seq 5000 | sed 's/.*/Let v& be x./')" 'Call "a" with x.' \
+  "Call \"b\" with v$(seq -s ', v' 5000)."
+expect_report "$spent" 'a line that shows a ? which many variables hold'

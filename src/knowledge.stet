@@ -65,20 +65,39 @@ fn Knowledge.latest(self, value: Value) -> Value {
   @latest(unknown.given(settled))
 }
 
-// Measures a value as `resolved` would give it, without building that.
-pub fn Knowledge.parts_in(self, value: Value) -> Size {
+// The same without a copy, which leaves out any sum.
+fn Knowledge.held(self, value: Value) -> read Value {
+  if value is :unknown(unknown) and @recorded(unknown.hole) is some(:exactly(settled)) {
+    return @held(settled)
+  }
+
+  value
+}
+
+// Measures a value as `resolved` would give it, without building that. Many values may stand for
+// one long list, which nothing has paid for yet, so `lists` keeps the measure of each.
+pub fn Knowledge.parts_in(self, value: Value, edit lists: Map<Hole, Size>) -> Size {
   if @facts.is_empty() { return value.part_count() }
   match value {
-    :unknown(unknown) if @recorded(unknown.hole) is some(:exactly(settled)) =>
-      1 + @parts_in(settled)
-    :list(items) => 1 + items.sum(item => @parts_in(item))
+    :unknown(unknown) if @recorded(unknown.hole) is some(:exactly(settled)) => {
+      if lists.get(unknown.hole) is some(parts) { return parts }
+      parts = 1 + @parts_in(settled, edit lists)
+      if settled is :list(_) { lists[unknown.hole] = parts }
+      parts
+    }
+    :list(items) => 1 + items.sum(item => @parts_in(item, edit lists))
     else => value.part_count()
   }
 }
 
 pub fn Knowledge.part_count(self) -> Size {
-  @facts.sum(entry => if entry.1 is :exactly(settled) { 1 + @parts_in(settled) } else { 1 })
-    + @differences.sum(pair => @parts_in(pair.left) + @parts_in(pair.right))
+  var lists = Map<Hole, Size>()
+  @facts.sum(entry => if entry.1 is :exactly(settled) {
+    1 + @parts_in(settled, edit lists)
+  } else {
+    1
+  })
+    + @differences.sum(pair => @parts_in(pair.left, edit lists) + @parts_in(pair.right, edit lists))
 }
 
 pub fn Assumption.part_count(self) -> Size {
@@ -142,14 +161,37 @@ pub fn Knowledge.assuming(take self, assumption: Assumption) -> Knowledge? {
   if @is_consistent() { self } else { none }
 }
 
-// The most values that the differences could rule out for each open hole.
+// The most values that the differences could rule out for each open number.
 pub fn Knowledge.ruled_out(self) -> Map<Hole, Int> {
-  var counts = Map<Hole, Int>()
+  var counts = Map<Hole, Int>(), lists = Map<Hole, Set<Hole>>()
   for pair in @differences {
-    for hole in @open_holes(pair) { counts.increment(hole) }
+    var numbers = @numbers_in(pair.left, edit lists)
+    numbers.add_all(@numbers_in(pair.right, edit lists))
+    for hole in numbers { counts.increment(hole) }
   }
 
   counts
+}
+
+// Returns the open numbers that a value depends on. As in `parts_in`, each list is read once.
+fn Knowledge.numbers_in(self, value: Value, edit lists: Map<Hole, Set<Hole>>) -> Set<Hole> {
+  var numbers = Set<Hole>()
+  if value is :list(items) {
+    for item in items { numbers.add_all(@numbers_in(item, edit lists)) }
+  }
+
+  :unknown(unknown) = value else return numbers
+  if lists.get(unknown.hole) is some(found) { return found }
+  match @recorded(unknown.hole) {
+    some(:number(_)) => numbers.add(unknown.hole)
+    some(:exactly(settled)) => {
+      numbers = @numbers_in(settled, edit lists)
+      if settled is :list(_) { lists[unknown.hole] = numbers }
+    }
+    else => {}
+  }
+
+  numbers
 }
 
 // Finds a number that might have no value left. If there's none, some values meet all that's known,
@@ -242,10 +284,11 @@ fn Knowledge.is_consistent(self) -> Bool {
 
 // Whether two values are equal whatever the open holes hold.
 fn Knowledge.are_same(self, left: Value, right: Value) -> Bool {
-  (first, second) = (@latest(left), @latest(right))
+  first = @held(left)
+  second = @held(right)
   if first is :list(items) and second is :list(others) {
     return pair_up(items, others, (item, other) => @are_same(item, other))
   }
 
-  first == second
+  first is not :list(_) and second is not :list(_) and @latest(left) == @latest(right)
 }

@@ -138,3 +138,14 @@ write_seen 1 1 "call \"a\" with [$(copies 1000000 1 ,)]" returned
 write_text "$(seq 5000 | sed 's/.*/Let v& be x./')" 'Call "a" with x.' \
   "Call \"b\" with v$(seq -s ', v' 5000)."
 expect_report "$spent" 'a line that shows a ? which many variables hold'
+
+# A line may show a great many ?s at once.
+write_text "$take_as_y" 'Call "a" with y, large.'
+holes="[$(copies 100000 '?' ,)]"
+numbers="[$(copies 100000 1 ,)]"
+write_seen 1 "$holes" "call \"y\" returned $holes" "call \"a\" with $numbers, $numbers" returned
+expect_report "$spent" 'a line that shows two long replies, the later one first'
+
+write_text "$take_as_y" 'Call "a" with x, y, y, x.'
+write_seen 1 1 'call "y" returned ?' "call \"a\" with $holes, $holes, $numbers, $numbers" returned
+expect_report Permitted 'a line that shows the sizes of two replies, and then their items'

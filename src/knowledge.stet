@@ -206,22 +206,31 @@ pub fn Knowledge.crowded(self) -> Hole? {
 
 // Returns what's known once a run's values have been seen as these, or none if they can't be.
 pub fn Knowledge.matching(take self, own: [Value], seen: [Value]) -> Knowledge? {
-  if @match_all(own, seen) and @is_consistent() { self } else { none }
+  var shown = Map<Hole, Value>()
+  if not @match_all(own, seen, edit shown) { return none }
+
+  // A line may show very many holes, in any order, so they're recorded all at once.
+  @facts.retain(entry => not shown.has(entry.0))
+  for hole, value in take shown { @facts.push((hole, :exactly(value))) }
+  @facts.sort_by(entry => entry.0)
+  if @is_consistent() { self } else { none }
 }
 
-fn Knowledge.match_all(edit self, own: [Value], seen: [Value]) -> Bool {
-  pair_up(own, seen, (value, other) => @match_one(value, other))
+fn Knowledge.match_all(self, own: [Value], seen: [Value], edit shown: Map<Hole, Value>) -> Bool {
+  pair_up(own, seen, (value, other) => @match_one(value, other, edit shown))
 }
 
-fn Knowledge.match_one(edit self, own: Value, seen: Value) -> Bool {
+// `shown` has what the line has settled so far.
+fn Knowledge.match_one(self, own: Value, seen: Value, edit shown: Map<Hole, Value>) -> Bool {
   if seen is :unknown(_) { return true }
   match @latest(own) {
+    :unknown(unknown) if shown.get(unknown.hole) is some(settled) =>
+      @match_one(unknown.given(settled), seen, edit shown)
     :unknown(unknown) => {
-      settled = @solution(unknown.value, unknown.hole.marking(seen)) else return false
-      @record(unknown.hole, :exactly(settled))
+      shown[unknown.hole] = @solution(unknown.value, unknown.hole.marking(seen)) else return false
       true
     }
-    :list(items) => seen is :list(others) and @match_all(items, others)
+    :list(items) => seen is :list(others) and @match_all(items, others, edit shown)
     other => other == seen
   }
 }

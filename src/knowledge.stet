@@ -65,7 +65,8 @@ fn Knowledge.latest(self, value: Value) -> Value {
   @latest(unknown.given(settled))
 }
 
-// The same without a copy, which leaves out any sum.
+// Finds what a `?` has been settled as, without copying it. This ignores sums, so it's only for
+// lists.
 fn Knowledge.held(self, value: Value) -> read Value {
   if value is :unknown(unknown) and @recorded(unknown.hole) is some(:exactly(settled)) {
     return @held(settled)
@@ -91,13 +92,16 @@ pub fn Knowledge.parts_in(self, value: Value, edit lists: Map<Hole, Size>) -> Si
 }
 
 pub fn Knowledge.part_count(self) -> Size {
-  var lists = Map<Hole, Size>()
-  @facts.sum(entry => if entry.1 is :exactly(settled) {
-    1 + @parts_in(settled, edit lists)
-  } else {
-    1
-  })
-    + @differences.sum(pair => @parts_in(pair.left, edit lists) + @parts_in(pair.right, edit lists))
+  var parts = @facts.size, lists = Map<Hole, Size>()
+  for (_, fact) in @facts {
+    if fact is :exactly(settled) { parts += @parts_in(settled, edit lists) }
+  }
+
+  for pair in @differences {
+    parts += @parts_in(pair.left, edit lists) + @parts_in(pair.right, edit lists)
+  }
+
+  parts
 }
 
 pub fn Assumption.part_count(self) -> Size {

@@ -79,3 +79,18 @@ test "just the values that were assumed to differ are told apart, in either orde
     }
   }
 }
+
+test "a list that several values stand for counts each time that it's mentioned" {
+  number = Hole { line: 3 }
+  all: List<Assumption> = [
+    :holds(number, :number(Range { low: 0, high: 9 })),
+    :differ(hole(), Hole { line: 4 }.value()),
+    :differ(hole(), Hole { line: 5 }.value()),
+    :holds(Hole { line: 1 }, :exactly(:list([number.value(), number.value(), :null]))),
+  ]
+
+  var known = Knowledge()
+  for assumption in all { known = known.assuming(assumption) else panic("they agree") }
+  expect known.ruled_out() == Map.of_pairs([(number, 2)])
+  expect known.part_count() == 1 + 5 + 2 * (5 + 1)
+}

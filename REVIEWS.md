@@ -1,4 +1,6 @@
 # Reviews
+Both bugs below have been fixed, and test/large.sh has their inputs. The owner has settled the first
+review's points 1 and 2 as the program stands, and the second's points 3 and 6 have been fixed.
 
 ## 2027-01-08, at eb7eb24
 I found one bug, which is about time. I found no wrong verdict and no crash.

@@ -1085,6 +1085,225 @@ test "a trace escapes invisible characters in values and names, and not in a ste
   })
 }
 
+test "a loop that counts on forever runs out of budget, at its own step" with scenarios {
+  text = """
+    To count:
+      1. Call "start".
+      2. Let n be 0.
+      3. While true, set n to n + 1.
+    """
+
+  seen = """
+    run count
+    call "start"
+    returned
+    """
+
+  with_text(text, () => {
+    expect run_command("text -", input: seen) == printed(3, """
+      Undecided: the budget of 1000000 ran out. A larger --budget may settle it.
+
+      The furthest attempt reproduced 1 of 1 callback, and reached
+        step 3 of "count": While true, set n to n + 1.
+
+      It made no choices.
+      """)
+  })
+}
+
+test "a mistake in queued steps is neither caught nor reported" with scenarios {
+  text = """
+    To go:
+      1. Queue a microtask:
+        1. Try, run add with "2".
+        2. Catch any error, call "caught".
+
+    To add given n:
+      1. Return n + 1.
+    """
+
+  seen = """
+    run go
+    returned
+    call "caught"
+    """
+
+  with_text(text, () => {
+    expect run_command("text -", input: seen) == printed(3, """
+      Undecided: the text has a mistake, so not every run could be tried: "2" isn't a number.
+
+      The attempt that met it reproduced 0 of 1 callback, and reached
+        step 1 of "add": Return n + 1.
+        within step 1.1 of "go": Try, run add with "2".
+
+      It made no choices.
+      """)
+  })
+}
+
+test "a line that shows a sum of a ? settles the ? for later lines" with scenarios {
+  text = """
+    To read:
+      1. Let size be the result of calling "read".
+      2. Call "progress" with size + 1.
+      3. Return size.
+    """
+
+  seen = """
+    run read
+    call "read" returned ?
+    call "progress" with 6
+    returned 6
+    """
+
+  with_text(text, () => {
+    expect run_command("text -", input: seen) == printed(1, """
+      Not permitted: no run of the text gets past line 4 of the observation.
+        observed: returned 6
+        expected: returned 5
+
+      The furthest attempt reproduced 2 of 2 callbacks, and reached
+        step 3 of "read": Return size.
+
+      It made no choices.
+      """)
+  })
+}
+
+test "an error that wasn't recorded is expected at each Catch, and at none" with scenarios {
+  text = """
+    To load:
+      1. Try, call "fetch".
+      2. Catch "AbortError" as e, return e.
+      3. Catch "TypeError", call "error".
+      4. Call "done".
+    """
+
+  seen = """
+    run load
+    call "fetch" threw ?
+    call "done"
+    returned
+    """
+
+  with_text(text, () => {
+    expect run_command("text -", input: seen) == printed(1, """
+      Not permitted: no run of the text gets past line 3 of the observation.
+        observed: call "done"
+        expected: call "error"
+              or: returned "AbortError"
+              or: threw ?
+
+      The furthest attempt reproduced 1 of 2 callbacks, and reached
+        step 3 of "load": Catch "TypeError", call "error".
+
+      It made no choices.
+      """)
+  })
+}
+
+test "the choices name a source that a ? turned out to differ from" with scenarios {
+  text = """
+    To fetch:
+      1. Let source be the result of calling "source".
+      2. Queue a task on source, call "first".
+      3. Queue a task on "network", call "second".
+      4. Return source.
+    """
+
+  seen = """
+    run fetch
+    call "source" returned ?
+    returned "timer"
+    call "second"
+    call "first"
+    """
+
+  with_text(text, () => {
+    expect run_command("text -", input: seen) == printed(0, """
+      Permitted: a run of the text reproduces the observation exactly.
+
+      Its choices:
+        before line 4: ran the task on "network" from step 3 of "fetch": Queue a task on "network", call "second".
+      """)
+  })
+}
+
+test "expected lines that differ only in which ? they have are listed once" with scenarios {
+  text = """
+    To go:
+      1. Let x be the result of calling "x".
+      2. Let y be the result of calling "y".
+      3. Optionally, return [x, 1].
+      4. Return [y, 1].
+    """
+
+  seen = """
+    run go
+    call "x" returned ?
+    call "y" returned ?
+    threw "E"
+    """
+
+  with_text(text, () => {
+    expect run_command("text -", input: seen) == printed(1, """
+      Not permitted: no run of the text gets past line 4 of the observation.
+        observed: threw "E"
+        expected: returned [?, 1]
+
+      The furthest attempt reproduced 2 of 2 callbacks, and reached
+        step 4 of "go": Return [y, 1].
+
+      Its choices:
+        before line 4: skipped step 3 of "go": Optionally, return [x, 1].
+      """)
+  })
+}
+
+test "a ? that turns out too large to check is undecided, though every line matched"
+    with scenarios {
+  text = """
+    To go:
+      1. Let url be the result of calling "address".
+      2. Let copies be [url{", url".repeat(99)}].
+      3. Return url.
+    """
+
+  with_text(text, () => {
+    seen = "run go\ncall \"address\" returned ?\nreturned \"{"x".repeat(2000)}\"\n"
+    expect run_command("text - --budget 250", input: seen) == printed(3, """
+      Undecided: the budget of 250 ran out. A larger --budget may settle it.
+
+      The furthest attempt reproduced 1 of 1 callback, and reached
+        step 3 of "go": Return url.
+
+      It made no choices.
+      """)
+  })
+}
+
+test "a comment or a note may hold a form feed" with scenarios {
+  text = """
+    To go:
+      1. Note: one page\u{c}and the next.
+      2. Call "a".
+    """
+
+  seen = """
+    run go
+    call "a" # one page\u{c}and the next
+    returned
+    """
+
+  with_text(text, () => {
+    expect run_command("text -", input: seen) == printed(0, """
+      Permitted: a run of the text reproduces the observation exactly.
+
+      It made no choices.
+      """)
+  })
+}
+
 const examples = embed "../examples/"
 
 test "the examples get the verdicts that README.md shows" with scenarios {

@@ -10,6 +10,8 @@ import ./queues { Job, Queues, Source, has_added, has_taken }
 import ./standard { Algorithm, BlockId, Expression, Handler, Iteration, Place, Standard, Variable }
 import ./values { Call, Hole, Notice, Outcome, Unknown, Value, are_alike, are_all_alike }
 
+part machine/guesses, machine/lines, machine/measures
+
 // `at` is the step that's running or that ran last, or the first of an algorithm or a job that's
 // just begun. `frames` has only the work of what's running, so no exit or error can reach any
 // other.
@@ -110,78 +112,6 @@ fn first_variables(algorithm: Algorithm, arguments: [Value]) -> Slots {
   Slots { values: List.filled_by(algorithm.variable_count, slot => copy arguments.get(slot)) }
 }
 
-// Measures roughly how much memory a copy of the machine takes.
-pub fn Machine.part_count(self) -> Size {
-  others = @queues.part_count() + (@waiting?.part_count() else 0)
-  @status.part_count() + others + @variables.part_count() + @frames.sum(frame => frame.part_count())
-}
-
-pub fn Status.part_count(self) -> Size {
-  match self {
-    :choosing(:item_order(iteration, items)) => {
-      iteration.item.part_count() + items.sum(item => item.part_count())
-    }
-    :choosing(:guess(options)) => options.sum(option => option.part_count())
-    :choosing(freedom) => freedom.option_count()
-    :calling(call, _) => call.part_count()
-    :announcing(notice) => notice.value().part_count()
-    :ready | :finished | :mistaken(_) => 0
-  }
-}
-
-fn Checkpoint.part_count(self) -> Size {
-  1 + @variables.part_count() + @frames.sum(frame => frame.part_count())
-}
-
-fn Frame.part_count(self) -> Size {
-  match self {
-    :step(_) | :steps_from(_) | :repeat(_) | :throw(_) => 1
-    :for_each(_, iteration, left) =>
-      1 + iteration.item.part_count() + left.sum(item => item.part_count())
-    :unordered(_, left) => 1 + left.size
-    :guard(handlers) => handlers.sum(handler => handler.part_count())
-    :caller(caller) => 1 + caller.variables.part_count() + (caller.target?.part_count() else 0)
-  }
-}
-
-// Returns what's known, without the holes that nothing in the machine depends on any more.
-fn Machine.still_known(self) -> Knowledge {
-  var holes = Set<Hole>()
-  @each_value(value => @variables.known.add_holes(value, edit holes))
-  @variables.known.keeping(holes)
-}
-
-// Visits each value that may have come from a callback.
-fn Machine.each_value(self, visit: fn(Value)) {
-  match @status {
-    :choosing(:item_order(_, items)) => for item in items { visit(item) }
-    :calling(call, _) => {
-      visit(call.callback)
-      for argument in call.arguments { visit(argument) }
-    }
-    :announcing(notice) => visit(notice.value())
-    :ready | :choosing(_) | :finished | :mistaken(_) => {}
-  }
-
-  for frame in @frames { frame.each_value(visit) }
-  @variables.own.each_value(visit)
-  @variables.common.each_value(visit)
-  @queues.each_value(visit)
-  if @waiting is some(checkpoint) {
-    for frame in checkpoint.frames { frame.each_value(visit) }
-    checkpoint.variables.each_value(visit)
-  }
-}
-
-fn Frame.each_value(self, visit: fn(Value)) {
-  match self {
-    :for_each(_, _, left) => for item in left { visit(item) }
-    :caller(caller) => caller.variables.each_value(visit)
-    :throw(error) => visit(error.hole.value())
-    :step(_) | :steps_from(_) | :unordered(_, _) | :repeat(_) | :guard(_) => {}
-  }
-}
-
 // Returns the steps that are waiting for an algorithm, outermost first, and then the current step.
 pub fn Machine.path(self) -> List<Place> {
   var path = @frames.filter_map(frame => if frame is :caller(caller) { caller.place } else { none })
@@ -268,105 +198,6 @@ pub fn Machine.choose(edit self, option: Size) -> ignorable Decision {
       :guess
     }
   }
-}
-
-fn Machine.assume(edit self, assumption: Assumption) {
-  known = @variables.known.assuming(assumption) else {
-    @status = :choosing(:guess([]))
-    return
-  }
-
-  // No step runs until it's sure that some values meet all that's been assumed.
-  if known.crowded() is some(hole) {
-    @status = :choosing(:guess(trying_each(known, hole).options))
-  }
-
-  @variables.known = Frozen.of(known)
-}
-
-// Whether the machine is paused at a line that could be this one of the observation.
-pub fn Machine.fits(self, seen: Event) -> Bool {
-  // A `?` makes up for no other difference. And it fits any value of the text's own.
-  claim if result { is_at_line_like(@status, seen) }
-  claim if @shown_unknowns() == 0 and is_at_line_like(@status, seen) { result }
-
-  resembles = match @status {
-    :calling(call, _) => seen is :call(observed, _) and call.could_be(observed)
-    :announcing(notice) => seen is :notice(observed) and notice.could_be(observed)
-    else => false
-  }
-
-  resembles and (@shown_unknowns() == 0 or @learning(@variables.known.value, seen) is not none)
-}
-
-// Counts the `?`s that the line which the machine is paused at passes on from callbacks.
-pub fn Machine.shown_unknowns(self) -> Size {
-  match @status {
-    :calling(call, _) =>
-      call.callback.unknown_count() + call.arguments.sum(argument => argument.unknown_count())
-    :announcing(notice) => notice.value().unknown_count()
-    else => 0
-  }
-}
-
-fn Machine.learning(self, take known: Knowledge, seen: Event) -> Knowledge? {
-  known.matching(@line(seen).values(), seen.values())
-}
-
-// Returns the line that the machine is paused at, with the reply of the one that it fits.
-pub fn Machine.line(self, seen: Event) -> Event {
-  if @status is :calling(call, _) and seen is :call(_, reply) { return :call(call, reply) }
-  :announcing(notice) = @status else panic("the line doesn't fit")
-  :notice(notice)
-}
-
-// Goes on past a line of the observation, which has to fit.
-pub fn Machine.pass(edit self, seen: Event) {
-  claim if seen is :notice(_) {
-    loses_no_job(old self, self) and keeps_waiting_steps(old self, self)
-  }
-
-  claim if seen is :call(_, _) { @queues == old @queues and @waiting == old @waiting }
-  claim if seen is :call(_, :threw(error))
-      and error is not :unknown(_)
-      and (old self).shown_unknowns() == 0 {
-    has_thrown(old self, error, self)
-  }
-
-  if @shown_unknowns() > 0 {
-    known = @learning(@still_known(), seen) else panic("the line doesn't fit")
-    @variables.known = Frozen.of(known)
-  }
-
-  match seen {
-    :call(_, :threw(:unknown(error))) => {
-      @status = :ready
-      @frames.push(:throw(error.value))
-    }
-    :call(_, reply) => @answer(reply)
-    :notice(_) => @acknowledge()
-  }
-}
-
-// Gives the machine the reply of the callback that it's paused at.
-pub fn Machine.answer(edit self, reply: Outcome) {
-  claim if reply is :threw(error) { has_thrown(old self, error, self) }
-  claim @queues == old @queues and @waiting == old @waiting
-
-  :calling(_, target) = replace(edit @status, :ready) else panic("no callback was called")
-  match reply {
-    :returned(value) => @store(target, value)
-    :threw(error) => @throw(error)
-  }
-}
-
-// Goes on from the notice that the machine is paused at.
-pub fn Machine.acknowledge(edit self) {
-  require @status is :announcing(_)
-  claim loses_no_job(old self, self) and keeps_waiting_steps(old self, self)
-  claim @status is :ready | :choosing(:task_order(_)) | :finished
-
-  @move_on()
 }
 
 fn Machine.resume(edit self, standard: Standard, take frame: Frame) {
@@ -656,24 +487,6 @@ fn Machine.throw(edit self, error: Value) {
 fn Frame.handler(self, error: Value) -> read Handler? {
   :guard(handlers) = self else return none
   handlers.first_where(handler => handler.catches(error))
-}
-
-// The run's line is of the same kind as the observed one, and has a like value in each place.
-spec fn is_at_line_like(status: Status, seen: Event) -> Bool {
-  match seen {
-    :call(observed, _) => status is :calling(call, _)
-      and are_alike(call.callback, observed.callback)
-      and are_all_alike(call.arguments, observed.arguments)
-    :notice(:ending(:returned(observed))) => {
-      status is :announcing(:ending(:returned(value))) and are_alike(value, observed)
-    }
-    :notice(:ending(:threw(observed))) => {
-      status is :announcing(:ending(:threw(error))) and are_alike(error, observed)
-    }
-    :notice(:reported(observed)) => {
-      status is :announcing(:reported(error)) and are_alike(error, observed)
-    }
-  }
 }
 
 // The newest job of the source has these steps, and a copy of the algorithm's variables.

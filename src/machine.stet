@@ -10,7 +10,7 @@ import ./queues { Job, Queues, Source, has_added, has_taken }
 import ./standard { Algorithm, BlockId, Expression, Handler, Iteration, Place, Standard, Variable }
 import ./values { Call, Hole, Notice, Outcome, Unknown, Value, are_alike, are_all_alike }
 
-part machine/guesses, machine/lines, machine/measures
+part machine/errors, machine/event_loop, machine/guesses, machine/lines, machine/measures
 
 // `at` is the step that's running or that ran last, or the first of an algorithm or a job that's
 // just begun. `frames` has only the work of what's running, so no exit or error can reach any
@@ -31,12 +31,6 @@ pub type Machine {
   claim if @status is :choosing(:task_order(_)) {
     @queues.microtasks.is_empty() and @waiting is none
   }
-
-type Running = algorithm | task | microtask
-
-// Steps that are waiting for the checkpoint that they hold. A microtask can't hold one, so these
-// don't nest.
-data Checkpoint { running: Running, place: Place, frames: List<Frame>, variables: Slots }
 
 pub type Status =
   | ready
@@ -118,9 +112,6 @@ pub fn Machine.path(self) -> List<Place> {
   path.push(@at)
   path
 }
-
-// Whether anything is left to run after the steps that are running.
-pub fn Machine.has_other_work(self) -> Bool { @waiting is not none or not @queues.is_empty() }
 
 // Returns the step that the next move will begin, if any.
 pub fn Machine.next_step(self) -> Place? { (try @frames.last()).place() }
@@ -311,24 +302,6 @@ fn Machine.perform(edit self, standard: Standard, place: Place) {
   }
 }
 
-// Works out a task's source. With a `?`, it may be the same as one that's spelled otherwise.
-fn Machine.source(self, expression: Expression) -> Source {
-  claim if succeeds
-      and @variables.known.is_empty()
-      and @variables.string(expression) is :string(text) {
-    result.value() is :string(own) and own == text
-  }
-
-  (known, name) = (@variables.known, @variables.string(expression))
-  if not known.is_empty() {
-    for other in @queues.sources() {
-      if are_equal(known.value, known.resolved(other.value()), name) { return other }
-    }
-  }
-
-  Source(name)
-}
-
 fn Machine.enter(edit self, block: BlockId) { @frames.push(:steps_from(Place { block, index: 0 })) }
 
 // Schedules one of a group's steps ahead of the others, and returns it.
@@ -366,233 +339,13 @@ fn Machine.exit(edit self, take value: Value) {
   @end(:returned(value))
 }
 
-// Ends the observed algorithm or the queued steps, whichever is running.
-fn Machine.end(edit self, take outcome: Outcome) {
-  if @running is :algorithm {
-    @status = :announcing(:ending(outcome))
-  } else if outcome is :threw(error) {
-    @status = :announcing(:reported(error))
-  } else {
-    @move_on()
-  }
-}
-
-fn Machine.hold_checkpoint(edit self) {
-  require @status is :ready and @running is not :microtask
-
-  @waiting = Box.of(Checkpoint {
-    running: replace(edit @running, :microtask),
-    place: @at,
-    frames: replace(edit @frames, []),
-    variables: replace(edit @variables.own, Slots { values: [] }),
-  })
-
-  @move_on()
-}
-
-// Turns to the next work, now that what was running has ended or is waiting.
-fn Machine.move_on(edit self) {
-  if @queues.take_microtask() is some(job) { return @begin(job, :microtask) }
-  if @waiting.take() is some(checkpoint) { return @leave(checkpoint) }
-  origins = @queues.next_origins()
-  match origins.size {
-    0 => @status = :finished
-    1 => _ = @begin_task(0)
-    else => {
-      // Nothing is kept of the last steps, or runs that differ only in those wouldn't go on as one.
-      @at = origins[0]
-      @frames.clear()
-      @variables.own.values.clear()
-      @running = :task
-      @status = :choosing(:task_order(origins))
-    }
-  }
-}
-
-// Starts the oldest task of one source, and returns that source.
-fn Machine.begin_task(edit self, index: Size) -> Source {
-  proved require @queues.microtasks.is_empty() and @waiting is none
-
-  (source, job) = @queues.take_task(index)
-  @begin(job, :task)
-  source
-}
-
-fn Machine.begin(edit self, take job: Job, running: Running) {
-  proved require @waiting is none or running is :microtask
-
-  @status = :ready
-  @at = Place { block: job.body, index: 0 }
-  @frames = [:steps_from(@at)]
-  @variables.own = job.variables.value
-  @running = running
-}
-
-fn Machine.leave(edit self, take checkpoint: Box<Checkpoint>) {
-  proved require @waiting is none
-
-  @status = :ready
-  @at = checkpoint.place
-  @frames = checkpoint.frames
-  @variables.own = checkpoint.variables
-  @running = checkpoint.running
-}
-
 fn Machine.return_to(edit self, take caller: Caller, take value: Value) {
   @at = caller.place
   @variables.own = caller.variables
   @store(caller.target, value)
 }
 
-// Throws an error, once it's known whether it's any that a `Catch` in its way names.
-fn Machine.raise(edit self, error: Value) {
-  require @status is :ready
-
-  if error is :unknown(_) {
-    for frame in reverse @frames {
-      :guard(handlers) = frame else continue
-      is_caught = handlers.any(handler => {
-        handler.errors?.any(named => are_equal(@variables.known.value, error, named)) else true
-      })
-
-      if is_caught { break }
-    }
-  }
-
-  @throw(error)
-}
-
-fn Machine.throw(edit self, error: Value) {
-  require @status is :ready
-  claim has_thrown(old self, error, self)
-
-  depth = @frames.find_last_where(frame => frame.handler(error) is not none) else {
-    // The frames stay, so that a report can say where the error came from.
-    return @end(:threw(error))
-  }
-
-  skipped = @frames.split_off(depth)
-  handler = skipped[0].handler(error) else panic("this frame catches the error")
-
-  // The `Try` belongs to the outermost of the callers that the error passed through.
-  if skipped.first_where(frame => frame is :caller(_)) is some(:caller(caller)) {
-    @at = caller.place
-    @variables.own = caller.variables
-  }
-
-  @store(handler.target, error)
-  @enter(handler.clause)
-}
-
-fn Frame.handler(self, error: Value) -> read Handler? {
-  :guard(handlers) = self else return none
-  handlers.first_where(handler => handler.catches(error))
-}
-
-// The newest job of the source has these steps, and a copy of the algorithm's variables.
-spec fn has_queued(before: Machine, source: Source?, body: BlockId, after: Machine) -> Bool {
-  job = after.queues.jobs(source).last() else return false
-  has_added(before.queues, source, job, after.queues)
-    and job.body == body
-    and job.variables.value == before.variables.own
-}
-
-// A job leaves the queues only as the oldest of its source, and only to run from its first step.
-spec fn loses_no_job(before: Machine, after: Machine) -> Bool {
-  after.queues == before.queues or any source: Source? { has_begun(before, source, after) }
-}
-
-spec fn has_begun(before: Machine, source: Source?, after: Machine) -> Bool {
-  job = before.queues.jobs(source).first() else return false
-  has_taken(before.queues, source, job, after.queues)
-    and (source is none or before.queues.microtasks.is_empty())
-    and (if source is none { after.running is :microtask } else { after.running is :task })
-    and after.status is :ready
-    and after.frames is [:steps_from(first)]
-    and first.block == job.body
-    and first.index == 0
-    and after.variables.own == job.variables.value
-}
-
-// Steps that wait for a checkpoint go on just as they were, and only once no microtask is left.
-spec fn keeps_waiting_steps(before: Machine, after: Machine) -> Bool {
-  checkpoint = before.waiting else return true
-  if after.waiting is not none { return after.waiting == before.waiting }
-  after.status is :ready
-    and after.queues.microtasks.is_empty()
-    and after.running == checkpoint.running
-    and after.frames == checkpoint.frames
-    and after.variables.own == checkpoint.variables
-}
-
 // A block is about to start, with `below` between it and the work that was left before.
 spec fn has_entered(before: Machine, below: Frame, block: BlockId, after: Machine) -> Bool {
   after.frames == before.frames + [below, :steps_from(Place { block, index: 0 })]
-}
-
-// An error ends what's running, unless an enclosing `Try` has a `Catch` for it. Then all the work
-// inside the innermost such `Try` is dropped, and the first of its `Catch` steps that fits comes
-// next. Either way, all other work is left as it was.
-spec fn has_thrown(before: Machine, error: Value, after: Machine) -> Bool {
-  if after.queues != before.queues or after.waiting != before.waiting { return false }
-  depth = before.frames.find_last_where(frame => guards_against(frame, error))
-    else return is_announced(before.running, error, after.status)
-  after.status is :ready
-    and after.frames.size == depth + 1
-    and after.frames[..depth] == before.frames[..depth]
-    and after.frames[depth] is :steps_from(next)
-    and before.frames[depth] is :guard(handlers)
-    and handlers.first_where(handler => is_for(handler, error)) is some(first)
-    and next.block == first.clause
-    and next.index == 0
-    and has_stored(variables_at(before, depth), first.target, error, after.variables)
-}
-
-// An error that nothing catches is the observed algorithm's ending, or else it's reported.
-spec fn is_announced(running: Running, error: Value, status: Status) -> Bool {
-  if running is :algorithm {
-    status is :announcing(:ending(:threw(thrown))) and thrown == error
-  } else {
-    status is :announcing(:reported(thrown)) and thrown == error
-  }
-}
-
-// The variables of the algorithm that a frame belongs to. If that's waiting for another, they're
-// as it left them when it ran that one, apart from the shared ones.
-spec fn variables_at(machine: Machine, depth: Size) -> Variables {
-  require depth <= machine.frames.size
-
-  inner = machine.frames[depth..].first_where(frame => frame is :caller(_))
-  some(:caller(caller)) = inner else return machine.variables
-  Variables { ..machine.variables, own: caller.variables }
-}
-
-// The target, if there is one, has the value, and every other variable is as it was.
-spec fn has_stored(before: Variables, target: Variable?, value: Value, after: Variables) -> Bool {
-  variable = target else return after == before
-  if after.known != before.known { return false }
-  if variable.is_shared {
-    has_filled(before.common, variable.slot, value, after.common) and after.own == before.own
-  } else {
-    has_filled(before.own, variable.slot, value, after.own) and after.common == before.common
-  }
-}
-
-spec fn has_filled(before: Slots, target: Size, value: Value, after: Slots) -> Bool {
-  after.values.size == before.values.size and every slot in 0..before.values.size {
-    if slot == target {
-      after.values[slot] == value
-    } else {
-      after.values[slot] == before.values[slot]
-    }
-  }
-}
-
-spec fn guards_against(frame: Frame, error: Value) -> Bool {
-  frame is :guard(handlers) and any handler in handlers { is_for(handler, error) }
-}
-
-spec fn is_for(handler: Handler, error: Value) -> Bool {
-  named = handler.errors else return true
-  any listed in named { listed == error }
 }

@@ -112,10 +112,9 @@ pub fn Machine.path(self) -> List<Place> {
 }
 
 // Returns the step that the next move will begin, if any.
-pub fn Machine.next_step(self) -> Place? { (try @frames.last()).place() }
-
-fn Frame.place(self) -> Place? {
-  if self is :step(place) | :steps_from(place) | :repeat(place) { place } else { none }
+pub fn Machine.next_step(self) -> Place? {
+  frame = try @frames.last()
+  if frame is :step(place) | :steps_from(place) | :repeat(place) { place } else { none }
 }
 
 // Makes one move, and returns the step that it began, if any.
@@ -132,27 +131,50 @@ pub fn Machine.advance(edit self, standard: Standard) -> ignorable Place? {
     return none
   }
 
-  begun = frame.place()
-  error = if frame is :throw(unknown) { unknown } else { none }
-  @resume(standard, frame) catch e {
+  match take frame {
+    :step(place) | :repeat(place) => return @try_step(standard, place)
+    :steps_from(place) => {
+      if place.index + 1 < standard.blocks[place.block].size {
+        @frames.push(:steps_from(Place { ..place, index: place.index + 1 }))
+      }
+
+      return @try_step(standard, place)
+    }
+    :unordered(owner, left) => {
+      @at = owner
+      if left.size == 1 { _ = @run_next(left, 0) } else { @status = :choosing(:step_order(left)) }
+    }
+    :for_each(owner, iteration, left) => if not left.is_empty() {
+      @at = owner
+      if iteration.is_unordered and left.size > 1 {
+        @status = :choosing(:item_order(iteration, left))
+      } else {
+        _ = @iterate(iteration, left, 0)
+      }
+    }
+    :caller(caller) => @return_to(caller, :undefined)
+    :guard(_) => {}
+    :throw(error) => @raise(@variables.known.resolved(:unknown(Frozen.of(error)))) catch doubt {
+      @pause_to_guess(doubt, retry: :throw(error))
+    }
+  }
+
+  none
+}
+
+// Performs a step and returns it, or returns none if it has to wait for a guess.
+fn Machine.try_step(edit self, standard: Standard, place: Place) -> Place? {
+  @perform(standard, place) catch e {
     match e {
       Mistake(mistake) => @status = :mistaken(mistake.message)
       Doubt(doubt) => {
-        // A step works out its values before it changes anything, so it can begin again.
-        @frames.push(
-          if begun is some(place) {
-            :step(place)
-          } else {
-            :throw(error else panic("no other frame has doubts"))
-          }
-        )
-        @status = :choosing(:guess(doubt.options))
+        @pause_to_guess(doubt, retry: :step(place))
         return none
       }
     }
   }
 
-  begun
+  place
 }
 
 // Uses the freedom that the machine is paused at. Options are numbered from 0.
@@ -186,34 +208,5 @@ pub fn Machine.choose(edit self, option: Size) -> ignorable Decision {
       @assume(options[option])
       :guess
     }
-  }
-}
-
-fn Machine.resume(edit self, standard: Standard, take frame: Frame) {
-  match take frame {
-    :step(place) | :repeat(place) => @perform(standard, place)
-    :steps_from(place) => {
-      if place.index + 1 < standard.blocks[place.block].size {
-        @frames.push(:steps_from(Place { ..place, index: place.index + 1 }))
-      }
-
-      @perform(standard, place)
-    }
-    :unordered(owner, left) => {
-      @at = owner
-      if left.size == 1 { _ = @run_next(left, 0) } else { @status = :choosing(:step_order(left)) }
-    }
-    :for_each(owner, iteration, left) => {
-      if left.is_empty() { return }
-      @at = owner
-      if iteration.is_unordered and left.size > 1 {
-        @status = :choosing(:item_order(iteration, left))
-      } else {
-        _ = @iterate(iteration, left, 0)
-      }
-    }
-    :caller(caller) => @return_to(caller, :undefined)
-    :guard(_) => {}
-    :throw(error) => @raise(@variables.known.resolved(:unknown(Frozen.of(error))))
   }
 }

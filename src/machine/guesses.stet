@@ -1,6 +1,12 @@
 // Keeps track of what a run has assumed about `?`s, and forgets those that it no longer uses.
 part of machine
 
+// Work that has a doubt hasn't changed anything yet, so it can be tried again after the guess.
+fn Machine.pause_to_guess(edit self, take doubt: Doubt, take retry: Frame) {
+  @frames.push(retry)
+  @status = :choosing(:guess(doubt.options))
+}
+
 fn Machine.assume(edit self, assumption: Assumption) {
   known = @variables.known.assuming(assumption) else {
     @status = :choosing(:guess([]))

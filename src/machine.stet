@@ -154,8 +154,9 @@ pub fn Machine.advance(edit self, standard: Standard) -> ignorable Place? {
     }
     :caller(caller) => @return_to(caller, :undefined)
     :guard(_) => {}
-    :throw(error) => @raise(@variables.known.resolved(:unknown(Frozen.of(error)))) catch doubt {
-      @pause_to_guess(doubt, retry: :throw(error))
+    :throw(unknown) => {
+      error = @variables.known.resolved(:unknown(Frozen.of(unknown)))
+      @throw_or_doubt(error) catch doubt { @pause_to_guess(doubt, retry: :throw(unknown)) }
     }
   }
 

@@ -1,8 +1,9 @@
 // Takes an error to the `Catch` that's for it, or else ends what's running.
 part of machine
 
-// Throws an error, once it's known whether it's any that a `Catch` in its way names.
-fn Machine.raise(edit self, error: Value) {
+// Throws an error that may be a `?`. If a `Catch` in its way names a value that the `?` may or may
+// not be, this fails with a Doubt and changes nothing.
+fn Machine.throw_or_doubt(edit self, error: Value) {
   require @status is :ready
 
   if error is :unknown(_) {
@@ -19,6 +20,7 @@ fn Machine.raise(edit self, error: Value) {
   @throw(error)
 }
 
+// Throws an error, once there's no doubt which `Catch` is for it.
 fn Machine.throw(edit self, error: Value) {
   require @status is :ready
   claim has_thrown(old self, error, self)

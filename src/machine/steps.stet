@@ -57,7 +57,7 @@ fn Machine.perform(edit self, standard: Standard, place: Place) {
       @at = Place { block: algorithm.body, index: 0 }
     }
     :exit(expression) => @exit(@variables.value(expression))
-    :throw(expression) => @raise(@variables.value(expression))
+    :throw(expression) => @throw_or_doubt(@variables.value(expression))
     :branch(condition, body, otherwise) => {
       if @variables.holds(condition) { return @enter(body) }
       if otherwise is some(clause) { @enter(clause) }

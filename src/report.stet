@@ -86,9 +86,10 @@ fn Reporter.add_run(self, edit out: List<Text>, choices: [Size], matched: Size, 
   if choices.is_empty() and not @shows_every_step { return out.push(no_choices) }
   heading = out.size
   out.push(if @shows_every_step { "Its steps:" } else { "Its choices:" })
-  var event_count = 0
-  _ = @trial.replay(choices, matched, until, (entry, _) => {
+  var event_count = 0, line: Event? = none
+  _ = @trial.replay(choices, matched, until, (entry, machine) => {
     match entry {
+      :about_to_advance => {}
       :step(place) => if @shows_every_step and not @trial.standard.step(place).is_inline {
         out.push("  {@quote(place)}")
       }
@@ -97,8 +98,16 @@ fn Reporter.add_run(self, edit out: List<Text>, choices: [Size], matched: Size, 
         lead = if @shows_every_step { "  choice" } else { @moment(event_count) }
         out.push("  {lead}: {description}")
       }
-      :event(event) => {
-        if @shows_every_step { @add_event(edit out, event, event_count) }
+      :about_to_pass_line => if @shows_every_step {
+        line = machine.line(@trial.observation.events[event_count])
+      }
+      :passed_line => {
+        // A line is shown only now, since passing it may have settled its `?`s.
+        if line.take() is some(event) {
+          shown = event.map(value => machine.variables.known.resolved(value))
+          @add_event(edit out, shown, event_count)
+        }
+
         event_count += 1
       }
     }

@@ -37,42 +37,24 @@ pub fn check(trial: Trial, choices: [Size], budget: Int) -> Finding {
   witness = find(trial, choices, budget) catch TooCostly(_) { return :too_costly }
   if not fills_in(witness.events, observed) { return :refuted }
   recorded = trial.with_events(witness.events)
-  if is_too_costly(recorded, witness.choices, budget) { return :too_costly }
-  if recorded.is_reproduced_by(witness.choices) { :confirmed } else { :refuted }
-}
+  var spent = 0, measured_at = 0
+  run = recorded.replay(witness.choices, observed.size, none, (entry, machine) => {
+    if entry is not :about_to_advance { return }
+    price = trial.prices.advance(machine)
+    spent += price
+    if price > budget or spent / spending_per_unit > budget { fail TooCostly {} }
 
-// Goes through a run as the replay would, but stops before a step that would cost too much.
-fn is_too_costly(trial: Trial, choices: [Size], budget: Int) -> Bool {
-  var machine = copy trial.start, chosen = 0, matched = 0, spent = 0, measured_at = 0
-  loop {
-    match machine.status {
-      :ready => {
-        price = trial.prices.advance(machine)
-        spent += price
-        if price > budget or spent / spending_per_unit > budget { return true }
-
-        // Measuring is slow, and the machine grows only by what its steps pay for.
-        if spent - measured_at > budget {
-          parts = machine.part_count() + machine.queues.saved_part_count()
-          if parts / parts_per_unit > budget { return true }
-          measured_at = spent
-        }
-
-        machine.advance(trial.standard)
-      }
-      :choosing(_) => {
-        machine.choose(choices.get(chosen) else return false)
-        chosen += 1
-      }
-      :calling(_, _) | :announcing(_) => {
-        seen = trial.observation.events.get(matched) else return false
-        if not machine.fits(seen) { return false }
-        machine.pass(seen)
-        matched += 1
-      }
-      :finished | :mistaken(_) => return false
+    // Measuring is slow, and the machine grows only by what its steps pay for.
+    if spent - measured_at > budget {
+      parts = machine.part_count() + machine.queues.saved_part_count()
+      if parts / parts_per_unit > budget { fail TooCostly {} }
+      measured_at = spent
     }
+  }) catch TooCostly(_) {
+    return :too_costly
   }
+
+  if recorded.is_whole(run) { :confirmed } else { :refuted }
 }
 
 // Whether the events are the observed ones, but for a value in place of each `?` in a reply.
@@ -94,7 +76,7 @@ fn fills_in(events: [Event], observed: [Event]) -> Bool {
 pub fn find(trial: Trial, choices: [Size], budget: Int) -> Witness {
   var stages = List<Frozen<Knowledge>>(), granted = List<Choice>(), chosen = 0
   _ = trial.replay(choices, trial.observation.events.size, none, (entry, machine) => {
-    if entry is :step(_) { return }
+    if entry is not :choice(_, _) | :passed_line { return }
     if stages.last() != machine.variables.known { stages.push(machine.variables.known) }
     :choice(_, decision) = entry else return
     match decision {

@@ -3,12 +3,13 @@ import random { Rng }
 import ./formulas { Datum, draw_datum }
 import ./helpers { trial_of }
 import ./model { Exchange, Model, Script, Seen, World, first_line, punctuation, stands_for }
+import ./prices { CheckLimit }
 import ./report { Reporter }
 import ./samples { Sample, draw_sample }
 import ./search { Verdict }
 import ./trial { Trial }
 import ./values { Value }
-import ./witness
+import ./witness { Witness }
 
 // A run is cut short once it has this many lines besides its ending.
 const max_lines = 6
@@ -331,9 +332,14 @@ fn datum_of(value: Value) -> Datum {
   }
 }
 
+fn witness_for(trial: Trial, choices: [Size]) -> Witness {
+  var limit = CheckLimit(5000)
+  witness.find(trial, choices, edit limit)
+}
+
 // Returns where the model's runs stop, if the replies are the program's own example for a run.
 fn ends_for_witness(take model: Model, trial: Trial, choices: [Size]) -> List<World> {
-  for index, event in witness.find(trial, choices, 5000).events {
+  for index, event in witness_for(trial, choices).events {
     if event is :call(_, reply) { model.seen.exchanges[index].value = datum_of(reply.value()) }
   }
 
@@ -348,7 +354,7 @@ fn check_unknown_replies(edit rng: Rng, model: Model, recorded: Model) -> Text {
   if verdict is :permitted(choices) {
     ends = ends_for_witness(model, trial, choices)
     expect ends.any(end => end.completion is :reproduced | :runaway)
-    return if witness.find(trial, choices, 5000).choices.size < choices.size {
+    return if witness_for(trial, choices).choices.size < choices.size {
       "guessed"
     } else {
       "permitted"

@@ -1,16 +1,22 @@
-// What the search's work takes from the budget. An ordinary move costs 1, and whatever takes more
-// time or memory costs more, so that the budget bounds those however large the steps and values
-// are.
+// What the search's work takes from the budget, and how far the budget lets a run be checked with
+// real values. An ordinary move costs 1, and whatever takes more time or memory costs more, so that
+// the budget bounds those however large the steps and values are.
 import ./machine { Machine }
 import ./observation { Event }
 import ./standard { Condition, Expression, Place, Standard, Step, Variable }
-import ./values { Hole, bytes_per_part }
+import ./values { Hole, Value, bytes_per_part }
 
 // A move costs 1 more for each so many parts that it may copy or compare.
 const handled_parts_per_unit = 16
 
 // A leg copies, compares and stores the machine, and costs 1 more for each so many of its parts.
 const stored_parts_per_unit = 4
+
+// The search takes a `?` to be small until a line shows otherwise, but in the check with real
+// values it has its real size from the start. So for each unit of the budget, that check may spend
+// this much at the search's prices, and hold this many parts.
+const check_spending_per_unit = 64
+const check_parts_per_unit = 32
 
 // This has a weight for each step of `Standard.blocks`.
 pub type Prices { blocks: List<List<Weight>> }
@@ -149,4 +155,36 @@ fn Weight.add_condition(edit self, condition: Condition) {
     }
     :all_of(parts) | :any_of(parts) => for part in parts { @add_condition(part) }
   }
+}
+
+// What the check with real values has used so far. `measured_at` is what it had spent when its
+// machine was last measured.
+pub type CheckLimit { budget: Int, example_parts: Int = 0, spent: Int = 0, measured_at: Int = 0 }
+
+// The check would go over its limit.
+pub type TooCostly {}
+
+pub fn CheckLimit.new(budget: Int) -> CheckLimit { CheckLimit { budget } }
+
+// Charges for a value that's to stand in for a `?`.
+pub fn CheckLimit.charge_example(edit self, example: Value) {
+  @example_parts += example.part_count()
+  @need_room_for(@example_parts)
+}
+
+// Charges for a machine's next move, before it's made.
+pub fn CheckLimit.charge_advance(edit self, prices: Prices, machine: Machine) {
+  price = prices.advance(machine)
+  @spent += price
+  if price > @budget or @spent / check_spending_per_unit > @budget { fail TooCostly {} }
+
+  // Measuring is slow, and the machine grows only by what its steps pay for.
+  if @spent - @measured_at > @budget {
+    @need_room_for(machine.part_count() + machine.queues.saved_part_count())
+    @measured_at = @spent
+  }
+}
+
+fn CheckLimit.need_room_for(self, parts: Int) {
+  if parts / check_parts_per_unit > @budget { fail TooCostly {} }
 }

@@ -1,6 +1,7 @@
 // Searches the runs of a text for one that reproduces an observation.
 import ./attempt { Attempt, gets_closer, is_dead_end }
 import ./frontier { Frontier }
+import ./prices { TooCostly }
 import ./progress { Lead, Progress }
 import ./reachability { Moves, can_reproduce }
 import ./schedule { Schedule }
@@ -23,7 +24,7 @@ pub fn decide(trial: Trial, budget: Budget) -> Verdict {
   claim if result is :permitted(choices) { trial.is_reproduced_by(choices) }
 
   // That takes a real value for each reply that wasn't recorded.
-  claim if result is :permitted(choices) { witness.check(trial, choices, budget) is :confirmed }
+  claim if result is :permitted(choices) { witness.confirms(trial, choices, budget) returns true }
 
   // Whatever the budget, an observation that any choices reproduce is never refused, and never
   // hidden by a mistake on another run.
@@ -40,7 +41,7 @@ pub fn decide(trial: Trial, budget: Budget) -> Verdict {
   // or if the run that it found costs too much to check with real values.
   claim before Attempt.follow(_, _, _, allowance) { allowance == budget - cost_of_legs() }
   claim (result is :out_of_budget(_))
-    == (cost_of_legs() > budget or witness.check returned :too_costly)
+    == (cost_of_legs() > budget or witness.confirms failed TooCostly(_))
 
   first = Attempt.first(trial)
   var frontier = Frontier(first), progress = Progress(first), mistake: Lead? = none
@@ -68,8 +69,9 @@ pub fn decide(trial: Trial, budget: Budget) -> Verdict {
       :diverged => progress.diverge(trial.standard, leg.attempt, branch)
       :mistaken => if mistake is none { mistake = Lead { attempt: leg.attempt, origin: branch } }
       :reproduced => {
-        return permit(trial, frontier.choices(branch), budget)
-          else :out_of_budget(trail(frontier, progress.best()))
+        return permit(trial, frontier.choices(branch), budget) catch TooCostly(_) {
+          :out_of_budget(trail(frontier, progress.best()))
+        }
       }
     }
   }
@@ -83,14 +85,11 @@ pub fn decide(trial: Trial, budget: Budget) -> Verdict {
   :not_permitted(trail(frontier, progress.best_failure()), progress.expected_lines())
 }
 
-// Returns none if the run costs too much to check.
-fn permit(trial: Trial, take choices: List<Size>, budget: Budget) -> Verdict? {
+// The search isn't trusted, so the run that it found is checked afresh.
+fn permit(trial: Trial, take choices: List<Size>, budget: Budget) -> Verdict {
   if not trial.is_reproduced_by(choices) { panic("the run that was found doesn't replay") }
-  match witness.check(trial, choices, budget) {
-    :confirmed => :permitted(choices)
-    :refuted => panic("no values fit the run that was found")
-    :too_costly => none
-  }
+  if not witness.confirms(trial, choices, budget) { panic("no values fit the run that was found") }
+  :permitted(choices)
 }
 
 fn trail(frontier: Frontier, lead: Lead) -> Trail {

@@ -80,6 +80,16 @@ pub fn Value.unknown_count(self) -> Size {
 
 pub fn Value.has_unknown(self) -> Bool { @unknown_count() > 0 }
 
+// Returns the hole of each `?` that the value is or has.
+pub fn Value.holes(self) -> List<Hole> {
+  match self {
+    :unknown(unknown) => [unknown.hole]
+    :list(items) =>
+      items.filter_map(item => if item is :unknown(unknown) { unknown.hole } else { none })
+    else => []
+  }
+}
+
 // This order is only for keeping values sorted. A `?` comes first.
 pub fn Value.precedes(self, other: Value) -> Bool {
   if self is :unknown(first) and other is :unknown(second) { return first < second }

@@ -2,6 +2,7 @@
 // and replays that observation, in which there's nothing left to guess.
 import ./knowledge { Fact, Knowledge }
 import ./observation { Event }
+import ./prices { CheckLimit }
 import ./queues { Source }
 import ./strings { String }
 import ./trial { Trial }
@@ -14,47 +15,26 @@ pub data Witness { events: List<Event>, choices: List<Size> }
 // values.
 type Choice = option(Size) | source(Value, among: List<Source>)
 
-// `part_count` measures the examples that have been copied in.
-type Examples { by_hole: Map<Hole, Value> = Map(), budget: Int, part_count: Int = 0 }
+// The real value that has been picked for each hole.
+type Examples { by_hole: Map<Hole, Value> = Map() }
 
 // Two values that have to differ, neither of which is a list. For two lists, one item will do.
 data Gap { left: Value, right: Value }
 
-pub type Finding = confirmed | refuted | too_costly
-
-type TooCostly {}
-
-// The search takes a `?` to be small until a line shows otherwise, but here it has its real size
-// from the start. So for each unit of the budget, the check may spend this much at the search's
-// prices, and hold this many parts.
-const spending_per_unit = 64
-const parts_per_unit = 32
-
-// Finds out whether choices that pass the replay also do with a real value for each `?` in a reply.
-pub fn check(trial: Trial, choices: [Size], budget: Int) -> Finding {
+// Whether choices that pass the replay also do with a real value for each `?` in a reply. This
+// fails with TooCostly if the budget doesn't cover finding out.
+pub fn confirms(trial: Trial, choices: [Size], budget: Int) -> Bool {
   observed = trial.observation.events
-  if not observed.any(event => event.has_unknown_reply()) { return :confirmed }
-  witness = find(trial, choices, budget) catch TooCostly(_) { return :too_costly }
-  if not fills_in(witness.events, observed) { return :refuted }
+  if not observed.any(event => event.has_unknown_reply()) { return true }
+  var limit = CheckLimit(budget)
+  witness = find(trial, choices, edit limit)
+  if not fills_in(witness.events, observed) { return false }
   recorded = trial.with_events(witness.events)
-  var spent = 0, measured_at = 0
   run = recorded.replay(witness.choices, observed.size, none, (entry, machine) => {
-    if entry is not :about_to_advance { return }
-    price = trial.prices.advance(machine)
-    spent += price
-    if price > budget or spent / spending_per_unit > budget { fail TooCostly {} }
+    if entry is :about_to_advance { limit.charge_advance(trial.prices, machine) }
+  })
 
-    // Measuring is slow, and the machine grows only by what its steps pay for.
-    if spent - measured_at > budget {
-      parts = machine.part_count() + machine.queues.saved_part_count()
-      if parts / parts_per_unit > budget { fail TooCostly {} }
-      measured_at = spent
-    }
-  }) catch TooCostly(_) {
-    return :too_costly
-  }
-
-  if recorded.is_whole(run) { :confirmed } else { :refuted }
+  recorded.is_whole(run)
 }
 
 // Whether the events are the observed ones, but for a value in place of each `?` in a reply.
@@ -73,7 +53,8 @@ fn fills_in(events: [Event], observed: [Event]) -> Bool {
   true
 }
 
-pub fn find(trial: Trial, choices: [Size], budget: Int) -> Witness {
+// Picks a value for each `?` in a reply, to meet all that the run with these choices assumed of it.
+pub fn find(trial: Trial, choices: [Size], edit limit: CheckLimit) -> Witness {
   var stages = List<Frozen<Knowledge>>(), granted = List<Choice>(), chosen = 0
   _ = trial.replay(choices, trial.observation.events.size, none, (entry, machine) => {
     if entry is not :choice(_, _) | :passed_line { return }
@@ -89,8 +70,8 @@ pub fn find(trial: Trial, choices: [Size], budget: Int) -> Witness {
   })
 
   // A run forgets a hole only if it has a value to spare, so the last to be forgotten go first.
-  var examples = Examples { budget }
-  for known in reverse stages { examples.extend(known.value) }
+  var examples = Examples {}
+  for known in reverse stages { examples.extend(known.value, edit limit) }
   Witness {
     events: trial.observation.events.map(event => examples.completing(event)),
     choices: granted.map(choice => examples.option(choice)),
@@ -98,7 +79,7 @@ pub fn find(trial: Trial, choices: [Size], budget: Int) -> Witness {
 }
 
 // Gives a value to each hole that something is known of, unless it has one.
-fn Examples.extend(edit self, known: Knowledge) {
+fn Examples.extend(edit self, known: Knowledge, edit limit: CheckLimit) {
   holes = known.holes().filter(hole => not @by_hole.has(hole))
   var gaps = Map<Hole, List<Gap>>()
   for pair in known.differences {
@@ -116,8 +97,7 @@ fn Examples.extend(edit self, known: Knowledge) {
 
   for hole in holes {
     example = @filled(known.resolved(hole.value()))
-    @part_count += example.part_count()
-    if @part_count / parts_per_unit > @budget { fail TooCostly {} }
+    limit.charge_example(example)
     @by_hole[hole] = example
   }
 }
@@ -170,9 +150,7 @@ fn Examples.filled(self, value: Value) -> Value {
 // Any value will do for a hole that nothing was assumed of.
 fn Examples.completing(edit self, event: Event) -> Event {
   :call(call, reply) = event else return event
-  var holes = Set<Hole>()
-  Knowledge().add_holes(reply.value(), edit holes)
-  for hole in holes { _ = @by_hole.get_or_insert(hole, :undefined) }
+  for hole in reply.value().holes() { _ = @by_hole.get_or_insert(hole, :undefined) }
   :call(call, reply.map(value => @filled(value)))
 }
 

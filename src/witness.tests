@@ -17,7 +17,8 @@ const observed =
 test "a witness meets all that was assumed, even of a reply that the run forgot" {
   trial = trial_of(text, observed)
   :permitted(choices) = decide(trial, 1000) else panic("it's permitted")
-  witness = find(trial, choices, 1000)
+  var limit = CheckLimit(1000)
+  witness = find(trial, choices, edit limit)
   expect witness.events.filter_map(event => if event is :call(_, reply) {
     reply.written()
   } else {
@@ -28,7 +29,7 @@ test "a witness meets all that was assumed, even of a reply that the run forgot"
 }
 
 test "a run that doesn't match isn't confirmed" {
-  expect check(trial_of(text, observed), [], 1000) is :refuted
+  expect not confirms(trial_of(text, observed), [], 1000)
 }
 
 test "a witness may change nothing but the holes in replies, and has to fill them all" {
@@ -64,7 +65,7 @@ test "a witness keeps two lists apart, though one has the values that it would p
     source,
     "run go; call \"x\" returned ?; call \"y\" returned {reply}; returned {ending}",
   )
-  expect decide(trial, 1000) is :permitted(choices) and check(trial, choices, 1000) is :confirmed
+  expect decide(trial, 1000) is :permitted(choices) and confirms(trial, choices, 1000)
 }
 
 test "a run that costs too much to check is undecided, until the budget is larger" {

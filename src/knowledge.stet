@@ -1,5 +1,9 @@
 // What a run has assumed about the replies that weren't recorded. A `?` stays open for as long as
 // it can, so that one attempt stands for all the values that the text hasn't told apart.
+//
+// A hole is *settled* once it's known to hold exactly one value, and is *open* until then. That
+// value may be another `?`, or a list of them, so a value *depends* on its own holes and on those
+// of whatever they're settled as.
 import ./ranges { Range }
 import ./values { Hole, Unknown, Value, pair_up }
 
@@ -52,27 +56,27 @@ fn Knowledge.record(edit self, hole: Hole, take fact: Fact) {
 
 // Returns a value with each `?` that has been settled filled in.
 pub fn Knowledge.resolved(self, value: Value) -> Value {
-  match @latest(value) {
-    :list(items) => :list(items.map(item => @latest(item)))
+  match @resolved_shallowly(value) {
+    :list(items) => :list(items.map(item => @resolved_shallowly(item)))
     other => other
   }
 }
 
-// The same, but it leaves a list's items as they are.
-fn Knowledge.latest(self, value: Value) -> Value {
+// Fills in a value that's itself a settled `?`, but leaves a list's items as they are.
+fn Knowledge.resolved_shallowly(self, value: Value) -> Value {
   :unknown(unknown) = value else return value
   some(:exactly(settled)) = @recorded(unknown.hole) else return value
-  @latest(unknown.given(settled))
+  @resolved_shallowly(unknown.given(settled))
 }
 
-// Finds what a `?` has been settled as, without copying it. This ignores sums, so it's only for
-// lists.
-fn Knowledge.held(self, value: Value) -> read Value {
+// Returns the items of a list, or of a `?` that's settled as one, without copying or resolving
+// them.
+fn Knowledge.list_items(self, value: Value) -> [Value]? {
   if value is :unknown(unknown) and @recorded(unknown.hole) is some(:exactly(settled)) {
-    return @held(settled)
+    return @list_items(settled)
   }
 
-  value
+  if value is :list(items) { items } else { none }
 }
 
 // Measures a value as `resolved` would give it, without building that. Many values may stand for
@@ -227,7 +231,7 @@ fn Knowledge.match_all(self, own: [Value], seen: [Value], edit shown: Map<Hole, 
 // `shown` has what the line has settled so far.
 fn Knowledge.match_one(self, own: Value, seen: Value, edit shown: Map<Hole, Value>) -> Bool {
   if seen is :unknown(_) { return true }
-  match @latest(own) {
+  match @resolved_shallowly(own) {
     :unknown(unknown) if shown.get(unknown.hole) is some(settled) =>
       @match_one(unknown.given(settled), seen, edit shown)
     :unknown(unknown) => {
@@ -244,13 +248,16 @@ fn Knowledge.match_one(self, own: Value, seen: Value, edit shown: Map<Hole, Valu
 pub fn Knowledge.keeping(take self, take holes: Set<Hole>) -> Knowledge {
   // Two lists may have that hole in the same place, and so have to differ in another.
   for pair in @differences {
-    if @latest(pair.left) is :list(_) and @latest(pair.right) is :list(_) and @may_meet(pair) {
-      holes.add_all(@holes_in(pair))
+    if @list_items(pair.left) is not none
+        and @list_items(pair.right) is not none
+        and @may_meet(pair) {
+      holes.add_all(@dependencies(pair))
     }
   }
 
-  differences = @differences.filter(pair => @may_meet(pair) and holes.has_all(@open_holes(pair)))
-  for pair in differences { holes.add_all(@holes_in(pair)) }
+  differences =
+    @differences.filter(pair => @may_meet(pair) and holes.has_all(@open_dependencies(pair)))
+  for pair in differences { holes.add_all(@dependencies(pair)) }
   Knowledge { facts: @facts.filter(entry => holes.has(entry.0)), differences }
 }
 
@@ -258,35 +265,37 @@ fn Knowledge.may_meet(self, pair: Difference) -> Bool {
   @resolved(pair.left).could_be(@resolved(pair.right))
 }
 
-pub fn Knowledge.open_holes(self, pair: Difference) -> Set<Hole> {
-  @holes_in(pair).filter(hole => @recorded(hole) is not some(:exactly(_)))
-}
-
-// Returns the holes that anything is known of.
-pub fn Knowledge.holes(self) -> Set<Hole> {
+// Returns each hole that any fact or difference mentions.
+pub fn Knowledge.mentioned_holes(self) -> Set<Hole> {
   var holes = Set<Hole>()
-  for (hole, _) in @facts { @add_holes(hole.value(), edit holes) }
-  for pair in @differences { holes.add_all(@holes_in(pair)) }
+  for (hole, _) in @facts { @add_dependencies(hole.value(), edit holes) }
+  for pair in @differences { holes.add_all(@dependencies(pair)) }
   holes
 }
 
-fn Knowledge.holes_in(self, pair: Difference) -> Set<Hole> {
+// Returns the holes that either side of a difference depends on.
+fn Knowledge.dependencies(self, pair: Difference) -> Set<Hole> {
   var holes = Set<Hole>()
-  @add_holes(pair.left, edit holes)
-  @add_holes(pair.right, edit holes)
+  @add_dependencies(pair.left, edit holes)
+  @add_dependencies(pair.right, edit holes)
   holes
+}
+
+// Returns just the open ones of a difference's dependencies.
+pub fn Knowledge.open_dependencies(self, pair: Difference) -> Set<Hole> {
+  @dependencies(pair).filter(hole => @recorded(hole) is not some(:exactly(_)))
 }
 
 // Adds the holes that a value depends on.
-pub fn Knowledge.add_holes(self, value: Value, edit holes: Set<Hole>) {
+pub fn Knowledge.add_dependencies(self, value: Value, edit holes: Set<Hole>) {
   match value {
     :unknown(unknown) => {
       is_new = holes.add(unknown.hole)
       if is_new and @recorded(unknown.hole) is some(:exactly(settled)) {
-        @add_holes(settled, edit holes)
+        @add_dependencies(settled, edit holes)
       }
     }
-    :list(items) => for item in items { @add_holes(item, edit holes) }
+    :list(items) => for item in items { @add_dependencies(item, edit holes) }
     else => {}
   }
 }
@@ -297,11 +306,11 @@ fn Knowledge.is_consistent(self) -> Bool {
 
 // Whether two values are equal whatever the open holes hold.
 fn Knowledge.are_same(self, left: Value, right: Value) -> Bool {
-  first = @held(left)
-  second = @held(right)
-  if first is :list(items) and second is :list(others) {
+  first = @list_items(left)
+  second = @list_items(right)
+  if first is some(items) and second is some(others) {
     return pair_up(items, others, (item, other) => @are_same(item, other))
   }
 
-  first is not :list(_) and second is not :list(_) and @latest(left) == @latest(right)
+  first is none and second is none and @resolved_shallowly(left) == @resolved_shallowly(right)
 }

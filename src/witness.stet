@@ -80,10 +80,10 @@ pub fn find(trial: Trial, choices: [Size], edit limit: CheckLimit) -> Witness {
 
 // Gives a value to each hole that something is known of, unless it has one.
 fn Examples.extend(edit self, known: Knowledge, edit limit: CheckLimit) {
-  holes = known.holes().filter(hole => not @by_hole.has(hole))
+  holes = known.mentioned_holes().filter(hole => not @by_hole.has(hole))
   var gaps = Map<Hole, List<Gap>>()
   for pair in known.differences {
-    if not holes.has_any(known.open_holes(pair)) { continue }
+    if not holes.has_any(known.open_dependencies(pair)) { continue }
     gap = @first_gap(known.resolved(pair.left), known.resolved(pair.right)) else continue
     for side in [gap.left, gap.right] {
       if side is :unknown(unknown) { gaps.get_or_insert(unknown.hole, []).push(gap) }

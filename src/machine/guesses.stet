@@ -24,7 +24,7 @@ fn Machine.assume(edit self, assumption: Assumption) {
 // Returns what's known, without the holes that nothing in the machine depends on any more.
 fn Machine.still_known(self) -> Knowledge {
   var holes = Set<Hole>()
-  @each_value(value => @variables.known.add_holes(value, edit holes))
+  @each_value(value => @variables.known.add_dependencies(value, edit holes))
   @variables.known.keeping(holes)
 }
 

@@ -79,30 +79,35 @@ fn Knowledge.list_items(self, value: Value) -> [Value]? {
   if value is :list(items) { items } else { none }
 }
 
-// Measures a value as `resolved` would give it, without building that. Many values may stand for
-// one long list, which nothing has paid for yet, so `lists` keeps the measure of each.
-pub fn Knowledge.parts_in(self, value: Value, edit lists: Map<Hole, Size>) -> Size {
-  if @facts.is_empty() { return value.part_count() }
+// Measures values as `resolved` would give them, without building those. Many values may stand for
+// one long list, which nothing has paid for yet, so a ruler goes through each list only once.
+pub type Ruler { known: read Knowledge, lists: Map<Hole, Size> = Map() }
+
+pub fn Knowledge.ruler(self) -> Ruler { Ruler { known: self } }
+
+pub fn Ruler.measure(edit self, value: Value) -> Size {
+  known = @known
+  if known.facts.is_empty() { return value.part_count() }
   match value {
-    :unknown(unknown) if @recorded(unknown.hole) is some(:exactly(settled)) => {
-      if lists.get(unknown.hole) is some(parts) { return parts }
-      parts = 1 + @parts_in(settled, edit lists)
-      if settled is :list(_) { lists[unknown.hole] = parts }
+    :unknown(unknown) if known.recorded(unknown.hole) is some(:exactly(settled)) => {
+      if @lists.get(unknown.hole) is some(parts) { return parts }
+      parts = 1 + @measure(settled)
+      if settled is :list(_) { @lists[unknown.hole] = parts }
       parts
     }
-    :list(items) => 1 + items.sum(item => @parts_in(item, edit lists))
+    :list(items) => 1 + items.sum(item => @measure(item))
     else => value.part_count()
   }
 }
 
 pub fn Knowledge.part_count(self) -> Size {
-  var parts = @facts.size, lists = Map<Hole, Size>()
+  var parts = @facts.size, ruler = @ruler()
   for (_, fact) in @facts {
-    if fact is :exactly(settled) { parts += @parts_in(settled, edit lists) }
+    if fact is :exactly(settled) { parts += ruler.measure(settled) }
   }
 
   for pair in @differences {
-    parts += @parts_in(pair.left, edit lists) + @parts_in(pair.right, edit lists)
+    parts += ruler.measure(pair.left) + ruler.measure(pair.right)
   }
 
   parts
@@ -181,7 +186,7 @@ pub fn Knowledge.ruled_out(self) -> Map<Hole, Int> {
   counts
 }
 
-// Returns the open numbers that a value depends on. As in `parts_in`, each list is read once.
+// Returns the open numbers that a value depends on. Like a Ruler, it reads each list once.
 fn Knowledge.numbers_in(self, value: Value, edit lists: Map<Hole, Set<Hole>>) -> Set<Hole> {
   var numbers = Set<Hole>()
   if value is :list(items) {

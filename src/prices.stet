@@ -4,7 +4,7 @@
 import ./machine { Machine }
 import ./observation { Event }
 import ./standard { Condition, Expression, Place, Standard, Step, Variable }
-import ./values { Hole, Value, bytes_per_part }
+import ./values { Value, bytes_per_part }
 
 // A move costs 1 more for each so many parts that it may copy or compare.
 const handled_parts_per_unit = 16
@@ -84,12 +84,11 @@ fn Prices.weight(self, place: Place) -> read Weight { @blocks[Int(place.block)][
 
 fn Weight.part_count(self, machine: Machine) -> Size {
   (variables, known) = (machine.variables, machine.variables.known.value)
-  var parts = @quote + @other, lists = Map<Hole, Size>()
+  var parts = @quote + @other, ruler = known.ruler()
   if @looks_around and not known.is_empty() { parts += machine.part_count() }
   if @saves_variables { parts += variables.own.part_count() }
   for variable, count in @mentions {
-    parts += count
-      * (variables.get(variable).map(value => known.parts_in(value, edit lists)) else 1)
+    parts += count * (variables.get(variable).map(value => ruler.measure(value)) else 1)
   }
 
   parts

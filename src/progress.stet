@@ -2,7 +2,7 @@
 import ./attempt { Attempt }
 import ./frontier { Branch }
 import ./standard { Standard }
-import ./values { Call, Notice, no_hole }
+import ./values { Call, Hole, Notice }
 
 // An attempt, and the last branch that it took.
 pub data Lead { attempt: Attempt, origin: Branch? }
@@ -25,6 +25,10 @@ data Best { lead: Lead, position: Position }
 pub type Progress { furthest: Best, diverged: Best? = none, expected: Set<Expectation> = Set() }
 
 pub const shown_expectations = 10
+
+// Lines that differ only in which `?` they have would be printed alike, so in an expectation each
+// `?` is marked with this one hole.
+const any_hole = Hole { line: 0 }
 
 // The first attempt hasn't run a step yet, so any leg is further.
 pub fn Progress.new(first: Attempt) -> Progress {
@@ -55,10 +59,9 @@ pub fn Progress.diverge(edit self, standard: Standard, attempt: Attempt, origin:
 
   if @expected.size > shown_expectations { return }
 
-  // Lines that differ only in which `?` they have would be printed alike.
   match attempt.machine.status {
-    :calling(call, _) => @expected.add(:call(call.map(value => no_hole.marking(value))))
-    :announcing(notice) => @expected.add(:notice(notice.map(value => no_hole.marking(value))))
+    :calling(call, _) => @expected.add(:call(call.map(value => any_hole.marking(value))))
+    :announcing(notice) => @expected.add(:notice(notice.map(value => any_hole.marking(value))))
     :finished => @expected.add(:nothing_more)
     :ready | :choosing(_) | :mistaken(_) => panic("an attempt diverges by a line, or by finishing")
   }

@@ -2,7 +2,7 @@
 import ./evaluation { Slots }
 import ./standard { BlockId, Place }
 import ./strings { String }
-import ./values { Hole, Value, bytes_per_part, no_hole }
+import ./values { Hole, Value, bytes_per_part }
 
 // Queued steps, with the step that queued them and their own copy of its variables. Those are
 // frozen and measured once, since the search copies the queues for each option that it tries.
@@ -18,6 +18,9 @@ pub type Source { hole: Hole, name: String }
 
 pub Source is Ordered
 
+// The `hole` of a source that isn't a `?`, since an optional can't be sorted. No file has a line 0.
+const real_string = Hole { line: 0 }
+
 // A source that has tasks.
 data Lane { source: Source, tasks: List<Job> }
 
@@ -31,14 +34,14 @@ pub type Queues { pub readonly microtasks: List<Job> = [], lanes: List<Lane> = [
 
 pub fn Source.new(take value: Value) -> Source {
   match take value {
-    :string(name) => Source { hole: no_hole, name }
+    :string(name) => Source { hole: real_string, name }
     :unknown(unknown) => Source { hole: unknown.hole, name: String("") }
     else => panic("a source is a string")
   }
 }
 
 pub fn Source.value(self) -> Value {
-  if @hole == no_hole { :string(@name) } else { @hole.value() }
+  if @hole == real_string { :string(@name) } else { @hole.value() }
 }
 
 pub fn Job.new(origin: Place, body: BlockId, take variables: Slots) -> Job {

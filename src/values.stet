@@ -15,8 +15,6 @@ pub data Hole { line: Int, item: Size = 0 }
 
 pub Hole is Ordered
 
-pub const no_hole = Hole { line: 0 }
-
 // The value of a `?`. It reaches the text's steps only as a callback's reply. If it's a number, a
 // sum may have made it `offset + scale * hole`, where `scale` is 1 or -1.
 pub data Unknown { hole: Hole, scale: Int = 1, offset: Int = 0 }

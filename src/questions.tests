@@ -28,6 +28,14 @@ test "a reply is one value wherever it's passed on, and each is on its own" {
   expect verdict(`call "a" with x, x`, `call "a" with 1, 2; returned`) == `call "a" with ?, ?`
 }
 
+test "a ? in a line's arguments has nothing to do with one in its reply" {
+  steps = `let z be the result of calling "z" with x, 1; call "a" with x, z`
+  expect verdict(steps, `call "z" with ?, ? returned ?; call "a" with 2, 3; returned`)
+    == "permitted"
+  expect verdict(steps, `call "z" with [?], ? returned [?]; call "a" with [2], [3]; returned`)
+    == "permitted"
+}
+
 test "a reply's list keeps its size and its recorded items" {
   observed = each("[2, 3]", "?", "[?, 3]")
   expect verdict("return x", "returned {observed}", ("[?, 3]", "?")) == "permitted"

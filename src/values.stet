@@ -10,7 +10,12 @@ pub type Value =
   | list(List<Value>)
   | unknown(Frozen<Unknown>)
 
-// Where a `?` stands in the observation. `item` counts from 1 in a list, and is otherwise 0.
+// Names a `?` in a callback's reply, by its line in the observation. `item` counts from 1 in a
+// list, and is otherwise 0.
+//
+// A `?` elsewhere on that line, such as an argument, gets the same hole. That's safe because only a
+// reply's `?` ever enters a run. The others just match whatever they're compared with, and if a
+// list of them shows what a reply was, `marking` first turns them into that reply's own items.
 pub data Hole { line: Int, item: Size = 0 }
 
 pub Hole is Ordered

@@ -133,18 +133,9 @@ fn Variables.relates(self, left: Expression, relation: Relation, right: Expressi
     }
     :differs => not are_equal(@known.value, @value(left), @value(right))
     :equals => are_equal(@known.value, @value(left), @value(right))
-    :contains => @contains(left, right)
-    :lacks => not @contains(left, right)
+    :contains => has_item(@known.value, @list(left), @value(right))
+    :lacks => not has_item(@known.value, @list(left), @value(right))
   }
-}
-
-fn Variables.contains(self, list: Expression, wanted: Expression) -> Bool {
-  (items, value) = (@list(list), @value(wanted))
-  if value is not :unknown(_) and not items.any(item => item is :unknown(_)) {
-    return items.has(value)
-  }
-
-  has_item(@known.value, items, value)
 }
 
 fn overflow() -> Mistake { Mistake { message: "the sum doesn't fit in 64 bits" } }

@@ -39,6 +39,12 @@ fn making_equal(known: Knowledge, value: Value, other: Value) -> Assumption? {
 // all if it's a list, which no item can be.
 pub fn has_item(known: Knowledge, items: [Value], wanted: Value) -> Bool {
   if wanted is :list(_) { return false }
+
+  // With no `?` there's nothing to ask. The search below would agree, but take twice as long.
+  if wanted is not :unknown(_) and not items.any(item => item is :unknown(_)) {
+    return items.has(wanted)
+  }
+
   var asked = Set<Unknown>()
   items.any(item => {
     is_repeat = item is :unknown(unknown) and not asked.add(unknown.value)

@@ -1,10 +1,9 @@
 // Compares what the program reports with the model, on random texts and observations.
 import random { Rng }
 import ./formulas { Datum, draw_datum }
-import ./helpers { trial_of }
+import ./helpers { report_of, trial_of }
 import ./model { Exchange, Model, Script, Seen, World, first_line, punctuation, stands_for }
 import ./prices { CheckLimit }
-import ./report { Reporter }
 import ./samples { Sample, draw_sample }
 import ./search { Verdict }
 import ./trial { Trial }
@@ -69,16 +68,16 @@ fn next_lines(ends: [World], matched: Int) -> List<Text> {
   Set.of(lines).into_list().sorted()
 }
 
-fn trial_for(model: Model) -> Trial {
+fn observation_for(model: Model) -> Text {
   var observed = "{first_line}\n"
   for exchange in model.seen.exchanges { observed.add("{exchange.prose()}\n") }
-  trial_of(model.sample.source, observed)
+  observed
 }
 
+fn trial_for(model: Model) -> Trial { trial_of(model.sample.source, observation_for(model)) }
+
 fn report_on(model: Model, is_trace: Bool, budget: Int = 1_000_000) -> Text {
-  trial = trial_for(model)
-  lines = List.filled_by(model.seen.exchanges.size, index => index + 2)
-  Reporter { trial, lines, budget, shows_every_step: is_trace }.report(search.decide(trial, budget))
+  report_of(model.sample.source, observation_for(model), budget, is_trace)
 }
 
 // Checks the first paragraph of a refusal, which lists any 10 of the lines that were allowed.

@@ -1,7 +1,6 @@
 // Damaged input must be refused or judged, and never crash or hang the program.
 import random { Rng }
-import ./helpers { trial_of }
-import ./report { Reporter }
+import ./helpers { reporter_of, trial_of }
 import ./search
 
 const text = """
@@ -46,12 +45,9 @@ test "damaged input is refused, or gets a verdict and a report" {
   for round in 0..10_000 {
     source = if round % 2 == 0 { damaged(edit rng, text) } else { text }
     observed = if round % 2 == 1 { damaged(edit rng, seen) } else { seen }
-    trial = trial_of(source, observed) catch _ { continue }
-    budget = rng.below(300)
-    lines = List.filled(trial.observation.events.size, 1)
-    verdict = search.decide(trial, budget)
-    report = Reporter { trial, lines, budget, shows_every_step: true }.report(verdict)
-    expect report.starts_with("Permitted") == (verdict is :permitted(_))
+    reporter = reporter_of(source, observed, rng.below(300), is_trace: true) catch _ { continue }
+    verdict = search.decide(reporter.trial, reporter.budget)
+    expect reporter.report(verdict).starts_with("Permitted") == (verdict is :permitted(_))
     judged += 1
   }
 

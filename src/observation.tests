@@ -1,9 +1,5 @@
+import ./helpers { complaint }
 import ./strings { String }
-
-fn complaint(source: Str) -> Text {
-  _ = parse(source) catch e { return "{e.line}:{e.column}: {e.message}" }
-  "accepted"
-}
 
 fn in_full(event: Event) -> Text {
   if event is :call(call, reply) { "{call.written()} {reply.written()}" } else { event.written() }
@@ -55,34 +51,38 @@ test "strings have JSON's escapes" {
 }
 
 test "a malformed observation is refused, with its place" {
-  expect complaint("# nothing") == "1:1: the observation is empty"
-  expect complaint("returned") == "1:1: expected `run`"
-  expect complaint("run with 1") == "1:5: expected the name of an algorithm"
-  expect complaint("run a\ncall \"x\"") == "2:9: expected an ending, `returned` or `threw`"
-  expect complaint("run a\nreported 1") == "2:11: expected an ending, `returned` or `threw`"
-  expect complaint("run a\nreturned\nreturned") == "3:1: the algorithm has already ended"
-  expect complaint("run a\nthrew 1\ncall \"x\"\nreturned") == "4:1: the algorithm has already ended"
-  expect complaint("run a\nreturned\nreported") == "3:9: expected a value"
-  expect complaint("run a\nfire \"x\"") == "2:1: expected `call`, `reported`, `returned` or `threw`"
-  expect complaint("run a\ncall 1") == "2:6: expected the callback's name, in quotes"
-  expect complaint("run a\ncall \"x") == "2:6: this string is never closed"
-  expect complaint("run a\ncall \"\\q\"") == "2:7: this isn't a valid escape"
-  expect complaint("run a\nthrew") == "2:6: expected a value"
-  expect complaint("run a\nthrew 1 2") == "2:9: expected the end of the line"
-  expect complaint("run a\nthrew [1") == "2:9: expected `,` or `]`"
-  expect complaint("run a\nthrew [[]]") == "2:8: a list can't hold another list"
-  expect complaint("run a\nthrew 1.5") == "2:7: numbers are whole, so write a fraction as a string"
-  expect complaint("run a\nthrew 9223372036854775808") == "2:7: this number doesn't fit in 64 bits"
+  expect complaint(parse, "# nothing") == "1:1: the observation is empty"
+  expect complaint(parse, "returned") == "1:1: expected `run`"
+  expect complaint(parse, "run with 1") == "1:5: expected the name of an algorithm"
+  expect complaint(parse, "run a\ncall \"x\"") == "2:9: expected an ending, `returned` or `threw`"
+  expect complaint(parse, "run a\nreported 1") == "2:11: expected an ending, `returned` or `threw`"
+  expect complaint(parse, "run a\nreturned\nreturned") == "3:1: the algorithm has already ended"
+  expect complaint(parse, "run a\nthrew 1\ncall \"x\"\nreturned")
+    == "4:1: the algorithm has already ended"
+  expect complaint(parse, "run a\nreturned\nreported") == "3:9: expected a value"
+  expect complaint(parse, "run a\nfire \"x\"")
+    == "2:1: expected `call`, `reported`, `returned` or `threw`"
+  expect complaint(parse, "run a\ncall 1") == "2:6: expected the callback's name, in quotes"
+  expect complaint(parse, "run a\ncall \"x") == "2:6: this string is never closed"
+  expect complaint(parse, "run a\ncall \"\\q\"") == "2:7: this isn't a valid escape"
+  expect complaint(parse, "run a\nthrew") == "2:6: expected a value"
+  expect complaint(parse, "run a\nthrew 1 2") == "2:9: expected the end of the line"
+  expect complaint(parse, "run a\nthrew [1") == "2:9: expected `,` or `]`"
+  expect complaint(parse, "run a\nthrew [[]]") == "2:8: a list can't hold another list"
+  expect complaint(parse, "run a\nthrew 1.5")
+    == "2:7: numbers are whole, so write a fraction as a string"
+  expect complaint(parse, "run a\nthrew 9223372036854775808")
+    == "2:7: this number doesn't fit in 64 bits"
 }
 
 test "a line that follows a lone carriage return isn't lost in a comment" {
-  expect complaint("run a\ncall \"x\" # first\rcall \"y\"\nreturned")
+  expect complaint(parse, "run a\ncall \"x\" # first\rcall \"y\"\nreturned")
     == "2:1: this line has a carriage return inside it, so end it with LF or CR LF"
-  expect complaint("run a\r\r\nreturned\r") == "accepted"
+  expect complaint(parse, "run a\r\r\nreturned\r") == "accepted"
 }
 
 test "negative zero doesn't pass for zero" {
-  expect complaint("run a\nreturned -0")
+  expect complaint(parse, "run a\nreturned -0")
     == "2:10: numbers have no negative zero, so write it as a string"
 }
 
@@ -109,12 +109,12 @@ test "a ? is written back as it was" {
 
 test "a ? is only for one whole value, after the run line" {
   misplaced = "`?` can't be used in the text, in the `run` line or as a callback's name"
-  expect complaint("run a with 1, [?]\nreturned") == "1:16: {misplaced}"
-  expect complaint("run a\ncall ?\nreturned") == "2:6: {misplaced}"
-  expect complaint("run ?\nreturned") == "1:5: expected the name of an algorithm"
-  expect complaint("run a\n?") == "2:1: expected `call`, `reported`, `returned` or `threw`"
-  expect complaint("run a\ncall \"x\" ?") == "2:10: expected the end of the line"
-  expect complaint("run a\nreturned ??") == "2:11: expected the end of the line"
-  expect complaint("run a\nreturned -?") == "2:10: expected a value"
-  expect complaint("run a\nreturned [[?]]") == "2:11: a list can't hold another list"
+  expect complaint(parse, "run a with 1, [?]\nreturned") == "1:16: {misplaced}"
+  expect complaint(parse, "run a\ncall ?\nreturned") == "2:6: {misplaced}"
+  expect complaint(parse, "run ?\nreturned") == "1:5: expected the name of an algorithm"
+  expect complaint(parse, "run a\n?") == "2:1: expected `call`, `reported`, `returned` or `threw`"
+  expect complaint(parse, "run a\ncall \"x\" ?") == "2:10: expected the end of the line"
+  expect complaint(parse, "run a\nreturned ??") == "2:11: expected the end of the line"
+  expect complaint(parse, "run a\nreturned -?") == "2:10: expected a value"
+  expect complaint(parse, "run a\nreturned [[?]]") == "2:11: a list can't hold another list"
 }

@@ -1,12 +1,7 @@
-import ./sentence { SyntaxError }
+import ./helpers { complaint }
 
 fn sketch(items: [Item]) -> Text {
   items.map(item => "({item.number} {item.sentence.rest()}{sketch(item.children)})").join("")
-}
-
-fn complaint(source: Str) -> Text {
-  _ = parse(source) catch SyntaxError(e) { return "{e.line}:{e.column}: {e.message}" }
-  "accepted"
 }
 
 test "steps nest by their indentation, and keep their numbers" {
@@ -31,15 +26,15 @@ test "steps nest by their indentation, and keep their numbers" {
 
 test "a malformed outline is refused, with its place" {
   no_heading = "expected a numbered step, below a heading such as `To focus a box:`"
-  expect complaint("1. a") == "1:1: {no_heading}"
-  expect complaint("To a:\n 1. a\n b") == "3:2: {no_heading}"
-  expect complaint("To a:\nTo b:") == "1:1: expected numbered steps below this"
-  expect complaint("To a:\n 1 a") == "2:4: expected `.`"
-  expect complaint("To a:\n 2. a\n 2. b") == "3:2: step 2 can't follow step 2"
-  expect complaint("To a:\n 1.1. a") == "2:2: indent a substep, and give only its own number"
+  expect complaint(parse, "1. a") == "1:1: {no_heading}"
+  expect complaint(parse, "To a:\n 1. a\n b") == "3:2: {no_heading}"
+  expect complaint(parse, "To a:\nTo b:") == "1:1: expected numbered steps below this"
+  expect complaint(parse, "To a:\n 1 a") == "2:4: expected `.`"
+  expect complaint(parse, "To a:\n 2. a\n 2. b") == "3:2: step 2 can't follow step 2"
+  expect complaint(parse, "To a:\n 1.1. a") == "2:2: indent a substep, and give only its own number"
   misplaced = "this step doesn't line up with any above it"
-  expect complaint("To a:\n 1. a\n     1. b\n   2. c") == "4:4: {misplaced}"
-  expect complaint("To a:\n 1. a\n\t\t1. b") == "3:3: {misplaced}"
+  expect complaint(parse, "To a:\n 1. a\n     1. b\n   2. c") == "4:4: {misplaced}"
+  expect complaint(parse, "To a:\n 1. a\n\t\t1. b") == "3:3: {misplaced}"
 }
 
 test "the rest of a wrapped step isn't taken for a heading" {
@@ -50,5 +45,5 @@ test "the rest of a wrapped step isn't taken for a heading" {
       2. Call "change".
     """
 
-  expect complaint(source) == "3:6: keep a step on one line, and don't indent a heading"
+  expect complaint(parse, source) == "3:6: keep a step on one line, and don't indent a heading"
 }

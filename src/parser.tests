@@ -1,9 +1,5 @@
 import tasks
-
-fn complaint(source: Str) -> Text {
-  _ = parse(source) catch SyntaxError(e) { return "{e.line}:{e.column}: {e.message}" }
-  "accepted"
-}
+import ./helpers { complaint }
 
 test "an algorithm has a name, parameters and steps" {
   standard = parse("""
@@ -24,82 +20,88 @@ test "an algorithm has a name, parameters and steps" {
 }
 
 test "a malformed heading is refused, with its place" {
-  expect complaint("") == "1:1: the text has no algorithms"
-  expect complaint("To a\n1. Return.") == "1:5: expected `:`"
-  expect complaint("To a given x, x:\n1. Return.") == "1:15: this name is given twice"
-  expect complaint("To a given null:\n1. Return.") == "1:12: expected a variable's name"
-  expect complaint("To a:\n1. Return.\nTo A:\n1. Return.")
+  expect complaint(parse, "") == "1:1: the text has no algorithms"
+  expect complaint(parse, "To a\n1. Return.") == "1:5: expected `:`"
+  expect complaint(parse, "To a given x, x:\n1. Return.") == "1:15: this name is given twice"
+  expect complaint(parse, "To a given null:\n1. Return.") == "1:12: expected a variable's name"
+  expect complaint(parse, "To a:\n1. Return.\nTo A:\n1. Return.")
     == "3:1: there's already an algorithm named `a`"
 }
 
 test "a malformed step is refused, with its place" {
-  expect complaint("To a:\n1. Dance.")
+  expect complaint(parse, "To a:\n1. Dance.")
     == "2:4: expected a step, such as `Call`, `Let`, `Return` or `Optionally`"
-  expect complaint("To a:\n1. Return x.") == "2:11: no `Let` or `given` above introduces `x`"
-  expect complaint("To a:\n1. Set x to 1.") == "2:8: no `Let` or `given` above introduces `x`"
-  expect complaint("To a:\n1. Throw.") == "2:9: expected a value"
-  expect complaint("To a:\n1. Return. Return.") == "2:12: expected the end of the line"
-  expect complaint("To a:\n1. Return.\n  1. Return.") == "2:11: this step can't have substeps"
-  expect complaint("To a:\n1. In any order:") == "2:17: expected indented substeps below this"
-  expect complaint("To a:\n1. Optionally return.")
+  expect complaint(parse, "To a:\n1. Return x.") == "2:11: no `Let` or `given` above introduces `x`"
+  expect complaint(parse, "To a:\n1. Set x to 1.")
+    == "2:8: no `Let` or `given` above introduces `x`"
+  expect complaint(parse, "To a:\n1. Throw.") == "2:9: expected a value"
+  expect complaint(parse, "To a:\n1. Return. Return.") == "2:12: expected the end of the line"
+  expect complaint(parse, "To a:\n1. Return.\n  1. Return.")
+    == "2:11: this step can't have substeps"
+  expect complaint(parse, "To a:\n1. In any order:")
+    == "2:17: expected indented substeps below this"
+  expect complaint(parse, "To a:\n1. Optionally return.")
     == "2:15: expected `,` and a step, or `:` and substeps"
 }
 
 test "steps that nest too deeply are refused" {
-  expect complaint("To a:\n1. {"Optionally, ".repeat(999)}return.") == "accepted"
+  expect complaint(parse, "To a:\n1. {"Optionally, ".repeat(999)}return.") == "accepted"
   expect parse("To a:\n1. {"Optionally, ".repeat(1000)}return.") fails TooDeep {}
 }
 
 test "a malformed condition is refused, with its place" {
   stray = "`Otherwise` has to follow a step that starts with `If`"
-  expect complaint("To a:\n1. Otherwise, return.") == "2:4: {stray}"
-  expect complaint("To a:\n1. Optionally, if 1 is 1, return.\n2. Otherwise, return.")
+  expect complaint(parse, "To a:\n1. Otherwise, return.") == "2:4: {stray}"
+  expect complaint(parse, "To a:\n1. Optionally, if 1 is 1, return.\n2. Otherwise, return.")
     == "3:4: {stray}"
-  expect complaint("To a:\n1. If true, return.")
+  expect complaint(parse, "To a:\n1. If true, return.")
     == "2:11: expected a comparison, such as `is` or `is not`"
-  expect complaint("To a:\n1. If 1 is 1 and 2 is 2 or 3 is 3, return.")
+  expect complaint(parse, "To a:\n1. If 1 is 1 and 2 is 2 or 3 is 3, return.")
     == "2:25: use parentheses to mix `and` with `or`"
   expect parse("To a:\n1. If {"(".repeat(2000)}") fails TooDeep {}
 }
 
 test "a step can only run an algorithm of the text, with the right arguments" {
-  expect complaint("To a:\n1. Run b.") == "2:8: the text has no algorithm named `b`"
-  expect complaint("To a:\n1. Run a with 1.") == "2:8: `a` takes 0 arguments, not 1"
+  expect complaint(parse, "To a:\n1. Run b.") == "2:8: the text has no algorithm named `b`"
+  expect complaint(parse, "To a:\n1. Run a with 1.") == "2:8: `a` takes 0 arguments, not 1"
 }
 
 test "Try and Catch come together" {
-  expect complaint("To a:\n1. Try, return.")
+  expect complaint(parse, "To a:\n1. Try, return.")
     == "2:15: `Try` has to start a step, and the next step has to be a `Catch`"
-  expect complaint("To a:\n1. Catch 1, return.")
+  expect complaint(parse, "To a:\n1. Catch 1, return.")
     == "2:4: `Catch` has to follow a step that starts with `Try`"
-  expect complaint("To a:\n1. Try, return.\n2. Catch, return.")
+  expect complaint(parse, "To a:\n1. Try, return.\n2. Catch, return.")
     == "3:9: expected an error in quotes, or `any error`"
 }
 
 test "a note doesn't make a stray clause fit, or hide its own substeps" {
   expect complaint(
-    "To a:\n1. If 1 is 1, return.\n2. Note: a\n3. Do nothing.\n4. Otherwise, return."
+    parse,
+    "To a:\n1. If 1 is 1, return.\n2. Note: a\n3. Do nothing.\n4. Otherwise, return.",
   ) == "5:4: `Otherwise` has to follow a step that starts with `If`"
-  expect complaint("To a:\n1. Try, return.\n2. Note: a")
+  expect complaint(parse, "To a:\n1. Try, return.\n2. Note: a")
     == "2:15: `Try` has to start a step, and the next step has to be a `Catch`"
-  expect complaint("To a:\n1. If 1 is 1, return.\n2. Note: a\n 1. Throw 1.\n3. Otherwise, return.")
-    == "3:11: this step can't have substeps"
-  expect complaint("To a:\n1. In any order:\n 1. Note: a\n  1. Throw 1.")
+  expect complaint(
+    parse,
+    "To a:\n1. If 1 is 1, return.\n2. Note: a\n 1. Throw 1.\n3. Otherwise, return.",
+  ) == "3:11: this step can't have substeps"
+  expect complaint(parse, "To a:\n1. In any order:\n 1. Note: a\n  1. Throw 1.")
     == "3:12: this step can't have substeps"
 }
 
 test "a malformed loop is refused, with its place" {
-  expect complaint("To a:\n1. While true, break.\n2. Continue.")
+  expect complaint(parse, "To a:\n1. While true, break.\n2. Continue.")
     == "3:4: this step has to be inside a loop"
-  expect complaint("To a:\n1. For each x of [], in any order:\n 1. Return.")
+  expect complaint(parse, "To a:\n1. For each x of [], in any order:\n 1. Return.")
     == "2:20: for items in any order, leave out this comma"
 }
 
 test "queued steps can leave only their own loops" {
   (queue, leave) = (each("Queue a microtask", "Queue a task on \"b\""), each("Break", "Continue"))
-  expect complaint("To a:\n1. While true:\n 1. {queue}:\n  1. {leave}.")
+  expect complaint(parse, "To a:\n1. While true:\n 1. {queue}:\n  1. {leave}.")
     == "4:6: this step has to be inside a loop of the queued steps"
-  expect complaint("To a:\n1. While true:\n 1. {queue}, while true, {leave}.\n 2. {leave}.")
+  expect complaint(parse, "To a:\n1. While true:\n 1. {queue}, while true, {leave}.\n 2. {leave}.")
     == "accepted"
 }
 
@@ -113,19 +115,21 @@ test "a shared name can't be introduced again, in any way" {
     ("To a:\n1. Try, return.\n2. Catch any error as x, return.", "4:23"),
   )
 
-  expect complaint("Shared x is 1.\n{lines}")
+  expect complaint(parse, "Shared x is 1.\n{lines}")
     == "{place}: `x` is shared, so it can't be introduced again"
-  expect complaint("shared X is 1\n{lines}") == "accepted"
+  expect complaint(parse, "shared X is 1\n{lines}") == "accepted"
 }
 
 test "a malformed Shared line is refused, with its place" {
   algorithm = "To a:\n1. Return."
-  expect complaint("Shared x is 1.") == "1:1: the text has no algorithms"
-  expect complaint("{algorithm}\nShared x is 1.") == "3:1: `Shared` goes above the first algorithm"
-  expect complaint("Shared null is 1.\n{algorithm}") == "1:8: expected a variable's name"
-  expect complaint("Shared x.\n{algorithm}") == "1:9: expected `is`"
-  expect complaint("Shared x is 1 + 1.\n{algorithm}") == "1:15: expected the end of the line"
-  expect complaint("Shared x is 1.\nShared y is [x].\n{algorithm}") == "2:14: expected a value"
+  expect complaint(parse, "Shared x is 1.") == "1:1: the text has no algorithms"
+  expect complaint(parse, "{algorithm}\nShared x is 1.")
+    == "3:1: `Shared` goes above the first algorithm"
+  expect complaint(parse, "Shared null is 1.\n{algorithm}") == "1:8: expected a variable's name"
+  expect complaint(parse, "Shared x.\n{algorithm}") == "1:9: expected `is`"
+  expect complaint(parse, "Shared x is 1 + 1.\n{algorithm}") == "1:15: expected the end of the line"
+  expect complaint(parse, "Shared x is 1.\nShared y is [x].\n{algorithm}")
+    == "2:14: expected a value"
 }
 
 // The test is stopped if this takes more than 200 bytes of memory for each byte of the text.
@@ -173,6 +177,6 @@ test "a ? isn't a value in the text" {
     "To a:\n1. Try, return.\n2. Catch ?, return.",
   )
 
-  expect complaint(text).contains("`?` can't be used in the text")
-  expect complaint(text.replace("?", `"?"`)) == "accepted"
+  expect complaint(parse, text).contains("`?` can't be used in the text")
+  expect complaint(parse, text.replace("?", `"?"`)) == "accepted"
 }

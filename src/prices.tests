@@ -1,6 +1,5 @@
 import ./attempt { Attempt }
-import ./helpers { trial_of }
-import ./report { Reporter }
+import ./helpers { report_of, trial_of }
 import ./search { decide }
 
 // Returns the least budget that settles an observation.
@@ -126,11 +125,8 @@ test "whatever a step builds, a report has under a kilobyte for each unit of bud
   // Each of these characters is printed as six.
   observed = "run go with \"{`\u0001`.repeat(3200)}\"; threw 1"
   text = "To go given x:\n1. {step.replace("VALUE", "[x{", x".repeat(19)}]")}"
-  trial = trial_of(text, observed)
   for budget in 10..2000 by 10 {
-    report =
-      Reporter { trial, lines: [2], budget, shows_every_step: true }.report(decide(trial, budget))
-    expect report.size < 1000 * budget
+    expect report_of(text, observed, budget, is_trace: true).size < 1000 * budget
   }
 }
 

@@ -1,9 +1,8 @@
 // A string is its UTF-16 code units, however they're spelled and wherever it stands.
 import json
 import random { Rng }
-import ./helpers { trial_of }
+import ./helpers { report_of, trial_of }
 import ./observation
-import ./report { Reporter }
 import ./search { decide }
 import ./strings { String }
 
@@ -142,10 +141,7 @@ test "no part of a report prints a value's invisible characters as they are" {
     for code in first..=last {
       char = Char.of(u32(code)) else panic("it's a character")
       observed = "run go with S; {lines}".replace("S", "\"{char}\"")
-      trial = trial_of("To go given s:\n1. {steps}", observed)
-      numbers = List.filled(trial.observation.events.size, 2)
-      reporter = Reporter { trial, lines: numbers, budget: 100, shows_every_step: true }
-      report = reporter.report(decide(trial, 100))
+      report = report_of("To go given s:\n1. {steps}", observed, budget: 100, is_trace: true)
       expect report.contains("\"\\u{code.hex(4)}\"") and not report.contains("{char}")
     }
   }

@@ -4,7 +4,7 @@ import ./formulas { Datum, draw_datum }
 import ./helpers { report_of, trial_of }
 import ./model { Exchange, Model, Script, Seen, World, first_line, punctuation, stands_for }
 import ./prices { CheckLimit }
-import ./samples { Sample, draw_sample }
+import ./samples { Features, Sample, draw_sample }
 import ./search { Verdict }
 import ./trial { Trial }
 import ./values { Value }
@@ -200,63 +200,72 @@ fn check_report(model: Model, is_trace: Bool) -> Text {
   "refused"
 }
 
-test "a report agrees with the model, and its choices lead to what it says" {
-  set_time_limit(120s)
+// Draws a text for each seed, with that seed's features, and checks it in several rounds, of which
+// every other asks for a trace. A check returns labels for what it met. Those are counted, so that
+// a test can show that it tried enough of each kind.
+fn tally<E>(
+  check: fn(edit Rng, Sample, Bool) -> List<Text> fails E,
+  seeds: Int,
+  rounds: Int,
+  features: fn(Int) -> Features,
+) -> Map<Text, Int> {
   var counts = Map<Text, Int>()
-  for seed in 0..2000 {
+  for seed in 0..seeds {
     var rng = random.new(u64(seed))
-    sample = draw_sample(rng.next())
-    for round in 0..8 {
-      model = Model { sample, seen: draw_seen(edit rng, sample) }
-      counts.increment(check_report(model, is_trace: round % 2 == 1))
+    sample = draw_sample(rng.next(), features(seed))
+    for round in 0..rounds {
+      for label in check(edit rng, sample, round % 2 == 1) { counts.increment(label) }
     }
   }
 
+  counts
+}
+
+fn draw_model(edit rng: Rng, sample: Sample) -> Model {
+  Model { sample, seen: draw_seen(edit rng, sample) }
+}
+
+fn check_plain(edit rng: Rng, sample: Sample, is_trace: Bool) -> List<Text> {
+  [check_report(draw_model(edit rng, sample), is_trace)]
+}
+
+test "a report agrees with the model, and its choices lead to what it says" {
+  set_time_limit(120s)
+  counts = tally(check_plain, seeds: 2000, rounds: 8, features: _ => Features {})
   expect counts["permitted"] > 2000 and counts["refused"] > 2000 and counts["mistaken"] > 500
   expect counts["endless"] > 100 and counts["unknown"] < 500
 }
 
+fn check_recursive(edit rng: Rng, sample: Sample, is_trace: Bool) -> List<Text> {
+  recurs = sample.quotes.any(quote => quote.contains(`"helper":`) and quote.contains("helper with"))
+  if not recurs { return [] }
+  model = draw_model(edit rng, sample)
+  kind = check_report(model, is_trace)
+
+  // To show that there's enough recursion, count only where some run stops inside one.
+  if model.ends().any(end => end.path.size > 2) { [kind] } else { [] }
+}
+
 test "a report on a recursive text agrees with the model" {
   set_time_limit(120s)
-  var counts = Map<Text, Int>()
-  for seed in 0..5000 {
-    var rng = random.new(u64(seed))
-    sample = draw_sample(rng.next(), is_recursive: true)
-    if not sample.quotes.any(
-      quote => quote.contains(`"helper":`) and quote.contains("helper with")
-    ) {
-      continue
-    }
-
-    for round in 0..4 {
-      model = Model { sample, seen: draw_seen(edit rng, sample) }
-      kind = check_report(model, is_trace: round % 2 == 1)
-
-      // To show that there's enough recursion, count only where some run stops inside one.
-      if model.ends().any(end => end.path.size > 2) { counts.increment(kind) }
-    }
-  }
-
+  counts =
+    tally(check_recursive, seeds: 5000, rounds: 4, features: _ => Features { is_recursive: true })
   expect counts["permitted"] > 100 and counts["refused"] > 50 and counts["mistaken"] > 100
+}
+
+fn check_queued(edit rng: Rng, sample: Sample, is_trace: Bool) -> List<Text> {
+  model = draw_model(edit rng, sample)
+  kind = check_report(model, is_trace)
+  if kind == "unknown" { return [kind] }
+  report = report_on(model, is_trace: false)
+  [kind] + queue_phrases.filter(phrase => report.contains(phrase))
 }
 
 test "a report on a text that queues work agrees with the model" {
   set_time_limit(120s)
-  var counts = Map<Text, Int>()
-  for seed in 0..2000 {
-    var rng = random.new(u64(seed))
-    sample = draw_sample(rng.next(), is_recursive: seed % 2 == 1, has_queues: true)
-    for round in 0..4 {
-      model = Model { sample, seen: draw_seen(edit rng, sample) }
-      kind = check_report(model, is_trace: round % 2 == 1)
-      counts.increment(kind)
-      if kind == "unknown" { continue }
-      report = report_on(model, is_trace: false)
-      for phrase in queue_phrases {
-        if report.contains(phrase) { counts.increment(phrase) }
-      }
-    }
-  }
+  counts = tally(check_queued, seeds: 2000, rounds: 4, features: seed => {
+    Features { is_recursive: seed % 2 == 1, has_queues: true }
+  })
 
   expect counts["permitted"] > 1500 and counts["refused"] > 2000 and counts["mistaken"] > 500
   expect counts["unknown"] < 500 and queue_phrases.all(phrase => counts[phrase] > 100)
@@ -281,19 +290,18 @@ fn with_holes(edit rng: Rng, line: Str) -> Text {
   text
 }
 
+fn check_lines_with_holes(edit rng: Rng, sample: Sample, is_trace: Bool) -> List<Text> {
+  var seen = draw_seen(edit rng, sample)
+  for edit exchange in seen.exchanges { exchange.line = with_holes(edit rng, exchange.line) }
+  if not seen.exchanges.any(exchange => exchange.line.has('?')) { return [] }
+  [check_report(Model { sample, seen }, is_trace)]
+}
+
 test "a report on lines with holes agrees with the model" {
   set_time_limit(120s)
-  var counts = Map<Text, Int>()
-  for seed in 0..1500 {
-    var rng = random.new(u64(seed))
-    sample = draw_sample(rng.next(), has_queues: seed % 2 == 1)
-    for round in 0..4 {
-      var seen = draw_seen(edit rng, sample)
-      for edit exchange in seen.exchanges { exchange.line = with_holes(edit rng, exchange.line) }
-      if not seen.exchanges.any(exchange => exchange.line.has('?')) { continue }
-      counts.increment(check_report(Model { sample, seen }, is_trace: round % 2 == 1))
-    }
-  }
+  counts = tally(check_lines_with_holes, seeds: 1500, rounds: 4, features: seed => {
+    Features { has_queues: seed % 2 == 1 }
+  })
 
   expect counts["permitted"] > 1000 and counts["refused"] > 1000 and counts["unknown"] < 300
 }
@@ -385,30 +393,29 @@ fn check_unknown_replies(edit rng: Rng, model: Model, recorded: Model) -> Text {
   }
 }
 
+fn check_replies_with_holes(edit rng: Rng, sample: Sample, _is_trace: Bool) -> List<Text> {
+  recorded = Model { sample, seen: draw_seen(edit rng, sample, uses_replies: true) }
+  var model = copy recorded
+  for edit exchange in model.seen.exchanges {
+    if rng.chance(0.8) {
+      exchange.value = if exchange.value is :list(items) and rng.chance(0.5) {
+        :list(items.map(_ => hole))
+      } else {
+        hole
+      }
+    }
+
+    if rng.chance(0.5) { exchange.line = with_holes(edit rng, exchange.line) }
+  }
+
+  [check_unknown_replies(edit rng, model, recorded)]
+}
+
 test "a verdict on unrecorded replies agrees with the model, whatever they were" {
   set_time_limit(120s)
-  var counts = Map<Text, Int>()
-  for seed in 0..4000 {
-    var rng = random.new(u64(seed))
-    sample = draw_sample(rng.next(), has_queues: seed % 3 == 0, uses_replies: true)
-    for _ in 0..2 {
-      recorded = Model { sample, seen: draw_seen(edit rng, sample, uses_replies: true) }
-      var model = copy recorded
-      for edit exchange in model.seen.exchanges {
-        if rng.chance(0.8) {
-          exchange.value = if exchange.value is :list(items) and rng.chance(0.5) {
-            :list(items.map(_ => hole))
-          } else {
-            hole
-          }
-        }
-
-        if rng.chance(0.5) { exchange.line = with_holes(edit rng, exchange.line) }
-      }
-
-      counts.increment(check_unknown_replies(edit rng, model, recorded))
-    }
-  }
+  counts = tally(check_replies_with_holes, seeds: 4000, rounds: 2, features: seed => {
+    Features { has_queues: seed % 3 == 0, uses_replies: true }
+  })
 
   expect counts["guessed"] > 400 and counts["refused"] > 2000 and counts["mistaken"] > 1000
 
@@ -416,35 +423,35 @@ test "a verdict on unrecorded replies agrees with the model, whatever they were"
   expect counts["undecided"] < 400 and (counts.get("missed") else 0) < 5
 }
 
-test "a small budget is undecided, or gives the same report as a large one" {
-  set_time_limit(120s)
-  var undecided_count = 0, settled_count = 0
-  for seed in 0..3000 {
-    var rng = random.new(u64(seed))
-    sample = draw_sample(rng.next(), has_queues: seed >= 2000)
-    model = Model { sample, seen: draw_seen(edit rng, sample) }
-    is_trace = rng.chance(0.5)
-    budget = rng.below(40)
-    report = report_on(model, is_trace, budget)
-    if not report.starts_with("Undecided: the budget of {budget} ran out.") {
-      expect report == report_on(model, is_trace)
-      settled_count += 1
-      continue
-    }
-
-    // The attempt was cut short, so its choices have to lead at least as far as it says.
-    paragraphs = report.split_text("\n\n").list()
-    calls = paragraphs[1].words().get(4)?.to_int() else panic("it says how much was reproduced")
-    check_nesting(model, paragraphs[1])
-    expect follow(model, paragraphs[2], is_trace)
-      .any(end => call_count(model, end.matched) >= calls)
-    trial = trial_for(model)
-    has_begun = budget >= trial.prices.advance(trial.start)
-    if is_trace { expect (paragraphs[2] != "Its steps:\n") == has_begun }
-    undecided_count += 1
+// Each text gets just one round of this, so it draws whether to ask for a trace.
+fn check_small_budget(edit rng: Rng, sample: Sample, _is_trace: Bool) -> List<Text> {
+  model = draw_model(edit rng, sample)
+  is_trace = rng.chance(0.5)
+  budget = rng.below(40)
+  report = report_on(model, is_trace, budget)
+  if not report.starts_with("Undecided: the budget of {budget} ran out.") {
+    expect report == report_on(model, is_trace)
+    return ["settled"]
   }
 
-  expect undecided_count > 500 and settled_count > 500
+  // The attempt was cut short, so its choices have to lead at least as far as it says.
+  paragraphs = report.split_text("\n\n").list()
+  calls = paragraphs[1].words().get(4)?.to_int() else panic("it says how much was reproduced")
+  check_nesting(model, paragraphs[1])
+  expect follow(model, paragraphs[2], is_trace).any(end => call_count(model, end.matched) >= calls)
+  trial = trial_for(model)
+  has_begun = budget >= trial.prices.advance(trial.start)
+  if is_trace { expect (paragraphs[2] != "Its steps:\n") == has_begun }
+  ["undecided"]
+}
+
+test "a small budget is undecided, or gives the same report as a large one" {
+  set_time_limit(120s)
+  counts = tally(check_small_budget, seeds: 3000, rounds: 1, features: seed => {
+    Features { has_queues: seed >= 2000 }
+  })
+
+  expect counts["settled"] > 500 and counts["undecided"] > 500
 }
 
 // Puts a note in each gap that the text has, with this chance: before a step, or after a block's
@@ -480,26 +487,27 @@ fn gist(verdict: Verdict) -> Text? {
   }
 }
 
-test "adding notes anywhere leaves the verdict as it was, and no choice names one" {
-  set_time_limit(120s)
-  var compared = 0
-  for seed in 0..3000 {
-    var rng = random.new(u64(seed))
-    sample = draw_sample(rng.next(), is_recursive: seed % 2 == 1, has_queues: seed >= 2000)
-    model = Model { sample, seen: draw_seen(edit rng, sample) }
-    plain = gist(search.decide(trial_for(model), 10_000)) else continue
-    for chance in [0.2, 1.0] {
-      source = with_notes(edit rng, sample.source, chance)
-      noted = Model { ..model, sample: Sample { ..sample, source } }
-      expect gist(search.decide(trial_for(noted), 1_000_000)) == plain
-      expect not report_on(noted, is_trace: false).lines().any(line => {
-        (line.starts_with("  before line") or line.starts_with("  after line"))
-          and line.contains(`": Note:`)
-      })
-    }
-
-    compared += 1
+fn check_notes(edit rng: Rng, sample: Sample, _is_trace: Bool) -> List<Text> {
+  model = draw_model(edit rng, sample)
+  plain = gist(search.decide(trial_for(model), 10_000)) else return []
+  for chance in [0.2, 1.0] {
+    source = with_notes(edit rng, sample.source, chance)
+    noted = Model { ..model, sample: Sample { ..sample, source } }
+    expect gist(search.decide(trial_for(noted), 1_000_000)) == plain
+    expect not report_on(noted, is_trace: false).lines().any(line => {
+      (line.starts_with("  before line") or line.starts_with("  after line"))
+        and line.contains(`": Note:`)
+    })
   }
 
-  expect compared > 2700
+  ["compared"]
+}
+
+test "adding notes anywhere leaves the verdict as it was, and no choice names one" {
+  set_time_limit(120s)
+  counts = tally(check_notes, seeds: 3000, rounds: 1, features: seed => {
+    Features { is_recursive: seed % 2 == 1, has_queues: seed >= 2000 }
+  })
+
+  expect counts["compared"] > 2700
 }

@@ -67,6 +67,14 @@ data Context {
 // The numbered steps of one block, and the last number that they've used.
 data Numbering { indent: Text = "", prefix: Text = "", last: Int = 0 }
 
+// In a recursive text, the helper may run itself. One that `uses_replies` stores many more of them,
+// and names callbacks and sources by them.
+pub data Features {
+  is_recursive: Bool = false,
+  has_queues: Bool = false,
+  uses_replies: Bool = false,
+}
+
 // `names` has the variables that the algorithm has introduced so far.
 type Writer {
   rng: Rng,
@@ -77,14 +85,8 @@ type Writer {
   names: List<Name> = [],
 }
 
-// In a recursive text, the helper may run itself. One that `uses_replies` stores many more of them,
-// and names callbacks and sources by them.
-pub fn draw_sample(
-  seed: u64,
-  is_recursive: Bool = false,
-  has_queues: Bool = false,
-  uses_replies: Bool = false,
-) -> Sample {
+pub fn draw_sample(seed: u64, features: Features = Features {}) -> Sample {
+  Features { is_recursive, has_queues, uses_replies } = features
   var writer = Writer { rng: random.new(seed), is_recursive, has_queues, uses_replies }
   var go = List<Step>(), helper = List<Step>()
   var names: List<Text> = ["go", "helper"]

@@ -1,36 +1,63 @@
+// These tests run a machine by itself, with no observation to steer it.
 import ./parser
 import ./strings { String }
 
-// Runs the first algorithm with the given choices, and says what it called and how it ended. A
-// callback named "bad" throws, and any other returns its own name.
+// A callback named "bad" throws, and any other returns its own name.
+fn reply_to(call: Call) -> Outcome {
+  if call.callback == :string(String("bad")) {
+    :threw(call.callback)
+  } else {
+    :returned(call.callback)
+  }
+}
+
+// Runs a machine until it's finished or mistaken, and returns the lines that a tester would log.
+pub fn run_to_end(
+  edit machine: Machine,
+  standard: Standard,
+  choose: fn(Freedom) -> Size,
+) -> List<Event> {
+  var lines = List<Event>()
+  loop {
+    line: Event = match copy machine.status {
+      :ready => {
+        machine.advance(standard)
+        continue
+      }
+      :choosing(freedom) => {
+        machine.choose(choose(freedom))
+        continue
+      }
+      :calling(call, _) => :call(call, reply_to(call))
+      :announcing(notice) => :notice(notice)
+      :finished | :mistaken(_) => return lines
+    }
+
+    expect machine.fits(line)
+    machine.pass(line)
+    lines.push(line)
+  }
+}
+
+fn in_brief(line: Event) -> Text {
+  :call(call, _) = line else return line.written()
+  arguments = call.arguments.map(value => " {value.written()}").join("")
+  "{call.callback.written().trim_chars("\"")}{arguments}"
+}
+
+// Runs the first algorithm with the given choices, and says what it called and how it ended.
 fn play(source: Str, choices: [Size] = [], arguments: [Value] = []) -> Text {
   standard = parser.parse(source)
-  var machine = Machine(standard, standard.algorithms[0], arguments)
-  var left = choices.reversed()
-  var story = ""
-  loop {
-    match copy machine.status {
-      :ready => machine.advance(standard)
-      :choosing(_) => machine.choose(left.pop() else panic("too few choices"))
-      :calling(call, _) => {
-        callback = call.callback.written()
-        story.add(
-          "{callback.trim_chars("\"")}{call.arguments.map(value => " {value.written()}").join("")}; "
-        )
-        name = call.callback
-        machine.answer(if name == :string(String("bad")) { :threw(name) } else { :returned(name) })
-      }
-      :announcing(notice) => {
-        story.add("{notice.written()}; ")
-        machine.acknowledge()
-      }
-      :finished => {
-        if not left.is_empty() { panic("too many choices") }
-        return story.trim_suffix("; ")
-      }
-      :mistaken(message) => return "{story}step {standard.step(machine.at).number}: {message}"
-    }
+  var machine = Machine(standard, standard.algorithms[0], arguments), left = choices.reversed()
+  lines = run_to_end(edit machine, standard, _ => left.pop() else panic("too few choices"))
+  var story = lines.map(line => in_brief(line))
+  if machine.status is :mistaken(message) {
+    story.push("step {standard.step(machine.at).number}: {message}")
+  } else if not left.is_empty() {
+    panic("too many choices")
   }
+
+  story.join("; ")
 }
 
 test "steps run in order, and pass values along" {

@@ -1,9 +1,7 @@
 import random { Rng }
 import ./helpers { trial_of }
-import ./machine { Machine }
+import ./machine { run_to_end }
 import ./search { Verdict, decide }
-import ./standard { Standard }
-import ./values { Call }
 
 const source_count = 20
 const tasks_per_source = 5
@@ -102,30 +100,16 @@ const busy = """
     2. Run act.
   """
 
-// Runs a machine to its end with random choices, and returns its calls.
-fn calls_of_any_run(edit rng: Rng, standard: Standard, take machine: Machine) -> List<Call> {
-  var calls = List<Call>()
-  loop {
-    match copy machine.status {
-      :ready => machine.advance(standard)
-      :choosing(freedom) => machine.choose(rng.below(freedom.option_count()))
-      :calling(call, _) => {
-        calls.push(call)
-        machine.answer(:returned(:undefined))
-      }
-      :announcing(_) => machine.acknowledge()
-      :finished => return calls
-      :mistaken(_) => panic("the text has no mistake")
-    }
-  }
-}
-
 test "whatever throws, each job runs once and in order, and no task begins before a microtask" {
   trial = trial_of(busy, "run act; returned")
   var rng = random.new(1), job_count = 0
   for _ in 0..1000 {
+    var machine = copy trial.start
+    lines = run_to_end(edit machine, trial.standard, freedom => rng.below(freedom.option_count()))
+    expect machine.status is :finished
     var waiting = List<(Text, Text)>()  // the source and the number of each job, oldest first
-    for call in calls_of_any_run(edit rng, trial.standard, trial.start) {
+    for line in lines {
+      :call(call, _) = line else continue
       (source, id) = (call.arguments[0].written(), call.arguments[1].written())
       if call.callback.written() == `"queued"` {
         waiting.push((source, id))

@@ -66,7 +66,7 @@ pub fn Machine.pass(edit self, seen: Event) {
 }
 
 // Gives the machine the reply of the callback that it's paused at.
-pub fn Machine.answer(edit self, reply: Outcome) {
+fn Machine.answer(edit self, reply: Outcome) {
   claim if reply is :threw(error) { has_thrown(old self, error, self) }
   claim @queues == old @queues and @waiting == old @waiting
 
@@ -78,7 +78,7 @@ pub fn Machine.answer(edit self, reply: Outcome) {
 }
 
 // Goes on from the notice that the machine is paused at.
-pub fn Machine.acknowledge(edit self) {
+fn Machine.acknowledge(edit self) {
   require @status is :announcing(_)
   claim loses_no_job(old self, self) and keeps_waiting_steps(old self, self)
   claim @status is :ready | :choosing(:task_order(_)) | :finished

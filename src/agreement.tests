@@ -1,10 +1,10 @@
 // Compares what the program reports with the model, on random texts and observations.
 import random { Rng }
-import ./formulas { Datum, draw_datum }
 import ./helpers { report_of, trial_of }
 import ./model { Exchange, Model, Script, Seen, World, first_line, punctuation, stands_for }
+import ./model_formulas { Datum, draw_datum }
+import ./model_samples { Features, Sample, draw_sample }
 import ./prices { CheckLimit }
-import ./samples { Features, Sample, draw_sample }
 import ./search { Verdict }
 import ./trial { Trial }
 import ./values { Value }

@@ -1,8 +1,8 @@
 // However a file's lines are laid out, none may be lost or moved to another algorithm unnoticed.
 import random { Rng }
+import ./model_samples { draw_sample }
 import ./observation
 import ./parser
-import ./samples { draw_sample }
 import ./sentence { SyntaxError }
 
 // Returns the algorithm and the number of each step, or none if the text is refused.

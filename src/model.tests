@@ -1,7 +1,7 @@
 // A plain model of the language. It follows every run of a text that agrees with an observation, by
 // recursion over the text's tree, and shares no code with the parser, the machine or the search.
-import ./formulas { Bindings, Datum, Formula, Name, Nonsense, Question }
-import ./samples { Catch, Clause, Sample, Step }
+import ./model_formulas { Bindings, Datum, Formula, Name, Nonsense, Question }
+import ./model_samples { Catch, Clause, Sample, Step }
 
 // A line as an observation spells it, and its reply if it's a call.
 pub data Exchange { line: Text, is_error: Bool = false, value: Datum = :word("undefined") }

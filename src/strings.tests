@@ -1,10 +1,8 @@
 // A string is its UTF-16 code units, however they're spelled and wherever it stands.
-import json
 import random { Rng }
 import ./helpers { report_of, trial_of }
 import ./observation
 import ./search { decide }
-import ./strings { String }
 
 // The ends of both ranges of halves, their neighbors, and what a half might be turned into.
 const alphabet: List<u16> = [

@@ -1,6 +1,6 @@
 // Draws random texts, each as prose for the parser and as a tree for the model.
 import random { Rng }
-import ./formulas {
+import ./model_formulas {
   Datum, Formula, Name, Question, draw_datum, draw_formula, draw_list, draw_number, draw_question,
   shared_lines,
 }

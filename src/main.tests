@@ -5,7 +5,7 @@ import server/scenarios { CommandResult, run_command, write_file }
 import ./observation
 import ./strings { String }
 
-const commit = """
+pub const commit = """
   To commit:
     1. Optionally, call "scroll".
     2. In either order:
@@ -14,7 +14,7 @@ const commit = """
     3. Return true.
   """
 
-const swapped = "run commit\ncall \"change\"\n\ncall \"input\" returned 1\nreturned true\n"
+pub const swapped = "run commit\ncall \"change\"\n\ncall \"input\" returned 1\nreturned true\n"
 
 pub fn with_text(text: Str, scene: fn()) {
   scenarios.run(main, autostart: false, () => {
@@ -39,25 +39,6 @@ test "a permitted observation is explained by its choices" with scenarios {
       Its choices:
         before line 2: skipped step 1 of "commit": Optionally, call "scroll".
         before line 2: went next to step 2.2 of "commit": Call "change".
-      """)
-  })
-}
-
-test "--trace shows every step" with scenarios {
-  with_text(commit, () => {
-    expect run_command("text - --trace", input: swapped) == printed(0, """
-      Permitted: a run of the text reproduces the observation exactly.
-
-      Its steps:
-        step 1 of "commit": Optionally, call "scroll".
-          choice: skipped step 1 of "commit": Optionally, call "scroll".
-        step 2 of "commit": In either order:
-          choice: went next to step 2.2 of "commit": Call "change".
-        step 2.2 of "commit": Call "change".
-          line 2: call "change" returned undefined
-        step 2.1 of "commit": Call "input".
-          line 4: call "input" returned 1
-        step 3 of "commit": Return true.
       """)
   })
 }
@@ -107,20 +88,6 @@ test "a mistake in the text is undecided" with scenarios {
   })
 }
 
-test "a mistake's message doesn't spell out a large value" with scenarios {
-  fits = "[1{", 1".repeat(30)}]"
-  (value, shown) = each(
-    (fits, fits),
-    ("[1{", 1".repeat(31)}]", "a large list"),
-    ("\"{"a".repeat(1024)}\"", "a long string"),
-  )
-
-  with_text("To go given x:\n1. Return x + 1.", () => {
-    report = run_command("text -", input: "run go with {value}\nreturned").stdout
-    expect report.contains("tried: {shown} isn't a number.\n")
-  })
-}
-
 test "unusable input is refused" with scenarios {
   with_text(commit, () => {
     write_file("bad", "To go:\n  1. Throw.")
@@ -136,36 +103,6 @@ test "unusable input is refused" with scenarios {
   })
 }
 
-test "the furthest step comes with the steps that ran its algorithm" with scenarios {
-  with_text("To go:\n4. Run inner.\nTo inner:\n1. Throw 1.", () => {
-    expect run_command("text -", input: "run go\nreturned") == printed(1, """
-      Not permitted: no run of the text gets past line 2 of the observation.
-        observed: returned undefined
-        expected: threw 1
-
-      The furthest attempt reproduced 0 of 0 callbacks, and reached
-        step 1 of "inner": Throw 1.
-        within step 4 of "go": Run inner.
-
-      It made no choices.
-      """)
-  })
-}
-
-test "a step that has just run an algorithm isn't reported as within itself" with scenarios {
-  with_text("To go:\n4. Run inner.\nTo inner:\n1. Throw 1.", () => {
-    expect run_command("text - --budget 1", input: "run go\nreturned") == printed(3, """
-      Undecided: the budget of 1 ran out. A larger --budget may settle it.
-
-      The furthest attempt reproduced 0 of 0 callbacks, and reached
-        step 1 of "inner": Throw 1.
-        within step 4 of "go": Run inner.
-
-      It made no choices.
-      """)
-  })
-}
-
 test "a text that never ends permits nothing" with scenarios {
   with_text("To go:\n1. While true, note: spin", () => {
     expect run_command("text -", input: "run go\nreturned") == printed(1, """
@@ -178,60 +115,6 @@ test "a text that never ends permits nothing" with scenarios {
 
       It made no choices.
       """)
-  })
-}
-
-test "--trace shows the step that leaves an inner algorithm" with scenarios {
-  text = """
-    To go:
-      1. For each x of [1, 2] in any order, run say with x.
-    To say given x:
-      1. Call "a" with x.
-      2. Return.
-    """
-
-  with_text(text, () => {
-    seen = "run go\ncall \"a\" with 2\ncall \"a\" with 1\nreturned"
-    expect run_command("text - --trace", input: seen) == printed(0, """
-      Permitted: a run of the text reproduces the observation exactly.
-
-      Its steps:
-        step 1 of "go": For each x of [1, 2] in any order, run say with x.
-          choice: went next to 2 in step 1 of "go": For each x of [1, 2] in any order, run say with x.
-        step 1 of "say": Call "a" with x.
-          line 2: call "a" with 2 returned undefined
-        step 2 of "say": Return.
-        step 1 of "say": Call "a" with x.
-          line 3: call "a" with 1 returned undefined
-        step 2 of "say": Return.
-      """)
-  })
-}
-
-test "--trace shows the first step, even if no attempt got past it" with scenarios {
-  with_text(commit, () => {
-    expect run_command("text - --budget 1 --trace", input: swapped).stdout
-      .ends_with("Its steps:\n  step 1 of \"commit\": Optionally, call \"scroll\".\n")
-  })
-}
-
-test "a report lists up to 10 lines that the text allows" with scenarios {
-  count = each(10, 11, 30)
-  calls = List.filled_by(count, number => " {number}. Call \"{number}\".\n").join("")
-  with_text("To go:\n1. Do one of:\n{calls}", () => {
-    report = run_command("text -", input: "run go\nreturned").stdout
-    expect report.count("expected: call") == 1 and report.count("or: call") == 9
-    expect report.contains("\n        or others\n") == (count > 10)
-  })
-}
-
-test "a report lists up to 20 nested algorithms" with scenarios {
-  (depth, last_line) =
-    each((20, "Run go with n - 1."), (21, "within 1 more"), (30, "within 10 more"))
-  with_text("To go given n:\n1. If n is 1, throw 1.\n2. Run go with n - 1.", () => {
-    report = run_command("text -", input: "run go with {depth}\nreturned").stdout
-    expect report.count("within step 2") == 19
-    expect report.ends_with("{last_line}\n\nIt made no choices.\n")
   })
 }
 
@@ -255,77 +138,6 @@ test "a report's strings read back as they were, whatever characters they have" 
       expect read_back.events[0] is :call(call, _) and call.callback == :string(String(string))
       expect read_back.events[1] == :notice(:ending(:returned(:list([:string(String(string))]))))
     }
-  })
-}
-
-const dialog = """
-  To close a dialog:
-    1. Do one of:
-      1. Note: User agents differ here.
-      2. Call "cancel".
-      3. Call "close".
-  """
-
-test "a note isn't an alternative" with scenarios {
-  with_text(dialog, () => {
-    expect run_command("text -", input: "run close a dialog\nreturned\n") == printed(1, """
-      Not permitted: no run of the text gets past line 2 of the observation.
-        observed: returned undefined
-        expected: call "cancel"
-              or: call "close"
-
-      The furthest attempt reproduced 0 of 0 callbacks, and reached
-        step 1.3 of "close a dialog": Call "close".
-
-      Its choices:
-        before line 2: picked step 1.3 of "close a dialog": Call "close".
-      """)
-  })
-}
-
-test "a text has to say that doing nothing is an alternative" with scenarios {
-  with_text("{dialog}\n    4. Do nothing.", () => {
-    expect run_command("text -", input: "run close a dialog\nreturned\n") == printed(0, """
-      Permitted: a run of the text reproduces the observation exactly.
-
-      Its choices:
-        before line 2: picked step 1.4 of "close a dialog": Do nothing.
-      """)
-  })
-}
-
-test "a choice among nothing but notes is refused" with scenarios {
-  with_text("To go:\n  1. Do one of:\n    1. Note: To be written.\n    2. Note: Really.", () => {
-    expect run_command("text -", input: "run go\nreturned\n")
-      == refused("text:2:16: expected an alternative below this, and a note isn't one")
-  })
-}
-
-test "a note may stand before an Otherwise or a Catch, and has no turn in a group" with scenarios {
-  text = """
-    To submit given valid:
-      1. If valid is false, return false.
-      2. Note: The form is valid from here on.
-      3. Otherwise:
-        1. Try:
-          1. In any order:
-            1. Note: Engines disagree on this order.
-            2. Call "formdata".
-            3. Call "submit".
-        2. Note: A listener may throw.
-        3. Catch "A", return 1.
-        4. Note: Or throw something else.
-        5. Catch any error as e, return e.
-    """
-
-  with_text(text, () => {
-    seen = "run submit with true\ncall \"submit\"\ncall \"formdata\" threw \"B\"\nreturned \"B\"\n"
-    expect run_command("text -", input: seen) == printed(0, """
-      Permitted: a run of the text reproduces the observation exactly.
-
-      Its choices:
-        before line 2: went next to step 3.1.1.3 of "submit": Call "submit".
-      """)
   })
 }
 
@@ -428,21 +240,6 @@ test "a half that isn't escaped is refused, since it isn't UTF-8" with scenarios
   })
 }
 
-test "--trace shows queued steps when they run" with scenarios {
-  with_text("To go:\n1. Queue a microtask, throw 1.\n2. Return 2.", () => {
-    expect run_command("text - --trace", input: "run go\nreturned 2\nreported 1") == printed(0, """
-      Permitted: a run of the text reproduces the observation exactly.
-
-      Its steps:
-        step 1 of "go": Queue a microtask, throw 1.
-        step 2 of "go": Return 2.
-          line 2: returned 2
-        step 1 of "go": Queue a microtask, throw 1.
-          line 3: reported 1
-      """)
-  })
-}
-
 test "a microtask that always queues another permits nothing" with scenarios {
   with_text("To go:\n1. Queue a microtask, run go.", () => {
     expect run_command("text -", input: "run go\nreturned").stdout.lines()[..3] == [
@@ -478,33 +275,6 @@ test "a string may hold what a comment can't" with scenarios {
 
       It made no choices.
       """)
-  })
-}
-
-test "--trace shows what a ? in the last ending stood for" with scenarios {
-  with_text("To go given n:\n  1. Call \"a\".\n  2. Throw [n + 5, \"x\"].\n", () => {
-    seen = "run go with 1\ncall \"a\"\nthrew [?, \"x\"]\n"
-    expect run_command("text - --trace", input: seen) == printed(0, """
-      Permitted: a run of the text reproduces the observation exactly.
-
-      Its steps:
-        step 1 of "go": Call "a".
-          line 2: call "a" returned undefined
-        step 2 of "go": Throw [n + 5, "x"].
-          line 3: threw [6, "x"]
-      """)
-  })
-}
-
-test "--trace shows a last ending just if it has a ?, whatever the verdict" with scenarios {
-  (exit_code, queued) =
-    each((0, "do nothing"), (1, `call "a"`), (3, "call 1"), (3, "while true, set n to n + 1"))
-  with_text("To go given n:\n1. Queue a microtask, {queued}.\n2. Return n + 5.", () => {
-    for ending in ["?", "6"] {
-      result = run_command("text - --trace --budget 50", input: "run go with 1\nreturned {ending}")
-      expect Int(result.exit_code) == exit_code
-      expect result.stdout.contains("n + 5.\n    line 2: returned 6\n") == (ending == "?")
-    }
   })
 }
 

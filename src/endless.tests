@@ -1,7 +1,9 @@
 // Wherever a text may go on silently forever, a run that doesn't has to be found, however often the
-// text offers that and whichever alternative comes first.
+// text offers that and whichever alternative comes first. A run that never ends permits nothing.
 import random
+import server/scenarios { run_command }
 import ./helpers { trial_of }
+import ./main { printed, with_text }
 import ./search { Verdict, decide }
 
 // How a fetch may be redirected, and when the observation gives that away.
@@ -105,4 +107,84 @@ test "countless wrong runs that match each callback don't hide one that starts e
 
   observed = "run go; {`call "a"; `.repeat(40)}returned"
   expect decide(trial_of(text, observed), 100_000) is :permitted(_)
+}
+
+const redirect_counts: List<Int> = [0, 0, 1, 0, 0, 3, 0, 0, 0, 2, 0, 0]
+
+// Checks the report on a page load, given the choices that redirect an address and that load it.
+fn check_page_load(text: Str, redirecting: Str, loading: Str) {
+  var seen = "run load with [1, 2, 3, 4, 5, 6, 7, 8, 9, 10, 11, 12]\n"
+  var report = "Permitted: a run of the text reproduces the observation exactly.\n\nIts choices:"
+  for index, count in redirect_counts {
+    seen.add("call \"load\" with {index + 1}, {count}\n")
+    lead = "\n  before line {index + 2}:"
+    report.add("{lead} {redirecting}".repeat(count) + "{lead} {loading}")
+  }
+
+  with_text(text, () => {
+    expect run_command("text -", input: "{seen}returned\n") == printed(0, report)
+  })
+}
+
+test "a page load is permitted, though each fetch may be redirected forever" with scenarios {
+  text = """
+    To load given urls:
+      1. For each url of urls, run fetch with url, 0.
+
+    To fetch given url, redirects:
+      1. Optionally:
+        1. Run fetch with url, redirects + 1.
+        2. Return.
+      2. Call "load" with url, redirects.
+    """
+
+  check_page_load(
+    text,
+    `performed step 1 of "fetch": Optionally:`,
+    `skipped step 1 of "fetch": Optionally:`,
+  )
+}
+
+test "a page load is permitted, though a silent loop may count on forever" with scenarios {
+  text = """
+    To load given urls:
+      1. For each url of urls:
+        1. Let tries be 0.
+        2. While true:
+          1. Do one of:
+            1. Set tries to tries + 1.
+            2. Break.
+        3. Call "load" with url, tries.
+    """
+
+  check_page_load(
+    text,
+    `picked step 1.2.1.1 of "load": Set tries to tries + 1.`,
+    `picked step 1.2.1.2 of "load": Break.`,
+  )
+}
+
+test "a text that never ends permits nothing" with scenarios {
+  with_text("To go:\n1. While true, note: spin", () => {
+    expect run_command("text -", input: "run go\nreturned") == printed(1, """
+      Not permitted: no run of the text gets past line 2 of the observation.
+        observed: returned undefined
+        expected: nothing more, since the text loops forever
+
+      The furthest attempt reproduced 0 of 0 callbacks, and reached
+        step 1 of "go": While true, note: spin
+
+      It made no choices.
+      """)
+  })
+}
+
+test "a microtask that always queues another permits nothing" with scenarios {
+  with_text("To go:\n1. Queue a microtask, run go.", () => {
+    expect run_command("text -", input: "run go\nreturned").stdout.lines()[..3] == [
+      "Not permitted: no run of the text stops where the observation does.",
+      "  observed: nothing more",
+      "  expected: nothing more, since the text loops forever",
+    ]
+  })
 }

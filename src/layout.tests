@@ -1,5 +1,7 @@
 // However a file's lines are laid out, none may be lost or moved to another algorithm unnoticed.
 import random { Rng }
+import server/scenarios { run_command }
+import ./main { printed, refused, with_text }
 import ./model_samples { draw_sample }
 import ./observation
 import ./parser
@@ -132,4 +134,54 @@ test "a string value may hold any of those, whatever stands around it" {
   text = "Shared s is {string}.;To go given note:;1. If {string} is note, note: \"a"
   seen = "run go with \"\\\\\", {string} # a;threw [{string}]"
   expect refused_line(text, is_log: false) is none and refused_line(seen, is_log: true) is none
+}
+
+const hidden_break =
+  "holds a character that may look like a line break, so end the line with LF or CR LF"
+
+test "a comment that could swallow a logged call is refused" with scenarios {
+  with_text("To go:\n  1. Call \"a\".\n", () => {
+    expect run_command("text -", input: "run go\ncall \"a\" # first\u{2028}call \"b\"\nreturned\n")
+      == refused("-:2:1: this comment {hidden_break}")
+  })
+}
+
+test "a note that could swallow a step is refused" with scenarios {
+  with_text("To go:\n  1. Call \"a\".\n  2. Note: see \"below\u{2029}  3. Call \"b\".\n", () => {
+    expect run_command("text -", input: "run go\ncall \"a\"\nreturned\n")
+      == refused("text:3:1: this note {hidden_break}")
+  })
+}
+
+test "a string may hold what a comment can't" with scenarios {
+  with_text("To go:\n  1. Call \"a\" with \"#x\u{2028}y\". # A string may hold one.\n", () => {
+    seen = "run go\ncall \"a\" with \"#x\u{2028}y\" # So may this.\nreturned\n"
+    expect run_command("text -", input: seen) == printed(0, """
+      Permitted: a run of the text reproduces the observation exactly.
+
+      It made no choices.
+      """)
+  })
+}
+
+test "a comment or a note may hold a form feed" with scenarios {
+  text = """
+    To go:
+      1. Note: one page\u{c}and the next.
+      2. Call "a".
+    """
+
+  seen = """
+    run go
+    call "a" # one page\u{c}and the next
+    returned
+    """
+
+  with_text(text, () => {
+    expect run_command("text -", input: seen) == printed(0, """
+      Permitted: a run of the text reproduces the observation exactly.
+
+      It made no choices.
+      """)
+  })
 }

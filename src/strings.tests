@@ -1,6 +1,8 @@
 // A string is its UTF-16 code units, however they're spelled and wherever it stands.
 import random { Rng }
+import server/scenarios { run_command, write_file }
 import ./helpers { report_of, trial_of }
+import ./main { printed, refused, with_text }
 import ./observation
 import ./search { decide }
 
@@ -143,4 +145,109 @@ test "no part of a report prints a value's invisible characters as they are" {
       expect report.contains("\"\\u{code.hex(4)}\"") and not report.contains("{char}")
     }
   }
+}
+
+const convert = """
+  To convert given s:
+    1. Call "before" with s.
+    2. If s is "\\uD83D", return "\\ufffd".
+    3. Return s.
+  """
+
+test "both files may have half of a surrogate pair, in either case" with scenarios {
+  with_text(convert, () => {
+    seen = [`run convert with "\ud83d"`, `call "before" with "\uD83d"`, `returned "\ufffd"`]
+    expect run_command("text -", input: seen.join("\n")) == printed(0, """
+      Permitted: a run of the text reproduces the observation exactly.
+
+      It made no choices.
+      """)
+  })
+}
+
+test "a report shows the difference between two halves" with scenarios {
+  with_text(convert, () => {
+    seen = [`run convert with "\ud83d\ude00\uDC00"`, `call "before" with "😀\udc01"`, "returned"]
+    expect run_command("text -", input: seen.join("\n")) == printed(1, """
+      Not permitted: no run of the text gets past line 2 of the observation.
+        observed: call "before" with "😀\\udc01"
+        expected: call "before" with "😀\\udc00"
+
+      The furthest attempt reproduced 0 of 1 callback, and reached
+        step 1 of "convert": Call "before" with s.
+
+      It made no choices.
+      """)
+  })
+}
+
+test "a half that isn't escaped is refused, since it isn't UTF-8" with scenarios {
+  half: List<u8> = [0xed, 0xa0, 0xbd]
+  with_text(convert, () => {
+    write_file("bad", concat(["To go:\n1. Return \"", half, "\"."]))
+    expect run_command("bad -", input: "run go\nreturned") == refused("bad: it isn't UTF-8 text")
+    expect run_command("text -", input: concat(["run convert with \"", half, "\"\nreturned"]))
+      == refused("-: it isn't UTF-8")
+  })
+}
+
+test "a report shows the difference between characters that aren't safe to print" with scenarios {
+  with_text("To go:\n1. Return \"\\u200e\".", () => {
+    report = run_command("text -", input: "run go\nreturned \"\\u200f\"").stdout
+    expect report.lines()[1..3]
+      == [`  observed: returned "\u200f"`, `  expected: returned "\u200e"`]
+  })
+}
+
+test "a refusal shows the difference that an invisible character makes" with scenarios {
+  with_text("To show the time:\n  1. Call \"show\" with \"9:41 AM\", \"ok\".\n", () => {
+    seen = "run show the time\ncall \"show\" with \"9:41\u{202f}AM\", \"\\uFEFFok\"\nreturned\n"
+    expect run_command("text -", input: seen) == printed(1, """
+      Not permitted: no run of the text gets past line 2 of the observation.
+        observed: call "show" with "9:41\\u202fAM", "\\ufeffok"
+        expected: call "show" with "9:41 AM", "ok"
+
+      The furthest attempt reproduced 0 of 1 callback, and reached
+        step 1 of "show the time": Call "show" with "9:41 AM", "ok".
+
+      It made no choices.
+      """)
+  })
+}
+
+test "a trace escapes invisible characters in values and names, and not in a step" with scenarios {
+  step = "For each x of xs in any order, call x with \"é😀\u{a0}\"."
+  seen = """
+    run go with ["a\u{ad}", "b\\u200b"]
+    call "b\u{200b}" with ?
+    call "a\\u00ad" with "é😀\\u00a0"
+    returned
+    """
+
+  with_text("To go given xs:\n  1. {step}\n", () => {
+    expect run_command("text - --trace", input: seen) == printed(0, """
+      Permitted: a run of the text reproduces the observation exactly.
+
+      Its steps:
+        step 1 of "go": {step}
+          choice: went next to "b\\u200b" in step 1 of "go": {step}
+          line 2: call "b\\u200b" with "é😀\\u00a0" returned undefined
+          line 3: call "a\\u00ad" with "é😀\\u00a0" returned undefined
+      """)
+  })
+}
+
+test "a report's strings read back as they were, whatever characters they have" with scenarios {
+  characters = List.filled_by(0x110000, code => Char.of(u32(code))).filter_map(char => char)
+  with_text("To go given x:\n1. Return [x].", () => {
+    for chunk in characters.chunks(100_000) {
+      string = chunk.map(char => "{char}").join("")
+      quoted = json.quote(string)
+      report = run_command("text -", input: "run go with {quoted}\ncall {quoted}\nreturned").stdout
+      printed_lines = report.lines()[1..3].map(line => line.cut_text(": ").1 else "")
+      read_back = observation.parse("run go\n{printed_lines.join("\n")}").observation
+      expect read_back.events[0] is :call(call, _) and call.callback == :string(String(string))
+      expect read_back.events[1] == :notice(:ending(:returned(:list([:string(String(string))]))))
+    }
+  })
 }

@@ -1,166 +1,87 @@
 #!/bin/sh
-# Runs the built program, $PROGRAM, on long inputs and on searches that can't finish.
+# Runs the built program on long inputs and on searches that can't finish. The cases that have a `?`
+# are in unknowns.sh.
 set -eu
+. "$(dirname "$0")/helpers.sh"
 
-# Judges the files `text` and `seen`, with any options in $3, and checks the exit code. None of these
-# takes more than a few seconds, so a search that outruns its budget is stopped, with the code 124.
-expect_exit() {
-  code=0
-  timeout 20 "$PROGRAM" text seen ${3:-} > out || code=$?
-  [ "$code" = "$1" ] || { echo "$2: expected exit code $1, but got $code"; exit 1; }
+write_text "$(numbered 100000 'Optionally, call "&".')"
+write_seen "$(seq 1 2 100000 | sed 's/.*/call "&"/')" returned
+expect_verdict permitted '100,000 optional steps'
+[ "$(grep -c skipped out)" = 50000 ] || fail 'expected 50,000 steps to be skipped'
+
+write_text 'In any order:' "$(numbered 200 ' Call "&".')"
+write_seen "$(numbered 200 'call "&"' | tac)" returned
+expect_verdict permitted '200 unordered steps, seen in reverse'
+
+# Writes a text that has 20 sources with five tasks each, and a log in which they take turns.
+write_sources() {
+  write_text "For each source of [$(numbered 20 '"&"' | paste -sd , -)]:" \
+    ' For each n of [1, 2, 3, 4, 5], queue a task on source, call source with n.'
+  write_seen returned "$(for n in 1 2 3 4 5; do numbered 20 "call \"&\" with $n" | tac; done)"
 }
 
-{ echo 'To go:'; seq 100000 | sed 's/.*/&. Optionally, call "&"./'; } > text
-{ echo 'run go'; seq 1 2 100000 | sed 's/.*/call "&"/'; echo returned; } > seen
-expect_exit 0 '100,000 optional steps'
-[ "$(grep -c skipped out)" = 50000 ]
+write_sources
+expect_verdict permitted '20 sources that take turns'
 
-{ printf 'To go:\n1. In any order:\n'; seq 200 | sed 's/.*/  &. Call "&"./'; } > text
-{ echo 'run go'; seq 200 -1 1 | sed 's/.*/call "&"/'; echo returned; } > seen
-expect_exit 0 '200 unordered steps, seen in reverse'
-
-cat > text <<END
-To go:
-  1. For each source of ["$(seq -s '", "' 20)"]:
-    1. For each n of [1, 2, 3, 4, 5], queue a task on source, call source with n.
-END
-{
-  printf 'run go\nreturned\n'
-  for n in 1 2 3 4 5; do seq 20 -1 1 | sed "s/.*/call \"&\" with $n/"; done
-} > seen
-expect_exit 0 '20 sources that take turns'
+write_sources
 echo 'call "wrong"' >> seen
-expect_exit 1 '20 sources, and then a wrong line'
+expect_verdict not_permitted '20 sources, and then a wrong line'
 
-cat > text <<'END'
-To go:
-  1. While true:
-    1. Optionally, return.
-    2. Let size be the result of calling "read".
-    3. If size is not false, call "progress" with size + 1.
-END
-{ echo 'run go'; seq 10000 | sed 's/.*/call "read" returned ?\ncall "progress" with &/'; } > lines
-{ cat lines; echo 'returned ?'; } > seen
-expect_exit 0 '10,000 unrecorded replies'
-{ cat lines; echo 'threw ?'; } > seen
-expect_exit 1 '10,000 unrecorded replies, and then a wrong line'
+write_text "$(awk 'BEGIN {
+  for (i = 0; i < 999; i++) { print indent "Optionally:"; indent = indent " " }
+  print indent "Return 1."
+}')"
+write_seen 'returned 1'
+expect_verdict permitted 'the deepest nesting'
 
-cat > text <<'END'
-To poll given blocked:
-  1. Let url be the result of calling "address".
-  2. Let tried be [].
-  3. While true:
-    1. Append url to tried.
-    2. If tried contains blocked, throw "SecurityError".
-    3. Let done be the result of calling "fetch".
-    4. If done is true, return.
-END
-{
-  printf 'run poll with "%s"\n' "$(head -c 20000 /dev/zero | tr '\0' x)"
-  echo 'call "address" returned ?'
-  seq 1500 | sed 's/.*/call "fetch"/'
-  printf 'call "fetch" returned true\nreturned\n'
-} > seen
-expect_exit 0 'polling an unrecorded address'
-head -6 text > lines
-mv lines text
-expect_exit 3 'polling an unrecorded address forever'
+write_text 'In any order:' "$(numbered 14 ' Do nothing.')"
+write_seen 'returned 1'
+expect_verdict not_permitted '14 silent unordered steps'
 
-cat > text <<'END'
-To paint:
-  1. Let before be the result of calling "pixels".
-  2. Let after be the result of calling "pixels".
-  3. If after is not before, call "change".
-END
-{
-  printf 'run paint\ncall "pixels" returned ?\n'
-  echo "call \"pixels\" returned [$(seq 65536 | sed 's/.*/?/' | paste -sd, -)]"
-  printf 'call "change"\nreturned\n'
-} > seen
-expect_exit 0 'comparing a ? with 65,536 of them'
+write_text 'In any order:' "$(numbered 5000 ' Do nothing.')"
+write_seen 'returned 1'
+expect_verdict out_of_budget 'too many orders to try'
 
-printf 'run go\nreturned 1\n' > seen
+write_text 'Optionally, run go.'
+write_seen 'returned 1'
+expect_verdict out_of_budget 'endless recursion'
+expect_text out 'performed step 1'
+[ "$(grep -c within out)" = 0 ] || fail 'expected the furthest step to be the outermost'
 
-awk 'BEGIN {
-  print "To go:"
-  for (i = 0; i < 999; i++) { print indent "1. Optionally:"; indent = indent " " }
-  print indent "1. Return 1."
-}' > text
-expect_exit 0 'the deepest nesting'
+write_text 'Optionally, throw 2.' 'Run go.'
+write_seen 'returned 1'
+expect_verdict out_of_budget 'endless recursion that never returns'
+expect_text out 'within [0-9]* more'
 
-{ printf 'To go:\n1. In any order:\n'; seq 14 | sed 's/.*/  &. Do nothing./'; } > text
-expect_exit 1 '14 silent unordered steps'
+write_text 'Let log be [].' 'While true, do one of:' ' Append "x" to log.' ' Append "y" to log.'
+write_seen 'returned 1'
+expect_verdict out_of_budget 'ever larger states'
 
-{ printf 'To go:\n1. In any order:\n'; seq 5000 | sed 's/.*/  &. Do nothing./'; } > text
-expect_exit 3 'too many orders to try'
+write_text 'Queue a task on "a", run go.' 'Queue a task on "b", run go.' 'Return 1.'
+write_seen 'returned 1'
+expect_verdict out_of_budget 'tasks that multiply'
 
-printf 'To go:\n1. Optionally, run go.\n' > text
-expect_exit 3 'endless recursion'
-grep -q 'performed step 1' out
-[ "$(grep -c within out)" = 0 ]
-
-printf 'To go:\n1. Optionally, throw 2.\n2. Run go.\n' > text
-expect_exit 3 'endless recursion that never returns'
-grep -q 'within [0-9]* more' out
-
-cat > text <<'END'
-To go:
-  1. Let log be [].
-  2. While true, do one of:
-    1. Append "x" to log.
-    2. Append "y" to log.
-END
-expect_exit 3 'ever larger states'
-
-long=$(head -c 1000000 /dev/zero | tr '\0' a)
-
-# Checks that an endless counting loop, which also does this step, runs out of budget.
+# expect_runaway NAME SUBSTEP...
+# Checks that an endless counting loop, which also has these substeps, runs out of budget.
 expect_runaway() {
-  cat > text <<END
-To go:
-  1. Let n be 0.
-  2. While true:
-    1. Set n to n + 1.
-    2. $1
-END
-  expect_exit 3 "$2"
-  grep -q 'the budget of 1000000 ran out' out
+  name=$1
+  shift
+  write_text 'Let n be 0.' 'While true:' ' Set n to n + 1.' "$@"
+  write_seen 'returned 1'
+  expect_verdict out_of_budget "$name"
 }
 
-expect_runaway "If \"$long\" is not \"$long\", return." 'comparing long literals'
-expect_runaway "Optionally, call \"$long\"." 'calls with a long name'
-expect_runaway "If [$(seq -s , 100000)] contains 0, return." 'searching a long list'
-expect_runaway "Let total be $(seq -s + 100000)." 'a long sum'
-expect_runaway "Let s be \"$long\".
-    3. If $(seq 1000 | sed 's/.*/s is not s or/' | tr '\n' ' ') n is 0, return." 'rereading a string'
-expect_runaway 'Queue a microtask, return.' 'ever more microtasks'
-expect_runaway "Let s be \"$long\".
-    3. Optionally, queue a task on \"a\", return." 'tasks that each copy a long string'
-expect_runaway "Optionally, queue a task on \"$long\", return." 'a source with a long name'
-
-# Checks that these steps run out of budget, if they're given a reply that wasn't recorded.
-expect_endless_guesses() {
-  printf 'To go:\n1. Let x be the result of calling "x".\n2. Let n be 0.\n3. %s\n' "$1" > text
-  expect_exit 3 "$2"
-  grep -q 'the budget of 1000000 ran out' out
-}
-
-printf 'run go\ncall "x" returned ?\nreturned 1\n' > seen
-expect_endless_guesses 'For each item of x, do nothing.' 'a list of any size'
-expect_endless_guesses 'Return x + x.' 'a sum that is never odd'
-expect_endless_guesses 'While x is not n, set n to n + 1.' 'ever more values ruled out'
-expect_endless_guesses "While x is not \"$long\", set n to n + 1." 'a long string ruled out'
-expect_endless_guesses "If x is \"$long\", return [x$(seq 100000 | sed 's/.*/,x/' | tr -d '\n')]." \
-  'many copies of a ? that is a long string'
-printf 'run go\nreturned 1\n' > seen
-
-cat > text <<'END'
-To go:
-  1. Queue a task on "a", run go.
-  2. Queue a task on "b", run go.
-  3. Return 1.
-END
-expect_exit 3 'tasks that multiply'
+long="\"$(copies 1000000 a)\""
+expect_runaway 'comparing long literals' " If $long is not $long, return."
+expect_runaway 'calls with a long name' " Optionally, call $long."
+expect_runaway 'searching a long list' " If [$(seq -s , 100000)] contains 0, return."
+expect_runaway 'a long sum' " Let total be $(seq -s + 100000)."
+expect_runaway 'rereading a string' " Let s be $long." \
+  " If $(copies 1000 's is not s or' ' ') n is 0, return."
+expect_runaway 'ever more microtasks' ' Queue a microtask, return.'
+expect_runaway 'tasks that each copy a long string' " Let s be $long." \
+  ' Optionally, queue a task on "a", return.'
+expect_runaway 'a source with a long name' " Optionally, queue a task on $long, return."
 
 # The search remembers some attempts for its report. Whatever their size and however they stopped,
 # that mustn't slow the many small ones that follow, whether those pause or diverge.
@@ -183,7 +104,8 @@ To sink given n:
 To hold given items:
   1. If items contains 1, $stop.
 END
-      expect_exit 3 "small attempts that $small, after a large one did $stop" '--budget 4000000'
+      write_seen 'returned 1'
+      expect_verdict out_of_budget "small attempts that $small, after a large one did $stop" 4000000
     done
   done
 done

@@ -1,38 +1,23 @@
 #!/bin/sh
-# Tests the output and exit codes of the built program, $PROGRAM. It runs in an empty folder.
+# Tests the output and exit codes of the built program.
 set -eu
+. "$(dirname "$0")/helpers.sh"
 
-# Runs a command, saves what it prints in the files out and err, and checks its exit code.
-expect_exit() {
-  expected_code=$1
-  shift
-  code=0
-  "$@" > out 2> err || code=$?
-  if [ "$code" != "$expected_code" ]; then
-    echo "$*: expected exit code $expected_code, but got $code: $(cat err)"
-    exit 1
-  fi
-}
-
-expect_text() {
-  grep -qF -- "$2" "$1" || { echo "expected '$2' in $1, but got: $(cat "$1")"; exit 1; }
-}
-
-printf 'To go:\n1. Optionally, call "a".\n' > text
+write_text 'Optionally, call "a".'
 printf 'run go\ncall "a"\nreturned\n' > good
 printf 'run go\ncall "b"\nreturned\n' > bad
 
-expect_exit 0 "$PROGRAM" text - < good
+expect_exit 0 'standard input' text - < good
 expect_text out 'performed step 1 of "go"'
 
-expect_exit 1 "$PROGRAM" text bad
+expect_exit 1 'a wrong call' text bad
 expect_text out 'Not permitted'
 
-expect_exit 3 "$PROGRAM" text good --budget 1
+expect_exit 3 'a small budget' text good --budget 1
 expect_text out 'Undecided'
 
-expect_exit 2 "$PROGRAM" text missing
+expect_exit 2 'a missing file' text missing
 expect_text err 'no such file or folder'
 
-expect_exit 0 "$PROGRAM" --help
+expect_exit 0 'help' --help
 expect_text out usage

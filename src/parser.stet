@@ -206,13 +206,15 @@ fn caught_errors(edit sentence: Sentence) -> List<Value>? {
 }
 
 // Takes the next step that isn't a note if it starts with `keyword`, and reads past that. The notes
-// before it are then read and dropped.
+// before it are then dropped.
 fn next_clause(edit following: List<Item>, keyword: Str) -> Line? {
   from following
 
   at = try following.find_last_where(item => not is_note(item))
   if not following[at].sentence.starts_with(keyword) { return none }
-  for edit note in reverse following[at + 1..] { note.sentence.eat_note() }
+
+  // These notes never become steps, but one that could hide a line still has to be refused.
+  for note in reverse following[at + 1..] { note.sentence.check_note() }
   following.truncate(at + 1)
   var line = Line(try following.pop())
   line.sentence.eat(keyword)

@@ -1,5 +1,6 @@
 // Reads the words, punctuation and literals of one line, of either a text or an observation.
 import scan
+import ./hidden_breaks { refuse_hidden_break }
 import ./strings { String }
 import ./values { Value }
 
@@ -10,9 +11,6 @@ pub type Sentence { pub readonly line: Int, scanner: scan.Scanner }
 const digits = ascii_set("0123456789")
 const word_bytes = ascii_set_where(c => c is 'a'..='z' | 'A'..='Z' | '0'..='9' | '_' | '-')
 const string_stops = ascii_set("\"\\")
-
-// Some editors show each of these as a line break, but a comment or a note would run on past it.
-const false_breaks: List<Text> = ["\u{b}", "\u{85}", "\u{2028}", "\u{2029}"]
 
 pub const note_start = "note :"
 
@@ -25,14 +23,8 @@ pub fn sentences(source: Str) -> List<Sentence> {
   var found = List<Sentence>()
   for index, text in source.lines() {
     line = index + 1
-
-    // An editor shows a lone CR as a line break, but a comment or a note would run on past it.
-    if text.trim_end().has('\r') {
-      message = "this line has a carriage return inside it, so end it with LF or CR LF"
-      fail SyntaxError { line, message }
-    }
-
-    refuse_false_break(comment_in(text), "comment", line)
+    refuse_hidden_break(:whole_line, text.trim_end(), line)
+    refuse_hidden_break(:comment, comment_in(text), line)
     sentence = Sentence(text, line)
     if not sentence.is_at_end() { found.push(sentence) }
   }
@@ -50,13 +42,6 @@ fn comment_in(text: Str) -> Str {
   }
 
   ""
-}
-
-fn refuse_false_break(remark: Str, kind: Str, line: Int) {
-  if false_breaks.any(char => remark.contains(char)) {
-    problem = "this {kind} holds a character that may look like a line break"
-    fail SyntaxError { line, message: "{problem}, so end the line with LF or CR LF" }
-  }
 }
 
 // Returns the unread part of the line, from its first token on.
@@ -112,8 +97,14 @@ pub fn Sentence.need_end(self) {
 // Reads a note, if one comes next. It takes the rest of the line.
 pub fn Sentence.eat_note(edit self) -> ignorable Bool {
   if not @eat(note_start) { return false }
-  refuse_false_break(@scanner.eat_until('\n'), "note", @line)
+  refuse_hidden_break(:note, @scanner.eat_until('\n'), @line)
   true
+}
+
+// Refuses a note that holds a hidden line break, just as reading it would.
+pub fn Sentence.check_note(self) {
+  var ahead = copy self
+  ahead.eat_note()
 }
 
 // The result is empty if no word comes next.

@@ -34,14 +34,28 @@ pub fn sentences(source: Str) -> List<Sentence> {
 
 // Returns a line from its first `#` that isn't in a string, or nothing if it has none.
 fn comment_in(text: Str) -> Str {
-  var is_quoted = false, is_escaped = false
-  for at, byte in text.bytes {
-    if byte == '#' and not is_quoted { return text[at..] }
-    if byte == '"' and not is_escaped { is_quoted = not is_quoted }
-    is_escaped = byte == '\\' and not is_escaped
+  if not text.has('#') { return "" }
+  var start = 0
+  while start < text.size {
+    opening = next_quote(text, start)
+    if text[start..opening].find('#') is some(at) { return text[start + at..] }
+    start = next_quote(text, opening + 1) + 1
   }
 
   ""
+}
+
+// Returns where the next quote that isn't escaped is, or else the line's size. This alone decides
+// where a string ends.
+fn next_quote(text: [u8], start: Size) -> Size {
+  var at = start
+  while at < text.size and text[at..].find_in(string_stops) is some(distance) {
+    at += distance
+    if text[at] == '"' { return at }
+    at += 2  // a backslash, and what it escapes
+  }
+
+  text.size
 }
 
 // Returns the unread part of the line, from its first token on.
@@ -60,8 +74,11 @@ pub fn Sentence.indent(self) -> Str {
 
 // Returns an error that points at the next token.
 pub fn Sentence.error(self, message: Str) -> SyntaxError {
-  column = scan.position(@scanner.text, @scanner.text.size - @rest().size).column
-  SyntaxError { line: @line, column, message }
+  @error_at(@scanner.text.size - @rest().size, message)
+}
+
+fn Sentence.error_at(self, offset: Size, message: Str) -> SyntaxError {
+  SyntaxError { line: @line, column: scan.position(@scanner.text, offset).column, message }
 }
 
 // Reads a phrase, such as "in any order" or ", then", if all of it comes next. Case is ignored.
@@ -185,16 +202,20 @@ pub fn Sentence.number(edit self) -> Int? {
 fn Sentence.string(edit self) -> String {
   start = copy self
   @need("\"")
-  var string = String("")
-  loop {
-    string.add(@scanner.eat_until_one_of(string_stops))
-    if @scanner.eat("\"") { return string }
-    if @scanner.is_at_end() { fail start.error("this string is never closed") }
-    rest = @scanner.rest
-    (unit, size) = escape(rest) else fail @error("this isn't a valid escape")
+  end = next_quote(@scanner.text, @scanner.offset())
+  var string = String(""), unread = @scanner.rest[..end - @scanner.offset()]
+  _ = @scanner.eat(unread)
+  while unread.find('\\') is some(at) {
+    (unit, size) =
+      escape(unread[at..]) else fail @error_at(end - unread.size + at, "this isn't a valid escape")
+    string.add(unread[..at])
     string.add_unit(unit)
-    _ = @scanner.eat(rest[..size])
+    unread = unread[at + size..]
   }
+
+  if not @scanner.eat("\"") { fail start.error("this string is never closed") }
+  string.add(unread)
+  string
 }
 
 // Returns the code unit for the escape at the start of `text`, and the escape's size.

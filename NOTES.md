@@ -52,8 +52,8 @@ These are the ones that neither SPEC.md nor README.md gives.
   yet, uses the wrong kind of value, or overflows 64 bits. No `Catch` catches it, and in queued steps it
   stops the whole run and isn't `reported`. If another run matches, the observation is permitted, and
   otherwise it's undecided. A step that uses a callback's `?` is a mistake only if it's one for every value
-  that's left, as when the text singles out null and then adds to it. The message spells out the wrong
-  value only up to about 30 items or 1,000 bytes, and may be `? isn't a list`.
+  that the run's guesses have left, as when the text singles out null and then adds to it. The message
+  spells out the wrong value only up to about 30 items or 1,000 bytes, and may be `? isn't a list`.
 
 ### The search
 - **A run that never ends** reproduces nothing. A loop that comes back to the same state is recognized, so

@@ -127,13 +127,29 @@ test "unusable input is refused" with scenarios {
 }
 
 const examples = embed "../examples/"
+const readme: [u8] = embed "../README.md"
 
-test "the examples get the verdicts that README.md shows" with scenarios {
+// Returns a text as README.md would show it.
+fn indented(text: Str) -> Text {
+  text.lines().map(line => if line.is_empty() { "\n" } else { "    {line}\n" }).join("")
+}
+
+test "the examples get the verdicts and reports that README.md shows" with scenarios {
+  (text, seen, exit_code) = each(
+    ("checkbox.steps", "swapped.seen", 0),
+    ("checkbox.steps", "canceled.seen", 1),
+    ("image.steps", "replaced.seen", 0),
+    ("checkbox.steps", "holes.seen", 0),
+  )
+
   scenarios.run(main, autostart: false, () => {
-    for (name, contents) in examples { write_file(name, contents) }
-    expect run_command("checkbox.steps swapped.seen").exit_code == 0
-    expect run_command("checkbox.steps canceled.seen").exit_code == 1
-    expect run_command("image.steps replaced.seen").exit_code == 0
-    expect run_command("checkbox.steps holes.seen").exit_code == 0
+    for (name, contents) in examples {
+      expect readme.contains(indented(contents.utf8_lossy()))
+      write_file(name, contents)
+    }
+
+    result = run_command("{text} {seen}")
+    expect Int(result.exit_code) == exit_code
+    expect readme.contains(indented("$ tmp/prose examples/{text} examples/{seen}\n{result.stdout}"))
   })
 }
